@@ -1,0 +1,37 @@
+# Notes
+
+## Open questions
+The brief leaves these open. Each says what the app does today.
+
+1. **May a hiring manager interview for their own job?** No. They see every mark, so they could never judge blind. That also goes for anyone who has managed the job before. They may interview for other people's jobs.
+2. **When is a dispute over?** A skill is disputed while its qualified marks are tied. A majority settles it, and it then reads "Passed 2–1", so the disagreement stays in view.
+3. **Does a disputed or failed skill stop an offer?** No, since it has been judged. The manager is warned, and decides.
+4. **May a manager decline before every skill has been judged?** No. A candidate who drops out, or is no longer needed, can be marked as withdrawn at any time.
+5. **Does asking for a follow-up give away a result?** The interviewer has to be told which skills to test, and could guess that those aren't settled. They aren't told why, or who else has interviewed, and a follow-up looks just like a first interview.
+6. **Is a decision a "result drawn from the marks"?** Yes. An interviewer who hasn't filed learns only that interviews have ended, and not whether that was by an offer, a decline or a withdrawal.
+
+## Rules that must always hold
+Who may see and do what:
+- **An interviewer** sees the jobs that list them as qualified for a skill, and those jobs' candidates. They file scorecards for those candidates.
+- **A hiring manager** can also open jobs and invite interviewers. Only a job's own manager changes it, adds its candidates, asks for interviews and decides.
+- **An admin** is a hiring manager who also gives roles, disables accounts and hands a job to another manager. Being an admin shows them no candidates and no marks.
+- **Anyone else** sees nothing. Nobody joins without an invitation.
+
+The brief's rules:
+- I can't see anyone else's marks for a candidate, or anything worked out from them, until I've filed my own scorecard for that candidate.
+- Nobody gets an offer, or is declined, while a required skill has no mark from someone who is qualified to judge it.
+- A job never has more offers than openings. An accepted offer still counts, and the openings can't be lowered below the offers.
+
+What keeps those honest:
+- A scorecard marks at least one skill, so a blank one can't be used to peek.
+- Nobody files in my name, and nobody changes what I've filed, not even me.
+- I mark each of a candidate's skills once, so I can't outvote a colleague.
+- Nobody who manages a job, or has managed it, is one of its interviewers.
+- Nobody is hired without an offer.
+- A suggested panel only has people who are qualified for the skills that it gives them.
+
+## Other rules that a user would notice
+- An interviewer may mark a skill that they aren't qualified for. That mark is shown as advisory, and doesn't count.
+- A mark counts while its author is on the skill's list of qualified interviewers, even after they've left the company.
+- Marks belong to a skill's name. A renamed skill starts untested, and gets its marks back if the name is put back.
+- An offer stands if the job's skills change afterward.
