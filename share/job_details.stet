@@ -1,0 +1,40 @@
+// What a hiring manager says about a job. A form shows the message that follows each `where`.
+import unicode
+
+// Finding the shortest panel takes twice as long with each skill, so this has to stay small.
+pub const max_skills = 12
+
+pub type JobTitle = Text
+  where not it.is_blank() and it.char_count() <= 100, "Enter a title of up to 100 characters."
+
+pub type Openings = Int where 1 <= it <= 999, "Enter a number from 1 to 999."
+
+pub type SkillName = Text
+  where not it.is_blank() and it.char_count() <= 60, "Name the skill, in up to 60 characters."
+
+pub type Line = Text where it.char_count() <= 200, "Keep this to 200 characters."
+pub type Note = Text where it.char_count() <= 2_000, "Keep this to 2,000 characters."
+
+pub data Skill {
+  key id: Int,  // This only tells the form's rows apart. Marks go by the name.
+  name: SkillName,
+  bar: Line = "",              // what it takes to pass
+  judge_ids: List<Text> = [],  // the interviewers who are qualified to judge it
+}
+
+pub fn Skill.is_named(self, name: Str) -> Bool { unicode.name_key(@name) == unicode.name_key(name) }
+
+pub type Skills = List<Skill> where 1 <= it.size <= max_skills, "List from 1 to 12 skills."
+
+pub data JobDetails { title: JobTitle, team: Line = "", openings: Openings = 1, skills: Skills }
+
+pub fn JobDetails.has_judge(self, person_id: Str) -> Bool {
+  @skills.any(skill => skill.judge_ids.has(person_id))
+}
+
+// Everyone who is qualified for a skill, each listed once.
+pub fn JobDetails.judge_ids(self) -> List<Text> {
+  var ids = List<Text>()
+  for id in Set.of(@skills.flat_map(skill => skill.judge_ids)) { ids.push(id) }
+  ids
+}

@@ -1,0 +1,65 @@
+// Opening a job, and saying what it takes and who may judge that.
+import calls { Edit }
+import server/backend { Tx, User }
+import ../share/job_details { JobDetails }
+import ./access
+import ./records { Job }
+import ./state { State }
+
+pub data ShownJob { key id: Text, details: JobDetails, manager: Text, is_mine: Bool }
+
+pub fn shown(db: State, user: User, id: Str, job: Job) -> ShownJob {
+  ShownJob {
+    id,
+    details: job.details,
+    manager: db.name_of(job.manager_id),
+    is_mine: access.manages(user, job),
+  }
+}
+
+export query list(user: User, db: State) -> List<ShownJob> {
+  access.jobs(db, user).map(((id, job)) => shown(db, user, id, job))
+}
+
+export query one(user: User, db: State, id: Text) -> ShownJob {
+  shown(db, user, id, access.visible_job(db, user, id))
+}
+
+export mutation open(user: User, edit db: State, edit tx: Tx, details: JobDetails) -> Text {
+  access.check_manager(user)
+  job = Job { details, manager_id: user.id }
+  check_skills(db, job)
+  id = tx.new_id()
+  db.jobs.insert(id, job)
+  id
+}
+
+export mutation update(
+  user: User,
+  edit db: State,
+  id: Text,
+  change: Edit<JobDetails>,
+) -> JobDetails {
+  var job = access.managed_job(db, user, id)
+  job.details = change.over(job.details)
+  check_skills(db, job)
+  db.jobs.put(id, job)
+  job.details
+}
+
+fn check_skills(db: State, job: Job) {
+  skills = job.details.skills
+  for at, skill in skills {
+    if skills[..at].any(earlier => earlier.is_named(skill.name)) {
+      fail calls.invalid("That skill is already listed.", field: "skills[{at}].name")
+    }
+  }
+
+  if job.details.judge_ids().any(id => not db.colleagues.has(id)) {
+    fail calls.invalid("One of those interviewers has no account.")
+  }
+
+  if job.details.has_judge(job.manager_id) {
+    fail calls.invalid("Whoever has managed a job has seen its marks, so can't interview for it.")
+  }
+}

@@ -1,0 +1,51 @@
+// The hiring team that most scenes start from. Mia manages a job with one opening, whose skills
+// are judged like this:
+//
+//     Coding    ann, bo, cy
+//     Design    bo, cy
+//     Writing   ann, di
+import calls { Edit, ExportCall }
+import test_tabs { BrowserTab }
+import server/scenarios { TestClient }
+import ../share/job_details { JobDetails, Skill }
+import ../share/roles { Role }
+import ./jobs
+import ./people { invited }
+
+pub data Member { id: Text, client: TestClient }
+pub data Team { mia: Member, ann: Member, bo: Member, cy: Member, di: Member, job: Text }
+
+pub fn member(name: Str, role: Role = :interviewer) -> Member {
+  (client, id) = invited(name, role)
+  Member { id, client }
+}
+
+pub fn Member.send<T: Owned>(self, call: ExportCall<T>) -> T { @client.send(call) }
+pub fn Member.open_tab(self, address: Str) -> BrowserTab { @client.open_tab(address) }
+
+// What the person is told when the server refuses their call, or "" if it doesn't.
+pub fn Member.refusal<T: Owned>(self, call: ExportCall<T>) -> Text {
+  _ = @send(call) catch error { return "{error.message}" }
+  ""
+}
+
+pub fn hiring_team() -> Team {
+  (mia, ann, bo, cy, di) =
+    (member("mia", :manager), member("ann"), member("bo"), member("cy"), member("di"))
+  skills: List<Skill> = [
+    Skill { id: 1, name: "Coding", bar: "Writes working code.", judge_ids: [ann.id, bo.id, cy.id] },
+    Skill { id: 2, name: "Design", judge_ids: [bo.id, cy.id] },
+    Skill { id: 3, name: "Writing", judge_ids: [ann.id, di.id] },
+  ]
+  job = mia.send(Server.jobs.open(JobDetails { title: "Engineer", skills }))
+  Team { mia, ann, bo, cy, di, job }
+}
+
+pub fn Team.details(self) -> JobDetails { @mia.send(Server.jobs.one(@job)).details }
+
+pub fn Team.edit_job(self, change: fn(edit JobDetails)) {
+  seen = @details()
+  var changed = copy seen
+  change(edit changed)
+  _ = @mia.send(Server.jobs.update(@job, Edit.of(seen, changed)))
+}
