@@ -19,3 +19,25 @@
 .sign-in-again[open] { display: grid; gap: 1rem }
 .sign-in-again > .row { order: -1 }
 .sign-in-again::backdrop { background: var(--background) }
+
+/* Small parts */
+main { overflow-wrap: break-word }
+.back { display: flex; gap: 0.35rem; align-items: center; width: fit-content; color: var(--muted-foreground); text-decoration: none }
+.back:hover { color: var(--primary-text) }
+.back + * { margin-top: 0.5rem }
+.name-tag { display: inline-flex; gap: 0.4rem; align-items: center }
+.name-tag .avatar { width: 1.5rem; height: 1.5rem; font-size: 0.62rem }
+.field-name { margin-bottom: 0.35rem; font-weight: 500 }
+
+/* A job's form, and its list of skills */
+.job-form { max-width: 52rem }
+.job-basics { display: grid; grid-template-columns: 3fr 2fr 7rem; gap: 1rem; margin-bottom: 1rem }
+.skill-fields { display: grid; grid-template-columns: 1fr 2fr auto; gap: 0.75rem 1rem; align-items: start }
+.whole-row { grid-column: 1 / -1 }
+.job-skills > li > div { flex: 1 1 18rem }
+
+@media (max-width: 40rem) {
+  .job-basics { grid-template-columns: 1fr }
+  .skill-fields { grid-template-columns: 1fr auto; grid-auto-flow: dense }
+  .skill-fields > :nth-child(2) { grid-column: 1 / -1 }
+}

@@ -3,10 +3,10 @@ import server/backend { Password, Session, User }
 import ../share/roles { Role }
 import ./state { database, State }
 
-pub data Me { name: Text, role: Role }
+pub data Me { id: Text, name: Text, role: Role }
 
 export query me(user: User, db: State) -> Me {
-  Me { name: db.name_of(user.id), role: roles.with_rank(user.role) }
+  Me { id: user.id, name: db.name_of(user.id), role: roles.with_rank(user.role) }
 }
 
 // Lets the sign-in screen of a new server say how to add its first admin.

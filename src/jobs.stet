@@ -6,12 +6,21 @@ import ./access
 import ./records { Job }
 import ./state { State }
 
-pub data ShownJob { key id: Text, details: JobDetails, manager: Text, is_mine: Bool }
+pub data Judge { key id: Text, name: Text }
+
+pub data ShownJob {
+  key id: Text,
+  details: JobDetails,
+  judges: List<Judge>,
+  manager: Text,
+  is_mine: Bool,
+}
 
 pub fn shown(db: State, user: User, id: Str, job: Job) -> ShownJob {
   ShownJob {
     id,
     details: job.details,
+    judges: job.details.judge_ids().map(it => Judge { id: it, name: db.name_of(it) }),
     manager: db.name_of(job.manager_id),
     is_mine: access.manages(user, job),
   }

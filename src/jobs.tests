@@ -1,3 +1,4 @@
+import test_tabs { BrowserTab, css }
 import server/scenarios { anonymous }
 import ../share/job_details { Skill }
 import ./main { play }
@@ -39,5 +40,57 @@ test "a job can't list a skill twice, a stranger, or its own manager" {
       and e.message == "One of those interviewers has no account."
     expect team.edit_job(job => job.skills[0].judge_ids.push(team.mia.id)) fails e
       and e.message.contains("can't interview for it")
+  })
+}
+
+// ## Through the page
+
+fn pick_judge(tab: BrowserTab, skill_number: Int, name: Str) {
+  tab.type("Qualified to judge skill {skill_number}", name)
+  tab.click(css("[role=option]", text: name))
+}
+
+test "a manager opens a job, and says who may judge each skill" with test_tabs {
+  play(() => {
+    _ = (member("ann"), member("bo"))
+    tab = member("mia", :manager).open_tab("/")
+    tab.click("Open a job")
+    tab.type("Title", "Chef")
+    tab.type("Openings", "0")
+    tab.type("Skill 1", "Sauces")
+    pick_judge(tab, 1, "ann")
+    pick_judge(tab, 1, "bo")
+    tab.click("Add a skill")
+    tab.type("Skill 2", "sauces")
+    pick_judge(tab, 2, "bo")
+    tab.click("Open the job")
+    expect tab.is_visible("Enter a number from 1 to 999.")
+    tab.type("Openings", "2")
+    tab.click("Open the job")
+    expect tab.is_visible("That skill is already listed.")
+    tab.type("Skill 2", "Pastry")
+    tab.click("Open the job")
+
+    expect tab.is_visible("2 openings · Managed by you")
+    expect tab.texts(css(".job-skills strong, .job-skills .name"))
+      == ["Sauces", "ann", "bo", "Pastry", "bo"]
+  })
+}
+
+test "a manager edits a job, and is warned about renaming a skill" with test_tabs {
+  play(() => {
+    team = hiring_team()
+    expect not team.ann.open_tab("/jobs/{team.job}").is_visible("Edit job")
+
+    tab = team.mia.open_tab("/jobs/{team.job}")
+    tab.click("Edit job")
+    tab.click("Remove skill 2")
+    tab.type("Skill 1", "CODING")
+    tab.type("Skill 2", "Speaking")
+    expect tab.texts(css(".alert"))
+      == ["A renamed skill starts untested. Marks for “Writing” won't count toward it."]
+    tab.click("Save")
+    expect team.details().skills.map(skill => "{skill.name} {skill.judge_ids.size}")
+      == ["CODING 3", "Speaking 2"]
   })
 }

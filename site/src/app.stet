@@ -3,6 +3,8 @@ import calls { CallError }
 import site
 import ./account_screen
 import ./home_screen
+import ./job_form
+import ./job_screen
 import ./layout { Layout }
 import ./people_screen
 import ./reset_screens
