@@ -36,6 +36,10 @@ main { overflow-wrap: break-word }
 .whole-row { grid-column: 1 / -1 }
 .job-skills > li > div { flex: 1 1 18rem }
 
+/* A candidate */
+.profile > .avatar { width: 3.25rem; height: 3.25rem; font-size: 1.15rem }
+.prose { max-width: 46rem; white-space: pre-line }
+
 @media (max-width: 40rem) {
   .job-basics { grid-template-columns: 1fr }
   .skill-fields { grid-template-columns: 1fr auto; grid-auto-flow: dense }

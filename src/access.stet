@@ -3,7 +3,7 @@
 import calls
 import server/backend { User }
 import ../share/roles { Role }
-import ./records { Job }
+import ./records { Candidate, Job }
 import ./state { State }
 
 pub fn check_admin(rank: Int) {
@@ -44,4 +44,23 @@ fn check_manages(user: User, job: Job) {
   if not manages(user, job) {
     fail calls.forbidden("Only this job's hiring manager can do that.")
   }
+}
+
+// ## Candidates
+
+// Returns the candidate and the job that they've applied for.
+pub fn visible_candidate(db: State, user: User, id: Str) -> (Candidate, Job) {
+  if db.candidates.get(id) is some(candidate)
+      and db.jobs.get(candidate.job_id) is some(job)
+      and may_see(user, job) {
+    return (candidate, job)
+  }
+
+  fail calls.not_found("There's no such candidate, or you aren't on their hiring team.")
+}
+
+pub fn managed_candidate(db: State, user: User, id: Str) -> (Candidate, Job) {
+  (candidate, job) = visible_candidate(db, user, id)
+  check_manages(user, job)
+  (candidate, job)
 }

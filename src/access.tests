@@ -2,11 +2,13 @@ import server/access_test { Customer }
 import server/scenarios { anonymous }
 import server/two_worlds
 import ../share/job_details { JobDetails, Skill }
+import ../share/profile { Profile }
 import ./account { signed_in }
 import ./main { play }
 import ./people { invited }
 import ./team { Member, member }
 import ./jobs
+import ./candidates
 
 // This fails if a user can see or change what's another's, or use what's only for a higher role. It
 // finds each export by itself.
@@ -36,7 +38,7 @@ test "an interviewer can't tell what a colleague's email address is" with scenar
 // List what a lower role may use after `except`, so that a route that's added later is refused too.
 const only_for_managers = """
   /_calls/* except /_calls/account/* /_calls/reset/* /_calls/session /_calls/sign_out
-  /_calls/jobs/list /_calls/jobs/one
+  /_calls/jobs/list /_calls/jobs/one /_calls/candidates/one
   """
 
 const only_for_admins = """
@@ -67,5 +69,6 @@ fn set_up_team(name: Str) -> Customer {
 
 fn set_up_job(name: Str, manager: Member, judge: Member) {
   skill = Skill { id: 1, name: "{name}'s skill", judge_ids: [judge.id] }
-  _ = manager.send(Server.jobs.open(JobDetails { title: "{name}'s job", skills: [skill] }))
+  job = manager.send(Server.jobs.open(JobDetails { title: "{name}'s job", skills: [skill] }))
+  _ = manager.send(Server.candidates.add(job, Profile { name: "{name}'s candidate" }))
 }

@@ -7,10 +7,11 @@
 import server/backend { After, Staff, Tx }
 import server/members
 import server/password_reset
+import ../share/profile { PersonName }
 import ../share/roles { Role }
 import ./access
 import ./account_mail
-import ./records { Colleague, PersonName }
+import ./records { Colleague }
 import ./state { database, State }
 
 // If the role went to whoever joined first, a stranger could take over a new server. If no admin

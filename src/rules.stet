@@ -9,7 +9,7 @@ pub State is saved_state.Stored {
 
   fn rules(before: State, after: State, edit tx: Tx) {
     // A new table won't compile until it's listed here.
-    State { colleagues, jobs } = after
+    State { colleagues, jobs, candidates } = after
 
     only_own_entry = colleagues.all_changes(before.colleagues, (id, _, _) => id == tx.user_id)
     tx.guard_rule(
@@ -30,5 +30,15 @@ pub State is saved_state.Stored {
     })
 
     tx.guard_rule("nobody interviews for a job that they've managed", managers_never_judge)
+
+    only_own_candidates = candidates.all_changes(before.candidates, (_, old_row, new_row) => {
+      job_id = old_row?.job_id else new_row?.job_id else ""
+      (new_row?.job_id else job_id) == job_id and before.jobs.get(job_id)?.manager_id == tx.user_id
+    })
+
+    tx.guard_rule(
+      "a candidate stays with one job, and only its manager changes them",
+      only_own_candidates,
+    )
   }
 }

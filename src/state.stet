@@ -6,11 +6,12 @@ import server/members
 import server/saved_state { Tx }
 import server/store
 import ../share/roles { Role }
-import ./records { Colleague, Job }
+import ./records { Candidate, CandidateIndexes, Colleague, Job }
 
 pub type State {
   pub colleagues: store.Table<Text, Colleague> = store.Table(),  // by account id
   pub jobs: store.Table<Text, Job> = store.Table(),
+  pub candidates: store.Table<Text, Candidate, store.InMemory, CandidateIndexes> = store.Table(),
 }
 
 pub State is store.Tables

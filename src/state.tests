@@ -1,6 +1,7 @@
 // These tests break each rule in rules.stet on purpose. The mutations never do, so nothing else
 // would notice if a rule were weakened or removed.
 import ../share/job_details { JobDetails, Skill }
+import ../share/profile { Profile }
 
 fn sample_job() -> Job {
   skills: List<Skill> = [
@@ -10,9 +11,14 @@ fn sample_job() -> Job {
   Job { details: JobDetails { title: "Engineer", skills }, manager_id: "mia" }
 }
 
+fn sample_candidate() -> Candidate {
+  Candidate { job_id: "job", profile: Profile { name: "Kim" } }
+}
+
 fn sample_state() -> State {
   var sample = State {}
   sample.jobs.insert("job", sample_job())
+  sample.candidates.insert("kim", sample_candidate())
   sample
 }
 
@@ -55,4 +61,14 @@ test "nobody interviews for a job that they've managed" {
     "mia",
     db => edit_job(edit db, job => job.details.skills[0].judge_ids.push("mia")),
   ).contains("they've managed")
+}
+
+test "a candidate stays with one job, and only its manager changes them" {
+  rule = "a candidate stays with one job, and only its manager changes them"
+  expect broken_rule("mia", db => db.candidates.put("new", sample_candidate())) == ""
+  expect broken_rule("max", db => db.candidates.put("new", sample_candidate())) == rule
+  expect broken_rule("ann", db => db.candidates.remove("kim")) == rule
+
+  moved = Candidate { ..sample_candidate(), job_id: "other" }
+  expect broken_rule("mia", db => db.candidates.put("kim", moved)) == rule
 }

@@ -8,9 +8,11 @@ import calls { Edit, ExportCall }
 import test_tabs { BrowserTab }
 import server/scenarios { TestClient }
 import ../share/job_details { JobDetails, Skill }
+import ../share/profile { Profile }
 import ../share/roles { Role }
 import ./jobs
 import ./people { invited }
+import ./candidates
 
 pub data Member { id: Text, client: TestClient }
 pub data Team { mia: Member, ann: Member, bo: Member, cy: Member, di: Member, job: Text }
@@ -48,4 +50,8 @@ pub fn Team.edit_job(self, change: fn(edit JobDetails)) {
   var changed = copy seen
   change(edit changed)
   _ = @mia.send(Server.jobs.update(@job, Edit.of(seen, changed)))
+}
+
+pub fn Team.add_candidate(self, name: Str) -> Text {
+  @mia.send(Server.candidates.add(@job, Profile { name }))
 }

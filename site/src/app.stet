@@ -2,6 +2,7 @@
 import calls { CallError }
 import site
 import ./account_screen
+import ./candidate_screen
 import ./home_screen
 import ./job_form
 import ./job_screen

@@ -1,0 +1,12 @@
+// What everyone on a job's hiring team may know about a candidate.
+import ./job_details { Line, Note }
+
+pub type PersonName = Text
+  where not it.is_blank() and it.char_count() <= 100, "Enter a name of up to 100 characters."
+
+pub type Link = Text
+  where it.size <= 1_000
+      and (it.is_empty() or it.starts_with("https://") or it.starts_with("http://")),
+    "Enter a link that begins with https://."
+
+pub data Profile { name: PersonName, headline: Line = "", link: Link = "", background: Note = "" }

@@ -1,0 +1,39 @@
+// One candidate.
+import avatar { Avatar }
+import icons { Icon }
+import ../../src/candidates { ShownCandidate }
+import ./layout { Shell }
+import ./parts { BackLink }
+import ./profile_dialogs { EditProfileDialog }
+
+view CandidateScreen(id: Text) at "/candidates/{id}" in Shell {
+  live candidate = await Server.candidates.one(id)
+
+  <title>{@candidate.profile.name}</title>
+  <BackLink href="/jobs/{@candidate.job.id}">{@candidate.job.details.title}</BackLink>
+  <ProfileHeader candidate={@candidate}/>
+}
+
+view ProfileHeader(candidate: ShownCandidate) {
+  live about = candidate.profile
+  var is_editing = false
+
+  <header class="profile">
+    <Avatar name={@about.name} aria-hidden="true"/>
+    <hgroup><h1>{@about.name}</h1><p>{@about.headline}</p></hgroup>
+    if not @about.link.is_empty() and safe_href(@about.link) is some(link) {
+      <a class="button ghost" href={link} target="_blank" rel="noreferrer">
+        <Icon name={icons.external_link}/>"Résumé"
+      </a>
+    }
+    if candidate.job.is_mine {
+      <button class="ghost" on.click={@is_editing = true}>
+        <Icon name={icons.pencil}/>"Edit profile"
+      </button>
+    }
+  </header>
+  if not @about.background.is_blank() { <p class="prose">{@about.background}</p> }
+  if @is_editing {
+    <EditProfileDialog candidate={candidate} on.close={@is_editing = false}/>
+  }
+}

@@ -1,0 +1,39 @@
+// Adding candidates, and their profiles. Nothing here depends on a mark.
+import calls { Edit }
+import server/backend { Tx, User }
+import ../share/profile { Profile }
+import ./access
+import ./jobs { ShownJob }
+import ./records { Candidate }
+import ./state { State }
+
+pub data ShownCandidate { key id: Text, profile: Profile, job: ShownJob }
+
+export query one(user: User, db: State, id: Text) -> ShownCandidate {
+  (candidate, job) = access.visible_candidate(db, user, id)
+  ShownCandidate {
+    id,
+    profile: candidate.profile,
+    job: jobs.shown(db, user, candidate.job_id, job),
+  }
+}
+
+export mutation add(
+  user: User,
+  edit db: State,
+  edit tx: Tx,
+  job_id: Text,
+  profile: Profile,
+) -> Text {
+  _ = access.managed_job(db, user, job_id)
+  id = tx.new_id()
+  db.candidates.insert(id, Candidate { job_id, profile })
+  id
+}
+
+export mutation update(user: User, edit db: State, id: Text, change: Edit<Profile>) -> Profile {
+  (candidate, _) = access.managed_candidate(db, user, id)
+  changed = Candidate { ..candidate, profile: change.over(candidate.profile) }
+  db.candidates.put(id, changed)
+  changed.profile
+}
