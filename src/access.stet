@@ -2,8 +2,9 @@
 // test the user themselves.
 import calls
 import server/backend { User }
+import server/private_rows
 import ../share/roles { Role }
-import ./records { Candidate, Job }
+import ./records { Candidate, Job, Scorecard }
 import ./state { State }
 
 pub fn check_admin(rank: Int) {
@@ -63,4 +64,29 @@ pub fn managed_candidate(db: State, user: User, id: Str) -> (Candidate, Job) {
   (candidate, job) = visible_candidate(db, user, id)
   check_manages(user, job)
   (candidate, job)
+}
+
+pub fn candidate_to_judge(db: State, user: User, id: Str) -> (Candidate, Job) {
+  (candidate, job) = visible_candidate(db, user, id)
+  if not job.details.has_judge(user.id) {
+    fail calls.forbidden("Only this job's interviewers can file a scorecard.")
+  }
+
+  (candidate, job)
+}
+
+// ## Marks
+
+// Returns a candidate's scorecards, or none while they're sealed from this user. It's the only way
+// that a query can read a mark.
+pub fn scorecards(db: State, user: User, candidate_id: Str) -> List<Scorecard>? {
+  job = try db.jobs.get(try db.candidates.get(candidate_id)?.job_id)
+  filed: List<Scorecard> = if db.scorecards.get(candidate_id) is some(row) {
+    row.read(private_rows.read_as(row.owner)) else []
+  } else {
+    []
+  }
+
+  has_filed = job.details.has_judge(user.id) and records.has_filed(filed, user.id)
+  if manages(user, job) or has_filed { filed } else { none }
 }

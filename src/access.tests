@@ -6,7 +6,7 @@ import ../share/profile { Profile }
 import ./account { signed_in }
 import ./main { play }
 import ./people { invited }
-import ./team { Member, member }
+import ./team { Member, filing, member }
 import ./jobs
 import ./candidates
 
@@ -38,7 +38,8 @@ test "an interviewer can't tell what a colleague's email address is" with scenar
 // List what a lower role may use after `except`, so that a route that's added later is refused too.
 const only_for_managers = """
   /_calls/* except /_calls/account/* /_calls/reset/* /_calls/session /_calls/sign_out
-  /_calls/jobs/list /_calls/jobs/one /_calls/candidates/one
+  /_calls/jobs/list /_calls/jobs/one /_calls/candidates/one /_calls/results/of
+  /_calls/scorecards/file
   """
 
 const only_for_admins = """
@@ -68,7 +69,8 @@ fn set_up_team(name: Str) -> Customer {
 }
 
 fn set_up_job(name: Str, manager: Member, judge: Member) {
-  skill = Skill { id: 1, name: "{name}'s skill", judge_ids: [judge.id] }
+  skill = Skill { id: 1, name: "{name}-skill", judge_ids: [judge.id] }
   job = manager.send(Server.jobs.open(JobDetails { title: "{name}'s job", skills: [skill] }))
-  _ = manager.send(Server.candidates.add(job, Profile { name: "{name}'s candidate" }))
+  candidate = manager.send(Server.candidates.add(job, Profile { name: "{name}'s candidate" }))
+  judge.send(filing(candidate, "+{name}-skill"))
 }

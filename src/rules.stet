@@ -9,7 +9,7 @@ pub State is saved_state.Stored {
 
   fn rules(before: State, after: State, edit tx: Tx) {
     // A new table won't compile until it's listed here.
-    State { colleagues, jobs, candidates } = after
+    State { colleagues, jobs, candidates, scorecards } = after
 
     only_own_entry = colleagues.all_changes(before.colleagues, (id, _, _) => id == tx.user_id)
     tx.guard_rule(
@@ -40,5 +40,34 @@ pub State is saved_state.Stored {
       "a candidate stays with one job, and only its manager changes them",
       only_own_candidates,
     )
+
+    only_adds_own = scorecards.all_changes(before.scorecards, (id, old_row, new_row) => {
+      adds_own_scorecard(unsealed(old_row), unsealed(new_row), tx.user_id)
+        and before.may_file(id, tx.user_id)
+    })
+
+    tx.guard_rule("interviewers add their own scorecards, and nobody changes one", only_adds_own)
+
+    marks_once = scorecards.all_changes(
+      before.scorecards,
+      (_, _, new_row) => marks_each_skill_once(unsealed(new_row), tx.user_id),
+    )
+    tx.guard_rule("nobody marks a candidate's skill twice", marks_once)
   }
+}
+
+fn adds_own_scorecard(earlier: [Scorecard], filed: [Scorecard], user_id: Str) -> Bool {
+  filed.size == earlier.size + 1
+    and filed[..earlier.size] == earlier
+    and filed[earlier.size].author_id == user_id
+}
+
+fn State.may_file(self, candidate_id: Str, user_id: Str) -> Bool {
+  candidate = @candidates.get(candidate_id) else return false
+  @jobs.get(candidate.job_id) is some(job) and job.details.has_judge(user_id)
+}
+
+fn marks_each_skill_once(filed: [Scorecard], user_id: Str) -> Bool {
+  own_marks = filed.filter(card => card.author_id == user_id).flat_map(card => card.marks)
+  Set.of(own_marks.map(mark => unicode.name_key(mark.skill))).size == own_marks.size
 }

@@ -2,16 +2,22 @@
 // the reply is sent. rules.stet has what every change has to obey.
 part rules
 
+import unicode
 import server/members
+import server/private_rows { Private }
 import server/saved_state { Tx }
 import server/store
 import ../share/roles { Role }
-import ./records { Candidate, CandidateIndexes, Colleague, Job }
+import ./records { Candidate, CandidateIndexes, Colleague, Job, Scorecard }
 
 pub type State {
   pub colleagues: store.Table<Text, Colleague> = store.Table(),  // by account id
   pub jobs: store.Table<Text, Job> = store.Table(),
   pub candidates: store.Table<Text, Candidate, store.InMemory, CandidateIndexes> = store.Table(),
+
+  // Each row has all of one candidate's scorecards, oldest first. Its key and its owner are the
+  // candidate's id. main.stet lists the only functions that can look inside one.
+  pub scorecards: store.Table<Text, Private<List<Scorecard>>> = store.Table(),
 }
 
 pub State is store.Tables
@@ -28,3 +34,14 @@ pub const store_options: saved_state.Options = saved_state.Options {
 }
 
 pub fn State.name_of(self, person_id: Str) -> Text { @colleagues.get(person_id)?.name else "" }
+
+pub fn State.add_scorecard(edit self, candidate_id: Str, take card: Scorecard) {
+  var filed = unsealed(@scorecards.get(candidate_id))
+  filed.push(card)
+  @scorecards.put(candidate_id, Private(candidate_id, filed))
+}
+
+fn unsealed(stored: Private<List<Scorecard>>?) -> List<Scorecard> {
+  row = stored else return []
+  row.read(private_rows.read_as(row.owner)) else []
+}

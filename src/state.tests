@@ -2,6 +2,7 @@
 // would notice if a rule were weakened or removed.
 import ../share/job_details { JobDetails, Skill }
 import ../share/profile { Profile }
+import ./team { sheet }
 
 fn sample_job() -> Job {
   skills: List<Skill> = [
@@ -71,4 +72,38 @@ test "a candidate stays with one job, and only its manager changes them" {
 
   moved = Candidate { ..sample_candidate(), job_id: "other" }
   expect broken_rule("mia", db => db.candidates.put("kim", moved)) == rule
+}
+
+pub fn card(author_id: Str, verdicts: Str) -> Scorecard {
+  Scorecard { author_id, filed_at: Moment.epoch(), marks: sheet(verdicts).marks() }
+}
+
+fn set_scorecards(edit db: State, take filed: List<Scorecard>) {
+  db.scorecards.put("kim", Private("kim", filed))
+}
+
+fn state_with(filed: [Scorecard]) -> State {
+  var db = sample_state()
+  set_scorecards(edit db, filed)
+  db
+}
+
+test "interviewers add their own scorecards, and nobody changes one" {
+  rule = "interviewers add their own scorecards, and nobody changes one"
+  before = state_with([card("ann", "+Coding")])
+  expect broken_rule("bo", before, db => db.add_scorecard("kim", card("bo", "-Coding"))) == ""
+  expect broken_rule("ann", before, db => db.add_scorecard("kim", card("bo", "-Coding"))) == rule
+  expect broken_rule("mia", before, db => db.add_scorecard("kim", card("mia", "-Coding"))) == rule
+  expect broken_rule("ann", before, db => set_scorecards(edit db, [card("ann", "-Coding")])) == rule
+  expect broken_rule(each("ann", "mia"), before, db => db.scorecards.remove("kim")) == rule
+
+  rewritten = [card("ann", "-Coding"), card("bo", "-Coding")]
+  expect broken_rule("bo", before, db => set_scorecards(edit db, rewritten)) == rule
+}
+
+test "nobody marks a candidate's skill twice" {
+  before = state_with([card("ann", "+Coding")])
+  expect broken_rule("ann", before, db => db.add_scorecard("kim", card("ann", "+Design"))) == ""
+  expect broken_rule("ann", before, db => db.add_scorecard("kim", card("ann", "+coding")))
+    .contains("twice")
 }

@@ -8,11 +8,13 @@ import calls { Edit, ExportCall }
 import test_tabs { BrowserTab }
 import server/scenarios { TestClient }
 import ../share/job_details { JobDetails, Skill }
+import ../share/marks { Sheet, SheetLine }
 import ../share/profile { Profile }
 import ../share/roles { Role }
 import ./jobs
 import ./people { invited }
 import ./candidates
+import ./scorecards
 
 pub data Member { id: Text, client: TestClient }
 pub data Team { mia: Member, ann: Member, bo: Member, cy: Member, di: Member, job: Text }
@@ -54,4 +56,18 @@ pub fn Team.edit_job(self, change: fn(edit JobDetails)) {
 
 pub fn Team.add_candidate(self, name: Str) -> Text {
   @mia.send(Server.candidates.add(@job, Profile { name }))
+}
+
+// The call that files a scorecard. "+Coding -Design" passes Coding and fails Design.
+pub fn filing(candidate_id: Str, verdicts: Str) -> ExportCall<()> {
+  Server.scorecards.file(candidate_id, sheet(verdicts))
+}
+
+pub fn sheet(verdicts: Str) -> Sheet {
+  lines = verdicts.words().list().map(word => SheetLine {
+    skill: word[1..],
+    verdict: if word.starts_with("+") { :passed } else { :failed },
+  })
+
+  Sheet { lines }
 }

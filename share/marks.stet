@@ -1,0 +1,21 @@
+// What an interviewer says about a candidate's skills.
+import ./job_details { Note, SkillName, max_skills }
+
+pub table Verdict | label: Str | tone: Literal {
+  passed          | "Pass"     | "success"
+  failed          | "Fail"     | "danger"
+}
+
+pub data Mark { skill: SkillName, verdict: Verdict, evidence: Note = "" }
+
+// A scorecard as it's filled in. A skill that wasn't tested has no verdict.
+pub data Sheet { lines: List<SheetLine>, summary: Note = "" } where lines.size <= max_skills
+pub data SheetLine { key skill: SkillName, verdict: Verdict? = none, evidence: Note = "" }
+
+pub fn Sheet.marks(self) -> List<Mark> {
+  @lines.filter_map(line => Mark {
+    skill: line.skill,
+    verdict: try line.verdict,
+    evidence: line.evidence,
+  })
+}

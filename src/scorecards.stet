@@ -1,0 +1,42 @@
+// Filing a scorecard. No refusal here depends on anyone else's marks, so trying tells nothing.
+import calls
+import server/backend { Tx, User }
+import ../share/job_details { Skill }
+import ../share/marks { Mark, Sheet }
+import ./access
+import ./records { Job, Scorecard }
+import ./state { State }
+
+export mutation file(user: User, edit db: State, edit tx: Tx, candidate_id: Text, sheet: Sheet) {
+  (_, job) = access.candidate_to_judge(db, user, candidate_id)
+  new_marks = sheet.marks()
+  if new_marks.is_empty() {
+    fail calls.invalid("Mark at least one skill as a pass or a fail.")
+  }
+
+  check_marks(new_marks, job, unmarked_skills(db, user, candidate_id, job))
+  db.add_scorecard(candidate_id, Scorecard {
+    author_id: tx.user_id,
+    filed_at: tx.now,
+    marks: new_marks,
+    summary: sheet.summary,
+  })
+}
+
+// The skills that the user hasn't marked for this candidate. Until they file, that's all of them.
+pub fn unmarked_skills(db: State, user: User, candidate_id: Str, job: Job) -> List<Skill> {
+  filed = access.scorecards(db, user, candidate_id) else []
+  job.details.skills.filter(skill => not records.has_marked(filed, user.id, skill))
+}
+
+fn check_marks(new_marks: [Mark], job: Job, take unmarked: List<Skill>) {
+  for mark in new_marks {
+    if not job.details.skills.any(skill => skill.is_named(mark.skill)) {
+      fail calls.invalid("{mark.skill} is no longer one of this job's skills.")
+    }
+
+    at = unmarked.find_where(skill => skill.is_named(mark.skill))
+      else fail calls.invalid("You've already marked {mark.skill}, and a mark can't be changed.")
+    _ = unmarked.remove(at)
+  }
+}

@@ -1,0 +1,101 @@
+import tasks
+import server/scenarios { kill, start }
+import ./main { play }
+import ./results
+import ./team { Member, filing, hiring_team, member }
+
+with scenarios
+
+fn authors_seen_by(reader: Member, candidate_id: Str) -> Text {
+  found = reader.send(Server.results.of(candidate_id)) else return "sealed"
+  found.scorecards.map(card => card.author).join(" ")
+}
+
+test "filing opens that candidate's marks to that interviewer, and nothing else" {
+  play(() => {
+    team = hiring_team()
+    (kim, lee) = (team.add_candidate("Kim"), team.add_candidate("Lee"))
+    expect authors_seen_by(team.bo, kim) == "sealed" and authors_seen_by(team.mia, kim) == ""
+    team.ann.send(filing(kim, "+Coding"))
+    team.ann.send(filing(lee, "+Coding"))
+    expect authors_seen_by(team.bo, kim) == "sealed" and authors_seen_by(team.mia, kim) == "ann"
+
+    team.bo.send(filing(kim, "-Design"))
+    expect authors_seen_by(team.bo, kim) == "ann bo"
+    expect authors_seen_by(team.bo, lee) == "sealed" and authors_seen_by(team.cy, kim) == "sealed"
+  })
+}
+
+test "a manager or an admin who interviews for someone else's job is as blind as anyone" {
+  play(() => {
+    team = hiring_team()
+    (kim, boss) = (team.add_candidate("Kim"), member("oz", each(:manager, :admin)))
+    team.edit_job(job => job.skills[0].judge_ids.push(boss.id))
+    team.ann.send(filing(kim, "+Coding"))
+    expect authors_seen_by(boss, kim) == "sealed"
+  })
+}
+
+test "a scorecard with no real mark is refused, so it can't be used to peek" {
+  play(() => {
+    team = hiring_team()
+    kim = team.add_candidate("Kim")
+    expect team.bo.refusal(filing(kim, "")) == "Mark at least one skill as a pass or a fail."
+    expect team.bo.refusal(filing(kim, "+Golf")) == "Golf is no longer one of this job's skills."
+    expect authors_seen_by(team.bo, kim) == "sealed"
+  })
+}
+
+test "a later scorecard can add a skill, but can't mark one again" {
+  play(() => {
+    team = hiring_team()
+    kim = team.add_candidate("Kim")
+    refusal = "You've already marked Coding, and a mark can't be changed."
+    expect team.bo.refusal(filing(kim, "+coding +Coding")) == refusal
+    team.bo.send(filing(kim, "+Coding"))
+    expect team.bo.refusal(filing(kim, "-Coding +Design")) == refusal
+    team.bo.send(filing(kim, "+Design"))
+    expect team.mia.send(Server.results.of(kim))?.scorecards.map(it => it.was_blind)
+      == [true, false]
+  })
+}
+
+test "only the job's interviewers can file" {
+  play(() => {
+    team = hiring_team()
+    kim = team.add_candidate("Kim")
+    expect team.mia.refusal(filing(kim, "+Coding"))
+      == "Only this job's interviewers can file a scorecard."
+    expect member("oz").send(filing(kim, "+Coding")) fails e and e.kind is :not_found
+
+    team.di.send(filing(kim, "+Writing"))
+    team.edit_job(job => job.skills[2].judge_ids.retain(id => id != team.di.id))
+    expect team.di.send(filing(kim, "+Coding")) fails e and e.kind is :not_found
+    expect team.di.send(Server.results.of(kim)) fails e and e.kind is :not_found
+  })
+}
+
+test "scorecards that are filed at the same moment are all kept" {
+  play(() => {
+    team = hiring_team()
+    (kim, judges) = (team.add_candidate("Kim"), [team.ann, team.bo, team.cy])
+    simulate(only: [], () => {
+      _ = tasks.map_index(3, at => judges[at].refusal(filing(kim, "+Coding")))
+    })
+
+    expect authors_seen_by(team.mia, kim).words().list().sorted() == ["ann", "bo", "cy"]
+  })
+}
+
+test "a scorecard is filed once, even if it's sent again after the server is killed" {
+  play(() => {
+    team = hiring_team()
+    kim = team.add_candidate("Kim")
+    same_call = team.ann.client.with_header("idempotency-key", "k1")
+    same_call.send(filing(kim, "+Coding"))
+    kill()
+    start([])
+    same_call.send(filing(kim, "+Coding"))
+    expect authors_seen_by(team.mia, kim) == "ann" and authors_seen_by(team.bo, kim) == "sealed"
+  })
+}
