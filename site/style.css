@@ -39,8 +39,32 @@ main { overflow-wrap: break-word }
 /* A candidate */
 .profile > .avatar { width: 3.25rem; height: 3.25rem; font-size: 1.15rem }
 .prose { max-width: 46rem; white-space: pre-line }
+.candidate { display: grid; grid-template-columns: minmax(0, 1fr) 23rem; gap: 2rem; align-items: start }
+.candidate > .stack > h2:not(:first-child) { margin-top: 1rem }
+.sealed { display: grid; gap: 0.5rem; justify-items: center; padding: 2.5rem 1.5rem; border-radius: var(--radius); background: var(--muted); text-align: center }
+.sealed > svg { width: 2rem; height: 2rem; color: var(--primary-text) }
+.sealed > p { max-width: 26rem }
+
+/* Marks and standings */
+.standing-untested { background: none; color: var(--muted-foreground); outline: 1px dashed; outline-offset: -1px }
+.verdict { display: inline-flex; gap: 0.25rem; align-items: center; font-weight: 500 }
+.skill-results { margin: 0; padding: 0; border: 1px solid var(--border); border-radius: var(--radius); background: var(--card); list-style: none }
+.skill-results > li { display: grid; gap: 0.6rem; margin: 0; padding: 1rem 1.15rem }
+.skill-results > li + li { border-top: 1px solid var(--border) }
+.skill-heading { display: flex; gap: 1rem; justify-content: space-between; align-items: start }
+.mark { display: grid; grid-template-columns: 10.5rem 3.75rem minmax(0, 1fr); gap: 0.15rem 0.75rem; align-items: start; line-height: 1.5rem }
+.mark.advisory .verdict { color: var(--muted-foreground) }
+.scorecard { display: grid; gap: 0.35rem }
+.scorecard > p { margin-inline-start: 1.9rem }
+
+@media (max-width: 62rem) {
+  .candidate { grid-template-columns: minmax(0, 1fr) }
+  .candidate > aside { order: -1 }
+}
 
 @media (max-width: 40rem) {
+  .mark { grid-template-columns: 1fr auto }
+  .mark > div { grid-column: 1 / -1 }
   .job-basics { grid-template-columns: 1fr }
   .skill-fields { grid-template-columns: 1fr auto; grid-auto-flow: dense }
   .skill-fields > :nth-child(2) { grid-column: 1 / -1 }

@@ -1,39 +1,46 @@
 // A candidate's marks, and what's worked out from them. All of it comes from `access.scorecards`,
 // so an interviewer gets none of it until they've filed.
 import server/backend { User }
+import ../share/job_details { Skill }
 import ../share/marks { Mark }
+import ../share/tally { Tally }
 import ./access
+import ./coverage
 import ./records { Scorecard }
 import ./state { State }
 
 // `was_blind` is false if its author had filed before, and so could see the other marks.
-pub data ShownScorecard {
-  author: Text,
-  filed_at: Moment,
-  was_blind: Bool,
-  marks: List<Mark>,
-  summary: Text,
-}
+pub data ShownMark { author: Text, mark: Mark, is_qualified: Bool, was_blind: Bool }
 
-pub data Results { scorecards: List<ShownScorecard> }
+pub data SkillResult { tally: Tally, bar: Text, marks: List<ShownMark> }
+pub data ShownScorecard { author: Text, filed_at: Moment, marks: List<Mark>, summary: Text }
+pub data Results { skills: List<SkillResult>, scorecards: List<ShownScorecard> }
 
 export query of(user: User, db: State, candidate_id: Text) -> Results? {
-  _ = access.visible_candidate(db, user, candidate_id)
+  (_, job) = access.visible_candidate(db, user, candidate_id)
   filed = try access.scorecards(db, user, candidate_id)
-  Results { scorecards: shown_scorecards(filed, filed.map(card => db.name_of(card.author_id))) }
-}
-
-fn shown_scorecards(filed: [Scorecard], authors: [Text]) -> List<ShownScorecard> {
-  var shown = List<ShownScorecard>()
-  for at, card in filed {
-    shown.push(ShownScorecard {
-      author: authors[at],
+  Results {
+    skills: job.details.skills.map(skill => skill_result(db, skill, filed)),
+    scorecards: filed.map(card => ShownScorecard {
+      author: db.name_of(card.author_id),
       filed_at: card.filed_at,
-      was_blind: not records.has_filed(filed[..at], card.author_id),
       marks: card.marks,
       summary: card.summary,
+    }),
+  }
+}
+
+fn skill_result(db: State, skill: Skill, filed: [Scorecard]) -> SkillResult {
+  var shown = List<ShownMark>()
+  for at, card in filed {
+    mark = card.marks.first_where(it => skill.is_named(it.skill)) else continue
+    shown.push(ShownMark {
+      author: db.name_of(card.author_id),
+      mark,
+      is_qualified: skill.judge_ids.has(card.author_id),
+      was_blind: not records.has_filed(filed[..at], card.author_id),
     })
   }
 
-  shown
+  SkillResult { tally: coverage.tally_of(skill, filed), bar: skill.bar, marks: shown }
 }

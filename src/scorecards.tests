@@ -55,8 +55,7 @@ test "a later scorecard can add a skill, but can't mark one again" {
     team.bo.send(filing(kim, "+Coding"))
     expect team.bo.refusal(filing(kim, "-Coding +Design")) == refusal
     team.bo.send(filing(kim, "+Design"))
-    expect team.mia.send(Server.results.of(kim))?.scorecards.map(it => it.was_blind)
-      == [true, false]
+    expect authors_seen_by(team.mia, kim) == "bo bo"
   })
 }
 

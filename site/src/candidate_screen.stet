@@ -2,16 +2,29 @@
 import avatar { Avatar }
 import icons { Icon }
 import ../../src/candidates { ShownCandidate }
+import ../../src/results
 import ./layout { Shell }
 import ./parts { BackLink }
 import ./profile_dialogs { EditProfileDialog }
+import ./results_view { ResultsView }
+import ./sealed { Sealed }
 
 view CandidateScreen(id: Text) at "/candidates/{id}" in Shell {
   live candidate = await Server.candidates.one(id)
+  live found = await Server.results.of(id)
 
   <title>{@candidate.profile.name}</title>
   <BackLink href="/jobs/{@candidate.job.id}">{@candidate.job.details.title}</BackLink>
   <ProfileHeader candidate={@candidate}/>
+  <div class="candidate">
+    <div class="stack">
+      if @found is some(found) {
+        <ResultsView found={found}/>
+      } else {
+        <Sealed candidate={@candidate}/>
+      }
+    </div>
+  </div>
 }
 
 view ProfileHeader(candidate: ShownCandidate) {
