@@ -57,6 +57,13 @@ main { overflow-wrap: break-word }
 .scorecard { display: grid; gap: 0.35rem }
 .scorecard > p { margin-inline-start: 1.9rem }
 
+/* Filling in a scorecard */
+.scorecard-form { max-width: 48rem }
+.scorecard-form .skill-heading { flex-wrap: wrap }
+.scorecard-form .skill-heading > :first-child { flex: 1 1 16rem }
+.choose-passed[aria-pressed=true] { background: var(--success); color: var(--background) }
+.choose-failed[aria-pressed=true] { background: var(--destructive); color: var(--background) }
+
 @media (max-width: 62rem) {
   .candidate { grid-template-columns: minmax(0, 1fr) }
   .candidate > aside { order: -1 }

@@ -1,11 +1,31 @@
 // Filing a scorecard. No refusal here depends on anyone else's marks, so trying tells nothing.
 import calls
 import server/backend { Tx, User }
-import ../share/job_details { Skill }
+import ../share/job_details { Skill, SkillName }
 import ../share/marks { Mark, Sheet }
 import ./access
 import ./records { Job, Scorecard }
 import ./state { State }
+
+pub data SkillToMark { name: SkillName, bar: Text, is_qualified: Bool }
+pub data MyPart { has_filed: Bool, unmarked: List<SkillToMark> }
+
+// Gives none to the job's manager, who doesn't interview.
+export query my_part(user: User, db: State, candidate_id: Text) -> MyPart? {
+  (_, job) = access.visible_candidate(db, user, candidate_id)
+  if access.manages(user, job) { return none }
+
+  unmarked = unmarked_skills(db, user, candidate_id, job).map(skill => SkillToMark {
+    name: skill.name,
+    bar: skill.bar,
+    is_qualified: skill.judge_ids.has(user.id),
+  })
+
+  MyPart {
+    has_filed: access.scorecards(db, user, candidate_id) is not none,
+    unmarked: unmarked.sorted_by(skill => not skill.is_qualified),
+  }
+}
 
 export mutation file(user: User, edit db: State, edit tx: Tx, candidate_id: Text, sheet: Sheet) {
   (_, job) = access.candidate_to_judge(db, user, candidate_id)
@@ -24,7 +44,7 @@ export mutation file(user: User, edit db: State, edit tx: Tx, candidate_id: Text
 }
 
 // The skills that the user hasn't marked for this candidate. Until they file, that's all of them.
-pub fn unmarked_skills(db: State, user: User, candidate_id: Str, job: Job) -> List<Skill> {
+fn unmarked_skills(db: State, user: User, candidate_id: Str, job: Job) -> List<Skill> {
   filed = access.scorecards(db, user, candidate_id) else []
   job.details.skills.filter(skill => not records.has_marked(filed, user.id, skill))
 }

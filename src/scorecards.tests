@@ -1,5 +1,6 @@
 import tasks
-import server/scenarios { kill, start }
+import test_tabs { css }
+import server/scenarios { kill, start, wait }
 import ./main { play }
 import ./results
 import ./team { Member, filing, hiring_team, member }
@@ -96,5 +97,59 @@ test "a scorecard is filed once, even if it's sent again after the server is kil
     start([])
     same_call.send(filing(kim, "+Coding"))
     expect authors_seen_by(team.mia, kim) == "ann" and authors_seen_by(team.bo, kim) == "sealed"
+  })
+}
+
+// ## Through the page
+
+test "an interviewer writes a scorecard, and then sees the others" with test_tabs {
+  play(() => {
+    team = hiring_team()
+    kim = team.add_candidate("Kim")
+    team.bo.send(filing(kim, "-Coding"))
+    tab = team.ann.open_tab("/candidates/{kim}")
+    expect tab.is_visible("Marks are sealed") and tab.count(css(".standing, .mark")) == 0
+
+    tab.click("Write your scorecard")
+    tab.click("File scorecard")
+    expect tab.is_visible("Mark at least one skill as a pass or a fail.")
+    tab.click("Coding: Pass")
+    tab.type("Evidence for Coding", "Found the bug.")
+    tab.click("Design: Pass")
+    tab.click("Design: Not tested")
+    tab.click("Writing: Fail")
+    tab.reload()
+    tab.click("File scorecard")
+    expect tab.is_visible("Coding: Pass. Writing: Fail. You can't change them afterward.")
+    tab.set_network(each(:ok, :lost_reply(1)))
+    tab.click("File them")
+    wait(45s)
+
+    expect tab.texts(css(".standing")) == ["Disputed 1–1", "Untested", "Failed"]
+    expect tab.texts(css(".scorecard .name")) == ["bo", "ann"] and tab.is_visible("Found the bug.")
+    tab.click("Mark more skills")
+    expect tab.texts(css("form h2")) == ["Design"]
+    tab.click("Design: Pass")
+    tab.click("File scorecard")
+    tab.click("File them")
+    expect tab.address() == "/candidates/{kim}" and not tab.is_visible("Mark more skills")
+  })
+}
+
+test "a scorecard can still be filed if a skill is dropped while it's being written"
+    with test_tabs {
+  play(() => {
+    team = hiring_team()
+    kim = team.add_candidate("Kim")
+    tab = team.ann.open_tab("/candidates/{kim}/scorecard")
+    tab.click("Coding: Pass")
+    tab.click("Writing: Fail")
+    team.edit_job(job => { _ = job.skills.remove(0) })
+    wait(15s)
+    expect tab.is_visible("This can no longer be marked. Choose Not tested to file the rest.")
+    tab.click("Coding: Not tested")
+    tab.click("File scorecard")
+    tab.click("File them")
+    expect tab.texts(css(".standing")) == ["Untested", "Failed"]
   })
 }

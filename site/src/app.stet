@@ -9,6 +9,7 @@ import ./job_screen
 import ./layout { Layout }
 import ./people_screen
 import ./reset_screens
+import ./scorecard_screen
 import ./sign_in { Welcome }
 
 // A half-written scorecard shouldn't stay on a shared computer.

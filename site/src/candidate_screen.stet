@@ -3,7 +3,9 @@ import avatar { Avatar }
 import icons { Icon }
 import ../../src/candidates { ShownCandidate }
 import ../../src/results
+import ../../src/scorecards
 import ./layout { Shell }
+import ./my_interview { MyInterview }
 import ./parts { BackLink }
 import ./profile_dialogs { EditProfileDialog }
 import ./results_view { ResultsView }
@@ -12,6 +14,7 @@ import ./sealed { Sealed }
 view CandidateScreen(id: Text) at "/candidates/{id}" in Shell {
   live candidate = await Server.candidates.one(id)
   live found = await Server.results.of(id)
+  live mine = await Server.scorecards.my_part(id)
 
   <title>{@candidate.profile.name}</title>
   <BackLink href="/jobs/{@candidate.job.id}">{@candidate.job.details.title}</BackLink>
@@ -24,6 +27,9 @@ view CandidateScreen(id: Text) at "/candidates/{id}" in Shell {
         <Sealed candidate={@candidate}/>
       }
     </div>
+    <aside class="stack">
+      if @mine is some(mine) { <MyInterview candidate={@candidate} mine={mine}/> }
+    </aside>
   </div>
 }
 

@@ -1,0 +1,20 @@
+// An interviewer's own part in a candidate's interviews.
+import ../../src/candidates { ShownCandidate }
+import ../../src/scorecards { MyPart }
+
+pub view MyInterview(candidate: ShownCandidate, mine: MyPart) {
+  <div class="card stack my-interview">
+    <h2>"Your interview"</h2>
+    if not mine.has_filed {
+      <p class="muted">"Once you've filed your scorecard, you'll see everyone else's."</p>
+      <a class="button primary" href="/candidates/{candidate.id}/scorecard">
+        "Write your scorecard"
+      </a>
+    } else {
+      <p class="muted">"You've filed your scorecard, and its marks are final."</p>
+      if not mine.unmarked.is_empty() {
+        <a class="button" href="/candidates/{candidate.id}/scorecard">"Mark more skills"</a>
+      }
+    }
+  </div>
+}
