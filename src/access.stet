@@ -3,7 +3,9 @@
 import calls
 import server/backend { User }
 import server/private_rows
+import ../share/profile { Profile }
 import ../share/roles { Role }
+import ../share/stage { Stage }
 import ./records { Candidate, Job, Scorecard }
 import ./state { State }
 
@@ -49,8 +51,36 @@ fn check_manages(user: User, job: Job) {
 
 // ## Candidates
 
-// Returns the candidate and the job that they've applied for.
-pub fn visible_candidate(db: State, user: User, id: Str) -> (Candidate, Job) {
+// The part of a candidate that their whole hiring team may see. It leaves out how their interviews
+// ended, since an offer or a decline would hint at the marks.
+pub data Applicant { job_id: Text, profile: Profile, is_interviewing: Bool }
+
+pub fn visible_candidate(db: State, user: User, id: Str) -> (Applicant, Job) {
+  (candidate, job) = find_candidate(db, user, id)
+  Candidate { job_id, profile, .. } = candidate
+  (Applicant { job_id, profile, is_interviewing: candidate.stage is :interviewing }, job)
+}
+
+pub fn manages_candidate(db: State, user: User, id: Str) -> Bool {
+  manages(user, find_candidate(db, user, id).1)
+}
+
+pub fn managed_candidate(db: State, user: User, id: Str) -> (Candidate, Job) {
+  (candidate, job) = find_candidate(db, user, id)
+  check_manages(user, job)
+  (candidate, job)
+}
+
+pub fn candidate_to_judge(db: State, user: User, id: Str) -> (Applicant, Job) {
+  (applicant, job) = visible_candidate(db, user, id)
+  if not job.details.has_judge(user.id) {
+    fail calls.forbidden("Only this job's interviewers can file a scorecard.")
+  }
+
+  (applicant, job)
+}
+
+fn find_candidate(db: State, user: User, id: Str) -> (Candidate, Job) {
   if db.candidates.get(id) is some(candidate)
       and db.jobs.get(candidate.job_id) is some(job)
       and may_see(user, job) {
@@ -58,21 +88,6 @@ pub fn visible_candidate(db: State, user: User, id: Str) -> (Candidate, Job) {
   }
 
   fail calls.not_found("There's no such candidate, or you aren't on their hiring team.")
-}
-
-pub fn managed_candidate(db: State, user: User, id: Str) -> (Candidate, Job) {
-  (candidate, job) = visible_candidate(db, user, id)
-  check_manages(user, job)
-  (candidate, job)
-}
-
-pub fn candidate_to_judge(db: State, user: User, id: Str) -> (Candidate, Job) {
-  (candidate, job) = visible_candidate(db, user, id)
-  if not job.details.has_judge(user.id) {
-    fail calls.forbidden("Only this job's interviewers can file a scorecard.")
-  }
-
-  (candidate, job)
 }
 
 // ## Marks
@@ -89,4 +104,10 @@ pub fn scorecards(db: State, user: User, candidate_id: Str) -> List<Scorecard>? 
 
   has_filed = job.details.has_judge(user.id) and records.has_filed(filed, user.id)
   if manages(user, job) or has_filed { filed } else { none }
+}
+
+// A decision is drawn from the marks, so it's sealed for as long as they are.
+pub fn stage_of(db: State, user: User, candidate_id: Str) -> Stage? {
+  _ = try scorecards(db, user, candidate_id)
+  db.candidates.get(candidate_id)?.stage
 }

@@ -1,19 +1,29 @@
-// Adding candidates, and their profiles. Nothing here depends on a mark.
+// Adding candidates, and their profiles.
 import calls { Edit }
 import server/backend { Tx, User }
 import ../share/profile { Profile }
+import ../share/stage { Stage }
 import ./access
 import ./jobs { ShownJob }
 import ./records { Candidate }
 import ./state { State }
 
-pub data ShownCandidate { key id: Text, profile: Profile, job: ShownJob }
+// `stage` is none while it's sealed from the user.
+pub data ShownCandidate {
+  key id: Text,
+  profile: Profile,
+  is_interviewing: Bool,
+  stage: Stage?,
+  job: ShownJob,
+}
 
 export query one(user: User, db: State, id: Text) -> ShownCandidate {
   (candidate, job) = access.visible_candidate(db, user, id)
   ShownCandidate {
     id,
     profile: candidate.profile,
+    is_interviewing: candidate.is_interviewing,
+    stage: access.stage_of(db, user, id),
     job: jobs.shown(db, user, candidate.job_id, job),
   }
 }

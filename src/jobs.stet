@@ -52,6 +52,12 @@ export mutation update(
   var job = access.managed_job(db, user, id)
   job.details = change.over(job.details)
   check_skills(db, job)
+
+  offers = db.offers_for(id)
+  if job.details.openings < offers {
+    fail calls.invalid("This job already has {offers} offers.", field: "openings")
+  }
+
   db.jobs.put(id, job)
   job.details
 }

@@ -3,17 +3,29 @@ import server/store
 import ../share/job_details { JobDetails, Note, Skill }
 import ../share/marks { Mark, Verdict }
 import ../share/profile { PersonName, Profile }
+import ../share/stage { Stage }
 
 pub data Colleague { name: PersonName }
 
 pub data Job { details: JobDetails, manager_id: Text }
 
-pub data Candidate { job_id: Text, profile: Profile }
+pub data Decision { stage: Stage, manager_id: Text, at: Moment, reason: Note }
 
-pub data CandidateIndexes { job: store.Index<Text> }
+pub data Candidate {
+  job_id: Text,
+  profile: Profile,
+  stage: Stage = :interviewing,
+  history: List<Decision> = [],
+}
+
+// Both are by the job's id. `offer` has only the candidates who take up one of its openings.
+pub data CandidateIndexes { job: store.Index<Text>, offer: store.Index<Text> }
 
 pub CandidateIndexes is store.Indexes<Text, Candidate> {
-  fn add_keys(edit self, _id: Text, candidate: Candidate) { @job.add(candidate.job_id) }
+  fn add_keys(edit self, _id: Text, candidate: Candidate) {
+    @job.add(candidate.job_id)
+    if candidate.stage.takes_opening { @offer.add(candidate.job_id) }
+  }
 }
 
 // Filing one opens the other marks to its author, so it can't be blank.

@@ -53,6 +53,37 @@ pub State is saved_state.Stored {
       (_, _, new_row) => marks_each_skill_once(unsealed(new_row), tx.user_id),
     )
     tx.guard_rule("nobody marks a candidate's skill twice", marks_once)
+
+    stages_in_order = candidates.all_changes(before.candidates, (_, old_row, new_row) => {
+      (from, to) = (old_row?.stage else :interviewing, new_row?.stage else return true)
+      from == to or from.can_become(to)
+    })
+
+    tx.guard_rule("a candidate moves one stage at a time", stages_in_order)
+
+    judged_first = candidates.all_changes(before.candidates, (id, old_row, new_row) => {
+      candidate = new_row else return true
+      if not candidate.stage.needs_marks or old_row?.stage == candidate.stage { return true }
+      jobs.get(candidate.job_id) is some(job) and is_fully_judged(job, unsealed(scorecards.get(id)))
+    })
+
+    tx.guard_rule("no offer or decline while a skill lacks a qualified mark", judged_first)
+  }
+
+  // This is also tested on all the saved rows when a new release starts.
+  fn invariants(before: State, after: State, edit checks: saved_state.Checks) {
+    new_offers_fit = after.candidates.all_changes(before.candidates, (_, old_row, new_row) => {
+      candidate = new_row else return true
+      if not candidate.stage.takes_opening or old_row?.stage.takes_opening == true { return true }
+      after.offers_fit(candidate.job_id)
+    })
+
+    openings_suffice = after.jobs.all_changes(before.jobs, (id, old_job, new_job) => {
+      previous = old_job else return true
+      new_job?.details.openings == previous.details.openings or after.offers_fit(id)
+    })
+
+    checks.guard_rule("offers never outnumber the openings", new_offers_fit and openings_suffice)
   }
 }
 
@@ -64,10 +95,23 @@ fn adds_own_scorecard(earlier: [Scorecard], filed: [Scorecard], user_id: Str) ->
 
 fn State.may_file(self, candidate_id: Str, user_id: Str) -> Bool {
   candidate = @candidates.get(candidate_id) else return false
-  @jobs.get(candidate.job_id) is some(job) and job.details.has_judge(user_id)
+  candidate.stage is :interviewing
+    and @jobs.get(candidate.job_id) is some(job)
+    and job.details.has_judge(user_id)
 }
 
 fn marks_each_skill_once(filed: [Scorecard], user_id: Str) -> Bool {
   own_marks = filed.filter(card => card.author_id == user_id).flat_map(card => card.marks)
   Set.of(own_marks.map(mark => unicode.name_key(mark.skill))).size == own_marks.size
+}
+
+// This doesn't use coverage.stet, or one mistake there would change both the code and its rule.
+fn is_fully_judged(job: Job, filed: [Scorecard]) -> Bool {
+  job.details.skills.all(skill => filed.any(card => {
+    skill.judge_ids.has(card.author_id) and card.marks.any(mark => skill.is_named(mark.skill))
+  }))
+}
+
+fn State.offers_fit(self, job_id: Str) -> Bool {
+  @jobs.get(job_id) is some(job) and @offers_for(job_id) <= job.details.openings
 }

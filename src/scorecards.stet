@@ -28,7 +28,11 @@ export query my_part(user: User, db: State, candidate_id: Text) -> MyPart? {
 }
 
 export mutation file(user: User, edit db: State, edit tx: Tx, candidate_id: Text, sheet: Sheet) {
-  (_, job) = access.candidate_to_judge(db, user, candidate_id)
+  (candidate, job) = access.candidate_to_judge(db, user, candidate_id)
+  if not candidate.is_interviewing {
+    fail calls.invalid("Interviews with {candidate.profile.name} have ended.")
+  }
+
   new_marks = sheet.marks()
   if new_marks.is_empty() {
     fail calls.invalid("Mark at least one skill as a pass or a fail.")

@@ -8,7 +8,7 @@ import server/private_rows { Private }
 import server/saved_state { Tx }
 import server/store
 import ../share/roles { Role }
-import ./records { Candidate, CandidateIndexes, Colleague, Job, Scorecard }
+import ./records { Candidate, CandidateIndexes, Colleague, Decision, Job, Scorecard }
 
 pub type State {
   pub colleagues: store.Table<Text, Colleague> = store.Table(),  // by account id
@@ -34,6 +34,20 @@ pub const store_options: saved_state.Options = saved_state.Options {
 }
 
 pub fn State.name_of(self, person_id: Str) -> Text { @colleagues.get(person_id)?.name else "" }
+
+// Counts the offers that are out, and those that have been accepted.
+pub fn State.offers_for(self, job_id: Str) -> Int { @candidates.count_by(it => it.offer, job_id) }
+
+pub fn State.record_decision(
+  edit self,
+  id: Str,
+  take candidate: Candidate,
+  take decision: Decision,
+) {
+  candidate.stage = decision.stage
+  candidate.history.push(decision)
+  @candidates.put(id, candidate)
+}
 
 pub fn State.add_scorecard(edit self, candidate_id: Str, take card: Scorecard) {
   var filed = unsealed(@scorecards.get(candidate_id))

@@ -2,6 +2,7 @@
 // would notice if a rule were weakened or removed.
 import ../share/job_details { JobDetails, Skill }
 import ../share/profile { Profile }
+import ../share/stage { Stage }
 import ./team { sheet }
 
 fn sample_job() -> Job {
@@ -106,4 +107,37 @@ test "nobody marks a candidate's skill twice" {
   expect broken_rule("ann", before, db => db.add_scorecard("kim", card("ann", "+Design"))) == ""
   expect broken_rule("ann", before, db => db.add_scorecard("kim", card("ann", "+coding")))
     .contains("twice")
+}
+
+fn set_stage(edit db: State, id: Str, to: Stage) {
+  db.candidates.put(id, Candidate { ..sample_candidate(), stage: to })
+}
+
+test "a candidate moves one stage at a time" {
+  expect broken_rule("mia", db => set_stage(edit db, "kim", :withdrawn)) == ""
+  expect broken_rule("mia", db => set_stage(edit db, each("kim", "new"), :hired))
+    .contains("one stage")
+}
+
+test "no offer or decline while a skill lacks a qualified mark" {
+  next = each(Stage.offered, Stage.declined)
+  (by_ann, by_bo) =
+    (state_with([card("ann", "+Coding +Design")]), state_with([card("bo", "+Coding -Design")]))
+  expect broken_rule("mia", by_bo, db => set_stage(edit db, "kim", next)) == ""
+  expect broken_rule("mia", by_bo, db => set_stage(edit db, "new", next)).contains("qualified mark")
+  expect broken_rule("mia", by_ann, db => set_stage(edit db, "kim", next))
+    .contains("qualified mark")
+}
+
+test "offers never outnumber the openings" {
+  rule = "offers never outnumber the openings"
+  var before = state_with([card("bo", "+Coding +Design")])
+  set_stage(edit before, "lee", each(Stage.offered, Stage.hired))
+  expect broken_rule("mia", before, db => set_stage(edit db, "kim", :offered)) == rule
+
+  edit_job(edit before, job => { job.details.openings = 2 })
+  expect broken_rule("mia", before, db => set_stage(edit db, "kim", :offered)) == ""
+  set_stage(edit before, "kim", :offered)
+  expect broken_rule("mia", before, db => edit_job(edit db, job => { job.details.openings = 1 }))
+    == rule
 }

@@ -4,13 +4,15 @@
 //     Coding    ann, bo, cy
 //     Design    bo, cy
 //     Writing   ann, di
-import calls { Edit, ExportCall }
+import calls { Edit, ExportCall, Seen }
 import test_tabs { BrowserTab }
 import server/scenarios { TestClient }
 import ../share/job_details { JobDetails, Skill }
 import ../share/marks { Sheet, SheetLine }
 import ../share/profile { Profile }
 import ../share/roles { Role }
+import ../share/stage { Stage }
+import ./decisions { Options }
 import ./jobs
 import ./people { invited }
 import ./candidates
@@ -56,6 +58,23 @@ pub fn Team.edit_job(self, change: fn(edit JobDetails)) {
 
 pub fn Team.add_candidate(self, name: Str) -> Text {
   @mia.send(Server.candidates.add(@job, Profile { name }))
+}
+
+// Adds a candidate who has passed every skill.
+pub fn Team.judged_candidate(self, name: Str) -> Text {
+  id = @add_candidate(name)
+  @ann.send(filing(id, "+Coding +Writing"))
+  @bo.send(filing(id, "+Design"))
+  id
+}
+
+pub fn Team.options(self, candidate_id: Str) -> Options {
+  @mia.send(Server.decisions.options(candidate_id)) else panic("Mia is the manager")
+}
+
+// The call that moves a candidate on, from what Mia would see now.
+pub fn Team.deciding(self, candidate_id: Str, next: Stage) -> ExportCall<()> {
+  Server.decisions.decide(Seen.of(@options(candidate_id).basis), next, "")
 }
 
 // The call that files a scorecard. "+Coding -Design" passes Coding and fails Design.

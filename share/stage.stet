@@ -1,0 +1,25 @@
+// Where a candidate is in the pipeline.
+
+// `needs_marks` says that every skill has to have been judged first.
+pub table Stage | label: Str     | tone: Literal | takes_opening: Bool | needs_marks: Bool {
+  interviewing  | "Interviewing" | "primary"     | false               | false
+  offered       | "Offer made"   | "primary"     | true                | true
+  hired         | "Hired"        | "success"     | true                | false
+  declined      | "Declined"     | ""            | false               | true
+  withdrawn     | "Withdrawn"    | ""            | false               | false
+}
+
+pub table Stage.can_become(self, next: Stage) -> Bool {
+  :interviewing                       | :offered or :declined => true
+  :offered                            | :hired                => true
+  :interviewing or :offered or :hired | :withdrawn            => true
+  :offered or :declined or :withdrawn | :interviewing         => true
+  _                                   | _                     => false
+}
+
+// There's no way to take an opening that skips the marks.
+claim every from: Stage {
+  every to: Stage {
+    if from.can_become(to) and to.takes_opening { from.takes_opening or to.needs_marks }
+  }
+}

@@ -1,0 +1,103 @@
+// Offers, declines, and the other ways that a candidate moves on.
+import calls { Seen }
+import server/backend { Tx, User }
+import ../share/job_details { Note }
+import ../share/stage { Stage }
+import ../share/tally { Tally, skills_with }
+import ./access
+import ./coverage
+import ./records { Candidate, Decision, Job }
+import ./state { State }
+
+// What a manager saw when they decided. If any of it has changed since, they're asked to look
+// again. `revision` notices a candidate who has been moved and then moved back.
+pub data Basis { key candidate_id: Text, stage: Stage, revision: Int, tallies: List<Tally> }
+
+// A stage that can come next, and why it can't yet, if it can't.
+pub data Choice { key stage: Stage, obstacle: Text? }
+
+pub data PastDecision { stage: Stage, by: Text, at: Moment, reason: Text }
+
+pub data Options {
+  basis: Basis,
+  openings_left: Int,
+  choices: List<Choice>,
+  history: List<PastDecision>,
+}
+
+// Gives none to anyone but the job's manager.
+export query options(user: User, db: State, candidate_id: Text) -> Options? {
+  if not access.manages_candidate(db, user, candidate_id) { return none }
+  (candidate, job) = access.managed_candidate(db, user, candidate_id)
+  basis = basis_for(db, user, candidate_id, candidate, job)
+  openings_left = job.details.openings - db.offers_for(candidate.job_id)
+  Options {
+    basis,
+    openings_left,
+    choices: Stage.all
+      .filter(next => candidate.stage.can_become(next))
+      .map(next => Choice { stage: next, obstacle: obstacle(basis, next, openings_left) }),
+    history: candidate.history.reversed().map(past => PastDecision {
+      stage: past.stage,
+      by: db.name_of(past.manager_id),
+      at: past.at,
+      reason: past.reason,
+    }),
+  }
+}
+
+export mutation decide(
+  user: User,
+  edit db: State,
+  edit tx: Tx,
+  seen: Seen<Basis>,
+  next: Stage,
+  reason: Note,
+) {
+  id = seen.value.candidate_id
+  (candidate, job) = access.managed_candidate(db, user, id)
+  basis = basis_for(db, user, id, candidate, job)
+  seen.check_unchanged(basis)
+
+  openings_left = job.details.openings - db.offers_for(candidate.job_id)
+  if obstacle(basis, next, openings_left) is some(why) { fail calls.invalid(why) }
+
+  db.record_decision(id, candidate, Decision {
+    stage: next,
+    manager_id: user.id,
+    at: tx.now,
+    reason,
+  })
+}
+
+fn basis_for(db: State, user: User, id: Str, candidate: Candidate, job: Job) -> Basis {
+  filed = access.scorecards(db, user, id) else panic("a job's manager sees all of its marks")
+  Basis {
+    candidate_id: id,
+    stage: candidate.stage,
+    revision: candidate.history.size,
+    tallies: coverage.tallies(job.details.skills, filed),
+  }
+}
+
+fn obstacle(basis: Basis, next: Stage, openings_left: Int) -> Text? {
+  // The rules would all hold if every offer were refused, so this says exactly when one isn't.
+  claim if basis.stage is :interviewing and next is :offered {
+    (result is none)
+      == (openings_left > 0 and every it in basis.tallies { it.passes + it.failures > 0 })
+  }
+
+  if not basis.stage.can_become(next) {
+    return "A candidate can't go from “{basis.stage.label}” to “{next.label}”."
+  }
+
+  if next.needs_marks and basis.tallies.any(it => it.standing() is :untested) {
+    return "No qualified interviewer has judged {skills_with(basis.tallies, :untested).join(", ")} yet."
+  }
+
+  if next is :offered and openings_left <= 0 {
+    return "Every opening already has an offer. Add an opening, or take an offer back."
+  }
+
+  none
+}
