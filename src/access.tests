@@ -1,3 +1,4 @@
+import calls { Seen }
 import server/access_test { Customer }
 import server/scenarios { anonymous }
 import server/two_worlds
@@ -9,6 +10,7 @@ import ./people { invited }
 import ./team { Member, filing, member }
 import ./jobs
 import ./candidates
+import ./decisions
 
 // This fails if a user can see or change what's another's, or use what's only for a higher role. It
 // finds each export by itself.
@@ -69,8 +71,12 @@ fn set_up_team(name: Str) -> Customer {
 }
 
 fn set_up_job(name: Str, manager: Member, judge: Member) {
-  skill = Skill { id: 1, name: "{name}-skill", judge_ids: [judge.id] }
-  job = manager.send(Server.jobs.open(JobDetails { title: "{name}'s job", skills: [skill] }))
+  skills = [1, 2].map(id => Skill { id, name: "{name}-skill-{id}", judge_ids: [judge.id] })
+  job = manager.send(Server.jobs.open(JobDetails { title: "{name}'s job", skills }))
   candidate = manager.send(Server.candidates.add(job, Profile { name: "{name}'s candidate" }))
-  judge.send(filing(candidate, "+{name}-skill"))
+  judge.send(filing(candidate, "+{name}-skill-1"))
+
+  dropout = manager.send(Server.candidates.add(job, Profile { name: "{name}'s dropout" }))
+  basis = manager.send(Server.decisions.options(dropout))?.basis else never
+  manager.send(Server.decisions.decide(Seen.of(basis), :withdrawn, "{name}'s reason"))
 }

@@ -1,5 +1,6 @@
 import tasks
-import server/scenarios { kill, start }
+import test_tabs { css }
+import server/scenarios { kill, start, wait }
 import ./main { play }
 import ./team { filing, hiring_team }
 
@@ -90,5 +91,50 @@ test "no scorecard is taken after a decision, unless interviews are reopened" {
     expect team.cy.refusal(filing(kim, "+Coding")) == "Interviews with Kim have ended."
     team.mia.send(team.deciding(kim, :interviewing))
     team.cy.send(filing(kim, "+Coding"))
+  })
+}
+
+// ## Through the page
+
+test "a manager sees why they can't decide yet, and then offers and hires" with test_tabs {
+  play(() => {
+    team = hiring_team()
+    kim = team.add_candidate("Kim")
+    team.ann.send(filing(kim, "+Coding -Writing"))
+    tab = team.mia.open_tab("/candidates/{kim}")
+    expect tab.is_disabled("Make an offer") and tab.is_disabled("Decline")
+    expect tab.is_visible("No qualified interviewer has judged Design yet.")
+    expect tab.is_visible("1 opening left")
+
+    team.bo.send(filing(kim, "-Coding +Design"))
+    tab.reload()
+    tab.click("Make an offer")
+    expect tab.texts(css("dialog .alert")) == ["Failed: Writing", "Disputed: Coding"]
+    tab.type(css("textarea"), "Writing can be taught.")
+    tab.click("Confirm")
+    expect tab.is_visible("0 openings left") and tab.texts(css(".stage")) == ["Offer made"]
+
+    tab.click("They accepted")
+    tab.click("Confirm")
+    expect tab.texts(css(".history strong, .history p"))
+      == ["Hired", "Offer made", "Writing can be taught."]
+    expect team.ann.open_tab("/candidates/{kim}").texts(css(".stage")) == ["Hired"]
+    expect team.cy.open_tab("/candidates/{kim}").texts(css(".stage")) == ["Interviews ended"]
+  })
+}
+
+test "an offer is stopped once if a mark arrives while it's being confirmed" with test_tabs {
+  play(() => {
+    team = hiring_team()
+    kim = team.judged_candidate("Kim")
+    tab = team.mia.open_tab("/candidates/{kim}")
+    tab.click("Make an offer")
+    team.cy.send(filing(kim, "-Design"))
+    wait(15s)
+    tab.click("Confirm")
+    expect tab.has_text(css("dialog"), "has changed since") and tab.is_visible("Disputed: Design")
+    expect team.options(kim).basis.stage is :interviewing
+    tab.click("Confirm")
+    expect team.options(kim).basis.stage is :offered
   })
 }

@@ -2,8 +2,11 @@
 import avatar { Avatar }
 import icons { Icon }
 import ../../src/candidates { ShownCandidate }
+import ../../src/decisions
 import ../../src/results
 import ../../src/scorecards
+import ./badges { StageBadge }
+import ./decision_card { DecisionCard }
 import ./layout { Shell }
 import ./my_interview { MyInterview }
 import ./parts { BackLink }
@@ -15,6 +18,7 @@ view CandidateScreen(id: Text) at "/candidates/{id}" in Shell {
   live candidate = await Server.candidates.one(id)
   live found = await Server.results.of(id)
   live mine = await Server.scorecards.my_part(id)
+  live options = await Server.decisions.options(id)
 
   <title>{@candidate.profile.name}</title>
   <BackLink href="/jobs/{@candidate.job.id}">{@candidate.job.details.title}</BackLink>
@@ -29,6 +33,9 @@ view CandidateScreen(id: Text) at "/candidates/{id}" in Shell {
     </div>
     <aside class="stack">
       if @mine is some(mine) { <MyInterview candidate={@candidate} mine={mine}/> }
+      if @options is some(options) {
+        <DecisionCard name={@candidate.profile.name} options={options}/>
+      }
     </aside>
   </div>
 }
@@ -39,7 +46,13 @@ view ProfileHeader(candidate: ShownCandidate) {
 
   <header class="profile">
     <Avatar name={@about.name} aria-hidden="true"/>
-    <hgroup><h1>{@about.name}</h1><p>{@about.headline}</p></hgroup>
+    <hgroup>
+      <h1>{@about.name}</h1>
+      <p class="row">
+        <StageBadge current={candidate.stage} is_interviewing={candidate.is_interviewing}/>
+        {@about.headline}
+      </p>
+    </hgroup>
     if not @about.link.is_empty() and safe_href(@about.link) is some(link) {
       <a class="button ghost" href={link} target="_blank" rel="noreferrer">
         <Icon name={icons.external_link}/>"Résumé"

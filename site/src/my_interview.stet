@@ -5,7 +5,9 @@ import ../../src/scorecards { MyPart }
 pub view MyInterview(candidate: ShownCandidate, mine: MyPart) {
   <div class="card stack my-interview">
     <h2>"Your interview"</h2>
-    if not mine.has_filed {
+    if not candidate.is_interviewing {
+      <p class="muted">"Interviews have ended, so no more scorecards can be filed."</p>
+    } else if not mine.has_filed {
       <p class="muted">"Once you've filed your scorecard, you'll see everyone else's."</p>
       <a class="button primary" href="/candidates/{candidate.id}/scorecard">
         "Write your scorecard"

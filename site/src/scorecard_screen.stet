@@ -21,6 +21,9 @@ view ScorecardScreen(id: Text) at "/candidates/{id}/scorecard" in Shell {
     <h1>"Scorecard for {@name}"</h1>
     <p>"{@candidate.job.details.title}. Mark only the skills that you tested."</p>
   </hgroup>
+  if not @candidate.is_interviewing {
+    <p class="alert warning">"Interviews have ended, so no more scorecards can be filed."</p>
+  }
   match @mine {
     none => <p class="empty">"Only this job's interviewers can file a scorecard."</p>
     some(mine) if mine.unmarked.is_empty() => <p class="empty">"You've marked every skill."</p>
