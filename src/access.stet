@@ -6,7 +6,7 @@ import server/private_rows
 import ../share/profile { Profile }
 import ../share/roles { Role }
 import ../share/stage { Stage }
-import ./records { Candidate, Job, Scorecard }
+import ./records { Candidate, Job, Request, Scorecard }
 import ./state { State }
 
 pub fn check_admin(rank: Int) {
@@ -106,8 +106,20 @@ pub fn scorecards(db: State, user: User, candidate_id: Str) -> List<Scorecard>? 
   if manages(user, job) or has_filed { filed } else { none }
 }
 
+// For a candidate who came from `managed_candidate`.
+pub fn managed_scorecards(db: State, user: User, candidate_id: Str) -> List<Scorecard> {
+  scorecards(db, user, candidate_id) else panic("a job's manager sees all of its marks")
+}
+
 // A decision is drawn from the marks, so it's sealed for as long as they are.
 pub fn stage_of(db: State, user: User, candidate_id: Str) -> Stage? {
   _ = try scorecards(db, user, candidate_id)
   db.candidates.get(candidate_id)?.stage
+}
+
+// ## Requests
+// Who else has been asked, and for what, would show which skills aren't settled.
+
+pub fn own_request(db: State, user: User, candidate_id: Str) -> Request? {
+  db.requests.get((candidate_id, user.id))
 }

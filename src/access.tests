@@ -7,7 +7,7 @@ import ../share/profile { Profile }
 import ./account { signed_in }
 import ./main { play }
 import ./people { invited }
-import ./team { Member, filing, member }
+import ./team { Member, asking, filing, member }
 import ./jobs
 import ./candidates
 import ./decisions
@@ -53,11 +53,10 @@ const only_for_admins = """
 // work, it prints a line to add here.
 fn set_up_team(name: Str) -> Customer {
   (manager, judge) = (member(name, :manager), member("judge-{name}"))
-  set_up_job(name, manager, judge)
-
   (signed_out, admin) = (invited("old-{name}").0, signed_in("admin"))
   expect signed_out.post("/_calls/sign_out", "").status() == 204
   (leaver, leaver_id) = invited("left-{name}", :manager)
+  set_up_job(name, manager, judge)
   Customer {
     people: [manager.client, judge.client],
     staff: [copy admin],
@@ -75,6 +74,7 @@ fn set_up_job(name: Str, manager: Member, judge: Member) {
   job = manager.send(Server.jobs.open(JobDetails { title: "{name}'s job", skills }))
   candidate = manager.send(Server.candidates.add(job, Profile { name: "{name}'s candidate" }))
   judge.send(filing(candidate, "+{name}-skill-1"))
+  manager.send(asking(candidate, judge, "{name}-skill-2"))
 
   dropout = manager.send(Server.candidates.add(job, Profile { name: "{name}'s dropout" }))
   basis = manager.send(Server.decisions.options(dropout))?.basis else never

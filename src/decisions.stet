@@ -71,7 +71,7 @@ export mutation decide(
 }
 
 fn basis_for(db: State, user: User, id: Str, candidate: Candidate, job: Job) -> Basis {
-  filed = access.scorecards(db, user, id) else panic("a job's manager sees all of its marks")
+  filed = access.managed_scorecards(db, user, id)
   Basis {
     candidate_id: id,
     stage: candidate.stage,

@@ -4,6 +4,7 @@ import server/backend { Tx, User }
 import ../share/job_details { JobDetails }
 import ./access
 import ./records { Job }
+import ./requests
 import ./state { State }
 
 pub data Judge { key id: Text, name: Text }
@@ -59,6 +60,7 @@ export mutation update(
   }
 
   db.jobs.put(id, job)
+  requests.drop_outdated(edit db, id, job)
   job.details
 }
 

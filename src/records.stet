@@ -1,6 +1,7 @@
 // The rows that the server saves. The page never gets these, but only what a query makes of them.
+import time
 import server/store
-import ../share/job_details { JobDetails, Note, Skill }
+import ../share/job_details { JobDetails, Note, Skill, SkillName }
 import ../share/marks { Mark, Verdict }
 import ../share/profile { PersonName, Profile }
 import ../share/stage { Stage }
@@ -42,4 +43,13 @@ pub fn has_filed(filed: [Scorecard], person_id: Str) -> Bool {
 
 pub fn has_marked(filed: [Scorecard], person_id: Str, skill: Skill) -> Bool {
   filed.any(card => card.author_id == person_id and card.verdict_on(skill) is not none)
+}
+
+// An interview that a manager has asked for, and whose scorecard hasn't come yet.
+pub data Request { skills: List<SkillName>, due: time.Date? }
+
+pub data RequestIndexes { interviewer: store.Index<Text> }
+
+pub RequestIndexes is store.Indexes<(Text, Text), Request> {
+  fn add_keys(edit self, key: (Text, Text), _request: Request) { @interviewer.add(key.1) }
 }

@@ -7,6 +7,7 @@ import ./candidates
 import ./decisions
 import ./jobs
 import ./people
+import ./requests
 import ./reset
 import ./results
 import ./scorecards
@@ -26,6 +27,7 @@ pub fn add(edit router: backend.Router) {
   decisions.add_routes(edit router)
   jobs.add_routes(edit router)
   people.add_routes(edit router)
+  requests.add_routes(edit router)
   reset.add_routes(edit router)
   results.add_routes(edit router)
   scorecards.add_routes(edit router)

@@ -9,7 +9,7 @@ pub State is saved_state.Stored {
 
   fn rules(before: State, after: State, edit tx: Tx) {
     // A new table won't compile until it's listed here.
-    State { colleagues, jobs, candidates, scorecards } = after
+    State { colleagues, jobs, candidates, scorecards, requests } = after
 
     only_own_entry = colleagues.all_changes(before.colleagues, (id, _, _) => id == tx.user_id)
     tx.guard_rule(
@@ -68,6 +68,14 @@ pub State is saved_state.Stored {
     })
 
     tx.guard_rule("no offer or decline while a skill lacks a qualified mark", judged_first)
+
+    only_managers_ask = requests.all_changes(before.requests, (key, _, new_row) => {
+      if new_row is none { return true }
+      candidate = candidates.get(key.0) else return false
+      jobs.get(candidate.job_id)?.manager_id == tx.user_id
+    })
+
+    tx.guard_rule("only a job's manager asks for an interview", only_managers_ask)
   }
 
   // This is also tested on all the saved rows when a new release starts.

@@ -1,5 +1,6 @@
 // Filing a scorecard. No refusal here depends on anyone else's marks, so trying tells nothing.
 import calls
+import time
 import server/backend { Tx, User }
 import ../share/job_details { Skill, SkillName }
 import ../share/marks { Mark, Sheet }
@@ -7,23 +8,27 @@ import ./access
 import ./records { Job, Scorecard }
 import ./state { State }
 
-pub data SkillToMark { name: SkillName, bar: Text, is_qualified: Bool }
-pub data MyPart { has_filed: Bool, unmarked: List<SkillToMark> }
+pub data SkillToMark { name: SkillName, bar: Text, is_qualified: Bool, is_asked: Bool }
+pub data MyRequest { skills: List<Text>, due: time.Date? }
+pub data MyPart { has_filed: Bool, request: MyRequest?, unmarked: List<SkillToMark> }
 
 // Gives none to the job's manager, who doesn't interview.
 export query my_part(user: User, db: State, candidate_id: Text) -> MyPart? {
   (_, job) = access.visible_candidate(db, user, candidate_id)
   if access.manages(user, job) { return none }
 
+  request = access.own_request(db, user, candidate_id)
   unmarked = unmarked_skills(db, user, candidate_id, job).map(skill => SkillToMark {
     name: skill.name,
     bar: skill.bar,
     is_qualified: skill.judge_ids.has(user.id),
+    is_asked: request?.skills.has(skill.name) == true,
   })
 
   MyPart {
     has_filed: access.scorecards(db, user, candidate_id) is not none,
-    unmarked: unmarked.sorted_by(skill => not skill.is_qualified),
+    request: request.map(it => MyRequest { skills: it.skills, due: it.due }),
+    unmarked: unmarked.sorted_by(skill => (not skill.is_asked, not skill.is_qualified)),
   }
 }
 
@@ -45,6 +50,9 @@ export mutation file(user: User, edit db: State, edit tx: Tx, candidate_id: Text
     marks: new_marks,
     summary: sheet.summary,
   })
+
+  // If they skipped a skill that they were asked for, it goes back to needing a follow-up.
+  db.requests.remove((candidate_id, tx.user_id))
 }
 
 // The skills that the user hasn't marked for this candidate. Until they file, that's all of them.

@@ -8,7 +8,9 @@ import server/private_rows { Private }
 import server/saved_state { Tx }
 import server/store
 import ../share/roles { Role }
-import ./records { Candidate, CandidateIndexes, Colleague, Decision, Job, Scorecard }
+import ./records {
+  Candidate, CandidateIndexes, Colleague, Decision, Job, Request, RequestIndexes, Scorecard,
+}
 
 pub type State {
   pub colleagues: store.Table<Text, Colleague> = store.Table(),  // by account id
@@ -18,6 +20,9 @@ pub type State {
   // Each row has all of one candidate's scorecards, oldest first. Its key and its owner are the
   // candidate's id. main.stet lists the only functions that can look inside one.
   pub scorecards: store.Table<Text, Private<List<Scorecard>>> = store.Table(),
+
+  // The key is the candidate's id and the interviewer's.
+  pub requests: store.Table<(Text, Text), Request, store.InMemory, RequestIndexes> = store.Table(),
 }
 
 pub State is store.Tables
@@ -47,6 +52,7 @@ pub fn State.record_decision(
   candidate.stage = decision.stage
   candidate.history.push(decision)
   @candidates.put(id, candidate)
+  _ = @requests.remove_range(:under(id))
 }
 
 pub fn State.add_scorecard(edit self, candidate_id: Str, take card: Scorecard) {

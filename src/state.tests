@@ -141,3 +141,10 @@ test "offers never outnumber the openings" {
   expect broken_rule("mia", before, db => edit_job(edit db, job => { job.details.openings = 1 }))
     == rule
 }
+
+test "only a job's manager asks for an interview" {
+  request = Request { skills: ["Coding"], due: none }
+  expect broken_rule("mia", db => db.requests.put(("kim", "bo"), request)) == ""
+  expect broken_rule(each("bo", "max"), db => db.requests.put(("kim", "bo"), request))
+    .contains("asks for")
+}

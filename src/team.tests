@@ -6,6 +6,7 @@
 //     Writing   ann, di
 import calls { Edit, ExportCall, Seen }
 import test_tabs { BrowserTab }
+import time
 import server/scenarios { TestClient }
 import ../share/job_details { JobDetails, Skill }
 import ../share/marks { Sheet, SheetLine }
@@ -15,6 +16,7 @@ import ../share/stage { Stage }
 import ./decisions { Options }
 import ./jobs
 import ./people { invited }
+import ./requests { Seat }
 import ./candidates
 import ./scorecards
 
@@ -89,4 +91,10 @@ pub fn sheet(verdicts: Str) -> Sheet {
   })
 
   Sheet { lines }
+}
+
+// The call that asks one interviewer to test some skills, such as "Coding Design".
+pub fn asking(candidate_id: Str, judge: Member, skills: Str, due: Str = "") -> ExportCall<()> {
+  seat = Seat { person_id: judge.id, skills: skills.words().list().map(name => Text(name)) }
+  Server.requests.ask(candidate_id, [seat], time.Date.parse(due))
 }

@@ -1,0 +1,87 @@
+// Asking colleagues to interview a candidate. A request doesn't say why a skill needs testing, so
+// a follow-up looks just like a first interview.
+import calls
+import time
+import server/backend { Tx, User }
+import ../share/job_details { SkillName }
+import ./access
+import ./records { Job, Request, Scorecard }
+import ./state { State }
+
+// One interviewer, and the skills that they're to test.
+pub data Seat { key person_id: Text, skills: List<SkillName> }
+
+// Asking someone who has already been asked adds to their skills.
+export mutation ask(
+  user: User,
+  edit db: State,
+  edit tx: Tx,
+  candidate_id: Text,
+  seats: List<Seat>,
+  due: time.Date?,
+) {
+  (candidate, job) = access.managed_candidate(db, user, candidate_id)
+  if candidate.stage is not :interviewing {
+    fail calls.invalid("Interviews with {candidate.profile.name} have ended.")
+  }
+
+  // The manager's day may be up to twelve hours behind the server's.
+  if due is some(day) and day < time.date(tx.now - 12h) {
+    fail calls.invalid("That date has already passed.", field: "due")
+  }
+
+  filed = access.managed_scorecards(db, user, candidate_id)
+  for seat in seats {
+    check_seat(db, job, filed, seat)
+    earlier = db.requests.get((candidate_id, seat.person_id))
+    skills = qualified_among(job, seat.person_id, (earlier?.skills else []) + seat.skills)
+    db.requests.put((candidate_id, seat.person_id), Request { skills, due: due else earlier?.due })
+  }
+}
+
+export mutation cancel(user: User, edit db: State, candidate_id: Text, person_id: Text) {
+  _ = access.managed_candidate(db, user, candidate_id)
+  db.requests.remove((candidate_id, person_id))
+}
+
+// After a job is edited, nobody stays asked for a skill that it has dropped, or that they may no
+// longer judge.
+pub fn drop_outdated(edit db: State, job_id: Str, job: Job) {
+  for candidate_id in db.candidates.all_with_key(it => it.job, job_id).keys() {
+    for (key, request) in db.requests.all().under(candidate_id).to_list() {
+      skills = qualified_among(job, key.1, request.skills)
+      if skills.is_empty() {
+        db.requests.remove(key)
+      } else {
+        db.requests.put(key, Request { ..request, skills })
+      }
+    }
+  }
+}
+
+// Those of `names` that the person may judge, in the job's order.
+fn qualified_among(job: Job, person_id: Str, names: [SkillName]) -> List<SkillName> {
+  job.details.skills
+    .filter(skill => skill.judge_ids.has(person_id) and names.any(name => skill.is_named(name)))
+    .map(skill => skill.name)
+}
+
+fn check_seat(db: State, job: Job, filed: [Scorecard], seat: Seat) {
+  if not job.details.has_judge(seat.person_id) {
+    fail calls.invalid("Choose one of this job's interviewers.")
+  }
+
+  person = db.name_of(seat.person_id)
+  if seat.skills.is_empty() { fail calls.invalid("Choose at least one skill to test.") }
+  for name in seat.skills {
+    skill = job.details.skills.first_where(it => it.is_named(name))
+      else fail calls.invalid("{name} is no longer one of this job's skills.")
+    if not skill.judge_ids.has(seat.person_id) {
+      fail calls.invalid("{person} isn't qualified to judge {name}.")
+    }
+
+    if records.has_marked(filed, seat.person_id, skill) {
+      fail calls.invalid("{person} has already marked {name}.")
+    }
+  }
+}

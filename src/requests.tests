@@ -1,0 +1,66 @@
+import server/scenarios
+import ./main { play }
+import ./team { Member, asking, filing, hiring_team }
+import ./scorecards
+
+with scenarios
+
+fn asked_of(judge: Member, candidate_id: Str) -> Text {
+  judge.send(Server.scorecards.my_part(candidate_id))?.request?.skills.join(" ") else "nothing"
+}
+
+test "a second request adds to the first" {
+  play(() => {
+    team = hiring_team()
+    kim = team.add_candidate("Kim")
+    team.mia.send(asking(kim, team.bo, "Design"))
+    team.mia.send(asking(kim, team.bo, "Coding Design"))
+    expect asked_of(team.bo, kim) == "Coding Design" and asked_of(team.cy, kim) == "nothing"
+  })
+}
+
+test "a request ends when it's answered, canceled or no longer needed" {
+  play(() => {
+    team = hiring_team()
+    (kim, lee) = (team.add_candidate("Kim"), team.add_candidate("Lee"))
+    for id in [kim, lee] { team.mia.send(asking(id, team.bo, "Coding Design")) }
+    match each(0..3) {
+      0 => team.bo.send(filing(kim, "+Coding"))
+      1 => team.mia.send(Server.requests.cancel(kim, team.bo.id))
+      else => team.mia.send(team.deciding(kim, :withdrawn))
+    }
+
+    expect asked_of(team.bo, kim) == "nothing" and asked_of(team.bo, lee) == "Coding Design"
+  })
+}
+
+test "a request loses the skills that its interviewer may no longer judge" {
+  play(() => {
+    team = hiring_team()
+    kim = team.add_candidate("Kim")
+    team.mia.send(asking(kim, team.bo, "Coding Design"))
+    team.mia.send(asking(kim, team.cy, "Design"))
+    team.edit_job(job => job.skills[1].judge_ids.clear())
+    expect asked_of(team.bo, kim) == "Coding" and asked_of(team.cy, kim) == "nothing"
+  })
+}
+
+test "a request that makes no sense is refused, with the reason" {
+  play(() => {
+    team = hiring_team()
+    (kim, mia) = (team.add_candidate("Kim"), team.mia)
+    team.ann.send(filing(kim, "+Coding"))
+    expect mia.refusal(asking(kim, team.ann, "")) == "Choose at least one skill to test."
+    expect mia.refusal(asking(kim, team.ann, "Design")) == "ann isn't qualified to judge Design."
+    expect mia.refusal(asking(kim, team.ann, "Coding")) == "ann has already marked Coding."
+    expect mia.refusal(asking(kim, team.bo, "Coding", due: "2027-02-27"))
+      == "That date has already passed."
+
+    not_yours = "Only this job's hiring manager can do that."
+    expect team.ann.refusal(asking(kim, team.bo, "Coding")) == not_yours
+    expect team.ann.refusal(Server.requests.cancel(kim, team.bo.id)) == not_yours
+
+    mia.send(team.deciding(kim, :withdrawn))
+    expect mia.refusal(asking(kim, team.bo, "Coding")) == "Interviews with Kim have ended."
+  })
+}
