@@ -1,0 +1,64 @@
+// Chooses who should follow up on a candidate's untested and disputed skills.
+import ../share/job_details { Skill }
+import ./coverage
+import ./records { Scorecard, has_filed, has_marked }
+import ./set_cover { Helper }
+
+// Someone who can take an interview. `workload` is how many they've been asked for, in all jobs.
+pub data Interviewer { id: Text, workload: Int }
+
+// Returns the id of whoever should test each skill, or none where nobody can.
+pub fn assign(skills: [Skill], filed: [Scorecard], available: [Interviewer]) -> List<Text?> {
+  claim result.size == skills.size
+
+  // Each person is available, and is qualified to add a mark. A skill is left without anyone only
+  // if there's no such person.
+  claim every at in 0..skills.size {
+    if result[at] is some(id) {
+      can_add_mark(skills[at], filed, id) and any person in available { person.id == id }
+    } else {
+      every person in available { not can_add_mark(skills[at], filed, person.id) }
+    }
+  }
+
+  chosen = shortest_panel(skills, filed, available)
+  skills.map(skill => pick(eligible(skill, filed, available), chosen))
+}
+
+fn can_add_mark(skill: Skill, filed: [Scorecard], person_id: Str) -> Bool {
+  claim if result { skill.judge_ids.has(person_id) }
+
+  skill.judge_ids.has(person_id) and not has_marked(filed, person_id, skill)
+}
+
+// A tie should be broken by someone who doesn't know how the others voted, if there is anyone.
+fn eligible(skill: Skill, filed: [Scorecard], available: [Interviewer]) -> List<Interviewer> {
+  able = available.filter(person => can_add_mark(skill, filed, person.id))
+  blind = able.filter(person => not has_filed(filed, person.id))
+  is_disputed = coverage.tally_of(skill, filed).standing() is :disputed
+  if is_disputed and not blind.is_empty() { blind } else { able }
+}
+
+// The search always chooses one of `able`. Preferring its choice, rather than relying on it, means
+// that the claims above don't depend on the search.
+fn pick(able: [Interviewer], chosen: [Interviewer]) -> Text? {
+  able.first_where(person => chosen.has(person))?.id else able.first()?.id
+}
+
+fn shortest_panel(
+  skills: [Skill],
+  filed: [Scorecard],
+  available: [Interviewer],
+) -> List<Interviewer> {
+  by_skill = skills.map(skill => eligible(skill, filed, available))
+  helpers = available.map(person => {
+    var bits: u16 = 0
+    for at, able in by_skill {
+      if able.has(person) { bits |= u16(1) << at }
+    }
+
+    Helper { skills: bits, has_seen_marks: has_filed(filed, person.id), workload: person.workload }
+  })
+
+  set_cover.smallest(helpers).map(at => available[at])
+}
