@@ -64,6 +64,12 @@ main { overflow-wrap: break-word }
 .choose-passed[aria-pressed=true] { background: var(--success); color: var(--background) }
 .choose-failed[aria-pressed=true] { background: var(--destructive); color: var(--background) }
 
+/* Panels and decisions */
+.seats, .history { display: grid; gap: 0.85rem; margin: 0; padding: 0; list-style: none }
+.seats > li, .history > li { display: grid; margin: 0 }
+.seats > li > :not(:first-child) { margin-inline-start: 1.9rem }
+.history { padding-top: 1rem; border-top: 1px solid var(--border) }
+
 @media (max-width: 62rem) {
   .candidate { grid-template-columns: minmax(0, 1fr) }
   .candidate > aside { order: -1 }

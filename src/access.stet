@@ -123,3 +123,9 @@ pub fn stage_of(db: State, user: User, candidate_id: Str) -> Stage? {
 pub fn own_request(db: State, user: User, candidate_id: Str) -> Request? {
   db.requests.get((candidate_id, user.id))
 }
+
+// Each comes with its interviewer's id.
+pub fn requests_for(db: State, user: User, candidate_id: Str) -> List<(Text, Request)> {
+  _ = managed_candidate(db, user, candidate_id)
+  db.requests.all().under(candidate_id).map(row => (row.key().1, row.value()))
+}

@@ -41,7 +41,7 @@ test "an interviewer can't tell what a colleague's email address is" with scenar
 const only_for_managers = """
   /_calls/* except /_calls/account/* /_calls/reset/* /_calls/session /_calls/sign_out
   /_calls/jobs/list /_calls/jobs/one /_calls/candidates/one /_calls/results/of
-  /_calls/scorecards/* /_calls/decisions/options
+  /_calls/scorecards/* /_calls/decisions/options /_calls/follow_ups/plan
   """
 
 const only_for_admins = """

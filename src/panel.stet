@@ -25,7 +25,7 @@ pub fn assign(skills: [Skill], filed: [Scorecard], available: [Interviewer]) -> 
   skills.map(skill => pick(eligible(skill, filed, available), chosen))
 }
 
-fn can_add_mark(skill: Skill, filed: [Scorecard], person_id: Str) -> Bool {
+pub fn can_add_mark(skill: Skill, filed: [Scorecard], person_id: Str) -> Bool {
   claim if result { skill.judge_ids.has(person_id) }
 
   skill.judge_ids.has(person_id) and not has_marked(filed, person_id, skill)

@@ -5,6 +5,7 @@ import ./account
 import ./account_mail
 import ./candidates
 import ./decisions
+import ./follow_ups
 import ./jobs
 import ./people
 import ./requests
@@ -25,6 +26,7 @@ pub fn add(edit router: backend.Router) {
   account.add_routes(edit router)
   candidates.add_routes(edit router)
   decisions.add_routes(edit router)
+  follow_ups.add_routes(edit router)
   jobs.add_routes(edit router)
   people.add_routes(edit router)
   requests.add_routes(edit router)

@@ -43,6 +43,11 @@ pub fn State.name_of(self, person_id: Str) -> Text { @colleagues.get(person_id)?
 // Counts the offers that are out, and those that have been accepted.
 pub fn State.offers_for(self, job_id: Str) -> Int { @candidates.count_by(it => it.offer, job_id) }
 
+// Counts the interviews that someone has been asked for, in all jobs.
+pub fn State.workload_of(self, person_id: Str) -> Int {
+  @requests.count_by(it => it.interviewer, person_id)
+}
+
 pub fn State.record_decision(
   edit self,
   id: Str,

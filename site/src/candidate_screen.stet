@@ -3,12 +3,14 @@ import avatar { Avatar }
 import icons { Icon }
 import ../../src/candidates { ShownCandidate }
 import ../../src/decisions
+import ../../src/follow_ups
 import ../../src/results
 import ../../src/scorecards
 import ./badges { StageBadge }
 import ./decision_card { DecisionCard }
 import ./layout { Shell }
 import ./my_interview { MyInterview }
+import ./panel_card { PanelCard }
 import ./parts { BackLink }
 import ./profile_dialogs { EditProfileDialog }
 import ./results_view { ResultsView }
@@ -18,6 +20,7 @@ view CandidateScreen(id: Text) at "/candidates/{id}" in Shell {
   live candidate = await Server.candidates.one(id)
   live found = await Server.results.of(id)
   live mine = await Server.scorecards.my_part(id)
+  live plan = await Server.follow_ups.plan(id)
   live options = await Server.decisions.options(id)
 
   <title>{@candidate.profile.name}</title>
@@ -33,6 +36,7 @@ view CandidateScreen(id: Text) at "/candidates/{id}" in Shell {
     </div>
     <aside class="stack">
       if @mine is some(mine) { <MyInterview candidate={@candidate} mine={mine}/> }
+      if @plan is some(plan) { <PanelCard candidate_id={id} plan={plan}/> }
       if @options is some(options) {
         <DecisionCard name={@candidate.profile.name} options={options}/>
       }

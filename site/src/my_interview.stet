@@ -1,10 +1,15 @@
 // An interviewer's own part in a candidate's interviews.
+import locale
 import ../../src/candidates { ShownCandidate }
 import ../../src/scorecards { MyPart }
+import ./parts { DueDate }
 
 pub view MyInterview(candidate: ShownCandidate, mine: MyPart) {
   <div class="card stack my-interview">
-    <h2>"Your interview"</h2>
+    <div class="row"><h2>"Your interview"</h2><DueDate due={mine.request?.due}/></div>
+    if mine.request is some(request) {
+      <p><strong>"Please test {locale.list(request.skills)}."</strong></p>
+    }
     if not candidate.is_interviewing {
       <p class="muted">"Interviews have ended, so no more scorecards can be filed."</p>
     } else if not mine.has_filed {

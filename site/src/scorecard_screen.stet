@@ -65,7 +65,10 @@ view LineFields(edit line: Draft<SheetLine>, skill: SkillToMark?) {
   <div class="card stack">
     <div class="skill-heading">
       <div>
-        <h2>{@name}</h2>
+        <div class="row">
+          <h2>{@name}</h2>
+          if skill?.is_asked == true { <span class="badge primary">"Asked of you"</span> }
+        </div>
         <p class="muted">{skill?.bar else ""}</p>
         if skill is none {
           <small class="danger">

@@ -1,0 +1,84 @@
+import test_tabs { BrowserTab, css }
+import server/scenarios { wait }
+import ./main { play }
+import ./team { asking, filing, hiring_team }
+
+with scenarios
+
+fn suggested(tab: BrowserTab) -> List<Text> { tab.texts(css(".suggested .name, .suggested p")) }
+fn awaited(tab: BrowserTab) -> List<Text> { tab.texts(css(".awaited .name, .awaited p")) }
+
+test "a manager asks the suggested panel, whose scorecards settle what was open" with test_tabs {
+  play(() => {
+    team = hiring_team()
+    kim = team.add_candidate("Kim")
+    team.ann.send(filing(kim, "+Coding"))
+    team.bo.send(filing(kim, "-Coding"))
+    expect team.ann.send(Server.follow_ups.plan(kim)) is none
+
+    tab = team.mia.open_tab("/candidates/{kim}")
+    expect suggested(tab) == ["cy", "Coding and Design", "di", "Writing"]
+    tab.type("Scorecards due (optional)", "2027-02-26")
+    tab.click("Ask this panel")
+    expect tab.is_visible("That date has already passed.")
+    tab.type("Scorecards due (optional)", "2027-03-04")
+    tab.click("Ask this panel")
+    expect awaited(tab) == ["cy", "Coding and Design", "di", "Writing"]
+      and suggested(tab).is_empty()
+
+    cys_tab = team.cy.open_tab("/candidates/{kim}")
+    expect cys_tab.is_visible("Please test Coding and Design.") and cys_tab.is_visible("Due Mar 4")
+
+    // Cy skips Design, so it needs someone again.
+    team.cy.send(filing(kim, "+Coding"))
+    tab.reload()
+    expect awaited(tab) == ["di", "Writing"] and suggested(tab) == ["bo", "Design"]
+    team.bo.send(filing(kim, "-Design"))
+    team.di.send(filing(kim, "+Writing"))
+    tab.reload()
+    expect tab.is_visible("Nothing is untested or disputed.")
+  })
+}
+
+test "a panel goes by who has the fewest interviews to do" with test_tabs {
+  play(() => {
+    team = hiring_team()
+    (kim, lee, max) =
+      (team.add_candidate("Kim"), team.add_candidate("Lee"), team.add_candidate("Max"))
+    for id in [lee, max] { team.mia.send(asking(id, team.bo, "Design")) }
+    team.mia.send(asking(lee, team.cy, "Coding"))
+    team.ann.send(filing(kim, "+Coding +Writing"))
+
+    tab = team.mia.open_tab("/candidates/{kim}")
+    expect suggested(tab) == ["cy", "Design"]
+    expect tab.is_visible("Hasn't seen the marks · 1 interview to do")
+  })
+}
+
+test "a manager is told when nobody is left to break a tie" with test_tabs {
+  play(() => {
+    team = hiring_team()
+    kim = team.judged_candidate("Kim")
+    team.cy.send(filing(kim, "-Design"))
+    tab = team.mia.open_tab("/candidates/{kim}")
+    expect tab.has_text(css(".alert"), "Nobody is available to judge Design.")
+      and suggested(tab).is_empty()
+  })
+}
+
+test "a manager picks an interviewer, sees that they're late, and cancels" with test_tabs {
+  play(() => {
+    team = hiring_team()
+    tab = team.mia.open_tab("/candidates/{team.add_candidate("Kim")}")
+    tab.click("Choose an interviewer")
+    tab.type("Interviewer", "cy")
+    tab.click("Coding")
+    tab.type("Scorecard due (optional)", "2027-03-01")
+    tab.click("Ask")
+    expect awaited(tab) == ["cy", "Design"] and tab.is_visible("Due today")
+    wait(16h)
+    expect tab.is_visible("Overdue: Mar 1")
+    tab.click("Cancel the request to cy")
+    expect awaited(tab).is_empty()
+  })
+}
