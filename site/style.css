@@ -70,6 +70,29 @@ main { overflow-wrap: break-word }
 .seats > li > :not(:first-child) { margin-inline-start: 1.9rem }
 .history { padding-top: 1rem; border-top: 1px solid var(--border) }
 
+/* A job's board */
+.tab-bar { display: flex; flex-wrap: wrap; gap: 0.75rem; justify-content: space-between; align-items: center }
+.board { display: grid; grid-template-columns: repeat(auto-fit, minmax(14.5rem, 1fr)); gap: 0.75rem }
+.lane { display: grid; grid-template-columns: minmax(0, 1fr); gap: 0.6rem; align-content: start; padding: 0.6rem; border-radius: calc(var(--radius) + 0.3rem); background: var(--secondary) }
+.lane > h2 { display: flex; justify-content: space-between; padding: 0.25rem 0.4rem; font-size: 0.9rem }
+.lane > p { padding: 0 0.4rem 0.5rem }
+.count { color: var(--muted-foreground); font-variant-numeric: tabular-nums }
+
+/* A card whose heading's link covers all of it. */
+.tile { position: relative; display: grid; grid-template-columns: minmax(0, 1fr); gap: 0.5rem; align-content: start; padding: 0.9rem }
+.tile:hover { border-color: var(--ring) }
+.tile h3 a { color: inherit; text-decoration: none }
+.tile h3 a::after { content: ""; position: absolute; inset: 0 }
+.tile > .badge { justify-self: start }
+.gap, .names { font-size: 0.8125rem }
+.names { padding-top: 0.5rem; border-top: 1px solid var(--border) }
+.coverage { position: relative; display: flex; gap: 3px }
+.coverage > span { flex: 1; height: 0.55rem; border-radius: 3px }
+.piece-passed { background: var(--success-mark) }
+.piece-failed { background: var(--destructive) }
+.piece-disputed { background: repeating-linear-gradient(135deg, var(--warning-mark) 0 4px, var(--warning-soft) 4px 6px) }
+.piece-untested { border: 1px dashed var(--input) }
+
 @media (max-width: 62rem) {
   .candidate { grid-template-columns: minmax(0, 1fr) }
   .candidate > aside { order: -1 }

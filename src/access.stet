@@ -55,6 +55,12 @@ fn check_manages(user: User, job: Job) {
 // ended, since an offer or a decline would hint at the marks.
 pub data Applicant { job_id: Text, profile: Profile, is_interviewing: Bool }
 
+// Oldest first.
+pub fn candidate_ids(db: State, user: User, job_id: Str) -> List<Text> {
+  _ = visible_job(db, user, job_id)
+  db.candidates.all_with_key(it => it.job, job_id).keys()
+}
+
 pub fn visible_candidate(db: State, user: User, id: Str) -> (Applicant, Job) {
   (candidate, job) = find_candidate(db, user, id)
   Candidate { job_id, profile, .. } = candidate

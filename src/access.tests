@@ -40,7 +40,7 @@ test "an interviewer can't tell what a colleague's email address is" with scenar
 // List what a lower role may use after `except`, so that a route that's added later is refused too.
 const only_for_managers = """
   /_calls/* except /_calls/account/* /_calls/reset/* /_calls/session /_calls/sign_out
-  /_calls/jobs/list /_calls/jobs/one /_calls/candidates/one /_calls/results/of
+  /_calls/jobs/list /_calls/jobs/one /_calls/board/cards /_calls/candidates/one /_calls/results/of
   /_calls/scorecards/* /_calls/decisions/options /_calls/follow_ups/plan
   """
 

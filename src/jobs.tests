@@ -72,6 +72,7 @@ test "a manager opens a job, and says who may judge each skill" with test_tabs {
     tab.click("Open the job")
 
     expect tab.is_visible("2 openings · Managed by you")
+    tab.click("Skills and interviewers")
     expect tab.texts(css(".job-skills strong, .job-skills .name"))
       == ["Sauces", "ann", "bo", "Pastry", "bo"]
   })

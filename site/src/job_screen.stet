@@ -1,13 +1,24 @@
 // One job.
 import icons { Icon }
+import widgets/tabs
+import ../../share/lane { interviewer_lanes, manager_lanes }
+import ../../src/board
 import ../../src/jobs { ShownJob }
+import ./job_board { JobBoard }
 import ./job_skills { JobSkills }
 import ./layout { Shell }
 import ./parts { BackLink }
 import ./profile_dialogs { AddCandidateDialog }
 
-view JobScreen(id: Text) at "/jobs/{id}" in Shell {
+table Tab | label: Str {
+  board   | "Board"
+  skills  | "Skills and interviewers"
+}
+
+view JobScreen(id: Text, edit tab: Tab = :board) at "/jobs/{id}" in Shell {
   live job = await Server.jobs.one(id)
+  live cards = await Server.board.cards(id)
+  live taken = @cards.count(card => card.lane is :offer)
   var is_adding = false
 
   <title>{@job.details.title}</title>
@@ -21,7 +32,31 @@ view JobScreen(id: Text) at "/jobs/{id}" in Shell {
       </button>
     }
   </header>
-  <JobSkills job={@job}/>
+  <div class="tab-bar">
+    <tabs.Tabs
+      id="job-views"
+      aria-label="Views"
+      items={Tab.all}
+      selected={@tab}
+      on.select={@tab = value}
+    >
+      view label(item) { {item.label} }
+    </tabs.Tabs>
+    if @job.is_mine {
+      <span class="badge" class.success={@taken == @job.details.openings}>
+        "{@taken} of {@job.details.openings.with_noun("opening", "openings")} taken"
+      </span>
+    }
+  </div>
+  <tabs.Panel id="job-views">
+    match @tab {
+      :board => <JobBoard
+        cards={@cards}
+        lanes={if @job.is_mine { manager_lanes } else { interviewer_lanes }}
+      />
+      :skills => <JobSkills job={@job}/>
+    }
+  </tabs.Panel>
   if @is_adding {
     <AddCandidateDialog job_id={id} on.close={@is_adding = false}/>
   }

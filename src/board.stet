@@ -1,0 +1,73 @@
+// All of a job's candidates at a glance.
+import time
+import server/backend { User }
+import ../share/lane { Lane }
+import ../share/stage { Stage }
+import ../share/tally { Tally, skills_with }
+import ./access
+import ./coverage
+import ./follow_ups { Plan }
+import ./state { State }
+
+pub data Card {
+  key id: Text,
+  name: Text,
+  headline: Text,
+  is_interviewing: Bool,
+  stage: Stage?,          // none while it's sealed from the user
+  tallies: List<Tally>?,  // likewise
+  lane: Lane = :ended,
+  due: time.Date? = none,    // of the next scorecard that the user is waiting for, or owes
+  awaited: List<Text> = [],  // Only the manager gets these names.
+  suggested: List<Text> = [],
+}
+
+export query cards(user: User, db: State, job_id: Text) -> List<Card> {
+  access.candidate_ids(db, user, job_id).map(id => card(db, user, id))
+}
+
+pub fn card(db: State, user: User, id: Str) -> Card {
+  (candidate, job) = access.visible_candidate(db, user, id)
+  common = Card {
+    id,
+    name: candidate.profile.name,
+    headline: candidate.profile.headline,
+    is_interviewing: candidate.is_interviewing,
+    stage: access.stage_of(db, user, id),
+    tallies: access.scorecards(db, user, id).map(it => coverage.tallies(job.details.skills, it)),
+  }
+
+  if access.manages(user, job) {
+    for_manager(db, user, common)
+  } else {
+    for_interviewer(db, user, common)
+  }
+}
+
+fn for_manager(db: State, user: User, take common: Card) -> Card {
+  if common.stage?.takes_opening == true { return Card { ..common, lane: :offer } }
+  plan = follow_ups.plan(user, db, common.id) else return common
+  Card {
+    ..common,
+    lane: lane_for(plan, common.tallies else []),
+    due: plan.awaited.filter_map(it => it.due).min(),
+    awaited: plan.awaited.map(it => it.name),
+    suggested: plan.suggested.map(it => it.name),
+  }
+}
+
+// A tie that nobody is left to break is the manager's to decide, but an untested skill can't be.
+fn lane_for(plan: Plan, tallies: [Tally]) -> Lane {
+  is_stuck = skills_with(tallies, :untested).any(name => plan.unstaffed.has(name))
+  if is_stuck or not plan.suggested.is_empty() { return :needs_panel }
+  if plan.awaited.is_empty() { :ready } else { :waiting }
+}
+
+fn for_interviewer(db: State, user: User, take common: Card) -> Card {
+  if not common.is_interviewing { return common }
+  if access.own_request(db, user, common.id) is some(request) {
+    return Card { ..common, lane: :asked, due: request.due }
+  }
+
+  Card { ..common, lane: if common.tallies is none { :unfiled } else { :filed } }
+}

@@ -1,0 +1,61 @@
+import test_tabs { BrowserTab, css }
+import server/scenarios
+import ./main { play }
+import ./team { Team, asking, filing, hiring_team }
+
+with scenarios
+
+// Has a candidate in each of the manager's lanes, and one who has withdrawn.
+pub fn busy_team() -> Team {
+  team = hiring_team()
+  team.edit_job(job => { job.openings = 3 })
+  gap = team.add_candidate("Gap")
+  team.ann.send(filing(gap, "+Coding"))
+  team.bo.send(filing(gap, "-Coding -Design"))
+
+  pending = team.add_candidate("Pending")
+  team.mia.send(asking(pending, team.cy, "Coding Design", due: "2027-03-09"))
+  team.mia.send(asking(pending, team.di, "Writing", due: "2027-03-05"))
+
+  team.cy.send(filing(team.judged_candidate("Tied"), "-Design"))
+  team.mia.send(team.deciding(team.judged_candidate("Star"), :offered))
+  team.mia.send(team.deciding(team.add_candidate("Gone"), :withdrawn))
+  team
+}
+
+fn lanes(tab: BrowserTab) -> Text { tab.texts(css(".lane .count, .lane h3")).join(" ") }
+
+test "a manager's board shows each candidate's gaps, and who should fill them" with test_tabs {
+  play(() => {
+    team = busy_team()
+    tab = team.mia.open_tab("/jobs/{team.job}")
+    expect lanes(tab) == "1 Gap 1 Pending 1 Tied 1 Star"
+    expect tab.is_visible("1 of 3 openings taken")
+    expect tab.texts(css(".lane-needs_panel .tile p"))
+      == ["Disputed Coding", "Untested Writing", "Failed Design", "Suggested: cy and di"]
+    expect tab.texts(css(".passed-count")).map(it => Text(it[..6]))
+      == ["0 of 3", "0 of 3", "2 of 3", "3 of 3"]
+    expect tab.attribute(css(".lane-ready .piece-disputed"), "aria-label") == "Design: Disputed 1–1"
+    expect tab.count(css(".piece-passed")) == 5 and tab.count(css(".piece-untested")) == 4
+    expect tab.is_visible("Waiting for: cy and di") and tab.is_visible("Due Mar 5")
+  })
+}
+
+test "an interviewer's board shows marks only where they've filed" with test_tabs {
+  play(() => {
+    team = busy_team()
+    tab = team.cy.open_tab("/jobs/{team.job}")
+    expect lanes(tab) == "1 Pending 1 Gap 1 Tied" and tab.is_visible("Due Mar 9")
+    expect tab.texts(css(".tile p")) == ["Disputed Design"]
+    expect not tab.has_text(css("main"), "openings taken")
+  })
+}
+
+test "nobody is ready to decide on while a skill has nobody to judge it" {
+  play(() => {
+    team = hiring_team()
+    _ = team.judged_candidate("Kim")
+    team.edit_job(job => job.skills[1].judge_ids.clear())
+    expect team.mia.send(Server.board.cards(team.job))[0].lane is :needs_panel
+  })
+}
