@@ -22,6 +22,7 @@
 
 /* Small parts */
 main { overflow-wrap: break-word }
+:is(.tile, .lane, .candidate) :is(h2, h3, p) { margin-block: 0 }
 .back { display: flex; gap: 0.35rem; align-items: center; width: fit-content; color: var(--muted-foreground); text-decoration: none }
 .back:hover { color: var(--primary-text) }
 .back + * { margin-top: 0.5rem }
@@ -38,6 +39,8 @@ main { overflow-wrap: break-word }
 
 /* A candidate */
 .profile > .avatar { width: 3.25rem; height: 3.25rem; font-size: 1.15rem }
+.profile > hgroup { margin-inline-start: 0.4rem }
+.profile + .prose { margin-block: -0.5rem 2rem }
 .prose { max-width: 46rem; white-space: pre-line }
 .candidate { display: grid; grid-template-columns: minmax(0, 1fr) 23rem; gap: 2rem; align-items: start }
 .candidate > .stack > h2:not(:first-child) { margin-top: 1rem }
@@ -55,6 +58,7 @@ main { overflow-wrap: break-word }
 .mark { display: grid; grid-template-columns: 10.5rem 3.75rem minmax(0, 1fr); gap: 0.15rem 0.75rem; align-items: start; line-height: 1.5rem }
 .mark.advisory .verdict { color: var(--muted-foreground) }
 .scorecard { display: grid; gap: 0.35rem }
+.scorecard > * { margin-block: 0 }
 .scorecard > p { margin-inline-start: 1.9rem }
 
 /* Filling in a scorecard */
@@ -65,6 +69,8 @@ main { overflow-wrap: break-word }
 .choose-failed[aria-pressed=true] { background: var(--destructive); color: var(--background) }
 
 /* Panels and decisions */
+.panel > button, .panel > form > button { width: 100% }
+.panel > form + button { margin-top: -0.5rem }
 .seats, .history { display: grid; gap: 0.85rem; margin: 0; padding: 0; list-style: none }
 .seats > li, .history > li { display: grid; margin: 0 }
 .seats > li > :not(:first-child) { margin-inline-start: 1.9rem }
@@ -83,6 +89,7 @@ main { overflow-wrap: break-word }
 .tile:hover { border-color: var(--ring) }
 .tile h3 a { color: inherit; text-decoration: none }
 .tile h3 a::after { content: ""; position: absolute; inset: 0 }
+.tile > * { margin: 0 }
 .tile > .badge { justify-self: start }
 .gap, .names { font-size: 0.8125rem }
 .names { padding-top: 0.5rem; border-top: 1px solid var(--border) }

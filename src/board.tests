@@ -32,7 +32,7 @@ test "a manager's board shows each candidate's gaps, and who should fill them" w
     expect lanes(tab) == "1 Gap 1 Pending 1 Tied 1 Star"
     expect tab.is_visible("1 of 3 openings taken")
     expect tab.texts(css(".lane-needs_panel .tile p"))
-      == ["Disputed Coding", "Untested Writing", "Failed Design", "Suggested: cy and di"]
+      == ["Disputed: Coding", "Untested: Writing", "Failed: Design", "Suggested: cy and di"]
     expect tab.texts(css(".passed-count")).map(it => Text(it[..6]))
       == ["0 of 3", "0 of 3", "2 of 3", "3 of 3"]
     expect tab.attribute(css(".lane-ready .piece-disputed"), "aria-label") == "Design: Disputed 1–1"
@@ -46,7 +46,7 @@ test "an interviewer's board shows marks only where they've filed" with test_tab
     team = busy_team()
     tab = team.cy.open_tab("/jobs/{team.job}")
     expect lanes(tab) == "1 Pending 1 Gap 1 Tied" and tab.is_visible("Due Mar 9")
-    expect tab.texts(css(".tile p")) == ["Disputed Design"]
+    expect tab.texts(css(".tile p")) == ["Disputed: Design"]
     expect not tab.has_text(css("main"), "openings taken")
   })
 }

@@ -4,7 +4,7 @@ import locale
 import ../../share/lane { Lane }
 import ../../share/tally { Standing, Tally, skills_with }
 import ../../src/board { Card }
-import ./badges { StageBadge, StandingBadge }
+import ./badges { StageBadge }
 import ./parts { DueDate }
 
 pub view JobBoard(cards: List<Card>, lanes: List<Lane>) {
@@ -60,7 +60,9 @@ view Coverage(tallies: List<Tally>) {
     skills = skills_with(tallies, standing)
     if not skills.is_empty() {
       <p class="gap">
-        <StandingBadge standing={standing}>{standing.label}</StandingBadge>
+        <strong class.warning={standing is :disputed} class.danger={standing is :failed}>
+          "{standing.label}:"
+        </strong>
         if skills.size == tallies.size { " Every skill" } else { " {skills.join(", ")}" }
       </p>
     }

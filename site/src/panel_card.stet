@@ -10,7 +10,7 @@ import ./parts { DueDate, NameTag }
 pub view PanelCard(candidate_id: Text, plan: Plan) {
   var is_asking = false
 
-  <div class="card stack">
+  <div class="card stack panel">
     if not plan.suggested.is_empty() {
       <SuggestedPanel candidate_id={candidate_id} suggested={plan.suggested}/>
     } else if plan.awaited.is_empty() {
