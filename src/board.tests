@@ -59,3 +59,30 @@ test "nobody is ready to decide on while a skill has nobody to judge it" {
     expect team.mia.send(Server.board.cards(team.job))[0].lane is :needs_panel
   })
 }
+
+fn table_rows(tab: BrowserTab) -> List<Text> {
+  tab.texts(css("tbody td, tbody th")).chunks(6).map(cells => cells.join("|"))
+}
+
+test "the table compares every candidate, as far as its reader may see" with test_tabs {
+  play(() => {
+    team = busy_team()
+    tab = team.mia.open_tab("/jobs/{team.job}")
+    tab.click("All candidates")
+    expect table_rows(tab) == [
+      "Star|Offer made|3|Passed|Passed|Passed",
+      "Tied|Interviewing|2|Passed|Disputed 1–1|Passed",
+      "Gap|Interviewing|0|Disputed 1–1|Failed|Untested",
+      "Gone|Withdrawn|0|Untested|Untested|Untested",
+      "Pending|Interviewing|0|Untested|Untested|Untested",
+    ]
+
+    expect table_rows(team.cy.open_tab(tab.address())) == [
+      "Tied|Interviewing|2|Passed|Disputed 1–1|Passed",
+      "Gap|Interviewing||Sealed|Sealed|Sealed",
+      "Gone|Interviews ended||Sealed|Sealed|Sealed",
+      "Pending|Interviewing||Sealed|Sealed|Sealed",
+      "Star|Interviews ended||Sealed|Sealed|Sealed",
+    ]
+  })
+}

@@ -28,13 +28,11 @@ pub view VerdictText(verdict: Verdict, children: view()) {
   </span>
 }
 
-// `current` is none while it's sealed, and then only the end of the interviews is known.
 pub view StageBadge(current: Stage?, is_interviewing: Bool) {
-  known = if is_interviewing { some(Stage.interviewing) } else { current }
+  <span class="badge stage {current?.tone else ""}">{stage_label(current, is_interviewing)}</span>
+}
 
-  if known is some(it) {
-    <span class="badge stage {it.tone}">{it.label}</span>
-  } else {
-    <span class="badge stage">"Interviews ended"</span>
-  }
+// `current` is none while it's sealed, and then only the end of the interviews is known.
+pub fn stage_label(current: Stage?, is_interviewing: Bool) -> Text {
+  current?.label else if is_interviewing { Stage.interviewing.label } else { "Interviews ended" }
 }

@@ -6,12 +6,14 @@ import ../../src/board
 import ../../src/jobs { ShownJob }
 import ./job_board { JobBoard }
 import ./job_skills { JobSkills }
+import ./job_table { JobTable }
 import ./layout { Shell }
 import ./parts { BackLink }
 import ./profile_dialogs { AddCandidateDialog }
 
 table Tab | label: Str {
   board   | "Board"
+  compare | "All candidates"
   skills  | "Skills and interviewers"
 }
 
@@ -54,6 +56,7 @@ view JobScreen(id: Text, edit tab: Tab = :board) at "/jobs/{id}" in Shell {
         cards={@cards}
         lanes={if @job.is_mine { manager_lanes } else { interviewer_lanes }}
       />
+      :compare => <JobTable cards={@cards} skills={@job.details.skills}/>
       :skills => <JobSkills job={@job}/>
     }
   </tabs.Panel>
