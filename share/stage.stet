@@ -9,6 +9,8 @@ pub table Stage | label: Str     | tone: Literal | takes_opening: Bool | needs_m
   withdrawn     | "Withdrawn"    | ""            | false               | false
 }
 
+pub fn Stage.is_out(self) -> Bool { self is :declined | :withdrawn }
+
 pub table Stage.can_become(self, next: Stage) -> Bool {
   :interviewing                       | :offered or :declined => true
   :offered                            | :hired                => true

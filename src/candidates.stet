@@ -35,7 +35,8 @@ export mutation add(
   job_id: Text,
   profile: Profile,
 ) -> Text {
-  _ = access.managed_job(db, user, job_id)
+  job = access.managed_job(db, user, job_id)
+  if job.is_closed { fail calls.invalid("This job is closed. Reopen it first.") }
   id = tx.new_id()
   db.candidates.insert(id, Candidate { job_id, profile })
   id

@@ -36,7 +36,7 @@ export query options(user: User, db: State, candidate_id: Text) -> Options? {
     openings_left,
     choices: Stage.all
       .filter(next => candidate.stage.can_become(next))
-      .map(next => Choice { stage: next, obstacle: obstacle(basis, next, openings_left) }),
+      .map(next => Choice { stage: next, obstacle: obstacle(job, basis, next, openings_left) }),
     history: candidate.history.reversed().map(past => PastDecision {
       stage: past.stage,
       by: db.name_of(past.manager_id),
@@ -60,7 +60,7 @@ export mutation decide(
   seen.check_unchanged(basis)
 
   openings_left = job.details.openings - db.offers_for(candidate.job_id)
-  if obstacle(basis, next, openings_left) is some(why) { fail calls.invalid(why) }
+  if obstacle(job, basis, next, openings_left) is some(why) { fail calls.invalid(why) }
 
   db.record_decision(id, candidate, Decision {
     stage: next,
@@ -80,7 +80,7 @@ fn basis_for(db: State, user: User, id: Str, candidate: Candidate, job: Job) -> 
   }
 }
 
-fn obstacle(basis: Basis, next: Stage, openings_left: Int) -> Text? {
+fn obstacle(job: Job, basis: Basis, next: Stage, openings_left: Int) -> Text? {
   // The rules would all hold if every offer were refused, so this says exactly when one isn't.
   claim if basis.stage is :interviewing and next is :offered {
     (result is none)
@@ -93,6 +93,10 @@ fn obstacle(basis: Basis, next: Stage, openings_left: Int) -> Text? {
 
   if next.needs_marks and basis.tallies.any(it => it.standing() is :untested) {
     return "No qualified interviewer has judged {skills_with(basis.tallies, :untested).join(", ")} yet."
+  }
+
+  if next is :interviewing and job.is_closed {
+    return "The job is closed, so interviews can't be reopened."
   }
 
   if next is :offered and openings_left <= 0 {

@@ -14,6 +14,7 @@ pub data ShownJob {
   details: JobDetails,
   judges: List<Judge>,
   manager: Text,
+  is_closed: Bool,
   is_mine: Bool,
 }
 
@@ -23,6 +24,7 @@ pub fn shown(db: State, user: User, id: Str, job: Job) -> ShownJob {
     details: job.details,
     judges: job.details.judge_ids().map(it => Judge { id: it, name: db.name_of(it) }),
     manager: db.name_of(job.manager_id),
+    is_closed: job.is_closed,
     is_mine: access.manages(user, job),
   }
 }

@@ -8,7 +8,7 @@ import ../share/stage { Stage }
 
 pub data Colleague { name: PersonName }
 
-pub data Job { details: JobDetails, manager_id: Text }
+pub data Job { details: JobDetails, manager_id: Text, is_closed: Bool = false }
 
 pub data Decision { stage: Stage, manager_id: Text, at: Moment, reason: Note }
 

@@ -5,6 +5,7 @@ import ./account
 import ./account_mail
 import ./board
 import ./candidates
+import ./closing
 import ./decisions
 import ./follow_ups
 import ./jobs
@@ -27,6 +28,7 @@ pub fn add(edit router: backend.Router) {
   account.add_routes(edit router)
   board.add_routes(edit router)
   candidates.add_routes(edit router)
+  closing.add_routes(edit router)
   decisions.add_routes(edit router)
   follow_ups.add_routes(edit router)
   jobs.add_routes(edit router)

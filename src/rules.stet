@@ -42,6 +42,7 @@ pub State is saved_state.Stored {
     )
 
     only_adds_own = scorecards.all_changes(before.scorecards, (id, old_row, new_row) => {
+      if new_row is none { return not candidates.has(id) }  // They go with an erased candidate.
       adds_own_scorecard(unsealed(old_row), unsealed(new_row), tx.user_id)
         and before.may_file(id, tx.user_id)
     })

@@ -38,7 +38,7 @@ view CandidateScreen(id: Text) at "/candidates/{id}" in Shell {
       if @mine is some(mine) { <MyInterview candidate={@candidate} mine={mine}/> }
       if @plan is some(plan) { <PanelCard candidate_id={id} plan={plan}/> }
       if @options is some(options) {
-        <DecisionCard name={@candidate.profile.name} options={options}/>
+        <DecisionCard candidate={@candidate} options={options}/>
       }
     </aside>
   </div>

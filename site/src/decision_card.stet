@@ -1,13 +1,16 @@
 // Where a manager makes an offer, declines, or records what happened next.
 import calls
 import locale
+import router
 import widgets/dialog
 import widgets/relative_time { RelativeTime }
 import ../../share/stage { Stage }
 import ../../share/tally { Standing, Tally, skills_with }
+import ../../src/candidates { ShownCandidate }
+import ../../src/closing
 import ../../src/decisions { Options, PastDecision }
 
-pub view DecisionCard(name: Text, options: Options) {
+pub view DecisionCard(candidate: ShownCandidate, options: Options) {
   live basis = options.basis
   live decision = calls.deciding_on(@basis)
   live obstacle = options.choices.filter_map(choice => choice.obstacle).first()
@@ -29,6 +32,7 @@ pub view DecisionCard(name: Text, options: Options) {
           {action_name(@basis.stage, choice.stage)}
         </button>
       }
+      if @basis.stage.is_out() { <EraseButton candidate={candidate}/> }
     </div>
     if not options.history.is_empty() { <History history={options.history}/> }
   </div>
@@ -41,7 +45,7 @@ pub view DecisionCard(name: Text, options: Options) {
           @asked = none
         }
       >
-        <hgroup><h2>{action_name(@basis.stage, next)}</h2><p>{name}</p></hgroup>
+        <hgroup><h2>{action_name(@basis.stage, next)}</h2><p>{candidate.profile.name}</p></hgroup>
         if next is :offered { <Concerns tallies={@basis.tallies}/> }
         <label>
           "Reason"
@@ -57,6 +61,26 @@ pub view DecisionCard(name: Text, options: Options) {
       </form>
     </dialog.Dialog>
   }
+}
+
+view EraseButton(candidate: ShownCandidate) {
+  <button
+    class="ghost"
+    on.click={
+      is_sure = await dialog.confirm(
+        "Erase {candidate.profile.name}?",
+        detail: "Their profile, scorecards and history are removed. This can't be undone.",
+        accept: "Erase for good",
+        is_destructive: true,
+      )
+      if is_sure {
+        await Server.closing.erase_candidate(candidate.id)
+        router.replace("/jobs/{candidate.job.id}")
+      }
+    }
+  >
+    "Erase"
+  </button>
 }
 
 view Concerns(tallies: List<Tally>) {

@@ -1,15 +1,14 @@
 // One job.
-import icons { Icon }
 import widgets/tabs
 import ../../share/lane { interviewer_lanes, manager_lanes }
 import ../../src/board
 import ../../src/jobs { ShownJob }
+import ./job_actions { JobActions }
 import ./job_board { JobBoard }
 import ./job_skills { JobSkills }
 import ./job_table { JobTable }
 import ./layout { Shell }
 import ./parts { BackLink }
-import ./profile_dialogs { AddCandidateDialog }
 
 table Tab | label: Str {
   board   | "Board"
@@ -21,19 +20,14 @@ view JobScreen(id: Text, edit tab: Tab = :board) at "/jobs/{id}" in Shell {
   live job = await Server.jobs.one(id)
   live cards = await Server.board.cards(id)
   live taken = @cards.count(card => card.lane is :offer)
-  var is_adding = false
 
   <title>{@job.details.title}</title>
   <BackLink href="/">"Hiring"</BackLink>
   <header>
     <hgroup><h1>{@job.details.title}</h1><p>{summary(@job)}</p></hgroup>
-    if @job.is_mine {
-      <a class="button" href="/jobs/{id}/edit"><Icon name={icons.pencil}/>"Edit job"</a>
-      <button class="primary" on.click={@is_adding = true}>
-        <Icon name={icons.plus}/>"Add a candidate"
-      </button>
-    }
+    if @job.is_mine { <JobActions job={@job} cards={@cards}/> }
   </header>
+  if @job.is_closed { <p class="alert">"This job is closed."</p> }
   <div class="tab-bar">
     <tabs.Tabs
       id="job-views"
@@ -60,9 +54,6 @@ view JobScreen(id: Text, edit tab: Tab = :board) at "/jobs/{id}" in Shell {
       :skills => <JobSkills job={@job}/>
     }
   </tabs.Panel>
-  if @is_adding {
-    <AddCandidateDialog job_id={id} on.close={@is_adding = false}/>
-  }
 }
 
 pub fn summary(job: ShownJob) -> Text {

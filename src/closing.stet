@@ -1,0 +1,50 @@
+// Closing a job when its hiring is over, and erasing a candidate who is out of the running.
+import calls { Seen }
+import server/backend { Tx, User }
+import ./access
+import ./records { Decision, Job }
+import ./state { State }
+
+// Withdraws everyone who is still interviewing. `seen` has their ids, as the manager was shown
+// them.
+export mutation close_job(
+  user: User,
+  edit db: State,
+  edit tx: Tx,
+  id: Text,
+  seen: Seen<List<Text>>,
+) {
+  job = access.managed_job(db, user, id)
+  remaining = access.candidate_ids(db, user, id)
+    .filter(it => access.visible_candidate(db, user, it).0.is_interviewing)
+  seen.check_unchanged(remaining)
+
+  withdrawal = Decision {
+    stage: :withdrawn,
+    manager_id: user.id,
+    at: tx.now,
+    reason: "The job was closed.",
+  }
+
+  for candidate_id in remaining {
+    (candidate, _) = access.managed_candidate(db, user, candidate_id)
+    if candidate.stage is :interviewing { db.record_decision(candidate_id, candidate, withdrawal) }
+  }
+
+  db.jobs.put(id, Job { ..job, is_closed: true })
+}
+
+export mutation reopen_job(user: User, edit db: State, id: Text) {
+  job = access.managed_job(db, user, id)
+  db.jobs.put(id, Job { ..job, is_closed: false })
+}
+
+export mutation erase_candidate(user: User, edit db: State, id: Text) {
+  (candidate, _) = access.managed_candidate(db, user, id)
+  if not candidate.stage.is_out() {
+    fail calls.invalid("Only a candidate who has been declined or withdrawn can be erased.")
+  }
+
+  db.candidates.remove(id)
+  db.scorecards.remove(id)
+}
