@@ -100,6 +100,17 @@ main { overflow-wrap: break-word }
 .piece-disputed { background: repeating-linear-gradient(135deg, var(--warning-mark) 0 4px, var(--warning-soft) 4px 6px) }
 .piece-untested { border: 1px dashed var(--input) }
 
+/* The first screen */
+.home { display: grid; grid-template-columns: repeat(auto-fit, minmax(min(24rem, 100%), 1fr)); gap: 2rem 3rem; align-items: start }
+.to-dos .button { min-width: 6.5rem }
+.lane-counts { display: grid; grid-auto-flow: column; grid-auto-columns: 1fr; grid-template-columns: none; gap: 0.5rem; padding-top: 0.6rem; border-top: 1px solid var(--border) }
+.lane-counts > div { display: flex; flex-direction: column-reverse; justify-content: start }
+.lane-counts dt { color: var(--muted-foreground); font-size: 0.75rem }
+.lane-counts dd { margin: 0; font-size: 1.4rem; font-weight: 600 }
+.first-steps { display: grid; grid-template-columns: repeat(auto-fit, minmax(15rem, 1fr)); gap: 1rem; padding: 0; list-style: none }
+.first-steps > li { margin: 0; counter-increment: step }
+.first-steps > li::before { content: counter(step); color: var(--primary-text); font-size: 2rem; font-weight: 700 }
+
 @media (max-width: 62rem) {
   .candidate { grid-template-columns: minmax(0, 1fr) }
   .candidate > aside { order: -1 }

@@ -11,6 +11,7 @@ import ./team { Member, asking, filing, member }
 import ./jobs
 import ./candidates
 import ./decisions
+import ./closing
 
 // This fails if a user can see or change what's another's, or use what's only for a higher role. It
 // finds each export by itself.
@@ -40,7 +41,7 @@ test "an interviewer can't tell what a colleague's email address is" with scenar
 // List what a lower role may use after `except`, so that a route that's added later is refused too.
 const only_for_managers = """
   /_calls/* except /_calls/account/* /_calls/reset/* /_calls/session /_calls/sign_out
-  /_calls/jobs/list /_calls/jobs/one /_calls/board/cards /_calls/candidates/one /_calls/results/of
+  /_calls/jobs/one /_calls/board/* /_calls/candidates/one /_calls/results/of
   /_calls/scorecards/* /_calls/decisions/options /_calls/follow_ups/plan
   """
 
@@ -79,4 +80,7 @@ fn set_up_job(name: Str, manager: Member, judge: Member) {
   dropout = manager.send(Server.candidates.add(job, Profile { name: "{name}'s dropout" }))
   basis = manager.send(Server.decisions.options(dropout))?.basis else never
   manager.send(Server.decisions.decide(Seen.of(basis), :withdrawn, "{name}'s reason"))
+
+  old_job = manager.send(Server.jobs.open(JobDetails { title: "{name}'s old job", skills }))
+  manager.send(Server.closing.close_job(old_job, Seen.of([])))
 }

@@ -7,6 +7,7 @@ import ../share/tally { Tally, skills_with }
 import ./access
 import ./coverage
 import ./follow_ups { Plan }
+import ./jobs { ShownJob }
 import ./state { State }
 
 pub data Card {
@@ -26,7 +27,17 @@ export query cards(user: User, db: State, job_id: Text) -> List<Card> {
   access.candidate_ids(db, user, job_id).map(id => card(db, user, id))
 }
 
-pub fn card(db: State, user: User, id: Str) -> Card {
+// A job, with the candidates who are on the user's board for it.
+pub data Pipeline { job: ShownJob, cards: List<Card> }
+
+export query pipelines(user: User, db: State) -> List<Pipeline> {
+  access.jobs(db, user).map(((id, job)) => Pipeline {
+    job: jobs.shown(db, user, id, job),
+    cards: if job.is_closed { [] } else { cards(user, db, id).filter(it => it.lane is not :ended) },
+  })
+}
+
+fn card(db: State, user: User, id: Str) -> Card {
   (candidate, job) = access.visible_candidate(db, user, id)
   common = Card {
     id,

@@ -86,3 +86,21 @@ test "the table compares every candidate, as far as its reader may see" with tes
     ]
   })
 }
+
+test "the first screen lists what's waiting on each person, most urgent first" with test_tabs {
+  play(() => {
+    team = busy_team()
+    team.mia.send(asking(team.add_candidate("New"), team.cy, "Coding"))
+    team.mia.send(asking(team.judged_candidate("Soon"), team.cy, "Coding", due: "2027-03-02"))
+
+    mias = team.mia.open_tab("/")
+    expect mias.texts(css(".to-dos strong, .to-dos a"))
+      == ["Tied", "Decide", "Gap", "Ask a panel", "New", "Ask a panel"]
+    expect mias.texts(css(".lane-counts dd")) == ["2", "2", "1", "1"]
+
+    cys = team.cy.open_tab("/")
+    expect cys.texts(css(".to-dos strong")) == ["Soon", "Pending", "New"]
+    expect cys.texts(css(".lane-counts dd")) == ["3", "1", "1"]
+    expect team.ann.open_tab("/").is_visible("You're all caught up.")
+  })
+}

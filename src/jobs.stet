@@ -29,10 +29,6 @@ pub fn shown(db: State, user: User, id: Str, job: Job) -> ShownJob {
   }
 }
 
-export query list(user: User, db: State) -> List<ShownJob> {
-  access.jobs(db, user).map(((id, job)) => shown(db, user, id, job))
-}
-
 export query one(user: User, db: State, id: Text) -> ShownJob {
   shown(db, user, id, access.visible_job(db, user, id))
 }

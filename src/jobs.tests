@@ -3,17 +3,18 @@ import server/scenarios { anonymous }
 import ../share/job_details { Skill }
 import ./main { play }
 import ./team { hiring_team, member }
+import ./board
 
 with scenarios
 
 test "a job is seen by its manager and its interviewers, and by nobody else" {
   play(() => {
     team = hiring_team()
-    expect team.mia.send(Server.jobs.list()).map(job => job.is_mine) == [true]
-    expect team.di.send(Server.jobs.list()).map(job => job.is_mine) == [false]
+    expect team.mia.send(Server.board.pipelines()).map(it => it.job.is_mine) == [true]
+    expect team.di.send(Server.board.pipelines()).map(it => it.job.is_mine) == [false]
 
     outsider = member("oz", each(:interviewer, :manager, :admin))
-    expect outsider.send(Server.jobs.list()).is_empty()
+    expect outsider.send(Server.board.pipelines()).is_empty()
     expect outsider.send(Server.jobs.one(team.job)) fails e and e.kind is :not_found
     expect anonymous().send(Server.jobs.one(team.job)) fails e and e.kind is :signed_out
   })
