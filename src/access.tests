@@ -47,7 +47,6 @@ const only_for_managers = """
 
 const only_for_admins = """
   /_calls/people/* except /_calls/people/list /_calls/people/invite /_calls/people/withdraw
-  /_calls/people/set_disabled
   """
 
 // This is called for each of two hiring teams, on one server. If the test can't make an export

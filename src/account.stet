@@ -1,12 +1,24 @@
 // Signing in, and a user's own account.
+import calls { Edit }
 import server/backend { Password, Session, User }
+import ../share/profile { PersonName }
 import ../share/roles { Role }
+import ./records { Colleague }
 import ./state { database, State }
 
-pub data Me { id: Text, name: Text, role: Role }
+pub data Preferences { name: PersonName, is_away: Bool }
+pub data Me { id: Text, role: Role, preferences: Preferences }
 
 export query me(user: User, db: State) -> Me {
-  Me { id: user.id, name: db.name_of(user.id), role: roles.with_rank(user.role) }
+  Colleague { name, is_away, .. } =
+    db.colleagues.get(user.id) else panic("every account has a name")
+  Me { id: user.id, role: roles.with_rank(user.role), preferences: Preferences { name, is_away } }
+}
+
+export mutation update(user: User, edit db: State, change: Edit<Preferences>) -> Preferences {
+  chosen = change.over(me(user, db).preferences)
+  _ = db.colleagues.update(user.id, it => { (it.name, it.is_away) = (chosen.name, chosen.is_away) })
+  chosen
 }
 
 // Lets the sign-in screen of a new server say how to add its first admin.

@@ -39,7 +39,9 @@ export query plan(user: User, db: State, candidate_id: Text) -> Plan? {
 }
 
 fn make_plan(db: State, job: Job, filed: [Scorecard], take awaited: List<Awaited>) -> Plan {
-  everyone = job.details.judge_ids().map(id => Interviewer { id, workload: db.workload_of(id) })
+  everyone = job.details.judge_ids()
+    .filter(id => db.is_available(id))
+    .map(id => Interviewer { id, workload: db.workload_of(id) })
   open = job.details.skills.filter(skill => needs_someone(skill, filed, awaited))
   assigned = panel.assign(open, filed, everyone)
 

@@ -1,7 +1,9 @@
 import test_tabs { BrowserTab, css }
 import server/scenarios { wait }
+import ./account { signed_in }
 import ./main { play }
 import ./team { asking, filing, hiring_team }
+import ./people
 
 with scenarios
 
@@ -80,5 +82,28 @@ test "a manager picks an interviewer, sees that they're late, and cancels" with 
     expect tab.is_visible("Overdue: Mar 1")
     tab.click("Cancel the request to cy")
     expect awaited(tab).is_empty()
+  })
+}
+
+test "someone who is away or has left isn't suggested, and can't be asked" with test_tabs {
+  play(() => {
+    team = hiring_team()
+    kim = team.add_candidate("Kim")
+    team.ann.send(filing(kim, "+Coding +Writing"))
+    tab = team.mia.open_tab("/candidates/{kim}")
+    expect suggested(tab) == ["bo", "Design"]
+
+    if each(true, false) {
+      bos_tab = team.bo.open_tab("/account")
+      bos_tab.click("I'm away")
+      bos_tab.click("Save")
+    } else {
+      tab.click("Ask this panel")
+      signed_in("admin").send(Server.people.set_disabled(team.bo.id, true))
+    }
+
+    tab.reload()
+    expect suggested(tab) == ["cy", "Design"] and awaited(tab).is_empty()
+    expect team.mia.refusal(asking(kim, team.bo, "Design")) == "bo isn't available."
   })
 }

@@ -3,11 +3,11 @@ import calls { Edit }
 import server/backend { Tx, User }
 import ../share/job_details { JobDetails }
 import ./access
-import ./records { Job }
+import ./records { Colleague, Job }
 import ./requests
 import ./state { State }
 
-pub data Judge { key id: Text, name: Text }
+pub data Judge { key id: Text, name: Text, is_away: Bool }
 
 pub data ShownJob {
   key id: Text,
@@ -22,11 +22,16 @@ pub fn shown(db: State, user: User, id: Str, job: Job) -> ShownJob {
   ShownJob {
     id,
     details: job.details,
-    judges: job.details.judge_ids().map(it => Judge { id: it, name: db.name_of(it) }),
+    judges: job.details.judge_ids().filter_map(it => current_judge(db, it)),
     manager: db.name_of(job.manager_id),
     is_closed: job.is_closed,
     is_mine: access.manages(user, job),
   }
+}
+
+fn current_judge(db: State, id: Str) -> Judge? {
+  Colleague { name, is_away, has_left } = try db.colleagues.get(id)
+  if has_left { none } else { Judge { id, name, is_away } }
 }
 
 export query one(user: User, db: State, id: Text) -> ShownJob {

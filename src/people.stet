@@ -1,6 +1,5 @@
-// What managers and admins do to other people's accounts. Each can change those of a lower rank,
-// and admins can also demote or disable each other. Nobody can change their own, so an admin is
-// always left.
+// What's done to other people's accounts. Managers invite interviewers, and admins give roles and
+// disable people, including each other. Nobody can change their own, so an admin is always left.
 //
 // Nothing here sets a password or an address, since whoever can do that can sign in as anyone, and
 // read what's private to them. People choose their own passwords, by a link that's mailed to them.
@@ -78,7 +77,7 @@ Invitation is backend.Change {
 // Removes someone who hasn't accepted, which ends their link and frees their address.
 export mutation withdraw(staff: Staff, edit db: State, edit tx: Tx, id: Text) {
   members.withdraw_invitation(edit tx, id, members.as_staff(staff), database)
-  db.colleagues.remove(id)
+  set_has_left(edit db, id, true)
 }
 
 export mutation set_role(staff: Staff, edit _db: State, edit tx: Tx, id: Text, role: Role) {
@@ -89,14 +88,24 @@ export mutation set_role(staff: Staff, edit _db: State, edit tx: Tx, id: Text, r
 // For someone who has left. They're signed out and can't sign in, and their rows stay.
 export mutation set_disabled(
   staff: Staff,
-  edit _db: State,
+  edit db: State,
   edit tx: Tx,
   id: Text,
   is_disabled: Bool,
 ) {
+  access.check_admin(staff.role)
+  set_has_left(edit db, id, is_disabled)
   if is_disabled {
     members.disable(edit tx, id, members.as_staff(staff), database)
   } else {
     members.enable(edit tx, id, members.as_staff(staff), database)
+  }
+}
+
+// A leaver's interviews are dropped, so that the boards suggest someone else for them.
+fn set_has_left(edit db: State, id: Str, has_left: Bool) {
+  _ = db.colleagues.update(id, it => { it.has_left = has_left })
+  if has_left {
+    for key in db.requests.all_with_key(it => it.interviewer, id).keys() { db.requests.remove(key) }
   }
 }

@@ -6,7 +6,8 @@ import ../share/marks { Mark, Verdict }
 import ../share/profile { PersonName, Profile }
 import ../share/stage { Stage }
 
-pub data Colleague { name: PersonName }
+// `has_left` is set when their account is disabled or their invitation is withdrawn.
+pub data Colleague { name: PersonName, is_away: Bool = false, has_left: Bool = false }
 
 pub data Job { details: JobDetails, manager_id: Text, is_closed: Bool = false }
 

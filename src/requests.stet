@@ -72,6 +72,7 @@ fn check_seat(db: State, job: Job, filed: [Scorecard], seat: Seat) {
   }
 
   person = db.name_of(seat.person_id)
+  if not db.is_available(seat.person_id) { fail calls.invalid("{person} isn't available.") }
   if seat.skills.is_empty() { fail calls.invalid("Choose at least one skill to test.") }
   for name in seat.skills {
     skill = job.details.skills.first_where(it => it.is_named(name))

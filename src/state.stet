@@ -40,6 +40,10 @@ pub const store_options: saved_state.Options = saved_state.Options {
 
 pub fn State.name_of(self, person_id: Str) -> Text { @colleagues.get(person_id)?.name else "" }
 
+pub fn State.is_available(self, person_id: Str) -> Bool {
+  @colleagues.get(person_id) is some(it) and not it.is_away and not it.has_left
+}
+
 // Counts the offers that are out, and those that have been accepted.
 pub fn State.offers_for(self, job_id: Str) -> Int { @candidates.count_by(it => it.offer, job_id) }
 

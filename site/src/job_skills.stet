@@ -8,8 +8,12 @@ pub view JobSkills(job: ShownJob) {
       <li>
         <div><strong>{skill.name}</strong><small>{skill.bar}</small></div>
         <div class="row">
-          for judge in job.judges if skill.judge_ids.has(judge.id) { <NameTag name={judge.name}/> }
-          match skill.judge_ids.size {
+          judges = job.judges.filter(judge => skill.judge_ids.has(judge.id))
+          for judge in judges {
+            <NameTag name={judge.name}/>
+            if judge.is_away { <span class="badge warning">"Away"</span> }
+          }
+          match judges.size {
             0 => <span class="badge danger">"Nobody is qualified to judge this"</span>
             2 => <span class="badge">"No third to break a tie"</span>
             else => {}

@@ -48,8 +48,9 @@ pub view Shell(children: view()) in Layout {
         </a>
       </nav>
       <div class="row">
-        <Avatar name={@me.name}/>
-        <span class="wide-only">{@me.name}</span>
+        <Avatar name={@me.preferences.name}/>
+        <span class="wide-only">{@me.preferences.name}</span>
+        if @me.preferences.is_away { <span class="badge warning">"Away"</span> }
         <button class="ghost" on.click={Server.sign_out("/")}>"Sign out"</button>
       </div>
     </header>
