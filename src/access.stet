@@ -43,6 +43,17 @@ pub fn managed_job(db: State, user: User, id: Str) -> Job {
   job
 }
 
+// An admin reaches every job to hand it over, but that gives them none of its candidates.
+pub fn jobs_to_assign(db: State, user: User) -> List<(Text, Job)> {
+  check_admin(user.role)
+  db.jobs.all().reversed().to_list()
+}
+
+pub fn job_to_assign(db: State, user: User, id: Str) -> Job {
+  check_admin(user.role)
+  db.jobs.get(id) else fail calls.not_found("There's no such job.")
+}
+
 fn check_manages(user: User, job: Job) {
   if not manages(user, job) {
     fail calls.forbidden("Only this job's hiring manager can do that.")

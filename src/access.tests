@@ -60,6 +60,7 @@ fn set_up_team(name: Str) -> Customer {
   Customer {
     people: [manager.client, judge.client],
     staff: [copy admin],
+    staff_only: ["/_calls/handover/*"],
     refused: [
       (signed_out, "/_calls/account/me"),
       (manager.client, only_for_admins),

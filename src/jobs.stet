@@ -79,7 +79,7 @@ fn check_skills(db: State, job: Job) {
     fail calls.invalid("One of those interviewers has no account.")
   }
 
-  if job.details.has_judge(job.manager_id) {
+  if not job.keeps_managers_out() {
     fail calls.invalid("Whoever has managed a job has seen its marks, so can't interview for it.")
   }
 }

@@ -9,7 +9,17 @@ import ../share/stage { Stage }
 // `has_left` is set when their account is disabled or their invitation is withdrawn.
 pub data Colleague { name: PersonName, is_away: Bool = false, has_left: Bool = false }
 
-pub data Job { details: JobDetails, manager_id: Text, is_closed: Bool = false }
+pub data Job {
+  details: JobDetails,
+  manager_id: Text,
+  past_manager_ids: List<Text> = [],
+  is_closed: Bool = false,
+}
+
+// Whoever has managed a job has seen its marks, so could never judge its candidates blind.
+pub fn Job.keeps_managers_out(self) -> Bool {
+  not @details.has_judge(@manager_id) and not @past_manager_ids.any(id => @details.has_judge(id))
+}
 
 pub data Decision { stage: Stage, manager_id: Text, at: Moment, reason: Note }
 

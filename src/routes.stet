@@ -8,6 +8,7 @@ import ./candidates
 import ./closing
 import ./decisions
 import ./follow_ups
+import ./handover
 import ./jobs
 import ./people
 import ./requests
@@ -31,6 +32,7 @@ pub fn add(edit router: backend.Router) {
   closing.add_routes(edit router)
   decisions.add_routes(edit router)
   follow_ups.add_routes(edit router)
+  handover.add_routes(edit router)
   jobs.add_routes(edit router)
   people.add_routes(edit router)
   requests.add_routes(edit router)

@@ -19,14 +19,20 @@ pub State is saved_state.Stored {
 
     only_own_jobs = jobs.all_changes(before.jobs, (_, old_job, new_job) => {
       job = new_job else return false
+      is_handover = old_job is some(previous)
+        and previous.details == job.details
+        and previous.is_closed == job.is_closed
+      if is_handover and tx.role >= Role.admin.rank { return true }
       (old_job?.manager_id else job.manager_id) == tx.user_id and tx.role >= Role.manager.rank
     })
 
     tx.guard_rule("only its manager opens or changes a job", only_own_jobs)
 
-    managers_never_judge = jobs.all_changes(before.jobs, (_, _, new_job) => {
+    managers_never_judge = jobs.all_changes(before.jobs, (_, old_job, new_job) => {
       job = new_job else return true
-      not job.details.has_judge(job.manager_id)
+      previous_id = old_job?.manager_id else job.manager_id
+      job.keeps_managers_out()
+        and (previous_id == job.manager_id or job.past_manager_ids.has(previous_id))
     })
 
     tx.guard_rule("nobody interviews for a job that they've managed", managers_never_judge)

@@ -65,6 +65,15 @@ test "nobody interviews for a job that they've managed" {
   ).contains("they've managed")
 }
 
+test "an admin can hand a job over, as long as its last manager is remembered" {
+  handed = Job { ..sample_job(), manager_id: "max", past_manager_ids: ["mia"] }
+  expect broken_rule("admin", db => db.jobs.put("job", handed)) == ""
+  expect broken_rule("max", db => db.jobs.put("job", handed)).contains("only its manager")
+
+  forgetful = Job { ..handed, past_manager_ids: [] }
+  expect broken_rule("admin", db => db.jobs.put("job", forgetful)).contains("they've managed")
+}
+
 test "a candidate stays with one job, and only its manager changes them" {
   rule = "a candidate stays with one job, and only its manager changes them"
   expect broken_rule("mia", db => db.candidates.put("new", sample_candidate())) == ""

@@ -8,6 +8,7 @@ import widgets/toasts
 import ../../share/roles { Role }
 import ../../src/account
 import ../../src/people { Person }
+import ./handover_list { HandoverList }
 import ./layout { Field, Shell }
 import ./parts { NameTag }
 
@@ -42,6 +43,7 @@ view PeopleScreen() at "/people" in Shell {
     </button>
   </header>
   <PeopleTable everyone={@everyone} is_admin={@is_admin}/>
+  if @is_admin { <HandoverList everyone={@everyone}/> }
   if @is_inviting {
     <InviteDialog is_admin={@is_admin} on.close={@is_inviting = false}/>
   }

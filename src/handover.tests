@@ -1,0 +1,47 @@
+import calls { Edit, ExportCall }
+import test_tabs { css }
+import server/scenarios
+import ./jobs
+import ./main { play }
+import ./people
+import ./results
+import ./team { Member, hiring_team, member }
+
+with scenarios
+
+fn giving(admin: Member, to: Member) -> ExportCall<()> {
+  Server.handover.give(Seen.of(admin.send(Server.handover.assignments())[0]), to.id)
+}
+
+test "a manager who is demoted loses their job, and can't then interview for it" with test_tabs {
+  play(() => {
+    (team, admin, max) = (hiring_team(), member("oz", :admin), member("max", :manager))
+    kim = team.judged_candidate("Kim")
+    admin.send(Server.people.set_role(team.mia.id, :interviewer))
+    expect team.mia.send(Server.results.of(kim)) fails e and e.kind is :not_found
+
+    tab = admin.open_tab("/people")
+    expect tab.is_visible("Needs a manager")
+    tab.click("Hand over Engineer")
+    tab.type("New manager", "max")
+    tab.click("Hand it over")
+    expect tab.texts(css(".assignments small")) == ["max"]
+    expect max.send(Server.results.of(kim))?.scorecards.size == 2
+
+    seen = max.send(Server.jobs.one(team.job)).details
+    var with_mia = copy seen
+    with_mia.skills[0].judge_ids.push(team.mia.id)
+    expect max.refusal(Server.jobs.update(team.job, Edit.of(seen, with_mia)))
+      .contains("can't interview for it")
+  })
+}
+
+test "a job can't go to one of its interviewers, and only an admin hands one over" {
+  play(() => {
+    (team, admin) = (hiring_team(), member("oz", :admin))
+    team.edit_job(job => job.skills[0].judge_ids.push(admin.id))
+    expect admin.refusal(giving(admin, admin)) == "oz interviews for this job, so can't manage it."
+    expect admin.refusal(giving(admin, member("ed"))) == "Choose a hiring manager."
+    expect team.mia.refusal(giving(admin, admin)) == "Only an admin can do that."
+  })
+}
