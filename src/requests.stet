@@ -6,6 +6,7 @@ import server/backend { Tx, User }
 import ../share/job_details { SkillName }
 import ./access
 import ./records { Job, Request, Scorecard }
+import ./request_mail
 import ./state { State }
 
 // One interviewer, and the skills that they're to test.
@@ -36,6 +37,7 @@ export mutation ask(
     earlier = db.requests.get((candidate_id, seat.person_id))
     skills = qualified_among(job, seat.person_id, (earlier?.skills else []) + seat.skills)
     db.requests.put((candidate_id, seat.person_id), Request { skills, due: due else earlier?.due })
+    if earlier?.skills != skills { request_mail.enqueue(edit tx, candidate_id, seat.person_id) }
   }
 }
 

@@ -1,4 +1,4 @@
-import server/scenarios
+import server/scenarios { checkpoint, wait }
 import ./main { play }
 import ./team { Member, asking, filing, hiring_team }
 import ./scorecards
@@ -62,5 +62,18 @@ test "a request that makes no sense is refused, with the reason" {
 
     mia.send(team.deciding(kim, :withdrawn))
     expect mia.refusal(asking(kim, team.bo, "Coding")) == "Interviews with Kim have ended."
+  })
+}
+
+test "an interviewer is mailed a link once, with nothing about the candidate" {
+  play(() => {
+    team = hiring_team()
+    (kim, since) = (team.add_candidate("Kim"), checkpoint())
+    for _ in 0..2 { team.mia.send(asking(kim, team.bo, "Design")) }
+    wait(1m)
+
+    [sent] = since.outgoing_calls("MAIL bo@example.com") else panic("expected one mail")
+    expect sent.body.contains("https://app.example/candidates/{kim}")
+    expect not sent.body.contains("Kim") and not sent.body.contains("Design")
   })
 }

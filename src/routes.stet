@@ -11,6 +11,7 @@ import ./follow_ups
 import ./handover
 import ./jobs
 import ./people
+import ./request_mail
 import ./requests
 import ./reset
 import ./results
@@ -42,6 +43,7 @@ pub fn add(edit router: backend.Router) {
   backend.add_sign_out(edit router, database)
   router.background(() => account_mail.send_codes(database))
   router.background(() => account_mail.send_links(database))
+  router.background(() => request_mail.send_all())
 }
 
 // Says who sent each request.
