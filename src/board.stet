@@ -4,10 +4,11 @@ import server/backend { User }
 import ../share/lane { Lane }
 import ../share/stage { Stage }
 import ../share/tally { Tally, skills_with }
-import ./access
+import ./access { Applicant }
 import ./coverage
 import ./follow_ups { Plan }
 import ./jobs { ShownJob }
+import ./records { Job, Request, Scorecard }
 import ./state { State }
 
 pub data Card {
@@ -37,27 +38,36 @@ export query pipelines(user: User, db: State) -> List<Pipeline> {
   })
 }
 
-fn card(db: State, user: User, id: Str) -> Card {
+pub fn card(db: State, user: User, id: Str) -> Card {
   (candidate, job) = access.visible_candidate(db, user, id)
-  common = Card {
+  common = Card(id, candidate, job, access.stage_of(db, user, id), access.scorecards(db, user, id))
+  if access.manages(user, job) {
+    for_manager(common, follow_ups.plan(user, db, id))
+  } else {
+    for_interviewer(common, access.own_request(db, user, id))
+  }
+}
+
+fn Card.new(
+  id: Str,
+  candidate: Applicant,
+  job: Job,
+  known_stage: Stage?,
+  visible: List<Scorecard>?,
+) -> Card {
+  Card {
     id,
     name: candidate.profile.name,
     headline: candidate.profile.headline,
     is_interviewing: candidate.is_interviewing,
-    stage: access.stage_of(db, user, id),
-    tallies: access.scorecards(db, user, id).map(it => coverage.tallies(job.details.skills, it)),
-  }
-
-  if access.manages(user, job) {
-    for_manager(db, user, common)
-  } else {
-    for_interviewer(db, user, common)
+    stage: known_stage,
+    tallies: visible.map(filed => coverage.tallies(job.details.skills, filed)),
   }
 }
 
-fn for_manager(db: State, user: User, take common: Card) -> Card {
+fn for_manager(take common: Card, interviews: Plan?) -> Card {
   if common.stage?.takes_opening == true { return Card { ..common, lane: :offer } }
-  plan = follow_ups.plan(user, db, common.id) else return common
+  plan = interviews else return common
   Card {
     ..common,
     lane: lane_for(plan, common.tallies else []),
@@ -74,11 +84,8 @@ fn lane_for(plan: Plan, tallies: [Tally]) -> Lane {
   if plan.awaited.is_empty() { :ready } else { :waiting }
 }
 
-fn for_interviewer(db: State, user: User, take common: Card) -> Card {
+fn for_interviewer(take common: Card, request: Request?) -> Card {
   if not common.is_interviewing { return common }
-  if access.own_request(db, user, common.id) is some(request) {
-    return Card { ..common, lane: :asked, due: request.due }
-  }
-
+  if request is some(asked) { return Card { ..common, lane: :asked, due: asked.due } }
   Card { ..common, lane: if common.tallies is none { :unfiled } else { :filed } }
 }

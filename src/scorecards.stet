@@ -5,7 +5,7 @@ import server/backend { Tx, User }
 import ../share/job_details { Skill, SkillName }
 import ../share/marks { Mark, Sheet }
 import ./access
-import ./records { Job, Scorecard }
+import ./records { Job, Request, Scorecard }
 import ./state { State }
 
 pub data SkillToMark { name: SkillName, bar: Text, is_qualified: Bool, is_asked: Bool }
@@ -17,16 +17,24 @@ export query my_part(user: User, db: State, candidate_id: Text) -> MyPart? {
   (_, job) = access.visible_candidate(db, user, candidate_id)
   if access.manages(user, job) { return none }
 
-  request = access.own_request(db, user, candidate_id)
-  unmarked = unmarked_skills(db, user, candidate_id, job).map(skill => SkillToMark {
+  MyPart(
+    user.id,
+    job,
+    access.scorecards(db, user, candidate_id),
+    access.own_request(db, user, candidate_id),
+  )
+}
+
+fn MyPart.new(user_id: Str, job: Job, visible: List<Scorecard>?, request: Request?) -> MyPart {
+  unmarked = unmarked_skills(user_id, job, visible).map(skill => SkillToMark {
     name: skill.name,
     bar: skill.bar,
-    is_qualified: skill.judge_ids.has(user.id),
+    is_qualified: skill.judge_ids.has(user_id),
     is_asked: request?.skills.has(skill.name) == true,
   })
 
   MyPart {
-    has_filed: access.scorecards(db, user, candidate_id) is not none,
+    has_filed: visible is not none,
     request: request.map(it => MyRequest { skills: it.skills, due: it.due }),
     unmarked: unmarked.sorted_by(skill => (not skill.is_asked, not skill.is_qualified)),
   }
@@ -43,7 +51,11 @@ export mutation file(user: User, edit db: State, edit tx: Tx, candidate_id: Text
     fail calls.invalid("Mark at least one skill as a pass or a fail.")
   }
 
-  check_marks(new_marks, job, unmarked_skills(db, user, candidate_id, job))
+  check_marks(
+    new_marks,
+    job,
+    unmarked_skills(user.id, job, access.scorecards(db, user, candidate_id)),
+  )
   db.add_scorecard(candidate_id, Scorecard {
     author_id: tx.user_id,
     filed_at: tx.now,
@@ -56,9 +68,8 @@ export mutation file(user: User, edit db: State, edit tx: Tx, candidate_id: Text
 }
 
 // The skills that the user hasn't marked for this candidate. Until they file, that's all of them.
-fn unmarked_skills(db: State, user: User, candidate_id: Str, job: Job) -> List<Skill> {
-  filed = access.scorecards(db, user, candidate_id) else []
-  job.details.skills.filter(skill => not records.has_marked(filed, user.id, skill))
+fn unmarked_skills(user_id: Str, job: Job, visible: List<Scorecard>?) -> List<Skill> {
+  job.details.skills.filter(skill => not records.has_marked(visible else [], user_id, skill))
 }
 
 fn check_marks(new_marks: [Mark], job: Job, take unmarked: List<Skill>) {

@@ -1,0 +1,66 @@
+// Each of these plays a scene twice, changing only a secret. It fails if any query or mutation,
+// including one that's added later, then tells Cy or a stranger anything different.
+import calls { ExportCall, Seen }
+import server/scenarios { anonymous }
+import server/two_worlds { Worlds }
+import ../share/stage { Stage }
+import ./closing
+import ./main { play }
+import ./team { Member, Team, asking, filing, hiring_team }
+
+with scenarios
+
+// Filing is the one thing that's meant to open the marks.
+const filing_tells = "POST /_calls/scorecards/file"
+
+// Cy has been asked to interview Kim, and has filed for another candidate only.
+fn before_cy_files() -> (Team, Text) {
+  team = hiring_team()
+  (kim, lee) = (team.add_candidate("Kim"), team.add_candidate("Lee"))
+  team.cy.send(filing(lee, "+Coding"))
+  team.ann.send(filing(kim, "+Coding +Writing"))
+  team.mia.send(asking(kim, team.cy, "Design"))
+  (team, kim)
+}
+
+fn hide(edit worlds: Worlds, team: Team, kim: Str, actor: Member, calls: [ExportCall<()>; 2]) {
+  outsiders = [team.cy.client, anonymous()]
+
+  // The test can't make up arguments for these by itself.
+  attempts = [
+    team.deciding(kim, :offered),
+    asking(kim, team.bo, "Design"),
+    Server.closing.close_job(team.job, Seen.of([Text(kim)])),
+    filing(kim, ""),
+  ]
+  _ = worlds.secretly_either(
+    owner: team.mia.client,
+    outsiders: outsiders,
+    () => actor.client.post_call(calls[0]),
+    () => actor.client.post_call(calls[1]),
+  )
+  for outsider in outsiders {
+    for attempt in attempts { expect outsider.send(attempt) fails _ }
+  }
+}
+
+test "an interviewer who hasn't filed can't tell what a colleague marked" {
+  set_time_limit(5m)
+  two_worlds.run(play, except: [filing_tells], worlds => {
+    (team, kim) = before_cy_files()
+    hide(edit worlds, team, kim, team.bo, [filing(kim, "+Coding +Design"), filing(kim, "-Coding")])
+  })
+}
+
+test "an interviewer who hasn't filed can't tell an offer from a decline or a withdrawal" {
+  set_time_limit(5m)
+  other = each(Stage.declined, Stage.withdrawn)
+  two_worlds.run(play, except: [filing_tells], worlds => {
+    (team, kim) = before_cy_files()
+    team.bo.send(filing(kim, "+Design"))
+    hide(edit worlds, team, kim, team.mia, [
+      team.deciding(kim, :offered),
+      team.deciding(kim, other),
+    ])
+  })
+}
