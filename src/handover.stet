@@ -23,11 +23,12 @@ export mutation give(user: User, edit db: State, edit tx: Tx, seen: Seen<Assignm
 
   is_manager = tx.members.get(to) is some(it) and it.role >= Role.manager.rank and not it.disabled
   if not is_manager { fail calls.invalid("Choose a hiring manager.") }
-  if job.details.has_judge(to) {
-    fail calls.invalid("{db.name_of(to)} interviews for this job, so can't manage it.")
-  }
 
   job.past_manager_ids.push(job.manager_id)
   job.manager_id = to
+  if not job.keeps_managers_out() {
+    fail calls.invalid("{db.name_of(to)} interviews for this job, so can't manage it.")
+  }
+
   db.jobs.put(id, job)
 }
