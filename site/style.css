@@ -83,6 +83,8 @@ main { overflow-wrap: break-word }
 .lane > h2 { display: flex; justify-content: space-between; padding: 0.25rem 0.4rem; font-size: 0.9rem }
 .lane > p { padding: 0 0.4rem 0.5rem }
 .count { color: var(--muted-foreground); font-variant-numeric: tabular-nums }
+.comparison thead :is(th, th *) { white-space: normal }
+.comparison thead th { vertical-align: bottom }
 
 /* A card whose heading's link covers all of it. */
 .tile { position: relative; display: grid; grid-template-columns: minmax(0, 1fr); gap: 0.5rem; align-content: start; padding: 0.9rem }
@@ -117,6 +119,8 @@ main { overflow-wrap: break-word }
 }
 
 @media (max-width: 40rem) {
+  .profile > .avatar, .to-dos .avatar { display: none }
+  .profile > hgroup { margin: 0 }
   .mark { grid-template-columns: 1fr auto }
   .mark > div { grid-column: 1 / -1 }
   .job-basics { grid-template-columns: 1fr }

@@ -92,7 +92,7 @@ fn obstacle(job: Job, basis: Basis, next: Stage, openings_left: Int) -> Text? {
   }
 
   if next.needs_marks and basis.tallies.any(it => it.standing() is :untested) {
-    return "No qualified interviewer has judged {skills_with(basis.tallies, :untested).join(", ")} yet."
+    return "A qualified mark is still needed for: {skills_with(basis.tallies, :untested).join(", ")}."
   }
 
   if next is :interviewing and job.is_closed {

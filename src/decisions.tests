@@ -14,10 +14,10 @@ test "an offer or a decline waits until someone qualified has judged each skill"
     (kim, next) = (team.add_candidate("Kim"), each(Stage.offered, Stage.declined))
     team.ann.send(filing(kim, "+Coding +Design"))
     expect team.mia.refusal(team.deciding(kim, next))
-      == "No qualified interviewer has judged Design, Writing yet."
+      == "A qualified mark is still needed for: Design, Writing."
     team.di.send(filing(kim, "-Writing"))
     expect team.mia.refusal(team.deciding(kim, next))
-      == "No qualified interviewer has judged Design yet."
+      == "A qualified mark is still needed for: Design."
 
     // A failed skill and a disputed one have both been judged.
     team.bo.send(filing(kim, "-Coding +Design"))
@@ -103,7 +103,7 @@ test "a manager sees why they can't decide yet, and then offers and hires" with 
     team.ann.send(filing(kim, "+Coding -Writing"))
     tab = team.mia.open_tab("/candidates/{kim}")
     expect tab.is_disabled("Make an offer") and tab.is_disabled("Decline")
-    expect tab.is_visible("No qualified interviewer has judged Design yet.")
+    expect tab.is_visible("A qualified mark is still needed for: Design.")
     expect tab.is_visible("1 opening left")
 
     team.bo.send(filing(kim, "-Coding +Design"))

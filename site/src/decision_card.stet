@@ -42,7 +42,7 @@ pub view DecisionCard(candidate: ShownCandidate, options: Options) {
       <form
         on.submit={
           await Server.decisions.decide(@decision.seen, next, form)
-          @asked = none
+          if @asked == next { @asked = none }
         }
       >
         <hgroup><h2>{action_name(@basis.stage, next)}</h2><p>{candidate.profile.name}</p></hgroup>

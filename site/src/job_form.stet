@@ -78,13 +78,14 @@ view JobFields(edit job: Draft<JobDetails>, colleagues: List<Person>, saved: Job
     </p>
   </hgroup>
   for at, skill in @job.skills {
+    // allow(old-index): nothing in SkillFields waits before it edits its skill.
     <SkillFields
       skill={edit @job.skills[at]}
       number={at + 1}
-      saved={saved?.skills.first_where(it => it.id == skill.id.value())}
+      saved={copy saved?.skills.first_where(it => it.id == skill.id.value())}
       colleagues={colleagues}
       can_remove={@job.skills.size > 1}
-      on.remove={_ = @job.skills.remove(at)}
+      on.remove={@job.skills.retain(other => other.id.value() != skill.id.value())}
     />
   }
   <div class="row">

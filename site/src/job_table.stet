@@ -20,14 +20,14 @@ fn Row.new(card: Card) -> Row {
 }
 
 pub view JobTable(cards: List<Card>, skills: List<Skill>) {
-  live rows = cards.map(card => Row(card))
+  live rows = cards.map(card => Row(card)).sorted_by(row => row.name)
   live tallies = Map.of(cards, card => (card.id, card.tallies else []))
   live columns = [
     data_table.column("name", "Candidate"),
     data_table.column("stage", "Stage", filter: true),
     data_table.column("passed", "Passed"),
   ] + skills.map(skill => data_table.column(field_for(skill.name), skill.name, has_data: false))
-  live table = data_table.table(@rows, row => row.id, @columns, default_sort: "-passed,name")
+  live table = data_table.table(@rows, row => row.id, @columns, default_sort: "-passed")
 
   <data_table.DataTable
     table={@table}

@@ -33,6 +33,8 @@ view ScorecardScreen(id: Text) at "/candidates/{id}/scorecard" in Shell {
 
 view ScorecardForm(candidate_id: Text, mine: MyPart) {
   live blank = Sheet { lines: mine.unmarked.map(skill => SheetLine { skill: skill.name }) }
+
+  // allow(unchecked-edit): this only adds a scorecard. It follows `blank` to keep up with the job.
   var draft = Draft.of(@blank)
 
   <form
