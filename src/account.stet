@@ -1,5 +1,6 @@
 // Signing in, and a user's own account.
 import calls { Edit }
+import unicode
 import server/backend { Password, Session, User }
 import ../share/profile { PersonName }
 import ../share/roles { Role }
@@ -16,9 +17,21 @@ export query me(user: User, db: State) -> Me {
 }
 
 export mutation update(user: User, edit db: State, change: Edit<Preferences>) -> Preferences {
-  chosen = change.over(me(user, db).preferences)
+  saved = me(user, db).preferences
+  chosen = change.over(saved)
+  if chosen.name != saved.name { check_name_is_free(db, user.id, chosen.name) }
   _ = db.colleagues.update(user.id, it => { (it.name, it.is_away) = (chosen.name, chosen.is_away) })
   chosen
+}
+
+// Scorecards and panels show only a name, so nobody may take a colleague's.
+pub fn check_name_is_free(db: State, person_id: Str, name: Str) {
+  wanted = unicode.name_key(name)
+  for (id, other) in db.colleagues.all().to_list() {
+    if id != person_id and not other.has_left and unicode.name_key(other.name) == wanted {
+      fail calls.invalid("A colleague has that name. Add an initial or a team.", field: "name")
+    }
+  }
 }
 
 // Lets the sign-in screen of a new server say how to add its first admin.

@@ -40,3 +40,16 @@ test "signing in takes the right password, which its owner can change" with scen
     expect tab.is_visible("Your password has been changed.")
   })
 }
+
+test "nobody can go by a colleague's name" with scenarios {
+  play(() => {
+    (_, (bo, _)) = (invited("ann"), invited("bo"))
+    saved = bo.send(Server.account.me()).preferences
+    renaming = Server.account.update(Edit.of(saved, Preferences { ..saved, name: "Ann " }))
+    expect bo.send(renaming) fails e and e.message.contains("A colleague has that name.")
+
+    inviting = Server.people.invite("ANN", "other@example.com", :interviewer)
+    expect signed_in("admin").send(inviting) fails e
+      and e.message.contains("A colleague has that name.")
+  })
+}

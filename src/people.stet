@@ -9,6 +9,7 @@ import server/password_reset
 import ../share/profile { PersonName }
 import ../share/roles { Role }
 import ./access
+import ./account
 import ./account_mail
 import ./records { Colleague }
 import ./state { database, State }
@@ -70,6 +71,7 @@ Invitation is backend.Change {
     if @role is not :interviewer { access.check_admin(staff.role) }
     member = password_reset.invite(edit tx, @email, members.as_staff(staff), database)
     members.set_role(edit tx, member.id, @role.rank, members.as_staff(staff), database)
+    account.check_name_is_free(db, member.id, @name)
     db.colleagues.put(member.id, Colleague { name: @name })
   }
 }
