@@ -24,6 +24,9 @@ test "closing a job withdraws those still interviewing, and leaves its offers" w
     expect team.mia.refusal(team.deciding(cards[0].id, :interviewing))
       == "The job is closed, so interviews can't be reopened."
 
+    home = team.mia.open_tab("/")
+    expect home.is_visible("1 closed job") and home.count(css(".tile")) == 0
+
     tab.click("More")
     tab.click("Reopen the job")
     team.mia.send(team.deciding(cards[0].id, :interviewing))
@@ -60,8 +63,10 @@ test "a candidate can be erased once they're out of the running" with test_tabs 
     team.mia.send(team.deciding(kim, :withdrawn))
 
     tab = team.mia.open_tab("/candidates/{kim}")
+    expect scenarios.stored_rows("scorecards").size == 1
     tab.click("Erase")
     tab.click("Erase for good")
+    expect scenarios.stored_rows("scorecards").is_empty()
     expect tab.address() == "/jobs/{team.job}"
     expect team.mia.send(Server.results.of(kim)) fails e and e.kind is :not_found
   })

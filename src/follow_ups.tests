@@ -35,6 +35,7 @@ test "a manager asks the suggested panel, whose scorecards settle what was open"
     team.cy.send(filing(kim, "+Coding"))
     tab.reload()
     expect awaited(tab) == ["di", "Writing"] and suggested(tab) == ["bo", "Design"]
+    expect tab.is_visible("Can see the other marks · 0 interviews to do")
     team.bo.send(filing(kim, "-Design"))
     team.di.send(filing(kim, "+Writing"))
     tab.reload()

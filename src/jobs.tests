@@ -4,6 +4,7 @@ import ../share/job_details { Skill }
 import ./main { play }
 import ./team { hiring_team, member }
 import ./board
+import ./people
 
 with scenarios
 
@@ -94,5 +95,20 @@ test "a manager edits a job, and is warned about renaming a skill" with test_tab
     tab.click("Save")
     expect team.details().skills.map(skill => "{skill.name} {skill.judge_ids.size}")
       == ["CODING 3", "Speaking 2"]
+  })
+}
+
+test "a skill whose only interviewer's invitation is withdrawn shows that it has nobody"
+    with test_tabs {
+  play(() => {
+    team = hiring_team()
+    team.mia.send(Server.people.invite("ed", "ed@example.com", :interviewer))
+    ed = copy (team.mia.send(Server.people.list()).first_where(it => it.is_invited) else never)
+    team.edit_job(job => { job.skills[1].judge_ids = [ed.id] })
+    team.mia.send(Server.people.withdraw(ed.id))
+
+    tab = team.mia.open_tab("/jobs/{team.job}?tab=skills")
+    expect tab.texts(css(".job-skills .badge"))
+      == ["Nobody is qualified to judge this", "No third to break a tie"]
   })
 }

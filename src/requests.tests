@@ -13,9 +13,10 @@ test "a second request adds to the first" {
   play(() => {
     team = hiring_team()
     kim = team.add_candidate("Kim")
-    team.mia.send(asking(kim, team.bo, "Design"))
+    team.mia.send(asking(kim, team.bo, "Design", due: "2099-12-31"))
     team.mia.send(asking(kim, team.bo, "Coding Design"))
     expect asked_of(team.bo, kim) == "Coding Design" and asked_of(team.cy, kim) == "nothing"
+    expect team.bo.send(Server.scorecards.my_part(kim))?.request?.due?.year == 2099
   })
 }
 

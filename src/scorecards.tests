@@ -111,6 +111,7 @@ test "an interviewer writes a scorecard, and then sees the others" with test_tab
     expect tab.is_visible("Marks are sealed") and tab.count(css(".standing, .mark")) == 0
 
     tab.click("Write your scorecard")
+    expect tab.texts(css("form h2")) == ["Coding", "Writing", "Design"]  // Advisory ones go last.
     tab.click("File scorecard")
     expect tab.is_visible("Mark at least one skill as a pass or a fail.")
     tab.click("Coding: Pass")
