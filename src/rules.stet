@@ -111,8 +111,8 @@ fn State.may_change_candidate(self, user_id: Str, was: Candidate?, now: Candidat
 }
 
 fn is_one_step(was: Candidate?, now: Candidate?) -> Bool {
-  to = now?.stage else return true
   from = was?.stage else :interviewing
+  to = now?.stage else return from.is_out()  // Erasing an offer would free its opening unseen.
   from == to or from.can_become(to)
 }
 

@@ -128,6 +128,12 @@ test "a candidate moves one stage at a time" {
     .contains("one stage")
 }
 
+test "a candidate who holds an offer can't be erased" {
+  var before = sample_state()
+  set_stage(edit before, "kim", :offered)
+  expect broken_rule("mia", before, db => db.candidates.remove("kim")).contains("one stage")
+}
+
 test "no offer or decline while a skill lacks a qualified mark" {
   next = each(Stage.offered, Stage.declined)
   (by_ann, by_bo) =
