@@ -85,6 +85,7 @@ main { overflow-wrap: break-word }
 .count { color: var(--muted-foreground); font-variant-numeric: tabular-nums }
 .comparison thead :is(th, th *) { white-space: normal }
 .comparison thead th { vertical-align: bottom }
+.comparison thead th:not(:has(button)) { padding-block: 0.3rem }
 
 /* A card whose heading's link covers all of it. */
 .tile { position: relative; display: grid; grid-template-columns: minmax(0, 1fr); gap: 0.5rem; align-content: start; padding: 0.9rem }
