@@ -19,6 +19,9 @@ pub table Stage.can_become(self, next: Stage) -> Bool {
   _                                   | _                     => false
 }
 
+// The rule on openings and the code both read this column, so only a claim would notice a slip.
+claim every it: Stage { it.takes_opening == (it is :offered | :hired) }
+
 // There's no way to take an opening that skips the marks.
 claim every from: Stage {
   every to: Stage {
