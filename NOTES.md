@@ -14,7 +14,7 @@ The brief leaves these open. Each says what the app does today.
 Who may see and do what:
 - **An interviewer** sees the jobs that list them as qualified for a skill, and those jobs' candidates. They file scorecards for those candidates.
 - **A hiring manager** can also open jobs and invite interviewers. Only a job's own manager changes it, adds its candidates, asks for interviews and decides.
-- **An admin** is a hiring manager who also gives roles, disables accounts and hands a job to another manager. Being an admin shows them no candidates and no marks.
+- **An admin** is a hiring manager who also gives roles, disables accounts and hands a job to another manager. Being an admin shows them no candidates and no marks, though they can take over a job that they don't interview for.
 - **Anyone else** sees nothing. Nobody joins without an invitation.
 
 The brief's rules:
@@ -24,7 +24,7 @@ The brief's rules:
 
 What keeps those honest:
 - A scorecard marks at least one skill, so a blank one can't be used to peek.
-- Nobody files in my name, and nobody changes what I've filed, not even me.
+- Nobody files in my name, and nobody changes what I've filed, not even me. It goes only if the candidate is erased.
 - I mark each of a candidate's skills once, so I can't outvote a colleague.
 - Nobody who manages a job, or has managed it, is one of its interviewers.
 - Nobody is hired without an offer.
@@ -35,3 +35,15 @@ What keeps those honest:
 - A mark counts while its author is on the skill's list of qualified interviewers, even after they've left the company.
 - Marks belong to a skill's name. A renamed skill starts untested, and gets its marks back if the name is put back.
 - An offer stands if the job's skills change afterward.
+- A job lists up to 12 skills. Names that differ only in case are the same skill.
+- An interviewer needn't be asked before they file. They can file again for skills that they haven't marked, and those marks are labeled as made after seeing the others.
+- Someone who is taken off all of a job's skills loses sight of it, even of what they filed.
+- A suggested panel covers the untested and disputed skills that nobody has been asked to test. A tie goes to someone who hasn't seen the marks, if there is one. Given that, the panel is as short as it can be, and then prefers people who haven't seen the marks, and then those with the fewest interviews to do.
+- Someone who is away or has left isn't suggested, and can't be asked.
+- A request is mailed to its interviewer. It ends when they file, leave or stop being qualified, or when the manager cancels it or decides. Its due date can't be in the past, and a late scorecard is still taken.
+- No scorecard is taken after a decision. The manager can reopen interviews, or take back an offer that hasn't been accepted.
+- An offer that's taken back or turned down frees its opening, as does a hire who withdraws.
+- Only the job's manager sees the reasons for decisions. Nothing is ever sent to a candidate.
+- Closing a job withdraws everyone who is still interviewing, and leaves its offers. Reopening it doesn't bring them back.
+- A declined or withdrawn candidate can be erased, with their scorecards. That doesn't reach backups.
+- Nobody can take, or be invited under, a current colleague's name.
