@@ -22,6 +22,11 @@ pub table Stage.can_become(self, next: Stage) -> Bool {
 // The rule on openings and the code both read this column, so only a claim would notice a slip.
 claim every it: Stage { it.takes_opening == (it is :offered | :hired) }
 
+// Only those who are out can be erased, and the rule and the code both ask this who they are.
+claim every it: Stage {
+  it.is_out() == (it is not :interviewing and not it.takes_opening)
+}
+
 // There's no way to take an opening that skips the marks.
 claim every from: Stage {
   every to: Stage {

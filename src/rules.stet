@@ -36,6 +36,10 @@ pub State is saved_state.Stored {
     )
     proved require kept_own_candidates
 
+    offer_first = candidates.all_changes(before.candidates, (_, was, now) => had_offer(was, now))
+    kept_offer_first = tx.keeps_rule("nobody is hired without an offer", offer_first)
+    proved require kept_offer_first
+
     in_order = candidates.all_changes(before.candidates, (_, was, now) => is_one_step(was, now))
     kept_in_order = tx.keeps_rule("a candidate moves one stage at a time", in_order)
     proved require kept_in_order
@@ -108,6 +112,11 @@ fn keeps_managers_apart(was: Job?, now: Job?) -> Bool {
 fn State.may_change_candidate(self, user_id: Str, was: Candidate?, now: Candidate?) -> Bool {
   job_id = was?.job_id else now?.job_id else ""
   (now?.job_id else job_id) == job_id and @jobs.get(job_id)?.manager_id == user_id
+}
+
+// This doesn't ask `can_become`, which is what the code goes by.
+fn had_offer(was: Candidate?, now: Candidate?) -> Bool {
+  now?.stage != :hired or was?.stage == :offered or was?.stage == :hired
 }
 
 fn is_one_step(was: Candidate?, now: Candidate?) -> Bool {

@@ -122,10 +122,35 @@ fn set_stage(edit db: State, id: Str, to: Stage) {
   db.candidates.put(id, Candidate { ..sample_candidate(), stage: to })
 }
 
+// The rule that stops Kim, whose skills have all been judged, from making this move.
+fn rule_against(from: Stage, to: Stage) -> Text {
+  var before = state_with([card("bo", "+Coding +Design")])
+  set_stage(edit before, "kim", from)
+  broken_rule("mia", before, db => set_stage(edit db, "kim", to))
+}
+
+test "nobody is hired without an offer" {
+  rule = "nobody is hired without an offer"
+  expect rule_against(:offered, :hired) == ""
+  expect rule_against(each(:interviewing, :declined, :withdrawn), :hired) == rule
+  expect broken_rule("mia", db => set_stage(edit db, each("kim", "new"), :hired)) == rule
+}
+
+fn stages_after(from: Stage) -> Text {
+  Stage.all
+    .filter(to => to != from and rule_against(from, to) == "")
+    .map(to => Text(to.name))
+    .join(" ")
+}
+
 test "a candidate moves one stage at a time" {
   expect broken_rule("mia", db => set_stage(edit db, "kim", :withdrawn)) == ""
-  expect broken_rule("mia", db => set_stage(edit db, each("kim", "new"), :hired))
-    .contains("one stage")
+  expect rule_against(:declined, :offered).contains("one stage")
+
+  expect stages_after(:interviewing) == "offered declined withdrawn"
+  expect stages_after(:offered) == "interviewing hired withdrawn"
+  expect stages_after(:hired) == "withdrawn"
+  expect stages_after(each(:declined, :withdrawn)) == "interviewing"
 }
 
 test "a candidate who holds an offer can't be erased" {
