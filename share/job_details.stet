@@ -29,6 +29,11 @@ pub type Skills = List<Skill> where 1 <= it.size <= max_skills, "List from 1 to 
 pub data JobDetails { title: JobTitle, team: Line = "", openings: Openings = 1, skills: Skills }
 
 pub fn JobDetails.has_judge(self, person_id: Str) -> Bool {
+  // Who may see a job, and who may file, both rest on this.
+  claim result == any skill in @skills {
+    any id in skill.judge_ids { id == person_id }
+  }
+
   @skills.any(skill => skill.judge_ids.has(person_id))
 }
 

@@ -18,6 +18,11 @@ pub data Job {
 
 // Whoever has managed a job has seen its marks, so could never judge its candidates blind.
 pub fn Job.keeps_managers_out(self) -> Bool {
+  // The rule in rules.stet would still hold if this refused too much.
+  claim result or any skill in @details.skills {
+    any id in skill.judge_ids { id == @manager_id or @past_manager_ids.has(id) }
+  }
+
   not @details.has_judge(@manager_id) and not @past_manager_ids.any(id => @details.has_judge(id))
 }
 

@@ -102,11 +102,18 @@ fn may_change_job(tx: Tx, was: Job?, now: Job?) -> Bool {
 
 fn keeps_managers_apart(was: Job?, now: Job?) -> Bool {
   job = now else return true
-  previous = was else return job.keeps_managers_out()
+  previous = was else return lists_no_manager(job)
   if job == (Job { ..previous, is_closed: job.is_closed }) { return true }
-  job.keeps_managers_out()
+  lists_no_manager(job)
     and (previous.manager_id == job.manager_id or job.past_manager_ids.has(previous.manager_id))
     and previous.past_manager_ids.all(id => job.past_manager_ids.has(id))
+}
+
+// This doesn't ask `keeps_managers_out` or `has_judge`, which are what the code goes by.
+fn lists_no_manager(job: Job) -> Bool {
+  job.details.skills.all(skill => {
+    skill.judge_ids.all(id => id != job.manager_id and not job.past_manager_ids.has(id))
+  })
 }
 
 fn State.may_change_candidate(self, user_id: Str, was: Candidate?, now: Candidate?) -> Bool {

@@ -58,11 +58,23 @@ test "only its manager opens or changes a job" {
     .contains("only its manager")
 }
 
+fn add_judge(edit db: State, at: Int, person_id: Str) {
+  edit_job(edit db, job => job.details.skills[at].judge_ids.push(person_id))
+}
+
 test "nobody interviews for a job that they've managed" {
-  expect broken_rule(
-    "mia",
-    db => edit_job(edit db, job => job.details.skills[0].judge_ids.push("mia")),
-  ).contains("they've managed")
+  rule = "nobody interviews for a job that they've managed"
+  var before = sample_state()
+  edit_job(edit before, job => { job.past_manager_ids = ["max", "moe"] })
+
+  (manager, at) = (each("mia", "max", "moe"), each(0, 1))
+  expect broken_rule("mia", before, db => add_judge(edit db, at, "cy")) == ""
+  expect broken_rule("mia", before, db => add_judge(edit db, at, manager)) == rule
+
+  to_bo = Job { ..sample_job(), manager_id: "bo", past_manager_ids: ["mia"] }
+  expect broken_rule("admin", db => db.jobs.put("job", to_bo)) == rule
+  from_bo = Job { ..sample_job(), past_manager_ids: ["bo"] }
+  expect broken_rule("mia", db => db.jobs.put("new", from_bo)) == rule
 }
 
 test "an admin can hand a job over, as long as its last manager is remembered" {
