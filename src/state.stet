@@ -45,7 +45,15 @@ pub fn State.is_available(self, person_id: Str) -> Bool {
 }
 
 // Counts the offers that are out, and those that have been accepted.
-pub fn State.offers_for(self, job_id: Str) -> Int { @candidates.count_by(it => it.offer, job_id) }
+pub fn State.offers_for(self, job_id: Str) -> Int {
+  // The rule on openings and the code both count by this, so it's held to the rows themselves,
+  // without the index or `takes_opening`. The store stops counting at 2^50.
+  spec holders =
+    @candidates.contents().filter((_, it) => it.job_id == job_id and it.stage is :offered | :hired)
+  claim result == min(holders.size(), 1 << 50)
+
+  @candidates.count_by(it => it.offer, job_id)
+}
 
 // Counts the interviews that someone has been asked for, in all jobs.
 pub fn State.workload_of(self, person_id: Str) -> Int {

@@ -194,6 +194,22 @@ test "offers never outnumber the openings" {
     == rule
 }
 
+test "only a job's own offers and hires take up its openings" (rows: List<(Stage, Bool)>) {
+  var before = state_with([card("bo", "+Coding +Design")]), taken = 0
+  before.jobs.insert("job2", sample_job())  // One id begins with the other.
+  for at, (reached, is_ours) in rows[..min(rows.size, 20)] {
+    job_id = if is_ours { "job" } else { "job2" }
+    before.candidates.put("c{at}", Candidate { ..sample_candidate(), job_id, stage: reached })
+    if is_ours and reached is :offered | :hired { taken += 1 }
+  }
+
+  for openings in max(taken, 1)..=taken + 1 {
+    edit_job(edit before, job => { job.details.openings = openings })
+    expect broken_rule("mia", before, db => set_stage(edit db, "kim", :offered))
+      == if openings > taken { "" } else { "offers never outnumber the openings" }
+  }
+}
+
 test "only a job's manager asks for an interview" {
   request = Request { skills: ["Coding"], due: none }
   expect broken_rule("mia", db => db.requests.put(("kim", "bo"), request)) == ""
