@@ -10,7 +10,8 @@ import ./team { Member, Team, asking, filing, hiring_team }
 
 with scenarios
 
-// Filing is the one thing that's meant to open the marks.
+// A scorecard that's taken is meant to open the marks. So while Cy could file one, the test can't
+// be left to make up its own, and compares those in `bad_scorecards`.
 const filing_tells = "POST /_calls/scorecards/file"
 
 // Cy has been asked to interview Kim, and has filed for another candidate only.
@@ -23,16 +24,27 @@ fn before_cy_files() -> (Team, Text) {
   (team, kim)
 }
 
+// Each possible mark comes before each reason to refuse it, in case the mark changes the refusal.
+fn bad_scorecards() -> List<Text> {
+  var sheets: List<Text> = ["", "+Golf"]
+  for mark in ["+Coding", "-Coding", "+Design", "-Design", "+Writing", "-Writing"] {
+    sheets += ["{mark} +Golf", "{mark} {mark}"]
+  }
+
+  sheets
+}
+
 fn hide(edit worlds: Worlds, team: Team, kim: Str, actor: Member, calls: [ExportCall<()>; 2]) {
   outsiders = [team.cy.client, anonymous()]
 
   // The test can't make up arguments for these by itself.
-  attempts = [
+  var attempts: List<ExportCall<()>> = [
     team.deciding(kim, :offered),
     asking(kim, team.bo, "Design"),
     Server.closing.close_job(team.job, Seen.of([Text(kim)])),
-    filing(kim, ""),
   ]
+  for verdicts in bad_scorecards() { attempts.push(filing(kim, verdicts)) }
+
   _ = worlds.secretly_either(
     owner: team.mia.client,
     outsiders: outsiders,
@@ -52,10 +64,20 @@ test "an interviewer who hasn't filed can't tell what a colleague marked" {
   })
 }
 
+test "once interviews have ended, no scorecard opens the marks" {
+  set_time_limit(5m)
+  two_worlds.run(play, worlds => {
+    (team, kim) = before_cy_files()
+    hide(edit worlds, team, kim, team.bo, [filing(kim, "+Coding +Design"), filing(kim, "-Coding")])
+    team.mia.send(team.deciding(kim, :withdrawn))
+    expect team.cy.refusal(filing(kim, "+Design")) == "Interviews with Kim have ended."
+  })
+}
+
 test "an interviewer who hasn't filed can't tell an offer from a decline or a withdrawal" {
   set_time_limit(5m)
   other = each(Stage.declined, Stage.withdrawn)
-  two_worlds.run(play, except: [filing_tells], worlds => {
+  two_worlds.run(play, worlds => {
     (team, kim) = before_cy_files()
     team.bo.send(filing(kim, "+Design"))
     hide(edit worlds, team, kim, team.mia, [
