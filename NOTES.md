@@ -39,6 +39,7 @@ What keeps those honest:
 - An interviewer needn't be asked before they file. They can file again for skills that they haven't marked, and those marks are labeled as made after seeing the others.
 - Someone who is taken off all of a job's skills loses sight of it, even of what they filed.
 - A suggested panel covers the untested and disputed skills that nobody has been asked to test. A tie goes to someone who hasn't seen the marks, if there is one. Given that, the panel is as short as it can be, and then prefers people who haven't seen the marks, and then those with the fewest interviews to do.
+- The interviews that someone has to do are counted across all jobs, apart from those that the manager who is looking interviews for.
 - Someone who is away or has left isn't suggested, and can't be asked.
 - A request is mailed to its interviewer. It ends when they file, leave or stop being qualified, or when the manager cancels it or decides. Its due date can't be in the past, and a late scorecard is still taken.
 - No scorecard is taken after a decision. The manager can reopen interviews, or take back an offer that hasn't been accepted.

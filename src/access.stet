@@ -146,3 +146,24 @@ pub fn requests_for(db: State, user: User, candidate_id: Str) -> List<(Text, Req
   _ = managed_candidate(db, user, candidate_id)
   db.requests.all().under(candidate_id).map(row => (row.key().1, row.value()))
 }
+
+// How many interviews each person has been asked for, by their id.
+pub type Workloads = Map<Text, Int>
+
+// This leaves out the jobs that the user interviews for, or they could tell who had been asked
+// there by watching a panel of their own. It reads every open request, so call it once in a query.
+pub fn workloads(db: State, user: User) -> Workloads {
+  if user.role < Role.manager.rank { return Map() }
+  count_by_person(db.requests.all().keys().filter(key => not interviews(db, user, key.0)))
+}
+
+fn interviews(db: State, user: User, candidate_id: Str) -> Bool {
+  job_id = db.candidates.read(candidate_id, it => copy it.job_id) else return false
+  db.jobs.read(job_id, job => job.details.has_judge(user.id)) == true
+}
+
+fn count_by_person(request_keys: [(Text, Text)]) -> Workloads {
+  var counts = Map<Text, Int>()
+  for (_, person_id) in request_keys { counts.get_or_insert(person_id, 0) += 1 }
+  counts
+}

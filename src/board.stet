@@ -4,7 +4,7 @@ import server/backend { User }
 import ../share/lane { Lane }
 import ../share/stage { Stage }
 import ../share/tally { Tally, skills_with }
-import ./access { Applicant }
+import ./access { Applicant, Workloads }
 import ./coverage
 import ./follow_ups { Plan }
 import ./jobs { ShownJob }
@@ -25,24 +25,31 @@ pub data Card {
 }
 
 export query cards(user: User, db: State, job_id: Text) -> List<Card> {
-  access.candidate_ids(db, user, job_id).map(id => card(db, user, id))
+  cards_for(db, user, job_id, access.workloads(db, user))
 }
 
 // A job, with the candidates who are on the user's board for it.
 pub data Pipeline { job: ShownJob, cards: List<Card> }
 
 export query pipelines(user: User, db: State) -> List<Pipeline> {
-  access.jobs(db, user).map(((id, job)) => Pipeline {
-    job: jobs.shown(db, user, id, job),
-    cards: if job.is_closed { [] } else { cards(user, db, id).filter(it => it.lane is not :ended) },
-  })
+  workloads = access.workloads(db, user)
+  access.jobs(db, user).map(((id, job)) => pipeline(db, user, id, job, workloads))
 }
 
-pub fn card(db: State, user: User, id: Str) -> Card {
+fn pipeline(db: State, user: User, id: Str, job: Job, workloads: Workloads) -> Pipeline {
+  all: List<Card> = if job.is_closed { [] } else { cards_for(db, user, id, workloads) }
+  Pipeline { job: jobs.shown(db, user, id, job), cards: all.filter(it => it.lane is not :ended) }
+}
+
+fn cards_for(db: State, user: User, job_id: Str, workloads: Workloads) -> List<Card> {
+  access.candidate_ids(db, user, job_id).map(id => card(db, user, id, workloads))
+}
+
+pub fn card(db: State, user: User, id: Str, workloads: Workloads) -> Card {
   (candidate, job) = access.visible_candidate(db, user, id)
   common = Card(id, candidate, job, access.stage_of(db, user, id), access.scorecards(db, user, id))
   if access.manages(user, job) {
-    for_manager(common, follow_ups.plan(user, db, id))
+    for_manager(common, follow_ups.plan_for(db, user, id, workloads))
   } else {
     for_interviewer(common, access.own_request(db, user, id))
   }

@@ -2,7 +2,7 @@
 import time
 import server/backend { User }
 import ../share/job_details { Skill, SkillName }
-import ./access
+import ./access { Workloads }
 import ./coverage
 import ./panel { Interviewer }
 import ./records { Job, Scorecard }
@@ -27,6 +27,10 @@ pub data Plan {
 
 // Gives none to anyone but the job's manager, and once interviews have ended.
 export query plan(user: User, db: State, candidate_id: Text) -> Plan? {
+  plan_for(db, user, candidate_id, access.workloads(db, user))
+}
+
+pub fn plan_for(db: State, user: User, candidate_id: Str, workloads: Workloads) -> Plan? {
   if not access.manages_candidate(db, user, candidate_id) { return none }
   (candidate, job) = access.managed_candidate(db, user, candidate_id)
   if candidate.stage is not :interviewing { return none }
@@ -35,13 +39,19 @@ export query plan(user: User, db: State, candidate_id: Text) -> Plan? {
     Awaited { person_id, name: db.name_of(person_id), skills: request.skills, due: request.due }
   })
 
-  make_plan(db, job, access.managed_scorecards(db, user, candidate_id), awaited)
+  make_plan(db, job, access.managed_scorecards(db, user, candidate_id), workloads, awaited)
 }
 
-fn make_plan(db: State, job: Job, filed: [Scorecard], take awaited: List<Awaited>) -> Plan {
+fn make_plan(
+  db: State,
+  job: Job,
+  filed: [Scorecard],
+  workloads: Workloads,
+  take awaited: List<Awaited>,
+) -> Plan {
   everyone = job.details.judge_ids()
     .filter(id => db.is_available(id))
-    .map(id => Interviewer { id, workload: db.workload_of(id) })
+    .map(id => Interviewer { id, workload: workloads.get(id) else 0 })
   open = job.details.skills.filter(skill => needs_someone(skill, filed, awaited))
   assigned = panel.assign(open, filed, everyone)
 

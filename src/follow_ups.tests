@@ -2,13 +2,18 @@ import test_tabs { BrowserTab, css }
 import server/scenarios { wait }
 import ./account { signed_in }
 import ./main { play }
-import ./team { asking, filing, hiring_team }
+import ./team { Member, asking, filing, hiring_team }
 import ./people
 
 with scenarios
 
 fn suggested(tab: BrowserTab) -> List<Text> { tab.texts(css(".suggested .name, .suggested p")) }
 fn awaited(tab: BrowserTab) -> List<Text> { tab.texts(css(".awaited .name, .awaited p")) }
+
+fn workloads_seen_by(manager: Member, candidate_id: Str) -> Text {
+  shown = manager.send(Server.follow_ups.plan(candidate_id)) else return "no plan"
+  shown.askable.map(it => "{it.name} {it.workload}").join(", ")
+}
 
 test "a manager asks the suggested panel, whose scorecards settle what was open" with test_tabs {
   play(() => {
@@ -55,6 +60,19 @@ test "a panel goes by who has the fewest interviews to do" with test_tabs {
     tab = team.mia.open_tab("/candidates/{kim}")
     expect suggested(tab) == ["cy", "Design"]
     expect tab.is_visible("Hasn't seen the marks · 1 interview to do")
+  })
+}
+
+test "a workload counts other managers' jobs, apart from those that its reader interviews for" {
+  play(() => {
+    team = hiring_team()
+    (kim, lee, pat) =
+      (team.add_candidate("Kim"), team.add_candidate("Lee"), team.make_cy_a_manager())
+    for id in [kim, lee] { team.mia.send(asking(id, team.bo, "Design")) }
+    team.cy.send(asking(pat, team.bo, "Sauces"))
+
+    expect workloads_seen_by(team.mia, kim) == "ann 0, bo 3, cy 0, di 0"
+    expect workloads_seen_by(team.cy, pat) == "bo 1, di 0"
   })
 }
 

@@ -4,7 +4,7 @@ import ./coverage
 import ./records { Scorecard, has_filed, has_marked }
 import ./set_cover { Helper }
 
-// Someone who can take an interview. `workload` is how many they've been asked for, in all jobs.
+// Someone who can take an interview. `workload` is how many they've been asked for.
 pub data Interviewer { id: Text, workload: Int }
 
 // Returns the id of whoever should test each skill, or none where nobody can.

@@ -2,6 +2,7 @@
 // this code, and main.stet imports it so that `stet prove` proves it.
 import server/backend { User }
 import server/private_rows { Private }
+import ./access
 import ./board
 import ./candidates
 import ./decisions
@@ -93,5 +94,7 @@ pub fn sealed_in_options(edit db: State, user: User, secret: Secret, id: Text) -
 pub fn sealed_in_card(edit db: State, user: User, secret: Secret) -> ProofOnly<Bool> fails nothing {
   claim result
 
-  answers_alike(edit db, user, secret, world => board.card(world, user, secret.candidate_id))
+  answers_alike(edit db, user, secret, world => {
+    board.card(world, user, secret.candidate_id, access.workloads(world, user))
+  })
 }

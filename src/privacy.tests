@@ -6,6 +6,7 @@ import server/two_worlds { Worlds }
 import ../share/stage { Stage }
 import ./closing
 import ./main { play }
+import ./people
 import ./team { Member, Team, asking, filing, hiring_team }
 
 with scenarios
@@ -42,6 +43,7 @@ fn hide(edit worlds: Worlds, team: Team, kim: Str, actor: Member, calls: [Export
     team.deciding(kim, :offered),
     asking(kim, team.bo, "Design"),
     Server.closing.close_job(team.job, Seen.of([Text(kim)])),
+    Server.people.withdraw(team.bo.id),
   ]
   for verdicts in bad_scorecards() { attempts.push(filing(kim, verdicts)) }
 
@@ -83,6 +85,19 @@ test "an interviewer who hasn't filed can't tell an offer from a decline or a wi
     hide(edit worlds, team, kim, team.mia, [
       team.deciding(kim, :offered),
       team.deciding(kim, other),
+    ])
+  })
+}
+
+test "an interviewer can't tell who else has been asked, or for what" {
+  set_time_limit(5m)
+  is_same_person = each(false, true)
+  two_worlds.run(play, except: [filing_tells], worlds => {
+    (team, kim) = before_cy_files()
+    _ = team.make_cy_a_manager()  // Cy's own panels show Bo's and Di's workloads.
+    hide(edit worlds, team, kim, team.mia, [
+      asking(kim, team.bo, "Coding", due: "2027-03-05"),
+      if is_same_person { asking(kim, team.bo, "Design") } else { asking(kim, team.di, "Writing") },
     ])
   })
 }

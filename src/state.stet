@@ -55,11 +55,6 @@ pub fn State.offers_for(self, job_id: Str) -> Int {
   @candidates.count_by(it => it.offer, job_id)
 }
 
-// Counts the interviews that someone has been asked for, in all jobs.
-pub fn State.workload_of(self, person_id: Str) -> Int {
-  @requests.count_by(it => it.interviewer, person_id)
-}
-
 pub fn State.record_decision(
   edit self,
   id: Str,

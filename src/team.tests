@@ -13,6 +13,7 @@ import ../share/marks { Sheet, SheetLine }
 import ../share/profile { Profile }
 import ../share/roles { Role }
 import ../share/stage { Stage }
+import ./account { signed_in }
 import ./decisions { Options }
 import ./jobs
 import ./people { invited }
@@ -68,6 +69,14 @@ pub fn Team.judged_candidate(self, name: Str) -> Text {
   @ann.send(filing(id, "+Coding +Writing"))
   @bo.send(filing(id, "+Design"))
   id
+}
+
+// Has Cy open a job whose one skill is judged by Bo and Di, and returns the id of its candidate.
+pub fn Team.make_cy_a_manager(self) -> Text {
+  signed_in("admin").send(Server.people.set_role(@cy.id, :manager))
+  skills: List<Skill> = [Skill { id: 1, name: "Sauces", judge_ids: [@bo.id, @di.id] }]
+  job = @cy.send(Server.jobs.open(JobDetails { title: "Chef", skills }))
+  @cy.send(Server.candidates.add(job, Profile { name: "Pat" }))
 }
 
 pub fn Team.options(self, candidate_id: Str) -> Options {
