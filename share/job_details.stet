@@ -39,6 +39,10 @@ pub fn JobDetails.has_judge(self, person_id: Str) -> Bool {
 
 // Everyone who is qualified for a skill, each listed once.
 pub fn JobDetails.judge_ids(self) -> List<Text> {
+  claim every skill in @skills {
+    every id in skill.judge_ids { result.has(id) }
+  }
+
   var ids = List<Text>()
   for id in Set.of(@skills.flat_map(skill => skill.judge_ids)) { ids.push(id) }
   ids

@@ -143,8 +143,12 @@ pub fn own_request(db: State, user: User, candidate_id: Str) -> Request? {
 
 // Each comes with its interviewer's id.
 pub fn requests_for(db: State, user: User, candidate_id: Str) -> List<(Text, Request)> {
+  claim if succeeds {
+    every (person_id, request) in result { db.requests.row((candidate_id, person_id)) == request }
+  }
+
   _ = managed_candidate(db, user, candidate_id)
-  db.requests.all().under(candidate_id).map(row => (row.key().1, row.value()))
+  db.requests.all().under(candidate_id).to_list().map(((key, request)) => (key.1, request))
 }
 
 // How many interviews each person has been asked for, by their id.

@@ -46,6 +46,11 @@ fn cards_for(db: State, user: User, job_id: Str, workloads: Workloads) -> List<C
 }
 
 pub fn card(db: State, user: User, id: Str, workloads: Workloads) -> Card {
+  // A manager is never told that a candidate is ready to decide on while a skill is untested.
+  claim if succeeds and result.lane is :ready {
+    result.tallies is some(all) and every it in all { it.passes + it.failures > 0 }
+  }
+
   (candidate, job) = access.visible_candidate(db, user, id)
   common = Card(id, candidate, job, access.stage_of(db, user, id), access.scorecards(db, user, id))
   if access.manages(user, job) {

@@ -27,10 +27,14 @@ pub data Plan {
 
 // Gives none to anyone but the job's manager, and once interviews have ended.
 export query plan(user: User, db: State, candidate_id: Text) -> Plan? {
+  claim if succeeds and result is some(made) { is_sound(made, db, user, candidate_id) }
+
   plan_for(db, user, candidate_id, access.workloads(db, user))
 }
 
 pub fn plan_for(db: State, user: User, candidate_id: Str, workloads: Workloads) -> Plan? {
+  claim if succeeds and result is some(made) { is_sound(made, db, user, candidate_id) }
+
   if not access.manages_candidate(db, user, candidate_id) { return none }
   (candidate, job) = access.managed_candidate(db, user, candidate_id)
   if candidate.stage is not :interviewing { return none }
@@ -49,6 +53,11 @@ fn make_plan(
   workloads: Workloads,
   take awaited: List<Awaited>,
 ) -> Plan {
+  claim result.awaited == old awaited
+  claim leaves_no_gap(result, job, filed)
+  claim suggests_only_the_able(result, db, job, filed)
+  claim gives_up_only_when_stuck(result, db, job, filed)
+
   everyone = job.details.judge_ids()
     .filter(id => db.is_available(id))
     .map(id => Interviewer { id, workload: workloads.get(id) else 0 })
@@ -66,6 +75,15 @@ fn needs_someone(skill: Skill, filed: [Scorecard], awaited: [Awaited]) -> Bool {
 }
 
 fn given_to(person_id: Text?, skills: [Skill], assigned: [Text?]) -> List<SkillName> {
+  require assigned.size == skills.size
+  claim every at, skill in skills {
+    if assigned[at] == person_id { result.has(skill.name) }
+  }
+
+  claim every name in result {
+    any at, skill in skills { assigned[at] == person_id and skill.name == name }
+  }
+
   var names = List<SkillName>()
   for at, skill in skills {
     if assigned[at] == person_id { names.push(skill.name) }
@@ -92,4 +110,67 @@ fn panelist(
     workload: person.workload,
     has_seen_marks: records.has_filed(filed, person.id),
   }
+}
+
+// ## What a plan promises
+
+// It goes by the candidate's own job, scorecards and requests.
+spec fn is_sound(made: Plan, db: State, user: User, candidate_id: Str) -> Bool {
+  candidate = db.candidates.row(candidate_id) else return false
+  job = db.jobs.row(candidate.job_id) else return false
+  filed = access.scorecards(db, user, candidate_id) else return false
+  leaves_no_gap(made, job, filed)
+    and suggests_only_the_able(made, db, job, filed)
+    and gives_up_only_when_stuck(made, db, job, filed)
+    and every it in made.awaited {
+      db.requests.row((candidate_id, it.person_id))?.skills == it.skills
+    }
+}
+
+// Every untested or disputed skill is awaited, suggested, or reported as having nobody to judge it.
+spec fn leaves_no_gap(made: Plan, job: Job, filed: [Scorecard]) -> Bool {
+  every skill in job.details.skills {
+    if is_open(skill, filed) {
+      made.unstaffed.has(skill.name)
+        or (any it in made.awaited { it.skills.has(skill.name) })
+        or (any it in made.suggested { it.skills.has(skill.name) })
+    }
+  }
+}
+
+// Someone is suggested only for untested or disputed skills that they could judge now.
+spec fn suggests_only_the_able(made: Plan, db: State, job: Job, filed: [Scorecard]) -> Bool {
+  every person in made.suggested {
+    every name in person.skills {
+      any skill in job.details.skills {
+        skill.name == name
+          and is_open(skill, filed)
+          and could_judge(db, person.person_id, skill, filed)
+      }
+    }
+  }
+}
+
+// Otherwise a plan could leave no gap by saying that nobody can judge anything.
+spec fn gives_up_only_when_stuck(made: Plan, db: State, job: Job, filed: [Scorecard]) -> Bool {
+  every name in made.unstaffed {
+    any skill in job.details.skills {
+      skill.name == name
+        and is_open(skill, filed)
+        and every id in skill.judge_ids { not could_judge(db, id, skill, filed) }
+    }
+  }
+}
+
+// With no votes it's untested, and with a tie it's disputed.
+spec fn is_open(skill: Skill, filed: [Scorecard]) -> Bool {
+  filed.count(card => coverage.counts_as(card, skill, :passed))
+    == filed.count(card => coverage.counts_as(card, skill, :failed))
+}
+
+spec fn could_judge(db: State, person_id: Str, skill: Skill, filed: [Scorecard]) -> Bool {
+  db.colleagues.row(person_id) is some(it)
+    and not it.is_away
+    and not it.has_left
+    and panel.can_add_mark(skill, filed, person_id)
 }

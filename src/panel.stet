@@ -26,7 +26,11 @@ pub fn assign(skills: [Skill], filed: [Scorecard], available: [Interviewer]) -> 
 }
 
 pub fn can_add_mark(skill: Skill, filed: [Scorecard], person_id: Str) -> Bool {
-  claim if result { skill.judge_ids.has(person_id) }
+  spec has_voted = any card in filed {
+    card.author_id == person_id and any mark in card.marks { coverage.is_about(mark, skill) }
+  }
+
+  claim result == (skill.judge_ids.has(person_id) and not has_voted)
 
   skill.judge_ids.has(person_id) and not has_marked(filed, person_id, skill)
 }
