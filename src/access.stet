@@ -28,6 +28,8 @@ fn may_see(user: User, job: Job) -> Bool { manages(user, job) or job.details.has
 
 // The jobs that the user manages or interviews for, with their ids, newest first.
 pub fn jobs(db: State, user: User) -> List<(Text, Job)> {
+  claim every (id, job) in result { db.jobs.row(id) == job and may_see(user, job) }
+
   db.jobs.all().reversed().to_list().filter(((_, job)) => may_see(user, job))
 }
 
@@ -68,6 +70,12 @@ pub data Applicant { job_id: Text, profile: Profile, is_interviewing: Bool }
 
 // Oldest first.
 pub fn candidate_ids(db: State, user: User, job_id: Str) -> List<Text> {
+  claim if visible_job(db, user, job_id) fails refusal { fails refusal } else { succeeds }
+  claim if succeeds {
+    result.strictly_sorted((a, b) => a < b)
+      and every id: Text { result.has(id) == (db.candidates.row(id)?.job_id == job_id) }
+  }
+
   _ = visible_job(db, user, job_id)
   db.candidates.all_with_key(it => it.job, job_id).keys()
 }
@@ -143,8 +151,11 @@ pub fn own_request(db: State, user: User, candidate_id: Str) -> Request? {
 
 // Each comes with its interviewer's id.
 pub fn requests_for(db: State, user: User, candidate_id: Str) -> List<(Text, Request)> {
+  claim succeeds == (managed_candidate(db, user, candidate_id) succeeds)
   claim if succeeds {
-    every (person_id, request) in result { db.requests.row((candidate_id, person_id)) == request }
+    result.strictly_sorted((a, b) => a.0 < b.0) and every it: (Text, Request) {
+      result.has(it) == (db.requests.row((candidate_id, it.0)) == it.1)
+    }
   }
 
   _ = managed_candidate(db, user, candidate_id)
@@ -158,7 +169,16 @@ pub type Workloads = Map<Text, Int>
 // there by watching a panel of their own. It reads every open request, so call it once in a query.
 pub fn workloads(db: State, user: User) -> Workloads {
   if user.role < Role.manager.rank { return Map() }
-  count_by_person(db.requests.all().keys().filter(key => not interviews(db, user, key.0)))
+  count_by_person(countable_requests(db, user))
+}
+
+pub fn countable_requests(db: State, user: User) -> List<(Text, Text)> {
+  claim result.strictly_sorted((a, b) => a < b)
+  claim every key: (Text, Text) {
+    result.has(key) == (db.requests.row(key) is not none and not interviews(db, user, key.0))
+  }
+
+  db.requests.all().keys().filter(key => not interviews(db, user, key.0))
 }
 
 fn interviews(db: State, user: User, candidate_id: Str) -> Bool {

@@ -32,16 +32,40 @@ export query cards(user: User, db: State, job_id: Text) -> List<Card> {
 pub data Pipeline { job: ShownJob, cards: List<Card> }
 
 export query pipelines(user: User, db: State) -> List<Pipeline> {
-  workloads = access.workloads(db, user)
-  access.jobs(db, user).map(((id, job)) => pipeline(db, user, id, job, workloads))
+  claim succeeds
+
+  pipelines_for(db, user, access.jobs(db, user), access.workloads(db, user))
 }
 
-fn pipeline(db: State, user: User, id: Str, job: Job, workloads: Workloads) -> Pipeline {
+pub fn pipelines_for(
+  db: State,
+  user: User,
+  listed: [(Text, Job)],
+  workloads: Workloads,
+) -> List<Pipeline> {
+  // privacy.stet needs this to compare two replies a job at a time.
+  claim if succeeds {
+    result.size == listed.size and every at, it in listed {
+      identical(known_pipeline(db, user, it.0, it.1, workloads), some(result[at]))
+    }
+  }
+
+  listed.map(((id, job)) => pipeline(db, user, id, job, workloads))
+}
+
+// To a proof, this is none if the call panics, so a claim can say that it didn't.
+fn known_pipeline(db: State, user: User, id: Str, job: Job, workloads: Workloads) -> Pipeline? {
+  pipeline(db, user, id, job, workloads) catch _ { return none }
+}
+
+pub fn pipeline(db: State, user: User, id: Str, job: Job, workloads: Workloads) -> Pipeline {
   all: List<Card> = if job.is_closed { [] } else { cards_for(db, user, id, workloads) }
   Pipeline { job: jobs.shown(db, user, id, job), cards: all.filter(it => it.lane is not :ended) }
 }
 
-fn cards_for(db: State, user: User, job_id: Str, workloads: Workloads) -> List<Card> {
+pub fn cards_for(db: State, user: User, job_id: Str, workloads: Workloads) -> List<Card> {
+  claim if access.visible_job(db, user, job_id) fails refusal { fails refusal } else { succeeds }
+
   access.candidate_ids(db, user, job_id).map(id => card(db, user, id, workloads))
 }
 

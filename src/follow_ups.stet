@@ -5,7 +5,7 @@ import ../share/job_details { Skill, SkillName }
 import ./access { Workloads }
 import ./coverage
 import ./panel { Interviewer }
-import ./records { Job, Scorecard }
+import ./records { Job, Request, Scorecard }
 import ./state { State }
 
 pub data Awaited { key person_id: Text, name: Text, skills: List<SkillName>, due: time.Date? }
@@ -33,17 +33,26 @@ export query plan(user: User, db: State, candidate_id: Text) -> Plan? {
 }
 
 pub fn plan_for(db: State, user: User, candidate_id: Str, workloads: Workloads) -> Plan? {
+  claim if access.visible_candidate(db, user, candidate_id) fails refusal {
+    fails refusal
+  } else {
+    succeeds
+  }
+
   claim if succeeds and result is some(made) { is_sound(made, db, user, candidate_id) }
 
   if not access.manages_candidate(db, user, candidate_id) { return none }
   (candidate, job) = access.managed_candidate(db, user, candidate_id)
   if candidate.stage is not :interviewing { return none }
 
-  awaited = access.requests_for(db, user, candidate_id).map(((person_id, request)) => {
+  awaited = with_names(db, access.requests_for(db, user, candidate_id))
+  make_plan(db, job, access.managed_scorecards(db, user, candidate_id), workloads, awaited)
+}
+
+fn with_names(db: State, asked: [(Text, Request)]) -> List<Awaited> {
+  asked.map(((person_id, request)) => {
     Awaited { person_id, name: db.name_of(person_id), skills: request.skills, due: request.due }
   })
-
-  make_plan(db, job, access.managed_scorecards(db, user, candidate_id), workloads, awaited)
 }
 
 fn make_plan(

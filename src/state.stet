@@ -48,11 +48,13 @@ pub fn State.is_available(self, person_id: Str) -> Bool {
 pub fn State.offers_for(self, job_id: Str) -> Int {
   // The rule on openings and the code both count by this, so it's held to the rows themselves,
   // without the index or `takes_opening`. The store stops counting at 2^50.
-  spec holders =
-    @candidates.contents().filter((_, it) => it.job_id == job_id and it.stage is :offered | :hired)
-  claim result == min(holders.size(), 1 << 50)
+  claim result == min(@offer_holders(job_id).size(), 1 << 50)
 
   @candidates.count_by(it => it.offer, job_id)
+}
+
+pub spec fn State.offer_holders(self, job_id: Str) -> SpecMap<Text, Candidate> {
+  @candidates.contents().filter((_, it) => it.job_id == job_id and it.stage is :offered | :hired)
 }
 
 pub fn State.record_decision(
