@@ -26,15 +26,24 @@ pub fn manages(user: User, job: Job) -> Bool {
 
 fn may_see(user: User, job: Job) -> Bool { manages(user, job) or job.details.has_judge(user.id) }
 
+// The rule on who sees a job and its candidates, without the code's helpers.
+spec fn is_on_team(db: State, user: User, job_id: Str) -> Bool {
+  job = db.jobs.row(job_id) else return false
+  (job.manager_id == user.id and user.role >= Role.manager.rank)
+    or any skill in job.details.skills { skill.judge_ids.has(user.id) }
+}
+
 // The jobs that the user manages or interviews for, with their ids, newest first.
 pub fn jobs(db: State, user: User) -> List<(Text, Job)> {
-  claim every (id, job) in result { db.jobs.row(id) == job and may_see(user, job) }
+  claim every (id, job) in result { db.jobs.row(id) == job and is_on_team(db, user, id) }
 
   db.jobs.all().reversed().to_list().filter(((_, job)) => may_see(user, job))
 }
 
 // A stranger gets the same answer whether or not the job exists.
 pub fn visible_job(db: State, user: User, id: Str) -> Job {
+  claim succeeds == is_on_team(db, user, id)
+
   if db.jobs.get(id) is some(job) and may_see(user, job) { return job }
   fail calls.not_found("There's no such job, or you aren't on its hiring team.")
 }
@@ -106,6 +115,8 @@ pub fn candidate_to_judge(db: State, user: User, id: Str) -> (Applicant, Job) {
 }
 
 fn find_candidate(db: State, user: User, id: Str) -> (Candidate, Job) {
+  claim succeeds == (db.candidates.row(id) is some(it) and is_on_team(db, user, it.job_id))
+
   if db.candidates.get(id) is some(candidate)
       and db.jobs.get(candidate.job_id) is some(job)
       and may_see(user, job) {

@@ -49,8 +49,14 @@ export mutation cancel(user: User, edit db: State, candidate_id: Text, person_id
 // After a job is edited, nobody stays asked for a skill that it has dropped, or that they may no
 // longer judge.
 pub fn drop_outdated(edit db: State, job_id: Str, job: Job) {
+  claim spares_other_jobs(old db, db, job_id)
+
   for candidate_id in db.candidates.all_with_key(it => it.job, job_id).keys() {
+    invariant spares_other_jobs(old db, db, job_id)
+
     for (key, request) in db.requests.all().under(candidate_id).to_list() {
+      invariant spares_other_jobs(old db, db, job_id)
+
       skills = qualified_among(job, key.1, request.skills)
       if skills.is_empty() {
         db.requests.remove(key)
@@ -58,6 +64,13 @@ pub fn drop_outdated(edit db: State, job_id: Str, job: Job) {
         db.requests.put(key, Request { ..request, skills })
       }
     }
+  }
+}
+
+spec fn spares_other_jobs(before: State, after: State, job_id: Str) -> Bool {
+  every key: (Text, Text) {
+    identical(after.requests.row(key), before.requests.row(key))
+      or before.candidates.row(key.0)?.job_id == job_id
   }
 }
 

@@ -70,7 +70,8 @@ pub State is saved_state.Stored {
         or (candidates.get(key.0) is some(it) and jobs.get(it.job_id)?.manager_id == tx.user_id)
     })
 
-    tx.guard_rule("only a job's manager asks for an interview", own_requests)
+    kept_own_requests = tx.keeps_rule("only a job's manager asks for an interview", own_requests)
+    proved require kept_own_requests
   }
 
   // This is also tested on all the saved rows when a new release starts.
