@@ -101,3 +101,16 @@ test "an interviewer can't tell who else has been asked, or for what" {
     ])
   })
 }
+
+test "even an interviewer who has filed can't tell the reason for a decision" {
+  set_time_limit(5m)
+  two_worlds.run(play, worlds => {
+    (team, kim) = before_cy_files()
+    team.cy.send(filing(kim, "+Design"))
+    seen = Seen.of(team.options(kim).basis)
+    hide(edit worlds, team, kim, team.mia, [
+      Server.decisions.decide(seen, :declined, "I doubt Cy's mark."),
+      Server.decisions.decide(seen, :declined, ""),
+    ])
+  })
+}
