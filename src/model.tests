@@ -1,0 +1,180 @@
+// Plays generated steps on the server, and on a plain model of NOTES.md that calls none of the
+// server's code. The proofs say what's never saved or shown. This also checks that every fair step
+// is taken, and that marks, requests and offers stay right as the job changes under them.
+import server/scenarios
+import ../share/stage { Stage }
+import ./board
+import ./main { play }
+import ./scorecards
+import ./team { Member, Team, asking, filing, hiring_team }
+
+with scenarios
+
+// There are few of each, so that steps often meet.
+type Judge = ann | bo | cy
+type Hopeful = kim | lee
+
+table Topic | title: Str {
+  coding    | "Coding"
+  design    | "Design"
+}
+
+type Step =
+  | mark(Vote)
+  | ask(Judge, Hopeful, Topic)
+  | decide(Hopeful, Stage)
+  | toggle_qualified(Judge, Topic)
+  | toggle_second_opening
+
+data Vote { judge: Judge, hopeful: Hopeful, topic: Topic, is_pass: Bool }
+
+data Model {
+  qualified: List<(Judge, Topic)> = [
+    (:ann, :coding), (:bo, :coding), (:cy, :coding), (:bo, :design), (:cy, :design),
+  ],
+  openings: Int = 1,
+  stages: List<Stage> = [:interviewing, :interviewing],
+  votes: List<Vote> = [],
+  asked: List<(Judge, Hopeful, Topic)> = [],
+}
+
+fn Model.is_on_team(self, judge: Judge) -> Bool { @qualified.any(it => it.0 == judge) }
+
+fn Model.may_mark(self, judge: Judge, hopeful: Hopeful, topic: Topic) -> Bool {
+  @is_on_team(judge)
+    and @stages[Int(hopeful)] is :interviewing
+    and not @votes.any(it => (it.judge, it.hopeful, it.topic) == (judge, hopeful, topic))
+}
+
+fn Model.tally(self, hopeful: Hopeful, topic: Topic) -> (Int, Int) {
+  counted = @votes.filter(
+    it => it.hopeful == hopeful and it.topic == topic and @qualified.has((it.judge, topic))
+  )
+  (counted.count(it => it.is_pass), counted.count(it => not it.is_pass))
+}
+
+fn Model.offers(self) -> Int { @stages.count(it => it is :offered | :hired) }
+
+fn Model.may_move(self, hopeful: Hopeful, to: Stage) -> Bool {
+  from = @stages[Int(hopeful)]
+  is_judged = Topic.all.all(topic => @tally(hopeful, topic) != (0, 0))
+  match to {
+    :offered => from is :interviewing and is_judged and @offers() < @openings
+    :declined => from is :interviewing and is_judged
+    :hired => from is :offered
+    :withdrawn => from is :interviewing | :offered | :hired
+    :interviewing => from is :offered | :declined | :withdrawn
+  }
+}
+
+// Returns whether the step is allowed.
+fn Model.apply(edit self, step: Step) -> Bool {
+  match step {
+    :mark(vote) => {
+      if not @may_mark(vote.judge, vote.hopeful, vote.topic) { return false }
+      @votes.push(vote)
+      @asked.retain(it => (it.0, it.1) != (vote.judge, vote.hopeful))
+    }
+    :ask(judge, hopeful, topic) => {
+      if not @may_mark(judge, hopeful, topic) or not @qualified.has((judge, topic)) { return false }
+      @asked.push((judge, hopeful, topic))
+    }
+    :decide(hopeful, to) => {
+      if not @may_move(hopeful, to) { return false }
+      @stages[Int(hopeful)] = to
+      @asked.retain(it => it.1 != hopeful)
+    }
+    :toggle_qualified(judge, topic) => {
+      if @qualified.find((judge, topic)) is some(at) {
+        _ = @qualified.remove(at)
+      } else {
+        @qualified.push((judge, topic))
+      }
+
+      @asked.retain(it => (it.0, it.2) != (judge, topic))
+    }
+    :toggle_second_opening => {
+      if @offers() == 2 { return false }
+      @openings = 3 - @openings
+    }
+  }
+
+  true
+}
+
+// ## The same steps, on the server
+
+// The members are in Judge's order, and the candidates' ids in Hopeful's.
+data Cast { team: Team, members: List<Member>, ids: List<Text> }
+
+fn Cast.new() -> Cast {
+  team = hiring_team()
+  team.edit_job(job => job.skills.truncate(2))
+  Cast {
+    team,
+    members: [team.ann, team.bo, team.cy],
+    ids: [team.add_candidate("Kim"), team.add_candidate("Lee")],
+  }
+}
+
+fn Cast.send(self, step: Step) {
+  match step {
+    :mark(Vote { judge, hopeful, topic, is_pass }) => {
+      sign = if is_pass { "+" } else { "-" }
+      @members[Int(judge)].send(filing(@ids[Int(hopeful)], "{sign}{topic.title}"))
+    }
+    :ask(judge, hopeful, topic) =>
+      @team.mia.send(asking(@ids[Int(hopeful)], @members[Int(judge)], topic.title))
+    :decide(hopeful, to) => @team.mia.send(@team.deciding(@ids[Int(hopeful)], to))
+    :toggle_qualified(judge, topic) => @team.edit_job(job => {
+      id = @members[Int(judge)].id
+      edit listed = job.skills[Int(topic)].judge_ids
+      if listed.find(id) is some(at) { _ = listed.remove(at) } else { listed.push(id) }
+    })
+    :toggle_second_opening => @team.edit_job(job => { job.openings = 3 - job.openings })
+  }
+}
+
+// Compares the stage and the tallies on someone's board.
+fn Cast.check_card(self, model: Model, reader: Member, hopeful: Hopeful, is_open: Bool) {
+  card = copy reader.send(Server.board.cards(@team.job))[Int(hopeful)]
+  expect card.is_interviewing == (model.stages[Int(hopeful)] is :interviewing)
+  if is_open {
+    expect card.stage == model.stages[Int(hopeful)]
+    expect (card.tallies else []).map(it => (Int(it.passes), Int(it.failures)))
+      == Topic.all.map(topic => model.tally(hopeful, topic))
+  } else {
+    expect card.stage is none and card.tallies is none
+  }
+}
+
+fn Cast.check(self, model: Model, hopeful: Hopeful) {
+  @check_card(model, @team.mia, hopeful, true)
+  for judge in Judge.all.filter(it => model.is_on_team(it)) {
+    reader = @members[Int(judge)]
+    has_filed = model.votes.any(it => it.judge == judge and it.hopeful == hopeful)
+    @check_card(model, reader, hopeful, has_filed)
+
+    asked = Topic.all.filter(topic => model.asked.has((judge, hopeful, topic)))
+    part = reader.send(Server.scorecards.my_part(@ids[Int(hopeful)]))
+    expect (part?.request?.skills.join(" ") else "") == asked.map(it => Text(it.title)).join(" ")
+  }
+}
+
+// The marks come first, or few runs would get as far as an offer.
+test "the server agrees with a plain model" (votes: [Vote; 8], later: [Step; 24]) {
+  set_time_limit(5m)
+  play(() => {
+    cast = Cast()
+    var model = Model {}
+    for step in votes.map(it => Step.mark(it)) + later {
+      if model.apply(step) {
+        cast.send(step)
+      } else {
+        expect cast.send(step) fails e and e.kind is :invalid | :not_found
+      }
+
+      for hopeful in Hopeful.all { cast.check(model, hopeful) }
+    }
+  })
+}
