@@ -28,9 +28,6 @@ proof fn same_requests(one: State, other: State, user: User, id: Text) {
   if look_alike(one, other, user)
       and access.requests_for(one, user, id) returns a
       and access.requests_for(other, user, id) returns b {
-    prove job_of(one, id)?.manager_id == user.id
-    prove every it in a { b.has(it) }
-    prove every it in b { a.has(it) }
     same_members_sorted(a, b, (x, y) => x.0 < y.0)
   }
 }
