@@ -28,6 +28,9 @@ pub data Plan {
 // Gives none to anyone but the job's manager, and once interviews have ended.
 export query plan(user: User, db: State, candidate_id: Text) -> Plan? {
   claim if succeeds and result is some(made) { is_sound(made, db, user, candidate_id) }
+  claim if access.managed_candidate(db, user, candidate_id) returns (candidate, _) {
+    succeeds and (result is not none) == (candidate.stage is :interviewing)
+  }
 
   plan_for(db, user, candidate_id, access.workloads(db, user))
 }
