@@ -9,6 +9,8 @@ The brief leaves these open. Each says what the app does today.
 4. **May a manager decline before every skill has been judged?** No. A candidate who drops out, or is no longer needed, can be marked as withdrawn at any time.
 5. **Does asking for a follow-up give away a result?** The interviewer has to be told which skills to test, and could guess that those aren't settled. They aren't told why, or who else has interviewed, and a follow-up looks just like a first interview.
 6. **Is a decision a "result drawn from the marks"?** Yes. An interviewer who hasn't filed learns only that interviews have ended, and not whether that was by an offer, a decline or a withdrawal.
+7. **Does erasing a candidate give away a result?** Only someone who is declined or withdrawn can be erased. So an interviewer who sees them go can tell that they hold no offer, though not why. Nobody can file for them by then.
+8. **Should a workload count every job?** It leaves out the jobs that the manager who is looking interviews for, or they could tell who had been asked there. So a colleague may look less busy to them than they are.
 
 ## Rules that must always hold
 Who may see and do what:
@@ -39,7 +41,7 @@ What keeps those honest:
 - An interviewer needn't be asked before they file. They can file again for skills that they haven't marked, and those marks are labeled as made after seeing the others.
 - Someone who is taken off all of a job's skills loses sight of it, even of what they filed.
 - A suggested panel covers the untested and disputed skills that nobody has been asked to test. A tie goes to someone who hasn't seen the marks, if there is one. Given that, the panel is as short as it can be, and then prefers people who haven't seen the marks, and then those with the fewest interviews to do.
-- The interviews that someone has to do are counted across all jobs, apart from those that the manager who is looking interviews for.
+- An interviewer never sees who else has been asked, or for what, even after filing.
 - Someone who is away or has left isn't suggested, and can't be asked.
 - A request is mailed to its interviewer. It ends when they file, leave or stop being qualified, or when the manager cancels it or decides. Its due date can't be in the past, and a late scorecard is still taken.
 - No scorecard is taken after a decision. The manager can reopen interviews, or take back an offer that hasn't been accepted.

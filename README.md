@@ -10,20 +10,26 @@ Then sign in at http://127.0.0.1:8080, invite colleagues under People, and open 
 ## What's proved and what's tested
 | Rule | How we know |
 |-|-|
-| No offer or decline is made while a required skill lacks a qualified mark | Proved for every mutation. Matching a mark to a skill by its name is only tested |
-| Offers, including accepted ones, never outnumber the openings | Proved for every mutation. That the index which counts offers has the right candidates in it is only tested |
-| An interviewer who hasn't filed learns nothing of a candidate's marks | It's proved that the marks make no difference to any query of the candidate's page, or to their card on the board. Other queries and mutations are tested, by playing a scene twice with different marks |
-| Nor can they tell an offer from a decline or a withdrawal | Only tested, in the same way |
-| Only a job's interviewers file, each in their own name, and a scorecard never changes unless its candidate is erased | Proved for every mutation. Finding who a job's interviewers are is only tested |
-| Only a job's manager changes it or its candidates, apart from an admin handing it over | Proved for every mutation |
-| Nobody interviews for a job that they've managed | It's proved that every mutation passes the check for this. The check itself is only tested |
-| Nobody marks a skill twice, and only a job's manager asks for interviews | Checked at every change, and tested |
-| A panel has only qualified people, and leaves a skill out only if nobody can take it | Proved for the function that picks it. Which skills and people it's given, and that no panel is shorter, are only tested |
+| No offer or decline is made while a required skill lacks a qualified mark | Proved for every mutation |
+| Offers, including accepted ones, never outnumber the openings | It's proved that every mutation which makes an offer or changes the openings leaves enough of them, and that the count is of just that job's offered and hired candidates |
+| Nobody is hired without an offer | Proved for every mutation |
+| An interviewer who hasn't filed learns nothing of a candidate's marks, or of which decision ended the interviews. No interviewer learns the reason for a decision, or who else has been asked | It's proved that none of those makes a difference to any query of a candidate's page, to a board, to the list of jobs, or to whether and why a scorecard is refused. Other queries and mutations are tested, by playing a scene twice with a different secret. What the manager then chooses to do isn't covered (NOTES.md, questions 5 and 7) |
+| Only a job's manager and interviewers see it and its candidates | Proved for the functions in access.stet that find them. That every export goes through those is only tested. An admin also sees each job's title and manager |
+| Only a job's interviewers file, each in their own name, and a scorecard never changes unless its candidate is erased | Proved for every mutation |
+| Only a job's manager changes it or its candidates, or asks for interviews, apart from an admin handing it over | Proved for every mutation |
+| Nobody interviews for a job that they've managed | Proved for every mutation |
+| A scorecard isn't blank, nobody marks a skill twice, and an interviewer changes nobody's name or availability but their own | Checked at run time, and tested |
+| A tally counts just the qualified interviewers' passes and failures for its skill | Proved for the function that counts. That each screen gives it the right job and scorecards is only tested |
+| Every untested or disputed skill is awaited, suggested, or reported as having nobody to judge it | Proved for the query that gives a manager the plan, as is that whoever is awaited has been asked. That a request ends when it should is only tested |
+| A panel has only people who are qualified, available and haven't marked the skill, and a skill is reported as having nobody only if there's no such person | Proved for the same query. That no panel is shorter, who is preferred, and the workloads are only tested |
+| No card is "Ready to decide" while a skill is untested | Proved for the function that makes a card. The other lanes are only tested |
 
-The proofs trust Stet's store and sign-in, and say nothing of timing. Nothing about the page is proved. Tests use it as each kind of person, and cover stale screens, races, lost replies and restarts. No rule can stop someone who invites a second account of their own.
+A server that refused every change would keep the rules about mutations too. So src/model.tests plays generated marks, requests, decisions and edits to a job, and checks that just the fair ones are taken.
+
+The proofs trust Stet's store and sign-in, and its way of comparing names. They say nothing of a call that panics, or of timing, such as noticing when something is saved. Nothing about the page is proved. Tests use it as each kind of person, and cover stale screens, races, lost replies and restarts. No rule can stop someone who invites a second account of their own.
 
 ## Where things are
-- **src/** is the server. Start at records.stet and state.stet for the data, rules.stet for what every change obeys, and access.stet for who may see what. privacy.stet has the proof that marks stay sealed.
+- **src/** is the server. Start at records.stet and state.stet for the data, rules.stet for what every change obeys, and access.stet for who may see what. privacy.stet says what's hidden from an interviewer, and proves that it stays so.
 - **site/** is the page, which starts in site/src/app.stet.
 - **share/** has the types that both use.
 
