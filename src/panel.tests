@@ -25,6 +25,11 @@ test "a tie goes to someone who hasn't seen the marks, even if that takes a long
   expect panel_for([coding, design], filed, [0, 0, 0]) == "cy cy"
 }
 
+test "a skill that two of the panel could test goes to the one who hasn't seen the marks" {
+  writing = Skill { id: 3, name: "Writing", judge_ids: ["ann"] }
+  expect panel_for([coding, design, writing], [card("ann", "+Speaking")]) == "bo bo ann"
+}
+
 test "a skill that nobody can add a mark to doesn't hold up the rest" {
   expect panel_for([design, coding], [card("bo", "+Design"), card("cy", "-Design")]) == "nobody ann"
   expect panel_for([design, coding], [], [0]) == "nobody ann"
