@@ -21,6 +21,15 @@ pub fn assign(skills: [Skill], filed: [Scorecard], available: [Interviewer]) -> 
     }
   }
 
+  // No skill is judged by someone who has seen the marks, if one of the panel could judge it blind.
+  claim every at in 0..skills.size {
+    every seat in result {
+      if result[at] is some(id) and has_filed(filed, id) and seat is some(other) {
+        has_filed(filed, other) or not skills[at].judge_ids.has(other)
+      }
+    }
+  }
+
   chosen = shortest_panel(skills, filed, available)
   skills.map(skill => pick(eligible(skill, filed, available), chosen))
 }

@@ -35,3 +35,64 @@ test "a skill that nobody can add a mark to doesn't hold up the rest" {
   expect panel_for([design, coding], [], [0]) == "nobody ann"
   expect panel_for([design], [], []) == "nobody" and panel_for([], []) == ""
 }
+
+// ## Against every other panel
+
+// What one person has to do with one skill.
+type Part = unqualified | qualified | marked(is_pass: Bool)
+
+data Colleague { parts: [Part; 3], has_filed_before: Bool, workload: u8 }
+
+fn Colleague.has_seen_marks(self) -> Bool {
+  @has_filed_before or @parts.any(it => it is :marked(_))
+}
+
+// The positions of the people whom NOTES.md lets a skill go to.
+fn allowed(people: [Colleague], skill: Int) -> List<Int> {
+  able = List.filled_by(people.size, at => at).filter(at => people[at].parts[skill] is :qualified)
+  blind = able.filter(at => not people[at].has_seen_marks())
+  passes = people.count(it => it.parts[skill] == :marked(true))
+  is_tied = passes > 0 and passes == people.count(it => it.parts[skill] == :marked(false))
+  if is_tied and not blind.is_empty() { blind } else { able }
+}
+
+fn cost(people: [Colleague], panel: [Int]) -> (Int, Int, Int) {
+  (panel.size, panel.count(at => people[at].has_seen_marks()), panel.sum(at => people[at].workload))
+}
+
+// People and skills are named by their positions.
+fn assigned_among(people: [Colleague]) -> List<Int?> {
+  var skills = List.filled_by(3, id => Skill { id, name: "{id}" })
+  var filed = List<Scorecard>(), available = List<Interviewer>()
+  for who, person in people {
+    available.push(Interviewer { id: "{who}", workload: person.workload })
+    if person.has_filed_before { filed.push(card("{who}", "+Speaking")) }
+    for at, part in person.parts {
+      if part is not :unqualified { skills[at].judge_ids.push("{who}") }
+      if part is :marked(is_pass) {
+        filed.push(card("{who}", if is_pass { "+{at}" } else { "-{at}" }))
+      }
+    }
+  }
+
+  assign(skills, filed, available).map(id => id?.to_int())
+}
+
+test "no other panel is shorter, or has people whom it should prefer" (people: [Colleague; 5]) {
+  assigned = assigned_among(people)
+  for skill, seat in assigned {
+    may_test = allowed(people, skill)
+    expect if seat is some(who) { may_test.has(who) } else { may_test.is_empty() }
+  }
+
+  everyone = List.filled_by(5, at => at)
+  panel = everyone.filter(who => assigned.has(who))
+  for subset in 0..32 {
+    rival = everyone.filter(who => ((subset >> who) & 1) == 1)
+    will_do = [0, 1, 2].all(skill => {
+      assigned[skill] is none or allowed(people, skill).any(who => rival.has(who))
+    })
+
+    if will_do { expect cost(people, panel) <= cost(people, rival) }
+  }
+}
