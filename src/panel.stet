@@ -31,7 +31,7 @@ pub fn assign(skills: [Skill], filed: [Scorecard], available: [Interviewer]) -> 
   }
 
   chosen = shortest_panel(skills, filed, available)
-  skills.map(skill => pick(eligible(skill, filed, available), chosen))
+  skills.map(skill => pick(skill, filed, available, chosen))
 }
 
 pub fn can_add_mark(skill: Skill, filed: [Scorecard], person_id: Str) -> Bool {
@@ -52,10 +52,33 @@ fn eligible(skill: Skill, filed: [Scorecard], available: [Interviewer]) -> List<
   if is_disputed and not blind.is_empty() { blind } else { able }
 }
 
-// The search always chooses one of `able`. Preferring its choice, rather than relying on it, means
-// that the claims above don't depend on the search.
-fn pick(able: [Interviewer], chosen: [Interviewer]) -> Text? {
-  able.first_where(person => chosen.has(person))?.id else able.first()?.id
+// If several of the panel could test a skill, it goes to one who hasn't seen the marks.
+fn pick(
+  skill: Skill,
+  filed: [Scorecard],
+  available: [Interviewer],
+  chosen: [Interviewer],
+) -> Text? {
+  claim if result is some(id) {
+    can_add_mark(skill, filed, id)
+      and any person in available { person.id == id and chosen.has(person) }
+  } else {
+    every person in available { not can_add_mark(skill, filed, person.id) }
+  }
+
+  claim every person in available {
+    if chosen.has(person) and skill.judge_ids.has(person.id) and not has_filed(filed, person.id) {
+      result is some(id) and not has_filed(filed, id)
+    }
+  }
+
+  able = eligible(skill, filed, available)
+  if able.is_empty() { return none }
+  seated = able.filter(person => chosen.has(person))
+  best = seated.first_where(person => not has_filed(filed, person.id))
+    else seated.first()
+    else panic("a panel covers every skill that someone can test")
+  best.id
 }
 
 fn shortest_panel(
