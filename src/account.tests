@@ -53,3 +53,15 @@ test "nobody can go by a colleague's name" with scenarios {
       and e.message.contains("A colleague has that name.")
   })
 }
+
+test "a name isn't made new by what a page doesn't show" with scenarios {
+  play(() => {
+    (bo, _) = invited("bo")
+    signed_in("admin").send(Server.people.invite("Jo Lee", "jo@example.com", :interviewer))
+    saved = bo.send(Server.account.me()).preferences
+    for name in ["Jo  Lee", "Jo\u{a0}Lee", "Jo\nLee", "Jo Lee\u{200b}", "Jo L\u{ad}ee"] {
+      renaming = Server.account.update(Edit.of(saved, Preferences { ..saved, name }))
+      expect bo.send(renaming) fails e and e.message.contains("A colleague has that name.")
+    }
+  })
+}

@@ -1,5 +1,5 @@
 import test_tabs { css }
-import server/scenarios { TestClient, anonymous, checkpoint }
+import server/scenarios { TestClient, anonymous, checkpoint, start }
 import ./account { mailed_code, signed_in }
 import ./main { play }
 import ./people
@@ -59,5 +59,25 @@ test "an admin can disable another, even the first, but not themselves" with sce
     ann.send(Server.people.set_disabled(id_of(ann, "admin"), true))
     expect first.send(Server.people.list()) fails e and e.kind is :signed_out
     expect ann.send(Server.people.set_disabled(ann_id, true)) fails e and e.kind is :forbidden
+  })
+}
+
+fn names(staff: TestClient) -> List<Text> { staff.send(Server.people.list()).map(it => it.name) }
+
+test "someone who comes back keeps their name, with a number if it has been taken" with scenarios {
+  play(() => {
+    (admin, leavers) = (signed_in("admin"), [invited("ann").1, invited("bo").1])
+    for id in leavers { admin.send(Server.people.set_disabled(id, true)) }
+    admin.send(Server.people.invite("ann", "other@example.com", :interviewer))
+    for id in leavers { admin.send(Server.people.set_disabled(id, false)) }
+    expect names(admin) == ["Admin", "ann (2)", "bo", "ann"]
+  })
+}
+
+test "each admin that the settings add has a name of their own" with scenarios {
+  play(() => {
+    start(["ADMIN_EMAIL=second@example.com"])
+    start(["ADMIN_EMAIL=third@example.com"])
+    expect names(signed_in("third")) == ["Admin", "Admin (2)", "Admin (3)"]
   })
 }
