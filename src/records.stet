@@ -1,5 +1,6 @@
 // The rows that the server saves. The page never gets these, but only what a query makes of them.
 import time
+import unicode
 import server/store
 import ../share/job_details { JobDetails, Note, Skill, SkillName }
 import ../share/marks { Mark, Verdict }
@@ -8,6 +9,16 @@ import ../share/stage { Stage }
 
 // `has_left` is set when their account is disabled or their invitation is withdrawn.
 pub data Colleague { name: PersonName, is_away: Bool = false, has_left: Bool = false }
+
+// Colleagues' names are compared by this. It drops case, spacing and characters that don't show.
+pub fn as_read(name: Str) -> Text {
+  var shown = ""
+  for letter in unicode.nfkc(name).chars {
+    if not unicode.is_default_ignorable(letter) { shown.push_char(letter) }
+  }
+
+  unicode.name_key(unicode.words(shown).join(" "))
+}
 
 pub data Job {
   details: JobDetails,

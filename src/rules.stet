@@ -18,6 +18,11 @@ pub State is saved_state.Stored {
       own_entry or tx.role >= Role.manager.rank,
     )
 
+    own_names =
+      colleagues.all_changes(before.colleagues, (id, was, now) => after.has_own_name(id, was, now))
+    kept_own_names = tx.keeps_rule("nobody takes a current colleague's name", own_names)
+    proved require kept_own_names
+
     own_jobs = jobs.all_changes(before.jobs, (_, was, now) => may_change_job(tx, was, now))
     kept_own_jobs = tx.keeps_rule("only its manager opens or changes a job", own_jobs)
     proved require kept_own_jobs
@@ -93,6 +98,19 @@ pub State is saved_state.Stored {
 }
 
 // In each of these, `was` is none for a row that's being added, and `now` for one that's removed.
+
+// Two who were saved with one name before this was a rule can still change the rest of their
+// entries.
+fn State.has_own_name(self, id: Str, was: Colleague?, now: Colleague?) -> Bool {
+  person = now else return true
+  if person.has_left or (was is some(it) and not it.has_left and it.name == person.name) {
+    return true
+  }
+
+  @colleagues.all().to_list().all(((other_id, other)) => {
+    other_id == id or other.has_left or records.as_read(other.name) != records.as_read(person.name)
+  })
+}
 
 fn may_change_job(tx: Tx, was: Job?, now: Job?) -> Bool {
   job = now else return false

@@ -46,6 +46,23 @@ test "an interviewer changes nobody's entry but their own" {
   expect broken_rule("bo", db => db.colleagues.put("ann", ann)).contains("but their own")
 }
 
+test "nobody takes a current colleague's name" {
+  rule = "nobody takes a current colleague's name"
+  var before = sample_state()
+  before.colleagues.put("ann", Colleague { name: "Ann" })
+  before.colleagues.put("bo", Colleague { name: "Bo" })
+  before.colleagues.put("cy", Colleague { name: "Cy", has_left: true })
+  before.colleagues.put("leaver", Colleague { name: "ANN", has_left: true })
+
+  id = each("new", "bo", "leaver")
+  expect broken_rule("mia", before, db => db.colleagues.put(id, Colleague { name: "Cy" })) == ""
+  expect broken_rule("mia", before, db => db.colleagues.put(id, Colleague { name: "ANN" })) == rule
+
+  before.colleagues.put(id, Colleague { name: "Ann" })
+  away = Colleague { name: "Ann", is_away: true }
+  expect broken_rule(id, before, db => db.colleagues.put(id, away)) == ""
+}
+
 test "only its manager opens or changes a job" {
   expect broken_rule("mia", db => db.jobs.put("new", sample_job())) == ""
   expect broken_rule("mia", db => db.jobs.remove("job")).contains("only its manager")
