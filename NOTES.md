@@ -29,6 +29,7 @@ What keeps those honest:
 - Nobody files in my name, and nobody changes what I've filed, not even me. It goes only if the candidate is erased.
 - I mark each of a candidate's skills once, so I can't outvote a colleague.
 - Nobody who manages a job, or has managed it, is one of its interviewers.
+- Nobody takes a current colleague's name.
 - Nobody is hired without an offer.
 - A suggested panel only has people who are qualified for the skills that it gives them.
 
@@ -40,7 +41,7 @@ What keeps those honest:
 - A job lists up to 12 skills. Names that differ only in case are the same skill.
 - An interviewer needn't be asked before they file. They can file again for skills that they haven't marked, and those marks are labeled as made after seeing the others.
 - Someone who is taken off all of a job's skills loses sight of it, even of what they filed.
-- A suggested panel covers the untested and disputed skills that nobody has been asked to test. A tie goes to someone who hasn't seen the marks, if there is one. Given that, the panel is as short as it can be, and then prefers people who haven't seen the marks, and then those with the fewest interviews to do.
+- A suggested panel covers the untested and disputed skills that nobody has been asked to test. A tie goes to someone who hasn't seen the marks, if there is one. Given that, the panel is as short as it can be, and then prefers people who haven't seen the marks, and then those with the fewest interviews to do. If several of the panel could test a skill, it goes to one who hasn't seen the marks.
 - An interviewer never sees who else has been asked, or for what, even after filing.
 - Someone who is away or has left isn't suggested, and can't be asked.
 - A request is mailed to its interviewer. It ends when they file, leave or stop being qualified, or when the manager cancels it or decides. Its due date can't be in the past, and a late scorecard is still taken.
@@ -49,4 +50,4 @@ What keeps those honest:
 - Only the job's manager sees the reasons for decisions. Nothing is ever sent to a candidate.
 - Closing a job withdraws everyone who is still interviewing, and leaves its offers. Reopening it doesn't bring them back.
 - A declined or withdrawn candidate can be erased, with their scorecards. That doesn't reach backups.
-- Nobody can take, or be invited under, a current colleague's name.
+- Colleagues' names are the same if they differ only in case, spacing or invisible characters. Someone who is enabled again, or an admin whom the settings add, gets a number if their name is taken, as in "Admin (2)".

@@ -1,6 +1,5 @@
 // Signing in, and a user's own account.
 import calls { Edit }
-import unicode
 import server/backend { Password, Session, User }
 import ../share/profile { PersonName }
 import ../share/roles { Role }
@@ -26,12 +25,29 @@ export mutation update(user: User, edit db: State, change: Edit<Preferences>) ->
 
 // Scorecards and panels show only a name, so nobody may take a colleague's.
 pub fn check_name_is_free(db: State, person_id: Str, name: Str) {
-  wanted = unicode.name_key(name)
-  for (id, other) in db.colleagues.all().to_list() {
-    if id != person_id and not other.has_left and unicode.name_key(other.name) == wanted {
-      fail calls.invalid("A colleague has that name. Add an initial or a team.", field: "name")
-    }
+  if is_taken(db, person_id, name) {
+    fail calls.invalid("A colleague has that name. Add an initial or a team.", field: "name")
   }
+}
+
+// For someone who isn't there to choose another name. If theirs is taken, this adds a number.
+pub fn free_name(db: State, person_id: Str, wanted: PersonName) -> PersonName {
+  claim not is_taken(db, person_id, result)
+
+  var name = copy wanted, number = 1
+  while is_taken(db, person_id, name) {
+    number += 1
+    name = "{wanted.first_bytes(90)} ({number})"  // A name has room for 100 characters.
+  }
+
+  name
+}
+
+fn is_taken(db: State, person_id: Str, name: Str) -> Bool {
+  wanted = records.as_read(name)
+  db.colleagues.all().to_list().any(((id, other)) => {
+    id != person_id and not other.has_left and records.as_read(other.name) == wanted
+  })
 }
 
 // Lets the sign-in screen of a new server say how to add its first admin.

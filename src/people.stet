@@ -23,7 +23,8 @@ pub fn add_first_admin() {
     database,
     Role.admin.rank,
     (draft, admin) => {
-      draft.state.colleagues.insert(admin.id, Colleague { name: "Admin" })
+      name = account.free_name(draft.state, admin.id, "Admin")
+      draft.state.colleagues.insert(admin.id, Colleague { name })
     },
   )
 }
@@ -79,7 +80,7 @@ Invitation is backend.Change {
 // Removes someone who hasn't accepted, which ends their link and frees their address.
 export mutation withdraw(staff: Staff, edit db: State, edit tx: Tx, id: Text) {
   members.withdraw_invitation(edit tx, id, members.as_staff(staff), database)
-  set_has_left(edit db, id, true)
+  record_leaving(edit db, id)
 }
 
 export mutation set_role(staff: Staff, edit _db: State, edit tx: Tx, id: Text, role: Role) {
@@ -96,18 +97,24 @@ export mutation set_disabled(
   is_disabled: Bool,
 ) {
   access.check_admin(staff.role)
-  set_has_left(edit db, id, is_disabled)
   if is_disabled {
+    record_leaving(edit db, id)
     members.disable(edit tx, id, members.as_staff(staff), database)
   } else {
+    record_return(edit db, id)
     members.enable(edit tx, id, members.as_staff(staff), database)
   }
 }
 
 // A leaver's interviews are dropped, so that the boards suggest someone else for them.
-fn set_has_left(edit db: State, id: Str, has_left: Bool) {
-  _ = db.colleagues.update(id, it => { it.has_left = has_left })
-  if has_left {
-    for key in db.requests.all_with_key(it => it.interviewer, id).keys() { db.requests.remove(key) }
-  }
+fn record_leaving(edit db: State, id: Str) {
+  _ = db.colleagues.update(id, it => { it.has_left = true })
+  for key in db.requests.all_with_key(it => it.interviewer, id).keys() { db.requests.remove(key) }
+}
+
+// Their name was free for others to take while they were gone.
+fn record_return(edit db: State, id: Str) {
+  person = db.colleagues.get(id) else return
+  name = account.free_name(db, id, person.name)
+  db.colleagues.put(id, Colleague { ..person, name, has_left: false })
 }
