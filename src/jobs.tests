@@ -45,6 +45,16 @@ test "a job can't list a skill twice, a stranger, or its own manager" {
   })
 }
 
+test "a job can't list an interviewer twice for a skill, or give two skills one id" {
+  play(() => {
+    team = hiring_team()
+    expect team.edit_job(job => job.skills[0].judge_ids.push(team.ann.id)) fails e
+      and e.message == "An interviewer is listed twice for Coding."
+    expect team.edit_job(job => { job.skills[2].id = job.skills[0].id }) fails e
+      and e.message == "Two skills have the same id."
+  })
+}
+
 // ## Through the page
 
 fn pick_judge(tab: BrowserTab, skill_number: Int, name: Str) {
