@@ -31,6 +31,11 @@ pub State is saved_state.Stored {
     kept_apart = tx.keeps_rule("nobody interviews for a job that they've managed", apart)
     proved require kept_apart
 
+    no_repeats =
+      jobs.all_new_values(before.jobs, job => job.details.skills, it => has_no_repeats(it))
+    kept_no_repeats = tx.keeps_rule("a job lists nothing twice", no_repeats)
+    proved require kept_no_repeats
+
     own_candidates = candidates.all_changes(
       before.candidates,
       (_, was, now) => before.may_change_candidate(tx.user_id, was, now),
@@ -133,6 +138,14 @@ fn lists_no_manager(job: Job) -> Bool {
   job.details.skills.all(skill => {
     skill.judge_ids.all(id => id != job.manager_id and not job.past_manager_ids.has(id))
   })
+}
+
+fn has_no_repeats(skills: [Skill]) -> Bool {
+  for at, skill in skills {
+    if skills[..at].any(it => it.id == skill.id or it.is_named(skill.name)) { return false }
+  }
+
+  skills.all(skill => Set.of(skill.judge_ids).size == skill.judge_ids.size)
 }
 
 fn State.may_change_candidate(self, user_id: Str, was: Candidate?, now: Candidate?) -> Bool {

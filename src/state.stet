@@ -7,6 +7,7 @@ import server/members
 import server/private_rows { Private }
 import server/saved_state { Tx }
 import server/store
+import ../share/job_details { Skill }
 import ../share/roles { Role }
 import ./records {
   Candidate, CandidateIndexes, Colleague, Decision, Job, Request, RequestIndexes, Scorecard,

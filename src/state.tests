@@ -1,6 +1,6 @@
 // These tests break each rule in rules.stet on purpose. The mutations never do, so nothing else
 // would notice if a rule were weakened or removed.
-import ../share/job_details { JobDetails, Skill }
+import ../share/job_details { JobDetails }
 import ../share/profile { Profile }
 import ../share/stage { Stage }
 import ./team { sheet }
@@ -92,6 +92,15 @@ test "nobody interviews for a job that they've managed" {
   expect broken_rule("admin", db => db.jobs.put("job", to_bo)) == rule
   from_bo = Job { ..sample_job(), past_manager_ids: ["bo"] }
   expect broken_rule("mia", db => db.jobs.put("new", from_bo)) == rule
+}
+
+test "a job lists nothing twice" {
+  rule = "a job lists nothing twice"
+  expect broken_rule("mia", db => add_judge(edit db, 1, "ann")) == ""
+  expect broken_rule("mia", db => add_judge(edit db, each(0, 1), "bo")) == rule
+
+  repeat = each(Skill { id: 1, name: "Golf" }, Skill { id: 3, name: "coding" })
+  expect broken_rule("mia", db => edit_job(edit db, job => job.details.skills.push(repeat))) == rule
 }
 
 test "an admin can hand a job over, as long as its last manager is remembered" {
