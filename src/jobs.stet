@@ -68,10 +68,20 @@ export mutation update(
 }
 
 fn check_skills(db: State, job: Job) {
+  claim if state.has_no_repeats(job.details.skills) returns is_fine { is_fine or fails }
+
   skills = job.details.skills
   for at, skill in skills {
     if skills[..at].any(earlier => earlier.is_named(skill.name)) {
       fail calls.invalid("That skill is already listed.", field: "skills[{at}].name")
+    }
+
+    if skills[..at].any(earlier => earlier.id == skill.id) {
+      fail calls.invalid("Two skills have the same id.")
+    }
+
+    if Set.of(skill.judge_ids).size != skill.judge_ids.size {
+      fail calls.invalid("An interviewer is listed twice for {skill.name}.")
     }
   }
 

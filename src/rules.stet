@@ -140,7 +140,7 @@ fn lists_no_manager(job: Job) -> Bool {
   })
 }
 
-fn has_no_repeats(skills: [Skill]) -> Bool {
+pub fn has_no_repeats(skills: [Skill]) -> Bool {
   for at, skill in skills {
     if skills[..at].any(it => it.id == skill.id or it.is_named(skill.name)) { return false }
   }
