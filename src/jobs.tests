@@ -108,6 +108,43 @@ test "a manager edits a job, and is warned about renaming a skill" with test_tab
   })
 }
 
+test "a job's form keeps what's entered until it's saved or canceled" with test_tabs {
+  play(() => {
+    team = hiring_team()
+    (address, save, added) = if each(true, false) {
+      (Text("/jobs/new"), "Open the job", 2)
+    } else {
+      ("/jobs/{team.job}/edit", "Save", 4)
+    }
+
+    tab = team.mia.open_tab(address)
+    tab.type("Title", "Chef")
+    tab.type("Skill 1", "Sauces")
+    tab.click("Add a skill")
+    tab.type("Skill {added}", "Pastry")
+    pick_judge(tab, added, "di")
+
+    // The form sends a manager here to invite someone who is missing.
+    tab.click("People")
+    tab.back()
+    expect tab.value("Title") == "Chef"
+    tab.reload()
+    tab.click(save)
+    saved = copy team.mia.send(Server.board.pipelines())[0].job.details
+    expect saved.title == "Chef" and saved.skills.size == added
+    expect saved.skills[added - 1].name == "Pastry"
+      and saved.skills[added - 1].judge_ids == [team.di.id]
+
+    tab.visit(address)
+    fresh = tab.screen()
+    expect not fresh.contains("hasn't been saved")
+    tab.type("Title", "Cook")
+    tab.click("Cancel")
+    tab.visit(address)
+    expect tab.screen() == fresh
+  })
+}
+
 test "a skill whose only interviewer's invitation is withdrawn shows that it has nobody"
     with test_tabs {
   play(() => {
