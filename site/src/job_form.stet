@@ -1,4 +1,5 @@
 // The screens that open a job and edit one, which share their fields.
+import drafts
 import editing { Draft }
 import icons { Icon }
 import router
@@ -28,9 +29,10 @@ view NewJob() at "/jobs/new" in Shell {
     }
   >
     <JobFields job={edit @draft} colleagues={@everyone.filter(it => it.id != @me.id)}/>
+    <drafts.Autosave name="job"/>
     <footer>
       <button class="primary">"Open the job"</button>
-      <button type="button" on.click={router.push("/")}>"Cancel"</button>
+      <button type="button" on.click={form.reset(); router.push("/")}>"Cancel"</button>
     </footer>
   </form>
 }
@@ -58,9 +60,10 @@ view EditJob(id: Text) at "/jobs/{id}/edit" in Shell {
       saved={@job.details}
       colleagues={@everyone.filter(it => it.id != @me.id)}
     />
+    <drafts.Autosave name="job"/>
     <footer>
       <button class="primary">"Save"</button>
-      <button type="button" on.click={router.push("/jobs/{id}")}>"Cancel"</button>
+      <button type="button" on.click={form.reset(); router.push("/jobs/{id}")}>"Cancel"</button>
     </footer>
   </form>
 }
