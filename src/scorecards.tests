@@ -154,3 +154,20 @@ test "a scorecard can still be filed if a skill is dropped while it's being writ
     expect tab.texts(css(".standing")) == ["Untested", "Failed"]
   })
 }
+
+test "a mark that's being written stays with its skill if only the name's case changes"
+    with test_tabs {
+  play(() => {
+    team = hiring_team()
+    tab = team.ann.open_tab("/candidates/{team.add_candidate("Kim")}/scorecard")
+    tab.click("Coding: Pass")
+    tab.type("Evidence for Coding", "Found the bug.")
+    team.edit_job(job => { job.skills[0].name = "CODING" })
+    wait(15s)
+    expect tab.texts(css("form h2")) == ["CODING", "Writing", "Design"]
+    tab.click("File scorecard")
+    tab.click("File them")
+    expect tab.texts(css(".standing")) == ["Passed", "Untested", "Untested"]
+    expect tab.is_visible("Found the bug.")
+  })
+}
