@@ -10,7 +10,13 @@ pub data Mark { skill: SkillName, verdict: Verdict, evidence: Note = "" }
 
 // A scorecard as it's filled in. A skill that wasn't tested has no verdict.
 pub data Sheet { lines: List<SheetLine>, summary: Note = "" } where lines.size <= max_skills
-pub data SheetLine { key skill: SkillName, verdict: Verdict? = none, evidence: Note = "" }
+
+pub data SheetLine {
+  key name_key: Text = "",  // This keeps a form's row with its skill if the name is respelled.
+  skill: SkillName,
+  verdict: Verdict? = none,
+  evidence: Note = "",
+}
 
 pub fn Sheet.marks(self) -> List<Mark> {
   @lines.filter_map(line => Mark {

@@ -2,6 +2,7 @@
 import drafts
 import editing { Draft }
 import router
+import unicode
 import widgets/dialog
 import widgets/toasts
 import ../../share/marks { Sheet, SheetLine, Verdict }
@@ -32,7 +33,7 @@ view ScorecardScreen(id: Text) at "/candidates/{id}/scorecard" in Shell {
 }
 
 view ScorecardForm(candidate_id: Text, mine: MyPart) {
-  live blank = Sheet { lines: mine.unmarked.map(skill => SheetLine { skill: skill.name }) }
+  live blank = Sheet { lines: mine.unmarked.map(blank_line) }
 
   // allow(unchecked-edit): this only adds a scorecard. It follows `blank` to keep up with the job.
   var draft = Draft.of(@blank)
@@ -57,6 +58,10 @@ view ScorecardForm(candidate_id: Text, mine: MyPart) {
     <drafts.Autosave name="scorecard"/>
     <footer><button class="primary">"File scorecard"</button></footer>
   </form>
+}
+
+fn blank_line(skill: SkillToMark) -> SheetLine {
+  SheetLine { name_key: unicode.name_key(skill.name), skill: skill.name }
 }
 
 // `skill` is none if the manager has dropped it since this line was filled in.
