@@ -104,6 +104,23 @@ test "a manager picks an interviewer, sees that they're late, and cancels" with 
   })
 }
 
+test "a manager is told if the interviewer whom they've picked can no longer be asked"
+    with test_tabs {
+  play(() => {
+    team = hiring_team()
+    kim = team.add_candidate("Kim")
+    tab = team.mia.open_tab("/candidates/{kim}")
+    tab.click("Choose an interviewer")
+    tab.type("Interviewer", "di")
+    team.di.send(filing(kim, "+Writing"))
+    wait(15s)
+    expect tab.is_visible("The person you chose can no longer be asked.") and tab.is_disabled("Ask")
+    tab.type("Interviewer", "cy")
+    tab.click("Ask")
+    expect awaited(tab) == ["cy", "Coding and Design"]
+  })
+}
+
 test "someone who is away or has left isn't suggested, and can't be asked" with test_tabs {
   play(() => {
     team = hiring_team()

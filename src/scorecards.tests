@@ -181,3 +181,21 @@ test "a mark that's being written outlasts any change that leaves its skill in t
     expect tab.is_visible("Found the bug.")
   })
 }
+
+test "evidence that's too long can be shortened, even for a skill that wasn't tested"
+    with test_tabs {
+  play(() => {
+    team = hiring_team()
+    tab = team.ann.open_tab("/candidates/{team.add_candidate("Kim")}/scorecard")
+    tab.click("Coding: Pass")
+    tab.click("Writing: Pass")
+    tab.paste("Evidence for Writing", "x".repeat(2_001))
+    tab.click("Writing: Not tested")
+    tab.click("File scorecard")
+    expect tab.is_visible("Keep this to 2,000 characters.")
+    tab.type("Evidence for Writing", "")
+    tab.click("File scorecard")
+    tab.click("File them")
+    expect tab.texts(css(".standing")) == ["Passed", "Untested", "Untested"]
+  })
+}
