@@ -27,6 +27,7 @@ pub view AskDialog(candidate_id: Text, askable: List<Panelist>, on.close) {
       <label>
         "Interviewer"
         <select value={edit @person_id}>
+          if @person is none { <option value={@person_id}>"Choose someone else"</option> }
           for other in askable { <option value={other.person_id}>{other.name}</option> }
         </select>
       </label>
@@ -47,10 +48,12 @@ pub view AskDialog(candidate_id: Text, askable: List<Panelist>, on.close) {
             </label>
           }
         </fieldset>
+      } else {
+        <p class="alert warning">"The person you chose can no longer be asked."</p>
       }
       <Field label="Scorecard due (optional)" name="due" type="date"/>
       <footer>
-        <button class="primary">"Ask"</button>
+        <button class="primary" disabled={@person is none}>"Ask"</button>
         <button type="button" on.click={on.close()}>"Cancel"</button>
       </footer>
     </form>

@@ -5,6 +5,7 @@ import router
 import unicode
 import widgets/dialog
 import widgets/toasts
+import ../../share/job_details { Note }
 import ../../share/marks { Sheet, SheetLine, Verdict }
 import ../../src/candidates
 import ../../src/scorecards { MyPart, SkillToMark }
@@ -109,7 +110,8 @@ view LineFields(edit line: Draft<SheetLine>, skill: SkillToMark?) {
         }
       </div>
     </div>
-    if @chosen is not none {
+    // Evidence that's too long stops the form, so it has to stay in view.
+    if @chosen is not none or Note.of(@line.evidence.text()) is none {
       <textarea
         aria-label="Evidence for {@name}"
         placeholder="What did you see or hear?"
