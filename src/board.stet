@@ -75,6 +75,8 @@ pub fn card(db: State, user: User, id: Str, workloads: Workloads) -> Card {
     result.tallies is some(all) and every it in all { it.passes + it.failures > 0 }
   }
 
+  claim if succeeds and result.tallies is some(shown) { are_own_tallies(shown, db, user, id) }
+
   (candidate, job) = access.visible_candidate(db, user, id)
   common = Card(id, candidate, job, access.stage_of(db, user, id), access.scorecards(db, user, id))
   if access.manages(user, job) {
@@ -82,6 +84,15 @@ pub fn card(db: State, user: User, id: Str, workloads: Workloads) -> Card {
   } else {
     for_interviewer(common, access.own_request(db, user, id))
   }
+}
+
+// There's one for each of the job's skills, and it counts the candidate's own scorecards.
+spec fn are_own_tallies(shown: [Tally], db: State, user: User, id: Str) -> Bool {
+  candidate = db.candidates.row(id) else return false
+  job = db.jobs.row(candidate.job_id) else return false
+  filed = access.scorecards(db, user, id) else return false
+  shown.size == job.details.skills.size
+    and every at, skill in job.details.skills { shown[at] == coverage.tally_of(skill, filed) }
 }
 
 fn Card.new(
