@@ -66,7 +66,9 @@ test "only the job's interviewers can file" {
     kim = team.add_candidate("Kim")
     expect team.mia.refusal(filing(kim, "+Coding"))
       == "Only this job's interviewers can file a scorecard."
-    expect member("oz").send(filing(kim, "+Coding")) fails e and e.kind is :not_found
+    stranger = member("oz", each(:interviewer, :admin))
+    expect stranger.send(filing(kim, "+Coding")) fails e and e.kind is :not_found
+    expect stranger.send(Server.scorecards.my_part(kim)) fails e and e.kind is :not_found
 
     team.di.send(filing(kim, "+Writing"))
     team.edit_job(job => job.skills[2].judge_ids.retain(id => id != team.di.id))
@@ -84,6 +86,19 @@ test "scorecards that are filed at the same moment are all kept" {
     })
 
     expect authors_seen_by(team.mia, kim).words().list().sorted() == ["ann", "bo", "cy"]
+  })
+}
+
+test "an interviewer who files from three tabs at once still has one vote" {
+  play(() => {
+    team = hiring_team()
+    (kim, sheets) = (team.add_candidate("Kim"), ["+Coding", "+CODING", "+Writing +coding"])
+    simulate(only: [], () => {
+      refusals = tasks.map_index(3, at => team.ann.refusal(filing(kim, sheets[at])))
+      expect refusals.count(it => it.starts_with("You've already marked")) == 2
+    })
+
+    expect team.options(kim).basis.tallies[0].passes == 1
   })
 }
 
