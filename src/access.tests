@@ -53,10 +53,10 @@ const only_for_admins = """
 // work, it prints a line to add here.
 fn set_up_team(name: Str) -> Customer {
   (manager, judge) = (member(name, :manager), member("judge-{name}"))
-  (signed_out, admin) = (invited("old-{name}").0, signed_in("admin"))
+  ((signed_out, absent_id), admin) = (invited("old-{name}"), signed_in("admin"))
   expect signed_out.post("/_calls/sign_out", "").status() == 204
   (leaver, leaver_id) = invited("left-{name}", :manager)
-  set_up_job(name, manager, judge)
+  set_up_job(name, manager, judge, absent_id)
   Customer {
     people: [manager.client, judge.client],
     staff: [copy admin],
@@ -70,8 +70,9 @@ fn set_up_team(name: Str) -> Customer {
   }
 }
 
-fn set_up_job(name: Str, manager: Member, judge: Member) {
-  skills = [1, 2].map(id => Skill { id, name: "{name}-skill-{id}", judge_ids: [judge.id] })
+fn set_up_job(name: Str, manager: Member, judge: Member, other_judge_id: Text) {
+  skills =
+    [1, 2].map(id => Skill { id, name: "{name}-skill-{id}", judge_ids: [judge.id, other_judge_id] })
   job = manager.send(Server.jobs.open(JobDetails { title: "{name}'s job", skills }))
   candidate = manager.send(Server.candidates.add(job, Profile { name: "{name}'s candidate" }))
   judge.send(filing(candidate, "+{name}-skill-1"))
