@@ -10,18 +10,21 @@ Then sign in at http://127.0.0.1:8080, invite colleagues under People, and open 
 ## What's proved and what's tested
 | Rule | How we know |
 |-|-|
-| No offer or decline is made while a required skill lacks a qualified mark | Proved for every mutation |
+| No offer or decline is made while a required skill lacks a qualified mark | Proved for every mutation, by the skills and interviewers that the job has at that moment. Its manager can change those before and after (NOTES.md, question 10) |
 | Offers, including accepted ones, never outnumber the openings | It's proved that every mutation which makes an offer or changes the openings leaves enough of them, and that the count is of just that job's offered and hired candidates |
 | Nobody is hired without an offer | Proved for every mutation |
-| An interviewer who hasn't filed learns nothing of a candidate's marks, or of which decision ended the interviews. No interviewer learns the reason for a decision, or who else has been asked | It's proved that none of those makes a difference to any query of a candidate's page, to a board, to the list of jobs, or to whether and why a scorecard is refused. Other queries and mutations are tested, by playing a scene twice with a different secret. What the manager then chooses to do isn't covered (NOTES.md, questions 5 and 7) |
+| An interviewer who hasn't filed learns nothing of a candidate's marks, or of which decision ended the interviews. No interviewer learns the reason for a decision, or who else has been asked | It's proved that none of those makes a difference to any query of a candidate's page, to a board, to the list of jobs, or to whether and why a scorecard is refused. Other queries and mutations are tested, by playing a scene twice with a different secret. Any one mark counts as filing, and what the manager then chooses to do isn't covered (NOTES.md, questions 5, 7 and 9) |
 | Only a job's manager and interviewers see it and its candidates | Proved for the functions in access.stet that find them. That every export goes through those is only tested. An admin also sees each job's title and manager |
 | Only a job's interviewers file, each in their own name, and a scorecard never changes unless its candidate is erased | Proved for every mutation |
 | Only a job's manager changes it or its candidates, or asks for interviews, apart from an admin handing it over | Proved for every mutation |
 | Nobody interviews for a job that they've managed | Proved for every mutation |
+| A job lists no skill twice, and nobody twice for one skill | Proved for every mutation that changes its skills |
+| Nobody takes a current colleague's name | Proved for every mutation, and for an admin whom the settings add. Which names count as the same is only tested |
 | A scorecard isn't blank, nobody marks a skill twice, and an interviewer changes nobody's name or availability but their own | Checked at run time, and tested |
-| A tally counts just the qualified interviewers' passes and failures for its skill | Proved for the function that counts. That each screen gives it the right job and scorecards is only tested |
+| A tally counts just the qualified interviewers' passes and failures for its skill | Proved for the function that counts. It's also proved that a board's card gives it the right job and scorecards, but for a candidate's page that's only tested |
 | Every untested or disputed skill is awaited, suggested, or reported as having nobody to judge it | Proved for the query that gives a manager the plan, as is that whoever is awaited has been asked. That a request ends when it should is only tested |
-| A panel has only people who are qualified, available and haven't marked the skill, and a skill is reported as having nobody only if there's no such person | Proved for the same query. That no panel is shorter, who is preferred, and the workloads are only tested |
+| A panel has only people who are qualified, available and haven't marked the skill, and a skill is reported as having nobody only if there's no such person | Proved for the same query. That no panel is shorter, who is preferred for it, and the workloads are only tested |
+| A skill doesn't go to someone who has seen the marks if another of the panel could judge it blind | Proved for the function that shares out the skills. That the plan shows its answer is only tested |
 | No card is "Ready to decide" while a skill is untested | Proved for the function that makes a card. The other lanes are only tested |
 
 A server that refused every change would keep the rules about mutations too. So src/model.tests plays generated marks, requests, decisions and edits to a job, and checks that just the fair ones are taken.
