@@ -32,7 +32,15 @@ view NewJob() at "/jobs/new" in Shell {
     <drafts.Autosave name="job"/>
     <footer>
       <button class="primary">"Open the job"</button>
-      <button type="button" on.click={form.reset(); router.push("/")}>"Cancel"</button>
+      <button
+        type="button"
+        on.click={
+          form.reset()
+          router.push("/")
+        }
+      >
+        "Cancel"
+      </button>
     </footer>
   </form>
 }
@@ -63,7 +71,15 @@ view EditJob(id: Text) at "/jobs/{id}/edit" in Shell {
     <drafts.Autosave name="job"/>
     <footer>
       <button class="primary">"Save"</button>
-      <button type="button" on.click={form.reset(); router.push("/jobs/{id}")}>"Cancel"</button>
+      <button
+        type="button"
+        on.click={
+          form.reset()
+          router.push("/jobs/{id}")
+        }
+      >
+        "Cancel"
+      </button>
     </footer>
   </form>
 }
