@@ -1,30 +1,17 @@
 # Notes
 
 ## Open questions
-The brief leaves these open. Each says what the app does today. **Please answer 9, 10 and 11 before a release,** since each is a way around what one of the brief's rules is for.
-
-1. **May a hiring manager interview for their own job?** No. They see every mark, so they could never judge blind. That also goes for anyone who has managed the job before. They may interview for other people's jobs.
-2. **When is a dispute over?** A skill is disputed while its qualified marks are tied. A majority settles it, and it then reads "Passed 2–1", so the disagreement stays in view.
-3. **Does a disputed or failed skill stop an offer?** No, since it has been judged. The manager is warned, and decides.
-4. **May a manager decline before every skill has been judged?** No. A candidate who drops out, or is no longer needed, can be marked as withdrawn at any time.
-5. **Does asking for a follow-up give away a result?** The interviewer has to be told which skills to test, and could guess that those aren't settled. They aren't told why, or who else has interviewed, and a follow-up looks just like a first interview. The alternative is always to ask for all the skills that they're qualified for.
-6. **Is a decision a "result drawn from the marks"?** Yes. An interviewer who hasn't filed learns only that interviews have ended, and not whether that was by an offer, a decline or a withdrawal.
-7. **Does erasing a candidate give away a result?** Only someone who is declined or withdrawn can be erased. So an interviewer who sees them go can tell that they hold no offer, though not why. Nobody can file for them by then. The alternative is to hide a candidate from those who haven't filed as soon as interviews end. They can also tell as much by seeing every opening go to candidates whom they did file for.
-8. **Should a workload count every job?** It leaves out the jobs that the manager who is looking interviews for, or they could tell who had been asked there. So a colleague may look less busy to them than they are.
-9. **Should a mark count if its author had seen the others?** It does, and it's labeled. So someone who is asked to break a tie can file one mark for another skill, even an advisory one, read everything, and then cast the deciding vote. The alternatives are to make later marks advisory, which can leave a small team with nobody to judge a skill, or to refuse a first scorecard that has no qualified mark.
-10. **May a manager change the requirements once marks are in?** Yes, and no history shows it. So they can drop an untested skill, make an offer, put the skill back and hire. They can also cancel a Fail by taking its author off the skill, or make an advisory Pass count by adding its author. The alternatives are to record the skills and tallies with each decision, or to fix them at a candidate's first scorecard.
-11. **Is an admin trusted to stay blind?** Yes. One who interviews for a job can hand it to a second account of their own, read the marks and hand it back, and no screen shows that afterward. The alternatives are to show a job's past managers, or to stop an admin from handing over a job that they interview for, which only helps if they can't make another admin.
-12. **Can an offer be taken back once its job is closed?** Not until the job is reopened, since that would reopen interviews. It can be marked as turned down.
+None.
 
 ## Rules that must always hold
 Who may see and do what:
 - **An interviewer** sees the jobs that list them as qualified for a skill, and those jobs' candidates. They file scorecards for those candidates.
 - **A hiring manager** can also open jobs and invite interviewers. Only a job's own manager changes it, adds its candidates, asks for interviews and decides.
-- **An admin** is a hiring manager who also gives roles, disables accounts and hands a job to another manager. Being an admin shows them no candidates and no marks, though they can take over a job that they don't interview for.
+- **An admin** is a hiring manager who also gives roles, disables accounts and hands a job to another manager. Being an admin shows them no candidates and no marks, though they can take over a job that they don't interview for. They're trusted not to read the marks through a second account.
 - **Anyone else** sees nothing. Nobody joins without an invitation.
 
 The brief's rules:
-- I can't see anyone else's marks for a candidate, or anything worked out from them, until I've filed my own scorecard for that candidate.
+- I can't see anyone else's marks for a candidate, or anything worked out from them, until I've filed my own scorecard for that candidate. A decision is worked out from them, so until then I learn only that interviews have ended, and not whether by an offer, a decline or a withdrawal.
 - Nobody gets an offer, or is declined, while a required skill has no mark from someone who is qualified to judge it.
 - A job never has more offers than openings. An accepted offer still counts, and the openings can't be lowered below the offers.
 
@@ -32,28 +19,54 @@ What keeps those honest:
 - A scorecard marks at least one skill, so a blank one can't be used to peek.
 - Nobody files in my name, and nobody changes what I've filed, not even me. It goes only if the candidate is erased.
 - I mark each of a candidate's skills once, so I can't outvote a colleague.
-- Nobody who manages a job, or has managed it, is one of its interviewers.
+- A mark never counts if its author could already see a qualified colleague's mark for that skill, and a skill with any qualified mark is never untested.
+- Every new offer or decline has a true record of what it rested on, which nobody can alter. It goes only if the candidate is erased.
+- Only a job's current manager sees those records, and the warnings that come from them. No interviewer learns anything from one.
+- Nobody who manages a job, or has managed it, is one of its interviewers. They may interview for other people's jobs.
 - Nobody takes a current colleague's name.
 - A job lists each skill once, and each of that skill's interviewers once.
 - Nobody is hired without an offer.
-- A suggested panel only has people who are qualified for the skills that it gives them.
+- Nobody is suggested, can be asked, or is awaited for a skill where their mark wouldn't count.
 
 ## Other rules that a user would notice
-- An interviewer may mark a skill that they aren't qualified for. That mark is shown as advisory, and doesn't count.
-- A mark counts while its author is on the skill's list of qualified interviewers, even after they've left the company.
+Marks:
+- An interviewer may mark a skill that they aren't qualified for. That mark is advisory, and doesn't count.
+- An interviewer needn't be asked before they file, and can file again for skills that they haven't marked. Such a later mark is advisory if a qualified colleague had already marked that skill. Otherwise it's the skill's earliest qualified mark, so it counts, and is labeled as made after seeing the others.
+- An advisory mark is taken, and is shown with the reason that it doesn't count. The scorecard warns its author beforehand.
+- "Qualified" always goes by the job's current list, even for someone who has left the company. So editing the list can change which marks count, however long ago they were saved.
+- A skill is disputed while its counted marks are tied. A majority settles it, and it then reads "Passed 2–1", so the disagreement stays in view.
 - Marks belong to a skill's name. A renamed skill starts untested, and gets its marks back if the name is put back.
-- An offer stands if the job's skills change afterward.
-- A job lists up to 12 skills. Names that differ only in case are the same skill.
-- An interviewer needn't be asked before they file. They can file again for skills that they haven't marked, and those marks are labeled as made after seeing the others.
 - A half-written job or scorecard stays on the device until it's saved, canceled or discarded, or its author signs out.
-- Someone who is taken off all of a job's skills loses sight of it, even of what they filed.
-- A suggested panel covers the untested and disputed skills that nobody has been asked to test. A tie goes to someone who hasn't seen the marks, if there is one. Given that, the panel is as short as it can be, and then prefers people who haven't seen the marks, and then those with the fewest interviews to do. If several of the panel could test a skill, it goes to one who hasn't seen the marks.
+
+Follow-ups:
+- A suggested panel covers the untested and disputed skills that nobody has been asked to test. It's as short as it can be, and then prefers people who haven't seen the marks, and then those with the fewest interviews to do. If several of the panel could test a skill, it goes to one who hasn't seen the marks.
+- A tie goes only to someone who hasn't filed. Without such a person it's reported as having nobody to judge it, and the manager may decide.
+- A request tells its interviewer which skills to test, so they could guess that those aren't settled. It doesn't say why, or who else has interviewed, and a follow-up looks just like a first interview.
 - An interviewer never sees who else has been asked, or for what, even after filing.
+- A workload leaves out the jobs that the manager who is looking interviews for, or they could tell who had been asked there. So a colleague may look less busy to them than they are.
 - Someone who is away or has left isn't suggested, and can't be asked.
-- A request is mailed to its interviewer. It ends when they file, leave or stop being qualified, or when the manager cancels it or decides. Its due date can't be in the past, and a late scorecard is still taken.
+- A request is mailed to its interviewer. It ends when they file or leave, or when the manager cancels it or decides. Its due date can't be in the past, and a late scorecard is still taken.
+- A skill leaves a request once the interviewer's mark for it couldn't count, and an empty request ends. Neither comes back unless the manager asks again. Requests that an earlier release saved are trimmed when the server starts.
+
+Decisions:
+- A disputed or failed skill doesn't stop an offer, since it has been judged. The manager is warned, and decides.
+- A candidate who drops out, or is no longer needed, can be marked as withdrawn before every skill has been judged.
+- A manager may change a job's skills and interviewers at any time. A decision stands, even if its marks no longer count.
+- The candidate's history shows each offer's and decline's record: the job's skills, each one's result, and each of its marks, with author, verdict and whether it counted.
+- While a candidate holds an offer or is hired, their page and the dialog for "They accepted" warn of each skill that has been added or dropped since their latest offer, or whose counted passes or failures now differ. The warning says how the skill stands now, which for a dropped one is that it's no longer required. It blocks nothing.
+- Changing only a name's case, or the skills' order, brings no warning. Any other new name is one skill dropped and another added.
+- A decision that was saved before records were kept has none, and brings no warning.
 - No scorecard is taken after a decision. The manager can reopen interviews, or take back an offer that hasn't been accepted.
 - An offer that's taken back or turned down frees its opening, as does a hire who withdraws.
 - Only the job's manager sees the reasons for decisions. Nothing is ever sent to a candidate.
+- Only a declined or withdrawn candidate can be erased, and their scorecards and records go too. That can take a day to reach the server's files, and doesn't reach backups.
+- An interviewer who sees a candidate erased can tell that they hold no offer, though not why. So can one who sees every opening go to candidates whom they did file for.
+
+Jobs and people:
+- A job lists up to 12 skills. Names that differ only in case are the same skill.
+- Someone who is taken off all of a job's skills loses sight of it, even of what they filed.
 - Closing a job withdraws everyone who is still interviewing, and leaves its offers. Reopening it doesn't bring them back.
-- A declined or withdrawn candidate can be erased, with their scorecards. That can take a day to reach the server's files, and doesn't reach backups.
+- A closed job's offer can be marked as turned down. It can't be taken back until the job is reopened, since that would reopen interviews.
+- A job's page names its past managers to everyone who can see the job: each once, earliest first, leaving out its current manager.
+- People are shown by the name that they have now, in a record and among past managers too, and even after they've left.
 - Colleagues' names are the same if they differ only in case, spacing or invisible characters. A look-alike letter from another alphabet makes a different name. Someone who is enabled again, or an admin whom the settings add, gets a number if their name is taken, as in "Admin (2)".
