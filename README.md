@@ -31,6 +31,8 @@ A server that refused every change would keep the rules about mutations too. So 
 
 The proofs trust Stet's store and sign-in, and its way of comparing names. They say nothing of a call that panics, or of timing, such as noticing when something is saved. Nothing about the page is proved. Tests use it as each kind of person, and cover stale screens, races, lost replies and restarts. No rule can stop someone who invites a second account of their own.
 
+**Admins are trusted.** One who interviews for a job can hand it to a second account, read the marks and hand it back, and their own marks then count as if they hadn't looked. Nothing stops that. The only trace is that the job's page names that account as a past manager, to everyone who can see the job.
+
 ## Where things are
 - **src/** is the server. Start at records.stet and state.stet for the data, rules.stet for what every change obeys, and access.stet for who may see what. privacy.stet says what's hidden from an interviewer, and proves that it stays so.
 - **site/** is the page, which starts in site/src/app.stet.

@@ -5,7 +5,7 @@ import ./jobs
 import ./main { play }
 import ./people
 import ./results
-import ./team { Member, hiring_team, member }
+import ./team { Member, Team, hiring_team, member }
 
 with scenarios
 
@@ -43,5 +43,28 @@ test "a job can't go to one of its interviewers, and only an admin hands one ove
     expect admin.refusal(giving(admin, admin)) == "oz interviews for this job, so can't manage it."
     expect admin.refusal(giving(admin, member("ed"))) == "Choose a hiring manager."
     expect team.mia.refusal(giving(admin, admin)) == "Only an admin can do that."
+  })
+}
+
+fn past_managers_seen_by(reader: Member, team: Team) -> List<Text> {
+  reader.open_tab("/jobs/{team.job}").texts(css(".past-managers"))
+}
+
+test "a job that's handed over and back names whoever had it, to all of its team" with test_tabs {
+  play(() => {
+    (team, admin, max) = (hiring_team(), member("oz", :admin), member("max", :manager))
+    reader = each(team.mia, team.ann)
+    expect past_managers_seen_by(reader, team).is_empty()
+    for to in [max, team.mia, max, team.mia] { admin.send(giving(admin, to)) }
+    expect past_managers_seen_by(reader, team) == ["Previously managed by max"]
+  })
+}
+
+test "past managers are named earliest first, even after they've left" with test_tabs {
+  play(() => {
+    (team, admin, max) = (hiring_team(), member("oz", :admin), member("max", :manager))
+    for to in [max, team.mia, admin] { admin.send(giving(admin, to)) }
+    admin.send(Server.people.set_disabled(max.id, true))
+    expect past_managers_seen_by(team.ann, team) == ["Previously managed by mia and max"]
   })
 }

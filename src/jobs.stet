@@ -14,6 +14,7 @@ pub data ShownJob {
   details: JobDetails,
   judges: List<Judge>,
   manager: Text,
+  past_managers: List<Text>,
   is_closed: Bool,
   is_mine: Bool,
 }
@@ -24,9 +25,25 @@ pub fn shown(db: State, user: User, id: Str, job: Job) -> ShownJob {
     details: job.details,
     judges: job.details.judge_ids().filter_map(it => current_judge(db, it)),
     manager: db.name_of(job.manager_id),
+    past_managers: past_manager_ids(job).map(it => db.name_of(it)),
     is_closed: job.is_closed,
     is_mine: access.manages(user, job),
   }
+}
+
+// Each is listed once, earliest first.
+fn past_manager_ids(job: Job) -> List<Text> {
+  // Handing a job over and back hides nobody who has had it.
+  claim every id: Text {
+    result.has(id) == (job.past_manager_ids.has(id) and id != job.manager_id)
+  }
+
+  var ids = List<Text>()
+  for id in job.past_manager_ids {
+    if id != job.manager_id and not ids.has(id) { ids.push(id) }
+  }
+
+  ids
 }
 
 fn current_judge(db: State, id: Str) -> Judge? {

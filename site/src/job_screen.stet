@@ -1,4 +1,5 @@
 // One job.
+import locale
 import widgets/tabs
 import ../../share/lane { interviewer_lanes, manager_lanes }
 import ../../src/board
@@ -24,7 +25,13 @@ view JobScreen(id: Text, edit tab: Tab = :board) at "/jobs/{id}" in Shell {
   <title>{@job.details.title}</title>
   <BackLink href="/">"Hiring"</BackLink>
   <header>
-    <hgroup><h1>{@job.details.title}</h1><p>{summary(@job)}</p></hgroup>
+    <hgroup>
+      <h1>{@job.details.title}</h1>
+      <p>{summary(@job)}</p>
+      if not @job.past_managers.is_empty() {
+        <p class="past-managers">"Previously managed by {locale.list(@job.past_managers)}"</p>
+      }
+    </hgroup>
     if @job.is_mine { <JobActions job={@job} cards={@cards}/> }
   </header>
   if @job.is_closed { <p class="alert">"This job is closed."</p> }
