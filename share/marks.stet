@@ -8,6 +8,10 @@ pub table Verdict | label: Str | tone: Literal {
 
 pub data Mark { skill: SkillName, verdict: Verdict, evidence: Note = "" }
 
+// Whether a mark counts, or else why it's advisory. It's an echo if its author could already see a
+// qualified colleague's mark for the same skill.
+pub type Weight = counted | unqualified | echo
+
 // A scorecard as it's filled in. A skill that wasn't tested has no verdict.
 pub data Sheet { lines: List<SheetLine>, summary: Note = "" } where lines.size <= max_skills
 

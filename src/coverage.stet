@@ -1,29 +1,47 @@
-// What a candidate's scorecards add up to. Only a qualified interviewer's mark counts.
+// What a candidate's scorecards add up to. A mark counts only if its author is qualified, and
+// couldn't yet see a qualified colleague's mark for that skill.
 import unicode
 import ../share/job_details { Skill }
-import ../share/marks { Mark, Verdict }
+import ../share/marks { Mark, Verdict, Weight }
 import ../share/tally { Tally }
-import ./records { Scorecard }
+import ./records { Scorecard, has_filed }
+
+// The weight of a mark that this person files after the `earlier` scorecards.
+pub fn weight_of(skill: Skill, earlier: [Scorecard], person_id: Str) -> Weight {
+  claim (result is :counted) == would_count(skill, earlier, person_id)
+  claim (result is :unqualified) == (not skill.judge_ids.has(person_id))
+
+  if not skill.judge_ids.has(person_id) { return :unqualified }
+  if has_filed(earlier, person_id) and is_judged(skill, earlier) { :echo } else { :counted }
+}
+
+fn is_judged(skill: Skill, filed: [Scorecard]) -> Bool {
+  filed.any(card => skill.judge_ids.has(card.author_id) and card.verdict_on(skill) is not none)
+}
 
 pub fn tally_of(skill: Skill, filed: [Scorecard]) -> Tally {
   claim result.skill == skill.name
-  claim result.passes == filed.count(card => counts_as(card, skill, :passed))
-  claim result.failures == filed.count(card => counts_as(card, skill, :failed))
+  claim result.passes == votes(skill, filed, :passed)
+  claim result.failures == votes(skill, filed, :failed)
 
   // A skill shows as untested exactly when nobody who is qualified for it has marked it.
-  claim (result.standing() is not :untested) == any card in filed {
-    skill.judge_ids.has(card.author_id) and any mark in card.marks { is_about(mark, skill) }
-  }
+  claim (result.standing() is not :untested) == has_qualified_mark(skill, filed)
 
   // No candidate is shown as passing or failing a skill unless someone qualified said so.
   claim if result.standing() is :passed | :disputed { was_said(filed, skill, :passed) }
   claim if result.standing() is :failed | :disputed { was_said(filed, skill, :failed) }
 
-  Tally {
-    skill: skill.name,
-    passes: votes(skill, filed, :passed),
-    failures: votes(skill, filed, :failed),
+  var passes: Size = 0, failures: Size = 0
+  for at, card in filed {
+    if not skill.judge_ids.has(card.author_id) { continue }
+    verdict = card.verdict_on(skill) else continue
+
+    // A board has many tallies, so this doesn't have `weight_of` search the earlier marks again.
+    if passes + failures > 0 and has_filed(filed[..at], card.author_id) { continue }
+    if verdict is :passed { passes += 1 } else { failures += 1 }
   }
+
+  Tally { skill: skill.name, passes, failures }
 }
 
 pub fn tallies(skills: [Skill], filed: [Scorecard]) -> List<Tally> {
@@ -33,8 +51,15 @@ pub fn tallies(skills: [Skill], filed: [Scorecard]) -> List<Tally> {
   skills.map(skill => tally_of(skill, filed))
 }
 
-fn votes(skill: Skill, filed: [Scorecard], verdict: Verdict) -> Size {
-  filed.count(card => skill.judge_ids.has(card.author_id) and card.verdict_on(skill) == verdict)
+// Nobody can read how a skill stands, and then change that by filing again.
+pub proof fn an_echo_changes_nothing(skill: Skill, filed: [Scorecard], at: Int) {
+  require 0 <= at < filed.size
+
+  spec seen = tally_of(skill, filed[..at])
+  spec could_see = any card in filed[..at] { card.author_id == filed[at].author_id }
+  claim if could_see and seen.standing() is not :untested {
+    tally_of(skill, filed[..at + 1]) == seen
+  }
 }
 
 // ## For the claims
@@ -44,10 +69,24 @@ pub spec fn is_about(mark: Mark, skill: Skill) -> Bool {
   unicode.name_key(mark.skill) == unicode.name_key(skill.name)
 }
 
+spec fn has_qualified_mark(skill: Skill, filed: [Scorecard]) -> Bool {
+  any card in filed {
+    skill.judge_ids.has(card.author_id) and any mark in card.marks { is_about(mark, skill) }
+  }
+}
+
+pub spec fn would_count(skill: Skill, earlier: [Scorecard], person_id: Str) -> Bool {
+  had_filed = any card in earlier { card.author_id == person_id }
+  skill.judge_ids.has(person_id) and not (had_filed and has_qualified_mark(skill, earlier))
+}
+
 // A scorecard has one vote. It can't be saved with a second mark for the same skill.
-pub spec fn counts_as(card: Scorecard, skill: Skill, verdict: Verdict) -> Bool {
-  skill.judge_ids.has(card.author_id)
+pub spec fn votes(skill: Skill, filed: [Scorecard], verdict: Verdict) -> Int {
+  card = filed.last() else return 0
+  earlier = filed[..filed.size - 1]
+  is_vote = would_count(skill, earlier, card.author_id)
     and card.marks.first_where(mark => is_about(mark, skill))?.verdict == verdict
+  votes(skill, earlier, verdict) + if is_vote { 1 } else { 0 }
 }
 
 spec fn was_said(filed: [Scorecard], skill: Skill, verdict: Verdict) -> Bool {

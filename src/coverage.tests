@@ -21,3 +21,11 @@ test "a tie is a dispute, and only a qualified mark can start or settle one" {
   expect coding_after(tie + [card("cy", "+Coding")]) == "Passed 2–1"
   expect coding_after(tie + [card("cy", "-Coding")]) == "Failed 2–1"
 }
+
+test "a later scorecard's mark counts only if it's the skill's earliest qualified one" {
+  filed: List<Scorecard> = [card("ann", "+Design"), card("bo", "+Golf"), card("di", "+Coding")]
+  expect coding_after(filed + [card("ann", "-Coding")]) == "Failed"
+  expect coding_after(filed + [card("ann", "-Coding"), card("bo", "+Coding")]) == "Failed"
+  expect coding_after(filed + [card("ann", "-Coding"), card("cy", "+Coding")]) == "Disputed 1–1"
+  expect coding_after(filed + [card("cy", "+CODING"), card("ann", "-Coding")]) == "Passed"
+}

@@ -176,8 +176,7 @@ spec fn gives_up_only_when_stuck(made: Plan, db: State, job: Job, filed: [Scorec
 
 // With no votes it's untested, and with a tie it's disputed.
 spec fn is_open(skill: Skill, filed: [Scorecard]) -> Bool {
-  filed.count(card => coverage.counts_as(card, skill, :passed))
-    == filed.count(card => coverage.counts_as(card, skill, :failed))
+  coverage.votes(skill, filed, :passed) == coverage.votes(skill, filed, :failed)
 }
 
 spec fn could_judge(db: State, person_id: Str, skill: Skill, filed: [Scorecard]) -> Bool {

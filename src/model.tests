@@ -46,10 +46,25 @@ fn Model.may_mark(self, judge: Judge, hopeful: Hopeful, topic: Topic) -> Bool {
     and not @votes.any(it => (it.judge, it.hopeful, it.topic) == (judge, hopeful, topic))
 }
 
+// Whether a mark counts, if it comes after the `earlier` ones.
+fn Model.counts(self, earlier: [Vote], judge: Judge, hopeful: Hopeful, topic: Topic) -> Bool {
+  theirs = earlier.filter(it => it.hopeful == hopeful)
+  had_filed = theirs.any(it => it.judge == judge)
+  was_marked =
+    theirs.any(it => it.judge != judge and it.topic == topic and @qualified.has((it.judge, topic)))
+  @qualified.has((judge, topic)) and not (had_filed and was_marked)
+}
+
 fn Model.tally(self, hopeful: Hopeful, topic: Topic) -> (Int, Int) {
-  counted = @votes.filter(
-    it => it.hopeful == hopeful and it.topic == topic and @qualified.has((it.judge, topic))
-  )
+  var counted = List<Vote>()
+  for at, vote in @votes {
+    if vote.hopeful == hopeful
+        and vote.topic == topic
+        and @counts(@votes[..at], vote.judge, hopeful, topic) {
+      counted.push(vote)
+    }
+  }
+
   (counted.count(it => it.is_pass), counted.count(it => not it.is_pass))
 }
 

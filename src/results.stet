@@ -2,7 +2,7 @@
 // so an interviewer gets none of it until they've filed.
 import server/backend { User }
 import ../share/job_details { Skill }
-import ../share/marks { Mark }
+import ../share/marks { Mark, Weight }
 import ../share/tally { Tally }
 import ./access
 import ./coverage
@@ -10,7 +10,7 @@ import ./records { Scorecard }
 import ./state { State }
 
 // `was_blind` is false if its author had filed before, and so could see the other marks.
-pub data ShownMark { author: Text, mark: Mark, is_qualified: Bool, was_blind: Bool }
+pub data ShownMark { author: Text, mark: Mark, weight: Weight, was_blind: Bool }
 
 pub data SkillResult { tally: Tally, bar: Text, marks: List<ShownMark> }
 pub data ShownScorecard { author: Text, filed_at: Moment, marks: List<Mark>, summary: Text }
@@ -37,7 +37,7 @@ fn skill_result(db: State, skill: Skill, filed: [Scorecard]) -> SkillResult {
     shown.push(ShownMark {
       author: db.name_of(card.author_id),
       mark,
-      is_qualified: skill.judge_ids.has(card.author_id),
+      weight: coverage.weight_of(skill, filed[..at], card.author_id),
       was_blind: not records.has_filed(filed[..at], card.author_id),
     })
   }

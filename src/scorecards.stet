@@ -3,12 +3,13 @@ import calls
 import time
 import server/backend { Tx, User }
 import ../share/job_details { Skill, SkillName }
-import ../share/marks { Mark, Sheet }
+import ../share/marks { Mark, Sheet, Weight }
 import ./access
+import ./coverage
 import ./records { Job, Request, Scorecard }
 import ./state { State }
 
-pub data SkillToMark { name: SkillName, bar: Text, is_qualified: Bool, is_asked: Bool }
+pub data SkillToMark { name: SkillName, bar: Text, weight: Weight, is_asked: Bool }
 pub data MyRequest { skills: List<Text>, due: time.Date? }
 pub data MyPart { has_filed: Bool, request: MyRequest?, unmarked: List<SkillToMark> }
 
@@ -29,14 +30,14 @@ fn MyPart.new(user_id: Str, job: Job, visible: List<Scorecard>?, request: Reques
   unmarked = unmarked_skills(user_id, job, visible).map(skill => SkillToMark {
     name: skill.name,
     bar: skill.bar,
-    is_qualified: skill.judge_ids.has(user_id),
+    weight: coverage.weight_of(skill, visible else [], user_id),
     is_asked: request?.skills.has(skill.name) == true,
   })
 
   MyPart {
     has_filed: visible is not none,
     request: request.map(it => MyRequest { skills: it.skills, due: it.due }),
-    unmarked: unmarked.sorted_by(skill => (not skill.is_asked, not skill.is_qualified)),
+    unmarked: unmarked.sorted_by(skill => (not skill.is_asked, skill.weight is not :counted)),
   }
 }
 

@@ -50,6 +50,17 @@ pub fn hiring_team() -> Team {
   Team { mia, ann, bo, cy, di, job }
 }
 
+// The same people, on a job whose only skills are Coding (ann, bo, cy) and Design (ann, di).
+pub fn two_skill_team() -> Team {
+  team = hiring_team()
+  team.edit_job(job => {
+    job.skills.truncate(2)
+    job.skills[1].judge_ids = [team.ann.id, team.di.id]
+  })
+
+  team
+}
+
 pub fn Team.details(self) -> JobDetails { @mia.send(Server.jobs.one(@job)).details }
 
 pub fn Team.edit_job(self, change: fn(edit JobDetails)) {

@@ -30,13 +30,15 @@ view SkillRow(skill: SkillResult) {
 }
 
 view MarkRow(shown: ShownMark) {
-  <div class="mark" class.advisory={not shown.is_qualified}>
+  <div class="mark" class.advisory={shown.weight is not :counted}>
     <NameTag name={shown.author}/>
     <VerdictText verdict={shown.mark.verdict}>{shown.mark.verdict.label}</VerdictText>
     <div>
       <p class="prose">{shown.mark.evidence}</p>
-      if not shown.is_qualified {
+      if shown.weight is :unqualified {
         <small class="muted">"Advisory: not qualified for this skill, so it isn't counted."</small>
+      } else if shown.weight is :echo {
+        <small class="muted">"Advisory: added when they could see a qualified colleague's mark for this skill, so it isn't counted."</small>
       } else if not shown.was_blind {
         <small class="muted">"Added later, when they could see the other marks."</small>
       }

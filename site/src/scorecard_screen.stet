@@ -82,9 +82,13 @@ view LineFields(edit line: Draft<SheetLine>, skill: SkillToMark?) {
           <small class="danger">
             "This can no longer be marked. Choose Not tested to file the rest."
           </small>
-        } else if skill?.is_qualified == false {
+        } else if skill?.weight == :unqualified {
           <small class="muted">
             "You aren't listed as qualified for this, so your mark would be advisory."
+          </small>
+        } else if skill?.weight == :echo {
+          <small class="warning">
+            "You can already see a qualified colleague's mark for this, so yours would be advisory, and won't count."
           </small>
         }
       </div>
