@@ -15,6 +15,14 @@ pub fn weight_of(skill: Skill, earlier: [Scorecard], person_id: Str) -> Weight {
   if has_filed(earlier, person_id) and is_judged(skill, earlier) { :echo } else { :counted }
 }
 
+// Everyone whose mark for this skill would count if they filed it now.
+pub fn voters(skill: Skill, filed: [Scorecard]) -> List<Text> {
+  claim every id: Text { result.has(id) == would_count(skill, filed, id) }
+
+  if not is_judged(skill, filed) { return skill.judge_ids }
+  skill.judge_ids.filter(id => not has_filed(filed, id))
+}
+
 fn is_judged(skill: Skill, filed: [Scorecard]) -> Bool {
   filed.any(card => skill.judge_ids.has(card.author_id) and card.verdict_on(skill) is not none)
 }

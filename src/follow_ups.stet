@@ -22,7 +22,7 @@ pub data Plan {
   awaited: List<Awaited>,
   suggested: List<Panelist>,   // for the open skills that nobody has been asked to test
   unstaffed: List<SkillName>,  // those of them that nobody is left to judge
-  askable: List<Panelist>,     // everyone who could add a mark, with all that they could mark
+  askable: List<Panelist>,     // everyone whose mark would count, with the skills where it would
 }
 
 // Gives none to anyone but the job's manager, and once interviews have ended.
@@ -77,7 +77,8 @@ fn make_plan(
   assigned = panel.assign(open, filed, everyone)
 
   suggested = everyone.filter_map(it => panelist(db, filed, it, given_to(it.id, open, assigned)))
-  askable = everyone.filter_map(it => panelist(db, filed, it, markable_by(it.id, job, filed)))
+  voters = job.details.skills.map(skill => (skill.name, coverage.voters(skill, filed)))
+  askable = everyone.filter_map(it => panelist(db, filed, it, markable_by(it.id, voters)))
   Plan { awaited, suggested, unstaffed: given_to(none, open, assigned), askable }
 }
 
@@ -104,8 +105,8 @@ fn given_to(person_id: Text?, skills: [Skill], assigned: [Text?]) -> List<SkillN
   names
 }
 
-fn markable_by(person_id: Str, job: Job, filed: [Scorecard]) -> List<SkillName> {
-  job.details.skills.filter(it => panel.can_add_mark(it, filed, person_id)).map(it => it.name)
+fn markable_by(person_id: Str, voters: [(SkillName, List<Text>)]) -> List<SkillName> {
+  voters.filter_map(((name, ids)) => if ids.has(person_id) { name } else { none })
 }
 
 fn panelist(
@@ -183,5 +184,5 @@ spec fn could_judge(db: State, person_id: Str, skill: Skill, filed: [Scorecard])
   db.colleagues.row(person_id) is some(it)
     and not it.is_away
     and not it.has_left
-    and panel.can_add_mark(skill, filed, person_id)
+    and coverage.would_count(skill, filed, person_id)
 }

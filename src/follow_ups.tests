@@ -2,6 +2,7 @@ import test_tabs { BrowserTab, css }
 import server/scenarios { wait }
 import ./account { signed_in }
 import ./main { play }
+import ./results { tie_for_cy }
 import ./team { Member, asking, filing, hiring_team }
 import ./people
 
@@ -84,6 +85,20 @@ test "a manager is told when nobody is left to break a tie" with test_tabs {
     tab = team.mia.open_tab("/candidates/{kim}")
     expect tab.has_text(css(".alert"), "Nobody is available to judge Design.")
       and suggested(tab).is_empty()
+  })
+}
+
+test "a tie has nobody to judge it once its last interviewer has read the marks" with test_tabs {
+  play(() => {
+    (team, kim) = tie_for_cy()
+    team.cy.send(filing(kim, "+Design"))
+    tab = team.mia.open_tab("/candidates/{kim}")
+    expect tab.has_text(css(".alert"), "Nobody is available to judge Coding.")
+    expect suggested(tab).is_empty() and awaited(tab).is_empty()
+    expect team.mia.refusal(asking(kim, team.cy, "Coding"))
+      == "cy can see a qualified mark for Coding, so theirs wouldn't count."
+    tab.visit("/jobs/{team.job}")
+    expect tab.texts(css(".lane-ready h3")) == ["Kim"]
   })
 }
 

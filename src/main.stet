@@ -15,12 +15,14 @@ import server/saved_state
 import ./access
 import ./people
 import ./privacy
+import ./requests
 import ./routes
 import ./state { database }
 
 // Only these can look at a saved mark, and only the first returns any.
 claim never uses private_rows.read_as except [
   access.scorecards,
+  requests.trim,
   state.State.add_scorecard,
   state.State.rules,
 ]

@@ -4,6 +4,7 @@
 import server/scenarios
 import ../share/stage { Stage }
 import ./board
+import ./follow_ups
 import ./main { play }
 import ./scorecards
 import ./team { Member, Team, asking, filing, hiring_team }
@@ -91,7 +92,10 @@ fn Model.apply(edit self, step: Step) -> Bool {
       @asked.retain(it => (it.0, it.1) != (vote.judge, vote.hopeful))
     }
     :ask(judge, hopeful, topic) => {
-      if not @may_mark(judge, hopeful, topic) or not @qualified.has((judge, topic)) { return false }
+      if not @may_mark(judge, hopeful, topic) or not @counts(@votes, judge, hopeful, topic) {
+        return false
+      }
+
       @asked.push((judge, hopeful, topic))
     }
     :decide(hopeful, to) => {
@@ -105,8 +109,6 @@ fn Model.apply(edit self, step: Step) -> Bool {
       } else {
         @qualified.push((judge, topic))
       }
-
-      @asked.retain(it => (it.0, it.2) != (judge, topic))
     }
     :toggle_second_opening => {
       if @offers() == 2 { return false }
@@ -114,6 +116,7 @@ fn Model.apply(edit self, step: Step) -> Bool {
     }
   }
 
+  @asked = @asked.filter(it => @counts(@votes, it.0, it.1, it.2))
   true
 }
 
@@ -163,8 +166,22 @@ fn Cast.check_card(self, model: Model, reader: Member, hopeful: Hopeful, is_open
   }
 }
 
+// The manager is offered just the people whose marks would count.
+fn Cast.check_plan(self, model: Model, hopeful: Hopeful) {
+  plan = @team.mia.send(Server.follow_ups.plan(@ids[Int(hopeful)])) else return
+  for judge in Judge.all {
+    offered = plan.askable.first_where(it => it.person_id == @members[Int(judge)].id)
+    topics = Topic.all.filter(
+      topic => model.may_mark(judge, hopeful, topic)
+        and model.counts(model.votes, judge, hopeful, topic)
+    )
+    expect (offered?.skills.join(" ") else "") == topics.map(it => Text(it.title)).join(" ")
+  }
+}
+
 fn Cast.check(self, model: Model, hopeful: Hopeful) {
   @check_card(model, @team.mia, hopeful, true)
+  @check_plan(model, hopeful)
   for judge in Judge.all.filter(it => model.is_on_team(it)) {
     reader = @members[Int(judge)]
     has_filed = model.votes.any(it => it.judge == judge and it.hopeful == hopeful)

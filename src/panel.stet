@@ -1,7 +1,7 @@
 // Chooses who should follow up on a candidate's untested and disputed skills.
 import ../share/job_details { Skill }
-import ./coverage
-import ./records { Scorecard, has_filed, has_marked }
+import ./coverage { would_count }
+import ./records { Scorecard, has_filed }
 import ./set_cover { Helper }
 
 // Someone who can take an interview. `workload` is how many they've been asked for.
@@ -11,13 +11,13 @@ pub data Interviewer { id: Text, workload: Int }
 pub fn assign(skills: [Skill], filed: [Scorecard], available: [Interviewer]) -> List<Text?> {
   claim result.size == skills.size
 
-  // Each person is available, and is qualified to add a mark. A skill is left without anyone only
-  // if there's no such person.
+  // Each person is available, and their mark would count. A skill is left without anyone only if
+  // there's no such person.
   claim every at in 0..skills.size {
     if result[at] is some(id) {
-      can_add_mark(skills[at], filed, id) and any person in available { person.id == id }
+      would_count(skills[at], filed, id) and any person in available { person.id == id }
     } else {
-      every person in available { not can_add_mark(skills[at], filed, person.id) }
+      every person in available { not would_count(skills[at], filed, person.id) }
     }
   }
 
@@ -34,22 +34,9 @@ pub fn assign(skills: [Skill], filed: [Scorecard], available: [Interviewer]) -> 
   skills.map(skill => pick(skill, filed, available, chosen))
 }
 
-pub fn can_add_mark(skill: Skill, filed: [Scorecard], person_id: Str) -> Bool {
-  spec has_voted = any card in filed {
-    card.author_id == person_id and any mark in card.marks { coverage.is_about(mark, skill) }
-  }
-
-  claim result == (skill.judge_ids.has(person_id) and not has_voted)
-
-  skill.judge_ids.has(person_id) and not has_marked(filed, person_id, skill)
-}
-
-// A tie should be broken by someone who doesn't know how the others voted, if there is anyone.
 fn eligible(skill: Skill, filed: [Scorecard], available: [Interviewer]) -> List<Interviewer> {
-  able = available.filter(person => can_add_mark(skill, filed, person.id))
-  blind = able.filter(person => not has_filed(filed, person.id))
-  is_disputed = coverage.tally_of(skill, filed).standing() is :disputed
-  if is_disputed and not blind.is_empty() { blind } else { able }
+  voters = coverage.voters(skill, filed)
+  available.filter(person => voters.has(person.id))
 }
 
 // If several of the panel could test a skill, it goes to one who hasn't seen the marks.
@@ -60,10 +47,10 @@ fn pick(
   chosen: [Interviewer],
 ) -> Text? {
   claim if result is some(id) {
-    can_add_mark(skill, filed, id)
+    would_count(skill, filed, id)
       and any person in available { person.id == id and chosen.has(person) }
   } else {
-    every person in available { not can_add_mark(skill, filed, person.id) }
+    every person in available { not would_count(skill, filed, person.id) }
   }
 
   claim every person in available {

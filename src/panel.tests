@@ -19,10 +19,10 @@ test "someone who hasn't seen the marks beats someone with less to do" {
   expect panel_for([design], [card("bo", "+Coding")], [0, 0, 9, 0]) == "cy"
 }
 
-test "a tie goes to someone who hasn't seen the marks, even if that takes a longer panel" {
+test "a tie goes only to someone who hasn't seen the marks, even if that takes a longer panel" {
   filed = [card("ann", "+Coding"), card("bo", "-Coding"), card("cy", "+Writing")]
   expect panel_for([coding, design], filed).starts_with("di ")
-  expect panel_for([coding, design], filed, [0, 0, 0]) == "cy cy"
+  expect panel_for([coding, design], filed, [0, 0, 0]) == "nobody bo"
 }
 
 test "a skill that two of the panel could test goes to the one who hasn't seen the marks" {
@@ -51,9 +51,7 @@ fn Colleague.has_seen_marks(self) -> Bool {
 fn allowed(people: [Colleague], skill: Int) -> List<Int> {
   able = List.filled_by(people.size, at => at).filter(at => people[at].parts[skill] is :qualified)
   blind = able.filter(at => not people[at].has_seen_marks())
-  passes = people.count(it => it.parts[skill] == :marked(true))
-  is_tied = passes > 0 and passes == people.count(it => it.parts[skill] == :marked(false))
-  if is_tied and not blind.is_empty() { blind } else { able }
+  if people.any(it => it.parts[skill] is :marked(_)) { blind } else { able }
 }
 
 fn cost(people: [Colleague], panel: [Int]) -> (Int, Int, Int) {

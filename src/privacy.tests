@@ -66,6 +66,16 @@ test "an interviewer who hasn't filed can't tell what a colleague marked" {
   })
 }
 
+test "an interviewer who hasn't filed can't tell that a mark has ended a colleague's request" {
+  set_time_limit(5m)
+  two_worlds.run(play, except: [filing_tells], worlds => {
+    (team, kim) = before_cy_files()
+    team.edit_job(job => job.skills[1].judge_ids.push(team.ann.id))
+    team.mia.send(asking(kim, team.ann, "Design"))
+    hide(edit worlds, team, kim, team.bo, [filing(kim, "+Design"), filing(kim, "+Coding")])
+  })
+}
+
 test "once interviews have ended, no scorecard opens the marks" {
   set_time_limit(5m)
   two_worlds.run(play, worlds => {

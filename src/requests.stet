@@ -5,6 +5,7 @@ import time
 import server/backend { Tx, User }
 import ../share/job_details { SkillName }
 import ./access
+import ./coverage
 import ./records { Job, Request, Scorecard }
 import ./request_mail
 import ./state { State }
@@ -35,7 +36,7 @@ export mutation ask(
   for seat in seats {
     check_seat(db, job, filed, seat)
     earlier = db.requests.get((candidate_id, seat.person_id))
-    skills = qualified_among(job, seat.person_id, (earlier?.skills else []) + seat.skills)
+    skills = countable_among(job, filed, seat.person_id, (earlier?.skills else []) + seat.skills)
     db.requests.put((candidate_id, seat.person_id), Request { skills, due: due else earlier?.due })
     if earlier?.skills != skills { request_mail.enqueue(edit tx, candidate_id, seat.person_id) }
   }
@@ -46,23 +47,31 @@ export mutation cancel(user: User, edit db: State, candidate_id: Text, person_id
   db.requests.remove((candidate_id, person_id))
 }
 
-// After a job is edited, nobody stays asked for a skill that it has dropped, or that they may no
-// longer judge.
+// After a job is edited, nobody stays asked for a skill that it has dropped, or where their mark
+// would no longer count.
 pub fn drop_outdated(edit db: State, job_id: Str, job: Job) {
   claim spares_other_jobs(old db, db, job_id)
 
   for candidate_id in db.candidates.all_with_key(it => it.job, job_id).keys() {
     invariant spares_other_jobs(old db, db, job_id)
 
-    for (key, request) in db.requests.all().under(candidate_id).to_list() {
-      invariant spares_other_jobs(old db, db, job_id)
+    trim(edit db, candidate_id, job)
+  }
+}
 
-      skills = qualified_among(job, key.1, request.skills)
-      if skills.is_empty() {
-        db.requests.remove(key)
-      } else {
-        db.requests.put(key, Request { ..request, skills })
-      }
+// Takes out of a candidate's requests each skill where the mark wouldn't count, and ends those that
+// are left empty. The marks only matter to someone who has filed, so this tells nobody anything.
+pub fn trim(edit db: State, candidate_id: Str, job: Job) {
+  asked = db.requests.all().under(candidate_id).to_list()
+  if asked.is_empty() { return }
+
+  filed = state.unsealed(db.scorecards.get(candidate_id))
+  for (key, request) in asked {
+    skills = countable_among(job, filed, key.1, request.skills)
+    if skills.is_empty() {
+      db.requests.remove(key)
+    } else if skills != request.skills {
+      db.requests.put(key, Request { ..request, skills })
     }
   }
 }
@@ -74,14 +83,30 @@ spec fn spares_other_jobs(before: State, after: State, job_id: Str) -> Bool {
   }
 }
 
-// Those of `names` that the person may judge, in the job's order.
-fn qualified_among(job: Job, person_id: Str, names: [SkillName]) -> List<SkillName> {
+// Those of `names` where the person's mark would count, in the job's order.
+fn countable_among(
+  job: Job,
+  filed: [Scorecard],
+  person_id: Str,
+  names: [SkillName],
+) -> List<SkillName> {
   job.details.skills
-    .filter(skill => skill.judge_ids.has(person_id) and names.any(name => skill.is_named(name)))
+    .filter(
+      skill => names.any(name => skill.is_named(name))
+        and coverage.weight_of(skill, filed, person_id) is :counted
+    )
     .map(skill => skill.name)
 }
 
 fn check_seat(db: State, job: Job, filed: [Scorecard], seat: Seat) {
+  claim if succeeds {
+    every name in seat.skills {
+      any skill in job.details.skills {
+        skill.is_named(name) and coverage.would_count(skill, filed, seat.person_id)
+      }
+    }
+  }
+
   if not job.details.has_judge(seat.person_id) {
     fail calls.invalid("Choose one of this job's interviewers.")
   }
@@ -98,6 +123,10 @@ fn check_seat(db: State, job: Job, filed: [Scorecard], seat: Seat) {
 
     if records.has_marked(filed, seat.person_id, skill) {
       fail calls.invalid("{person} has already marked {name}.")
+    }
+
+    if coverage.weight_of(skill, filed, seat.person_id) is :echo {
+      fail calls.invalid("{person} can see a qualified mark for {name}, so theirs wouldn't count.")
     }
   }
 }

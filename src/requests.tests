@@ -1,6 +1,8 @@
+import tasks
+import test_tabs { css }
 import server/scenarios { checkpoint, wait }
 import ./main { play }
-import ./team { Member, asking, filing, hiring_team }
+import ./team { Member, asking, filing, hiring_team, two_skill_team }
 import ./scorecards
 
 with scenarios
@@ -43,6 +45,60 @@ test "a request loses the skills that its interviewer may no longer judge" {
     team.mia.send(asking(kim, team.cy, "Design"))
     team.edit_job(job => job.skills[1].judge_ids.clear())
     expect asked_of(team.bo, kim) == "Coding" and asked_of(team.cy, kim) == "nothing"
+  })
+}
+
+test "a request ends once its mark couldn't count, though the mark is still taken" with test_tabs {
+  play(() => {
+    team = two_skill_team()
+    kim = team.add_candidate("Kim")
+    team.ann.send(filing(kim, "+Coding"))
+    team.mia.send(asking(kim, team.ann, "Design"))
+    team.di.send(filing(kim, "+Design"))
+    tab = team.mia.open_tab("/candidates/{kim}")
+    expect tab.count(css(".awaited")) == 0
+    expect team.ann.open_tab("/").is_visible("You're all caught up.")
+
+    team.ann.send(filing(kim, "-Design"))
+    tab.reload()
+    expect tab.texts(css(".standing")) == ["Passed", "Passed"]
+    team.edit_job(job => { job.skills[1].judge_ids = [team.ann.id] })
+    tab.reload()
+    expect tab.texts(css(".standing")) == ["Passed", "Failed"]
+  })
+}
+
+test "a skill leaves only the requests of those who can see its mark, and doesn't come back" {
+  play(() => {
+    team = hiring_team()
+    kim = team.add_candidate("Kim")
+    team.bo.send(filing(kim, "+Writing"))
+    team.di.send(filing(kim, "+Coding"))  // Di isn't qualified for it yet.
+    for judge in [team.bo, team.cy] { team.mia.send(asking(kim, judge, "Coding Design")) }
+    if each(true, false) {
+      team.ann.send(filing(kim, "+Coding +Design"))
+    } else {
+      team.edit_job(job => job.skills[0].judge_ids.push(team.di.id))
+    }
+
+    expect asked_of(team.bo, kim) == "Design" and asked_of(team.cy, kim) == "Coding Design"
+    team.edit_job(job => { job.skills[0].judge_ids = [team.bo.id, team.cy.id] })
+    expect asked_of(team.bo, kim) == "Design"
+  })
+}
+
+test "a request that races with a colleague's mark is either refused or ended" {
+  play(() => {
+    team = two_skill_team()
+    kim = team.add_candidate("Kim")
+    team.ann.send(filing(kim, "+Coding"))
+    racers = [(team.mia, asking(kim, team.ann, "Design")), (team.di, filing(kim, "+Design"))]
+    simulate(only: [], () => {
+      refusals = tasks.map_index(2, at => racers[at].0.refusal(racers[at].1))
+      expect refusals[1] == ""
+    })
+
+    expect asked_of(team.ann, kim) == "nothing"
   })
 }
 

@@ -75,8 +75,8 @@ pub State is saved_state.Stored {
     )
     tx.guard_rule("nobody marks a candidate's skill twice", once)
 
-    own_requests = requests.all_changes(before.requests, (key, _, now) => {
-      now is none
+    own_requests = requests.all_changes(before.requests, (key, was, now) => {
+      asks_nothing_new(was, now)
         or (candidates.get(key.0) is some(it) and jobs.get(it.job_id)?.manager_id == tx.user_id)
     })
 
@@ -197,4 +197,13 @@ fn adds_own_scorecard(user_id: Str, earlier: [Scorecard], filed: [Scorecard]) ->
 fn marks_each_skill_once(user_id: Str, filed: [Scorecard]) -> Bool {
   own_marks = filed.filter(card => card.author_id == user_id).flat_map(card => card.marks)
   Set.of(own_marks.map(mark => unicode.name_key(mark.skill))).size == own_marks.size
+}
+
+// A colleague's scorecard can take skills out of a request.
+fn asks_nothing_new(was: Request?, now: Request?) -> Bool {
+  request = now else return true
+  earlier = was else return false
+  request.due == earlier.due and request.skills.all(name => {
+    earlier.skills.any(it => unicode.name_key(it) == unicode.name_key(name))
+  })
 }

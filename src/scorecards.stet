@@ -7,6 +7,7 @@ import ../share/marks { Mark, Sheet, Weight }
 import ./access
 import ./coverage
 import ./records { Job, Request, Scorecard }
+import ./requests
 import ./state { State }
 
 pub data SkillToMark { name: SkillName, bar: Text, weight: Weight, is_asked: Bool }
@@ -66,6 +67,7 @@ export mutation file(user: User, edit db: State, edit tx: Tx, candidate_id: Text
 
   // If they skipped a skill that they were asked for, it goes back to needing a follow-up.
   db.requests.remove((candidate_id, tx.user_id))
+  requests.trim(edit db, candidate_id, job)
 }
 
 // The skills that the user hasn't marked for this candidate. Until they file, that's all of them.

@@ -76,7 +76,8 @@ pub fn State.add_scorecard(edit self, candidate_id: Str, take card: Scorecard) {
   @scorecards.put(candidate_id, Private(candidate_id, filed))
 }
 
-fn unsealed(stored: Private<List<Scorecard>>?) -> List<Scorecard> {
+// Only the functions that main.stet lists can call this.
+pub fn unsealed(stored: Private<List<Scorecard>>?) -> List<Scorecard> {
   row = stored else return []
   row.read(private_rows.read_as(row.owner)) else []
 }

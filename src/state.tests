@@ -1,5 +1,6 @@
 // These tests break each rule in rules.stet on purpose. The mutations never do, so nothing else
 // would notice if a rule were weakened or removed.
+import time
 import ../share/job_details { JobDetails }
 import ../share/profile { Profile }
 import ../share/stage { Stage }
@@ -240,5 +241,19 @@ test "only a job's manager asks for an interview" {
   request = Request { skills: ["Coding"], due: none }
   expect broken_rule("mia", db => db.requests.put(("kim", "bo"), request)) == ""
   expect broken_rule(each("bo", "max"), db => db.requests.put(("kim", "bo"), request))
+    .contains("asks for")
+}
+
+test "anyone else's change can only shorten a request" {
+  var before = sample_state()
+  before.requests.put(("kim", "bo"), Request { skills: ["Coding", "Design"], due: none })
+  shorter = Request { skills: ["Design"], due: none }
+  expect broken_rule("ann", before, db => db.requests.put(("kim", "bo"), shorter)) == ""
+
+  other = each(
+    Request { skills: ["Design", "Golf"], due: none },
+    Request { ..shorter, due: time.Date.parse("2027-03-05") },
+  )
+  expect broken_rule("ann", before, db => db.requests.put(("kim", "bo"), other))
     .contains("asks for")
 }

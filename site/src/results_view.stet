@@ -38,7 +38,9 @@ view MarkRow(shown: ShownMark) {
       if shown.weight is :unqualified {
         <small class="muted">"Advisory: not qualified for this skill, so it isn't counted."</small>
       } else if shown.weight is :echo {
-        <small class="muted">"Advisory: added when they could see a qualified colleague's mark for this skill, so it isn't counted."</small>
+        <small class="muted">
+          "Advisory: added when they could see a qualified colleague's mark for this skill, so it isn't counted."
+        </small>
       } else if not shown.was_blind {
         <small class="muted">"Added later, when they could see the other marks."</small>
       }
