@@ -3,12 +3,13 @@
 import calls
 import time
 import server/backend { Tx, User }
+import server/rules
 import ../share/job_details { SkillName }
 import ./access
 import ./coverage
 import ./records { Job, Request, Scorecard }
 import ./request_mail
-import ./state { State }
+import ./state { database, State }
 
 // One interviewer, and the skills that they're to test.
 pub data Seat { key person_id: Text, skills: List<SkillName> }
@@ -45,6 +46,13 @@ export mutation ask(
 export mutation cancel(user: User, edit db: State, candidate_id: Text, person_id: Text) {
   _ = access.managed_candidate(db, user, candidate_id)
   db.requests.remove((candidate_id, person_id))
+}
+
+// An earlier release may have saved requests for marks that wouldn't count, so each start does this.
+pub fn trim_saved() {
+  database.change(rules.no_caller(), (db, _) => {
+    for (job_id, job) in db.jobs.all().to_list() { drop_outdated(edit db, job_id, job) }
+  })
 }
 
 // After a job is edited, nobody stays asked for a skill that it has dropped, or where their mark

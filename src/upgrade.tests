@@ -1,0 +1,63 @@
+// Starts this build on a store that an earlier one saved, when every qualified mark counted and no
+// decision had a record. It has the team in team.tests, with two openings and these candidates:
+//
+//     Kim   ann +Coding +Writing, bo +Design. She holds an offer.
+//     Lee   ann +Coding +Writing, bo -Coding, cy +Design, cy -Coding. He was declined.
+//     Pat   bo +Writing, di +Design, ann +Coding +Writing. Bo is asked for Coding and Design by
+//           March 9, Cy for Coding, and Di for Writing.
+import server/scenarios
+import ./account { signed_in }
+import ./board
+import ./follow_ups
+import ./main { play_on }
+import ./people { id_of }
+import ./team { Member, Team }
+
+with scenarios
+
+const first_log: [u8] = embed "../fixtures/old_store/state.0"
+const second_log: [u8] = embed "../fixtures/old_store/state.1"
+const repeats: [u8] = embed "../fixtures/old_store/state.repeats"
+
+// The scene is given the candidates' ids, in the order above.
+fn play_on_old_store(scene: fn(Team, [Text])) {
+  files: [(Str, [u8])] = [
+    ("data/state.0", first_log),
+    ("data/state.1", second_log),
+    ("data/state.repeats", repeats),
+  ]
+  play_on(files, () => {
+    mia = returning("mia")
+    job = copy mia.send(Server.board.pipelines())[0].job.id
+    team = Team {
+      mia,
+      ann: returning("ann"),
+      bo: returning("bo"),
+      cy: returning("cy"),
+      di: returning("di"),
+      job,
+    }
+
+    scene(team, mia.send(Server.board.cards(job)).map(it => it.id))
+  })
+}
+
+fn returning(name: Str) -> Member {
+  Member { id: id_of(signed_in("admin"), name), client: signed_in(name) }
+}
+
+test "a saved mark that was made after reading the others stops counting, and its decision stands" {
+  play_on_old_store((team, ids) => {
+    lee = team.options(ids[1]).basis
+    expect lee.tallies[0].label() == "Disputed 1–1" and lee.stage is :declined
+  })
+}
+
+test "a saved request loses the skills where its mark wouldn't count" {
+  play_on_old_store((team, ids) => {
+    plan = team.mia.send(Server.follow_ups.plan(ids[2])) else panic("Pat is interviewing")
+    expect plan.awaited.map(it => "{it.name} {it.skills.join(" ")}") == ["bo Design", "cy Coding"]
+    expect plan.awaited[0].due?.day == 9
+    expect team.di.send(Server.board.cards(team.job))[2].lane is :filed
+  })
+}
