@@ -56,7 +56,7 @@ main { overflow-wrap: break-word }
 .skill-results > li + li { border-top: 1px solid var(--border) }
 .skill-heading { display: flex; gap: 1rem; justify-content: space-between; align-items: start }
 .mark { display: grid; grid-template-columns: 10.5rem 3.75rem minmax(0, 1fr); gap: 0.15rem 0.75rem; align-items: start; line-height: 1.5rem }
-.mark.advisory .verdict { color: var(--muted-foreground) }
+.advisory .verdict { color: var(--muted-foreground) }
 .scorecard { display: grid; gap: 0.35rem }
 .scorecard > * { margin-block: 0 }
 .scorecard > p { margin-inline-start: 1.9rem }
@@ -75,6 +75,11 @@ main { overflow-wrap: break-word }
 .seats > li, .history > li { display: grid; margin: 0 }
 .seats > li > :not(:first-child) { margin-inline-start: 1.9rem }
 .history { padding-top: 1rem; border-top: 1px solid var(--border) }
+.record { display: grid; gap: 0.6rem; margin-top: 0.5rem; padding-inline-start: 0.75rem; border-inline-start: 2px solid var(--border); font-size: 0.8125rem; overflow-wrap: anywhere }
+.record h3 { font-size: 0.875rem }
+.record .skill-heading { align-items: center; margin-bottom: 0.2rem }
+.recorded-mark { display: grid; grid-template-columns: minmax(0, 1fr) 3.25rem 5.5rem; gap: 0.5rem; align-items: start }
+.recorded-mark > :last-child { text-align: end }
 
 /* A job's board */
 .tab-bar { display: flex; flex-wrap: wrap; gap: 0.75rem; justify-content: space-between; align-items: center }

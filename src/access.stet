@@ -6,7 +6,7 @@ import server/private_rows
 import ../share/profile { Profile }
 import ../share/roles { Role }
 import ../share/stage { Stage }
-import ./records { Candidate, Job, Request, Scorecard }
+import ./records { Candidate, Decision, Job, RecordedSkill, Request, Scorecard }
 import ./state { State }
 
 pub fn check_admin(rank: Int) {
@@ -129,7 +129,7 @@ fn find_candidate(db: State, user: User, id: Str) -> (Candidate, Job) {
 // ## Marks
 
 // Returns a candidate's scorecards, or none while they're sealed from this user. It's the only way
-// that a query can read a mark.
+// that an interviewer's query can read a mark.
 pub fn scorecards(db: State, user: User, candidate_id: Str) -> List<Scorecard>? {
   job = try db.jobs.get(try db.candidates.get(candidate_id)?.job_id)
   filed: List<Scorecard> = if db.scorecards.get(candidate_id) is some(row) {
@@ -151,6 +151,15 @@ pub fn managed_scorecards(db: State, user: User, candidate_id: Str) -> List<Scor
 pub fn stage_of(db: State, user: User, candidate_id: Str) -> Stage? {
   _ = try scorecards(db, user, candidate_id)
   db.candidates.get(candidate_id)?.stage
+}
+
+// A candidate's decisions, oldest first, each with its record. It's the only way to read one.
+pub fn history(db: State, user: User, candidate_id: Str) -> List<(Decision, List<RecordedSkill>?)> {
+  spec job = db.jobs.row(db.candidates.row(candidate_id)?.job_id else "")
+  claim if succeeds { job?.manager_id == user.id and user.role >= Role.manager.rank }
+
+  (candidate, _) = managed_candidate(db, user, candidate_id)
+  candidate.history.map(past => (past, state.unsealed_record(past)))
 }
 
 // ## Requests

@@ -1,12 +1,15 @@
 // Offers, declines, and the other ways that a candidate moves on.
 import calls { Seen }
 import server/backend { Tx, User }
+import server/private_rows { Private }
 import ../share/job_details { Note }
+import ../share/marks { Verdict }
 import ../share/stage { Stage }
 import ../share/tally { Tally, skills_with }
 import ./access
 import ./coverage
-import ./records { Candidate, Decision, Job }
+import ./decision_records
+import ./records { Candidate, Decision, Job, RecordedSkill }
 import ./state { State }
 
 // What a manager saw when they decided. If any of it has changed since, they're asked to look
@@ -16,7 +19,9 @@ pub data Basis { key candidate_id: Text, stage: Stage, revision: Int, tallies: L
 // A stage that can come next, and why it can't yet, if it can't.
 pub data Choice { key stage: Stage, obstacle: Text? }
 
-pub data PastDecision { stage: Stage, by: Text, at: Moment, reason: Text }
+pub data PastMark { author: Text, verdict: Verdict, is_counted: Bool }
+pub data PastSkill { tally: Tally, marks: List<PastMark> }
+pub data PastDecision { stage: Stage, by: Text, at: Moment, reason: Text, record: List<PastSkill>? }
 
 pub data Options {
   basis: Basis,
@@ -31,17 +36,30 @@ export query options(user: User, db: State, candidate_id: Text) -> Options? {
   (candidate, job) = access.managed_candidate(db, user, candidate_id)
   basis = basis_for(db, user, candidate_id, candidate, job)
   openings_left = job.details.openings - db.offers_for(candidate.job_id)
+  history = access.history(db, user, candidate_id)
   Options {
     basis,
     openings_left,
     choices: Stage.all
       .filter(next => candidate.stage.can_become(next))
       .map(next => Choice { stage: next, obstacle: obstacle(job, basis, next, openings_left) }),
-    history: candidate.history.reversed().map(past => PastDecision {
+    history: history.reversed().map(((past, record)) => PastDecision {
       stage: past.stage,
       by: db.name_of(past.manager_id),
       at: past.at,
       reason: past.reason,
+      record: record.map(skills => skills.map(it => past_skill(db, it))),
+    }),
+  }
+}
+
+fn past_skill(db: State, recorded: RecordedSkill) -> PastSkill {
+  PastSkill {
+    tally: recorded.tally,
+    marks: recorded.marks.map(it => PastMark {
+      author: db.name_of(it.author_id),
+      verdict: it.verdict,
+      is_counted: it.is_counted,
     }),
   }
 }
@@ -62,12 +80,13 @@ export mutation decide(
   openings_left = job.details.openings - db.offers_for(candidate.job_id)
   if obstacle(job, basis, next, openings_left) is some(why) { fail calls.invalid(why) }
 
-  db.record_decision(id, candidate, Decision {
-    stage: next,
-    manager_id: user.id,
-    at: tx.now,
-    reason,
-  })
+  var decision = Decision { stage: next, manager_id: user.id, at: tx.now, reason }
+  if next.needs_marks {
+    filed = access.managed_scorecards(db, user, id)
+    decision.record = Private(id, decision_records.record_of(job.details.skills, filed))
+  }
+
+  db.record_decision(id, candidate, decision)
 }
 
 fn basis_for(db: State, user: User, id: Str, candidate: Candidate, job: Job) -> Basis {

@@ -9,7 +9,7 @@ import ./team { Member, Team, hiring_team, member }
 
 with scenarios
 
-fn giving(admin: Member, to: Member) -> ExportCall<()> {
+pub fn giving(admin: Member, to: Member) -> ExportCall<()> {
   Server.handover.give(Seen.of(admin.send(Server.handover.assignments())[0]), to.id)
 }
 

@@ -19,9 +19,10 @@ import ./requests
 import ./routes
 import ./state { database }
 
-// Only these can look at a saved mark, and only the first returns any.
+// Only these can look at a saved mark, and only the first two return any.
 claim never uses private_rows.read_as except [
   access.scorecards,
+  access.history,
   requests.trim,
   state.State.add_scorecard,
   state.State.rules,

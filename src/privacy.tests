@@ -124,3 +124,13 @@ test "even an interviewer who has filed can't tell the reason for a decision" {
     ])
   })
 }
+
+test "an interviewer can't tell what an offer's record says" {
+  set_time_limit(5m)
+  two_worlds.run(play, worlds => {
+    (team, kim) = before_cy_files()
+    hide(edit worlds, team, kim, team.bo, [filing(kim, "+Design"), filing(kim, "-Coding -Design")])
+    team.mia.send(team.deciding(kim, :offered))
+    team.edit_job(job => job.skills[0].judge_ids.retain(id => id != team.bo.id))
+  })
+}

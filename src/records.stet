@@ -1,11 +1,13 @@
 // The rows that the server saves. The page never gets these, but only what a query makes of them.
 import time
 import unicode
+import server/private_rows { Private }
 import server/store
 import ../share/job_details { JobDetails, Note, Skill, SkillName }
 import ../share/marks { Mark, Verdict }
 import ../share/profile { PersonName, Profile }
 import ../share/stage { Stage }
+import ../share/tally { Tally }
 
 // `has_left` is set when their account is disabled or their invitation is withdrawn.
 pub data Colleague { name: PersonName, is_away: Bool = false, has_left: Bool = false }
@@ -37,7 +39,19 @@ pub fn Job.keeps_managers_out(self) -> Bool {
   not @details.has_judge(@manager_id) and not @past_manager_ids.any(id => @details.has_judge(id))
 }
 
-pub data Decision { stage: Stage, manager_id: Text, at: Moment, reason: Note }
+pub data RecordedMark { author_id: Text, verdict: Verdict, is_counted: Bool }
+pub data RecordedSkill { tally: Tally, marks: List<RecordedMark> }
+
+pub data Decision {
+  stage: Stage,
+  manager_id: Text,
+  at: Moment,
+  reason: Note,
+
+  // How the job's skills stood at an offer or a decline, unless an earlier release saved it. It has
+  // marks, so it's sealed as the scorecards are.
+  record: Private<List<RecordedSkill>>? = none,
+}
 
 pub data Candidate {
   job_id: Text,

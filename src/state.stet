@@ -10,7 +10,7 @@ import server/store
 import ../share/job_details { Skill }
 import ../share/roles { Role }
 import ./records {
-  Candidate, CandidateIndexes, Colleague, Decision, Job, Request, RequestIndexes, Scorecard,
+  Candidate, CandidateIndexes, Colleague, Decision, Job, RecordedSkill, Request, RequestIndexes, Scorecard,
 }
 
 pub type State {
@@ -76,8 +76,14 @@ pub fn State.add_scorecard(edit self, candidate_id: Str, take card: Scorecard) {
   @scorecards.put(candidate_id, Private(candidate_id, filed))
 }
 
-// Only the functions that main.stet lists can call this.
+// Only the functions that main.stet lists can call these two.
+
 pub fn unsealed(stored: Private<List<Scorecard>>?) -> List<Scorecard> {
   row = stored else return []
   row.read(private_rows.read_as(row.owner)) else []
+}
+
+pub fn unsealed_record(decision: Decision) -> List<RecordedSkill>? {
+  sealed = try decision.record
+  sealed.read(private_rows.read_as(sealed.owner))
 }

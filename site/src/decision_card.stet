@@ -3,12 +3,12 @@ import calls
 import locale
 import router
 import widgets/dialog
-import widgets/relative_time { RelativeTime }
 import ../../share/stage { Stage }
 import ../../share/tally { Standing, Tally, skills_with }
 import ../../src/candidates { ShownCandidate }
 import ../../src/closing
-import ../../src/decisions { Options, PastDecision }
+import ../../src/decisions { Options }
+import ./decision_history { History }
 
 pub view DecisionCard(candidate: ShownCandidate, options: Options) {
   live basis = options.basis
@@ -90,20 +90,6 @@ view Concerns(tallies: List<Tally>) {
       <p class="alert warning">"{standing.label}: {locale.list(skills)}"</p>
     }
   }
-}
-
-view History(history: List<PastDecision>) {
-  <ol class="history">
-    for at, past in history key at {
-      <li>
-        <strong>
-          {if past.stage is :interviewing { "Interviews reopened" } else { past.stage.label }}
-        </strong>
-        <small class="muted">"{past.by}, " <RelativeTime at={past.at} is_past={true}/></small>
-        if not past.reason.is_blank() { <p class="prose">{past.reason}</p> }
-      </li>
-    }
-  </ol>
 }
 
 table guidance(current: Stage) -> Str {

@@ -1,0 +1,99 @@
+import test_tabs { BrowserTab, css }
+import server/scenarios { kill, start }
+import ./closing
+import ./decisions
+import ./handover { giving }
+import ./main { play }
+import ./team { Team, filing, member, two_skill_team }
+
+with scenarios
+
+// The records on a candidate's page, newest first, each after the name of its decision.
+fn history(tab: BrowserTab) -> Text {
+  tab.texts(css(".history strong, .record h3, .record .standing, .recorded-mark > span")).join("|")
+}
+
+// Ann has passed Kim on both skills.
+fn passed_by_ann() -> (Team, Text) {
+  team = two_skill_team()
+  kim = team.add_candidate("Kim")
+  team.ann.send(filing(kim, "+Coding +Design"))
+  (team, kim)
+}
+
+const design_by_ann = "Design|Passed|ann|Pass|Counted"
+
+test "a skill that's dropped for an offer and put back leaves a trace" with test_tabs {
+  play(() => {
+    team = two_skill_team()
+    (kim, skills) = (team.add_candidate("Kim"), team.details().skills)
+    team.ann.send(filing(kim, "+Coding"))
+    team.edit_job(job => job.skills.truncate(1))
+    team.mia.send(team.deciding(kim, :offered))
+    team.edit_job(job => { job.skills = skills })
+
+    tab = team.mia.open_tab("/candidates/{kim}")
+    tab.click("They accepted")
+    tab.click("Confirm")
+    expect history(tab) == "Hired|Offer made|Coding|Passed|ann|Pass|Counted"
+  })
+}
+
+test "a Fail whose author is taken off its skill for an offer leaves a trace" with test_tabs {
+  play(() => {
+    (team, kim) = passed_by_ann()
+    team.bo.send(filing(kim, "-Coding"))
+    team.edit_job(job => job.skills[0].judge_ids.retain(id => id != team.bo.id))
+    team.mia.send(team.deciding(kim, :offered))
+    team.edit_job(job => job.skills[0].judge_ids.push(team.bo.id))
+    if each(false, true) {
+      kill()
+      start([])
+    }
+
+    tab = team.mia.open_tab("/candidates/{kim}")
+    first: Text = "Offer made|Coding|Passed|ann|Pass|Counted|bo|Fail|Not counted|{design_by_ann}"
+    expect history(tab) == first
+    for judge in [team.ann, team.bo] {
+      expect judge.open_tab("/candidates/{kim}").count(css(".record, .alert")) == 0
+      expect judge.send(Server.decisions.options(kim)) is none
+    }
+
+    for step in ["Take back the offer", "Confirm", "Make an offer", "Confirm"] { tab.click(step) }
+    second: Text = "Offer made|Coding|Disputed 1–1|ann|Pass|Counted|bo|Fail|Counted|{design_by_ann}"
+    expect history(tab) == "{second}|Interviews reopened|{first}"
+  })
+}
+
+test "a decline's record has its advisory marks, and goes when the candidate is erased"
+    with test_tabs {
+  play(() => {
+    (team, kim) = passed_by_ann()
+    for verdicts in ["+Design", "-coding"] { team.bo.send(filing(kim, verdicts)) }
+    team.mia.send(team.deciding(kim, :declined))
+    team.mia.send(team.deciding(kim, :interviewing))
+    team.cy.send(filing(kim, "-Coding"))
+    team.edit_job(job => { job.skills[1].name = "Golf" })
+    team.mia.send(team.deciding(kim, :withdrawn))
+
+    expect history(team.mia.open_tab("/candidates/{kim}"))
+      == "Withdrawn|Interviews reopened|Declined|Coding|Passed|ann|Pass|Counted|bo|Fail|Not counted|{design_by_ann}|bo|Pass|Not counted"
+
+    expect scenarios.stored_rows().any(row => row.value.contains("is_counted"))
+    team.mia.send(Server.closing.erase_candidate(kim))
+    expect not scenarios.stored_rows().any(row => row.value.contains("is_counted"))
+  })
+}
+
+test "the records go with the job when it's handed over" with test_tabs {
+  play(() => {
+    ((team, kim), admin, max) = (passed_by_ann(), member("oz", :admin), member("max", :manager))
+    team.mia.send(team.deciding(kim, :offered))
+    admin.send(giving(admin, max))
+    expect history(max.open_tab("/candidates/{kim}"))
+      == "Offer made|Coding|Passed|ann|Pass|Counted|{design_by_ann}"
+    for other in [team.mia, admin] {
+      expect other.send(Server.decisions.options(kim)) fails e and e.kind is :not_found
+    }
+  })
+}
