@@ -1,5 +1,7 @@
 // What an offer or a decline rested on. A job can change afterward, but its record doesn't.
+import unicode
 import ../share/job_details { Skill }
+import ../share/tally { Tally }
 import ./coverage
 import ./records { RecordedMark, RecordedSkill, Scorecard }
 
@@ -19,4 +21,49 @@ fn marks_for(skill: Skill, filed: [Scorecard]) -> List<RecordedMark> {
   }
 
   marks
+}
+
+// How one skill differs from a record.
+pub type Difference = added(now: Tally) | recounted(was: Tally, now: Tally) | dropped(was: Tally)
+
+pub fn differences(recorded: [Tally], current: [Tally]) -> List<Difference> {
+  // There are none exactly when the skills and their counts are the same, in whatever order.
+  claim if lists_each_once(recorded) {
+    result.is_empty() == (are_among(recorded, current) and are_among(current, recorded))
+  }
+
+  dropped = recorded.filter(was => not current.any(now => is_same_skill(was, now)))
+  current.filter_map(now => difference(recorded, now)) + dropped.map(was => Difference.dropped(was))
+}
+
+fn difference(recorded: [Tally], now: Tally) -> Difference? {
+  was = recorded.first_where(it => is_same_skill(it, now)) else return :added(now)
+  if was.passes == now.passes and was.failures == now.failures {
+    none
+  } else {
+    :recounted(was, now)
+  }
+}
+
+fn is_same_skill(one: Tally, other: Tally) -> Bool {
+  unicode.name_key(one.skill) == unicode.name_key(other.skill)
+}
+
+// That's so of any record, since a job lists each skill once.
+spec fn lists_each_once(tallies: [Tally]) -> Bool {
+  every at, it in tallies {
+    every earlier in 0..at {
+      unicode.name_key(tallies[earlier].skill) != unicode.name_key(it.skill)
+    }
+  }
+}
+
+spec fn are_among(tallies: [Tally], others: [Tally]) -> Bool {
+  every it in tallies {
+    any other in others {
+      unicode.name_key(it.skill) == unicode.name_key(other.skill)
+        and it.passes == other.passes
+        and it.failures == other.failures
+    }
+  }
 }

@@ -1,5 +1,6 @@
 import test_tabs { BrowserTab, css }
 import server/scenarios { kill, start }
+import ../share/stage { Stage }
 import ./closing
 import ./decisions
 import ./handover { giving }
@@ -12,6 +13,8 @@ with scenarios
 fn history(tab: BrowserTab) -> Text {
   tab.texts(css(".history strong, .record h3, .record .standing, .recorded-mark > span")).join("|")
 }
+
+fn warnings(tab: BrowserTab) -> List<Text> { tab.texts(css(".decision .alert")) }
 
 // Ann has passed Kim on both skills.
 fn passed_by_ann() -> (Team, Text) {
@@ -33,8 +36,12 @@ test "a skill that's dropped for an offer and put back leaves a trace" with test
     team.edit_job(job => { job.skills = skills })
 
     tab = team.mia.open_tab("/candidates/{kim}")
+    added = "Design has been added since the offer, and is untested."
+    expect warnings(tab) == [added]
     tab.click("They accepted")
+    expect tab.texts(css("dialog .alert")) == [added]
     tab.click("Confirm")
+    expect tab.texts(css(".stage")) == ["Hired"] and warnings(tab) == [added]
     expect history(tab) == "Hired|Offer made|Coding|Passed|ann|Pass|Counted"
   })
 }
@@ -54,6 +61,9 @@ test "a Fail whose author is taken off its skill for an offer leaves a trace" wi
     tab = team.mia.open_tab("/candidates/{kim}")
     first: Text = "Offer made|Coding|Passed|ann|Pass|Counted|bo|Fail|Not counted|{design_by_ann}"
     expect history(tab) == first
+    expect warnings(tab) == [
+      "Coding is now “Disputed 1–1”, with 1 pass and 1 failure. At the offer it had 1 pass and 0 failures.",
+    ]
     for judge in [team.ann, team.bo] {
       expect judge.open_tab("/candidates/{kim}").count(css(".record, .alert")) == 0
       expect judge.send(Server.decisions.options(kim)) is none
@@ -61,7 +71,7 @@ test "a Fail whose author is taken off its skill for an offer leaves a trace" wi
 
     for step in ["Take back the offer", "Confirm", "Make an offer", "Confirm"] { tab.click(step) }
     second: Text = "Offer made|Coding|Disputed 1–1|ann|Pass|Counted|bo|Fail|Counted|{design_by_ann}"
-    expect history(tab) == "{second}|Interviews reopened|{first}"
+    expect history(tab) == "{second}|Interviews reopened|{first}" and warnings(tab).is_empty()
   })
 }
 
@@ -95,5 +105,58 @@ test "the records go with the job when it's handed over" with test_tabs {
     for other in [team.mia, admin] {
       expect other.send(Server.decisions.options(kim)) fails e and e.kind is :not_found
     }
+  })
+}
+
+test "a change that leaves the skills and their counts as they were brings no warning"
+    with test_tabs {
+  play(() => {
+    (team, kim) = passed_by_ann()
+    team.bo.send(filing(kim, "+Coding"))
+    team.mia.send(team.deciding(kim, :offered))
+    match each(0..4) {
+      0 => team.edit_job(job => { job.skills[0].name = "coding" })
+      1 => team.edit_job(job => job.skills.reverse())
+      2 => team.edit_job(job => { job.skills[0].id = 9 })
+      else => team.edit_job(job => job.skills[0].judge_ids.push(team.di.id))
+    }
+
+    tab = team.mia.open_tab("/candidates/{kim}")
+    expect warnings(tab).is_empty() and tab.texts(css(".record h3")) == ["Coding", "Design"]
+  })
+}
+
+test "each kind of difference is warned of, for as long as the offer is held" with test_tabs {
+  play(() => {
+    (team, kim) = passed_by_ann()
+    team.bo.send(filing(kim, "+Coding"))
+    team.mia.send(team.deciding(kim, :offered))
+    team.edit_job(job => {
+      job.skills[0].judge_ids = [team.ann.id]
+      job.skills[1].name = "Golf"
+    })
+
+    tab = team.mia.open_tab("/candidates/{kim}")
+    expect warnings(tab) == [
+      "Coding is now “Passed”, with 1 pass and 0 failures. At the offer it had 2 passes and 0 failures.",
+      "Golf has been added since the offer, and is untested.",
+      "Design has been dropped since the offer, and is no longer required.",
+    ]
+
+    tab.click(each("Take back the offer", "They turned it down"))
+    tab.click("Confirm")
+    expect warnings(tab).is_empty()
+  })
+}
+
+test "a decline brings no warning, even after an earlier offer" {
+  play(() => {
+    (team, kim) = passed_by_ann()
+    for next in [Stage.offered, :interviewing, :declined] {
+      team.mia.send(team.deciding(kim, next))
+    }
+
+    team.edit_job(job => job.skills.truncate(1))
+    expect team.options(kim).since_offer.is_empty()
   })
 }

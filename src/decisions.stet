@@ -8,7 +8,7 @@ import ../share/stage { Stage }
 import ../share/tally { Tally, skills_with }
 import ./access
 import ./coverage
-import ./decision_records
+import ./decision_records { Difference }
 import ./records { Candidate, Decision, Job, RecordedSkill }
 import ./state { State }
 
@@ -28,6 +28,7 @@ pub data Options {
   openings_left: Int,
   choices: List<Choice>,
   history: List<PastDecision>,
+  since_offer: List<Difference>,
 }
 
 // Gives none to anyone but the job's manager.
@@ -50,7 +51,15 @@ export query options(user: User, db: State, candidate_id: Text) -> Options? {
       reason: past.reason,
       record: record.map(skills => skills.map(it => past_skill(db, it))),
     }),
+    since_offer: since_offer(basis, history),
   }
+}
+
+fn since_offer(basis: Basis, history: [(Decision, List<RecordedSkill>?)]) -> List<Difference> {
+  if not basis.stage.takes_opening { return [] }
+  (_, record) = history.last_where(it => it.0.stage is :offered) else return []
+  skills = record else return []
+  decision_records.differences(skills.map(it => it.tally), basis.tallies)
 }
 
 fn past_skill(db: State, recorded: RecordedSkill) -> PastSkill {

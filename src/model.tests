@@ -4,6 +4,7 @@
 import server/scenarios
 import ../share/stage { Stage }
 import ./board
+import ./decisions { PastMark }
 import ./follow_ups
 import ./main { play }
 import ./scorecards
@@ -29,6 +30,9 @@ type Step =
 
 data Vote { judge: Judge, hopeful: Hopeful, topic: Topic, is_pass: Bool }
 
+// Where a candidate stood at an offer or a decline. Both lists are in Topic's order.
+data Record { hopeful: Hopeful, tallies: List<(Int, Int)>, marks: List<List<PastMark>> }
+
 data Model {
   qualified: List<(Judge, Topic)> = [
     (:ann, :coding), (:bo, :coding), (:cy, :coding), (:bo, :design), (:cy, :design),
@@ -37,6 +41,7 @@ data Model {
   stages: List<Stage> = [:interviewing, :interviewing],
   votes: List<Vote> = [],
   asked: List<(Judge, Hopeful, Topic)> = [],
+  records: List<Record> = [],  // newest first
 }
 
 fn Model.is_on_team(self, judge: Judge) -> Bool { @qualified.any(it => it.0 == judge) }
@@ -56,17 +61,31 @@ fn Model.counts(self, earlier: [Vote], judge: Judge, hopeful: Hopeful, topic: To
   @qualified.has((judge, topic)) and not (had_filed and was_marked)
 }
 
-fn Model.tally(self, hopeful: Hopeful, topic: Topic) -> (Int, Int) {
-  var counted = List<Vote>()
+fn Model.marks(self, hopeful: Hopeful, topic: Topic) -> List<PastMark> {
+  var marks = List<PastMark>()
   for at, vote in @votes {
-    if vote.hopeful == hopeful
-        and vote.topic == topic
-        and @counts(@votes[..at], vote.judge, hopeful, topic) {
-      counted.push(vote)
-    }
+    if vote.hopeful != hopeful or vote.topic != topic { continue }
+    marks.push(PastMark {
+      author: vote.judge.name,
+      verdict: if vote.is_pass { :passed } else { :failed },
+      is_counted: @counts(@votes[..at], vote.judge, hopeful, topic),
+    })
   }
 
-  (counted.count(it => it.is_pass), counted.count(it => not it.is_pass))
+  marks
+}
+
+fn Model.tally(self, hopeful: Hopeful, topic: Topic) -> (Int, Int) {
+  counted = @marks(hopeful, topic).filter(it => it.is_counted)
+  (counted.count(it => it.verdict is :passed), counted.count(it => it.verdict is :failed))
+}
+
+fn Model.record(self, hopeful: Hopeful) -> Record {
+  Record {
+    hopeful,
+    tallies: Topic.all.map(it => @tally(hopeful, it)),
+    marks: Topic.all.map(it => @marks(hopeful, it)),
+  }
 }
 
 fn Model.offers(self) -> Int { @stages.count(it => it is :offered | :hired) }
@@ -101,6 +120,7 @@ fn Model.apply(edit self, step: Step) -> Bool {
     :decide(hopeful, to) => {
       if not @may_move(hopeful, to) { return false }
       @stages[Int(hopeful)] = to
+      if to is :offered | :declined { @records.insert(0, @record(hopeful)) }
       @asked.retain(it => it.1 != hopeful)
     }
     :toggle_qualified(judge, topic) => {
@@ -179,9 +199,26 @@ fn Cast.check_plan(self, model: Model, hopeful: Hopeful) {
   }
 }
 
+fn Cast.check_records(self, model: Model, hopeful: Hopeful) {
+  options = @team.options(@ids[Int(hopeful)])
+  shown = options.history.filter_map(it => it.record).map(skills => Record {
+    hopeful,
+    tallies: skills.map(it => (Int(it.tally.passes), Int(it.tally.failures))),
+    marks: skills.map(it => it.marks),
+  })
+
+  kept = model.records.filter(it => it.hopeful == hopeful)
+  expect shown == kept
+
+  has_offer = model.stages[Int(hopeful)] is :offered | :hired
+  expect options.since_offer.size
+    == Topic.all.count(it => has_offer and kept[0].tallies[Int(it)] != model.tally(hopeful, it))
+}
+
 fn Cast.check(self, model: Model, hopeful: Hopeful) {
   @check_card(model, @team.mia, hopeful, true)
   @check_plan(model, hopeful)
+  @check_records(model, hopeful)
   for judge in Judge.all.filter(it => model.is_on_team(it)) {
     reader = @members[Int(judge)]
     has_filed = model.votes.any(it => it.judge == judge and it.hopeful == hopeful)

@@ -5,7 +5,9 @@
 //     Lee   ann +Coding +Writing, bo -Coding, cy +Design, cy -Coding. He was declined.
 //     Pat   bo +Writing, di +Design, ann +Coding +Writing. Bo is asked for Coding and Design by
 //           March 9, Cy for Coding, and Di for Writing.
+import test_tabs { css }
 import server/scenarios
+import ../share/job_details { Skill }
 import ./account { signed_in }
 import ./board
 import ./follow_ups
@@ -27,6 +29,8 @@ fn play_on_old_store(scene: fn(Team, [Text])) {
     ("data/state.repeats", repeats),
   ]
   play_on(files, () => {
+    // Every scene's calls have the same idempotency keys, which a store remembers for a day.
+    scenarios.wait(48h)
     mia = returning("mia")
     job = copy mia.send(Server.board.pipelines())[0].job.id
     team = Team {
@@ -59,5 +63,25 @@ test "a saved request loses the skills where its mark wouldn't count" {
     expect plan.awaited.map(it => "{it.name} {it.skills.join(" ")}") == ["bo Design", "cy Coding"]
     expect plan.awaited[0].due?.day == 9
     expect team.di.send(Server.board.cards(team.job))[2].lane is :filed
+  })
+}
+
+test "a saved offer has no record and brings no warning, and can be accepted" with test_tabs {
+  play_on_old_store((team, ids) => {
+    team.edit_job(job => job.skills.push(Skill { id: 4, name: "Golf" }))
+    tab = team.mia.open_tab("/candidates/{ids[0]}")
+    tab.click("They accepted")
+    expect tab.count(css(".record, .alert")) == 0
+    tab.click("Confirm")
+    expect tab.texts(css(".history strong")) == ["Hired", "Offer made"]
+    expect tab.count(css(".record, .alert")) == 0
+  })
+}
+
+test "an offer that replaces a saved one has a record" {
+  play_on_old_store((team, ids) => {
+    team.mia.send(team.deciding(ids[0], :interviewing))
+    team.mia.send(team.deciding(ids[0], :offered))
+    expect team.options(ids[0]).history.map(it => it.record is not none) == [true, false, false]
   })
 }

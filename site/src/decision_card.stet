@@ -9,6 +9,7 @@ import ../../src/candidates { ShownCandidate }
 import ../../src/closing
 import ../../src/decisions { Options }
 import ./decision_history { History }
+import ./offer_warnings { OfferWarnings }
 
 pub view DecisionCard(candidate: ShownCandidate, options: Options) {
   live basis = options.basis
@@ -22,6 +23,7 @@ pub view DecisionCard(candidate: ShownCandidate, options: Options) {
       <span class="muted end">"{options.openings_left.with_noun("opening", "openings")} left"</span>
     </div>
     <p class="muted">{@obstacle else guidance(@basis.stage)}</p>
+    <OfferWarnings differences={options.since_offer}/>
     <div class="row">
       for choice in options.choices {
         <button
@@ -47,6 +49,7 @@ pub view DecisionCard(candidate: ShownCandidate, options: Options) {
       >
         <hgroup><h2>{action_name(@basis.stage, next)}</h2><p>{candidate.profile.name}</p></hgroup>
         if next is :offered { <Concerns tallies={@basis.tallies}/> }
+        if next is :hired { <OfferWarnings differences={options.since_offer}/> }
         <label>
           "Reason"
           <textarea name="reason"></textarea>
