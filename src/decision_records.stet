@@ -6,6 +6,12 @@ import ./coverage
 import ./records { RecordedMark, RecordedSkill, Scorecard }
 
 pub fn record_of(skills: [Skill], filed: [Scorecard]) -> List<RecordedSkill> {
+  claim result.size == skills.size
+  claim every at, skill in skills {
+    result[at].tally == coverage.tally_of(skill, filed)
+      and result[at].marks == true_marks(skill, filed)
+  }
+
   skills.map(skill => RecordedSkill {
     tally: coverage.tally_of(skill, filed),
     marks: marks_for(skill, filed),
@@ -13,6 +19,8 @@ pub fn record_of(skills: [Skill], filed: [Scorecard]) -> List<RecordedSkill> {
 }
 
 fn marks_for(skill: Skill, filed: [Scorecard]) -> List<RecordedMark> {
+  claim result == true_marks(skill, filed)
+
   var marks = List<RecordedMark>()
   for at, card in filed {
     verdict = card.verdict_on(skill) else continue
@@ -22,6 +30,19 @@ fn marks_for(skill: Skill, filed: [Scorecard]) -> List<RecordedMark> {
 
   marks
 }
+
+// Every mark for the skill, oldest first. This uses none of the code's helpers.
+spec fn true_marks(skill: Skill, filed: [Scorecard]) -> [RecordedMark] {
+  card = filed.last() else return []
+  earlier = filed[..filed.size - 1]
+  mark = card.marks.first_where(it => coverage.is_about(it, skill))
+    else return true_marks(skill, earlier)
+  is_counted = coverage.would_count(skill, earlier, card.author_id)
+  true_marks(skill, earlier)
+    + [RecordedMark { author_id: card.author_id, verdict: mark.verdict, is_counted }]
+}
+
+// ## What has changed since
 
 // How one skill differs from a record.
 pub type Difference = added(now: Tally) | recounted(was: Tally, now: Tally) | dropped(was: Tally)

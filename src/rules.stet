@@ -59,6 +59,15 @@ pub State is saved_state.Stored {
     kept_judged = tx.keeps_rule("no offer or decline while a skill lacks a qualified mark", judged)
     proved require kept_judged
 
+    fixed = candidates.all_changes(before.candidates, (_, was, now) => keeps_history(was, now))
+    kept_fixed = tx.keeps_rule("nobody changes a decision or its record", fixed)
+    proved require kept_fixed
+
+    recorded =
+      candidates.all_changes(before.candidates, (id, was, now) => after.is_recorded(id, was, now))
+    kept_recorded = tx.keeps_rule("each offer or decline has a true record", recorded)
+    proved require kept_recorded
+
     own_marks = scorecards.all_changes(before.scorecards, (id, was, now) => {
       if now is none { return not candidates.has(id) }  // They go with an erased candidate.
       before.may_file(id, tx.user_id)
@@ -175,6 +184,29 @@ fn is_fully_judged(job: Job, filed: [Scorecard]) -> Bool {
   job.details.skills.all(skill => filed.any(card => {
     skill.judge_ids.has(card.author_id) and card.marks.any(mark => skill.is_named(mark.skill))
   }))
+}
+
+fn keeps_history(was: Candidate?, now: Candidate?) -> Bool {
+  (some(earlier), some(later)) = (was?.history, now?.history) else return true
+  earlier.size <= later.size and later[..earlier.size] == earlier
+}
+
+// A move has to add its decision to the history, and each offer or decline that's added needs a
+// record. The code makes it with `record_of` too, so that has claims of its own, which say what's
+// true.
+fn State.is_recorded(self, id: Str, was: Candidate?, now: Candidate?) -> Bool {
+  candidate = now else return true
+  known = was?.history.size else 0
+  if candidate.history.size < known { return false }
+  added = candidate.history[known..]
+  if (added.last()?.stage else was?.stage else :interviewing) != candidate.stage { return false }
+
+  added.all(decision => {
+    if decision.stage is not :offered | :declined { return true }
+    record = unsealed_record(decision) else return false
+    job = @jobs.get(candidate.job_id) else return false
+    record == decision_records.record_of(job.details.skills, unsealed(@scorecards.get(id)))
+  })
 }
 
 fn State.offers_fit(self, job_id: Str) -> Bool {

@@ -9,8 +9,10 @@ import server/saved_state { Tx }
 import server/store
 import ../share/job_details { Skill }
 import ../share/roles { Role }
+import ./decision_records
 import ./records {
-  Candidate, CandidateIndexes, Colleague, Decision, Job, RecordedSkill, Request, RequestIndexes, Scorecard,
+  Candidate, CandidateIndexes, Colleague, Decision, Job, RecordedSkill, Request, RequestIndexes,
+  Scorecard,
 }
 
 pub type State {

@@ -157,8 +157,25 @@ test "nobody marks a candidate's skill twice" {
     .contains("twice")
 }
 
+// A decision on Kim with this record, or with none.
+fn decision(to: Stage, record: List<RecordedSkill>?) -> Decision {
+  Decision {
+    stage: to,
+    manager_id: "mia",
+    at: Moment.epoch(),
+    reason: "",
+    record: record.map(it => Private("kim", it)),
+  }
+}
+
+fn true_record(db: State, id: Str) -> List<RecordedSkill> {
+  decision_records.record_of(sample_job().details.skills, unsealed(db.scorecards.get(id)))
+}
+
 fn set_stage(edit db: State, id: Str, to: Stage) {
-  db.candidates.put(id, Candidate { ..sample_candidate(), stage: to })
+  (candidate, made) =
+    (db.candidates.get(id) else sample_candidate(), decision(to, true_record(db, id)))
+  db.record_decision(id, candidate, made)
 }
 
 // The rule that stops Kim, whose skills have all been judged, from making this move.
@@ -206,6 +223,52 @@ test "no offer or decline while a skill lacks a qualified mark" {
   expect broken_rule("mia", by_bo, db => set_stage(edit db, "new", next)).contains("qualified mark")
   expect broken_rule("mia", by_ann, db => set_stage(edit db, "kim", next))
     .contains("qualified mark")
+}
+
+test "each offer or decline has a true record" {
+  rule = "each offer or decline has a true record"
+  before =
+    state_with([card("ann", "+Design"), card("bo", "+Coding +Design"), card("ann", "-Coding")])
+  (kim, next) = (sample_candidate(), each(Stage.offered, Stage.declined))
+  var record = true_record(before, "kim")
+  expect broken_rule("mia", before, db => db.record_decision("kim", kim, decision(next, record)))
+    == ""
+  expect broken_rule("mia", before, db => db.record_decision("kim", kim, decision(next, none)))
+    == rule
+  expect broken_rule("mia", before, db => db.candidates.put("kim", Candidate {
+    ..kim,
+    stage: next,
+  })) == rule
+
+  match each(0..6) {
+    0 => record.truncate(1)
+    1 => record[0].marks.truncate(1)
+    2 => record[0].marks[1].is_counted = true
+    3 => record[0].marks[1].verdict = :passed
+    4 => record[0].marks[1].author_id = "cy"
+    else => record[1].tally.passes = 2
+  }
+
+  expect broken_rule("mia", before, db => db.record_decision("kim", kim, decision(next, record)))
+    == rule
+}
+
+test "nobody changes a decision or its record" {
+  var before = state_with([card("bo", "+Coding +Design")])
+  for next in [Stage.offered, :hired] { set_stage(edit before, "kim", next) }
+  var kim = before.candidates.get("kim") else never
+  kim.profile.headline = "Starts in May"
+  expect broken_rule("mia", before, db => db.candidates.put("kim", kim)) == ""
+
+  match each(0..4) {
+    0 => kim.history[0] = decision(:offered, none)
+    1 => kim.history[0] = decision(:offered, true_record(sample_state(), "kim"))
+    2 => kim.history.reverse()
+    else => kim.history.clear()
+  }
+
+  expect broken_rule("mia", before, db => db.candidates.put("kim", kim))
+    == "nobody changes a decision or its record"
 }
 
 test "offers never outnumber the openings" {
