@@ -156,10 +156,15 @@ pub fn stage_of(db: State, user: User, candidate_id: Str) -> Stage? {
 // A candidate's decisions, oldest first, each with its record. It's the only way to read one.
 pub fn history(db: State, user: User, candidate_id: Str) -> List<(Decision, List<RecordedSkill>?)> {
   spec job = db.jobs.row(db.candidates.row(candidate_id)?.job_id else "")
-  claim if succeeds { job?.manager_id == user.id and user.role >= Role.manager.rank }
+  claim if succeeds {
+    job?.manager_id == user.id and user.role >= Role.manager.rank
+  }
 
-  (candidate, _) = managed_candidate(db, user, candidate_id)
-  candidate.history.map(past => (past, state.unsealed_record(past)))
+  with_records(managed_candidate(db, user, candidate_id).0.history)
+}
+
+fn with_records(decisions: [Decision]) -> List<(Decision, List<RecordedSkill>?)> {
+  decisions.map(past => (past, state.unsealed_record(past)))
 }
 
 // ## Requests

@@ -27,11 +27,26 @@ export mutation close_job(
   }
 
   for candidate_id in remaining {
+    invariant only_withdraws(old db, db)
+
     (candidate, _) = access.managed_candidate(db, user, candidate_id)
     if candidate.stage is :interviewing { db.record_decision(candidate_id, candidate, withdrawal) }
   }
 
   db.jobs.put(id, Job { ..job, is_closed: true })
+}
+
+// Each candidate is as they were, or has been withdrawn once.
+spec fn only_withdraws(before: State, after: State) -> Bool {
+  every id: Text {
+    (was, now) = (before.candidates.row(id), after.candidates.row(id))
+    identical(was, now)
+      or (was is some(earlier)
+        and now is some(later)
+        and later.stage is :withdrawn
+        and later.history.size == earlier.history.size + 1
+        and later.history[earlier.history.size].stage is :withdrawn)
+  }
 }
 
 export mutation reopen_job(user: User, edit db: State, id: Text) {

@@ -41,6 +41,10 @@ pub fn tally_of(skill: Skill, filed: [Scorecard]) -> Tally {
 
   var passes: Size = 0, failures: Size = 0
   for at, card in filed {
+    invariant passes == votes(skill, filed[..at], :passed)
+    invariant failures == votes(skill, filed[..at], :failed)
+    invariant (passes + failures > 0) == has_qualified_mark(skill, filed[..at])
+
     if not skill.judge_ids.has(card.author_id) { continue }
     verdict = card.verdict_on(skill) else continue
 

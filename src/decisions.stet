@@ -44,13 +44,7 @@ export query options(user: User, db: State, candidate_id: Text) -> Options? {
     choices: Stage.all
       .filter(next => candidate.stage.can_become(next))
       .map(next => Choice { stage: next, obstacle: obstacle(job, basis, next, openings_left) }),
-    history: history.reversed().map(((past, record)) => PastDecision {
-      stage: past.stage,
-      by: db.name_of(past.manager_id),
-      at: past.at,
-      reason: past.reason,
-      record: record.map(skills => skills.map(it => past_skill(db, it))),
-    }),
+    history: shown_history(db, history),
     since_offer: since_offer(basis, history),
   }
 }
@@ -60,6 +54,17 @@ fn since_offer(basis: Basis, history: [(Decision, List<RecordedSkill>?)]) -> Lis
   (_, record) = history.last_where(it => it.0.stage is :offered) else return []
   skills = record else return []
   decision_records.differences(skills.map(it => it.tally), basis.tallies)
+}
+
+// Newest first.
+fn shown_history(db: State, history: [(Decision, List<RecordedSkill>?)]) -> List<PastDecision> {
+  history.reversed().map(((past, record)) => PastDecision {
+    stage: past.stage,
+    by: db.name_of(past.manager_id),
+    at: past.at,
+    reason: past.reason,
+    record: record.map(skills => skills.map(it => past_skill(db, it))),
+  })
 }
 
 fn past_skill(db: State, recorded: RecordedSkill) -> PastSkill {

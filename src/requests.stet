@@ -2,6 +2,7 @@
 // a follow-up looks just like a first interview.
 import calls
 import time
+import unicode
 import server/backend { Tx, User }
 import server/rules
 import ../share/job_details { SkillName }
@@ -48,20 +49,31 @@ export mutation cancel(user: User, edit db: State, candidate_id: Text, person_id
   db.requests.remove((candidate_id, person_id))
 }
 
-// An earlier release may have saved requests for marks that wouldn't count, so each start does this.
+// An earlier release may have saved requests for marks that wouldn't count, so each start does
+// this.
 pub fn trim_saved() {
-  database.change(rules.no_caller(), (db, _) => {
-    for (job_id, job) in db.jobs.all().to_list() { drop_outdated(edit db, job_id, job) }
-  })
+  database.change(rules.no_caller(), (db, _) => trim_all(edit db))
+}
+
+fn trim_all(edit db: State) {
+  claim only_shortens(old db, db)
+
+  for (job_id, job) in db.jobs.all().to_list() {
+    invariant only_shortens(old db, db)
+
+    drop_outdated(edit db, job_id, job)
+  }
 }
 
 // After a job is edited, nobody stays asked for a skill that it has dropped, or where their mark
 // would no longer count.
 pub fn drop_outdated(edit db: State, job_id: Str, job: Job) {
   claim spares_other_jobs(old db, db, job_id)
+  claim only_shortens(old db, db)
 
   for candidate_id in db.candidates.all_with_key(it => it.job, job_id).keys() {
     invariant spares_other_jobs(old db, db, job_id)
+    invariant only_shortens(old db, db)
 
     trim(edit db, candidate_id, job)
   }
@@ -70,17 +82,44 @@ pub fn drop_outdated(edit db: State, job_id: Str, job: Job) {
 // Takes out of a candidate's requests each skill where the mark wouldn't count, and ends those that
 // are left empty. The marks only matter to someone who has filed, so this tells nobody anything.
 pub fn trim(edit db: State, candidate_id: Str, job: Job) {
+  claim only_shortens(old db, db)
+  claim spares_other_candidates(old db, db, candidate_id)
+
   asked = db.requests.all().under(candidate_id).to_list()
   if asked.is_empty() { return }
 
   filed = state.unsealed(db.scorecards.get(candidate_id))
   for (key, request) in asked {
+    invariant only_shortens(old db, db)
+
     skills = countable_among(job, filed, key.1, request.skills)
     if skills.is_empty() {
       db.requests.remove(key)
     } else if skills != request.skills {
       db.requests.put(key, Request { ..request, skills })
     }
+  }
+}
+
+spec fn only_shortens(before: State, after: State) -> Bool {
+  every key: (Text, Text) {
+    if after.requests.row(key) is some(now) {
+      before.requests.row(key) is some(was)
+        and was.due == now.due
+        and are_among(now.skills, was.skills)
+    }
+  }
+}
+
+spec fn are_among(names: [SkillName], others: [SkillName]) -> Bool {
+  every name in names {
+    any other in others { unicode.name_key(other) == unicode.name_key(name) }
+  }
+}
+
+spec fn spares_other_candidates(before: State, after: State, candidate_id: Str) -> Bool {
+  every key: (Text, Text) {
+    identical(after.requests.row(key), before.requests.row(key)) or key.0 == candidate_id
   }
 }
 
@@ -98,6 +137,8 @@ fn countable_among(
   person_id: Str,
   names: [SkillName],
 ) -> List<SkillName> {
+  claim are_among(result, names)
+
   job.details.skills
     .filter(
       skill => names.any(name => skill.is_named(name))

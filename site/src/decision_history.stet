@@ -33,7 +33,9 @@ view RecordedSkill(skill: PastSkill) {
       <div class="recorded-mark" class.advisory={not mark.is_counted}>
         <span>{mark.author}</span>
         <VerdictText verdict={mark.verdict}>{mark.verdict.label}</VerdictText>
-        <span class="muted">{if mark.is_counted { "Counted" } else { "Not counted" }}</span>
+        <span class="muted">
+          {if mark.is_counted { "Counted" } else { "Not counted" }}
+        </span>
       </div>
     }
   </div>
