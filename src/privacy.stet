@@ -33,7 +33,7 @@ spec fn candidate_looks_alike(one: State, other: State, user: User, id: Str) -> 
   has_same_marks = identical(one.scorecards.row(id), other.scorecards.row(id))
   if job_of(one, id)?.manager_id == user.id { return has_same_marks and identical(first, second) }
 
-  // Nobody else sees the history, which has the reasons for decisions.
+  // Nobody else sees the history, which has the reasons for decisions, and their records.
   if first.job_id != second.job_id or first.profile != second.profile { return false }
   if has_filed(one, user, id) or has_filed(other, user, id) {
     has_same_marks and first.stage == second.stage
