@@ -28,6 +28,12 @@ What keeps those honest:
 - Nobody is hired without an offer.
 - Nobody is suggested, can be asked, or is awaited for a skill where their mark wouldn't count.
 
+Panels that people can staff:
+- Whoever has stood aside from a candidate is never suggested, asked or awaited for them, never marks them and never sees their marks. So the job can't be handed to them.
+- Nobody stands aside or turns a request down in another's name, and nobody undoes standing aside. It goes only if the candidate is erased.
+- No request is made or enlarged beyond the job's limits at that moment, and no suggestion would go beyond them.
+- Every untested or disputed skill is awaited, suggested, held up by the limits or reported as having nobody to judge it, and none of this tells an interviewer anything about sealed marks or who else was asked.
+
 ## Other rules that a user would notice
 Marks:
 - An interviewer may mark a skill that they aren't qualified for. That mark is advisory, and doesn't count.
@@ -39,14 +45,29 @@ Marks:
 - A half-written job or scorecard stays on the device until it's saved, canceled or discarded, or its author signs out.
 
 Follow-ups:
-- A suggested panel covers the untested and disputed skills that nobody has been asked to test. It's as short as it can be, and then prefers people who haven't seen the marks, and then those with the fewest interviews to do. If several of the panel could test a skill, it goes to one who hasn't seen the marks.
+- A suggested panel is for the untested and disputed skills that nobody has been asked to test. It covers as many untested ones as the limits allow, and then as many disputed ones. After that it's as short as it can be, and then prefers people who haven't seen the marks, and then those with the fewest interviews to do. Within it, as many skills as the limits allow go to people who haven't seen the marks.
+- A skill that's left out, but would get someone if there were no limits, is "held up by the limits". Its card is in "Needs a panel", even for a tie, which the manager may still decide on.
 - A tie goes only to someone who hasn't filed. Without such a person it's reported as having nobody to judge it, and the manager may decide.
 - A request tells its interviewer which skills to test, so they could guess that those aren't settled. It doesn't say why, or who else has interviewed, and a follow-up looks just like a first interview.
 - An interviewer never sees who else has been asked, or for what, even after filing.
 - A workload leaves out the jobs that the manager who is looking interviews for, or they could tell who had been asked there. So a colleague may look less busy to them than they are.
 - Someone who is away or has left isn't suggested, and can't be asked.
-- A request is mailed to its interviewer. It ends when they file or leave, or when the manager cancels it or decides. Its due date can't be in the past, and a late scorecard is still taken.
+- A request is mailed to its interviewer. It ends when they file, turn it down, stand aside, go away or leave, or when the manager cancels it or decides. Its due date can't be in the past, and a late scorecard is still taken.
 - A skill leaves a request once the interviewer's mark for it couldn't count, and an empty request ends. Neither comes back unless the manager asks again. Requests that an earlier release saved are trimmed when the server starts.
+
+A job's limits:
+- Its manager may limit the skills in one request (1 to 12), and the open requests that one colleague holds for that job (1 to 99). Blank means no limit. A new job's form starts at 3 and 5, and a job that an earlier release saved has none. Its page shows them to all of its team.
+- Asking is refused whole, naming the person and the limit, if it would add a skill or a request beyond a limit. Adding skills to a request isn't a second request, so only the limit on skills applies, even to someone who now holds too many.
+- Lowering a limit leaves existing requests alone, and their due dates can still be changed. Limits never restrict what someone files, or what counts.
+- A panel counts the requests that have been made, and not other candidates' suggestions. So asking one panel may change the next.
+
+Saying no:
+- An interviewer can turn down their request. They aren't suggested for that candidate again, but may still file. Asking them by hand clears the turn-down, but a panel that was suggested before it is refused.
+- An interviewer can stand aside from a candidate, asked or not, while interviews are open and before they've filed for them. They confirm first. It takes the place of their turn-down, if they had one.
+- Both take an optional reason of up to 200 characters, outlast edits to the job and reopened interviews, and go when the candidate is erased. The candidate's page lists them for the job's current manager, even after interviews have ended. An interviewer sees only their own.
+- An admin who tries to hand a job to someone who has stood aside is told that they have, but not from whom.
+- Going away ends all of someone's requests, and their account page says beforehand how many. Coming back restores none. Anyone whom an earlier release saved as away loses theirs when the server starts, without mail.
+- For each request that ends in one of these three ways, the job's manager is mailed a link, with no names or reasons. That's whoever manages it when the mail goes out, and nobody if they've been disabled or demoted.
 
 Decisions:
 - A disputed or failed skill doesn't stop an offer, since it has been judged. The manager is warned, and decides.
