@@ -56,6 +56,7 @@ main { overflow-wrap: break-word }
 .skill-results > li + li { border-top: 1px solid var(--border) }
 .skill-heading { display: flex; gap: 1rem; justify-content: space-between; align-items: start }
 .mark { display: grid; grid-template-columns: 10.5rem 3.75rem minmax(0, 1fr); gap: 0.15rem 0.75rem; align-items: start; line-height: 1.5rem }
+.mark small { display: block; padding-block: 0.2rem; line-height: 1.1rem }
 .advisory .verdict { color: var(--muted-foreground) }
 .scorecard { display: grid; gap: 0.35rem }
 .scorecard > * { margin-block: 0 }
