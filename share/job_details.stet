@@ -26,7 +26,17 @@ pub fn Skill.is_named(self, name: Str) -> Bool { unicode.name_key(@name) == unic
 
 pub type Skills = List<Skill> where 1 <= it.size <= max_skills, "List from 1 to 12 skills."
 
-pub data JobDetails { title: JobTitle, team: Line = "", openings: Openings = 1, skills: Skills }
+pub type SkillLimit = Int where 1 <= it <= max_skills, "Enter a number from 1 to 12."
+pub type RequestLimit = Int where 1 <= it <= 99, "Enter a number from 1 to 99."
+
+pub data JobDetails {
+  title: JobTitle,
+  team: Line = "",
+  openings: Openings = 1,
+  skills: Skills,
+  skill_limit: SkillLimit? = none,  // the most skills in one request
+  request_limit: RequestLimit? = none,  // the most open requests that a colleague holds for this job
+}
 
 pub fn JobDetails.has_judge(self, person_id: Str) -> Bool {
   // Who may see a job, and who may file, both rest on this.

@@ -159,3 +159,50 @@ test "a skill whose only interviewer's invitation is withdrawn shows that it has
       == ["Nobody is qualified to judge this", "No third to break a tie"]
   })
 }
+
+// ## Limits
+
+const skill_field = "Most skills in one request"
+const request_field = "Most open requests per colleague"
+
+test "a new job's limits start at 3 and 5, and a blank one is no limit" with test_tabs {
+  play(() => {
+    tab = member("mia", :manager).open_tab("/jobs/new")
+    expect tab.value(skill_field) == "3" and tab.value(request_field) == "5"
+    tab.type("Title", "Chef")
+    tab.type("Skill 1", "Sauces")
+    tab.type(request_field, "")
+    tab.reload()
+    tab.click("Open the job")
+    expect tab.texts(css(".limits"))
+      == ["Up to 3 skills per request · No limit on open requests per colleague"]
+
+    tab.click("Edit job")
+    expect tab.value(skill_field) == "3" and tab.value(request_field) == ""
+    tab.type(skill_field, "")
+    tab.type(request_field, "1")
+    tab.click("Save")
+    expect tab.texts(css(".limits"))
+      == ["No limit on skills per request · Up to 1 open request per colleague"]
+  })
+}
+
+test "a job's limits go from 1 to 12 skills, and from 1 to 99 requests" with test_tabs {
+  play(() => {
+    team = hiring_team()
+    tab = team.mia.open_tab("/jobs/{team.job}/edit")
+    for (field, most) in [(skill_field, 12), (request_field, 99)] {
+      for number in [0, most + 1] {
+        tab.type(field, "{number}")
+        tab.click("Save")
+        expect tab.is_visible("Enter a number from 1 to {most}.")
+      }
+
+      tab.type(field, "{most}")
+    }
+
+    tab.click("Save")
+    expect team.ann.open_tab("/jobs/{team.job}").texts(css(".limits"))
+      == ["Up to 12 skills per request · Up to 99 open requests per colleague"]
+  })
+}

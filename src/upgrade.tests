@@ -85,3 +85,9 @@ test "an offer that replaces a saved one has a record" {
     expect team.options(ids[0]).history.map(it => it.record is not none) == [true, false, false]
   })
 }
+
+test "a saved job has no limits" {
+  play_on_old_store((team, _) => {
+    expect team.details().skill_limit is none and team.details().request_limit is none
+  })
+}

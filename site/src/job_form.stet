@@ -14,7 +14,11 @@ import ./skill_fields { SkillFields }
 view NewJob() at "/jobs/new" in Shell {
   live me = await Server.account.me()
   live everyone = await Server.people.list()
-  var draft = Draft<JobDetails>.blank().preset((edit new) => new.skills.add().id.set(0))
+  var draft = Draft<JobDetails>.blank().preset((edit new) => {
+    new.skills.add().id.set(0)
+    new.skill_limit.set(3)
+    new.request_limit.set(5)
+  })
 
   <title>"Open a job"</title>
   <BackLink href="/">"Hiring"</BackLink>
@@ -116,5 +120,15 @@ view JobFields(edit job: Draft<JobDetails>, colleagues: List<Person>, saved: Job
       <Icon name={icons.plus}/>"Add a skill"
     </button>
     <small class="muted">"{@job.skills.size} of up to {max_skills}"</small>
+  </div>
+  <hgroup>
+    <h2>"Limits"</h2>
+    <p>
+      "Nobody is suggested or asked for more than this. Blank means no limit. Lowering one leaves existing requests alone."
+    </p>
+  </hgroup>
+  <div class="columns">
+    <Field label="Most skills in one request" type="number" value={edit @job.skill_limit}/>
+    <Field label="Most open requests per colleague" type="number" value={edit @job.request_limit}/>
   </div>
 }

@@ -1,6 +1,7 @@
 // One job.
 import locale
 import widgets/tabs
+import ../../share/job_details { JobDetails }
 import ../../share/lane { interviewer_lanes, manager_lanes }
 import ../../src/board
 import ../../src/jobs { ShownJob }
@@ -28,6 +29,7 @@ view JobScreen(id: Text, edit tab: Tab = :board) at "/jobs/{id}" in Shell {
     <hgroup>
       <h1>{@job.details.title}</h1>
       <p>{summary(@job)}</p>
+      <p class="limits">{limits_of(@job.details)}</p>
       if not @job.past_managers.is_empty() {
         <p class="past-managers">"Previously managed by {locale.list(@job.past_managers)}"</p>
       }
@@ -70,4 +72,12 @@ pub fn summary(job: ShownJob) -> Text {
     if job.is_mine { "Managed by you" } else { "Managed by {job.manager}" },
   ]
   facts.filter(fact => not fact.is_blank()).join(" · ")
+}
+
+pub fn limits_of(job: JobDetails) -> Text {
+  skills = job.skill_limit.map(it => "Up to {it.with_noun("skill", "skills")}")
+    else "No limit on skills"
+  requests = job.request_limit.map(it => "Up to {it.with_noun("open request", "open requests")}")
+    else "No limit on open requests"
+  "{skills} per request · {requests} per colleague"
 }
