@@ -35,12 +35,19 @@ export mutation ask(
   }
 
   filed = access.managed_scorecards(db, user, candidate_id)
+  newcomers = seats.filter(seat => not db.requests.has((candidate_id, seat.person_id)))
   for seat in seats {
     check_seat(db, job, filed, seat)
     earlier = db.requests.get((candidate_id, seat.person_id))
     skills = countable_among(job, filed, seat.person_id, (earlier?.skills else []) + seat.skills)
+    check_skill_limit(job, db.name_of(seat.person_id), earlier?.skills else [], skills)
     db.requests.put((candidate_id, seat.person_id), Request { skills, due: due else earlier?.due })
     if earlier?.skills != skills { request_mail.enqueue(edit tx, candidate_id, seat.person_id) }
+  }
+
+  // A refusal undoes all of the above, including the mail.
+  for seat in newcomers {
+    check_request_limit(db, candidate.job_id, job, seat.person_id)
   }
 }
 
@@ -177,5 +184,23 @@ fn check_seat(db: State, job: Job, filed: [Scorecard], seat: Seat) {
     if coverage.weight_of(skill, filed, seat.person_id) is :echo {
       fail calls.invalid("{person} can see a qualified mark for {name}, so theirs wouldn't count.")
     }
+  }
+}
+
+// A request that was made under a higher limit can stay as it is, and get a new due date.
+fn check_skill_limit(job: Job, person: Str, earlier: [SkillName], skills: [SkillName]) {
+  limit = job.details.skill_limit else return
+  if skills.size > limit and skills.any(name => not earlier.has(name)) {
+    most = limit.with_noun("skill", "skills")
+    fail calls.invalid("That would take {person} over this job's limit of {most} in one request.")
+  }
+}
+
+// `db` already has the new request.
+fn check_request_limit(db: State, job_id: Str, job: Job, person_id: Str) {
+  limit = job.details.request_limit else return
+  if db.requests_held(job_id, person_id) > limit {
+    most = limit.with_noun("open request", "open requests")
+    fail calls.invalid("That would take {db.name_of(person_id)} over this job's limit of {most}.")
   }
 }

@@ -2,7 +2,8 @@ import tasks
 import test_tabs { css }
 import server/scenarios { checkpoint, wait }
 import ./main { play }
-import ./team { Member, asking, filing, hiring_team, two_skill_team }
+import ./jobs
+import ./team { Member, Team, asking, filing, hiring_team, senior_team, two_skill_team }
 import ./scorecards
 
 with scenarios
@@ -132,5 +133,79 @@ test "an interviewer is mailed a link once, with nothing about the candidate" {
     [sent] = since.outgoing_calls("MAIL bo@example.com") else panic("expected one mail")
     expect sent.body.contains("https://app.example/candidates/{kim}")
     expect not sent.body.contains("Kim") and not sent.body.contains("Design")
+  })
+}
+
+// ## Limits
+
+const over_one_skill = "That would take ann over this job's limit of 1 skill in one request."
+const over_one_request = "That would take ann over this job's limit of 1 open request."
+
+test "asking for too many skills is refused whole, though any number can be filed" {
+  play(() => {
+    (team, kim, _) = senior_team()
+    team.edit_job(job => { job.skill_limit = 1 })
+    since = checkpoint()
+    var seats: List<Seat> = [Seat { person_id: team.bo.id, skills: ["Coding"] }]
+    for skills in ["Design", "Writing"].chunks(each(1, 2)) {
+      seats.push(Seat { person_id: team.ann.id, skills: skills.map(it => Text(it)) })
+    }
+
+    expect team.mia.refusal(Server.requests.ask(kim, seats, none)) == over_one_skill
+    wait(1m)
+    expect asked_of(team.bo, kim) == "nothing" and since.outgoing_calls("MAIL").is_empty()
+
+    team.mia.send(asking(kim, team.ann, "Writing writing"))
+    expect team.mia.refusal(asking(kim, team.ann, "Design")) == over_one_skill
+    team.ann.send(filing(kim, "+Coding +Design +Writing"))
+    expect team.options(kim).basis.tallies.map(it => it.label()) == ["Passed", "Passed", "Passed"]
+  })
+}
+
+test "the limit on requests counts one job's open requests" {
+  play(() => {
+    (team, kim, lee) = senior_team()
+    team.edit_job(job => { job.request_limit = 1 })
+    team.mia.send(asking(kim, team.ann, "Writing"))
+    team.mia.send(asking(kim, team.ann, "Design"))
+    expect team.mia.refusal(asking(lee, team.ann, "Writing")) == over_one_request
+
+    other = Team { ..team, job: team.mia.send(Server.jobs.open(team.details())) }
+    team.mia.send(asking(other.add_candidate("Pat"), team.ann, "Writing"))
+    team.ann.send(filing(kim, "+Writing"))
+    team.mia.send(asking(lee, team.ann, "Writing"))
+  })
+}
+
+test "of two requests that race for someone's last place, just one is taken" {
+  play(() => {
+    (team, kim, lee) = senior_team()
+    team.edit_job(job => { job.request_limit = 1 })
+    racers = [asking(kim, team.ann, "Writing"), asking(lee, team.ann, "Writing")]
+    simulate(only: [], () => {
+      refusals = tasks.map_index(2, at => team.mia.refusal(racers[at]))
+      expect refusals.sorted() == ["", over_one_request]
+    })
+
+    expect [asked_of(team.ann, kim), asked_of(team.ann, lee)].sorted() == ["Writing", "nothing"]
+  })
+}
+
+test "lowering the limits leaves requests alone, but they can't grow" {
+  play(() => {
+    (team, kim, lee) = senior_team()
+    team.mia.send(asking(kim, team.ann, "Coding Design Writing"))
+    team.mia.send(asking(lee, team.ann, "Writing"))
+    team.edit_job(job => { (job.skill_limit, job.request_limit) = (1, 1) })
+    scenarios.kill()
+    scenarios.start([])
+    expect asked_of(team.ann, kim) == "Coding Design Writing"
+      and asked_of(team.ann, lee) == "Writing"
+    expect team.mia.refusal(asking(lee, team.ann, "Design")) == over_one_skill
+
+    // Neither of these adds anything beyond a limit.
+    team.mia.send(asking(kim, team.ann, "Design", due: "2027-03-09"))
+    team.edit_job(job => { job.skill_limit = 2 })
+    team.mia.send(asking(lee, team.ann, "Design"))
   })
 }

@@ -91,6 +91,12 @@ pub State is saved_state.Stored {
 
     kept_own_requests = tx.keeps_rule("only a job's manager asks for an interview", own_requests)
     proved require kept_own_requests
+
+    in_limits =
+      requests.all_changes(before.requests, (key, was, now) => after.fits_limits(key, was, now))
+    kept_in_limits =
+      tx.keeps_rule("no request is made or enlarged beyond its job's limits", in_limits)
+    proved require kept_in_limits
   }
 
   // This is also tested on all the saved rows when a new release starts.
@@ -235,7 +241,19 @@ fn marks_each_skill_once(user_id: Str, filed: [Scorecard]) -> Bool {
 fn asks_nothing_new(was: Request?, now: Request?) -> Bool {
   request = now else return true
   earlier = was else return false
-  request.due == earlier.due and request.skills.all(name => {
-    earlier.skills.any(it => unicode.name_key(it) == unicode.name_key(name))
-  })
+  request.due == earlier.due and adds_no_skill(earlier.skills, request)
+}
+
+fn adds_no_skill(earlier: [SkillName], request: Request) -> Bool {
+  request.skills.all(name => earlier.any(it => unicode.name_key(it) == unicode.name_key(name)))
+}
+
+fn State.fits_limits(self, key: (Text, Text), was: Request?, now: Request?) -> Bool {
+  request = now else return true
+  job_id = @job_id_of(key.0) else return true
+  job = @jobs.get(job_id)?.details else return true
+  is_too_long = job.skill_limit is some(most) and request.skills.size > most
+  if is_too_long and not adds_no_skill(was?.skills else [], request) { return false }
+  limit = job.request_limit else return true
+  was is not none or @requests_held(job_id, key.1) <= limit
 }

@@ -7,7 +7,7 @@ import server/members
 import server/private_rows { Private }
 import server/saved_state { Tx }
 import server/store
-import ../share/job_details { Skill }
+import ../share/job_details { Skill, SkillName }
 import ../share/roles { Role }
 import ./decision_records
 import ./records {
@@ -58,6 +58,18 @@ pub fn State.offers_for(self, job_id: Str) -> Int {
 
 pub spec fn State.offer_holders(self, job_id: Str) -> SpecMap<Text, Candidate> {
   @candidates.contents().filter((_, it) => it.job_id == job_id and it.stage is :offered | :hired)
+}
+
+pub fn State.job_id_of(self, candidate_id: Str) -> Text? {
+  @candidates.read(candidate_id, it => copy it.job_id)
+}
+
+// Counts someone's open requests for one job.
+pub fn State.requests_held(self, job_id: Str, person_id: Str) -> Int {
+  @requests
+    .all_with_key(it => it.interviewer, person_id)
+    .keys()
+    .count(key => @job_id_of(key.0) == job_id)
 }
 
 pub fn State.record_decision(

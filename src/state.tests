@@ -320,3 +320,33 @@ test "anyone else's change can only shorten a request" {
   expect broken_rule("ann", before, db => db.requests.put(("kim", "bo"), other))
     .contains("asks for")
 }
+
+fn ask_bo(edit db: State, candidate_id: Str, take skills: List<SkillName>) {
+  db.requests.put((candidate_id, "bo"), Request { skills, due: none })
+}
+
+test "no request is made or enlarged beyond its job's limit on skills" {
+  rule = "no request is made or enlarged beyond its job's limits"
+  var before = sample_state()
+  edit_job(edit before, job => { job.details.skill_limit = 1 })
+  expect broken_rule("mia", before, db => ask_bo(edit db, "kim", ["Coding"])) == ""
+  expect broken_rule("mia", before, db => ask_bo(edit db, "kim", ["Coding", "Design"])) == rule
+
+  ask_bo(edit before, "kim", ["Coding", "Design", "Golf"])
+  expect broken_rule("mia", before, db => ask_bo(edit db, "kim", ["Coding", "Design"])) == ""
+  expect broken_rule("mia", before, db => ask_bo(edit db, "kim", ["Coding", "Chess"])) == rule
+}
+
+test "no request is made beyond its job's limit on requests" {
+  var before = sample_state()
+  edit_job(edit before, job => { job.details.request_limit = 1 })
+  before.candidates.put("lee", sample_candidate())
+  before.candidates.put("pat", Candidate { ..sample_candidate(), job_id: "job2" })
+  ask_bo(edit before, "pat", ["Coding"])
+  expect broken_rule("mia", before, db => ask_bo(edit db, "kim", ["Coding"])) == ""
+
+  ask_bo(edit before, "lee", ["Coding"])
+  expect broken_rule("mia", before, db => ask_bo(edit db, "kim", ["Coding"])).contains("limits")
+  ask_bo(edit before, "kim", ["Coding"])
+  expect broken_rule("mia", before, db => ask_bo(edit db, "kim", ["Coding", "Design"])) == ""
+}

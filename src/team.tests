@@ -61,6 +61,19 @@ pub fn two_skill_team() -> Team {
   team
 }
 
+// The same people, on a job for Coding (ann, bo), Design (ann, cy) and Writing (ann). It comes with
+// the ids of its candidates, Kim and Lee.
+pub fn senior_team() -> (Team, Text, Text) {
+  team = hiring_team()
+  team.edit_job(job => {
+    job.skills[0].judge_ids = [team.ann.id, team.bo.id]
+    job.skills[1].judge_ids = [team.ann.id, team.cy.id]
+    job.skills[2].judge_ids = [team.ann.id]
+  })
+
+  (team, team.add_candidate("Kim"), team.add_candidate("Lee"))
+}
+
 pub fn Team.details(self) -> JobDetails { @mia.send(Server.jobs.one(@job)).details }
 
 pub fn Team.edit_job(self, change: fn(edit JobDetails)) {
