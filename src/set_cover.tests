@@ -40,3 +40,56 @@ test "no other team is better" (drawn: [(u8, u8, Bool, u8); 7]) {
     if covered_by(team) == covered_by(helpers) { expect plain_cost(chosen) <= plain_cost(team) }
   }
 }
+
+// ## With too little room
+
+fn with_room(room: Size, skills: u16) -> Helper { Helper { ..free(skills), room } }
+
+test "nobody is seated twice, or without any room" {
+  expect smallest([with_room(2, 0b1111), with_room(0, 0b1111), free(0b0001), free(0b0010)])
+    == [0, 2, 3]
+  expect smallest([with_room(0, 0b11), free(0b01)]) == [1]
+}
+
+test "twelve skills go to as few people as have room for them" {
+  room = each(1..=12)
+  expect smallest(List.filled(50, with_room(room, 0xfff))).size == 12.ceil_div(room)
+}
+
+// By Hall's theorem, what's left out is the most by which any of the skills outnumber the room of
+// those who can take them.
+fn most_covered(team: [Helper], among: u16) -> Int {
+  var left_out = 0
+  for subset in 0..=among {
+    if (subset & among) != subset { continue }
+    room = team.sum(it => if (it.skills & subset) == 0 { 0 } else { Int(it.room) })
+    left_out = max(left_out, subset.count_ones() - room)
+  }
+
+  among.count_ones() - left_out
+}
+
+fn plain_rank(team: [Helper], urgent: u16) -> (Int, Int, (Int, Int, Int)) {
+  (-most_covered(team, urgent), -most_covered(team, 0x7f), plain_cost(team))
+}
+
+test "no other team covers more within its room, or is better" (
+  drawn: [(u8, u8, Bool, u8); 6],
+  bits: u8,
+) {
+  urgent = u16(bits & 0x7f)
+  helpers = drawn.map(((skills, room, has_seen_marks, workload)) => Helper {
+    skills: skills & 0x7f,
+    has_seen_marks,
+    workload,
+    room: room % 4,
+  })
+
+  chosen = smallest(helpers, urgent: urgent)
+  expect Set.of(chosen).size == chosen.size
+  rank = plain_rank(chosen.map(at => helpers[at]), urgent)
+  for subset in 0..64 {
+    team = List.filled_by(6, at => at).filter(at => ((subset >> at) & 1) == 1)
+    expect rank <= plain_rank(team.map(at => helpers[at]), urgent)
+  }
+}
