@@ -1,87 +1,83 @@
 // Chooses who should follow up on a candidate's untested and disputed skills.
-import ../share/job_details { Skill }
+import ../share/job_details { Skill, max_skills }
 import ./coverage { would_count }
 import ./records { Scorecard, has_filed }
 import ./set_cover { Helper }
+import ./sharing { Taker, load }
 
-// Someone who can take an interview. `workload` is how many they've been asked for.
-pub data Interviewer { id: Text, workload: Int }
+// Someone who can take an interview. `workload` is how many they've been asked for, and `room` is
+// how many more of this candidate's skills the job's limits let them be asked for.
+pub data Interviewer { id: Text, workload: Int, room: Size = max_skills }
 
 // Returns the id of whoever should test each skill, or none where nobody can.
 pub fn assign(skills: [Skill], filed: [Scorecard], available: [Interviewer]) -> List<Text?> {
+  proved require every one in available {
+    every other in available { one.id != other.id or one.room == other.room }
+  }
+
   claim result.size == skills.size
+  claim every person in available { load(result, person.id) <= person.room }
 
   // Each person is available, and their mark would count. A skill is left without anyone only if
-  // there's no such person.
+  // there's no such person with room left.
   claim every at in 0..skills.size {
     if result[at] is some(id) {
       would_count(skills[at], filed, id) and any person in available { person.id == id }
     } else {
-      every person in available { not would_count(skills[at], filed, person.id) }
-    }
-  }
-
-  // No skill is judged by someone who has seen the marks, if one of the panel could judge it blind.
-  claim every at in 0..skills.size {
-    every seat in result {
-      if result[at] is some(id) and has_filed(filed, id) and seat is some(other) {
-        has_filed(filed, other) or not skills[at].judge_ids.has(other)
+      every person in available {
+        not would_count(skills[at], filed, person.id) or load(result, person.id) >= person.room
       }
     }
   }
 
-  chosen = shortest_panel(skills, filed, available)
-  skills.map(skill => pick(skill, filed, available, chosen))
-}
-
-fn eligible(skill: Skill, filed: [Scorecard], available: [Interviewer]) -> List<Interviewer> {
-  voters = coverage.voters(skill, filed)
-  available.filter(person => voters.has(person.id))
-}
-
-// If several of the panel could test a skill, it goes to one who hasn't seen the marks.
-fn pick(
-  skill: Skill,
-  filed: [Scorecard],
-  available: [Interviewer],
-  chosen: [Interviewer],
-) -> Text? {
-  claim if result is some(id) {
-    would_count(skill, filed, id)
-      and any person in available { person.id == id and chosen.has(person) }
-  } else {
-    every person in available { not would_count(skill, filed, person.id) }
-  }
-
-  claim every person in available {
-    if chosen.has(person) and skill.judge_ids.has(person.id) and not has_filed(filed, person.id) {
-      result is some(id) and not has_filed(filed, id)
+  // No skill is judged by someone who has seen the marks, if one of the panel has room to judge it
+  // blind.
+  claim every at in 0..skills.size {
+    every other in available {
+      if result[at] is some(id) and has_filed(filed, id) and result.has(other.id) {
+        has_filed(filed, other.id)
+          or not skills[at].judge_ids.has(other.id)
+          or load(result, other.id) >= other.room
+      }
     }
   }
 
-  able = eligible(skill, filed, available)
-  if able.is_empty() { return none }
-  seated = able.filter(person => chosen.has(person))
-  best = seated.first_where(person => not has_filed(filed, person.id))
-    else seated.first()
-    else panic("a panel covers every skill that someone can test")
-  best.id
-}
-
-fn shortest_panel(
-  skills: [Skill],
-  filed: [Scorecard],
-  available: [Interviewer],
-) -> List<Interviewer> {
-  by_skill = skills.map(skill => eligible(skill, filed, available))
-  helpers = available.map(person => {
-    var bits: u16 = 0
-    for at, able in by_skill {
-      if able.has(person) { bits |= u16(1) << at }
-    }
-
-    Helper { skills: bits, has_seen_marks: has_filed(filed, person.id), workload: person.workload }
+  voters = skills.map(skill => coverage.voters(skill, filed))
+  takers = available.map(person => Taker {
+    id: person.id,
+    can_take: voters.map(ids => ids.has(person.id)),
+    room: person.room,
+    has_seen_marks: has_filed(filed, person.id),
   })
 
-  set_cover.smallest(helpers).map(at => available[at])
+  is_untested = skills.map(skill => coverage.tally_of(skill, filed).standing() is :untested)
+  chosen = shortest_panel(available, takers, is_untested)
+  given = sharing.share(takers.filter(it => chosen.has(it.id)), is_untested)
+  for at, holder in given {
+    if holder is none and takers.any(it => it.can_take[at] and not it.is_full(given)) {
+      panic("a panel covers every skill that someone has room to test")
+    }
+  }
+
+  given
+}
+
+fn shortest_panel(available: [Interviewer], takers: [Taker], is_untested: [Bool]) -> List<Text> {
+  helpers = List.filled_by(takers.size, at => Helper {
+    skills: as_bits(takers[at].can_take),
+    has_seen_marks: takers[at].has_seen_marks,
+    workload: available[at].workload,
+    room: takers[at].room,
+  })
+
+  set_cover.smallest(helpers, urgent: as_bits(is_untested)).map(at => takers[at].id)
+}
+
+fn as_bits(answers: [Bool]) -> u16 {
+  var bits: u16 = 0
+  for at, is_set in answers {
+    if is_set { bits |= u16(1) << at }
+  }
+
+  bits
 }

@@ -36,6 +36,30 @@ test "a skill that nobody can add a mark to doesn't hold up the rest" {
   expect panel_for([design], [], []) == "nobody" and panel_for([], []) == ""
 }
 
+// The same, for people with nothing to do, who each have this much room.
+fn panel_within(skills: [Skill], filed: [Scorecard], rooms: [Size]) -> Text {
+  ids: List<Text> = ["ann", "bo", "cy", "di"]
+  available =
+    List.filled_by(rooms.size, at => Interviewer { id: ids[at], workload: 0, room: rooms[at] })
+  assign(skills, filed, available).map(id => Text(id else "nobody")).join(" ")
+}
+
+test "a skill moves to someone else to make room for another" {
+  expect panel_within([coding, design], [], [0, 1, 0, 1]) == "di bo"
+}
+
+test "an untested skill gets the last place before a disputed one" {
+  filed = [card("ann", "+Coding"), card("di", "-Coding")]
+  expect panel_within([coding, design], filed, [1, 1]) == "nobody bo"
+}
+
+test "a skill moves between two who haven't seen the marks, so that one more is judged blind" {
+  judges = ["ann bo", "ann", "ann cy", "bo", "cy"]
+  skills =
+    judges.map(ids => Skill { id: 0, name: ids, judge_ids: ids.words().list().map(it => Text(it)) })
+  expect panel_within(skills, [card("cy", "+Speaking")], [2, 2, 2]) == "bo ann ann bo cy"
+}
+
 // ## Against every other panel
 
 // What one person has to do with one skill.
@@ -59,11 +83,11 @@ fn cost(people: [Colleague], panel: [Int]) -> (Int, Int, Int) {
 }
 
 // People and skills are named by their positions.
-fn assigned_among(people: [Colleague]) -> List<Int?> {
+fn assigned_among(people: [Colleague], rooms: [Size]) -> List<Int?> {
   var skills = List.filled_by(3, id => Skill { id, name: "{id}" })
   var filed = List<Scorecard>(), available = List<Interviewer>()
   for who, person in people {
-    available.push(Interviewer { id: "{who}", workload: person.workload })
+    available.push(Interviewer { id: "{who}", workload: person.workload, room: rooms[who] })
     if person.has_filed_before { filed.push(card("{who}", "+Speaking")) }
     for at, part in person.parts {
       if part is not :unqualified { skills[at].judge_ids.push("{who}") }
@@ -77,7 +101,7 @@ fn assigned_among(people: [Colleague]) -> List<Int?> {
 }
 
 test "no other panel is shorter, or has people whom it should prefer" (people: [Colleague; 5]) {
-  assigned = assigned_among(people)
+  assigned = assigned_among(people, [3, 3, 3, 3, 3])
   for skill, seat in assigned {
     may_test = allowed(people, skill)
     expect if seat is some(who) { may_test.has(who) } else { may_test.is_empty() }
@@ -92,5 +116,45 @@ test "no other panel is shorter, or has people whom it should prefer" (people: [
     })
 
     if will_do { expect cost(people, panel) <= cost(people, rival) }
+  }
+}
+
+fn fits(people: [Colleague], rooms: [Size], seats: [Int?]) -> Bool {
+  [0, 1, 2].all(skill => {
+    who = seats[skill] else return true
+    allowed(people, skill).has(who) and seats.count(it => it == who) <= rooms[who]
+  })
+}
+
+// What NOTES.md wants of a panel, in its order. Less is better.
+fn rank(people: [Colleague], seats: [Int?]) -> (Int, Int, (Int, Int, Int), Int) {
+  left_out = [0, 1, 2].filter(skill => seats[skill] is none)
+  (
+    left_out.count(skill => not people.any(it => it.parts[skill] is :marked(_))),
+    left_out.size,
+    cost(people, [0, 1, 2, 3, 4].filter(who => seats.has(who))),
+    seats.count(seat => seat is some(who) and people[who].has_seen_marks()),
+  )
+}
+
+test "no other way of giving out the skills within the limits is better" (
+  drawn: [(Colleague, u8); 5],
+) {
+  // Only the first two have marked anything, or few skills would have anyone left to judge them.
+  var people = drawn.map(it => it.0)
+  for edit person in people[2..] {
+    for edit part in person.parts {
+      if part is :marked(_) { part = :qualified }
+    }
+  }
+
+  rooms = drawn.map(it => Size(it.1 % 3))
+  assigned = assigned_among(people, rooms)
+  expect fits(people, rooms, assigned)
+
+  choices: List<Int?> = [none, 0, 1, 2, 3, 4]
+  for number in 0..216 {
+    rival = [choices[number % 6], choices[number / 6 % 6], choices[number / 36]]
+    if fits(people, rooms, rival) { expect rank(people, assigned) <= rank(people, rival) }
   }
 }

@@ -109,6 +109,8 @@ fn widest(best: [Team?], urgent: u16) -> Team {
 // Offers `team` for `covered`, plus each way of filling `room` from `choices`. Taking fewer would
 // never make for a better team.
 fn try_each_share(edit best: List<Team?>, team: Team, covered: u16, choices: u16, room: Int) {
+  claim terminates
+
   if 0 < room < choices.count_ones() {
     var left = choices
     while left.count_ones() >= room {
