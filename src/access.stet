@@ -187,14 +187,21 @@ pub fn requests_for(db: State, user: User, candidate_id: Str) -> List<(Text, Req
   db.requests.all().under(candidate_id).to_list().map(((key, request)) => (key.1, request))
 }
 
-// How many interviews each person has been asked for, by their id.
-pub type Workloads = Map<Text, Int>
+// How many interviews each person has been asked for.
+pub data Workloads {
+  in_all: Map<Text, Int> = Map(),  // by their id
+  by_job: Map<(Text?, Text), Int> = Map(),  // by the job's id and theirs
+}
 
 // This leaves out the jobs that the user interviews for, or they could tell who had been asked
 // there by watching a panel of their own. It reads every open request, so call it once in a query.
 pub fn workloads(db: State, user: User) -> Workloads {
-  if user.role < Role.manager.rank { return Map() }
-  count_by_person(countable_requests(db, user))
+  if user.role < Role.manager.rank { return Workloads {} }
+  keys = countable_requests(db, user)
+  Workloads {
+    in_all: count_each(keys.map(key => key.1)),
+    by_job: count_each(keys.map(key => (db.job_id_of(key.0), key.1))),
+  }
 }
 
 pub fn countable_requests(db: State, user: User) -> List<(Text, Text)> {
@@ -207,12 +214,12 @@ pub fn countable_requests(db: State, user: User) -> List<(Text, Text)> {
 }
 
 fn interviews(db: State, user: User, candidate_id: Str) -> Bool {
-  job_id = db.candidates.read(candidate_id, it => copy it.job_id) else return false
+  job_id = db.job_id_of(candidate_id) else return false
   db.jobs.read(job_id, job => job.details.has_judge(user.id)) == true
 }
 
-fn count_by_person(request_keys: [(Text, Text)]) -> Workloads {
-  var counts = Map<Text, Int>()
-  for (_, person_id) in request_keys { counts.get_or_insert(person_id, 0) += 1 }
+fn count_each<T: Key + Copy + Owned>(items: [T]) -> Map<T, Int> {
+  var counts = Map<T, Int>()
+  for item in items { counts.get_or_insert(item, 0) += 1 }
   counts
 }

@@ -127,7 +127,10 @@ fn for_manager(take common: Card, interviews: Plan?) -> Card {
 // A tie that nobody is left to break is the manager's to decide, but an untested skill can't be.
 fn lane_for(plan: Plan, tallies: [Tally]) -> Lane {
   is_stuck = plan.unstaffed.any(name => skills_with(tallies, :untested).has(name))
-  if is_stuck or not plan.suggested.is_empty() { return :needs_panel }
+  if is_stuck or not plan.suggested.is_empty() or not plan.held_up.is_empty() {
+    return :needs_panel
+  }
+
   if plan.awaited.is_empty() { :ready } else { :waiting }
 }
 

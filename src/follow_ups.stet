@@ -1,7 +1,7 @@
 // A manager's view of a candidate's interviews: who has been asked, and who should be.
 import time
 import server/backend { User }
-import ../share/job_details { Skill, SkillName }
+import ../share/job_details { Skill, SkillName, max_skills }
 import ./access { Workloads }
 import ./coverage
 import ./panel { Interviewer }
@@ -21,7 +21,8 @@ pub data Panelist {
 pub data Plan {
   awaited: List<Awaited>,
   suggested: List<Panelist>,   // for the open skills that nobody has been asked to test
-  unstaffed: List<SkillName>,  // those of them that nobody is left to judge
+  held_up: List<SkillName>,    // those of them that would get someone if there were no limits
+  unstaffed: List<SkillName>,  // those that nobody is left to judge
   askable: List<Panelist>,     // everyone whose mark would count, with the skills where it would
 }
 
@@ -49,7 +50,34 @@ pub fn plan_for(db: State, user: User, candidate_id: Str, workloads: Workloads) 
   if candidate.stage is not :interviewing { return none }
 
   awaited = with_names(db, access.requests_for(db, user, candidate_id))
-  make_plan(db, job, access.managed_scorecards(db, user, candidate_id), workloads, awaited)
+  everyone = interviewers(db, candidate.job_id, job, workloads, awaited)
+  make_plan(db, job, access.managed_scorecards(db, user, candidate_id), everyone, awaited)
+}
+
+fn interviewers(
+  db: State,
+  job_id: Text,
+  job: Job,
+  workloads: Workloads,
+  awaited: [Awaited],
+) -> List<Interviewer> {
+  job.details.judge_ids().filter(id => db.is_available(id)).map(id => Interviewer {
+    id,
+    workload: workloads.in_all.get(id) else 0,
+    room: room_left(
+      job,
+      workloads.by_job.get((job_id, id)) else 0,
+      awaited.first_where(it => it.person_id == id)?.skills.size,
+    ),
+  })
+}
+
+// How many more of a candidate's skills someone can be asked for. They hold `held` of the job's
+// requests, and `asked` is the number of skills in the one for this candidate, if they have one.
+fn room_left(job: Job, held: Int, asked: Size?) -> Size {
+  if asked is none and job.details.request_limit is some(most) and held >= most { return 0 }
+  limit = job.details.skill_limit else return max_skills
+  max(limit - (asked else 0), 0)  // The limit may have been lowered since they were asked.
 }
 
 fn with_names(db: State, asked: [(Text, Request)]) -> List<Awaited> {
@@ -62,7 +90,7 @@ fn make_plan(
   db: State,
   job: Job,
   filed: [Scorecard],
-  workloads: Workloads,
+  everyone: [Interviewer],
   take awaited: List<Awaited>,
 ) -> Plan {
   claim result.awaited == old awaited
@@ -70,16 +98,20 @@ fn make_plan(
   claim suggests_only_the_able(result, db, job, filed)
   claim gives_up_only_when_stuck(result, db, job, filed)
 
-  everyone = job.details.judge_ids()
-    .filter(id => db.is_available(id))
-    .map(id => Interviewer { id, workload: workloads.get(id) else 0 })
   open = job.details.skills.filter(skill => needs_someone(skill, filed, awaited))
-  assigned = panel.assign(open, filed, everyone)
+  staffable = open.filter(skill => has_anyone(skill, filed, everyone))
+  unstaffed = open.filter(skill => not has_anyone(skill, filed, everyone)).map(skill => skill.name)
+  assigned = panel.assign(staffable, filed, everyone)
 
-  suggested = everyone.filter_map(it => panelist(db, filed, it, given_to(it.id, open, assigned)))
+  suggested =
+    everyone.filter_map(it => panelist(db, filed, it, given_to(it.id, staffable, assigned)))
   voters = job.details.skills.map(skill => (skill.name, coverage.voters(skill, filed)))
   askable = everyone.filter_map(it => panelist(db, filed, it, markable_by(it.id, voters)))
-  Plan { awaited, suggested, unstaffed: given_to(none, open, assigned), askable }
+  Plan { awaited, suggested, held_up: given_to(none, staffable, assigned), unstaffed, askable }
+}
+
+fn has_anyone(skill: Skill, filed: [Scorecard], people: [Interviewer]) -> Bool {
+  coverage.voters(skill, filed).any(id => people.any(it => it.id == id))
 }
 
 fn needs_someone(skill: Skill, filed: [Scorecard], awaited: [Awaited]) -> Bool {
@@ -140,11 +172,13 @@ spec fn is_sound(made: Plan, db: State, user: User, candidate_id: Str) -> Bool {
     }
 }
 
-// Every untested or disputed skill is awaited, suggested, or reported as having nobody to judge it.
+// Every untested or disputed skill is awaited, suggested, held up by the limits, or reported as
+// having nobody to judge it.
 spec fn leaves_no_gap(made: Plan, job: Job, filed: [Scorecard]) -> Bool {
   every skill in job.details.skills {
     if is_open(skill, filed) {
       made.unstaffed.has(skill.name)
+        or made.held_up.has(skill.name)
         or (any it in made.awaited { it.skills.has(skill.name) })
         or (any it in made.suggested { it.skills.has(skill.name) })
     }

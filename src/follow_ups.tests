@@ -3,7 +3,8 @@ import server/scenarios { wait }
 import ./account { signed_in }
 import ./main { play }
 import ./results { tie_for_cy }
-import ./team { Member, asking, filing, hiring_team }
+import ./jobs
+import ./team { Member, Team, asking, filing, hiring_team, senior_team }
 import ./people
 
 with scenarios
@@ -156,5 +157,75 @@ test "someone who is away or has left isn't suggested, and can't be asked" with 
     tab.reload()
     expect suggested(tab) == ["cy", "Design"] and awaited(tab).is_empty()
     expect team.mia.refusal(asking(kim, team.bo, "Design")) == "bo isn't available."
+  })
+}
+
+// ## Limits
+
+test "a limit on skills spreads a panel out, and it can be asked as it stands" with test_tabs {
+  play(() => {
+    (team, kim, _) = senior_team()
+    expect team.panel(kim) == "ann Coding Design Writing"
+    team.edit_job(job => { job.skill_limit = 1 })
+    tab = team.mia.open_tab("/candidates/{kim}")
+    expect suggested(tab) == ["ann", "Writing", "bo", "Coding", "cy", "Design"]
+    tab.click("Ask this panel")
+    expect awaited(tab) == ["ann", "Writing", "bo", "Coding", "cy", "Design"]
+  })
+}
+
+test "someone at the limit on requests is suggested only where they already have one" {
+  play(() => {
+    (team, kim, lee) = senior_team()
+    team.edit_job(job => { job.request_limit = 1 })
+    team.mia.send(asking(kim, team.ann, "Writing"))
+    expect team.panel(kim) == "ann Coding Design"
+    expect team.panel(lee) == "bo Coding, cy Design, held up Writing"
+
+    other = Team { ..team, job: team.mia.send(Server.jobs.open(team.details())) }
+    team.mia.send(asking(other.add_candidate("Pat"), team.ann, "Writing"))
+    team.ann.send(filing(kim, "+Writing"))
+    expect team.panel(lee) == "ann Coding Design Writing"
+  })
+}
+
+test "a tie that's held up needs a panel, until nobody is left to judge it" with test_tabs {
+  play(() => {
+    (team, kim, _) = senior_team()
+    team.edit_job(job => {
+      job.skills[0].judge_ids.push(team.di.id)
+      job.skill_limit = 1
+    })
+
+    team.bo.send(filing(kim, "+Coding"))
+    team.di.send(filing(kim, "-Coding"))
+    team.cy.send(filing(kim, "+Design"))
+    expect team.panel(kim) == "ann Writing, held up Coding"
+    tab = team.mia.open_tab("/candidates/{kim}")
+    tab.click("Ask this panel")
+    expect awaited(tab) == ["ann", "Writing"] and suggested(tab).is_empty()
+    expect tab.has_text(css(".alert"), "Held up by the limits: Coding.")
+    tab.visit("/jobs/{team.job}")
+    expect tab.texts(css(".lane-needs_panel h3")) == ["Kim", "Lee"]
+
+    team.ann.send(filing(kim, "+Writing"))
+    expect team.panel(kim) == "nobody Coding"
+    tab.reload()
+    expect tab.texts(css(".lane-ready h3")) == ["Kim"]
+  })
+}
+
+test "a manager may decide while a tie is held up" with test_tabs {
+  play(() => {
+    team = hiring_team()
+    team.edit_job(job => { job.request_limit = 1 })
+    kim = team.add_candidate("Kim")
+    team.ann.send(filing(kim, "+Coding +Writing"))
+    team.bo.send(filing(kim, "-Coding +Design"))
+    team.mia.send(asking(team.add_candidate("Lee"), team.cy, "Design"))
+    tab = team.mia.open_tab("/candidates/{kim}")
+    expect tab.has_text(css(".panel p"), "Held up by the limits: Coding.")
+    expect not tab.is_visible("Nothing is untested or disputed.")
+    team.mia.send(team.deciding(kim, :offered))
   })
 }

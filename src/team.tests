@@ -15,6 +15,7 @@ import ../share/roles { Role }
 import ../share/stage { Stage }
 import ./account { signed_in }
 import ./decisions { Options }
+import ./follow_ups { Plan }
 import ./jobs
 import ./people { invited }
 import ./requests { Seat }
@@ -105,6 +106,19 @@ pub fn Team.make_cy_a_manager(self) -> Text {
 
 pub fn Team.options(self, candidate_id: Str) -> Options {
   @mia.send(Server.decisions.options(candidate_id)) else panic("Mia is the manager")
+}
+
+pub fn Team.plan(self, candidate_id: Str) -> Plan {
+  @mia.send(Server.follow_ups.plan(candidate_id)) else panic("interviews are open")
+}
+
+// Whom Mia's plan suggests, and what it leaves out, as in "bo Coding, held up Design Writing".
+pub fn Team.panel(self, candidate_id: Str) -> Text {
+  shown = @plan(candidate_id)
+  var parts = shown.suggested.map(it => "{it.name} {it.skills.join(" ")}")
+  if not shown.held_up.is_empty() { parts.push("held up {shown.held_up.join(" ")}") }
+  if not shown.unstaffed.is_empty() { parts.push("nobody {shown.unstaffed.join(" ")}") }
+  parts.join(", ")
 }
 
 // The call that moves a candidate on, from what Mia would see now.

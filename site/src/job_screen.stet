@@ -74,7 +74,7 @@ pub fn summary(job: ShownJob) -> Text {
   facts.filter(fact => not fact.is_blank()).join(" · ")
 }
 
-pub fn limits_of(job: JobDetails) -> Text {
+fn limits_of(job: JobDetails) -> Text {
   skills = job.skill_limit.map(it => "Up to {it.with_noun("skill", "skills")}")
     else "No limit on skills"
   requests = job.request_limit.map(it => "Up to {it.with_noun("open request", "open requests")}")

@@ -15,7 +15,7 @@ pub view PanelCard(candidate_id: Text, plan: Plan) {
       <SuggestedPanel candidate_id={candidate_id} suggested={plan.suggested}/>
     } else if plan.awaited.is_empty() {
       <h2>"Follow-up"</h2>
-      if plan.unstaffed.is_empty() { <p class="muted">"Nothing is untested or disputed."</p> }
+      if plan.unstaffed.is_empty() and plan.held_up.is_empty() { <p class="muted">"Nothing is untested or disputed."</p> }
     }
     if not plan.awaited.is_empty() {
       <h2>"Waiting for"</h2>
@@ -24,6 +24,11 @@ pub view PanelCard(candidate_id: Text, plan: Plan) {
           <AwaitedRow candidate_id={candidate_id} awaited={awaited}/>
         }
       </ul>
+    }
+    if not plan.held_up.is_empty() {
+      <p class="alert warning">
+        "Held up by the limits: {locale.list(plan.held_up)}. Wait for a scorecard, cancel a request, or edit the job to raise its limits."
+      </p>
     }
     if not plan.unstaffed.is_empty() {
       <p class="alert warning">
