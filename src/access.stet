@@ -174,6 +174,10 @@ pub fn own_request(db: State, user: User, candidate_id: Str) -> Request? {
   db.requests.get((candidate_id, user.id))
 }
 
+pub fn own_request_keys(db: State, user: User) -> List<(Text, Text)> {
+  db.requests.all_with_key(it => it.interviewer, user.id).keys()
+}
+
 // Each comes with its interviewer's id.
 pub fn requests_for(db: State, user: User, candidate_id: Str) -> List<(Text, Request)> {
   claim succeeds == (managed_candidate(db, user, candidate_id) succeeds)

@@ -1,25 +1,41 @@
 // Signing in, and a user's own account.
 import calls { Edit }
-import server/backend { Password, Session, User }
+import server/backend { Password, Session, Tx, User }
 import ../share/profile { PersonName }
 import ../share/roles { Role }
+import ./access
 import ./records { Colleague }
+import ./requests
 import ./state { database, State }
 
 pub data Preferences { name: PersonName, is_away: Bool }
-pub data Me { id: Text, role: Role, preferences: Preferences }
+pub data Me { id: Text, role: Role, preferences: Preferences, open_requests: Int }
 
 export query me(user: User, db: State) -> Me {
   Colleague { name, is_away, .. } =
     db.colleagues.get(user.id) else panic("every account has a name")
-  Me { id: user.id, role: roles.with_rank(user.role), preferences: Preferences { name, is_away } }
+  Me {
+    id: user.id,
+    role: roles.with_rank(user.role),
+    preferences: Preferences { name, is_away },
+    open_requests: access.own_request_keys(db, user).size,
+  }
 }
 
-export mutation update(user: User, edit db: State, change: Edit<Preferences>) -> Preferences {
+export mutation update(
+  user: User,
+  edit db: State,
+  edit tx: Tx,
+  change: Edit<Preferences>,
+) -> Preferences {
   saved = me(user, db).preferences
   chosen = change.over(saved)
   if chosen.name != saved.name { check_name_is_free(db, user.id, chosen.name) }
   _ = db.colleagues.update(user.id, it => { (it.name, it.is_away) = (chosen.name, chosen.is_away) })
+  if chosen.is_away {
+    for key in access.own_request_keys(db, user) { requests.pull_out(edit db, edit tx, key) }
+  }
+
   chosen
 }
 

@@ -1,13 +1,16 @@
-// Tells an interviewer that they've been asked. The mail has only a link, so that nothing about a
-// candidate is left in a mailbox.
+// Tells an interviewer that they've been asked, and a manager that someone whom they asked has
+// pulled out. Each mail has only a link, so that nothing about anyone is left in a mailbox.
 import error
 import json { Json }
 import smtp
 import server/jobs
 import server/mail
 import server/saved_state { Tx }
+import ../share/roles { Role }
 import ./mail_settings { Mailer }
 import ./state { database }
+
+// ## To an interviewer
 
 data Notice { candidate_id: Text, person_id: Text }
 Notice is Json { is_saved = true }
@@ -35,15 +38,56 @@ fn send(mailer: Mailer, site_url: Href, job: jobs.Job<Notice>) {
   if not database.state().requests.has((candidate_id, person_id)) { return }
 
   member = database.members().get(person_id) else return
-  address =
-    smtp.Address.parse_international(member.name) else fail jobs.give_up(error.other("bad address"))
   link: Href = "{site_url}/candidates/{candidate_id}"
+  deliver(
+    mailer,
+    job.idempotency_key,
+    member.name,
+    "You've been asked to interview a candidate",
+    "See who it is and which skills to test, and then file your scorecard:\n\n{link}\n",
+  )
+}
+
+// ## To a manager
+
+// Each job holds a candidate's id.
+data Endings {}
+Endings is jobs.Queue { name = "ended_requests" }
+
+pub fn enqueue_ending(edit tx: Tx, candidate_id: Str) {
+  Endings {}.add(edit tx, candidate_id, candidate_id)
+}
+
+pub fn send_endings() {
+  (mailer, site_url) = (mail_settings.mailer(), mail_settings.site_url()) catch _ { return }
+  Endings {}.run_calls(database, :one_peer, job => send_ending(mailer, site_url, job))
+}
+
+// It goes to whoever manages the candidate now, if anyone does.
+fn send_ending(mailer: Mailer, site_url: Href, job: jobs.Job<Text>) {
+  job_id = database.state().job_id_of(job.value) else return
+  manager_id = database.state().jobs.get(job_id)?.manager_id else return
+  member = database.members().get(manager_id) else return
+  if member.disabled or member.role < Role.manager.rank { return }
+
+  link: Href = "{site_url}/candidates/{job.value}"
+  deliver(
+    mailer,
+    job.idempotency_key,
+    member.name,
+    "A request for an interview has ended",
+    "A colleague can't do an interview for one of your jobs. See who else could:\n\n{link}\n",
+  )
+}
+
+fn deliver(mailer: Mailer, key: Str, to: Str, subject: Str, text: Str) {
+  address = smtp.Address.parse_international(to) else fail jobs.give_up(error.other("bad address"))
   message = smtp.Mail {
     sender: smtp.Mailbox { name: "Shortlist", address: mailer.sender },
     to: [smtp.Mailbox { name: "", address }],
-    subject: "You've been asked to interview a candidate",
-    text: "See who it is and which skills to test, and then file your scorecard:\n\n{link}\n",
+    subject,
+    text,
   }
 
-  jobs.require_sent(mail.try_send_smtp(mailer.relay, job.idempotency_key, message))
+  jobs.require_sent(mail.try_send_smtp(mailer.relay, key, message))
 }

@@ -56,8 +56,15 @@ export mutation cancel(user: User, edit db: State, candidate_id: Text, person_id
   db.requests.remove((candidate_id, person_id))
 }
 
-// An earlier release may have saved requests for marks that wouldn't count, so each start does
-// this.
+// For when an interviewer ends their own request without filing. The job's manager is mailed.
+pub fn pull_out(edit db: State, edit tx: Tx, key: (Text, Text)) {
+  if not db.requests.has(key) { return }
+  db.requests.remove(key)
+  request_mail.enqueue_ending(edit tx, key.0)
+}
+
+// An earlier release may have saved requests for marks that wouldn't count, or to people who are
+// away, so each start does this.
 pub fn trim_saved() {
   database.change(rules.no_caller(), (db, _) => trim_all(edit db))
 }
@@ -69,6 +76,10 @@ fn trim_all(edit db: State) {
     invariant only_shortens(old db, db)
 
     drop_outdated(edit db, job_id, job)
+  }
+
+  for key in db.requests.all().keys() {
+    if db.colleagues.get(key.1)?.is_away == true { db.requests.remove(key) }
   }
 }
 

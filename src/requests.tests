@@ -2,9 +2,12 @@ import tasks
 import test_tabs { css }
 import server/scenarios { checkpoint, wait }
 import ./main { play }
+import ./handover { giving }
 import ./jobs
-import ./team { Member, Team, asking, filing, hiring_team, senior_team, two_skill_team }
+import ./people
+import ./team { Member, Team, asking, filing, hiring_team, member, senior_team, two_skill_team }
 import ./scorecards
+import ./account
 
 with scenarios
 
@@ -207,5 +210,78 @@ test "lowering the limits leaves requests alone, but they can't grow" {
     team.mia.send(asking(kim, team.ann, "Design", due: "2027-03-09"))
     team.edit_job(job => { job.skill_limit = 2 })
     team.mia.send(asking(lee, team.ann, "Design"))
+  })
+}
+
+// ## Going away
+
+test "going away ends someone's requests, and coming back restores none" with test_tabs {
+  play(() => {
+    (team, kim, lee) = senior_team()
+    team.mia.send(asking(kim, team.ann, "Coding Design Writing"))
+    team.mia.send(asking(lee, team.ann, "Writing"))
+    team.edit_job(job => { (job.skill_limit, job.request_limit) = (1, 1) })
+    (tab, since) = (team.ann.open_tab("/account"), checkpoint())
+    tab.type("Name", "Ann")
+    tab.click("Save")
+    tab.click("I'm away")
+    expect tab.has_text(css(".alert.warning"), "Going away will end 2 requests")
+    tab.click("Save")
+    wait(1m)
+
+    links = since.outgoing_calls("MAIL mia@example.com").map(it => Text(it.body.lines()[2]))
+    expect links.sorted() == [kim, lee].map(id => "https://app.example/candidates/{id}")
+    for id in [kim, lee] {
+      expect team.panel(id) == "bo Coding, cy Design, nobody Writing"
+    }
+
+    tab.click("I'm away")
+    tab.click("Save")
+    expect tab.count(css(".alert")) == 0
+    tab.visit("/")
+    expect tab.is_visible("You're all caught up.")
+    for id in [kim, lee] { expect team.panel(id) == "Ann Writing, bo Coding, cy Design" }
+  })
+}
+
+test "each request's end is mailed to whoever manages its job now" {
+  play(() => {
+    (team, admin, max) = (hiring_team(), member("oz", :admin), member("max", :manager))
+    kim = team.add_candidate("Kim")
+    team.mia.send(asking(kim, team.bo, "Design"))
+    team.mia.send(asking(kim, team.di, "Writing"))
+    admin.send(giving(admin, max))
+    team.cy.send(asking(team.make_cy_a_manager(), team.bo, "Sauces"))
+    is_demoted = each(false, true)
+    if is_demoted { admin.send(Server.people.set_role(team.cy.id, :interviewer)) }
+
+    since = checkpoint()
+    expect team.bo.send(Server.account.me()).open_requests == 2
+    _ = team.bo.send(team.bo.setting_away(true))
+    wait(1m)
+    expect ["mia", "max", "cy"].map(
+      name => Int(since.outgoing_calls("MAIL {name}@example.com").size)
+    ) == [0, 1, if is_demoted { 0 } else { 1 }]
+    expect asked_of(team.di, kim) == "Writing"
+  })
+}
+
+test "a request that races with going away is either refused or ended" {
+  play(() => {
+    (team, kim, _) = senior_team()
+    leaving = team.ann.setting_away(true)
+    simulate(only: [], () => {
+      refusals = tasks.map_index(2, at => {
+        if at == 0 {
+          team.mia.refusal(asking(kim, team.ann, "Design"))
+        } else {
+          team.ann.refusal(leaving)
+        }
+      })
+
+      expect refusals[1] == ""
+    })
+
+    expect asked_of(team.ann, kim) == "nothing"
   })
 }

@@ -44,6 +44,7 @@ pub fn add(edit router: backend.Router) {
   router.background(() => account_mail.send_codes(database))
   router.background(() => account_mail.send_links(database))
   router.background(() => request_mail.send_all())
+  router.background(() => request_mail.send_endings())
 }
 
 // Says who sent each request.

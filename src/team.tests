@@ -13,7 +13,7 @@ import ../share/marks { Sheet, SheetLine }
 import ../share/profile { Profile }
 import ../share/roles { Role }
 import ../share/stage { Stage }
-import ./account { signed_in }
+import ./account { Preferences, signed_in }
 import ./decisions { Options }
 import ./follow_ups { Plan }
 import ./jobs
@@ -37,6 +37,11 @@ pub fn Member.open_tab(self, address: Str) -> BrowserTab { @client.open_tab(addr
 pub fn Member.refusal<T: Owned>(self, call: ExportCall<T>) -> Text {
   _ = @send(call) catch error { return "{error.message}" }
   ""
+}
+
+pub fn Member.setting_away(self, is_away: Bool) -> ExportCall<Preferences> {
+  saved = @send(Server.account.me()).preferences
+  Server.account.update(Edit.of(saved, Preferences { ..saved, is_away }))
 }
 
 pub fn hiring_team() -> Team {

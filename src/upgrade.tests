@@ -23,10 +23,14 @@ const repeats: [u8] = embed "../fixtures/old_store/state.repeats"
 
 // The scene is given the candidates' ids, in the order above.
 fn play_on_old_store(scene: fn(Team, [Text])) {
+  play_on_store([first_log, second_log, repeats], scene)
+}
+
+fn play_on_store(saved: [[u8]; 3], scene: fn(Team, [Text])) {
   files: [(Str, [u8])] = [
-    ("data/state.0", first_log),
-    ("data/state.1", second_log),
-    ("data/state.repeats", repeats),
+    ("data/state.0", saved[0]),
+    ("data/state.1", saved[1]),
+    ("data/state.repeats", saved[2]),
   ]
   play_on(files, () => {
     // Every scene's calls have the same idempotency keys, which a store remembers for a day.
@@ -89,5 +93,21 @@ test "an offer that replaces a saved one has a record" {
 test "a saved job has no limits" {
   play_on_old_store((team, _) => {
     expect team.details().skill_limit is none and team.details().request_limit is none
+  })
+}
+
+// ## A store from when going away left requests open
+// It has the same team, and Kim. Bo was asked for her Coding and Design, and Di for her Writing.
+// Then Bo went away.
+
+const away_first_log: [u8] = embed "../fixtures/away_store/state.0"
+const away_second_log: [u8] = embed "../fixtures/away_store/state.1"
+const away_repeats: [u8] = embed "../fixtures/away_store/state.repeats"
+
+test "someone who was saved as away is no longer awaited, and nobody is mailed" {
+  play_on_store([away_first_log, away_second_log, away_repeats], (team, ids) => {
+    expect team.plan(ids[0]).awaited.map(it => it.name) == ["di"]
+    expect team.panel(ids[0]) == "cy Coding Design"
+    expect scenarios.Checkpoint {}.outgoing_calls("MAIL").is_empty()
   })
 }

@@ -33,6 +33,11 @@ view PreferencesForm(me: Me) {
     <small class="muted">
       "While you're away, you won't be suggested or asked for new interviews."
     </small>
+    if me.open_requests > 0 {
+      <p class="alert" class.warning={@draft.is_away.value() == true}>
+        "Going away will end {me.open_requests.with_noun("request", "requests")} for you to interview. Coming back restores none."
+      </p>
+    }
     <button class="primary">"Save"</button>
   </form>
 }
