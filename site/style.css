@@ -75,6 +75,7 @@ main { overflow-wrap: break-word }
 .seats, .history { display: grid; gap: 0.85rem; margin: 0; padding: 0; list-style: none }
 .seats > li, .history > li { display: grid; margin: 0 }
 .seats > li > :not(:first-child) { margin-inline-start: 1.9rem }
+.opt-outs, .my-no { overflow-wrap: anywhere }
 .history { padding-top: 1rem; border-top: 1px solid var(--border) }
 .record { display: grid; gap: 0.6rem; margin-top: 0.5rem; padding-inline-start: 0.75rem; border-inline-start: 2px solid var(--border); font-size: 0.8125rem; overflow-wrap: anywhere }
 .record h3 { font-size: 0.875rem }

@@ -6,7 +6,7 @@ import server/private_rows
 import ../share/profile { Profile }
 import ../share/roles { Role }
 import ../share/stage { Stage }
-import ./records { Candidate, Decision, Job, RecordedSkill, Request, Scorecard }
+import ./records { Candidate, Decision, Job, OptOut, RecordedSkill, Request, Scorecard }
 import ./state { State }
 
 pub fn check_admin(rank: Int) {
@@ -193,7 +193,7 @@ pub fn requests_for(db: State, user: User, candidate_id: Str) -> List<(Text, Req
 
 // How many interviews each person has been asked for.
 pub data Workloads {
-  in_all: Map<Text, Int> = Map(),  // by their id
+  in_all: Map<Text, Int> = Map(),           // by their id
   by_job: Map<(Text?, Text), Int> = Map(),  // by the job's id and theirs
 }
 
@@ -226,4 +226,24 @@ fn count_each<T: Key + Copy + Owned>(items: [T]) -> Map<T, Int> {
   var counts = Map<T, Int>()
   for item in items { counts.get_or_insert(item, 0) += 1 }
   counts
+}
+
+// ## Saying no
+// A turn-down shows who was asked, and a reason may be personal.
+
+pub fn own_opt_out(db: State, user: User, candidate_id: Str) -> OptOut? {
+  db.opt_outs.get((candidate_id, user.id))
+}
+
+// Each comes with its interviewer's id.
+pub fn opt_outs_for(db: State, user: User, candidate_id: Str) -> List<(Text, OptOut)> {
+  claim succeeds == (managed_candidate(db, user, candidate_id) succeeds)
+  claim if succeeds {
+    result.strictly_sorted((a, b) => a.0 < b.0) and every it: (Text, OptOut) {
+      result.has(it) == (db.opt_outs.row((candidate_id, it.0)) == it.1)
+    }
+  }
+
+  _ = managed_candidate(db, user, candidate_id)
+  db.opt_outs.all().under(candidate_id).to_list().map(((key, opt_out)) => (key.1, opt_out))
 }

@@ -12,6 +12,7 @@ import ./jobs
 import ./candidates
 import ./decisions
 import ./closing
+import ./opt_outs
 
 // This fails if a user can see or change what's another's, or use what's only for a higher role. It
 // finds each export by itself.
@@ -42,7 +43,7 @@ test "an interviewer can't tell what a colleague's email address is" with scenar
 const only_for_managers = """
   /_calls/* except /_calls/account/* /_calls/reset/* /_calls/session /_calls/sign_out
   /_calls/jobs/one /_calls/board/* /_calls/candidates/one /_calls/results/of
-  /_calls/scorecards/* /_calls/decisions/options /_calls/follow_ups/plan
+  /_calls/scorecards/* /_calls/decisions/options /_calls/follow_ups/plan /_calls/opt_outs/*
   """
 
 const only_for_admins = """
@@ -54,9 +55,9 @@ const only_for_admins = """
 fn set_up_team(name: Str) -> Customer {
   (manager, judge) = (member(name, :manager), member("judge-{name}"))
   ((signed_out, absent_id), admin) = (invited("old-{name}"), signed_in("admin"))
+  set_up_job(name, manager, judge, Member { id: absent_id, client: signed_out })
   expect signed_out.post("/_calls/sign_out", "").status() == 204
   (leaver, leaver_id) = invited("left-{name}", :manager)
-  set_up_job(name, manager, judge, absent_id)
   Customer {
     people: [manager.client, judge.client],
     staff: [copy admin],
@@ -70,13 +71,15 @@ fn set_up_team(name: Str) -> Customer {
   }
 }
 
-fn set_up_job(name: Str, manager: Member, judge: Member, other_judge_id: Text) {
+fn set_up_job(name: Str, manager: Member, judge: Member, other_judge: Member) {
   skills =
-    [1, 2].map(id => Skill { id, name: "{name}-skill-{id}", judge_ids: [judge.id, other_judge_id] })
+    [1, 2].map(id => Skill { id, name: "{name}-skill-{id}", judge_ids: [judge.id, other_judge.id] })
   job = manager.send(Server.jobs.open(JobDetails { title: "{name}'s job", skills }))
   candidate = manager.send(Server.candidates.add(job, Profile { name: "{name}'s candidate" }))
   judge.send(filing(candidate, "+{name}-skill-1"))
   manager.send(asking(candidate, judge, "{name}-skill-2"))
+  manager.send(asking(candidate, other_judge, "{name}-skill-2"))
+  other_judge.send(Server.opt_outs.turn_down(candidate, "{name}'s colleague is busy"))
 
   dropout = manager.send(Server.candidates.add(job, Profile { name: "{name}'s dropout" }))
   basis = manager.send(Server.decisions.options(dropout))?.basis else never

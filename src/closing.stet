@@ -62,4 +62,5 @@ export mutation erase_candidate(user: User, edit db: State, id: Text) {
 
   db.candidates.remove(id)
   db.scorecards.remove(id)
+  _ = db.opt_outs.remove_range(:under(id))
 }

@@ -5,7 +5,7 @@ import ../share/job_details { Skill, SkillName, max_skills }
 import ./access { Workloads }
 import ./coverage
 import ./panel { Interviewer }
-import ./records { Job, Request, Scorecard }
+import ./records { Job, OptOut, Request, Scorecard }
 import ./state { State }
 
 pub data Awaited { key person_id: Text, name: Text, skills: List<SkillName>, due: time.Date? }
@@ -51,7 +51,8 @@ pub fn plan_for(db: State, user: User, candidate_id: Str, workloads: Workloads) 
 
   awaited = with_names(db, access.requests_for(db, user, candidate_id))
   everyone = interviewers(db, candidate.job_id, job, workloads, awaited)
-  make_plan(db, job, access.managed_scorecards(db, user, candidate_id), everyone, awaited)
+  said_no = access.opt_outs_for(db, user, candidate_id)
+  make_plan(db, job, access.managed_scorecards(db, user, candidate_id), everyone, said_no, awaited)
 }
 
 fn interviewers(
@@ -91,6 +92,7 @@ fn make_plan(
   job: Job,
   filed: [Scorecard],
   everyone: [Interviewer],
+  said_no: [(Text, OptOut)],
   take awaited: List<Awaited>,
 ) -> Plan {
   claim result.awaited == old awaited
@@ -98,10 +100,11 @@ fn make_plan(
   claim suggests_only_the_able(result, db, job, filed)
   claim gives_up_only_when_stuck(result, db, job, filed)
 
+  willing = everyone.filter(person => not said_no.any(it => it.0 == person.id))
   open = job.details.skills.filter(skill => needs_someone(skill, filed, awaited))
-  staffable = open.filter(skill => has_anyone(skill, filed, everyone))
-  unstaffed = open.filter(skill => not has_anyone(skill, filed, everyone)).map(skill => skill.name)
-  assigned = panel.assign(staffable, filed, everyone)
+  staffable = open.filter(skill => has_anyone(skill, filed, willing))
+  unstaffed = open.filter(skill => not has_anyone(skill, filed, willing)).map(skill => skill.name)
+  assigned = panel.assign(staffable, filed, willing)
 
   suggested =
     everyone.filter_map(it => panelist(db, filed, it, given_to(it.id, staffable, assigned)))

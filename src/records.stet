@@ -3,7 +3,7 @@ import time
 import unicode
 import server/private_rows { Private }
 import server/store
-import ../share/job_details { JobDetails, Note, Skill, SkillName }
+import ../share/job_details { JobDetails, Line, Note, Skill, SkillName }
 import ../share/marks { Mark, Verdict }
 import ../share/profile { PersonName, Profile }
 import ../share/stage { Stage }
@@ -94,3 +94,6 @@ pub data RequestIndexes { interviewer: store.Index<Text> }
 pub RequestIndexes is store.Indexes<(Text, Text), Request> {
   fn add_keys(edit self, key: (Text, Text), _request: Request) { @interviewer.add(key.1) }
 }
+
+// An interviewer has turned down their request for a candidate.
+pub data OptOut { reason: Line }

@@ -12,8 +12,9 @@ import ./records { Job, Request, Scorecard }
 import ./request_mail
 import ./state { database, State }
 
-// One interviewer, and the skills that they're to test.
-pub data Seat { key person_id: Text, skills: List<SkillName> }
+// One interviewer, and the skills that they're to test. `is_suggested` is false if the manager chose
+// them by hand.
+pub data Seat { key person_id: Text, skills: List<SkillName>, is_suggested: Bool = false }
 
 // Asking someone who has already been asked adds to their skills.
 export mutation ask(
@@ -38,6 +39,7 @@ export mutation ask(
   newcomers = seats.filter(seat => not db.requests.has((candidate_id, seat.person_id)))
   for seat in seats {
     check_seat(db, job, filed, seat)
+    clear_turn_down(edit db, candidate_id, seat)
     earlier = db.requests.get((candidate_id, seat.person_id))
     skills = countable_among(job, filed, seat.person_id, (earlier?.skills else []) + seat.skills)
     check_skill_limit(job, db.name_of(seat.person_id), earlier?.skills else [], skills)
@@ -196,6 +198,14 @@ fn check_seat(db: State, job: Job, filed: [Scorecard], seat: Seat) {
       fail calls.invalid("{person} can see a qualified mark for {name}, so theirs wouldn't count.")
     }
   }
+}
+
+// A panel on a stale screen may have someone who has turned the candidate down since.
+fn clear_turn_down(edit db: State, candidate_id: Str, seat: Seat) {
+  if not db.opt_outs.has((candidate_id, seat.person_id)) { return }
+  person = db.name_of(seat.person_id)
+  if seat.is_suggested { fail calls.invalid("{person} has turned this interview down.") }
+  db.opt_outs.remove((candidate_id, seat.person_id))
 }
 
 // A request that was made under a higher limit can stay as it is, and get a new due date.

@@ -10,6 +10,7 @@ import ./decisions
 import ./follow_ups
 import ./handover
 import ./jobs
+import ./opt_outs
 import ./people
 import ./request_mail
 import ./requests
@@ -35,6 +36,7 @@ pub fn add(edit router: backend.Router) {
   follow_ups.add_routes(edit router)
   handover.add_routes(edit router)
   jobs.add_routes(edit router)
+  opt_outs.add_routes(edit router)
   people.add_routes(edit router)
   requests.add_routes(edit router)
   reset.add_routes(edit router)

@@ -10,7 +10,7 @@ pub State is saved_state.Stored {
   // Each rule is checked at every change. `proved require` also proves that no mutation breaks it.
   fn rules(before: State, after: State, edit tx: Tx) {
     // A new table won't compile until it's listed here.
-    State { colleagues, jobs, candidates, scorecards, requests } = after
+    State { colleagues, jobs, candidates, scorecards, requests, opt_outs } = after
 
     own_entry = colleagues.all_changes(before.colleagues, (id, _, _) => id == tx.user_id)
     tx.guard_rule(
@@ -97,6 +97,17 @@ pub State is saved_state.Stored {
     kept_in_limits =
       tx.keeps_rule("no request is made or enlarged beyond its job's limits", in_limits)
     proved require kept_in_limits
+
+    own_no =
+      opt_outs.all_changes(before.opt_outs, (key, _, now) => now is none or key.1 == tx.user_id)
+    kept_own_no = tx.keeps_rule("nobody says no in another's name", own_no)
+    proved require kept_own_no
+
+    lasting =
+      opt_outs.all_changes(before.opt_outs, (key, was, now) => after.keeps_opt_out(key, was, now))
+    kept_lasting =
+      tx.keeps_rule("a no lasts until it's cleared or its candidate is erased", lasting)
+    proved require kept_lasting
   }
 
   // This is also tested on all the saved rows when a new release starts.
@@ -256,4 +267,10 @@ fn State.fits_limits(self, key: (Text, Text), was: Request?, now: Request?) -> B
   if is_too_long and not adds_no_skill(was?.skills else [], request) { return false }
   limit = job.request_limit else return true
   was is not none or @requests_held(job_id, key.1) <= limit
+}
+
+// A new request clears a turn-down.
+fn State.keeps_opt_out(self, key: (Text, Text), was: OptOut?, now: OptOut?) -> Bool {
+  if was is none or not @candidates.has(key.0) { return true }
+  now is not none or @requests.has(key)
 }

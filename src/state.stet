@@ -11,8 +11,8 @@ import ../share/job_details { Skill, SkillName }
 import ../share/roles { Role }
 import ./decision_records
 import ./records {
-  Candidate, CandidateIndexes, Colleague, Decision, Job, RecordedSkill, Request, RequestIndexes,
-  Scorecard,
+  Candidate, CandidateIndexes, Colleague, Decision, Job, OptOut, RecordedSkill, Request,
+  RequestIndexes, Scorecard,
 }
 
 pub type State {
@@ -24,8 +24,9 @@ pub type State {
   // candidate's id. main.stet lists the only functions that can look inside one.
   pub scorecards: store.Table<Text, Private<List<Scorecard>>> = store.Table(),
 
-  // The key is the candidate's id and the interviewer's.
+  // For both, the key is the candidate's id and the interviewer's.
   pub requests: store.Table<(Text, Text), Request, store.InMemory, RequestIndexes> = store.Table(),
+  pub opt_outs: store.Table<(Text, Text), OptOut> = store.Table(),
 }
 
 pub State is store.Tables

@@ -350,3 +350,25 @@ test "no request is made beyond its job's limit on requests" {
   ask_bo(edit before, "kim", ["Coding"])
   expect broken_rule("mia", before, db => ask_bo(edit db, "kim", ["Coding", "Design"])) == ""
 }
+
+const turned_down = OptOut { reason: "Busy" }
+
+test "nobody says no in another's name" {
+  expect broken_rule("bo", db => db.opt_outs.put(("kim", "bo"), turned_down)) == ""
+  expect broken_rule(each("ann", "mia", "admin"), db => db.opt_outs.put(("kim", "bo"), turned_down))
+    == "nobody says no in another's name"
+}
+
+test "a turn-down goes only with a new request, or with its candidate" {
+  var before = sample_state()
+  set_stage(edit before, "kim", :withdrawn)
+  before.opt_outs.put(("kim", "bo"), turned_down)
+  expect broken_rule(each("bo", "mia"), before, db => db.opt_outs.remove(("kim", "bo")))
+    .contains("a no lasts")
+
+  is_erased = each(true, false)
+  expect broken_rule("mia", before, db => {
+    db.opt_outs.remove(("kim", "bo"))
+    if is_erased { db.candidates.remove("kim") } else { ask_bo(edit db, "kim", ["Coding"]) }
+  }) == ""
+}

@@ -4,12 +4,14 @@ import icons { Icon }
 import ../../src/candidates { ShownCandidate }
 import ../../src/decisions
 import ../../src/follow_ups
+import ../../src/opt_outs
 import ../../src/results
 import ../../src/scorecards
 import ./badges { StageBadge }
 import ./decision_card { DecisionCard }
 import ./layout { Shell }
 import ./my_interview { MyInterview }
+import ./opt_out_views { OptOutList }
 import ./panel_card { PanelCard }
 import ./parts { BackLink }
 import ./profile_dialogs { EditProfileDialog }
@@ -21,6 +23,7 @@ view CandidateScreen(id: Text) at "/candidates/{id}" in Shell {
   live found = await Server.results.of(id)
   live mine = await Server.scorecards.my_part(id)
   live plan = await Server.follow_ups.plan(id)
+  live said_no = await Server.opt_outs.of(id)
   live options = await Server.decisions.options(id)
 
   <title>{@candidate.profile.name}</title>
@@ -35,8 +38,9 @@ view CandidateScreen(id: Text) at "/candidates/{id}" in Shell {
       }
     </div>
     <aside class="stack">
-      if @mine is some(mine) { <MyInterview candidate={@candidate} mine={mine}/> }
+      if @mine is some(mine) { <MyInterview candidate={@candidate} mine={mine} my_no={copy @said_no.first()}/> }
       if @plan is some(plan) { <PanelCard candidate_id={id} plan={plan}/> }
+      if @candidate.job.is_mine and not @said_no.is_empty() { <OptOutList said_no={@said_no}/> }
       if @options is some(options) {
         <DecisionCard candidate={@candidate} options={options}/>
       }

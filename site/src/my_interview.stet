@@ -1,14 +1,24 @@
 // An interviewer's own part in a candidate's interviews.
 import locale
 import ../../src/candidates { ShownCandidate }
+import ../../src/opt_outs { ShownOptOut }
 import ../../src/scorecards { MyPart }
+import ./opt_out_views { OptOutDialog }
 import ./parts { DueDate }
 
-pub view MyInterview(candidate: ShownCandidate, mine: MyPart) {
+pub view MyInterview(candidate: ShownCandidate, mine: MyPart, my_no: ShownOptOut?) {
+  var is_turning_down = false
+
   <div class="card stack my-interview">
     <div class="row"><h2>"Your interview"</h2><DueDate due={mine.request?.due}/></div>
     if mine.request is some(request) {
       <p><strong>"Please test {locale.list(request.skills)}."</strong></p>
+    }
+    if my_no is some(it) {
+      <div class="my-no">
+        <strong>"You turned down a request for this candidate."</strong>
+        if not it.reason.is_blank() { <p>{it.reason}</p> }
+      </div>
     }
     if not candidate.is_interviewing {
       <p class="muted">"Interviews have ended, so no more scorecards can be filed."</p>
@@ -23,5 +33,11 @@ pub view MyInterview(candidate: ShownCandidate, mine: MyPart) {
         <a class="button" href="/candidates/{candidate.id}/scorecard">"Mark more skills"</a>
       }
     }
+    if mine.request is not none {
+      <button on.click={@is_turning_down = true}>"Turn down"</button>
+    }
   </div>
+  if @is_turning_down {
+    <OptOutDialog candidate_id={candidate.id} on.close={@is_turning_down = false}/>
+  }
 }

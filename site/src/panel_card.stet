@@ -84,7 +84,7 @@ view AwaitedRow(candidate_id: Text, awaited: Awaited) {
 }
 
 pub fn seats(people: [Panelist]) -> List<Seat> {
-  people.map(person => Seat { person_id: person.person_id, skills: person.skills })
+  people.map(person => Seat { person_id: person.person_id, skills: person.skills, is_suggested: true })
 }
 
 pub fn circumstances(person: Panelist) -> Text {
