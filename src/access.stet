@@ -111,6 +111,10 @@ pub fn candidate_to_judge(db: State, user: User, id: Str) -> (Applicant, Job) {
     fail calls.forbidden("Only this job's interviewers can file a scorecard.")
   }
 
+  if db.has_stood_aside(id, user.id) {
+    fail calls.forbidden("You've stood aside from {applicant.profile.name}, so you can't file.")
+  }
+
   (applicant, job)
 }
 

@@ -22,6 +22,7 @@ pub data Card {
   due: time.Date? = none,    // of the next scorecard that the user is waiting for, or owes
   awaited: List<Text> = [],  // Only the manager gets these names.
   suggested: List<Text> = [],
+  has_stood_aside: Bool = false,  // whether the user has
 }
 
 export query cards(user: User, db: State, job_id: Text) -> List<Card> {
@@ -82,7 +83,8 @@ pub fn card(db: State, user: User, id: Str, workloads: Workloads) -> Card {
   if access.manages(user, job) {
     for_manager(common, follow_ups.plan_for(db, user, id, workloads))
   } else {
-    for_interviewer(common, access.own_request(db, user, id))
+    has_stood_aside = db.has_stood_aside(id, user.id)
+    for_interviewer(Card { ..common, has_stood_aside }, access.own_request(db, user, id))
   }
 }
 

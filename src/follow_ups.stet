@@ -23,7 +23,7 @@ pub data Plan {
   suggested: List<Panelist>,   // for the open skills that nobody has been asked to test
   held_up: List<SkillName>,    // those of them that would get someone if there were no limits
   unstaffed: List<SkillName>,  // those that nobody is left to judge
-  askable: List<Panelist>,     // everyone whose mark would count, with the skills where it would
+  askable: List<Panelist>,     // everyone who could add a mark that counts, with those skills
 }
 
 // Gives none to anyone but the job's manager, and once interviews have ended.
@@ -109,7 +109,9 @@ fn make_plan(
   suggested =
     everyone.filter_map(it => panelist(db, filed, it, given_to(it.id, staffable, assigned)))
   voters = job.details.skills.map(skill => (skill.name, coverage.voters(skill, filed)))
-  askable = everyone.filter_map(it => panelist(db, filed, it, markable_by(it.id, voters)))
+  askable = everyone
+    .filter(person => not said_no.any(it => it.0 == person.id and it.1.kind is :stood_aside))
+    .filter_map(it => panelist(db, filed, it, markable_by(it.id, voters)))
   Plan { awaited, suggested, held_up: given_to(none, staffable, assigned), unstaffed, askable }
 }
 

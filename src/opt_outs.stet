@@ -3,11 +3,11 @@ import calls
 import server/backend { Tx, User }
 import ../share/job_details { Line }
 import ./access
-import ./records { OptOut }
+import ./records { OptOut, OptOutKind }
 import ./requests
 import ./state { State }
 
-pub data ShownOptOut { key person_id: Text, name: Text, reason: Text }
+pub data ShownOptOut { key person_id: Text, name: Text, kind: OptOutKind, reason: Text }
 
 // The job's manager gets them all, and an interviewer only their own.
 export query of(user: User, db: State, candidate_id: Text) -> List<ShownOptOut> {
@@ -23,6 +23,7 @@ fn with_names(db: State, saved: [(Text, OptOut)]) -> List<ShownOptOut> {
   saved.map(((person_id, it)) => ShownOptOut {
     person_id,
     name: db.name_of(person_id),
+    kind: it.kind,
     reason: it.reason,
   })
 }
@@ -39,7 +40,32 @@ export mutation turn_down(
     fail calls.invalid("You have no request to turn down.")
   }
 
-  say_no(edit db, edit tx, candidate_id, OptOut { reason })
+  say_no(edit db, edit tx, candidate_id, OptOut { kind: :turned_down, reason })
+}
+
+export mutation stand_aside(
+  user: User,
+  edit db: State,
+  edit tx: Tx,
+  candidate_id: Text,
+  reason: Line,
+) {
+  (candidate, _) = access.visible_candidate(db, user, candidate_id)
+  if access.manages_candidate(db, user, candidate_id) {
+    fail calls.forbidden("Only this job's interviewers can stand aside.")
+  }
+
+  name = candidate.profile.name
+  if not candidate.is_interviewing { fail calls.invalid("Interviews with {name} have ended.") }
+  if access.scorecards(db, user, candidate_id) is not none {
+    fail calls.invalid("You've filed a scorecard for {name}, so you can't stand aside.")
+  }
+
+  if db.has_stood_aside(candidate_id, user.id) {
+    fail calls.invalid("You've already stood aside from {name}.")
+  }
+
+  say_no(edit db, edit tx, candidate_id, OptOut { kind: :stood_aside, reason })
 }
 
 fn say_no(edit db: State, edit tx: Tx, candidate_id: Text, take opt_out: OptOut) {

@@ -95,5 +95,6 @@ pub RequestIndexes is store.Indexes<(Text, Text), Request> {
   fn add_keys(edit self, key: (Text, Text), _request: Request) { @interviewer.add(key.1) }
 }
 
-// An interviewer has turned down their request for a candidate.
-pub data OptOut { reason: Line }
+// An interviewer has turned down their request for a candidate, or stood aside from them for good.
+pub data OptOut { kind: OptOutKind, reason: Line }
+pub type OptOutKind = turned_down | stood_aside

@@ -200,10 +200,14 @@ fn check_seat(db: State, job: Job, filed: [Scorecard], seat: Seat) {
   }
 }
 
-// A panel on a stale screen may have someone who has turned the candidate down since.
+// Only asking by hand clears one. A panel on a stale screen may have someone who has said no since.
 fn clear_turn_down(edit db: State, candidate_id: Str, seat: Seat) {
   if not db.opt_outs.has((candidate_id, seat.person_id)) { return }
   person = db.name_of(seat.person_id)
+  if db.has_stood_aside(candidate_id, seat.person_id) {
+    fail calls.invalid("{person} has stood aside from this candidate.")
+  }
+
   if seat.is_suggested { fail calls.invalid("{person} has turned this interview down.") }
   db.opt_outs.remove((candidate_id, seat.person_id))
 }

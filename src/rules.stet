@@ -108,6 +108,23 @@ pub State is saved_state.Stored {
     kept_lasting =
       tx.keeps_rule("a no lasts until it's cleared or its candidate is erased", lasting)
     proved require kept_lasting
+
+    // Each of these rows could bring the two together.
+    aside = opt_outs.all_changes(before.opt_outs, (key, _, _) => after.stays_aside(key))
+      and requests.all_changes(before.requests, (key, was, now) => {
+        asks_nothing_new(was, now) or after.stays_aside(key)
+      })
+      and scorecards.all_changes(before.scorecards, (id, _, now) => {
+        now is none or after.stays_aside((id, tx.user_id))
+      })
+      and jobs.all_changes(before.jobs, (id, was, now) => {
+        (some(previous), some(job)) = (was, now) else return true
+        previous.manager_id == job.manager_id or not after.has_stood_aside_in(id, job.manager_id)
+      })
+
+    kept_aside =
+      tx.keeps_rule("nobody is asked for, marks or manages someone they stood aside from", aside)
+    proved require kept_aside
   }
 
   // This is also tested on all the saved rows when a new release starts.
@@ -269,8 +286,16 @@ fn State.fits_limits(self, key: (Text, Text), was: Request?, now: Request?) -> B
   was is not none or @requests_held(job_id, key.1) <= limit
 }
 
-// A new request clears a turn-down.
+// A new request clears a turn-down, but nothing clears standing aside.
 fn State.keeps_opt_out(self, key: (Text, Text), was: OptOut?, now: OptOut?) -> Bool {
   if was is none or not @candidates.has(key.0) { return true }
-  now is not none or @requests.has(key)
+  if was?.kind == :stood_aside { now == was } else { now is not none or @requests.has(key) }
+}
+
+fn State.stays_aside(self, key: (Text, Text)) -> Bool {
+  if @opt_outs.get(key)?.kind != :stood_aside { return true }
+  (candidate_id, person_id) = key
+  not @requests.has(key)
+    and unsealed(@scorecards.get(candidate_id)).all(card => card.author_id != person_id)
+    and not (@job_id_of(candidate_id) is some(id) and @jobs.get(id)?.manager_id == person_id)
 }

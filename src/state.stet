@@ -73,6 +73,22 @@ pub fn State.requests_held(self, job_id: Str, person_id: Str) -> Int {
     .count(key => @job_id_of(key.0) == job_id)
 }
 
+pub fn State.has_stood_aside(self, candidate_id: Str, person_id: Str) -> Bool {
+  @opt_outs.get((candidate_id, person_id))?.kind == :stood_aside
+}
+
+// Whether they've stood aside from any of this job's candidates.
+pub fn State.has_stood_aside_in(self, job_id: Str, person_id: Str) -> Bool {
+  // The rule on handovers and the code both ask this, so it's held to the rows themselves.
+  claim result == any id: Text {
+    @candidates.row(id)?.job_id == job_id and @opt_outs.row((id, person_id))?.kind == :stood_aside
+  }
+
+  @opt_outs.all().to_list().any(((key, it)) => {
+    key.1 == person_id and it.kind is :stood_aside and @job_id_of(key.0) == job_id
+  })
+}
+
 pub fn State.record_decision(
   edit self,
   id: Str,

@@ -351,11 +351,13 @@ test "no request is made beyond its job's limit on requests" {
   expect broken_rule("mia", before, db => ask_bo(edit db, "kim", ["Coding", "Design"])) == ""
 }
 
-const turned_down = OptOut { reason: "Busy" }
+const turned_down = OptOut { kind: :turned_down, reason: "Busy" }
+const stood_aside = OptOut { kind: :stood_aside, reason: "My cousin" }
 
 test "nobody says no in another's name" {
-  expect broken_rule("bo", db => db.opt_outs.put(("kim", "bo"), turned_down)) == ""
-  expect broken_rule(each("ann", "mia", "admin"), db => db.opt_outs.put(("kim", "bo"), turned_down))
+  no = each(turned_down, stood_aside)
+  expect broken_rule("bo", db => db.opt_outs.put(("kim", "bo"), no)) == ""
+  expect broken_rule(each("ann", "mia", "admin"), db => db.opt_outs.put(("kim", "bo"), no))
     == "nobody says no in another's name"
 }
 
@@ -371,4 +373,44 @@ test "a turn-down goes only with a new request, or with its candidate" {
     db.opt_outs.remove(("kim", "bo"))
     if is_erased { db.candidates.remove("kim") } else { ask_bo(edit db, "kim", ["Coding"]) }
   }) == ""
+}
+
+test "nobody undoes or rewords standing aside" {
+  var before = sample_state()
+  before.opt_outs.put(("kim", "bo"), stood_aside)
+  other = each(turned_down, OptOut { ..stood_aside, reason: "" })
+  expect broken_rule("bo", before, db => db.opt_outs.put(("kim", "bo"), other))
+    .contains("a no lasts")
+  expect broken_rule("mia", before, db => {
+    db.opt_outs.remove(("kim", "bo"))
+    ask_bo(edit db, "kim", ["Coding"])
+  }).contains("a no lasts")
+}
+
+// Each of these people has a way to bring Bo and Kim together.
+fn involve_bo(edit db: State, user_id: Str) {
+  match user_id {
+    "mia" => ask_bo(edit db, "kim", ["Coding"])
+    "bo" => db.add_scorecard("kim", card("bo", "+Coding"))
+    else => edit_job(edit db, job => { (job.manager_id, job.past_manager_ids) = ("bo", ["mia"]) })
+  }
+}
+
+test "nobody is asked for, marks or manages someone they stood aside from, in either order" {
+  rule = "nobody is asked for, marks or manages someone they stood aside from"
+  user = each("mia", "bo", "admin")
+  var before = sample_state()
+  if user == "admin" {
+    edit_job(edit before, job => {
+      for edit skill in job.details.skills { skill.judge_ids.clear() }
+    })
+  }
+
+  expect broken_rule(user, before, db => involve_bo(edit db, user)) == ""
+  var involved = copy before
+  involve_bo(edit involved, user)
+  expect broken_rule("bo", involved, db => db.opt_outs.put(("kim", "bo"), stood_aside)) == rule
+
+  before.opt_outs.put(("kim", "bo"), stood_aside)
+  expect broken_rule(user, before, db => involve_bo(edit db, user)) == rule
 }

@@ -34,6 +34,7 @@ view CandidateCard(card: Card) {
     <Names label="Waiting for" names={card.awaited}/>
     <Names label="Suggested" names={card.suggested}/>
     <DueDate due={card.due}/>
+    if card.has_stood_aside { <span class="badge">"You stood aside"</span> }
     if card.lane is :offer {
       <StageBadge current={card.stage} is_interviewing={false}/>
     }

@@ -2,12 +2,14 @@
 import locale
 import ../../src/candidates { ShownCandidate }
 import ../../src/opt_outs { ShownOptOut }
+import ../../src/records { OptOutKind }
 import ../../src/scorecards { MyPart }
 import ./opt_out_views { OptOutDialog }
 import ./parts { DueDate }
 
 pub view MyInterview(candidate: ShownCandidate, mine: MyPart, my_no: ShownOptOut?) {
-  var is_turning_down = false
+  live has_stood_aside = my_no?.kind == :stood_aside
+  var confirming: OptOutKind? = none
 
   <div class="card stack my-interview">
     <div class="row"><h2>"Your interview"</h2><DueDate due={mine.request?.due}/></div>
@@ -16,12 +18,16 @@ pub view MyInterview(candidate: ShownCandidate, mine: MyPart, my_no: ShownOptOut
     }
     if my_no is some(it) {
       <div class="my-no">
-        <strong>"You turned down a request for this candidate."</strong>
+        <strong>
+          if @has_stood_aside { "You stood aside from this candidate." } else { "You turned down a request for this candidate." }
+        </strong>
         if not it.reason.is_blank() { <p>{it.reason}</p> }
       </div>
     }
     if not candidate.is_interviewing {
       <p class="muted">"Interviews have ended, so no more scorecards can be filed."</p>
+    } else if @has_stood_aside {
+      <p class="muted">"You can't file a scorecard for them, and their marks stay sealed."</p>
     } else if not mine.has_filed {
       <p class="muted">"Once you've filed your scorecard, you'll see everyone else's."</p>
       <a class="button primary" href="/candidates/{candidate.id}/scorecard">
@@ -34,10 +40,13 @@ pub view MyInterview(candidate: ShownCandidate, mine: MyPart, my_no: ShownOptOut
       }
     }
     if mine.request is not none {
-      <button on.click={@is_turning_down = true}>"Turn down"</button>
+      <button on.click={@confirming = :turned_down}>"Turn down"</button>
+    }
+    if candidate.is_interviewing and not mine.has_filed and not @has_stood_aside {
+      <button class="ghost" on.click={@confirming = :stood_aside}>"Stand aside"</button>
     }
   </div>
-  if @is_turning_down {
-    <OptOutDialog candidate_id={candidate.id} on.close={@is_turning_down = false}/>
+  if @confirming is some(kind) {
+    <OptOutDialog candidate={candidate} kind={kind} on.close={@confirming = none}/>
   }
 }

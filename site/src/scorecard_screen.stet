@@ -8,6 +8,7 @@ import widgets/toasts
 import ../../share/job_details { Note }
 import ../../share/marks { Sheet, SheetLine, Verdict }
 import ../../src/candidates
+import ../../src/opt_outs
 import ../../src/scorecards { MyPart, SkillToMark }
 import ./layout { Shell }
 import ./parts { BackLink }
@@ -15,6 +16,7 @@ import ./parts { BackLink }
 view ScorecardScreen(id: Text) at "/candidates/{id}/scorecard" in Shell {
   live candidate = await Server.candidates.one(id)
   live mine = await Server.scorecards.my_part(id)
+  live said_no = await Server.opt_outs.of(id)
   live name = @candidate.profile.name
 
   <title>"Scorecard for {@name}"</title>
@@ -25,6 +27,8 @@ view ScorecardScreen(id: Text) at "/candidates/{id}/scorecard" in Shell {
   </hgroup>
   if not @candidate.is_interviewing {
     <p class="alert warning">"Interviews have ended, so no more scorecards can be filed."</p>
+  } else if @mine is not none and @said_no.any(it => it.kind is :stood_aside) {
+    <p class="alert warning">"You stood aside from this candidate, so no scorecard of yours is taken."</p>
   }
   match @mine {
     none => <p class="empty">"Only this job's interviewers can file a scorecard."</p>
