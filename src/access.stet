@@ -179,6 +179,11 @@ pub fn own_request(db: State, user: User, candidate_id: Str) -> Request? {
 }
 
 pub fn own_request_keys(db: State, user: User) -> List<(Text, Text)> {
+  claim result.strictly_sorted((a, b) => a < b)
+  claim every key: (Text, Text) {
+    result.has(key) == (db.requests.row(key) is not none and key.1 == user.id)
+  }
+
   db.requests.all_with_key(it => it.interviewer, user.id).keys()
 }
 

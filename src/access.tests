@@ -55,11 +55,12 @@ const only_for_admins = """
 fn set_up_team(name: Str) -> Customer {
   (manager, judge) = (member(name, :manager), member("judge-{name}"))
   ((signed_out, absent_id), admin) = (invited("old-{name}"), signed_in("admin"))
-  set_up_job(name, manager, judge, Member { id: absent_id, client: signed_out })
   expect signed_out.post("/_calls/sign_out", "").status() == 204
   (leaver, leaver_id) = invited("left-{name}", :manager)
+  busy = member("busy-{name}")
+  set_up_job(name, manager, judge, busy, absent_id)
   Customer {
-    people: [manager.client, judge.client],
+    people: [manager.client, judge.client, busy.client],
     staff: [copy admin],
     staff_only: ["/_calls/handover/*"],
     refused: [
@@ -71,15 +72,19 @@ fn set_up_team(name: Str) -> Customer {
   }
 }
 
-fn set_up_job(name: Str, manager: Member, judge: Member, other_judge: Member) {
-  skills =
-    [1, 2].map(id => Skill { id, name: "{name}-skill-{id}", judge_ids: [judge.id, other_judge.id] })
+fn set_up_job(name: Str, manager: Member, judge: Member, busy: Member, absent_id: Text) {
+  skills = [1, 2].map(id => Skill {
+    id,
+    name: "{name}-skill-{id}",
+    judge_ids: [judge.id, busy.id, absent_id],
+  })
+
   job = manager.send(Server.jobs.open(JobDetails { title: "{name}'s job", skills }))
   candidate = manager.send(Server.candidates.add(job, Profile { name: "{name}'s candidate" }))
   judge.send(filing(candidate, "+{name}-skill-1"))
   manager.send(asking(candidate, judge, "{name}-skill-2"))
-  manager.send(asking(candidate, other_judge, "{name}-skill-2"))
-  other_judge.send(Server.opt_outs.turn_down(candidate, "{name}'s colleague is busy"))
+  manager.send(asking(candidate, busy, "{name}-skill-2"))
+  busy.send(Server.opt_outs.turn_down(candidate, "{name}'s colleague is busy"))
 
   dropout = manager.send(Server.candidates.add(job, Profile { name: "{name}'s dropout" }))
   basis = manager.send(Server.decisions.options(dropout))?.basis else never

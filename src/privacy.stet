@@ -7,11 +7,13 @@ import server/private_rows { Private }
 import ../share/marks { Sheet }
 import ../share/stage { Stage }
 import ./access { Workloads }
+import ./account
 import ./board
 import ./candidates
 import ./decisions
 import ./follow_ups
-import ./records { Candidate, Decision, Job, Request, Scorecard }
+import ./opt_outs
+import ./records { Candidate, Decision, Job, OptOut, Request, Scorecard }
 import ./results
 import ./scorecards
 import ./state { State }
@@ -25,6 +27,7 @@ pub spec fn look_alike(one: State, other: State, user: User) -> Bool {
     and identical(one.jobs, other.jobs)
     and (every id: Text { candidate_looks_alike(one, other, user, id) })
     and (every key: (Text, Text) { request_looks_alike(one, other, user, key) })
+    and (every key: (Text, Text) { opt_out_looks_alike(one, other, user, key) })
 }
 
 spec fn candidate_looks_alike(one: State, other: State, user: User, id: Str) -> Bool {
@@ -48,6 +51,12 @@ spec fn request_looks_alike(one: State, other: State, user: User, key: (Text, Te
   (candidate_id, person_id) = key
   is_hidden = person_id != user.id and is_interviewer(one, user, candidate_id)
   is_hidden or identical(one.requests.row(key), other.requests.row(key))
+}
+
+// A turn-down or a standing aside is hidden from all but its author and the job's manager.
+spec fn opt_out_looks_alike(one: State, other: State, user: User, key: (Text, Text)) -> Bool {
+  is_hidden = key.1 != user.id and job_of(one, key.0)?.manager_id != user.id
+  is_hidden or identical(one.opt_outs.row(key), other.opt_outs.row(key))
 }
 
 spec fn job_of(db: State, id: Str) -> Job? { db.jobs.row(try db.candidates.row(id)?.job_id) }
@@ -85,7 +94,7 @@ fn answers_alike<T: Owned, E: Owned>(
   proof_only(if look_alike(one, other, user) { identical(first, second) })
 }
 
-// There's one of these for each query that reads a candidate.
+// There's one of these for each query that reads a candidate or a request.
 
 pub fn sealed_in_results(one: State, other: State, user: User, id: Text) -> ProofOnly<Bool>
     fails nothing {
@@ -106,6 +115,21 @@ pub fn sealed_in_my_part(one: State, other: State, user: User, id: Text) -> Proo
   claim result
 
   answers_alike(one, other, user, db => scorecards.my_part(user, db, id))
+}
+
+pub fn sealed_in_opt_outs(one: State, other: State, user: User, id: Text) -> ProofOnly<Bool>
+    fails nothing {
+  claim result
+
+  proof same_opt_outs(one, other, user, id)
+  answers_alike(one, other, user, db => opt_outs.of(user, db, id))
+}
+
+pub fn sealed_in_account(one: State, other: State, user: User) -> ProofOnly<Bool> fails nothing {
+  claim result
+
+  proof same_own_requests(one, other, user)
+  answers_alike(one, other, user, db => account.me(user, db))
 }
 
 pub fn sealed_in_plan(one: State, other: State, user: User, id: Text) -> ProofOnly<Bool>
@@ -165,13 +189,15 @@ pub fn sealed_in_filing(
 
 // ## Those proofs aren't empty
 
-// A candidate's marks, and all that's saved because of them. `request` is one colleague's.
+// A candidate's marks, and all that's saved because of them. `request` and `opt_out` are one
+// colleague's.
 pub data Findings {
   filed: List<Scorecard>,
   stage: Stage,
   history: List<Decision>,
   colleague_id: Text,
   request: Request,
+  opt_out: OptOut,
 }
 
 // They'd pass if no two states looked alike. But all of this can be replaced unseen.
@@ -194,6 +220,7 @@ pub fn any_findings_look_alike(
   db.candidates.put(id, Candidate { ..candidate, stage: findings.stage, history: findings.history })
 
   db.requests.put((id, findings.colleague_id), findings.request)
+  db.opt_outs.put((id, findings.colleague_id), findings.opt_out)
   proof_only(if is_secret { look_alike(old db, db, user) })
 }
 

@@ -6,6 +6,7 @@ import server/two_worlds { Worlds }
 import ../share/stage { Stage }
 import ./closing
 import ./main { play }
+import ./opt_outs
 import ./people
 import ./team { Member, Team, asking, filing, hiring_team }
 
@@ -132,5 +133,32 @@ test "an interviewer can't tell what an offer's record says" {
     hide(edit worlds, team, kim, team.bo, [filing(kim, "+Design"), filing(kim, "-Coding -Design")])
     team.mia.send(team.deciding(kim, :offered))
     team.edit_job(job => job.skills[0].judge_ids.retain(id => id != team.bo.id))
+  })
+}
+
+test "an interviewer can't tell whether a colleague has said no, or why" {
+  set_time_limit(5m)
+  has_filed = each(false, true)
+  two_worlds.run(play, except: [filing_tells], worlds => {
+    (team, kim) = before_cy_files()
+    _ = team.make_cy_a_manager()
+    if has_filed { team.cy.send(filing(kim, "+Design")) }
+    team.mia.send(asking(kim, team.bo, "Coding"))
+    lee = copy team.mia.send(Server.board.cards(team.job))[1].id
+    hide(edit worlds, team, kim, team.bo, [
+      Server.opt_outs.turn_down(kim, "Release week"),
+      Server.opt_outs.stand_aside(if has_filed { kim } else { lee }, "My cousin"),
+    ])
+  })
+}
+
+test "once someone has stood aside, no scorecard opens the marks" {
+  set_time_limit(5m)
+  two_worlds.run(play, worlds => {
+    (team, kim) = before_cy_files()
+    team.cy.send(Server.opt_outs.stand_aside(kim, ""))
+    hide(edit worlds, team, kim, team.bo, [filing(kim, "+Coding +Design"), filing(kim, "-Coding")])
+    expect team.cy.refusal(filing(kim, "+Design"))
+      == "You've stood aside from Kim, so you can't file."
   })
 }

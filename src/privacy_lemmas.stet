@@ -32,6 +32,34 @@ proof fn same_requests(one: State, other: State, user: User, id: Text) {
   }
 }
 
+proof fn same_opt_outs(one: State, other: State, user: User, id: Text) {
+  claim if look_alike(one, other, user)
+      and access.opt_outs_for(one, user, id) returns a
+      and access.opt_outs_for(other, user, id) returns b {
+    identical(a, b)
+  }
+
+  if look_alike(one, other, user)
+      and access.opt_outs_for(one, user, id) returns a
+      and access.opt_outs_for(other, user, id) returns b {
+    same_members_sorted(a, b, (x, y) => x.0 < y.0)
+  }
+}
+
+proof fn same_own_requests(one: State, other: State, user: User) {
+  claim if look_alike(one, other, user)
+      and access.own_request_keys(one, user) returns a
+      and access.own_request_keys(other, user) returns b {
+    identical(a, b)
+  }
+
+  if look_alike(one, other, user)
+      and access.own_request_keys(one, user) returns a
+      and access.own_request_keys(other, user) returns b {
+    same_members_sorted(a, b, (x, y) => x < y)
+  }
+}
+
 proof fn same_workloads(one: State, other: State, user: User) {
   claim if look_alike(one, other, user)
       and access.workloads(one, user) returns a
@@ -69,6 +97,7 @@ proof fn same_plan(one: State, other: State, user: User, id: Text, workloads: Wo
   }
 
   same_requests(one, other, user, id)
+  same_opt_outs(one, other, user, id)
 }
 
 proof fn same_card(one: State, other: State, user: User, id: Text, workloads: Workloads) {
