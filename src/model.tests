@@ -5,10 +5,12 @@ import server/scenarios
 import ../share/stage { Stage }
 import ./board
 import ./decisions { PastMark }
-import ./follow_ups
+import ./follow_ups { Plan }
 import ./main { play }
+import ./opt_outs
 import ./scorecards
 import ./team { Member, Team, asking, filing, hiring_team }
+import ./account
 
 with scenarios
 
@@ -27,6 +29,15 @@ type Step =
   | decide(Hopeful, Stage)
   | toggle_qualified(Judge, Topic)
   | toggle_second_opening
+  | staff(Staffing)
+
+// A limit is either 1 or none.
+type Staffing =
+  | turn_down(Judge, Hopeful)
+  | stand_aside(Judge, Hopeful)
+  | toggle_away(Judge)
+  | toggle_skill_limit
+  | toggle_request_limit
 
 data Vote { judge: Judge, hopeful: Hopeful, topic: Topic, is_pass: Bool }
 
@@ -42,6 +53,11 @@ data Model {
   votes: List<Vote> = [],
   asked: List<(Judge, Hopeful, Topic)> = [],
   records: List<Record> = [],  // newest first
+  turned_down: List<(Judge, Hopeful)> = [],
+  stood_aside: List<(Judge, Hopeful)> = [],
+  is_away: List<Bool> = [false, false, false],
+  has_skill_limit: Bool = false,
+  has_request_limit: Bool = false,
 }
 
 fn Model.is_on_team(self, judge: Judge) -> Bool { @qualified.any(it => it.0 == judge) }
@@ -49,6 +65,7 @@ fn Model.is_on_team(self, judge: Judge) -> Bool { @qualified.any(it => it.0 == j
 fn Model.may_mark(self, judge: Judge, hopeful: Hopeful, topic: Topic) -> Bool {
   @is_on_team(judge)
     and @stages[Int(hopeful)] is :interviewing
+    and not @stood_aside.has((judge, hopeful))
     and not @votes.any(it => (it.judge, it.hopeful, it.topic) == (judge, hopeful, topic))
 }
 
@@ -102,6 +119,46 @@ fn Model.may_move(self, hopeful: Hopeful, to: Stage) -> Bool {
   }
 }
 
+// Whether they could be asked, if there were no limits.
+fn Model.is_able(self, judge: Judge, hopeful: Hopeful, topic: Topic) -> Bool {
+  @may_mark(judge, hopeful, topic)
+    and @counts(@votes, judge, hopeful, topic)
+    and not @is_away[Int(judge)]
+}
+
+fn Model.is_asked(self, judge: Judge, hopeful: Hopeful) -> Bool {
+  @asked.any(it => (it.0, it.1) == (judge, hopeful))
+}
+
+fn Model.has_room(self, judge: Judge, hopeful: Hopeful) -> Bool {
+  if @is_asked(judge, hopeful) { return not @has_skill_limit }
+  not (@has_request_limit and @asked.any(it => it.0 == judge))
+}
+
+fn Model.apply_staffing(edit self, step: Staffing) -> Bool {
+  match step {
+    :turn_down(judge, hopeful) => {
+      if not @is_asked(judge, hopeful) { return false }
+      @turned_down.push((judge, hopeful))
+      @asked.retain(it => (it.0, it.1) != (judge, hopeful))
+    }
+    :stand_aside(judge, hopeful) => {
+      if not Topic.all.all(topic => @may_mark(judge, hopeful, topic)) { return false }
+      @stood_aside.push((judge, hopeful))
+      @turned_down.retain(it => it != (judge, hopeful))
+      @asked.retain(it => (it.0, it.1) != (judge, hopeful))
+    }
+    :toggle_away(judge) => {
+      @is_away[Int(judge)] = not @is_away[Int(judge)]
+      @asked.retain(it => it.0 != judge)
+    }
+    :toggle_skill_limit => @has_skill_limit = not @has_skill_limit
+    :toggle_request_limit => @has_request_limit = not @has_request_limit
+  }
+
+  true
+}
+
 // Returns whether the step is allowed.
 fn Model.apply(edit self, step: Step) -> Bool {
   match step {
@@ -111,10 +168,9 @@ fn Model.apply(edit self, step: Step) -> Bool {
       @asked.retain(it => (it.0, it.1) != (vote.judge, vote.hopeful))
     }
     :ask(judge, hopeful, topic) => {
-      if not @may_mark(judge, hopeful, topic) or not @counts(@votes, judge, hopeful, topic) {
-        return false
-      }
-
+      if not @is_able(judge, hopeful, topic) { return false }
+      if not @asked.has((judge, hopeful, topic)) and not @has_room(judge, hopeful) { return false }
+      @turned_down.retain(it => it != (judge, hopeful))
       @asked.push((judge, hopeful, topic))
     }
     :decide(hopeful, to) => {
@@ -134,6 +190,7 @@ fn Model.apply(edit self, step: Step) -> Bool {
       if @offers() == 2 { return false }
       @openings = 3 - @openings
     }
+    :staff(change) => return @apply_staffing(change)
   }
 
   @asked = @asked.filter(it => @counts(@votes, it.0, it.1, it.2))
@@ -170,6 +227,26 @@ fn Cast.send(self, step: Step) {
       if listed.find(id) is some(at) { _ = listed.remove(at) } else { listed.push(id) }
     })
     :toggle_second_opening => @team.edit_job(job => { job.openings = 3 - job.openings })
+    :staff(change) => @send_staffing(change)
+  }
+}
+
+fn Cast.send_staffing(self, step: Staffing) {
+  match step {
+    :turn_down(judge, hopeful) =>
+      @members[Int(judge)].send(Server.opt_outs.turn_down(@ids[Int(hopeful)], ""))
+    :stand_aside(judge, hopeful) =>
+      @members[Int(judge)].send(Server.opt_outs.stand_aside(@ids[Int(hopeful)], ""))
+    :toggle_away(judge) => {
+      person = @members[Int(judge)]
+      _ = person.send(person.setting_away(not person.send(Server.account.me()).preferences.is_away))
+    }
+    :toggle_skill_limit => @team.edit_job(job => {
+      job.skill_limit = if job.skill_limit is none { 1 } else { none }
+    })
+    :toggle_request_limit => @team.edit_job(job => {
+      job.request_limit = if job.request_limit is none { 1 } else { none }
+    })
   }
 }
 
@@ -191,12 +268,43 @@ fn Cast.check_plan(self, model: Model, hopeful: Hopeful) {
   plan = @team.mia.send(Server.follow_ups.plan(@ids[Int(hopeful)])) else return
   for judge in Judge.all {
     offered = plan.askable.first_where(it => it.person_id == @members[Int(judge)].id)
-    topics = Topic.all.filter(
-      topic => model.may_mark(judge, hopeful, topic)
-        and model.counts(model.votes, judge, hopeful, topic)
-    )
+    topics = Topic.all.filter(topic => model.is_able(judge, hopeful, topic))
     expect (offered?.skills.join(" ") else "") == topics.map(it => Text(it.title)).join(" ")
   }
+
+  check_panel(model, hopeful, plan)
+}
+
+// It can be asked as it stands, and each skill that's then left is reported for the right reason.
+fn check_panel(model: Model, hopeful: Hopeful, plan: Plan) {
+  var after = copy model
+  for person in plan.suggested {
+    judge = Judge.from_name(person.name) else never
+    expect not model.turned_down.has((judge, hopeful))
+    for topic in Topic.all.filter(it => person.skills.has(it.title)) {
+      expect after.apply(:ask(judge, hopeful, topic))
+    }
+  }
+
+  for topic in Topic.all {
+    (passes, failures) = model.tally(hopeful, topic)
+    is_left = passes == failures and not after.asked.any(it => (it.1, it.2) == (hopeful, topic))
+    willing = Judge.all.filter(
+      it => model.is_able(it, hopeful, topic) and not model.turned_down.has((it, hopeful))
+    )
+    expect plan.unstaffed.has(topic.title) == (is_left and willing.is_empty())
+    expect plan.held_up.has(topic.title) == (is_left and not willing.is_empty())
+    expect not (is_left and willing.any(it => after.has_room(it, hopeful)))
+  }
+}
+
+// The reader is shown just what these judges have said.
+fn Cast.check_opt_outs(self, model: Model, reader: Member, hopeful: Hopeful, judges: [Judge]) {
+  shown = reader.send(Server.opt_outs.of(@ids[Int(hopeful)]))
+  expect shown.map(it => "{it.name} {it.kind.name}").sorted() == judges.filter_map(it => {
+    if model.stood_aside.has((it, hopeful)) { return "{it.name} stood_aside" }
+    if model.turned_down.has((it, hopeful)) { "{it.name} turned_down" } else { none }
+  })
 }
 
 fn Cast.check_records(self, model: Model, hopeful: Hopeful) {
@@ -219,10 +327,12 @@ fn Cast.check(self, model: Model, hopeful: Hopeful) {
   @check_card(model, @team.mia, hopeful, true)
   @check_plan(model, hopeful)
   @check_records(model, hopeful)
+  @check_opt_outs(model, @team.mia, hopeful, Judge.all)
   for judge in Judge.all.filter(it => model.is_on_team(it)) {
     reader = @members[Int(judge)]
     has_filed = model.votes.any(it => it.judge == judge and it.hopeful == hopeful)
     @check_card(model, reader, hopeful, has_filed)
+    @check_opt_outs(model, reader, hopeful, [judge])
 
     asked = Topic.all.filter(topic => model.asked.has((judge, hopeful, topic)))
     part = reader.send(Server.scorecards.my_part(@ids[Int(hopeful)]))
@@ -230,20 +340,41 @@ fn Cast.check(self, model: Model, hopeful: Hopeful) {
   }
 }
 
-// The marks come first, or few runs would get as far as an offer.
-test "the server agrees with a plain model" (votes: [Vote; 8], later: [Step; 24]) {
-  set_time_limit(5m)
+fn play_both(steps: [Step]) {
   play(() => {
     cast = Cast()
     var model = Model {}
-    for step in votes.map(it => Step.mark(it)) + later {
+    for step in steps {
       if model.apply(step) {
         cast.send(step)
       } else {
-        expect cast.send(step) fails e and e.kind is :invalid | :not_found
+        is_aside = step is :mark(vote)
+          and model.stood_aside.has((vote.judge, vote.hopeful))
+          and model.is_on_team(vote.judge)
+        expect cast.send(step) fails e
+          and if is_aside { e.kind is :forbidden } else { e.kind is :invalid | :not_found }
       }
 
       for hopeful in Hopeful.all { cast.check(model, hopeful) }
     }
   })
+}
+
+// The marks come first, or few runs would get as far as an offer.
+test "the server agrees with a plain model" (votes: [Vote; 8], later: [Step; 28]) {
+  set_time_limit(5m)
+  play_both(votes.map(it => Step.mark(it)) + later)
+}
+
+// Requests come often, or few runs would reach a limit or have one to turn down.
+test "it agrees while panels are being staffed" (
+  rounds: [(Judge, Hopeful, Topic, Staffing, Step); 10],
+) {
+  set_time_limit(5m)
+  var steps = List<Step>()
+  for (judge, hopeful, topic, change, other) in rounds {
+    steps += [:ask(judge, hopeful, topic), :staff(change), other]
+  }
+
+  play_both(steps)
 }
