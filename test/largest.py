@@ -13,7 +13,7 @@ SKILLS = [f"{number:02}".ljust(60, "é") for number in range(12)]
 class Client:
     cookie = ""
 
-    def call(self, export, **arguments):
+    def call(self, export, status=200, **arguments):
         headers = {"Content-Type": "application/json", "Cookie": self.cookie,
                    "Idempotency-Key": str(uuid.uuid4())}
         link = http.client.HTTPConnection("127.0.0.1", int(os.environ["PORT"]), timeout=60)
@@ -21,7 +21,7 @@ class Client:
             link.request("POST", f"/_calls/{export}", json.dumps(arguments), headers)
             reply = link.getresponse()
             body = reply.read()
-        assert reply.status == 200, (export, reply.status, body)
+        assert reply.status == status, (export, reply.status, body)
         self.cookie = reply.getheader("Set-Cookie", self.cookie).split(";")[0]
         return json.loads(body)
 
