@@ -67,62 +67,89 @@ fn keep_better(edit best: Map<u16, Team>, covered: u16, take team: Team) {
 // ## When someone has room for only some
 // The search above could then seat them twice, so this one gives each person a single turn.
 
+const no_team = Int.max_value()
+
+// The cheapest team so far for each set of skills, and the sum of its members' prices.
+data Best { teams: List<List<Int>>, prices: List<Int> }
+
+// The team for the skills `from`, with one more member.
+data Offer { from: u16, member: Int, price: Int }
+
 fn person_by_person(helpers: [Helper], wanted: u16, urgent: u16) -> List<Int> {
-  // The best team so far for each set of skills.
-  var best: List<Team?> = List.filled(Int(wanted) + 1, none)
-  best[0] = Team {}
-  able = List.filled_by(helpers.size, at => at).filter(at => helpers[at].reach() > 0)
-  for at in able.sorted_by(at => -helpers[at].reach()) {
-    person = helpers[at]
+  sets = Int(wanted) + 1
+  var best = Best { teams: List.filled(sets, List<Int>()), prices: List.filled(sets, no_team) }
+  best.prices[0] = 0
+
+  prices = prices_of(helpers)
+  turns = List
+    .filled_by(helpers.size, at => at)
+    .filter(at => helpers[at].reach() > 0)
+    .sorted_by(at => (-helpers[at].reach(), prices[at]))
+  for turn, member in turns {
+    person = helpers[member]
+
+    // The least that it could cost to cover so many skills, starting with this person. Nobody who
+    // comes later can take more than they can.
+    cheapest = turns[turn..].map(at => prices[at]).min() else never
+    to_finish = List.filled_by(wanted.count_ones() + 1, count => {
+      prices[member] + (count.ceil_div(person.reach()) - 1) * cheapest
+    })
 
     // Going down, this never comes to a team that the person has just joined.
-    for covered in reverse 0..wanted {
-      missing = wanted & ~covered
-      size = best[covered]?.members.size else continue
-      if (person.skills & missing) == 0 { continue }
+    for from in reverse 0..wanted {
+      (so_far, missing) = (best.prices[from], wanted & ~from)
+      if so_far == no_team or so_far + to_finish[missing.count_ones()] >= best.prices[wanted] {
+        continue
+      }
 
-      // Nobody who comes later can take more skills than this person.
-      least = size + missing.count_ones().ceil_div(person.reach())
-      if best[wanted] is some(whole) and whole.members.size < least { continue }
-
-      team = joined_by(best[covered] else never, at, person)
-      try_each_share(edit best, team, covered, person.skills & missing, person.room)
+      offer = Offer { from, member, price: so_far + prices[member] }
+      best.try_each_share(offer, from, person.skills & missing, person.room)
     }
   }
 
-  widest(best, urgent).members
+  best.teams[best.widest(urgent)]
 }
 
-fn widest(best: [Team?], urgent: u16) -> Team {
-  var chosen = Team {}, most = (0, 0)
-  for covered, found in best {
-    team = found else continue
-    counts = ((covered & urgent).count_ones(), covered.count_ones())
-    if counts > most or (counts == most and team.cost() < chosen.cost()) {
-      (chosen, most) = (team, counts)
+// One number for each helper, whose sums rank teams as `Team.cost` does, but are quicker to
+// compare.
+fn prices_of(helpers: [Helper]) -> List<Int> {
+  per_seen = helpers.sum(it => it.workload) + 1
+  per_person = per_seen * (helpers.size + 1)
+  helpers.map(it => per_person + it.workload + if it.has_seen_marks { per_seen } else { 0 })
+}
+
+// Makes the offer for `covered`, plus each way of filling `room` from `choices`. Taking fewer would
+// never make for a better team.
+fn Best.try_each_share(edit self, offer: Offer, covered: u16, choices: u16, room: Int) {
+  if choices.count_ones() <= room { return @keep_cheaper(offer, covered | choices) }
+
+  var left = choices
+  while left.count_ones() >= room {
+    skill = u16(1) << left.trailing_zeros()
+    left &= ~skill
+    if room == 1 {
+      @keep_cheaper(offer, covered | skill)
+    } else {
+      // allow(may-not-terminate): each call has fewer choices.
+      @try_each_share(offer, covered | skill, left, room - 1)
     }
+  }
+}
+
+fn Best.keep_cheaper(edit self, offer: Offer, covered: u16) {
+  if @prices[covered] <= offer.price { return }
+  @prices[covered] = offer.price
+  @teams[covered] = @teams[offer.from] + [offer.member]
+}
+
+// The set with the most urgent skills, then the most skills, and then the cheapest team.
+fn Best.widest(self, urgent: u16) -> Int {
+  var chosen = 0, highest = (0, 0, 0)
+  for covered, price in @prices {
+    if price == no_team { continue }
+    rank = ((covered & urgent).count_ones(), covered.count_ones(), -price)
+    if rank > highest { (chosen, highest) = (covered, rank) }
   }
 
   chosen
-}
-
-// Offers `team` for `covered`, plus each way of filling `room` from `choices`. Taking fewer would
-// never make for a better team.
-fn try_each_share(edit best: List<Team?>, team: Team, covered: u16, choices: u16, room: Int) {
-  claim terminates
-
-  if 0 < room < choices.count_ones() {
-    var left = choices
-    while left.count_ones() >= room {
-      skill = u16(1) << left.trailing_zeros()
-      left &= ~skill
-      try_each_share(edit best, team, covered | skill, left, room - 1)
-    }
-
-    return
-  }
-
-  all = if room == 0 { covered } else { covered | choices }
-  if best[all] is some(rival) and rival.cost() <= team.cost() { return }
-  best[all] = copy team
 }
