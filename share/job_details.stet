@@ -35,7 +35,8 @@ pub data JobDetails {
   openings: Openings = 1,
   skills: Skills,
   skill_limit: SkillLimit? = none,  // the most skills in one request
-  request_limit: RequestLimit? = none,  // the most open requests that a colleague holds for this job
+  // the most open requests that a colleague holds for this job
+  request_limit: RequestLimit? = none,
 }
 
 pub fn JobDetails.has_judge(self, person_id: Str) -> Bool {
@@ -51,6 +52,10 @@ pub fn JobDetails.has_judge(self, person_id: Str) -> Bool {
 pub fn JobDetails.judge_ids(self) -> List<Text> {
   claim every skill in @skills {
     every id in skill.judge_ids { result.has(id) }
+  }
+
+  claim every at, id in result {
+    every earlier in 0..at { result[earlier] != id }
   }
 
   var ids = List<Text>()

@@ -118,6 +118,15 @@ pub fn candidate_to_judge(db: State, user: User, id: Str) -> (Applicant, Job) {
   (applicant, job)
 }
 
+pub fn candidate_to_stand_aside_from(db: State, user: User, id: Str) -> Applicant {
+  (applicant, job) = visible_candidate(db, user, id)
+  if job.manager_id == user.id {
+    fail calls.forbidden("Only this job's interviewers can stand aside.")
+  }
+
+  applicant
+}
+
 fn find_candidate(db: State, user: User, id: Str) -> (Candidate, Job) {
   claim succeeds == (db.candidates.row(id) is some(it) and is_on_team(db, user, it.job_id))
 
@@ -206,15 +215,36 @@ pub data Workloads {
   by_job: Map<(Text?, Text), Int> = Map(),  // by the job's id and theirs
 }
 
+pub spec fn Workloads.are_true_of(self, db: State, job_id: Text) -> Bool {
+  every id: Text {
+    (@by_job.get((job_id, id)) else 0) == db.held_in_rows(job_id, id)
+  }
+}
+
 // This leaves out the jobs that the user interviews for, or they could tell who had been asked
 // there by watching a panel of their own. It reads every open request, so call it once in a query.
 pub fn workloads(db: State, user: User) -> Workloads {
+  claim every job_id: Text {
+    if user.role >= Role.manager.rank
+        and db.jobs.row(job_id) is some(job)
+        and not job.details.has_judge(user.id) {
+      result.are_true_of(db, job_id)
+    }
+  }
+
   if user.role < Role.manager.rank { return Workloads {} }
   keys = countable_requests(db, user)
-  Workloads {
-    in_all: count_each(keys.map(key => key.1)),
-    by_job: count_each(keys.map(key => (db.job_id_of(key.0), key.1))),
+  prove every job_id: Text {
+    every id: Text {
+      if db.jobs.row(job_id) is some(job) and not job.details.has_judge(user.id) {
+        keys.count(key => db.is_held(key, job_id, id)) == db.held_in_rows(job_id, id)
+      }
+    }
+  } by {
+    state.counts_all_held(db, keys, job_id, id)
   }
+
+  Workloads { in_all: count_by_person(keys), by_job: count_by_job(with_job_ids(db, keys)) }
 }
 
 pub fn countable_requests(db: State, user: User) -> List<(Text, Text)> {
@@ -226,14 +256,27 @@ pub fn countable_requests(db: State, user: User) -> List<(Text, Text)> {
   db.requests.all().keys().filter(key => not interviews(db, user, key.0))
 }
 
-fn interviews(db: State, user: User, candidate_id: Str) -> Bool {
+pub fn interviews(db: State, user: User, candidate_id: Str) -> Bool {
   job_id = db.job_id_of(candidate_id) else return false
   db.jobs.read(job_id, job => job.details.has_judge(user.id)) == true
 }
 
-fn count_each<T: Key + Copy + Owned>(items: [T]) -> Map<T, Int> {
-  var counts = Map<T, Int>()
-  for item in items { counts.get_or_insert(item, 0) += 1 }
+fn count_by_person(request_keys: [(Text, Text)]) -> Map<Text, Int> {
+  var counts = Map<Text, Int>()
+  for (_, person_id) in request_keys { counts.get_or_insert(person_id, 0) += 1 }
+  counts
+}
+
+// Puts the job's id in place of each candidate's.
+pub fn with_job_ids(db: State, request_keys: [(Text, Text)]) -> List<(Text?, Text)> {
+  request_keys.map(key => (db.job_id_of(key.0), key.1))
+}
+
+fn count_by_job(pairs: [(Text?, Text)]) -> Map<(Text?, Text), Int> {
+  claim every pair: (Text?, Text) { (result.get(pair) else 0) == pairs.count(it => it == pair) }
+
+  var counts = Map<(Text?, Text), Int>()
+  for pair in pairs { counts.get_or_insert(pair, 0) += 1 }
   counts
 }
 

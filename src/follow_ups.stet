@@ -1,11 +1,14 @@
 // A manager's view of a candidate's interviews: who has been asked, and who should be.
+part plan_promises
+
 import time
 import server/backend { User }
 import ../share/job_details { Skill, SkillName, max_skills }
 import ./access { Workloads }
-import ./coverage
+import ./coverage { would_count }
 import ./panel { Interviewer }
-import ./records { Job, OptOut, Request, Scorecard }
+import ./records { Job, OptOutKind, Request, Scorecard }
+import ./sharing { load }
 import ./state { State }
 
 pub data Awaited { key person_id: Text, name: Text, skills: List<SkillName>, due: time.Date? }
@@ -33,6 +36,11 @@ export query plan(user: User, db: State, candidate_id: Text) -> Plan? {
     succeeds and (result is not none) == (candidate.stage is :interviewing)
   }
 
+  // rules.stet keeps a manager from interviewing for their own job.
+  claim if succeeds and result is some(made) and not access.interviews(db, user, candidate_id) {
+    obeys_limits(made, db, user, candidate_id)
+  }
+
   plan_for(db, user, candidate_id, access.workloads(db, user))
 }
 
@@ -44,15 +52,27 @@ pub fn plan_for(db: State, user: User, candidate_id: Str, workloads: Workloads) 
   }
 
   claim if succeeds and result is some(made) { is_sound(made, db, user, candidate_id) }
+  claim if succeeds
+      and result is some(made)
+      and db.candidates.row(candidate_id) is some(it)
+      and workloads.are_true_of(db, it.job_id) {
+    obeys_limits(made, db, user, candidate_id)
+  }
 
   if not access.manages_candidate(db, user, candidate_id) { return none }
   (candidate, job) = access.managed_candidate(db, user, candidate_id)
   if candidate.stage is not :interviewing { return none }
 
-  awaited = with_names(db, access.requests_for(db, user, candidate_id))
+  awaited = awaited_for(db, user, candidate_id)
   everyone = interviewers(db, candidate.job_id, job, workloads, awaited)
-  said_no = access.opt_outs_for(db, user, candidate_id)
-  make_plan(db, job, access.managed_scorecards(db, user, candidate_id), everyone, said_no, awaited)
+  said_no = who_said_no(db, user, candidate_id)
+  filed = access.managed_scorecards(db, user, candidate_id)
+  willing = willing_among(everyone, said_no)
+  prove are_the_willing(willing, db, candidate_id, job)
+  prove if workloads.are_true_of(db, candidate.job_id) { have_true_room(willing, db, candidate_id) }
+
+  askable = askable_among(db, job, filed, everyone, said_no)
+  make_plan(db, candidate_id, job, filed, willing, awaited, askable)
 }
 
 fn interviewers(
@@ -62,15 +82,28 @@ fn interviewers(
   workloads: Workloads,
   awaited: [Awaited],
 ) -> List<Interviewer> {
+  claim are_distinct(result)
+  claim every skill in job.details.skills {
+    every id in skill.judge_ids {
+      not db.is_available(id) or any it in result { it.id == id }
+    }
+  }
+
+  claim every it in result {
+    db.is_available(it.id)
+      and it.room
+        == room_left(job, workloads.by_job.get((job_id, it.id)) else 0, size_asked(awaited, it.id))
+  }
+
   job.details.judge_ids().filter(id => db.is_available(id)).map(id => Interviewer {
     id,
     workload: workloads.in_all.get(id) else 0,
-    room: room_left(
-      job,
-      workloads.by_job.get((job_id, id)) else 0,
-      awaited.first_where(it => it.person_id == id)?.skills.size,
-    ),
+    room: room_left(job, workloads.by_job.get((job_id, id)) else 0, size_asked(awaited, id)),
   })
+}
+
+fn size_asked(awaited: [Awaited], person_id: Str) -> Size? {
+  awaited.first_where(it => it.person_id == person_id)?.skills.size
 }
 
 // How many more of a candidate's skills someone can be asked for. They hold `held` of the job's
@@ -81,51 +114,182 @@ fn room_left(job: Job, held: Int, asked: Size?) -> Size {
   max(limit - (asked else 0), 0)  // The limit may have been lowered since they were asked.
 }
 
+fn awaited_for(db: State, user: User, candidate_id: Str) -> List<Awaited> {
+  claim if succeeds {
+    every it in result {
+      db.requests.row((candidate_id, it.person_id))?.skills == it.skills
+    }
+  }
+
+  claim if succeeds {
+    every id: Text {
+      size_asked(result, id) == db.requests.row((candidate_id, id))?.skills.size
+    }
+  }
+
+  asked = access.requests_for(db, user, candidate_id)
+  prove every id: Text {
+    if db.requests.row((candidate_id, id)) is some(it) { asked.has((id, it)) }
+  }
+
+  with_names(db, asked)
+}
+
+fn who_said_no(db: State, user: User, candidate_id: Str) -> Map<Text, OptOutKind> {
+  claim if succeeds {
+    every id: Text {
+      result.has(id) == (db.opt_outs.row((candidate_id, id)) is not none)
+    }
+  }
+
+  saved = access.opt_outs_for(db, user, candidate_id)
+  prove every id: Text {
+    if db.opt_outs.row((candidate_id, id)) is some(it) { saved.has((id, it)) }
+  }
+
+  Map.of(saved, it => (it.0, it.1.kind))
+}
+
 fn with_names(db: State, asked: [(Text, Request)]) -> List<Awaited> {
   asked.map(((person_id, request)) => {
     Awaited { person_id, name: db.name_of(person_id), skills: request.skills, due: request.due }
   })
 }
 
-fn make_plan(
+fn willing_among(everyone: [Interviewer], said_no: Map<Text, OptOutKind>) -> List<Interviewer> {
+  claim if are_distinct(everyone) { are_distinct(result) }
+
+  everyone.filter(person => not said_no.has(person.id))
+}
+
+// Someone who has turned the candidate down can still be asked by hand.
+fn askable_among(
   db: State,
   job: Job,
   filed: [Scorecard],
   everyone: [Interviewer],
-  said_no: [(Text, OptOut)],
+  said_no: Map<Text, OptOutKind>,
+) -> List<Panelist> {
+  voters = job.details.skills.map(skill => (skill.name, coverage.voters(skill, filed)))
+  everyone
+    .filter(person => said_no.get(person.id) != :stood_aside)
+    .filter_map(it => panelist(db, filed, it, markable_by(it.id, voters)))
+}
+
+fn make_plan(
+  db: State,
+  candidate_id: Str,
+  job: Job,
+  filed: [Scorecard],
+  willing: [Interviewer],
   take awaited: List<Awaited>,
+  take askable: List<Panelist>,
 ) -> Plan {
+  proved require are_distinct(willing) and are_the_willing(willing, db, candidate_id, job)
   claim result.awaited == old awaited
   claim leaves_no_gap(result, job, filed)
-  claim suggests_only_the_able(result, db, job, filed)
-  claim gives_up_only_when_stuck(result, db, job, filed)
+  claim suggests_only_the_able(result, db, candidate_id, job, filed)
+  claim gives_up_only_when_stuck(result.unstaffed, db, candidate_id, job, filed)
+  claim if have_true_room(willing, db, candidate_id) {
+    can_be_asked(result.suggested, db, candidate_id)
+  }
 
-  willing = everyone.filter(person => not said_no.any(it => it.0 == person.id))
+  claim if have_true_room(willing, db, candidate_id) {
+    holds_up_only_when_full(result, db, candidate_id, job, filed)
+  }
+
   open = job.details.skills.filter(skill => needs_someone(skill, filed, awaited))
   staffable = open.filter(skill => has_anyone(skill, filed, willing))
   unstaffed = open.filter(skill => not has_anyone(skill, filed, willing)).map(skill => skill.name)
   assigned = panel.assign(staffable, filed, willing)
 
-  suggested =
-    everyone.filter_map(it => panelist(db, filed, it, given_to(it.id, staffable, assigned)))
-  voters = job.details.skills.map(skill => (skill.name, coverage.voters(skill, filed)))
-  askable = everyone
-    .filter(person => not said_no.any(it => it.0 == person.id and it.1.kind is :stood_aside))
-    .filter_map(it => panelist(db, filed, it, markable_by(it.id, voters)))
+  suggested = seated(db, filed, willing, staffable, assigned)
+  prove every skill in open { staffable.has(skill) or unstaffed.has(skill.name) }
+  prove every at, skill in staffable {
+    assigned[at] is none or any it in suggested { it.skills.has(skill.name) }
+  }
+
+  prove every skill in open {
+    job.details.skills.has(skill)
+      and is_open(skill, filed)
+      and has_anyone(skill, filed, willing) == has_a_judge(db, candidate_id, skill, filed)
+  }
+
+  prove gives_up_only_when_stuck(unstaffed, db, candidate_id, job, filed)
+  prove every skill in staffable {
+    job.details.skills.has(skill)
+      and is_open(skill, filed)
+      and has_a_judge(db, candidate_id, skill, filed)
+  }
+
+  prove every at, skill in staffable {
+    if assigned[at] is some(id) { could_judge(db, candidate_id, id, skill, filed) }
+  }
+
+  prove every it in willing { not assigned.has(none) or load(assigned, it.id) < max_skills }
+  prove every it in willing {
+    if have_true_room(willing, db, candidate_id)
+        and assigned.has(none)
+        and load(assigned, it.id) >= it.room {
+      is_left_full(suggested, db, candidate_id, it.id)
+    }
+  }
+
+  prove every at, skill in staffable {
+    if have_true_room(willing, db, candidate_id) and assigned[at] is none {
+      has_only_full_judges(suggested, db, candidate_id, skill, filed)
+    }
+  }
+
   Plan { awaited, suggested, held_up: given_to(none, staffable, assigned), unstaffed, askable }
 }
 
+// Those who have been given a skill.
+fn seated(
+  db: State,
+  filed: [Scorecard],
+  people: [Interviewer],
+  skills: [Skill],
+  assigned: [Text?],
+) -> List<Panelist> {
+  require assigned.size == skills.size
+  claim if are_distinct(people) { names_each_once(result) }
+  claim every it in people {
+    every at, skill in skills {
+      if assigned[at] == it.id {
+        any person in result { person.person_id == it.id and person.skills.has(skill.name) }
+      }
+    }
+  }
+
+  claim every person in result {
+    (any it in people { it.id == person.person_id })
+      and 0 < person.skills.size
+      and person.skills.size == load(assigned, person.person_id)
+      and every name in person.skills {
+        any at, skill in skills { assigned[at] == person.person_id and skill.name == name }
+      }
+  }
+
+  people.filter_map(it => panelist(db, filed, it, given_to(it.id, skills, assigned)))
+}
+
 fn has_anyone(skill: Skill, filed: [Scorecard], people: [Interviewer]) -> Bool {
+  claim result == any it in people { would_count(skill, filed, it.id) }
+
   coverage.voters(skill, filed).any(id => people.any(it => it.id == id))
 }
 
 fn needs_someone(skill: Skill, filed: [Scorecard], awaited: [Awaited]) -> Bool {
+  claim result == (is_open(skill, filed) and not any it in awaited { it.skills.has(skill.name) })
+
   is_awaited = awaited.any(it => it.skills.has(skill.name))
   not is_awaited and not coverage.tally_of(skill, filed).standing().is_settled
 }
 
 fn given_to(person_id: Text?, skills: [Skill], assigned: [Text?]) -> List<SkillName> {
   require assigned.size == skills.size
+  claim result.size == assigned.count(it => it == person_id)
   claim every at, skill in skills {
     if assigned[at] == person_id { result.has(skill.name) }
   }
@@ -160,68 +324,4 @@ fn panelist(
     workload: person.workload,
     has_seen_marks: records.has_filed(filed, person.id),
   }
-}
-
-// ## What a plan promises
-
-// It goes by the candidate's own job, scorecards and requests.
-spec fn is_sound(made: Plan, db: State, user: User, candidate_id: Str) -> Bool {
-  candidate = db.candidates.row(candidate_id) else return false
-  job = db.jobs.row(candidate.job_id) else return false
-  filed = access.scorecards(db, user, candidate_id) else return false
-  leaves_no_gap(made, job, filed)
-    and suggests_only_the_able(made, db, job, filed)
-    and gives_up_only_when_stuck(made, db, job, filed)
-    and every it in made.awaited {
-      db.requests.row((candidate_id, it.person_id))?.skills == it.skills
-    }
-}
-
-// Every untested or disputed skill is awaited, suggested, held up by the limits, or reported as
-// having nobody to judge it.
-spec fn leaves_no_gap(made: Plan, job: Job, filed: [Scorecard]) -> Bool {
-  every skill in job.details.skills {
-    if is_open(skill, filed) {
-      made.unstaffed.has(skill.name)
-        or made.held_up.has(skill.name)
-        or (any it in made.awaited { it.skills.has(skill.name) })
-        or (any it in made.suggested { it.skills.has(skill.name) })
-    }
-  }
-}
-
-// Someone is suggested only for untested or disputed skills that they could judge now.
-spec fn suggests_only_the_able(made: Plan, db: State, job: Job, filed: [Scorecard]) -> Bool {
-  every person in made.suggested {
-    every name in person.skills {
-      any skill in job.details.skills {
-        skill.name == name
-          and is_open(skill, filed)
-          and could_judge(db, person.person_id, skill, filed)
-      }
-    }
-  }
-}
-
-// Otherwise a plan could leave no gap by saying that nobody can judge anything.
-spec fn gives_up_only_when_stuck(made: Plan, db: State, job: Job, filed: [Scorecard]) -> Bool {
-  every name in made.unstaffed {
-    any skill in job.details.skills {
-      skill.name == name
-        and is_open(skill, filed)
-        and every id in skill.judge_ids { not could_judge(db, id, skill, filed) }
-    }
-  }
-}
-
-// With no votes it's untested, and with a tie it's disputed.
-spec fn is_open(skill: Skill, filed: [Scorecard]) -> Bool {
-  coverage.votes(skill, filed, :passed) == coverage.votes(skill, filed, :failed)
-}
-
-spec fn could_judge(db: State, person_id: Str, skill: Skill, filed: [Scorecard]) -> Bool {
-  db.colleagues.row(person_id) is some(it)
-    and not it.is_away
-    and not it.has_left
-    and coverage.would_count(skill, filed, person_id)
 }

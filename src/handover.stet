@@ -32,7 +32,9 @@ export mutation give(user: User, edit db: State, edit tx: Tx, seen: Seen<Assignm
 
   // An admin may not see the candidates, so this doesn't say which.
   if db.has_stood_aside_in(id, to) {
-    fail calls.invalid("{db.name_of(to)} has stood aside from a candidate for this job, so can't manage it.")
+    fail calls.invalid(
+      "{db.name_of(to)} has stood aside from a candidate for this job, so can't manage it."
+    )
   }
 
   db.jobs.put(id, job)

@@ -50,25 +50,21 @@ export mutation stand_aside(
   candidate_id: Text,
   reason: Line,
 ) {
-  (candidate, _) = access.visible_candidate(db, user, candidate_id)
-  if access.manages_candidate(db, user, candidate_id) {
-    fail calls.forbidden("Only this job's interviewers can stand aside.")
-  }
-
+  candidate = access.candidate_to_stand_aside_from(db, user, candidate_id)
   name = candidate.profile.name
   if not candidate.is_interviewing { fail calls.invalid("Interviews with {name} have ended.") }
   if access.scorecards(db, user, candidate_id) is not none {
     fail calls.invalid("You've filed a scorecard for {name}, so you can't stand aside.")
   }
 
-  if db.has_stood_aside(candidate_id, user.id) {
-    fail calls.invalid("You've already stood aside from {name}.")
-  }
-
   say_no(edit db, edit tx, candidate_id, OptOut { kind: :stood_aside, reason })
 }
 
 fn say_no(edit db: State, edit tx: Tx, candidate_id: Text, take opt_out: OptOut) {
+  if db.has_stood_aside(candidate_id, tx.user_id) {
+    fail calls.invalid("You've already stood aside from this candidate.")
+  }
+
   key = (candidate_id, tx.user_id)
   db.opt_outs.put(key, opt_out)
   requests.pull_out(edit db, edit tx, key)

@@ -175,7 +175,7 @@ test "only an interviewer stands aside, once, and while interviews are open" {
     team.mia.send(asking(kim, team.ann, "Writing"))
     team.ann.send(Server.opt_outs.turn_down(kim, "Busy"))
     team.ann.send(standing)
-    expect team.ann.refusal(standing) == "You've already stood aside from Kim."
+    expect team.ann.refusal(standing) == "You've already stood aside from this candidate."
     expect team.mia.send(Server.opt_outs.of(kim)).map(it => it.kind) == [:stood_aside]
     expect team.panel(kim) == "bo Coding, cy Design, nobody Writing"
 

@@ -71,6 +71,7 @@ proof fn same_workloads(one: State, other: State, user: User) {
       and access.countable_requests(one, user) returns a
       and access.countable_requests(other, user) returns b {
     same_members_sorted(a, b, (x, y) => x < y)
+    prove identical(access.with_job_ids(one, a), access.with_job_ids(other, b))
   }
 }
 

@@ -12,8 +12,8 @@ import ./records { Job, Request, Scorecard }
 import ./request_mail
 import ./state { database, State }
 
-// One interviewer, and the skills that they're to test. `is_suggested` is false if the manager chose
-// them by hand.
+// One interviewer, and the skills that they're to test. `is_suggested` is false if the manager
+// chose them by hand.
 pub data Seat { key person_id: Text, skills: List<SkillName>, is_suggested: Bool = false }
 
 // Asking someone who has already been asked adds to their skills.
@@ -36,20 +36,33 @@ export mutation ask(
   }
 
   filed = access.managed_scorecards(db, user, candidate_id)
-  newcomers = seats.filter(seat => not db.requests.has((candidate_id, seat.person_id)))
+  before = seats.map(seat => db.requests.get((candidate_id, seat.person_id)))
   for seat in seats {
+    invariant asks_only(seats, old db, db, candidate_id)
+
     check_seat(db, job, filed, seat)
     clear_turn_down(edit db, candidate_id, seat)
     earlier = db.requests.get((candidate_id, seat.person_id))
     skills = countable_among(job, filed, seat.person_id, (earlier?.skills else []) + seat.skills)
-    check_skill_limit(job, db.name_of(seat.person_id), earlier?.skills else [], skills)
     db.requests.put((candidate_id, seat.person_id), Request { skills, due: due else earlier?.due })
     if earlier?.skills != skills { request_mail.enqueue(edit tx, candidate_id, seat.person_id) }
   }
 
   // A refusal undoes all of the above, including the mail.
-  for seat in newcomers {
-    check_request_limit(db, candidate.job_id, job, seat.person_id)
+  for at, seat in seats {
+    invariant every done in 0..at {
+      key = (candidate_id, seats[done].person_id)
+      is_in_limits(db, candidate.job_id, job, key, (old db).requests.row(key))
+    }
+
+    check_limits(db, candidate.job_id, job, (candidate_id, seat.person_id), before[at])
+  }
+}
+
+spec fn asks_only(seats: [Seat], before: State, after: State, candidate_id: Str) -> Bool {
+  every key: (Text, Text) {
+    identical(after.requests.row(key), before.requests.row(key))
+      or (key.0 == candidate_id and any seat in seats { seat.person_id == key.1 })
   }
 }
 
@@ -208,24 +221,45 @@ fn clear_turn_down(edit db: State, candidate_id: Str, seat: Seat) {
     fail calls.invalid("{person} has stood aside from this candidate.")
   }
 
-  if seat.is_suggested { fail calls.invalid("{person} has turned this interview down.") }
+  if seat.is_suggested {
+    fail calls.invalid("{person} has turned this interview down.")
+  }
+
   db.opt_outs.remove((candidate_id, seat.person_id))
 }
 
-// A request that was made under a higher limit can stay as it is, and get a new due date.
-fn check_skill_limit(job: Job, person: Str, earlier: [SkillName], skills: [SkillName]) {
-  limit = job.details.skill_limit else return
-  if skills.size > limit and skills.any(name => not earlier.has(name)) {
+// `db` already has the new request. One that was made under higher limits can stay as it is, and
+// get a new due date.
+fn check_limits(db: State, job_id: Str, job: Job, key: (Text, Text), earlier: Request?) {
+  claim succeeds == is_in_limits(db, job_id, job, key, earlier)
+
+  (person, skills) = (db.name_of(key.1), db.requests.get(key)?.skills else [])
+  adds_a_skill = skills.any(name => earlier?.skills.has(name) != true)
+  if adds_a_skill and job.details.skill_limit is some(limit) and skills.size > limit {
     most = limit.with_noun("skill", "skills")
     fail calls.invalid("That would take {person} over this job's limit of {most} in one request.")
   }
+
+  if earlier is none
+      and job.details.request_limit is some(limit)
+      and db.requests_held(job_id, key.1) > limit {
+    most = limit.with_noun("open request", "open requests")
+    fail calls.invalid("That would take {person} over this job's limit of {most}.")
+  }
 }
 
-// `db` already has the new request.
-fn check_request_limit(db: State, job_id: Str, job: Job, person_id: Str) {
-  limit = job.details.request_limit else return
-  if db.requests_held(job_id, person_id) > limit {
-    most = limit.with_noun("open request", "open requests")
-    fail calls.invalid("That would take {db.name_of(person_id)} over this job's limit of {most}.")
-  }
+spec fn is_in_limits(
+  db: State,
+  job_id: Str,
+  job: Job,
+  key: (Text, Text),
+  earlier: Request?,
+) -> Bool {
+  (if job.details.skill_limit is some(most) and db.requests.row(key) is some(now) {
+    now.skills.size <= most
+      or (earlier is some(was) and every name in now.skills { was.skills.has(name) })
+  })
+    and if earlier is none and job.details.request_limit is some(most) {
+      db.held_in_rows(job_id, key.1) <= most
+    }
 }

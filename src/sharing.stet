@@ -18,7 +18,8 @@ pub fn share(team: [Taker], is_urgent: [Bool]) -> List<Text?> {
   for skill in List.filled_by(is_urgent.size, at => at).sorted_by(at => not is_urgent[at]) {
     for must_be_blind in [true, false] {
       var tried = List.filled(given.size, false)
-      if given[skill] is none and placed(team, given, skill, must_be_blind, edit tried) is some(wider) {
+      if given[skill] is none
+          and placed(team, given, skill, must_be_blind, edit tried) is some(wider) {
         given = wider
       }
     }
@@ -28,7 +29,8 @@ pub fn share(team: [Taker], is_urgent: [Bool]) -> List<Text?> {
 }
 
 // Finds a place for one more skill. If all who could take it are full, it takes another skill's
-// place, and that one looks for a place in turn. `must_be_blind` is about whoever ends up with more.
+// place, and that one looks for a place in turn. `must_be_blind` is about whoever ends up with
+// more.
 fn placed(
   team: [Taker],
   take given: List<Text?>,
@@ -84,5 +86,7 @@ pub spec fn is_fair(team: [Taker], given: [Text?]) -> Bool {
 }
 
 spec fn has_no_blind_room(team: [Taker], given: [Text?], skill: Int) -> Bool {
-  every it in team { it.has_seen_marks or it.can_take.get(skill) != true or load(given, it.id) >= it.room }
+  every it in team {
+    it.has_seen_marks or it.can_take.get(skill) != true or load(given, it.id) >= it.room
+  }
 }

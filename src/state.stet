@@ -67,10 +67,40 @@ pub fn State.job_id_of(self, candidate_id: Str) -> Text? {
 
 // Counts someone's open requests for one job.
 pub fn State.requests_held(self, job_id: Str, person_id: Str) -> Int {
-  @requests
-    .all_with_key(it => it.interviewer, person_id)
-    .keys()
-    .count(key => @job_id_of(key.0) == job_id)
+  // The rule on limits and the code both count by this, so it's held to the rows themselves.
+  claim result == @held_in_rows(job_id, person_id)
+
+  keys = @requests.all_with_key(it => it.interviewer, person_id).keys()
+  proof counts_all_held(self, keys, job_id, person_id)
+  proof count_same(
+    keys,
+    key => @job_id_of(key.0) == job_id,
+    key => @is_held(key, job_id, person_id),
+  )
+  keys.count(key => @job_id_of(key.0) == job_id)
+}
+
+pub spec fn State.is_held(self, key: (Text, Text), job_id: Str, person_id: Str) -> Bool {
+  key.1 == person_id and @candidates.row(key.0)?.job_id == job_id
+}
+
+pub spec fn State.held_in_rows(self, job_id: Str, person_id: Str) -> Int {
+  @requests.contents().filter((key, _) => @is_held(key, job_id, person_id)).size()
+}
+
+// Any walk that finds all of those requests gives their count.
+pub proof fn counts_all_held(db: State, keys: [(Text, Text)], job_id: Str, person_id: Str) {
+  require keys.strictly_sorted((a, b) => a < b)
+  require every key: (Text, Text) {
+    if db.is_held(key, job_id, person_id) { keys.has(key) == (db.requests.row(key) is not none) }
+  }
+
+  claim keys.count(key => db.is_held(key, job_id, person_id)) == db.held_in_rows(job_id, person_id)
+
+  found = keys.filter(key => db.is_held(key, job_id, person_id))
+  saved = db.requests.contents().filter((key, _) => db.is_held(key, job_id, person_id)).keys()
+  pigeonhole(found, it => it, saved)
+  pigeonhole(saved, it => it, found)
 }
 
 pub fn State.has_stood_aside(self, candidate_id: Str, person_id: Str) -> Bool {

@@ -38,7 +38,9 @@ view CandidateScreen(id: Text) at "/candidates/{id}" in Shell {
       }
     </div>
     <aside class="stack">
-      if @mine is some(mine) { <MyInterview candidate={@candidate} mine={mine} my_no={copy @said_no.first()}/> }
+      if @mine is some(mine) {
+        <MyInterview candidate={@candidate} mine={mine} my_no={copy @said_no.first()}/>
+      }
       if @plan is some(plan) { <PanelCard candidate_id={id} plan={plan}/> }
       if @candidate.job.is_mine and not @said_no.is_empty() { <OptOutList said_no={@said_no}/> }
       if @options is some(options) {

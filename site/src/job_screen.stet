@@ -75,8 +75,8 @@ pub fn summary(job: ShownJob) -> Text {
 }
 
 fn limits_of(job: JobDetails) -> Text {
-  skills = job.skill_limit.map(it => "Up to {it.with_noun("skill", "skills")}")
-    else "No limit on skills"
+  skills =
+    job.skill_limit.map(it => "Up to {it.with_noun("skill", "skills")}") else "No limit on skills"
   requests = job.request_limit.map(it => "Up to {it.with_noun("open request", "open requests")}")
     else "No limit on open requests"
   "{skills} per request · {requests} per colleague"

@@ -19,7 +19,11 @@ pub view MyInterview(candidate: ShownCandidate, mine: MyPart, my_no: ShownOptOut
     if my_no is some(it) {
       <div class="my-no">
         <strong>
-          if @has_stood_aside { "You stood aside from this candidate." } else { "You turned down a request for this candidate." }
+          if @has_stood_aside {
+            "You stood aside from this candidate."
+          } else {
+            "You turned down a request for this candidate."
+          }
         </strong>
         if not it.reason.is_blank() { <p>{it.reason}</p> }
       </div>

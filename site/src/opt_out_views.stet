@@ -14,7 +14,9 @@ pub view OptOutList(said_no: List<ShownOptOut>) {
         <li>
           <div class="row">
             <strong><NameTag name={it.name}/></strong>
-            <span class="badge">{if it.kind is :turned_down { "Turned down" } else { "Stood aside" }}</span>
+            <span class="badge">
+              {if it.kind is :turned_down { "Turned down" } else { "Stood aside" }}
+            </span>
           </div>
           if not it.reason.is_blank() { <p>{it.reason}</p> }
         </li>

@@ -15,7 +15,9 @@ pub view PanelCard(candidate_id: Text, plan: Plan) {
       <SuggestedPanel candidate_id={candidate_id} suggested={plan.suggested}/>
     } else if plan.awaited.is_empty() {
       <h2>"Follow-up"</h2>
-      if plan.unstaffed.is_empty() and plan.held_up.is_empty() { <p class="muted">"Nothing is untested or disputed."</p> }
+      if plan.unstaffed.is_empty() and plan.held_up.is_empty() {
+        <p class="muted">"Nothing is untested or disputed."</p>
+      }
     }
     if not plan.awaited.is_empty() {
       <h2>"Waiting for"</h2>
@@ -84,7 +86,11 @@ view AwaitedRow(candidate_id: Text, awaited: Awaited) {
 }
 
 pub fn seats(people: [Panelist]) -> List<Seat> {
-  people.map(person => Seat { person_id: person.person_id, skills: person.skills, is_suggested: true })
+  people.map(person => Seat {
+    person_id: person.person_id,
+    skills: person.skills,
+    is_suggested: true,
+  })
 }
 
 pub fn circumstances(person: Panelist) -> Text {

@@ -28,7 +28,9 @@ view ScorecardScreen(id: Text) at "/candidates/{id}/scorecard" in Shell {
   if not @candidate.is_interviewing {
     <p class="alert warning">"Interviews have ended, so no more scorecards can be filed."</p>
   } else if @mine is not none and @said_no.any(it => it.kind is :stood_aside) {
-    <p class="alert warning">"You stood aside from this candidate, so no scorecard of yours is taken."</p>
+    <p class="alert warning">
+      "You stood aside from this candidate, so no scorecard of yours is taken."
+    </p>
   }
   match @mine {
     none => <p class="empty">"Only this job's interviewers can file a scorecard."</p>
