@@ -32,6 +32,7 @@ main { overflow-wrap: break-word }
 
 /* A job's form, and its list of skills */
 .job-form { max-width: 52rem }
+.job-form > .row + hgroup { margin-top: 1rem }
 .job-basics { display: grid; grid-template-columns: 3fr 2fr 7rem; gap: 1rem; margin-bottom: 1rem }
 .skill-fields { display: grid; grid-template-columns: 1fr 2fr auto; gap: 0.75rem 1rem; align-items: start }
 .whole-row { grid-column: 1 / -1 }
@@ -75,6 +76,7 @@ main { overflow-wrap: break-word }
 .seats, .history { display: grid; gap: 0.85rem; margin: 0; padding: 0; list-style: none }
 .seats > li, .history > li { display: grid; margin: 0 }
 .seats > li > :not(:first-child) { margin-inline-start: 1.9rem }
+.ways-out > button { flex: 1 }
 .opt-outs, .my-no { overflow-wrap: anywhere }
 .history { padding-top: 1rem; border-top: 1px solid var(--border) }
 .record { display: grid; gap: 0.6rem; margin-top: 0.5rem; padding-inline-start: 0.75rem; border-inline-start: 2px solid var(--border); font-size: 0.8125rem; overflow-wrap: anywhere }

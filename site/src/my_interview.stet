@@ -9,6 +9,7 @@ import ./parts { DueDate }
 
 pub view MyInterview(candidate: ShownCandidate, mine: MyPart, my_no: ShownOptOut?) {
   live has_stood_aside = my_no?.kind == :stood_aside
+  live may_stand_aside = candidate.is_interviewing and not mine.has_filed and not @has_stood_aside
   var confirming: OptOutKind? = none
 
   <div class="card stack my-interview">
@@ -43,11 +44,15 @@ pub view MyInterview(candidate: ShownCandidate, mine: MyPart, my_no: ShownOptOut
         <a class="button" href="/candidates/{candidate.id}/scorecard">"Mark more skills"</a>
       }
     }
-    if mine.request is not none {
-      <button on.click={@confirming = :turned_down}>"Turn down"</button>
-    }
-    if candidate.is_interviewing and not mine.has_filed and not @has_stood_aside {
-      <button class="ghost" on.click={@confirming = :stood_aside}>"Stand aside"</button>
+    if mine.request is not none or @may_stand_aside {
+      <div class="row ways-out">
+        if mine.request is not none {
+          <button on.click={@confirming = :turned_down}>"Turn down"</button>
+        }
+        if @may_stand_aside {
+          <button on.click={@confirming = :stood_aside}>"Stand aside"</button>
+        }
+      </div>
     }
   </div>
   if @confirming is some(kind) {

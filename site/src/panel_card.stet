@@ -29,7 +29,7 @@ pub view PanelCard(candidate_id: Text, plan: Plan) {
     }
     if not plan.held_up.is_empty() {
       <p class="alert warning">
-        "Held up by the limits: {locale.list(plan.held_up)}. Wait for a scorecard, cancel a request, or edit the job to raise its limits."
+        "Held up by the limits: {locale.list(plan.held_up)}. Nobody who could be asked has room. Cancel a request, or edit the job to raise a limit or qualify another colleague."
       </p>
     }
     if not plan.unstaffed.is_empty() {
