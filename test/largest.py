@@ -2,7 +2,8 @@
 """Takes the largest job through the built server, from requests to an offer's record and warnings.
 
 It has 12 skills with the longest names, and each mark has the longest evidence. Nothing limits the
-interviewers, so there are 25, who each mark every skill.
+interviewers, so there are 25, who each mark every skill. Then they're asked up to the highest
+limits, and say no in each way.
 """
 import contextlib, http.client, json, os, re, subprocess, time, uuid
 
@@ -67,9 +68,7 @@ def file(judge, candidate, skills, verdict, evidence="é" * 2000):
     judge.call("scorecards/file", candidate_id=candidate, sheet={"lines": lines})
 
 
-def hire():
-    manager = signed_in("admin")
-    judges = [invited(manager, f"judge{number}") for number in range(25)]
+def hire(manager, judges):
     ids = [judge.id for judge in judges]
     skills = [{"id": at, "name": name, "judge_ids": ids} for at, name in enumerate(SKILLS)]
     job = manager.call("jobs/open", details={"title": "Engineer", "skills": skills})
@@ -97,6 +96,33 @@ def hire():
     assert len(options["since_offer"]) == 24
 
 
+def say_no(manager, judges):
+    ids = [judge.id for judge in judges]
+    skills = [{"id": at, "name": name, "judge_ids": ids} for at, name in enumerate(SKILLS)]
+    details = {"title": "Chef", "skills": skills, "skill_limit": 12, "request_limit": 99}
+    job = manager.call("jobs/open", details=details)
+    seats = [{"person_id": id, "skills": SKILLS} for id in ids]
+    *asked, last = [manager.call("candidates/add", job_id=job, profile={"name": "Lee"}) for _ in range(100)]
+    for lee in asked:
+        manager.call("requests/ask", candidate_id=lee, seats=seats, due=None)
+    assert manager.call("follow_ups/plan", candidate_id=last)["held_up"] == SKILLS
+
+    for lee, way in zip(asked, ["turn_down", "stand_aside"]):
+        for judge in judges:
+            judge.call(f"opt_outs/{way}", candidate_id=lee, reason="é" * 200)
+        assert [it["reason"] for it in manager.call("opt_outs/of", candidate_id=lee)] == ["é" * 200] * 25
+
+    me = judges[0].call("account/me")
+    assert me["open_requests"] == 97
+    here = me["preferences"]
+    judges[0].call("account/update", change={"was": here, "now": here | {"is_away": True}})
+    cards = manager.call("board/cards", job_id=job)
+    assert [len(card["awaited"]) for card in cards] == [0, 0] + [24] * 97 + [0]
+
+
 if __name__ == "__main__":
     with serving(os.environ["PROGRAM"]):
-        hire()
+        admin = signed_in("admin")
+        team = [invited(admin, f"judge{number}") for number in range(25)]
+        hire(admin, team)
+        say_no(admin, team)
