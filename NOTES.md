@@ -63,7 +63,7 @@ A job's limits:
 
 Saying no:
 - An interviewer can turn down their request. They aren't suggested for that candidate again, but may still file. Asking them by hand clears the turn-down, but a panel that was suggested before it is refused.
-- An interviewer can stand aside from a candidate, asked or not, while interviews are open and before they've filed for them. They confirm first. It takes the place of their turn-down, if they had one.
+- An interviewer can stand aside from a candidate, asked or not, while interviews are open and before they've filed for them. They confirm first. It takes the place of their turn-down, if they had one. The candidate stays on their board, marked "You stood aside".
 - Both take an optional reason of up to 200 characters, outlast edits to the job and reopened interviews, and go when the candidate is erased. The candidate's page lists them for the job's current manager, even after interviews have ended. An interviewer sees only their own.
 - An admin who tries to hand a job to someone who has stood aside is told that they have, but not from whom.
 - Going away ends all of someone's requests, and their account page says beforehand how many. Coming back restores none. Anyone whom an earlier release saved as away loses theirs when the server starts, without mail.

@@ -1,6 +1,6 @@
 # Shortlist
 
-A hiring board that shows which required skills a candidate's interviews have left untested or disputed, and suggests the shortest panel of qualified colleagues to follow up. Interviewers file pass-or-fail scorecards without seeing each other's, and the hiring manager decides once every skill has been judged. A mark that's made after reading a qualified colleague's doesn't count, and each offer or decline keeps a record of what it rested on. NOTES.md has the rules.
+A hiring board that shows which required skills a candidate's interviews have left untested or disputed, and suggests the shortest panel of qualified colleagues to follow up, within the job's limits on what one person is asked for. A colleague can turn a request down, stand aside from a candidate whom they know, or go away. Interviewers file pass-or-fail scorecards without seeing each other's, and the hiring manager decides once every skill has been judged. A mark that's made after reading a qualified colleague's doesn't count, and each offer or decline keeps a record of what it rested on. NOTES.md has the rules.
 
     stet build
     ADMIN_EMAIL=you@example.com ADMIN_PASSWORD=… SMTP=log tmp/main
@@ -16,7 +16,7 @@ Then sign in at http://127.0.0.1:8080, invite colleagues under People, and open 
 | An offer or a hire has a warning just when the skills or their counts differ from its record | Proved for the function that compares them. That it's given the latest offer's record, and what each warning says, are only tested |
 | Offers, including accepted ones, never outnumber the openings | It's proved that every mutation which makes an offer or changes the openings leaves enough of them, and that the count is of just that job's offered and hired candidates |
 | Nobody is hired without an offer | Proved for every mutation |
-| An interviewer who hasn't filed learns nothing of a candidate's marks, or of which decision ended the interviews. No interviewer learns a decision's reason or anything from its record, or who else has been asked | It's proved that none of those makes a difference to any query of a candidate's page, to a board, to the list of jobs, or to whether and why a scorecard is refused. Other queries and mutations are tested, by playing a scene twice with a different secret. Any one mark counts as filing, and what the manager then chooses to do, such as asking for a follow-up or erasing a candidate, isn't covered |
+| An interviewer who hasn't filed learns nothing of a candidate's marks, or of which decision ended the interviews. No interviewer learns a decision's reason or anything from its record, or who else has been asked or has said no | It's proved that none of those makes a difference to any query of a candidate's page, to a board, to the list of jobs, to the account page, or to whether and why a scorecard is refused. Other queries and mutations are tested, by playing a scene twice with a different secret. Any one mark counts as filing, and what the manager then chooses to do, such as asking for a follow-up or erasing a candidate, isn't covered. An admin whose handover is refused learns that the person has stood aside from someone |
 | Only a job's manager and interviewers see it and its candidates | Proved for the functions in access.stet that find them. That every export goes through those is only tested. An admin also sees each job's title and manager |
 | Only a job's interviewers file, each in their own name, and a scorecard never changes unless its candidate is erased | Proved for every mutation |
 | Only a job's manager changes it or its candidates, or asks for interviews, apart from an admin handing it over | Proved for every mutation. That rule lets anyone's change shorten or end a request, as a scorecard does |
@@ -26,23 +26,28 @@ Then sign in at http://127.0.0.1:8080, invite colleagues under People, and open 
 | Nobody takes a current colleague's name | Proved for every mutation, and for an admin whom the settings add. Which names count as the same is only tested |
 | A scorecard isn't blank, nobody marks a skill twice, and an interviewer changes nobody's name or availability but their own | Checked at run time, and tested |
 | A tally counts every qualified mark for its skill, except those whose author had already filed and could see a qualified one for it, and counts no others. A skill with any qualified mark is never untested | Proved for the function that counts, and for the one that says whether a mark is advisory. It's also proved that a board's card gives it the right job and scorecards, but for a candidate's page and a scorecard's warning that's only tested |
-| Every untested or disputed skill is awaited, suggested, or reported as having nobody to judge it | Proved for the query that gives a manager the plan, as is that whoever is awaited has been asked. That a request ends when it should, and loses each skill where its mark couldn't count, is only tested |
+| Every untested or disputed skill is awaited, suggested, held up by the limits, or reported as having nobody to judge it | Proved for the query that gives a manager the plan, as is that whoever is awaited has been asked. That a request ends when it should, as when its interviewer goes away, and loses each skill where its mark couldn't count, is only tested. So is the mail |
+| No request is made or enlarged beyond the job's limits at that moment | Proved for every mutation, as is that the count is of just that colleague's requests for that job |
+| No suggestion would go beyond the limits, counting the requests already made | Proved for the query that gives the plan, given the rule above that a manager doesn't interview for their own job. That a board's cards name the same people is only tested |
+| A skill is held up only if someone could judge it, but none of them could be asked for it on top of the panel | Proved for the same query, except that the search leaving nobody with room to spare is checked on every call. That no other panel would cover more, with untested skills first, is only tested, against every other choice for small teams |
+| Whoever has stood aside from a candidate is never asked or awaited for them, never marks them, and is never handed their job | Proved for every mutation, as is that nobody stands aside who has filed for the candidate or manages them. So they stay someone who hasn't filed, from whom the marks are sealed |
+| Nobody stands aside or turns a request down in another's name. Standing aside is never undone, and only a request clears a turn-down, unless the candidate is erased | Proved for every mutation. That erasing removes them, and that nobody stands aside once interviews have ended, are only tested |
 | Nobody can be asked for a skill where their mark wouldn't count | Proved for the function that checks a request. That asking goes through it, and whom the manager is offered, are only tested |
-| A panel has only people who are available and whose mark would count, and a skill is reported as having nobody only if there's no such person | Proved for the same query. That no panel is shorter, who is preferred for it, and the workloads are only tested |
-| A skill doesn't go to someone who has seen the marks if another of the panel could judge it blind | Proved for the function that shares out the skills. That the plan shows its answer is only tested |
-| No card is "Ready to decide" while a skill is untested | Proved for the function that makes a card. The other lanes are only tested |
+| A panel has only people who are available, who haven't said no to that candidate, and whose mark would count, and a skill is reported as having nobody only if there's no such person | Proved for the same query. That no panel is shorter, who is preferred for it, and the workloads are only tested |
+| A skill doesn't go to someone who has seen the marks if another of the panel has room to judge it blind | Proved for the function that shares out the skills. That no reshuffle would have more judged blind, and that the plan shows its answer, are only tested |
+| No card is "Ready to decide" while a skill is untested | Proved for the function that makes a card. The other lanes are only tested, including that of a skill that's held up |
 
-A server that refused every change would keep the rules about mutations too. So src/model.tests plays generated marks, requests, decisions and edits to a job, and checks that just the fair ones are taken, and that the counts, requests and records stay right. src/upgrade.tests starts on a store that an earlier release saved.
+A server that refused every change would keep the rules about mutations too. So src/model.tests plays generated marks, requests, ways of saying no, decisions and edits to a job, and checks that just the fair ones are taken, and that the counts, requests, panels and records stay right. src/upgrade.tests starts on stores that earlier releases saved. test/busy_board.py checks that a board of 300 candidates, 12 skills and 50 colleagues comes back within two seconds.
 
 The proofs trust Stet's store and sign-in, and its way of comparing names. They say nothing of a call that panics, or of timing, such as noticing when something is saved. Nothing about the page is proved. Tests use it as each kind of person, and cover stale screens, races, lost replies and restarts. No rule can stop someone who invites a second account of their own.
 
 **Admins are trusted.** One who interviews for a job can hand it to a second account, read the marks and hand it back, and their own marks then count as if they hadn't looked. Nothing stops that. The only trace is that the job's page names that account as a past manager, to everyone who can see the job.
 
 ## Where things are
-- **src/** is the server. Start at records.stet and state.stet for the data, rules.stet for what every change obeys, and access.stet for who may see what. privacy.stet says what's hidden from an interviewer, and proves that it stays so.
+- **src/** is the server. Start at records.stet and state.stet for the data, rules.stet for what every change obeys, and access.stet for who may see what. privacy.stet says what's hidden from an interviewer, and proves that it stays so. follow_ups.stet makes a manager's plan, for which set_cover.stet chooses the people and sharing.stet gives them their skills.
 - **site/** is the page, which starts in site/src/app.stet.
 - **share/** has the types that both use.
-- **fixtures/** has that earlier release's store, and **test/** has scripts that run the built server.
+- **fixtures/** has those earlier releases' stores, and **test/** has scripts that run the built server.
 
 The page uses Stet's look, data tables, tabs, dialogs, menus, toasts, tooltips and MultiSelect. It leaves out extra/sortable, since a card's lane follows from the marks and can't be dragged; uploads, since a résumé is a link to wherever it's already kept; and shortcuts, since no action is frequent enough to need a key.
 
@@ -54,4 +59,4 @@ For a hosting service, run `stet release --verify --target x86_64-linux-gnu` and
 - ADMIN_EMAIL and ADMIN_PASSWORD add an admin. Use an address that's yours, since its mail can reset the password. If no admin can sign in, a new address adds another. Any admin can demote or disable the others.
 - SMTP is the mail relay's HOST:PORT, and SMTP_LOGIN is user:password@HOST if it needs a login. MAIL_FROM is the sender's address, and SITE_URL is where a mail's links lead.
 
-Once an offer or a decline has been saved with its record, a release from before records won't start on that data. So take a backup before you upgrade from one.
+Once an offer or a decline has been saved with its record, a release from before records won't start on that data. The same goes for a release from before limits, once a limit has been set or someone has said no. So take a backup before you upgrade from either.

@@ -34,8 +34,9 @@ pub data JobDetails {
   team: Line = "",
   openings: Openings = 1,
   skills: Skills,
-  skill_limit: SkillLimit? = none,  // the most skills in one request
-  // the most open requests that a colleague holds for this job
+
+  // The most skills in one request, and the most open requests that a colleague holds for this job.
+  skill_limit: SkillLimit? = none,
   request_limit: RequestLimit? = none,
 }
 
