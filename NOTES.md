@@ -1,7 +1,7 @@
 # Notes
 
 ## Open questions
-None.
+- Is it enough that an interviewer's pass rates cover only the candidates whom they've filed for? The ticket gives the figures to interviewers as well as the manager, but the brief hides anything drawn from a candidate's marks until one has filed. A figure over every candidate would give a sealed mark away as it went from "2 of 3" to "3 of 4". So the brief wins, and an interviewer's figures for colleagues and the team can differ from the manager's.
 
 ## Rules that must always hold
 Who may see and do what:
@@ -33,6 +33,11 @@ Panels that people can staff:
 - Nobody stands aside or turns a request down in another's name, and nobody undoes standing aside. It goes only if the candidate is erased.
 - No request is made or enlarged beyond the job's limits at that moment, and no suggestion would go beyond them.
 - Every untested or disputed skill is awaited, suggested, held up by the limits or reported as having nobody to judge it, and none of this tells an interviewer anything about sealed marks or who else was asked.
+- A manager's card and the candidate's page agree on which skills are held up, and which have nobody to judge them.
+
+Pass rates:
+- No figure includes an advisory mark, a mark from another job or a mark for an erased candidate, and no mark is counted twice.
+- No figure includes a mark that's sealed from whoever is looking. So an interviewer's cover only the candidates whom they've filed for.
 
 ## Other rules that a user would notice
 Marks:
@@ -44,10 +49,17 @@ Marks:
 - Marks belong to a skill's name. A renamed skill starts untested, and gets its marks back if the name is put back.
 - A half-written job or scorecard stays on the device until it's saved, canceled or discarded, or its author signs out.
 
+Pass rates:
+- Under each skill, a job's "Skills and interviewers" tab shows how many of each interviewer's counted marks are passes, as in "Passed 2 of 3", and the skill's total, as in "Team: passed 3 of 6". Where there are no counted marks, there's no figure.
+- They cover the job's candidates at every stage, even once it's closed. They go by which marks count now, so they follow edits to the job, and an open tab keeps up.
+- Someone who has left isn't listed, but their marks are in the total for as long as they count.
+- The manager and the interviewers both get them, and an interviewer's tab says which candidates theirs cover. They affect neither the order of the names nor who is suggested.
+
 Follow-ups:
 - A suggested panel is for the untested and disputed skills that nobody has been asked to test. It covers as many untested ones as the limits allow, and then as many disputed ones. After that it's as short as it can be, and then prefers people who haven't seen the marks, and then those with the fewest interviews to do. Within it, as many skills as the limits allow go to people who haven't seen the marks.
 - A skill that's left out, but would get someone if there were no limits, is "held up by the limits". Its card is in "Needs a panel", even for a tie, which the manager may still decide on.
 - A tie goes only to someone who hasn't filed. Without such a person it's reported as having nobody to judge it, and the manager may decide.
+- On the manager's board, a card in any lane names those skills, as in "Held up by the limits: Design" and "Nobody to judge: Coding". An interviewer's cards never do.
 - A request tells its interviewer which skills to test, so they could guess that those aren't settled. It doesn't say why, or who else has interviewed, and a follow-up looks just like a first interview.
 - An interviewer never sees who else has been asked, or for what, even after filing.
 - A workload leaves out the jobs that the manager who is looking interviews for, or they could tell who had been asked there. So a colleague may look less busy to them than they are.
