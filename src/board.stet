@@ -1,6 +1,7 @@
 // All of a job's candidates at a glance.
 import time
 import server/backend { User }
+import ../share/job_details { SkillName }
 import ../share/lane { Lane }
 import ../share/stage { Stage }
 import ../share/tally { Tally, skills_with }
@@ -20,8 +21,10 @@ pub data Card {
   tallies: List<Tally>?,  // likewise
   lane: Lane = :ended,
   due: time.Date? = none,    // of the next scorecard that the user is waiting for, or owes
-  awaited: List<Text> = [],  // Only the manager gets these names.
+  awaited: List<Text> = [],  // Only the manager gets these names, and the skills below.
   suggested: List<Text> = [],
+  held_up: List<SkillName> = [],
+  unstaffed: List<SkillName> = [],
   has_stood_aside: Bool = false,  // whether the user has
 }
 
@@ -123,6 +126,8 @@ fn for_manager(take common: Card, interviews: Plan?) -> Card {
     due: plan.awaited.filter_map(it => it.due).min(),
     awaited: plan.awaited.map(it => it.name),
     suggested: plan.suggested.map(it => it.name),
+    held_up: plan.held_up,
+    unstaffed: plan.unstaffed,
   }
 }
 

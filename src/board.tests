@@ -1,7 +1,9 @@
-import test_tabs { BrowserTab, css }
+import test_tabs { BrowserTab, css, wait }
 import server/scenarios
+import ../share/lane { Lane }
 import ./main { play }
-import ./team { Team, asking, filing, hiring_team }
+import ./team { Team, asking, filing, hiring_team, marked_team }
+import ./requests
 
 with scenarios
 
@@ -57,6 +59,50 @@ test "nobody is ready to decide on while a skill has nobody to judge it" {
     _ = team.judged_candidate("Kim")
     team.edit_job(job => job.skills[1].judge_ids.clear())
     expect team.mia.send(Server.board.cards(team.job))[0].lane is :needs_panel
+  })
+}
+
+// Each card's name in one lane, and then whom and what it's waiting for.
+fn notes(tab: BrowserTab, column: Lane) -> List<Text> {
+  tab.texts(css(".lane-{column.name} h3, .lane-{column.name} .names"))
+}
+
+test "a manager's card names the skills that are held up, or have nobody" with test_tabs {
+  play(() => {
+    (team, _, _, pat) = marked_team()
+    _ = team.add_candidate("Sam")
+    team.edit_job(job => { job.request_limit = 1 })
+    team.mia.send(asking(pat, team.ann, "Design"))
+    _ = team.cy.send(team.cy.setting_away(true))
+
+    tab = team.mia.open_tab("/jobs/{team.job}")
+    expect notes(tab, :needs_panel) == ["Sam", "Suggested: bo", "Held up by the limits: Design"]
+    expect notes(tab, :waiting) == ["Pat", "Waiting for: ann"]
+    expect notes(tab, :ready) == ["Kim", "Nobody to judge: Coding", "Lee"]
+    for judge in [team.ann, team.bo, team.cy] {
+      cards = judge.send(Server.board.cards(team.job))
+      expect cards.all(it => it.held_up.is_empty() and it.unstaffed.is_empty())
+    }
+
+    team.mia.send(Server.requests.cancel(pat, team.ann.id))
+    wait(5s)
+    expect notes(tab, :needs_panel) == ["Pat", "Suggested: ann", "Sam", "Suggested: ann"]
+  })
+}
+
+test "a card names every such skill, until interviews end" with test_tabs {
+  play(() => {
+    team = hiring_team()
+    kim = team.add_candidate("Kim")
+    team.edit_job(job => {
+      job.skills[0].judge_ids.clear()
+      job.skills[1].judge_ids.clear()
+    })
+
+    tab = team.mia.open_tab("/jobs/{team.job}")
+    expect notes(tab, :needs_panel).last() == "Nobody to judge: Coding and Design"
+    team.mia.send(team.deciding(kim, :withdrawn))
+    expect team.mia.send(Server.board.cards(team.job))[0].unstaffed.is_empty()
   })
 }
 

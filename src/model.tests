@@ -263,9 +263,14 @@ fn Cast.check_card(self, model: Model, reader: Member, hopeful: Hopeful, is_open
   }
 }
 
-// The manager is offered just the people whose marks would count.
+// The manager is offered just the people whose marks would count, and her card agrees with the
+// plan.
 fn Cast.check_plan(self, model: Model, hopeful: Hopeful) {
-  plan = @team.mia.send(Server.follow_ups.plan(@ids[Int(hopeful)])) else return
+  found = @team.mia.send(Server.follow_ups.plan(@ids[Int(hopeful)]))
+  card = copy @team.mia.send(Server.board.cards(@team.job))[Int(hopeful)]
+  expect card.held_up == (found?.held_up else []) and card.unstaffed == (found?.unstaffed else [])
+
+  plan = found else return
   for judge in Judge.all {
     offered = plan.askable.first_where(it => it.person_id == @members[Int(judge)].id)
     topics = Topic.all.filter(topic => model.is_able(judge, hopeful, topic))

@@ -80,6 +80,26 @@ pub fn senior_team() -> (Team, Text, Text) {
   (team, team.add_candidate("Kim"), team.add_candidate("Lee"))
 }
 
+// The same people, on a job for Coding (ann, bo) and Design (ann, cy), with these marks. It comes
+// with the ids of its candidates.
+//
+//            ann               bo
+//     Kim    +Coding +Design   -Coding
+//     Lee    +Coding -Design   +Coding
+//     Pat    -Coding           -Coding
+pub fn marked_team() -> (Team, Text, Text, Text) {
+  (team, kim, lee) = senior_team()
+  team.edit_job(job => job.skills.truncate(2))
+  pat = team.add_candidate("Pat")
+  team.ann.send(filing(kim, "+Coding +Design"))
+  team.ann.send(filing(lee, "+Coding -Design"))
+  team.ann.send(filing(pat, "-Coding"))
+  team.bo.send(filing(kim, "-Coding"))
+  team.bo.send(filing(lee, "+Coding"))
+  team.bo.send(filing(pat, "-Coding"))
+  (team, kim, lee, pat)
+}
+
 pub fn Team.details(self) -> JobDetails { @mia.send(Server.jobs.one(@job)).details }
 
 pub fn Team.edit_job(self, change: fn(edit JobDetails)) {

@@ -33,6 +33,8 @@ view CandidateCard(card: Card) {
     }
     <Names label="Waiting for" names={card.awaited}/>
     <Names label="Suggested" names={card.suggested}/>
+    <Names label="Held up by the limits" names={card.held_up} is_warning={true}/>
+    <Names label="Nobody to judge" names={card.unstaffed} is_warning={true}/>
     <DueDate due={card.due}/>
     if card.has_stood_aside { <span class="badge">"You stood aside"</span> }
     if card.lane is :offer {
@@ -70,8 +72,8 @@ view Coverage(tallies: List<Tally>) {
   }
 }
 
-view Names(label: Str, names: List<Text>) {
+view Names(label: Str, names: List<Text>, is_warning: Bool = false) {
   if not names.is_empty() {
-    <p class="names"><span class="muted">"{label}: "</span>{locale.list(names)}</p>
+    <p class="names"><span class={if is_warning { "warning" } else { "muted" }}>"{label}: "</span>{locale.list(names)}</p>
   }
 }
