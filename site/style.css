@@ -37,6 +37,9 @@ main { overflow-wrap: break-word }
 .skill-fields { display: grid; grid-template-columns: 1fr 2fr auto; gap: 0.75rem 1rem; align-items: start }
 .whole-row { grid-column: 1 / -1 }
 .job-skills > li > div { flex: 1 1 18rem }
+.job-skills .row { column-gap: 1.25rem }
+.judge { display: inline-flex; flex-wrap: wrap; gap: 0.15rem 0.5rem; align-items: center }
+.pass-rate { font-size: 0.8125rem }
 
 /* A candidate */
 .profile > .avatar { width: 3.25rem; height: 3.25rem; font-size: 1.15rem }

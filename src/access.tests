@@ -44,6 +44,7 @@ const only_for_managers = """
   /_calls/* except /_calls/account/* /_calls/reset/* /_calls/session /_calls/sign_out
   /_calls/jobs/one /_calls/board/* /_calls/candidates/one /_calls/results/of
   /_calls/scorecards/* /_calls/decisions/options /_calls/follow_ups/plan /_calls/opt_outs/*
+  /_calls/pass_rates/of
   """
 
 const only_for_admins = """

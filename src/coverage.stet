@@ -56,6 +56,17 @@ pub fn tally_of(skill: Skill, filed: [Scorecard]) -> Tally {
   Tally { skill: skill.name, passes, failures }
 }
 
+// What one person said about a skill, if their mark counts.
+pub fn counted_verdict(skill: Skill, filed: [Scorecard], person_id: Str) -> Verdict? {
+  for at, card in filed {
+    if card.author_id != person_id { continue }
+    verdict = card.verdict_on(skill) else continue
+    if weight_of(skill, filed[..at], person_id) is :counted { return verdict }
+  }
+
+  none
+}
+
 pub fn tallies(skills: [Skill], filed: [Scorecard]) -> List<Tally> {
   claim result.size == skills.size
   claim every at, skill in skills { result[at] == tally_of(skill, filed) }

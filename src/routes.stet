@@ -11,6 +11,7 @@ import ./follow_ups
 import ./handover
 import ./jobs
 import ./opt_outs
+import ./pass_rates
 import ./people
 import ./request_mail
 import ./requests
@@ -37,6 +38,7 @@ pub fn add(edit router: backend.Router) {
   handover.add_routes(edit router)
   jobs.add_routes(edit router)
   opt_outs.add_routes(edit router)
+  pass_rates.add_routes(edit router)
   people.add_routes(edit router)
   requests.add_routes(edit router)
   reset.add_routes(edit router)
