@@ -8,6 +8,7 @@ import ./decisions { PastMark }
 import ./follow_ups { Plan }
 import ./main { play }
 import ./opt_outs
+import ./pass_rates { PassRate }
 import ./scorecards
 import ./team { Member, Team, asking, filing, hiring_team }
 import ./account
@@ -95,6 +96,17 @@ fn Model.marks(self, hopeful: Hopeful, topic: Topic) -> List<PastMark> {
 fn Model.tally(self, hopeful: Hopeful, topic: Topic) -> (Int, Int) {
   counted = @marks(hopeful, topic).filter(it => it.is_counted)
   (counted.count(it => it.verdict is :passed), counted.count(it => it.verdict is :failed))
+}
+
+// How many of these judges' counted marks are passes, and how many aren't, over these candidates.
+fn Model.pass_rate(self, topic: Topic, judges: [Judge], hopefuls: [Hopeful]) -> PassRate {
+  counted = hopefuls
+    .flat_map(it => @marks(it, topic))
+    .filter(mark => mark.is_counted and judges.any(it => it.name == mark.author))
+  PassRate {
+    passes: counted.count(it => it.verdict is :passed),
+    failures: counted.count(it => it.verdict is :failed),
+  }
 }
 
 fn Model.record(self, hopeful: Hopeful) -> Record {
@@ -345,6 +357,33 @@ fn Cast.check(self, model: Model, hopeful: Hopeful) {
   }
 }
 
+fn Cast.check_figures(self, model: Model, reader: Member, hopefuls: [Hopeful]) {
+  shown = reader.send(Server.pass_rates.of(@team.job))
+  for topic in Topic.all {
+    rates = shown[Int(topic)]
+    expect rates.skill == topic.title and rates.team == model.pass_rate(topic, Judge.all, hopefuls)
+    for judge in Judge.all {
+      own = rates.judges.filter(it => it.person_id == @members[Int(judge)].id).map(it => it.rate)
+      if model.qualified.has((judge, topic)) {
+        expect own == [model.pass_rate(topic, [judge], hopefuls)]
+      } else {
+        expect own.is_empty()
+      }
+    }
+  }
+}
+
+// The manager's cover every candidate, and an interviewer's those whom they've filed for.
+fn Cast.check_pass_rates(self, model: Model) {
+  @check_figures(model, @team.mia, Hopeful.all)
+  for judge in Judge.all.filter(it => model.is_on_team(it)) {
+    filed_for = Hopeful.all.filter(
+      hopeful => model.votes.any(it => it.judge == judge and it.hopeful == hopeful)
+    )
+    @check_figures(model, @members[Int(judge)], filed_for)
+  }
+}
+
 fn play_both(steps: [Step]) {
   play(() => {
     cast = Cast()
@@ -361,6 +400,7 @@ fn play_both(steps: [Step]) {
       }
 
       for hopeful in Hopeful.all { cast.check(model, hopeful) }
+      cast.check_pass_rates(model)
     }
   })
 }
