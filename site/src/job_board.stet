@@ -74,6 +74,11 @@ view Coverage(tallies: List<Tally>) {
 
 view Names(label: Str, names: List<Text>, is_warning: Bool = false) {
   if not names.is_empty() {
-    <p class="names"><span class={if is_warning { "warning" } else { "muted" }}>"{label}: "</span>{locale.list(names)}</p>
+    <p class="names">
+      <span class={if is_warning { "warning" } else { "muted" }}>
+        "{label}: "
+      </span>
+      {locale.list(names)}
+    </p>
   }
 }

@@ -8,7 +8,9 @@ pub view JobSkills(job: ShownJob) {
   live all_rates = Server.pass_rates.of(job.id)
 
   if not job.is_mine {
-    <p class="muted">"These figures cover only the candidates for whom you've filed a scorecard."</p>
+    <p class="muted">
+      "These figures cover only the candidates for whom you've filed a scorecard."
+    </p>
   }
   <ul class="list job-skills">
     for at, skill in job.details.skills key at {
@@ -48,6 +50,7 @@ view JudgeTag(judge: Judge, rate: PassRate?) {
 
 view Figure(label: Str, rate: PassRate?) {
   PassRate { passes, failures } = rate else return
+
   if passes + failures > 0 {
     <span class="pass-rate muted">"{label} {passes} of {passes + failures}"</span>
   }
