@@ -23,7 +23,9 @@ pub fn voters(skill: Skill, filed: [Scorecard]) -> List<Text> {
   skill.judge_ids.filter(id => not has_filed(filed, id))
 }
 
-fn is_judged(skill: Skill, filed: [Scorecard]) -> Bool {
+pub fn is_judged(skill: Skill, filed: [Scorecard]) -> Bool {
+  claim result == has_qualified_mark(skill, filed)
+
   filed.any(card => skill.judge_ids.has(card.author_id) and card.verdict_on(skill) is not none)
 }
 

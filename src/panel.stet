@@ -50,7 +50,7 @@ pub fn assign(skills: [Skill], filed: [Scorecard], available: [Interviewer]) -> 
     has_seen_marks: has_filed(filed, person.id),
   })
 
-  is_untested = skills.map(skill => coverage.tally_of(skill, filed).standing() is :untested)
+  is_untested = skills.map(skill => not coverage.is_judged(skill, filed))
   chosen = shortest_panel(available, takers, is_untested)
   given = sharing.share(takers.filter(it => chosen.has(it.id)), is_untested)
   for at, holder in given {

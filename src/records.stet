@@ -75,7 +75,11 @@ pub data Scorecard { author_id: Text, filed_at: Moment, marks: List<Mark>, summa
   where not marks.is_empty()
 
 pub fn Scorecard.verdict_on(self, skill: Skill) -> Verdict? {
-  @marks.first_where(mark => skill.is_named(mark.skill))?.verdict
+  // This is `is_named`, with fewer keys to work out. They're slow for a long name that isn't ASCII.
+  key = unicode.name_key(skill.name)
+  @marks.first_where(
+    mark => mark.skill == skill.name or unicode.name_key(mark.skill) == key
+  )?.verdict
 }
 
 pub fn has_filed(filed: [Scorecard], person_id: Str) -> Bool {
