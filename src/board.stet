@@ -29,6 +29,13 @@ pub data Card {
 }
 
 export query cards(user: User, db: State, job_id: Text) -> List<Card> {
+  // A card and its candidate's page agree on which skills are held up, and which have nobody.
+  claim if succeeds {
+    every it in result {
+      if follow_ups.plan(user, db, it.id) returns plan { it.agrees_with(plan) }
+    }
+  }
+
   cards_for(db, user, job_id, access.workloads(db, user))
 }
 
@@ -69,6 +76,11 @@ pub fn pipeline(db: State, user: User, id: Str, job: Job, workloads: Workloads) 
 
 pub fn cards_for(db: State, user: User, job_id: Str, workloads: Workloads) -> List<Card> {
   claim if access.visible_job(db, user, job_id) fails refusal { fails refusal } else { succeeds }
+  claim if succeeds {
+    every it in result {
+      if follow_ups.plan_for(db, user, it.id, workloads) returns plan { it.agrees_with(plan) }
+    }
+  }
 
   access.candidate_ids(db, user, job_id).map(id => card(db, user, id, workloads))
 }
@@ -80,6 +92,9 @@ pub fn card(db: State, user: User, id: Str, workloads: Workloads) -> Card {
   }
 
   claim if succeeds and result.tallies is some(shown) { are_own_tallies(shown, db, user, id) }
+  claim if succeeds and follow_ups.plan_for(db, user, id, workloads) returns plan {
+    result.id == id and result.agrees_with(plan)
+  }
 
   (candidate, job) = access.visible_candidate(db, user, id)
   common = Card(id, candidate, job, access.stage_of(db, user, id), access.scorecards(db, user, id))
@@ -89,6 +104,11 @@ pub fn card(db: State, user: User, id: Str, workloads: Workloads) -> Card {
     has_stood_aside = db.has_stood_aside(id, user.id)
     for_interviewer(Card { ..common, has_stood_aside }, access.own_request(db, user, id))
   }
+}
+
+spec fn Card.agrees_with(self, plan: Plan?) -> Bool {
+  made = plan else return @held_up.is_empty() and @unstaffed.is_empty()
+  @held_up == made.held_up and @unstaffed == made.unstaffed
 }
 
 // There's one for each of the job's skills, and it counts the candidate's own scorecards.

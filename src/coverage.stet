@@ -60,6 +60,10 @@ pub fn tally_of(skill: Skill, filed: [Scorecard]) -> Tally {
 
 // What one person said about a skill, if their mark counts.
 pub fn counted_verdict(skill: Skill, filed: [Scorecard], person_id: Str) -> Verdict? {
+  claim every verdict: Verdict {
+    (result == verdict) == has_vote(skill, filed, person_id, verdict)
+  }
+
   for at, card in filed {
     if card.author_id != person_id { continue }
     verdict = card.verdict_on(skill) else continue
@@ -87,6 +91,13 @@ pub proof fn an_echo_changes_nothing(skill: Skill, filed: [Scorecard], at: Int) 
   }
 }
 
+// So a total never has two marks from one person for one candidate's skill.
+pub proof fn nobody_counts_twice(skill: Skill, filed: [Scorecard], person_id: Str) {
+  claim every verdict: Verdict {
+    if has_vote(skill, filed, person_id, verdict) { not would_count(skill, filed, person_id) }
+  }
+}
+
 // ## For the claims
 // These use none of the code's helpers, or a slip in one would change the claims too.
 
@@ -95,6 +106,8 @@ pub spec fn is_about(mark: Mark, skill: Skill) -> Bool {
 }
 
 spec fn has_qualified_mark(skill: Skill, filed: [Scorecard]) -> Bool {
+  opaque
+
   any card in filed {
     skill.judge_ids.has(card.author_id) and any mark in card.marks { is_about(mark, skill) }
   }
@@ -112,6 +125,17 @@ pub spec fn votes(skill: Skill, filed: [Scorecard], verdict: Verdict) -> Int {
   is_vote = would_count(skill, earlier, card.author_id)
     and card.marks.first_where(mark => is_about(mark, skill))?.verdict == verdict
   votes(skill, earlier, verdict) + if is_vote { 1 } else { 0 }
+}
+
+// Whether one of those votes is this person's.
+pub spec fn has_vote(skill: Skill, filed: [Scorecard], person_id: Str, verdict: Verdict) -> Bool {
+  opaque
+
+  any at, card in filed {
+    card.author_id == person_id
+      and would_count(skill, filed[..at], person_id)
+      and card.marks.first_where(mark => is_about(mark, skill))?.verdict == verdict
+  }
 }
 
 spec fn was_said(filed: [Scorecard], skill: Skill, verdict: Verdict) -> Bool {

@@ -13,6 +13,7 @@ import ./candidates
 import ./decisions
 import ./follow_ups
 import ./opt_outs
+import ./pass_rates
 import ./records { Candidate, Decision, Job, OptOut, Request, Scorecard }
 import ./results
 import ./scorecards
@@ -167,6 +168,14 @@ pub fn sealed_in_pipelines(one: State, other: State, user: User) -> ProofOnly<Bo
   (listed, workloads) = (access.jobs(one, user), access.workloads(one, user))
   proof same_pipelines(one, other, user, listed, workloads)
   answers_alike(one, other, user, db => board.pipelines(user, db))
+}
+
+pub fn sealed_in_pass_rates(one: State, other: State, user: User, id: Text) -> ProofOnly<Bool>
+    fails nothing {
+  claim result
+
+  proof same_readable_scorecards(one, other, user, id)
+  answers_alike(one, other, user, db => pass_rates.of(user, db, id))
 }
 
 // Whether a scorecard is taken, and why it's refused, don't depend on what's hidden either. The

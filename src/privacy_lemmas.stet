@@ -88,6 +88,16 @@ proof fn same_offers(one: State, other: State, user: User, id: Text) {
   }
 }
 
+proof fn same_readable_scorecards(one: State, other: State, user: User, job_id: Text) {
+  claim if look_alike(one, other, user)
+      and pass_rates.readable_scorecards(one, user, job_id) returns a
+      and pass_rates.readable_scorecards(other, user, job_id) returns b {
+    identical(a, b)
+  }
+
+  same_ids(one, other, user, job_id)
+}
+
 // ## Boards
 
 proof fn same_plan(one: State, other: State, user: User, id: Text, workloads: Workloads) {
