@@ -83,6 +83,9 @@ def hire(manager, judges):
         file(judge, kim, SKILLS[1:], "failed")
         assert manager.call("follow_ups/plan", candidate_id=kim)["awaited"] == []
 
+    rates = manager.call("pass_rates/of", job_id=job)
+    assert [it["team"] for it in rates] == [{"passes": 25, "failures": 0}] + [{"passes": 0, "failures": 1}] * 11
+
     basis = manager.call("decisions/options", candidate_id=kim)["basis"]
     manager.call("decisions/decide", seen=basis, next="offered", reason="é" * 2000)
     details = manager.call("jobs/one", id=job)["details"]
@@ -106,6 +109,7 @@ def say_no(manager, judges):
     for lee in asked:
         manager.call("requests/ask", candidate_id=lee, seats=seats, due=None)
     assert manager.call("follow_ups/plan", candidate_id=last)["held_up"] == SKILLS
+    assert manager.call("board/cards", job_id=job)[-1]["held_up"] == SKILLS
 
     for lee, way in zip(asked, ["turn_down", "stand_aside"]):
         for judge in judges:
