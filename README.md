@@ -1,6 +1,6 @@
 # Shortlist
 
-A hiring board that shows which required skills a candidate's interviews have left untested or disputed, and suggests the shortest panel of qualified colleagues to follow up, within the job's limits on what one person is asked for. A colleague can turn a request down, stand aside from a candidate whom they know, or go away. Interviewers file pass-or-fail scorecards without seeing each other's, and the hiring manager decides once every skill has been judged. A mark that's made after reading a qualified colleague's doesn't count, and each offer or decline keeps a record of what it rested on. NOTES.md has the rules.
+A hiring board that shows which required skills a candidate's interviews have left untested or disputed, and suggests the shortest panel of qualified colleagues to follow up, within the job's limits on what one person is asked for. A colleague can turn a request down, stand aside from a candidate whom they know, or go away. Interviewers file pass-or-fail scorecards without seeing each other's, and the hiring manager decides once every skill has been judged. A mark that's made after reading a qualified colleague's doesn't count, and each offer or decline keeps a record of what it rested on. A job's page shows how often each interviewer passes people. NOTES.md has the rules.
 
     stet build
     ADMIN_EMAIL=you@example.com ADMIN_PASSWORD=… SMTP=log tmp/main
@@ -16,7 +16,7 @@ Then sign in at http://127.0.0.1:8080, invite colleagues under People, and open 
 | An offer or a hire has a warning just when the skills or their counts differ from its record | Proved for the function that compares them. That it's given the latest offer's record, and what each warning says, are only tested |
 | Offers, including accepted ones, never outnumber the openings | It's proved that every mutation which makes an offer or changes the openings leaves enough of them, and that the count is of just that job's offered and hired candidates |
 | Nobody is hired without an offer | Proved for every mutation |
-| An interviewer who hasn't filed learns nothing of a candidate's marks, or of which decision ended the interviews. No interviewer learns a decision's reason or anything from its record, or who else has been asked or has said no | It's proved that none of those makes a difference to any query of a candidate's page, to a board, to the list of jobs, to the account page, or to whether and why a scorecard is refused. Other queries and mutations are tested, by playing a scene twice with a different secret. Any one mark counts as filing, and what the manager then chooses to do, such as asking for a follow-up or erasing a candidate, isn't covered. An admin whose handover is refused learns that the person has stood aside from someone |
+| An interviewer who hasn't filed learns nothing of a candidate's marks, or of which decision ended the interviews. No interviewer learns a decision's reason or anything from its record, or who else has been asked or has said no | It's proved that none of those makes a difference to any query of a candidate's page, to a board, to a job's pass rates, to the list of jobs, to the account page, or to whether and why a scorecard is refused. Other queries and mutations are tested, by playing a scene twice with a different secret. Any one mark counts as filing, and what the manager then chooses to do, such as asking for a follow-up or erasing a candidate, isn't covered. An admin whose handover is refused learns that the person has stood aside from someone |
 | Only a job's manager and interviewers see it and its candidates | Proved for the functions in access.stet that find them. That every export goes through those is only tested. An admin also sees each job's title and manager |
 | Only a job's interviewers file, each in their own name, and a scorecard never changes unless its candidate is erased | Proved for every mutation |
 | Only a job's manager changes it or its candidates, or asks for interviews, apart from an admin handing it over | Proved for every mutation. That rule lets anyone's change shorten or end a request, as a scorecard does |
@@ -26,6 +26,8 @@ Then sign in at http://127.0.0.1:8080, invite colleagues under People, and open 
 | Nobody takes a current colleague's name | Proved for every mutation, and for an admin whom the settings add. Which names count as the same is only tested |
 | A scorecard isn't blank, nobody marks a skill twice, and an interviewer changes nobody's name or availability but their own | Checked at run time, and tested |
 | A tally counts every qualified mark for its skill, except those whose author had already filed and could see a qualified one for it, and counts no others. A skill with any qualified mark is never untested | Proved for the function that counts, and for the one that says whether a mark is advisory. It's also proved that a board's card gives it the right job and scorecards, but for a candidate's page and a scorecard's warning that's only tested |
+| A pass rate has each counted mark once, from this job's candidates whose marks the reader may see, and has no advisory mark, and none from another job or for an erased candidate | Proved for the query that gives the figures, both for each interviewer and for the team. That the manager's cover every candidate, and that the page puts each figure by the right name and keeps up, are only tested |
+| A manager's card and the candidate's page agree on which skills are held up, and which have nobody to judge them | Proved for the queries that give the board and the plan. That the two screens show them is only tested |
 | Every untested or disputed skill is awaited, suggested, held up by the limits, or reported as having nobody to judge it | Proved for the query that gives a manager the plan, as is that whoever is awaited has been asked. That a request ends when it should, as when its interviewer goes away, and loses each skill where its mark couldn't count, is only tested. So is the mail |
 | No request is made or enlarged beyond the job's limits at that moment | Proved for every mutation, as is that the count is of just that colleague's requests for that job |
 | No suggestion would go beyond the limits, counting the requests already made | Proved for the query that gives the plan, given the rule above that a manager doesn't interview for their own job. That a board's cards name the same people is only tested |
@@ -37,14 +39,14 @@ Then sign in at http://127.0.0.1:8080, invite colleagues under People, and open 
 | A skill doesn't go to someone who has seen the marks if another of the panel has room to judge it blind | Proved for the function that shares out the skills. That no reshuffle would have more judged blind, and that the plan shows its answer, are only tested |
 | No card is "Ready to decide" while a skill is untested | Proved for the function that makes a card. The other lanes are only tested, including that of a skill that's held up |
 
-A server that refused every change would keep the rules about mutations too. So src/model.tests plays generated marks, requests, ways of saying no, decisions and edits to a job, and checks that just the fair ones are taken, and that the counts, requests, panels and records stay right. src/upgrade.tests starts on stores that earlier releases saved. test/busy_board.py checks that a board of 300 candidates, 12 skills and 50 colleagues comes back within two seconds.
+A server that refused every change would keep the rules about mutations too. So src/model.tests plays generated marks, requests, ways of saying no, decisions and edits to a job, and checks that just the fair ones are taken, and that the counts, pass rates, requests, panels and records stay right. src/upgrade.tests starts on stores that earlier releases saved. test/busy_board.py checks that a board of 300 candidates, 12 skills and 50 colleagues comes back within two seconds, and test/pass_rates.py that it and the pass rates do when every candidate has five scorecards.
 
 The proofs trust Stet's store and sign-in, and its way of comparing names. They say nothing of a call that panics, or of timing, such as noticing when something is saved. Nothing about the page is proved. Tests use it as each kind of person, and cover stale screens, races, lost replies and restarts. No rule can stop someone who invites a second account of their own.
 
 **Admins are trusted.** One who interviews for a job can hand it to a second account, read the marks and hand it back, and their own marks then count as if they hadn't looked. Nothing stops that. The only trace is that the job's page names that account as a past manager, to everyone who can see the job.
 
 ## Where things are
-- **src/** is the server. Start at records.stet and state.stet for the data, rules.stet for what every change obeys, and access.stet for who may see what. privacy.stet says what's hidden from an interviewer, and proves that it stays so. follow_ups.stet makes a manager's plan, for which set_cover.stet chooses the people and sharing.stet gives them their skills.
+- **src/** is the server. Start at records.stet and state.stet for the data, rules.stet for what every change obeys, and access.stet for who may see what. privacy.stet says what's hidden from an interviewer, and proves that it stays so. follow_ups.stet makes a manager's plan, for which set_cover.stet chooses the people and sharing.stet gives them their skills. pass_rates.stet adds up each interviewer's marks.
 - **site/** is the page, which starts in site/src/app.stet.
 - **share/** has the types that both use.
 - **fixtures/** has those earlier releases' stores, and **test/** has scripts that run the built server.
