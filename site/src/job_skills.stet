@@ -14,7 +14,7 @@ pub view JobSkills(job: ShownJob) {
   }
   <ul class="list job-skills">
     for at, skill in job.details.skills key at {
-      rates = @all_rates?.first_where(it => skill.is_named(it.skill))
+      rates = @all_rates?.first_where(it => it.skill == skill.name)
       <li>
         <div>
           <strong>{skill.name}</strong>
