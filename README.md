@@ -8,40 +8,59 @@ A hiring board that shows which required skills a candidate's interviews have le
 Then sign in at http://127.0.0.1:8080, invite colleagues under People, and open a job. With `SMTP=log`, each invitation's link is printed and not mailed. To work on it, use `stet run --watch` and `stet test`, which need Node 22.15 or later.
 
 ## What's proved and what's tested
+The proofs are about the server. **What the screens show, and the mail, are only tested.** Below, "proved for every change" means that nothing anyone sends to the server can break the rule.
+
+### Decisions
 | Rule | How we know |
 |-|-|
-| No offer or decline is made while a required skill lacks a qualified mark | Proved for every mutation, by the skills and interviewers that the job has at that moment. Its manager can change those before and after, which the next three rows are for |
-| Each new offer or decline has a true record of the job's skills, their results and their marks | Proved for every mutation, and for the function that makes the record. That the history shows it as it was saved is only tested |
-| A decision and its record never change, unless the candidate is erased | Proved for every mutation |
-| An offer or a hire has a warning just when the skills or their counts differ from its record | Proved for the function that compares them. That it's given the latest offer's record, and what each warning says, are only tested |
-| Offers, including accepted ones, never outnumber the openings | It's proved that every mutation which makes an offer or changes the openings leaves enough of them, and that the count is of just that job's offered and hired candidates |
-| Nobody is hired without an offer | Proved for every mutation |
-| An interviewer who hasn't filed learns nothing of a candidate's marks, or of which decision ended the interviews. No interviewer learns a decision's reason or anything from its record, or who else has been asked or has said no | It's proved that none of those makes a difference to any query of a candidate's page, to a board, to a job's pass rates, to the list of jobs, to the account page, or to whether and why a scorecard is refused. Other queries and mutations are tested, by playing a scene twice with a different secret. Any one mark counts as filing, and what the manager then chooses to do, such as asking for a follow-up or erasing a candidate, isn't covered. An admin whose handover is refused learns that the person has stood aside from someone |
-| Only a job's manager and interviewers see it and its candidates | Proved for the functions in access.stet that find them. That every export goes through those is only tested. An admin also sees each job's title and manager |
-| Only a job's interviewers file, each in their own name, and a scorecard never changes unless its candidate is erased | Proved for every mutation |
-| Only a job's manager changes it or its candidates, or asks for interviews, apart from an admin handing it over | Proved for every mutation. That rule lets anyone's change shorten or end a request, as a scorecard does |
-| Nobody interviews for a job that they've managed | Proved for every mutation |
-| A job's page names everyone else who has managed it | It's proved that no mutation forgets a past manager, and that the function which lists them leaves out just the current one. That the page names each once, earliest first, is only tested |
-| A job lists no skill twice, and nobody twice for one skill | Proved for every mutation that changes its skills |
-| Nobody takes a current colleague's name | Proved for every mutation, and for an admin whom the settings add. Which names count as the same is only tested |
-| A scorecard isn't blank, nobody marks a skill twice, and an interviewer changes nobody's name or availability but their own | Checked at run time, and tested |
-| A tally counts every qualified mark for its skill, except those whose author had already filed and could see a qualified one for it, and counts no others. A skill with any qualified mark is never untested | Proved for the function that counts, and for the one that says whether a mark is advisory. It's also proved that a board's card gives it the right job and scorecards, but for a candidate's page and a scorecard's warning that's only tested |
-| A pass rate has each counted mark once, from this job's candidates whose marks the reader may see, and has no advisory mark, and none from another job or for an erased candidate | Proved for the query that gives the figures, both for each interviewer and for the team. That the manager's cover every candidate, and that the page puts each figure by the right name and keeps up, are only tested |
-| A manager's card and the candidate's page agree on which skills are held up, and which have nobody to judge them | Proved for the queries that give the board and the plan. That the two screens show them is only tested |
-| Every untested or disputed skill is awaited, suggested, held up by the limits, or reported as having nobody to judge it | Proved for the query that gives a manager the plan, as is that whoever is awaited has been asked. That a request ends when it should, as when its interviewer goes away, and loses each skill where its mark couldn't count, is only tested. So is the mail |
-| No request is made or enlarged beyond the job's limits at that moment | Proved for every mutation, as is that the count is of just that colleague's requests for that job |
-| No suggestion would go beyond the limits, counting the requests already made | Proved for the query that gives the plan, given the rule above that a manager doesn't interview for their own job. That a board's cards name the same people is only tested |
-| A skill is held up only if someone could judge it, but none of them could be asked for it on top of the panel | Proved for the same query, except that the search leaving nobody with room to spare is checked on every call. That no other panel would cover more, with untested skills first, is only tested, against every other choice for small teams |
-| Whoever has stood aside from a candidate is never asked or awaited for them, never marks them, and is never handed their job | Proved for every mutation, as is that nobody stands aside who has filed for the candidate or manages them. So they stay someone who hasn't filed, from whom the marks are sealed |
-| Nobody stands aside or turns a request down in another's name. Standing aside is never undone, and only a request clears a turn-down, unless the candidate is erased | Proved for every mutation. That erasing removes them, and that nobody stands aside once interviews have ended, are only tested |
-| Nobody can be asked for a skill where their mark wouldn't count | Proved for the function that checks a request. That asking goes through it, and whom the manager is offered, are only tested |
-| A panel has only people who are available, who haven't said no to that candidate, and whose mark would count, and a skill is reported as having nobody only if there's no such person | Proved for the same query. That no panel is shorter, who is preferred for it, and the workloads are only tested |
-| A skill doesn't go to someone who has seen the marks if another of the panel has room to judge it blind | Proved for the function that shares out the skills. That no reshuffle would have more judged blind, and that the plan shows its answer, are only tested |
-| No card is "Ready to decide" while a skill is untested | Proved for the function that makes a card. The other lanes are only tested, including that of a skill that's held up |
+| No offer or decline is made while a required skill lacks a qualified mark | Proved for every change, by the skills and interviewers that the job has at that moment. Its manager can drop a skill, decide and put it back, which the records and warnings below are for |
+| Each new offer or decline has a true record of the job's skills, results and marks | Proved for every change. That the history gives it back as it was saved is only tested |
+| A decision and its record never change, unless the candidate is erased | Proved for every change |
+| An offer or a hire has a warning just when the skills or their counts differ from its record | The comparison is proved. That it uses the latest offer's record, and what each warning says, are only tested |
+| Offers, including accepted ones, never outnumber the openings | Proved for every change |
+| Nobody is hired without an offer | Proved for every change |
 
-A server that refused every change would keep the rules about mutations too. So src/model.tests plays generated marks, requests, ways of saying no, decisions and edits to a job, and checks that just the fair ones are taken, and that the counts, pass rates, requests, panels and records stay right. src/upgrade.tests starts on stores that earlier releases saved. test/busy_board.py checks that a board of 300 candidates, 12 skills and 50 colleagues comes back within two seconds, and test/pass_rates.py that it and the pass rates do when every candidate has five scorecards.
+### Who sees and does what
+| Rule | How we know |
+|-|-|
+| Until they file, an interviewer is told nothing of a candidate's marks, or of which decision ended the interviews. Any one mark counts as filing, even an advisory one | Proved for the candidate's page, the boards, the pass rates, the list of jobs, the account page, and whether and why a scorecard is refused. Other calls are only tested |
+| No interviewer is told a decision's reason or record, or who else has been asked or has said no | Proved for those same places. But an admin whose handover is refused learns that the person has stood aside from someone |
+| Only a job's manager and interviewers see it and its candidates. An admin also sees its title and manager | The check on who may look is proved. That every call goes through it is only tested |
+| Only a job's interviewers file, each in their own name. A scorecard never changes, unless its candidate is erased | Proved for every change |
+| Only a job's manager changes it or its candidates, or asks for interviews. An admin can hand it over | Proved for every change. Who may shorten or end a request is only tested |
+| Nobody interviews for a job that they've managed | Proved for every change |
+| A job's page names everyone else who has managed it | It's proved that none is forgotten, or left off the list. That each is named once, earliest first, is only tested |
+| A job lists no skill twice, and nobody twice for one skill | Proved for every change to its skills |
+| Nobody takes a current colleague's name | Proved for every change, and for an admin whom the settings add. Which names count as the same is only tested, and two that look identical can still count as different |
+| A scorecard isn't blank, nobody marks a skill twice, and an interviewer changes nobody's name or availability but their own | Checked on every change, and tested |
 
-The proofs trust Stet's store and sign-in, and its way of comparing names. They say nothing of a call that panics, or of timing, such as noticing when something is saved. Nothing about the page is proved. Tests use it as each kind of person, and cover stale screens, races, lost replies and restarts. No rule can stop someone who invites a second account of their own.
+The first two rules don't stop an interviewer from guessing. Being asked for a skill hints that it isn't settled. And if a candidate is erased, or every opening goes to others, then that candidate holds no offer.
+
+### Counting marks
+| Rule | How we know |
+|-|-|
+| A skill's result counts each qualified mark and no others, but leaves out one whose author could already see a qualified mark for that skill. A skill with any qualified mark is never untested | The counting is proved, and so is that a board's card counts the right scorecards. That a candidate's page and a scorecard's warning use the right ones is only tested |
+| A pass rate has each counted mark once, from this job's candidates whose marks the reader may see. It has no advisory mark, and none from another job or for an erased candidate | Proved for each interviewer's figure and for the team's. That the manager's figures cover every candidate is only tested |
+| No card is "Ready to decide" while a skill is untested | Proved. The other lanes are only tested |
+
+### Requests and suggested panels
+| Rule | How we know |
+|-|-|
+| Every untested or disputed skill is awaited, suggested, held up by the limits, or reported as having nobody to judge it | Proved, as is that whoever is awaited has been asked. That a request ends or loses a skill when it should, as when its interviewer goes away, is only tested |
+| A panel has only people who are available, who haven't said no to that candidate, and whose mark would count. A skill is reported as having nobody only if there's no such person | Proved. That no panel is shorter, who is preferred for it, and the workloads are only tested |
+| No suggestion would go beyond the job's limits, counting the requests already made | Proved for the candidate's page. That the board's card suggests the same people is only tested |
+| A skill is held up only if someone could judge it, but none of them could be asked for it on top of the panel | That the panel leaves none of them with room is checked on every call, and the rest is proved. That no other panel would cover more, with untested skills first, is only tested, against every other choice for small teams |
+| A manager's card and the candidate's page agree on which skills are held up, and which have nobody to judge them | Proved |
+| A skill doesn't go to someone who has seen the marks if another of the panel has room to judge it blind | Proved for the step that shares out the skills. That the suggestion keeps to that sharing, and that no reshuffle would have more judged blind, are only tested |
+| No request is made or enlarged beyond the job's limits at that moment | Proved for every change |
+| Nobody can be asked for a skill where their mark wouldn't count | The check on a request is proved. That asking goes through it, and whom the manager is offered, are only tested |
+| Whoever has stood aside from a candidate is never asked or awaited for them, never marks them, and is never handed their job | Proved for every change, as is that nobody stands aside who has filed for the candidate or manages them. So the marks stay sealed from them |
+| Nobody stands aside or turns a request down in another's name. Standing aside is never undone, and a turn-down lasts until they're asked again or stand aside, unless the candidate is erased | Proved for every change. That erasing removes both, and that nobody stands aside once interviews have ended, are only tested |
+
+### What the proofs leave out
+A server that refused every change would keep the rules about changes too. So src/model.tests plays generated marks, requests, ways of saying no, decisions and edits to a job, and checks that just the fair ones are taken, and that the counts, pass rates, requests, panels and records stay right. src/upgrade.tests starts on stores that earlier releases saved. test/busy_board.py checks that a board of 300 candidates, 12 skills and 50 colleagues comes back within two seconds, and test/pass_rates.py that it and the pass rates do when every candidate has five scorecards. Other tests use the page as each kind of person, and cover stale screens, races, lost replies and restarts.
+
+The proofs trust Stet's store and sign-in, and its way of comparing names. They say nothing of a call that crashes, or of timing, such as noticing when something is saved. No rule can stop someone who invites a second account of their own.
 
 **Admins are trusted.** One who interviews for a job can hand it to a second account, read the marks and hand it back, and their own marks then count as if they hadn't looked. Nothing stops that. The only trace is that the job's page names that account as a past manager, to everyone who can see the job.
 
