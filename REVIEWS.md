@@ -34,3 +34,40 @@ README.md or NOTES.md names each of these, so they aren't counted as bugs. I tri
 - **Size:** 300 candidates and 12 skills, with 11 spreads of 50 colleagues and 9 limits on skills. The slowest board took 0.6 s. With five full scorecards each and 60-letter Cyrillic names, the board and the figures each took under 0.2 s. Also 50 scorecards of the greatest length for one candidate, and going away from, and closing, a job with 3,000 candidates.
 - **Callers:** a stranger and someone signed out, 20 offers at once for 3 openings, a restart, repeated, withdrawn and disabled invitations, and ADMIN_EMAIL set to a colleague's address.
 - **The page:** odd skill names, a due date in 9999, a job or a scorecard changed from two tabs, dialogs left open during a change, a 29-day-old draft, an open tab through a killed server and lost requests, a phone's width, and 1,500 random steps.
+
+## 2027-01-08, a second look (26a0459)
+Three new bugs, of which only the first is serious, and more ways into bugs 1 and 3 above. No code has changed, so those three are still open, and the numbers go on from them. The people are again those of `hiring_team()`.
+
+### Bugs, worst first
+**4. A half-written scorecard is erased if its author's session ends by itself.**
+- **Input:** Ann signed in 20 minutes short of 30 days ago, which is how long a session lasts, however much it's used. She opens Kim's scorecard, chooses Pass for Coding, writes its evidence and an overall impression, and closes the tab. Half an hour later she opens the scorecard's address, is asked to sign in, and does.
+- **Right answer:** it's all still there. NOTES.md says that it stays on the device until it's saved, canceled or discarded, or its author signs out, and she did none of those. It's kept if she comes back before the session ends, or signs in again in a tab that has stayed open.
+- **What it did:** every skill is at "Not tested", and the text is gone, with nothing left to copy. The page says only "Your last change may not have been saved before you left. Please check." It's also lost if she reloads at "Your session has ended", or presses "Continue as a visitor" there. In Chromium, on the built server, it was lost in the same way after she changed her password from another device.
+
+**5. A request can be due yesterday.**
+- **Input:** at 09:00 UTC on March 1, in a browser on UTC, Mia enters February 28 under "Scorecards due", and presses "Ask this panel".
+- **Right answer:** "That date has already passed", as she's told for February 27. NOTES.md says that a due date can't be in the past, and gives no leeway.
+- **What it did:** the panel is asked, and the same page at once shows each request as "Overdue: Feb 28". An interviewer who's asked with that date is mailed, and finds it already overdue. That date was still taken at 11:58 UTC, and refused at 12:01, so this covers most of the working day in Asia, and the morning in Europe.
+
+**6. Some links to a résumé are saved, and then never shown.**
+- **Input:** in a candidate's profile, Mia enters `https://user:pw@x.example/cv` or `https://x.example/a\b` as the link, and saves.
+- **Right answer:** either the page has its "Résumé" button, or the form refuses the link and says why. README.md says that a link is how a résumé reaches the interviewers.
+- **What it did:** it's saved with no message, and the candidate's page has no button and no link. Also, a good link of over 1,000 bytes is refused with "Enter a link that begins with https://.", which it does.
+
+### More ways into the earlier bugs
+- **Bug 1 needs only a change of case.** Mia respelled Coding as "CODING" while Ann was on another screen, and Ann's Pass was gone. NOTES.md calls that the same skill.
+- **Bug 1 has a twin in the job's form.** Mia changed the title, added Di to Design, and left without saving. Design's "What it takes to pass" was then changed from elsewhere. When she came back both edits were gone, and "These couldn't be put back" listed only the title.
+- **Bug 3 also works by spacing and by case,** which NOTES.md says make no difference. Bo took `an\u{200a}n` (a hair space), and in Chromium Pat's Coding read "ann Pass, ann Fail". "a nn" was accepted beside "ann" too, and so was "IŞIK" beside "Işık".
+
+### Gaps for the owner to decide
+- **Any hiring manager can be their own interviewer.** README.md names this gap. Mia invited a second address of hers as "Dana", qualified it, passed Pat on every skill and made the offer. The record shows three counted passes, and no admin was involved. Should an admin approve invitations?
+- **Someone who has never joined is suggested like anyone else.** Nine days after Mia invited Zed, whose link had by then expired, he was suggested, asked and shown under "Waiting for". Nothing on that page says that he can't sign in.
+- **One manager can end another's requests.** Max, who has no part in Mia's job, withdrew Zed's invitation. Her request went with it, Design had nobody to judge it, and she wasn't mailed.
+
+### What else I tried, and found right
+- **People changing under a job,** on the built server: 12,000 random steps that mixed handovers, demotions, disabling, going away, closing and erasing with marks, requests and decisions. Who could see a candidate, their marks and their history always matched a separate model. Every suggested panel could be asked, no call got a 500, and everyone's boards, marks and figures were the same after each of seven kills.
+- **Two admins** demoting or disabling each other at once, 60 times. One was always left.
+- **Mail,** through a small real relay: accented and odd addresses, a line break in one, a mailbox that's refused, full or hanging among good ones, and a kill while the relay was down. Nobody else's mail was held up, and what was queued came once.
+- **The store:** each file cut in half or removed, the folder reached through a link, and a second server on it. It either refused to start or had everything.
+- **Size:** with 300 candidates and 50 colleagues, the slowest board took 1.3 s, where the limits keep any panel from covering everything. With 300 colleagues it took up to 5.6 s. The first screen's query took 24 s for a manager of all 20 of those jobs, and other calls didn't wait for it.
+- **The page:** lost replies, double presses and Back around a decision or a scorecard, closing a job as a candidate arrives, the table through a rename, and a second person at the same browser, who saw neither the first one's draft nor, by Back, their marks.
