@@ -6,6 +6,7 @@
 import test_tabs { BrowserTab, css }
 import server/scenarios { wait }
 import ../share/job_details { JobDetails, Skill }
+import ../share/marks { Verdict }
 import ./main { play }
 import ./results
 import ./team { Team, hiring_team }
@@ -74,5 +75,85 @@ test "the rest of a scorecard is filed after 11 of its 12 skills are renamed" {
     wait(15s)
     expect desk.lost_skills().size == 11
     expect desk.file_the_rest() == ["Writing: Pass (Clear memo.)"]
+  })
+}
+
+// ## Whatever Mia does to the job
+
+table Topic | title: Str {
+  coding    | "Coding"
+  design    | "Design"
+  writing   | "Writing"
+  golf      | "Golf"
+}
+
+type Change = drop(Topic) | add(Topic) | rename(Topic, Topic) | respell(Topic) | reorder
+
+// Ann makes a choice, if the job has that skill, and then Mia makes a change.
+data Turn { topic: Topic, verdict: Verdict?, change: Change }
+type Turns = List<Turn> where 1 <= it.size <= 4
+
+data Entry { verdict: Verdict?, evidence: Text }
+
+fn place_of(job: JobDetails, topic: Topic) -> Int? {
+  job.skills.find_where(skill => skill.name.lower_ascii() == topic.name)
+}
+
+// A change that the job has no room for is skipped, and Ann always keeps a skill.
+fn apply(edit job: JobDetails, change: Change, ann_id: Str) {
+  match change {
+    :drop(topic) => if place_of(job, topic) is some(at) and job.skills.size > 1 {
+      _ = job.skills.remove(at)
+    }
+    :add(topic) => if place_of(job, topic) is none and job.skills.size < 12 {
+      job.skills.push(Skill { id: job.skills.sum(it => it.id) + 1, name: topic.title })
+    }
+    :rename(from, to) => if place_of(job, from) is some(at) and place_of(job, to) is none {
+      job.skills[at].name = to.title
+    }
+    :respell(topic) => if place_of(job, topic) is some(at) {
+      job.skills[at].name = topic.title.upper_ascii()
+    }
+    :reorder => job.skills.reverse()
+  }
+
+  if not job.has_judge(ann_id) { job.skills[0].judge_ids.push(ann_id) }
+}
+
+test "whatever is done to the job, just Ann's marks for the skills that remain are filed" (
+  is_full: Bool,
+  turns: Turns,
+) {
+  set_time_limit(120s)
+  play(() => {
+    desk = begin()
+    if is_full { desk.fill_job() }
+    var entries = Map<Text, Entry>()
+    entries["coding"] = Entry { verdict: :failed, evidence: "Missed the bug." }
+    entries["writing"] = Entry { verdict: :passed, evidence: "Clear memo." }
+
+    for number, turn in turns {
+      job = desk.team.details()
+      if place_of(job, turn.topic) is some(at) {
+        name = job.skills[at].name
+        desk.tab.click("{name}: {turn.verdict?.label else "Not tested"}")
+        edit entry = entries.get_or_insert(turn.topic.name, Entry { verdict: none, evidence: "" })
+        entry.verdict = turn.verdict
+        if turn.verdict is not none {
+          entry.evidence = "Turn {number}."
+          desk.tab.type("Evidence for {name}", entry.evidence)
+        }
+      }
+
+      desk.team.edit_job(it => apply(edit it, turn.change, desk.team.ann.id))
+      wait(15s)
+    }
+
+    expected = desk.team.details().skills.filter_map(skill => {
+      entry = try entries.get(skill.name.lower_ascii())
+      "{skill.name}: {(try entry.verdict).label} ({entry.evidence})"
+    })
+
+    if not expected.is_empty() { expect desk.file_the_rest().sorted() == expected.sorted() }
   })
 }
