@@ -1,5 +1,5 @@
 // What an interviewer says about a candidate's skills.
-import ./job_details { Note, SkillName, max_skills }
+import ./job_details { Note, SkillName }
 
 pub table Verdict | label: Str | tone: Literal {
   passed          | "Pass"     | "success"
@@ -12,8 +12,9 @@ pub data Mark { skill: SkillName, verdict: Verdict, evidence: Note = "" }
 // qualified colleague's mark for the same skill.
 pub type Weight = counted | unqualified | echo
 
-// A scorecard as it's filled in. A skill that wasn't tested has no verdict.
-pub data Sheet { lines: List<SheetLine>, summary: Note = "" } where lines.size <= max_skills
+// A scorecard as it's filled in. A skill that wasn't tested has no verdict. There may be more lines
+// than a job has skills, since a skill that's dropped or renamed leaves its line behind.
+pub data Sheet { lines: List<SheetLine>, summary: Note = "" }
 
 pub data SheetLine {
   key name_key: Text = "",  // This keeps a form's row with its skill if the name is respelled.

@@ -60,6 +60,15 @@ test "a later scorecard can add a skill, but can't mark one again" {
   })
 }
 
+test "a scorecard with more marks than a job can have skills is refused" {
+  play(() => {
+    team = hiring_team()
+    kim = team.add_candidate("Kim")
+    expect team.bo.refusal(filing(kim, "+Coding ".repeat(13))).starts_with("You've already marked")
+    expect authors_seen_by(team.mia, kim) == ""
+  })
+}
+
 test "only the job's interviewers can file" {
   play(() => {
     team = hiring_team()
