@@ -46,6 +46,44 @@ fn Desk.fill_job(self) {
   wait(15s)
 }
 
+type Absence = other_screen | closed_tab | reload
+
+// Has Ann leave the scorecard, and open it again after `meanwhile`.
+fn Desk.leave(edit self, how: Absence, meanwhile: fn()) {
+  match how {
+    :other_screen => {
+      @tab.click("Kim")
+      meanwhile()
+      @tab.click(css("a[href$=scorecard]"))
+    }
+    :closed_tab => {
+      @tab.close()
+      meanwhile()
+      @tab = @team.ann.open_tab(@address)
+    }
+    :reload => {
+      meanwhile()
+      wait(15s)
+      @tab.reload()
+    }
+  }
+}
+
+// Each row of the form, as in "Coding: Fail (Missed the bug.)", and then the overall impression.
+fn Desk.shown(self) -> List<Text> {
+  rows = @tab.texts(css("form h2")).map(name => {
+    choice = @tab.texts(css(`[aria-pressed=true][aria-label^="` + name + `:"]`)).join(" ")
+    field = css(`textarea[aria-label="Evidence for ` + name + `"]`)
+    evidence = if @tab.is_visible(field) { @tab.value(field) } else { "" }
+    if evidence.is_empty() { "{name}: {choice}" } else { "{name}: {choice} ({evidence})" }
+  })
+
+  rows + [@tab.value("Overall impression")]
+}
+
+const coding_mark = "Coding: Fail (Missed the bug.)"
+const writing_mark = "Writing: Pass (Clear memo.)"
+
 // The skills that the page says can no longer be marked.
 fn Desk.lost_skills(self) -> List<Text> { @tab.texts(css(".skill-heading:has(.danger) h2")) }
 
@@ -74,7 +112,59 @@ test "the rest of a scorecard is filed after 11 of its 12 skills are renamed" {
 
     wait(15s)
     expect desk.lost_skills().size == 11
-    expect desk.file_the_rest() == ["Writing: Pass (Clear memo.)"]
+    expect desk.file_the_rest() == [writing_mark]
+  })
+}
+
+test "a scorecard outlasts the removal of a skill, whose evidence can still be read" {
+  play(() => {
+    var desk = begin()
+    team = copy desk.team
+    desk.leave(each(Absence.all), () => team.edit_job(job => { _ = job.skills.remove(0) }))
+    expect desk.shown() == [coding_mark, writing_mark, "Design: Not tested", "Keen."]
+    expect desk.lost_skills() == ["Coding"]
+    desk.tab.click("Coding: Not tested")
+    expect desk.tab.value("Evidence for Coding") == "Missed the bug."
+    expect desk.file_the_rest() == [writing_mark] and desk.tab.is_visible("Keen.")
+  })
+}
+
+test "a mark doesn't move to a skill's new name" {
+  play(() => {
+    var desk = begin()
+    team = copy desk.team
+    desk.leave(each(Absence.all), () => team.edit_job(job => {
+      job.skills[0].name = "Programming"
+    }))
+
+    expect desk.shown()
+      == [coding_mark, "Programming: Not tested", writing_mark, "Design: Not tested", "Keen."]
+    expect desk.lost_skills() == ["Coding"] and desk.file_the_rest() == [writing_mark]
+  })
+}
+
+test "a mark follows its skill into another case" {
+  play(() => {
+    var desk = begin()
+    team = copy desk.team
+    desk.leave(each(Absence.all), () => team.edit_job(job => { job.skills[0].name = "CODING" }))
+    respelled = "CODING: Fail (Missed the bug.)"
+    expect desk.shown() == [respelled, writing_mark, "Design: Not tested", "Keen."]
+    expect desk.lost_skills().is_empty() and desk.file_the_rest() == [respelled, writing_mark]
+  })
+}
+
+test "a removed skill is named even if it was the last one left to mark" {
+  play(() => {
+    var desk = begin()
+    team = copy desk.team
+    _ = desk.file_the_rest()
+    desk.tab.click("Mark more skills")
+    desk.tab.click("Design: Pass")
+    desk.leave(:closed_tab, () => team.edit_job(job => { _ = job.skills.remove(1) }))
+    expect desk.tab.is_visible("You've marked every skill.") and desk.lost_skills() == ["Design"]
+    desk.tab.click("Discard")
+    expect desk.tab.is_visible("You've marked every skill.") and desk.tab.count(css("form")) == 0
   })
 }
 
