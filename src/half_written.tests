@@ -179,8 +179,9 @@ table Topic | title: Str {
 
 type Change = drop(Topic) | add(Topic) | rename(Topic, Topic) | respell(Topic) | reorder
 
-// Ann makes a choice, if the job has that skill, and then Mia makes a change.
-data Turn { topic: Topic, verdict: Verdict?, change: Change }
+// Ann makes a choice, if the job has that skill. Then Mia makes a change, perhaps while Ann is
+// away.
+data Turn { topic: Topic, verdict: Verdict?, change: Change, absence: Absence? }
 type Turns = List<Turn> where 1 <= it.size <= 4
 
 data Entry { verdict: Verdict?, evidence: Text }
@@ -210,20 +211,39 @@ fn apply(edit job: JobDetails, change: Change, ann_id: Str) {
   if not job.has_judge(ann_id) { job.skills[0].judge_ids.push(ann_id) }
 }
 
-test "whatever is done to the job, just Ann's marks for the skills that remain are filed" (
+// Every skill has Ann's choice, and so does each one that has gone since she entered something.
+fn Desk.expect_to_show(self, entries: Map<Text, Entry>) {
+  listed = @team.details().skills.map(skill => skill.name.lower_ascii())
+  (shown, lost) = (@shown().map(it => it.lower_ascii()), @lost_skills().map(it => it.lower_ascii()))
+  expect shown.last() == "keen." and shown.size == listed.size + lost.size + 1
+  expect lost.all(name => entries.has(name) and not listed.has(name))
+  for name in listed {
+    if entries.get(name)?.verdict is none { expect shown.has("{name}: not tested") }
+  }
+
+  for name, entry in entries {
+    if entry.evidence.is_empty() or (listed.has(name) and entry.verdict is none) { continue }
+    choice = entry.verdict?.label else "Not tested"
+    expect shown.has("{name}: {choice} ({entry.evidence})".lower_ascii())
+    expect lost.has(name) != listed.has(name)
+  }
+}
+
+test "whatever is done to the job, Ann's entries wait, and those for its skills are filed" (
   is_full: Bool,
   turns: Turns,
 ) {
   set_time_limit(120s)
   play(() => {
-    desk = begin()
+    var desk = begin()
+    team = copy desk.team
     if is_full { desk.fill_job() }
     var entries = Map<Text, Entry>()
     entries["coding"] = Entry { verdict: :failed, evidence: "Missed the bug." }
     entries["writing"] = Entry { verdict: :passed, evidence: "Clear memo." }
 
     for number, turn in turns {
-      job = desk.team.details()
+      job = team.details()
       if place_of(job, turn.topic) is some(at) {
         name = job.skills[at].name
         desk.tab.click("{name}: {turn.verdict?.label else "Not tested"}")
@@ -235,11 +255,17 @@ test "whatever is done to the job, just Ann's marks for the skills that remain a
         }
       }
 
-      desk.team.edit_job(it => apply(edit it, turn.change, desk.team.ann.id))
-      wait(15s)
+      if turn.absence is some(how) {
+        desk.leave(how, () => team.edit_job(it => apply(edit it, turn.change, team.ann.id)))
+      } else {
+        team.edit_job(it => apply(edit it, turn.change, team.ann.id))
+        wait(15s)
+      }
+
+      desk.expect_to_show(entries)
     }
 
-    expected = desk.team.details().skills.filter_map(skill => {
+    expected = team.details().skills.filter_map(skill => {
       entry = try entries.get(skill.name.lower_ascii())
       "{skill.name}: {(try entry.verdict).label} ({entry.evidence})"
     })
