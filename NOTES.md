@@ -28,6 +28,9 @@ What keeps those honest:
 - Nobody is hired without an offer.
 - Nobody is suggested, can be asked, or is awaited for a skill where their mark wouldn't count.
 
+Half-written scorecards:
+- What I've entered on a scorecard waits for me until I file it, discard it or sign out, and no edit to the job stops me from filing my marks for the skills that remain.
+
 Panels that people can staff:
 - Whoever has stood aside from a candidate is never suggested, asked or awaited for them, never marks them and never sees their marks. So the job can't be handed to them.
 - Nobody stands aside or turns a request down in another's name, and nobody undoes standing aside. It goes only if the candidate is erased.
@@ -47,6 +50,7 @@ Marks:
 - "Qualified" always goes by the job's current list, even for someone who has left the company. So editing the list can change which marks count, however long ago they were saved.
 - A skill is disputed while its counted marks are tied. A majority settles it, and it then reads "Passed 2–1", so the disagreement stays in view.
 - Marks belong to a skill's name. A renamed skill starts untested, and gets its marks back if the name is put back.
+- A half-written scorecard follows its skills by name too, whatever their case. One that can no longer be marked is listed first, with its mark and evidence, and its author chooses "Not tested" for it to file the rest. No mark moves to a different skill.
 - A half-written job or scorecard stays on the device until it's saved, canceled or discarded, or its author signs out.
 
 Pass rates:

@@ -71,12 +71,13 @@ fn Desk.leave(edit self, how: Absence, meanwhile: fn()) {
 
 // Each row of the form, as in "Coding: Fail (Missed the bug.)", and then the overall impression.
 fn Desk.shown(self) -> List<Text> {
-  rows = @tab.texts(css("form h2")).map(name => {
-    choice = @tab.texts(css(`[aria-pressed=true][aria-label^="` + name + `:"]`)).join(" ")
+  choices = @tab.texts(css("[aria-pressed=true]"))
+  var rows = List<Text>()
+  for at, name in @tab.texts(css("form h2")) {
     field = css(`textarea[aria-label="Evidence for ` + name + `"]`)
     evidence = if @tab.is_visible(field) { @tab.value(field) } else { "" }
-    if evidence.is_empty() { "{name}: {choice}" } else { "{name}: {choice} ({evidence})" }
-  })
+    rows.push("{name}: {choices[at]}" + if evidence.is_empty() { "" } else { " ({evidence})" })
+  }
 
   rows + [@tab.value("Overall impression")]
 }
@@ -165,6 +166,47 @@ test "a removed skill is named even if it was the last one left to mark" {
     expect desk.tab.is_visible("You've marked every skill.") and desk.lost_skills() == ["Design"]
     desk.tab.click("Discard")
     expect desk.tab.is_visible("You've marked every skill.") and desk.tab.count(css("form")) == 0
+  })
+}
+
+test "marks are filed in the form's order, and one that's taken back leaves nothing unsaved" {
+  play(() => {
+    team = hiring_team()
+    tab = team.ann.open_tab("/candidates/{team.add_candidate("Kim")}/scorecard")
+    tab.click("Design: Pass")
+    tab.click("Design: Not tested")
+    tab.reload()
+    expect not tab.is_visible("Discard")
+
+    tab.click("Writing: Pass")
+    tab.click("Coding: Fail")
+    tab.reload()
+    expect tab.is_visible("Discard")
+    tab.click("File scorecard")
+    expect tab.is_visible("Coding: Fail. Writing: Pass. You can't change them afterward.")
+  })
+}
+
+// What `begin` left in the browser when a scorecard began with a line for every skill.
+const old_draft: Str = embed "../fixtures/old_draft.json"
+
+fn begin_in_earlier_release() -> Desk {
+  desk = begin()
+  desk.tab.reload()
+  desk.tab.click("Discard")
+  desk.tab.click("Kim")
+  key = "stet-draft/6e22bb20-3957-481a-9ea1-caca2aa5d1ee"
+  desk.tab.store(:unsent, key, old_draft.replace("KIM", desk.kim))
+  desk.tab.visit(desk.address)
+  desk
+}
+
+test "a scorecard that was begun in an earlier release comes back, and is filed" {
+  play(() => {
+    desk = begin_in_earlier_release()
+    expect desk.shown() == [coding_mark, writing_mark, "Design: Not tested", "Keen."]
+    expect desk.file_the_rest() == [coding_mark, writing_mark]
+    expect desk.tab.stored_keys(:unsent).is_empty()
   })
 }
 

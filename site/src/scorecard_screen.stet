@@ -5,7 +5,7 @@ import router
 import unicode
 import widgets/dialog
 import widgets/toasts
-import ../../share/job_details { Note }
+import ../../share/job_details { SkillName }
 import ../../share/marks { Sheet, SheetLine, Verdict }
 import ../../src/candidates
 import ../../src/opt_outs
@@ -32,24 +32,39 @@ view ScorecardScreen(id: Text) at "/candidates/{id}/scorecard" in Shell {
       "You stood aside from this candidate, so no scorecard of yours is taken."
     </p>
   }
-  match @mine {
-    none => <p class="empty">"Only this job's interviewers can file a scorecard."</p>
-    some(mine) if mine.unmarked.is_empty() => <p class="empty">"You've marked every skill."</p>
-    some(mine) => <ScorecardForm candidate_id={id} mine={mine}/>
+  if @mine is some(mine) {
+    if mine.unmarked.is_empty() { <p class="empty">"You've marked every skill."</p> }
+    if not mine.unmarked.is_empty() or drafts.exists(draft_name) {
+      <ScorecardForm candidate_id={id} mine={mine}/>
+    }
+  } else {
+    <p class="empty">"Only this job's interviewers can file a scorecard."</p>
   }
 }
 
-view ScorecardForm(candidate_id: Text, mine: MyPart) {
-  live blank = Sheet { lines: mine.unmarked.map(blank_line) }
+const draft_name = "marks"
 
-  // allow(unchecked-edit): this only adds a scorecard. It follows `blank` to keep up with the job.
+// Earlier releases began with a line for every skill, and their drafts only go back over those.
+const old_draft_name = "scorecard"
+
+view ScorecardForm(candidate_id: Text, mine: MyPart) {
+  var has_old_draft = drafts.exists(old_draft_name)
+
+  // Autosave puts nothing back if a line that it began with was filled in and has since changed. So
+  // the sheet begins with none, and gets a line when a skill is marked.
+  live blank =
+    Sheet { lines: if @has_old_draft { mine.unmarked.map(it => blank_line(it.name)) } else { [] } }
+
+  // allow(unchecked-edit): this only adds a scorecard.
   var draft = Draft.of(@blank)
+  live names = row_names(@draft, mine)
 
   <form
     class="scorecard-form"
     edits={edit @draft}
     key={candidate_id}
     on.submit={
+      match_rows(edit @draft, @names)
       if await confirm_marks(form) {
         await Server.scorecards.file(candidate_id, form)
         toasts.show("Your scorecard is filed.", kind: :success)
@@ -57,30 +72,64 @@ view ScorecardForm(candidate_id: Text, mine: MyPart) {
       }
     }
   >
-    for at, line in @draft.lines {
-      skill = mine.unmarked.first_where(it => it.name == line.skill.text())
-      <LineFields line={edit @draft.lines[at]} skill={skill}/>
+    for name in @names key unicode.name_key(name) {
+      skill = mine.unmarked.first_where(it => it.name == name)
+      <SkillRow sheet={edit @draft} name={name} skill={skill}/>
     }
     <label>"Overall impression" <textarea value={edit @draft.summary}></textarea></label>
-    <drafts.Autosave name="scorecard"/>
+    <drafts.Autosave name={if @has_old_draft { old_draft_name } else { draft_name }}/>
     <footer><button class="primary">"File scorecard"</button></footer>
   </form>
 }
 
-fn blank_line(skill: SkillToMark) -> SheetLine {
-  SheetLine { name_key: unicode.name_key(skill.name), skill: skill.name }
+fn blank_line(name: SkillName) -> SheetLine {
+  SheetLine { name_key: unicode.name_key(name), skill: name }
 }
 
-// `skill` is none if the manager has dropped it since this line was filled in.
-view LineFields(edit line: Draft<SheetLine>, skill: SkillToMark?) {
-  live name: Text = @line.skill.text()
-  live chosen = if @line.verdict.is_on() { Verdict.from_name(@line.verdict.text()) } else { none }
+fn find_line(sheet: Draft<Sheet>, name: Str) -> Int? {
+  key = unicode.name_key(name)
+  sheet.lines.find_where(line => line.name_key.text() == key)
+}
+
+// The sheet's skills that can no longer be marked, and then all those that can.
+fn row_names(sheet: Draft<Sheet>, mine: MyPart) -> List<SkillName> {
+  keys = mine.unmarked.map(skill => unicode.name_key(skill.name))
+  lost = sheet.lines.filter(line => not keys.has(line.name_key.text()))
+  lost.filter_map(line => line.skill.value()) + mine.unmarked.map(skill => skill.name)
+}
+
+// Gives the lines the order and the spelling that the form shows.
+fn match_rows(edit sheet: Draft<Sheet>, names: [SkillName]) {
+  for name in names {
+    at = find_line(sheet, name) else continue
+    var line = sheet.lines.remove(at)
+    line.skill.set(name)
+    sheet.lines.push(line)
+  }
+}
+
+// `skill` is none if it can no longer be marked, as when the manager has dropped it.
+view SkillRow(edit sheet: Draft<Sheet>, name: SkillName, skill: SkillToMark?) {
+  live at = find_line(@sheet, name)
+  live chosen = if @at is some(at) { @sheet.lines[at].verdict.value() else none } else { none }
+
+  fn choose(verdict: Verdict?) {
+    if @at is some(at) {
+      @sheet.lines[at].verdict.set(verdict)
+
+      // A line with nothing in it would still count as unsaved work.
+      is_blank = verdict is none and @sheet.lines[at].evidence.text().is_empty()
+      if is_blank and skill is not none { _ = @sheet.lines.remove(at) }
+    } else if verdict is not none {
+      @sheet.lines.add().set(SheetLine { ..blank_line(name), verdict })
+    }
+  }
 
   <div class="card stack">
     <div class="skill-heading">
       <div>
         <div class="row">
-          <h2>{@name}</h2>
+          <h2>{name}</h2>
           if skill?.is_asked == true { <span class="badge primary">"Asked of you"</span> }
         </div>
         <p class="muted">{skill?.bar else ""}</p>
@@ -98,12 +147,12 @@ view LineFields(edit line: Draft<SheetLine>, skill: SkillToMark?) {
           </small>
         }
       </div>
-      <div class="segmented" role="group" aria-label={@name}>
+      <div class="segmented" role="group" aria-label={name}>
         <button
           type="button"
-          aria-label="{@name}: Not tested"
+          aria-label="{name}: Not tested"
           aria-pressed={@chosen is none}
-          on.click={@line.verdict.switch(false)}
+          on.click={choose(none)}
         >
           "Not tested"
         </button>
@@ -111,21 +160,21 @@ view LineFields(edit line: Draft<SheetLine>, skill: SkillToMark?) {
           <button
             type="button"
             class="choose-{verdict.name}"
-            aria-label="{@name}: {verdict.label}"
+            aria-label="{name}: {verdict.label}"
             aria-pressed={@chosen == verdict}
-            on.click={@line.verdict.set(verdict)}
+            on.click={choose(verdict)}
           >
             {verdict.label}
           </button>
         }
       </div>
     </div>
-    // Evidence that's too long stops the form, so it has to stay in view.
-    if @chosen is not none or Note.of(@line.evidence.text()) is none {
+    // Evidence stays in view if its skill has gone, or if it's too long, which stops the form.
+    if @at is some(at) and (@chosen is not none or skill is none or @sheet.lines[at].evidence.value() is none) {
       <textarea
-        aria-label="Evidence for {@name}"
+        aria-label="Evidence for {name}"
         placeholder="What did you see or hear?"
-        value={edit @line.evidence}
+        value={edit @sheet.lines[at].evidence}
       ></textarea>
     }
   </div>
