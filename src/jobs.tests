@@ -145,6 +145,33 @@ test "a job's form keeps what's entered until it's saved or canceled" with test_
   })
 }
 
+const none_put_back = "None of your earlier edits was put back, including any choices of interviewers, because the job has changed since you made them."
+
+test "a job's form says so if a change from elsewhere keeps its edits from being put back"
+    with test_tabs {
+  play(() => {
+    team = hiring_team()
+    tab = team.mia.open_tab("/jobs/{team.job}/edit")
+    if each(true, false) { tab.type("Title", "Chef") }
+    pick_judge(tab, 2, "ann")
+    tab.click("Hiring")
+    team.edit_job(job => { job.skills[1].bar = "Draws a box." })
+    tab.visit("/jobs/{team.job}/edit")
+    expect tab.is_visible(none_put_back) and tab.value("Title") == "Engineer"
+
+    tab.type("Team or location", "Paris")
+    expect tab.is_visible(none_put_back)
+    tab.click("Save")
+    saved = team.details()
+    expect saved.team == "Paris" and saved.skills[1].bar == "Draws a box."
+    expect saved.title == "Engineer" and not saved.skills[1].judge_ids.has(team.ann.id)
+
+    tab.click("Edit job")
+    tab.click("Discard")
+    expect not tab.is_visible(none_put_back)
+  })
+}
+
 test "a skill whose only interviewer's invitation is withdrawn shows that it has nobody"
     with test_tabs {
   play(() => {
