@@ -172,6 +172,47 @@ test "a job's form says so if a change from elsewhere keeps its edits from being
   })
 }
 
+type FormEdit = retitle | add_judge | remove_judge | remove_skill
+type OtherEdit = nothing | retitle | same_skill | other_skill | drop_skill
+
+test "a job's form either has its edits back, or says that it hasn't" with test_tabs {
+  play(() => {
+    team = hiring_team()
+    tab = team.mia.open_tab("/jobs/{team.job}/edit")
+    mine = each(FormEdit.all)
+    match mine {
+      :retitle => tab.type("Title", "Chef")
+      :add_judge => pick_judge(tab, 2, "ann")
+      :remove_judge => tab.click(css(".skill-fields:nth-of-type(3) [aria-label='Remove: bo']"))
+      :remove_skill => tab.click("Remove skill 2")
+    }
+
+    expect not tab.is_visible(none_put_back)
+    tab.click("Hiring")
+    theirs = each(OtherEdit.all)
+    team.edit_job(job => match theirs {
+      :nothing => {}
+      :retitle => job.title = "Cook"
+      :same_skill => job.skills[1].bar = "Draws a box."
+      :other_skill => job.skills[0].bar = "Draws a box."
+      :drop_skill => _ = job.skills.remove(1)
+    })
+
+    tab.visit("/jobs/{team.job}/edit")
+    is_back = match mine {
+      :retitle => tab.value("Title") == "Chef"
+      :add_judge => tab.count("Remove: ann") == 3
+      :remove_judge => tab.count("Remove: bo") == 1 and tab.is_visible("Skill 3")
+      :remove_skill => not tab.is_visible("Skill 3")
+    }
+
+    // If both removed the skill, either answer is true.
+    if (mine, theirs) != (:remove_skill, :drop_skill) {
+      expect tab.is_visible(none_put_back) != is_back
+    }
+  })
+}
+
 test "a skill whose only interviewer's invitation is withdrawn shows that it has nobody"
     with test_tabs {
   play(() => {
