@@ -51,6 +51,7 @@ Marks:
 - A skill is disputed while its counted marks are tied. A majority settles it, and it then reads "Passed 2–1", so the disagreement stays in view.
 - Marks belong to a skill's name. A renamed skill starts untested, and gets its marks back if the name is put back.
 - A half-written scorecard follows its skills by name too, whatever their case. One that can no longer be marked is listed first, with its mark and evidence, and its author chooses "Not tested" for it to file the rest. No mark moves to a different skill.
+- A half-written job isn't put back if a skill that it edits has been changed from elsewhere. Its form then says that none of its edits was, and lists their text. The same goes for a scorecard that an earlier release began, if a skill that it marks has been dropped or respelled.
 - A half-written job or scorecard stays on the device until it's saved, canceled or discarded, or its author signs out.
 
 Pass rates:

@@ -190,23 +190,33 @@ test "marks are filed in the form's order, and one that's taken back leaves noth
 // What `begin` left in the browser when a scorecard began with a line for every skill.
 const old_draft: Str = embed "../fixtures/old_draft.json"
 
-fn begin_in_earlier_release() -> Desk {
+fn begin_in_earlier_release(change: fn(edit JobDetails)) -> Desk {
   desk = begin()
   desk.tab.reload()
   desk.tab.click("Discard")
   desk.tab.click("Kim")
   key = "stet-draft/6e22bb20-3957-481a-9ea1-caca2aa5d1ee"
   desk.tab.store(:unsent, key, old_draft.replace("KIM", desk.kim))
+  desk.team.edit_job(change)
   desk.tab.visit(desk.address)
   desk
 }
 
 test "a scorecard that was begun in an earlier release comes back, and is filed" {
   play(() => {
-    desk = begin_in_earlier_release()
+    desk = begin_in_earlier_release(job => { job.skills[1].bar = "Draws a box." })
+    expect desk.tab.count(css(".alert.warning")) == 0
     expect desk.shown() == [coding_mark, writing_mark, "Design: Not tested", "Keen."]
     expect desk.file_the_rest() == [coding_mark, writing_mark]
     expect desk.tab.stored_keys(:unsent).is_empty()
+  })
+}
+
+test "if an earlier release's draft marks a skill that has gone, the page says what's lost" {
+  play(() => {
+    desk = begin_in_earlier_release(job => { _ = job.skills.remove(0) })
+    expect desk.tab.has_text(css(".alert.warning"), "None of your earlier marks was put back")
+    expect desk.tab.is_visible("Missed the bug.") and desk.tab.is_visible("Clear memo.")
   })
 }
 

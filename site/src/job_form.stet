@@ -8,7 +8,7 @@ import ../../src/account
 import ../../src/jobs
 import ../../src/people { Person }
 import ./layout { Field, Shell }
-import ./parts { BackLink }
+import ./parts { BackLink, NotPutBack }
 import ./skill_fields { SkillFields }
 
 view NewJob() at "/jobs/new" in Shell {
@@ -58,6 +58,9 @@ view EditJob(id: Text) at "/jobs/{id}/edit" in Shell {
   <title>"Edit {@job.details.title}"</title>
   <BackLink href="/jobs/{id}">{@job.details.title}</BackLink>
   <h1>"Edit the job"</h1>
+  <NotPutBack is_edited={@draft.value() != @job.details}>
+    "None of your earlier edits was put back, including any choices of interviewers, because the job has changed since you made them."
+  </NotPutBack>
   <form
     class="job-form"
     edits={edit @draft}

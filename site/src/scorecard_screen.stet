@@ -11,7 +11,7 @@ import ../../src/candidates
 import ../../src/opt_outs
 import ../../src/scorecards { MyPart, SkillToMark }
 import ./layout { Shell }
-import ./parts { BackLink }
+import ./parts { BackLink, NotPutBack }
 
 view ScorecardScreen(id: Text) at "/candidates/{id}/scorecard" in Shell {
   live candidate = await Server.candidates.one(id)
@@ -59,6 +59,11 @@ view ScorecardForm(candidate_id: Text, mine: MyPart) {
   var draft = Draft.of(@blank)
   live names = row_names(@draft, mine)
 
+  if @has_old_draft {
+    <NotPutBack is_edited={@draft.value() != @blank}>
+      "None of your earlier marks was put back, because the job has changed since you made them."
+    </NotPutBack>
+  }
   <form
     class="scorecard-form"
     edits={edit @draft}
