@@ -3,10 +3,11 @@
 //     Coding    ann, bo
 //     Design    bo
 //     Writing   ann
-import test_tabs { BrowserTab, css }
+import test_tabs { BrowserTab, css, open_tab }
 import server/scenarios { wait }
 import ../share/job_details { JobDetails, Skill }
 import ../share/marks { Verdict }
+import ./account { sign_in_by_form, signed_in }
 import ./main { play }
 import ./results
 import ./team { Team, hiring_team }
@@ -323,5 +324,24 @@ test "whatever is done to the job, Ann's entries wait, and those for its skills 
     })
 
     if not expected.is_empty() { expect desk.file_the_rest().sorted() == expected.sorted() }
+  })
+}
+
+// ## When a session ends
+
+fn change_password(name: Str) {
+  signed_in(name).send(Server.account.change_password("a-password", "another-password"))
+}
+
+const all_entered: List<Text> = [coding_mark, writing_mark, "Design: Not tested", "Keen."]
+
+test "a scorecard waits for its author after they change their password on another device" {
+  play(() => {
+    var desk = begin()
+    desk.tab.close()
+    change_password("ann")
+    desk.tab = open_tab(desk.address, browser: "ann")
+    sign_in_by_form(desk.tab, "ann", "another-password")
+    expect desk.shown() == all_entered
   })
 }
