@@ -3,14 +3,16 @@
 //     Coding    ann, bo
 //     Design    bo
 //     Writing   ann
-import test_tabs { BrowserTab, css, open_tab }
-import server/scenarios { wait }
+import test_tabs { BrowserTab, TabStorageArea, css, open_tab }
+import server/scenarios { anonymous, checkpoint, move_clock, wait }
 import ../share/job_details { JobDetails, Skill }
 import ../share/marks { Verdict }
-import ./account { sign_in_by_form, signed_in }
+import ./account { mailed_code, sign_in_by_form, signed_in }
 import ./main { play }
+import ./people
+import ./reset
 import ./results
-import ./team { Team, hiring_team }
+import ./team { Member, Team, hiring_team }
 
 with scenarios, test_tabs
 
@@ -343,5 +345,147 @@ test "a scorecard waits for its author after they change their password on anoth
     desk.tab = open_tab(desk.address, browser: "ann")
     sign_in_by_form(desk.tab, "ann", "another-password")
     expect desk.shown() == all_entered
+  })
+}
+
+type Ending = expiry | password_changed | password_reset | disabled
+
+// Ends someone's session without their signing out, and returns the password that they then have.
+fn end_session(who: Member, name: Str, how: Ending) -> Text {
+  match how {
+    :expiry => move_clock(721h)
+    :password_changed => change_password(name)
+    :password_reset => {
+      since = checkpoint()
+      anonymous().send(Server.reset.send_link("{name}@example.com"))
+      other = open_tab("/reset#{mailed_code(name, since)}", browser: name)
+      other.type("Password", "another-password")
+      other.click("Set password")
+      other.click("Sign in with it")
+      other.close()
+    }
+    :disabled => for is_disabled in [true, false] {
+      signed_in("admin").send(Server.people.set_disabled(who.id, is_disabled))
+    }
+  }
+
+  wait(1m)
+  if how is :expiry | :disabled { "a-password" } else { "another-password" }
+}
+
+type Return = new_tab | reload | as_visitor | same_page
+
+// Ends the session of `tab` in each way, and comes back to `address` in each way.
+fn return_after_each_ending(who: Member, name: Str, address: Str, tab: BrowserTab) -> BrowserTab {
+  (ending, way) = (each(Ending.all), each(Return.all))
+  password = end_session(who, name, ending)
+  var again = copy tab
+  match way {
+    :new_tab => {
+      tab.close()
+      again = open_tab(address, browser: name)
+    }
+    :reload => tab.reload()
+    // After a reset in the same browser, the page is already a visitor's.
+    :as_visitor => if ending is not :password_reset { tab.click("Continue as a visitor") }
+    :same_page => {}
+  }
+
+  sign_in_by_form(again, name, password)
+  again
+}
+
+test "a scorecard waits for its author, however their session ends" {
+  play(() => {
+    var desk = begin()
+    desk.tab = return_after_each_ending(desk.team.ann, "ann", desk.address, desk.tab)
+    expect desk.shown() == all_entered
+  })
+}
+
+test "a job waits for its author, however their session ends" {
+  play(() => {
+    team = hiring_team()
+    address = if each(true, false) { Text("/jobs/new") } else { "/jobs/{team.job}/edit" }
+    tab = team.mia.open_tab(address)
+    tab.type("Title", "Chef")
+    tab.type("Qualified to judge skill 1", "di")
+    tab.click(css("[role=option]", text: "di"))
+    judges = tab.count("Remove: di")
+    again = return_after_each_ending(team.mia, "mia", address, tab)
+    expect again.value("Title") == "Chef" and again.count("Remove: di") == judges > 0
+  })
+}
+
+const all_blank: List<Text> = [
+  "Coding: Not tested",
+  "Writing: Not tested",
+  "Design: Not tested",
+  "",
+]
+
+fn has_anns_text(text: Str) -> Bool {
+  ["Missed the bug.", "Clear memo.", "Keen."].any(it => text.contains(it))
+}
+
+// This sees only what the browser has for whoever is signed in.
+fn stores_anns_text(tab: BrowserTab) -> Bool {
+  TabStorageArea.all.any(area => {
+    tab.stored_keys(area).any(key => has_anns_text(tab.stored(area, key) else ""))
+  })
+}
+
+type Exit = on_the_form | other_screen | other_tab | offline | while_filing
+
+test "signing out erases a scorecard, wherever and whenever it's pressed" {
+  play(() => {
+    var desk = begin()
+    wait(5s)
+    expect stores_anns_text(desk.tab)
+    match each(Exit.all) {
+      :on_the_form => {}
+      :other_screen => desk.tab.click("Hiring")
+      :other_tab => desk.tab = desk.team.ann.open_tab("/")
+      :offline => desk.tab.set_network(:offline)
+      :while_filing => {
+        desk.tab.click("File scorecard")
+        desk.tab.set_network(:offline)
+        desk.tab.click("File them")
+      }
+    }
+
+    desk.tab.click("Sign out")
+    wait(1m)
+    desk.tab.set_network(:ok)
+    desk.tab.visit(desk.address)
+    expect not stores_anns_text(desk.tab)
+    sign_in_by_form(desk.tab, "ann", "a-password")
+    expect desk.shown() == all_blank and not stores_anns_text(desk.tab)
+  })
+}
+
+test "the next person at the browser isn't shown a scorecard, and can't erase it" {
+  play(() => {
+    var desk = begin()
+    change_password("ann")
+    wait(1m)
+    if each(true, false) { desk.tab.reload() }
+    sign_in_by_form(desk.tab, "bo", "a-password")
+    expect desk.shown() == ["Coding: Not tested", "Design: Not tested", "Writing: Not tested", ""]
+    for address in [
+      desk.address,
+      "/candidates/{desk.kim}",
+      "/jobs/{desk.team.job}",
+      "/account",
+      "/",
+    ] {
+      desk.tab.visit(address)
+      expect not has_anns_text(desk.tab.screen())
+    }
+
+    desk.tab.click("Sign out")
+    desk.tab.visit(desk.address)
+    sign_in_by_form(desk.tab, "ann", "another-password")
+    expect desk.shown() == all_entered and has_anns_text(desk.tab.screen())
   })
 }
