@@ -30,6 +30,7 @@ What keeps those honest:
 
 Half-written scorecards:
 - What I've entered on a scorecard waits for me until I file it, discard it or sign out, and no edit to the job stops me from filing my marks for the skills that remain.
+- Nobody else is ever shown my half-written scorecard, and signing out erases it from the device.
 
 Panels that people can staff:
 - Whoever has stood aside from a candidate is never suggested, asked or awaited for them, never marks them and never sees their marks. So the job can't be handed to them.
@@ -52,7 +53,7 @@ Marks:
 - Marks belong to a skill's name. A renamed skill starts untested, and gets its marks back if the name is put back.
 - A half-written scorecard follows its skills by name too, whatever their case. One that can no longer be marked is listed first, with its mark and evidence, and its author chooses "Not tested" for it to file the rest. No mark moves to a different skill.
 - A half-written job isn't put back if a skill that it edits has been changed from elsewhere. Its form then says that none of its edits was, and lists their text. The same goes for a scorecard that an earlier release began, if a skill that it marks has been dropped or respelled.
-- A half-written job or scorecard stays on the device until it's saved, canceled or discarded, or its author signs out.
+- A half-written job or scorecard stays on the device until it's saved, canceled or discarded, or its author presses "Sign out" there. It outlasts a session that ends in any other way, and other people's visits to that browser. One that nobody has opened for six months is erased.
 
 Pass rates:
 - Under each skill, a job's "Skills and interviewers" tab shows how many of each interviewer's counted marks are passes, as in "Passed 2 of 3", and the skill's total, as in "Team: passed 3 of 6". Where there are no counted marks, there's no figure.

@@ -1,6 +1,5 @@
 // The page. Each screen is a view with an address, in one of the files that's imported here.
 import calls { CallError }
-import site
 import ./account_screen
 import ./candidate_screen
 import ./home_screen
@@ -11,9 +10,6 @@ import ./people_screen
 import ./reset_screens
 import ./scorecard_screen
 import ./sign_in { Welcome }
-
-// A half-written scorecard shouldn't stay on a shared computer.
-const config = site.Config { erase_unsent_at_sign_out: true }
 
 // This takes a screen's place if there's no such address, or if a query that the screen awaits is
 // refused.

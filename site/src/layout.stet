@@ -7,7 +7,7 @@ import widgets/dialog
 import widgets/toasts
 import widgets/tooltips
 import ../../src/account
-import ./sign_in { SignInAgain }
+import ./sign_in { SignInAgain, SignOutButton }
 
 // Goes around every screen.
 pub view Layout(children: view()) {
@@ -51,7 +51,7 @@ pub view Shell(children: view()) in Layout {
         <Avatar name={@me.preferences.name}/>
         <span class="wide-only">{@me.preferences.name}</span>
         if @me.preferences.is_away { <span class="badge warning">"Away"</span> }
-        <button class="ghost" on.click={Server.sign_out("/")}>"Sign out"</button>
+        <SignOutButton/>
       </div>
     </header>
     <main class="flow">children() <drafts.UnsavedDrafts/></main>
