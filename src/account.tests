@@ -65,3 +65,46 @@ test "a name isn't made new by what a page doesn't show" with scenarios {
     }
   })
 }
+
+fn rename(person: TestClient, name: Str) {
+  saved = person.send(Server.account.me()).preferences
+  _ = person.send(Server.account.update(Edit.of(saved, Preferences { ..saved, name })))
+}
+
+const taken = "A colleague has that name. Add an initial or a team."
+const unreadable = "A name needs a letter or a digit."
+
+const redirected =
+  "That name has an invisible character that sets the direction of text. Type it afresh."
+
+test "a name that could pass for a colleague's is refused, in an invitation too" with scenarios {
+  play(() => {
+    (_, (bo, _), admin) = (invited("ann"), invited("bo"), signed_in("admin"))
+    refusals: [(Str, Str)] = [
+      ("ann\u{2800}", taken),
+      ("ann\u{1}", taken),
+      ("ann.", taken),
+      ("an\u{200a}n", taken),
+      ("a nn", taken),
+      ("\u{202e}nna", redirected),
+      ("\u{2800}", unreadable),
+      ("\u{3164}", unreadable),
+      ("\u{301}", unreadable),
+    ]
+    for (name, reason) in refusals {
+      expect rename(bo, name) fails e and e.message == reason
+      expect admin.send(Server.people.invite(name, "other@example.com", :interviewer)) fails e
+        and e.message == reason
+    }
+  })
+}
+
+test "a name with other letters, accents or digits is free, in any script" with scenarios {
+  play(() => {
+    (_, (bo, _)) = (invited("ann"), invited("bo"))
+    for name in ["Ann B.", "Änn", "ann 2", "Zoë O'Neil-Ng", "李明", "שרה", "علی\u{200c}رضا", "7"] {
+      rename(bo, name)
+      expect bo.send(Server.account.me()).preferences.name == name
+    }
+  })
+}
