@@ -52,7 +52,7 @@ Marks:
 - A skill is disputed while its counted marks are tied. A majority settles it, and it then reads "Passed 2–1", so the disagreement stays in view.
 - Marks belong to a skill's name. A renamed skill starts untested, and gets its marks back if the name is put back.
 - A half-written scorecard follows its skills by name too, whatever their case. One that can no longer be marked is listed first, with its mark and evidence, and its author chooses "Not tested" for it to file the rest. No mark moves to a different skill.
-- A half-written job isn't put back if a skill that it edits has been changed from elsewhere. Its form then says that none of its edits was, and lists their text. The same goes for a scorecard that an earlier release began, if a skill that it marks has been dropped or respelled.
+- A half-written job is put back whole or not at all, as when a skill that it edits has been changed from elsewhere. Its form then says that none of its edits was put back, and lists their text. The same goes for a scorecard that an earlier release began, if a skill that it marks has been dropped or respelled.
 - A half-written job or scorecard stays on the device until it's saved, canceled or discarded, or its author presses "Sign out" there. It outlasts a session that ends in any other way, and other people's visits to that browser. One that nobody has opened for six months is erased.
 
 Pass rates:
@@ -108,4 +108,6 @@ Jobs and people:
 - A closed job's offer can be marked as turned down. It can't be taken back until the job is reopened, since that would reopen interviews.
 - A job's page names its past managers to everyone who can see the job: each once, earliest first, leaving out its current manager.
 - People are shown by the name that they have now, in a record and among past managers too, and even after they've left.
-- Colleagues' names are the same if they differ only in case, spacing or invisible characters. A look-alike letter from another alphabet makes a different name. Someone who is enabled again, or an admin whom the settings add, gets a number if their name is taken, as in "Admin (2)".
+- Colleagues' names are the same if their letters, accents and digits are the same, in the same order, whatever the case. Nothing else counts, and nor does anything invisible. A full-width or raised letter or digit counts as the plain one. Candidates' and skills' names don't go by this.
+- A colleague's new name is refused if it has no letter or digit, or has an invisible character that sets the direction of text. Saved names stay, even where two are now the same.
+- Someone who is enabled again, or an admin whom the settings add, gets a number if their name is taken, as in "Admin (2)".

@@ -31,7 +31,7 @@ The proofs are about the server. **What the screens show, and the mail, are only
 | Nobody interviews for a job that they've managed | Proved for every change |
 | A job's page names everyone else who has managed it | It's proved that none is forgotten, or left off the list. That each is named once, earliest first, is only tested |
 | A job lists no skill twice, and nobody twice for one skill | Proved for every change to its skills |
-| Nobody takes a current colleague's name | Proved for every change, and for an admin whom the settings add. Which names count as the same is only tested, and two that look identical can still count as different |
+| Nobody takes a current colleague's name | Proved for every change, and for an admin whom the settings add. Which names count as the same, and which new ones are refused, are only tested. Look-alike letters, such as a Latin and a Cyrillic "a", count as different, and so do the Turkish "ı" and "I". Names that were saved earlier stay, even if they clash |
 | A scorecard isn't blank, nobody marks a skill twice, and an interviewer changes nobody's name or availability but their own | Checked on every change, and tested |
 
 The first two rules don't stop an interviewer from guessing. Being asked for a skill hints that it isn't settled. And if a candidate is erased, or every opening goes to others, then that candidate holds no offer.

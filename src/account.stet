@@ -1,5 +1,6 @@
 // Signing in, and a user's own account.
 import calls { Edit }
+import unicode
 import server/backend { Password, Session, Tx, User }
 import ../share/profile { PersonName }
 import ../share/roles { Role }
@@ -30,7 +31,7 @@ export mutation update(
 ) -> Preferences {
   saved = me(user, db).preferences
   chosen = change.over(saved)
-  if chosen.name != saved.name { check_name_is_free(db, user.id, chosen.name) }
+  check_name(db, user.id, chosen.name)
   _ = db.colleagues.update(user.id, it => { (it.name, it.is_away) = (chosen.name, chosen.is_away) })
   if chosen.is_away {
     for key in access.own_request_keys(db, user) { requests.pull_out(edit db, edit tx, key) }
@@ -39,11 +40,29 @@ export mutation update(
   chosen
 }
 
-// Scorecards and panels show only a name, so nobody may take a colleague's.
-pub fn check_name_is_free(db: State, person_id: Str, name: Str) {
+// Scorecards and panels show only a name, so nobody may take a colleague's, or one that could be
+// drawn like it. Anyone may keep the name that they have.
+pub fn check_name(db: State, person_id: Str, name: Str) {
+  if db.colleagues.get(person_id) is some(it) and not it.has_left and it.name == name { return }
+  if name.chars.any(letter => sets_direction(letter)) {
+    fail calls.invalid(
+      "That name has an invisible character that sets the direction of text. Type it afresh.",
+      field: "name",
+    )
+  }
+
+  if records.legible(name).chars.all(letter => unicode.mark_category(letter) is not none) {
+    fail calls.invalid("A name needs a letter or a digit.", field: "name")
+  }
+
   if is_taken(db, person_id, name) {
     fail calls.invalid("A colleague has that name. Add an initial or a team.", field: "name")
   }
+}
+
+// These are Unicode's Bidi_Control characters.
+fn sets_direction(letter: Char) -> Bool {
+  letter is '\u{61c}' | '\u{200e}' | '\u{200f}' | '\u{202a}'..='\u{202e}' | '\u{2066}'..='\u{2069}'
 }
 
 // For someone who isn't there to choose another name. If theirs is taken, this adds a number.

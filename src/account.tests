@@ -89,7 +89,7 @@ test "a name that could pass for a colleague's is refused, in an invitation too"
       ("\u{202e}nna", redirected),
       ("\u{2800}", unreadable),
       ("\u{3164}", unreadable),
-      ("\u{301}", unreadable),
+      ("\u{301}\u{345}", unreadable),
     ]
     for (name, reason) in refusals {
       expect rename(bo, name) fails e and e.message == reason
@@ -107,4 +107,12 @@ test "a name with other letters, accents or digits is free, in any script" with 
       expect bo.send(Server.account.me()).preferences.name == name
     }
   })
+}
+
+test "just the characters that Unicode lists as setting the direction are refused for it" {
+  bounds = unicode.property_ranges("Bidi_Control") else panic("no such property")
+  for code in 0..=0xffff {
+    letter = Char.of(code) else continue
+    expect sets_direction(letter) == bounds.chunks(2).any(range => range[0] <= code <= range[1])
+  }
 }

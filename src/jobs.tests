@@ -45,6 +45,14 @@ test "a job can't list a skill twice, a stranger, or its own manager" {
   })
 }
 
+test "punctuation tells skills apart, though not colleagues" {
+  play(() => {
+    team = hiring_team()
+    team.edit_job(job => { (job.skills[0].name, job.skills[1].name) = ("C", "C++") })
+    expect team.details().skills.map(it => it.name) == ["C", "C++", "Writing"]
+  })
+}
+
 test "a job can't list an interviewer twice for a skill, or give two skills one id" {
   play(() => {
     team = hiring_team()

@@ -72,7 +72,7 @@ Invitation is backend.Change {
     if @role is not :interviewer { access.check_admin(staff.role) }
     member = password_reset.invite(edit tx, @email, members.as_staff(staff), database)
     members.set_role(edit tx, member.id, @role.rank, members.as_staff(staff), database)
-    account.check_name_is_free(db, member.id, @name)
+    account.check_name(db, member.id, @name)
     db.colleagues.put(member.id, Colleague { name: @name })
   }
 }

@@ -12,14 +12,23 @@ import ../share/tally { Tally }
 // `has_left` is set when their account is disabled or their invitation is withdrawn.
 pub data Colleague { name: PersonName, is_away: Bool = false, has_left: Bool = false }
 
-// Colleagues' names are compared by this. It drops case, spacing and characters that don't show.
-pub fn as_read(name: Str) -> Text {
-  var shown = ""
-  for letter in unicode.nfkc(name).chars {
-    if not unicode.is_default_ignorable(letter) { shown.push_char(letter) }
+// Colleagues' names are compared by this, which keeps just their letters, accents and digits. NFKC
+// turns some symbols into those, and some of those into punctuation, so it's filtered on both
+// sides.
+pub fn as_read(name: Str) -> Text { unicode.name_key(legible(unicode.nfkc(legible(name)))) }
+
+pub fn legible(text: Str) -> Text {
+  var kept = ""
+  for letter in text.chars {
+    // Unicode calls these three letters or marks, and not ignorable, but they're blank.
+    if letter is '\u{13441}' | '\u{13442}' | '\u{16fe4}' { continue }
+    if unicode.is_default_ignorable(letter) { continue }
+    if unicode.is_word_char(letter) or unicode.category(letter) is :other_number {
+      kept.push_char(letter)
+    }
   }
 
-  unicode.name_key(unicode.words(shown).join(" "))
+  kept
 }
 
 pub data Job {

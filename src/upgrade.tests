@@ -111,3 +111,28 @@ test "someone who was saved as away is no longer awaited, and nobody is mailed" 
     expect scenarios.Checkpoint {}.outgoing_calls("MAIL").is_empty()
   })
 }
+
+// ## A store from when more names and links were taken
+// It has the same team, but Bo is named "a nn", and Cy U+202E "nna". Ed has been invited as "ann.".
+// Kim's link is https://user:pw@x.example/cv.
+
+const lax_first_log: [u8] = embed "../fixtures/lax_store/state.0"
+const lax_second_log: [u8] = embed "../fixtures/lax_store/state.1"
+const lax_repeats: [u8] = embed "../fixtures/lax_store/state.repeats"
+
+test "a saved name stays through going away, coming back and being invited again" with test_tabs {
+  play_on_store([lax_first_log, lax_second_log, lax_repeats], (team, _) => {
+    for person in [team.ann, team.bo, team.cy] {
+      tab = person.open_tab("/account")
+      for is_away in [true, false] {
+        tab.click("I'm away")
+        tab.click("Save")
+        expect person.send(Server.account.me()).preferences.is_away == is_away
+      }
+    }
+
+    team.mia.send(Server.people.invite("ann.", "ed@example.com", :interviewer))
+    expect team.mia.send(Server.people.list()).map(it => it.name)
+      == ["Admin", "mia", "ann", "a nn", "\u{202e}nna", "di", "ann."]
+  })
+}
