@@ -9,4 +9,7 @@ pub type Link = Text
       and (it.is_empty() or it.starts_with("https://") or it.starts_with("http://")),
     "Enter a link that begins with https://."
 
+// Where a link's button leads. It's none if there's no button.
+pub fn href_of(link: Str) -> Href? { if link.is_empty() { none } else { safe_href(link) } }
+
 pub data Profile { name: PersonName, headline: Line = "", link: Link = "", background: Note = "" }

@@ -46,6 +46,14 @@ pub State is saved_state.Stored {
     )
     proved require kept_own_candidates
 
+    shown_links = candidates.all_new_values(
+      before.candidates,
+      candidate => candidate.profile.link,
+      link => link.is_empty() or href_of(link) is not none,
+    )
+    kept_shown_links = tx.keeps_rule("every new link gets its button", shown_links)
+    proved require kept_shown_links
+
     offer_first = candidates.all_changes(before.candidates, (_, was, now) => had_offer(was, now))
     kept_offer_first = tx.keeps_rule("nobody is hired without an offer", offer_first)
     proved require kept_offer_first

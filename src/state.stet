@@ -8,6 +8,7 @@ import server/private_rows { Private }
 import server/saved_state { Tx }
 import server/store
 import ../share/job_details { Skill, SkillName }
+import ../share/profile { href_of }
 import ../share/roles { Role }
 import ./decision_records
 import ./records {

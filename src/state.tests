@@ -104,6 +104,19 @@ test "a job lists nothing twice" {
   expect broken_rule("mia", db => edit_job(edit db, job => job.details.skills.push(repeat))) == rule
 }
 
+test "every new link gets its button" {
+  rule = "every new link gets its button"
+  good = Candidate {
+    ..sample_candidate(),
+    profile: Profile { name: "Kim", link: "https://x.example" },
+  }
+
+  bad = Candidate { ..good, profile: Profile { name: "Kim", link: "https://user@x.example" } }
+  id = each("kim", "new")
+  expect broken_rule("mia", db => db.candidates.put(id, good)) == ""
+  expect broken_rule("mia", db => db.candidates.put(id, bad)) == rule
+}
+
 test "an admin can hand a job over, as long as its last manager is remembered" {
   handed = Job { ..sample_job(), manager_id: "max", past_manager_ids: ["mia"] }
   expect broken_rule("admin", db => db.jobs.put("job", handed)) == ""

@@ -1,6 +1,7 @@
 // One candidate.
 import avatar { Avatar }
 import icons { Icon }
+import ../../share/profile { href_of }
 import ../../src/candidates { ShownCandidate }
 import ../../src/decisions
 import ../../src/follow_ups
@@ -63,7 +64,7 @@ view ProfileHeader(candidate: ShownCandidate) {
         {@about.headline}
       </p>
     </hgroup>
-    if not @about.link.is_empty() and safe_href(@about.link) is some(link) {
+    if href_of(@about.link) is some(link) {
       <a class="button ghost" href={link} target="_blank" rel="noreferrer">
         <Icon name={icons.external_link}/>"Résumé"
       </a>
