@@ -26,6 +26,7 @@ What keeps those honest:
 - Nobody takes a current colleague's name.
 - A job lists each skill once, and each of that skill's interviewers once.
 - Nobody is hired without an offer.
+- Every link that's accepted gets its "Résumé" button.
 - Nobody is suggested, can be asked, or is awaited for a skill where their mark wouldn't count.
 
 Half-written scorecards:
@@ -109,5 +110,6 @@ Jobs and people:
 - A job's page names its past managers to everyone who can see the job: each once, earliest first, leaving out its current manager.
 - People are shown by the name that they have now, in a record and among past managers too, and even after they've left.
 - Colleagues' names are the same if their letters, accents and digits are the same, in the same order, whatever the case. Nothing else counts, and nor does anything invisible. A full-width or raised letter or digit counts as the plain one. Candidates' and skills' names don't go by this.
+- A résumé's link is refused, with the reason, if it's over 1,000 bytes, doesn't begin with https:// or http://, names no valid site, or has a login, a backslash or a control character. Such a link that an earlier release saved has no button, and has to be replaced or cleared when its profile is next saved.
 - A colleague's new name is refused if it has no letter or digit, or has an invisible character that sets the direction of text. Saved names stay, even where two are now the same.
 - Someone who is enabled again, or an admin whom the settings add, gets a number if their name is taken, as in "Admin (2)".

@@ -136,3 +136,15 @@ test "a saved name stays through going away, coming back and being invited again
       == ["Admin", "mia", "ann", "a nn", "\u{202e}nna", "di", "ann."]
   })
 }
+
+test "a saved link that has no button doesn't stop a decision, and can be replaced" with test_tabs {
+  play_on_store([lax_first_log, lax_second_log, lax_repeats], (team, ids) => {
+    team.mia.send(team.deciding(ids[0], :withdrawn))
+    tab = team.mia.open_tab("/candidates/{ids[0]}")
+    expect tab.texts(css("h1")) == ["Kim"] and not tab.is_visible("Résumé")
+    tab.click("Edit profile")
+    tab.type("Link to a résumé or portfolio", "https://x.example/cv")
+    tab.click("Save")
+    expect tab.attribute("Résumé", "href") == "https://x.example/cv"
+  })
+}
