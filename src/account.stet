@@ -51,7 +51,7 @@ pub fn check_name(db: State, person_id: Str, name: Str) {
     )
   }
 
-  if records.legible(name).chars.all(letter => unicode.mark_category(letter) is not none) {
+  if not name.chars.any(it => records.is_legible(it) and unicode.mark_category(it) is none) {
     fail calls.invalid("A name needs a letter or a digit.", field: "name")
   }
 

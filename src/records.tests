@@ -28,6 +28,7 @@ test "a character changes a name just if it's a letter, an accent or a digit tha
 test "case, and how a letter is encoded, make no difference" {
   expect as_read("Zoë O'Neil-Ng") == as_read("ZOE\u{308} O´NEIL NG")
   expect as_read("Zoë") == as_read("Zoe\u{34f}\u{308}")
+  expect as_read("Việt") == as_read("Vie\u{302}\u{200d}\u{323}t")
   expect as_read("Strauß") == as_read("STRAUSS")
   expect as_read("ann 2") == as_read("ａｎｎ²")
 }
