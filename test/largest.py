@@ -3,7 +3,8 @@
 
 It has 12 skills with the longest names, and each mark has the longest evidence. Nothing limits the
 interviewers, so there are 25, who each mark every skill. Then they're asked up to the highest
-limits, and say no in each way.
+limits, and say no in each way. Last come the longest link and names, and a scorecard that has been
+left with 120 lines for skills that have gone.
 """
 import contextlib, http.client, json, os, re, subprocess, time, uuid
 
@@ -124,9 +125,31 @@ def say_no(manager, judges):
     assert [len(card["awaited"]) for card in cards] == [0, 0] + [24] * 97 + [0]
 
 
+def stretch(manager, judges):
+    skills = [{"id": at, "name": name, "judge_ids": [judges[0].id]} for at, name in enumerate(SKILLS)]
+    job = manager.call("jobs/open", details={"title": "Clerk", "skills": skills})
+    link = "https://x.example/".ljust(1000, "a")
+    pat = manager.call("candidates/add", job_id=job, profile={"name": "Pat", "link": link})
+    for bad, reason in [(link + "a", "too long"), (link[:-1] + "\\", "backslash")]:
+        refusal = manager.call("candidates/add", 400, job_id=job, profile={"name": "Pat", "link": bad})
+        assert reason in json.dumps(refusal), refusal
+
+    lines = [{"skill": f"Gone {at}", "evidence": "é" * 2000} for at in range(120)]
+    lines += [{"skill": name, "verdict": "passed", "evidence": "é" * 2000} for name in SKILLS]
+    judges[0].call("scorecards/file", candidate_id=pat, sheet={"lines": lines})
+    filed = manager.call("results/of", candidate_id=pat)["scorecards"]
+    assert [mark["skill"] for mark in filed[0]["marks"]] == SKILLS
+
+    # U+FDFA is the letter whose plain form is longest.
+    for number, judge in enumerate(judges):
+        was = judge.call("account/me")["preferences"]
+        judge.call("account/update", change={"was": was, "now": was | {"name": str(number).ljust(100, "\ufdfa")}})
+
+
 if __name__ == "__main__":
     with serving(os.environ["PROGRAM"]):
         admin = signed_in("admin")
         team = [invited(admin, f"judge{number}") for number in range(25)]
         hire(admin, team)
         say_no(admin, team)
+        stretch(admin, team)
