@@ -1,7 +1,7 @@
 # Notes
 
 ## Open questions
-- Is it enough that an interviewer's pass rates cover only the candidates whom they've filed for? The ticket gives the figures to interviewers as well as the manager, but the brief hides anything drawn from a candidate's marks until one has filed. A figure over every candidate would give a sealed mark away as it went from "2 of 3" to "3 of 4". So the brief wins, and an interviewer's figures for colleagues and the team can differ from the manager's.
+None.
 
 ## Rules that must always hold
 Who may see and do what:
@@ -48,7 +48,7 @@ Pass rates:
 Marks:
 - An interviewer may mark a skill that they aren't qualified for. That mark is advisory, and doesn't count.
 - An interviewer needn't be asked before they file, and can file again for skills that they haven't marked. Such a later mark is advisory if a qualified colleague had already marked that skill. Otherwise it's the skill's earliest qualified mark, so it counts, and is labeled as made after seeing the others.
-- An advisory mark is taken, and is shown with the reason that it doesn't count. The scorecard warns its author beforehand.
+- An advisory mark is taken, counts as filing, and is shown with the reason that it doesn't count toward its skill. The scorecard warns its author beforehand.
 - "Qualified" always goes by the job's current list, even for someone who has left the company. So editing the list can change which marks count, however long ago they were saved.
 - A skill is disputed while its counted marks are tied. A majority settles it, and it then reads "Passed 2–1", so the disagreement stays in view.
 - Marks belong to a skill's name. A renamed skill starts untested, and gets its marks back if the name is put back.
@@ -60,7 +60,7 @@ Pass rates:
 - Under each skill, a job's "Skills and interviewers" tab shows how many of each interviewer's counted marks are passes, as in "Passed 2 of 3", and the skill's total, as in "Team: passed 3 of 6". Where there are no counted marks, there's no figure.
 - They cover the job's candidates at every stage, even once it's closed. They go by which marks count now, so they follow edits to the job, and an open tab keeps up.
 - Someone who has left isn't listed, but their marks are in the total for as long as they count.
-- The manager and the interviewers both get them, and an interviewer's tab says which candidates theirs cover. They affect neither the order of the names nor who is suggested.
+- The manager and the interviewers both get them, and an interviewer's tab says which candidates theirs cover, since they can differ from the manager's. They affect neither the order of the names nor who is suggested.
 
 Follow-ups:
 - A suggested panel is for the untested and disputed skills that nobody has been asked to test. It covers as many untested ones as the limits allow, and then as many disputed ones. After that it's as short as it can be, and then prefers people who haven't seen the marks, and then those with the fewest interviews to do. Within it, as many skills as the limits allow go to people who haven't seen the marks.
@@ -70,8 +70,8 @@ Follow-ups:
 - A request tells its interviewer which skills to test, so they could guess that those aren't settled. It doesn't say why, or who else has interviewed, and a follow-up looks just like a first interview.
 - An interviewer never sees who else has been asked, or for what, even after filing.
 - A workload leaves out the jobs that the manager who is looking interviews for, or they could tell who had been asked there. So a colleague may look less busy to them than they are.
-- Someone who is away or has left isn't suggested, and can't be asked.
-- A request is mailed to its interviewer. It ends when they file, turn it down, stand aside, go away or leave, or when the manager cancels it or decides. Its due date can't be in the past, and a late scorecard is still taken.
+- Someone who is away or has left isn't suggested, and can't be asked. Someone who hasn't accepted their invitation is suggested and asked like anyone else.
+- A request is mailed to its interviewer. It ends when they file, turn it down, stand aside, go away or leave, or when the manager cancels it or decides. Its due date is refused only once it has passed in every time zone, and a late scorecard is still taken.
 - A skill leaves a request once the interviewer's mark for it couldn't count, and an empty request ends. Neither comes back unless the manager asks again. Requests that an earlier release saved are trimmed when the server starts.
 
 A job's limits:
@@ -108,6 +108,7 @@ Jobs and people:
 - Closing a job withdraws everyone who is still interviewing, and leaves its offers. Reopening it doesn't bring them back.
 - A closed job's offer can be marked as turned down. It can't be taken back until the job is reopened, since that would reopen interviews.
 - A job's page names its past managers to everyone who can see the job: each once, earliest first, leaving out its current manager.
+- An invitation needs no admin's approval. Any hiring manager may withdraw an interviewer's invitation, which ends their requests without mail.
 - People are shown by the name that they have now, in a record and among past managers too, and even after they've left.
 - Colleagues' names are the same if their letters, accents and digits are the same, in the same order, whatever the case. Nothing else counts, and nor does anything invisible. A full-width or raised letter or digit counts as the plain one. Candidates' and skills' names don't go by this.
 - A résumé's link is refused, with the reason, if it's over 1,000 bytes, doesn't begin with https:// or http://, names no valid site, or has a login, a backslash or a control character. Such a link that an earlier release saved has no button, and has to be replaced or cleared when its profile is next saved.

@@ -32,6 +32,7 @@ The proofs are about the server. **What the screens show, and the mail, are only
 | A job's page names everyone else who has managed it | It's proved that none is forgotten, or left off the list. That each is named once, earliest first, is only tested |
 | A job lists no skill twice, and nobody twice for one skill | Proved for every change to its skills |
 | Nobody takes a current colleague's name | Proved for every change, and for an admin whom the settings add. Which names count as the same, and which new ones are refused, are only tested. Look-alike letters, such as a Latin and a Cyrillic "a", count as different, and so do the Turkish "ı" and "I". Names that were saved earlier stay, even if they clash |
+| Every link that's accepted gets its "Résumé" button | It's proved for every change that a new link passes the test that the page draws the button by, and that the server's check refuses no link that does. The button itself, and the reasons for refusing, are only tested |
 | A scorecard isn't blank, nobody marks a skill twice, and an interviewer changes nobody's name or availability but their own | Checked on every change, and tested |
 
 The first two rules don't stop an interviewer from guessing. Being asked for a skill hints that it isn't settled. And if a candidate is erased, or every opening goes to others, then that candidate holds no offer.
@@ -57,10 +58,20 @@ The first two rules don't stop an interviewer from guessing. Being asked for a s
 | Whoever has stood aside from a candidate is never asked or awaited for them, never marks them, and is never handed their job | Proved for every change, as is that nobody stands aside who has filed for the candidate or manages them. So the marks stay sealed from them |
 | Nobody stands aside or turns a request down in another's name. Standing aside is never undone, and a turn-down lasts until they're asked again or stand aside, unless the candidate is erased | Proved for every change. That erasing removes both, and that nobody stands aside once interviews have ended, are only tested |
 
+### Half-written scorecards
+These are kept in the browser, so all of this is only tested.
+
+| Rule | How we know |
+|-|-|
+| What I've entered waits for me, and no edit to the job stops me from filing my marks for the skills that remain | src/half_written.tests draws edits to the job while the scorecard is open, left or closed. It also tries each way for a session to end, for a half-written job too |
+| Nobody else is shown it, and signing out erases it from the device | The same file has a second person use the browser, and signs out from several places. test/sign_out.py reads all of the site's storage in Chromium |
+
+A draft isn't encrypted. If a session ends without "Sign out", someone who opens that browser's developer tools could read it.
+
 ### What the proofs leave out
 A server that refused every change would keep the rules about changes too. So src/model.tests plays generated marks, requests, ways of saying no, decisions and edits to a job, and checks that just the fair ones are taken, and that the counts, pass rates, requests, panels and records stay right. src/upgrade.tests starts on stores that earlier releases saved. test/busy_board.py checks that a board of 300 candidates, 12 skills and 50 colleagues comes back within two seconds, and test/pass_rates.py that it and the pass rates do when every candidate has five scorecards. Other tests use the page as each kind of person, and cover stale screens, races, lost replies and restarts.
 
-The proofs trust Stet's store and sign-in, and its way of comparing names. They say nothing of a call that crashes, or of timing, such as noticing when something is saved. No rule can stop someone who invites a second account of their own.
+The proofs trust Stet's store and sign-in, and its ways of comparing names and checking links. They say nothing of a call that crashes, or of timing, such as noticing when something is saved. No rule can stop someone who invites a second account of their own.
 
 **Admins are trusted.** One who interviews for a job can hand it to a second account, read the marks and hand it back, and their own marks then count as if they hadn't looked. Nothing stops that. The only trace is that the job's page names that account as a past manager, to everyone who can see the job.
 
@@ -68,7 +79,7 @@ The proofs trust Stet's store and sign-in, and its way of comparing names. They 
 - **src/** is the server. Start at records.stet and state.stet for the data, rules.stet for what every change obeys, and access.stet for who may see what. privacy.stet says what's hidden from an interviewer, and proves that it stays so. follow_ups.stet makes a manager's plan, for which set_cover.stet chooses the people and sharing.stet gives them their skills. pass_rates.stet adds up each interviewer's marks.
 - **site/** is the page, which starts in site/src/app.stet.
 - **share/** has the types that both use.
-- **fixtures/** has those earlier releases' stores, and **test/** has scripts that run the built server.
+- **fixtures/** has those earlier releases' stores and a browser's draft, and **test/** has scripts that run the built server.
 
 The page uses Stet's look, data tables, tabs, dialogs, menus, toasts, tooltips and MultiSelect. It leaves out extra/sortable, since a card's lane follows from the marks and can't be dragged; uploads, since a résumé is a link to wherever it's already kept; and shortcuts, since no action is frequent enough to need a key.
 
