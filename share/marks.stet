@@ -12,8 +12,8 @@ pub data Mark { skill: SkillName, verdict: Verdict, evidence: Note = "" }
 // qualified colleague's mark for the same skill.
 pub type Weight = counted | unqualified | echo
 
-// A scorecard as it's filled in. A skill that wasn't tested has no line, or no verdict. There may be
-// more lines than a job has skills, since one that's dropped or renamed leaves its line behind.
+// A scorecard as it's filled in. A skill that wasn't tested has no line, or no verdict. There may
+// be more lines than a job has skills, since one that's dropped or renamed leaves its line behind.
 pub data Sheet { lines: List<SheetLine>, summary: Note = "" }
 
 pub data SheetLine {

@@ -12,6 +12,8 @@ pub type Link = LinkText
     "Enter a link that begins with https://."
 
 // Where a link's button leads. It's none if there's no button.
-pub fn href_of(link: Str) -> Href? { if link.is_empty() { none } else { safe_href(link) } }
+pub fn href_of(link: Str) -> Href? {
+  if link.is_empty() { none } else { safe_href(link) }
+}
 
 pub data Profile { name: PersonName, headline: Line = "", link: Link = "", background: Note = "" }

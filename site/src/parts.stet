@@ -45,6 +45,7 @@ pub view NotPutBack(is_edited: Bool, children: view()) {
   })
 
   held = if is_edited { 1 } else { 0 }
+
   if @here.size > held and @here.any(it => it.status is not :editing) {
     <p class="alert warning">children()</p>
   }

@@ -52,8 +52,9 @@ view ScorecardForm(candidate_id: Text, mine: MyPart) {
 
   // Autosave puts nothing back if a line that it began with was filled in and has since changed. So
   // the sheet begins with none, and gets a line when a skill is marked.
-  live blank =
-    Sheet { lines: if @has_old_draft { mine.unmarked.map(it => blank_line(it.name)) } else { [] } }
+  live blank = Sheet {
+    lines: if @has_old_draft { mine.unmarked.map(it => blank_line(it.name)) } else { [] },
+  }
 
   // allow(unchecked-edit): this only adds a scorecard.
   var draft = Draft.of(@blank)
@@ -175,7 +176,8 @@ view SkillRow(edit sheet: Draft<Sheet>, name: SkillName, skill: SkillToMark?) {
       </div>
     </div>
     // Evidence stays in view if its skill has gone, or if it's too long, which stops the form.
-    if @at is some(at) and (@chosen is not none or skill is none or @sheet.lines[at].evidence.value() is none) {
+    if @at is some(at)
+        and (@chosen is not none or skill is none or @sheet.lines[at].evidence.value() is none) {
       <textarea
         aria-label="Evidence for {name}"
         placeholder="What did you see or hear?"
