@@ -91,6 +91,9 @@ if not chromium:
     print("Skipped, since there's no Chromium.")
     sys.exit()
 
+# The scripts all start at once. Beside a second Chromium, play.sh can fail to remove its profile.
+time.sleep(15)
+
 with serving(os.environ["PROGRAM"]):
     admin = signed_in("admin")
     skills = [{"id": 1, "name": "Coding", "judge_ids": [invited(admin, "ann").id]}]
