@@ -33,6 +33,28 @@ test "closing a job withdraws those still interviewing, and leaves its offers" w
   })
 }
 
+test "a closed job's offer can be accepted or turned down, but not taken back" with test_tabs {
+  play(() => {
+    team = hiring_team()
+    kim = team.judged_candidate("Kim")
+    team.mia.send(team.deciding(kim, :offered))
+    team.mia.send(Server.closing.close_job(team.job, Seen.of([])))
+    tab = team.mia.open_tab("/candidates/{kim}")
+    expect tab.is_disabled("Take back the offer")
+    expect tab.is_visible("The job is closed, so interviews can't be reopened.")
+
+    is_accepted = each(false, true)
+    tab.click(if is_accepted { "They accepted" } else { "They turned it down" })
+    tab.click("Confirm")
+    if is_accepted {
+      expect tab.texts(css(".stage")) == ["Hired"] and tab.is_visible("0 openings left")
+    } else {
+      expect tab.texts(css(".stage")) == ["Withdrawn"] and tab.is_visible("1 opening left")
+      expect tab.is_disabled("Reopen interviews")
+    }
+  })
+}
+
 test "a job isn't closed on a candidate whom the manager hasn't seen" {
   play(() => {
     team = hiring_team()

@@ -1,11 +1,12 @@
 import test_tabs { BrowserTab, css }
-import server/scenarios { wait }
-import ./account { signed_in }
+import server/scenarios { anonymous, checkpoint, wait }
+import ./account { mailed_code, signed_in }
 import ./main { play }
 import ./results { tie_for_cy }
 import ./jobs
-import ./team { Member, Team, asking, filing, hiring_team, senior_team }
-import ./people
+import ./team { Member, Team, asking, filing, hiring_team, member, senior_team }
+import ./people { id_of }
+import ./reset
 
 with scenarios
 
@@ -157,6 +158,35 @@ test "someone who is away or has left isn't suggested, and can't be asked" with 
     tab.reload()
     expect suggested(tab) == ["cy", "Design"] and awaited(tab).is_empty()
     expect team.mia.refusal(asking(kim, team.bo, "Design")) == "bo isn't available."
+  })
+}
+
+test "someone who hasn't joined is asked, until any manager withdraws their invitation"
+    with test_tabs {
+  play(() => {
+    (team, max, invited_at) = (hiring_team(), member("max", :manager), checkpoint())
+    kim = team.add_candidate("Kim")
+    team.mia.send(Server.people.invite("ed", "ed@example.com", :interviewer))
+    (ed_id, eds_code) = (id_of(team.mia.client, "ed"), mailed_code("ed", invited_at))
+    team.edit_job(job => { job.skills[1].judge_ids = [ed_id] })
+
+    (tab, asked_at) = (team.mia.open_tab("/candidates/{kim}"), checkpoint())
+    expect suggested(tab) == ["ann", "Coding and Writing", "ed", "Design"]
+    tab.click("Ask this panel")
+    wait(1m)
+    for name in ["ann", "ed"] {
+      expect asked_at.outgoing_calls("MAIL {name}@example.com").size == 1
+    }
+
+    (office, withdrawn_at) = (max.open_tab("/people"), checkpoint())
+    office.click("Change ed@example.com")
+    office.click("Withdraw the invitation")
+    wait(1m)
+    expect awaited(tab) == ["ann", "Coding and Writing"]
+    expect tab.has_text(css(".alert"), "Nobody is available to judge Design.")
+    expect withdrawn_at.outgoing_calls("MAIL").is_empty()
+    expect anonymous().send(Server.reset.set_password(eds_code, "a-password")) fails e
+      and e.message == "This link has been used or has expired."
   })
 }
 

@@ -12,7 +12,7 @@ import ./main { play }
 import ./people
 import ./reset
 import ./results
-import ./team { Member, Team, hiring_team }
+import ./team { Member, Team, filing, hiring_team }
 
 with scenarios, test_tabs
 
@@ -187,6 +187,61 @@ test "marks are filed in the form's order, and one that's taken back leaves noth
     expect tab.is_visible("Discard")
     tab.click("File scorecard")
     expect tab.is_visible("Coding: Fail. Writing: Pass. You can't change them afterward.")
+  })
+}
+
+// On the usual job, Ann fails Kim on Coding, passes her on Writing, and leaves without filing.
+fn left_unfiled() -> Desk {
+  team = hiring_team()
+  kim = team.add_candidate("Kim")
+  address = "/candidates/{kim}/scorecard"
+  tab = team.ann.open_tab(address)
+  tab.click("Coding: Fail")
+  tab.paste("Evidence for Coding", "Missed the bug.")
+  tab.click("Writing: Pass")
+  tab.paste("Overall impression", "Keen.")
+  tab.click("Kim")
+  Desk { team, kim, address, tab }
+}
+
+test "a scorecard is for one candidate, and waits while its author is off the job" {
+  play(() => {
+    desk = left_unfiled()
+    entered: List<Text> = [coding_mark, "Writing: Pass", "Design: Not tested", "Keen."]
+    lee = desk.team.add_candidate("Lee")
+    desk.tab.visit("/candidates/{lee}/scorecard")
+    expect desk.shown() == all_blank
+    for step in ["Coding: Pass", "File scorecard", "File them"] { desk.tab.click(step) }
+    expect desk.tab.address() == "/candidates/{lee}"
+    desk.tab.visit(desk.address)
+    expect desk.shown() == entered
+
+    skills = desk.team.details().skills
+    desk.team.edit_job(job => {
+      for edit skill in job.skills { skill.judge_ids.retain(id => id != desk.team.ann.id) }
+    })
+
+    desk.tab.visit(desk.address)
+    expect desk.tab.is_visible("There's no such candidate, or you aren't on their hiring team.")
+    desk.team.edit_job(job => { job.skills = skills })
+    desk.tab.visit(desk.address)
+    expect desk.shown() == entered
+  })
+}
+
+test "the rest of a scorecard is filed after one of its skills is marked from another device" {
+  play(() => {
+    desk = left_unfiled()
+    signed_in("ann").send(filing(desk.kim, "+Coding"))
+    desk.tab.visit(desk.address)
+    expect desk.shown() == [coding_mark, "Writing: Pass", "Design: Not tested", "Keen."]
+    expect desk.lost_skills() == ["Coding"]
+    expect desk.tab.has_text(css("small.danger"), "This can no longer be marked.")
+
+    expect desk.file_the_rest() == ["Coding: Pass ()", "Writing: Pass ()"]
+    expect desk.tab.texts(css(".standing")) == ["Passed", "Untested", "Passed"]
+    found = desk.team.mia.send(Server.results.of(desk.kim)) else panic("Mia is the manager")
+    expect found.scorecards.map(it => "{it.author}: {it.summary}") == ["ann: ", "ann: Keen."]
   })
 }
 

@@ -68,3 +68,19 @@ test "past managers are named earliest first, even after they've left" with test
     expect past_managers_seen_by(team.ann, team) == ["Previously managed by mia and max"]
   })
 }
+
+test "a handover is refused if the job has changed hands since the admin looked" with test_tabs {
+  play(() => {
+    (team, oz, max) = (hiring_team(), member("oz", :admin), member("max", :manager))
+    taking_over = giving(oz, oz)
+    other_admin = member("al", :admin)
+    other_admin.send(giving(other_admin, max))
+    expect oz.send(taking_over) fails e
+      and e.code == "changed_elsewhere"
+      and e.message.contains("has changed since")
+
+    tab = team.ann.open_tab("/jobs/{team.job}")
+    expect tab.is_visible("1 opening · Managed by max")
+    expect tab.is_visible("Previously managed by mia")
+  })
+}

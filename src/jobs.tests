@@ -1,5 +1,5 @@
 import test_tabs { BrowserTab, css }
-import server/scenarios { anonymous }
+import server/scenarios { anonymous, wait }
 import ../share/job_details { Skill }
 import ./main { play }
 import ./team { hiring_team, member }
@@ -113,6 +113,17 @@ test "a manager edits a job, and is warned about renaming a skill" with test_tab
     tab.click("Save")
     expect team.details().skills.map(skill => "{skill.name} {skill.judge_ids.size}")
       == ["CODING 3", "Speaking 2"]
+  })
+}
+
+test "a job's form has from 1 to 12 skills" with test_tabs {
+  play(() => {
+    team = hiring_team()
+    tab = team.mia.open_tab("/jobs/{team.job}/edit")
+    for _ in 0..9 { tab.click("Add a skill") }
+    expect tab.is_visible("12 of up to 12") and tab.is_disabled("Add a skill")
+    for _ in 0..11 { tab.click("Remove skill 1") }
+    expect tab.is_disabled("Remove skill 1") and not tab.is_disabled("Add a skill")
   })
 }
 
@@ -233,6 +244,25 @@ test "a skill whose only interviewer's invitation is withdrawn shows that it has
     tab = team.mia.open_tab("/jobs/{team.job}?tab=skills")
     expect tab.texts(css(".job-skills .badge"))
       == ["Nobody is qualified to judge this", "No third to break a tie"]
+  })
+}
+
+test "an open tab marks someone as away under each of their skills, until they're back"
+    with test_tabs {
+  play(() => {
+    team = hiring_team()
+    (tab, bos) = (team.mia.open_tab("/jobs/{team.job}?tab=skills"), team.bo.open_tab("/account"))
+    bos.click("I'm away")
+    bos.click("Save")
+    wait(5s)
+    expect tab.texts(css(".job-skills :is(strong, .judge .name, .judge .badge)")).join(" ")
+      == "Coding ann bo Away cy Design bo Away cy Writing ann di"
+    expect bos.texts(css("header .badge")) == ["Away"]
+
+    bos.click("I'm away")
+    bos.click("Save")
+    wait(5s)
+    expect tab.count(css(".judge .badge")) == 0 and bos.count(css("header .badge")) == 0
   })
 }
 

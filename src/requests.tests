@@ -126,6 +126,23 @@ test "a request that makes no sense is refused, with the reason" {
   })
 }
 
+// A scene starts at 09:00 UTC on March 1.
+test "a due date is taken until it has passed everywhere, and so is a late scorecard"
+    with test_tabs {
+  play(() => {
+    team = hiring_team()
+    (kim, passed) = (team.add_candidate("Kim"), "That date has already passed.")
+    team.mia.send(asking(kim, team.bo, "Coding", due: "2027-02-28"))
+    expect team.bo.open_tab("/candidates/{kim}").is_visible("Overdue: Feb 28")
+    expect team.mia.refusal(asking(kim, team.bo, "Coding", due: "2027-02-27")) == passed
+
+    wait(5h)
+    expect team.mia.refusal(asking(kim, team.cy, "Coding", due: "2027-02-28")) == passed
+    team.bo.send(filing(kim, "+Coding"))
+    expect team.options(kim).basis.tallies[0].label() == "Passed"
+  })
+}
+
 test "an interviewer is mailed a link once, with nothing about the candidate" {
   play(() => {
     team = hiring_team()
