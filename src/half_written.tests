@@ -245,16 +245,24 @@ test "the rest of a scorecard is filed after one of its skills is marked from an
   })
 }
 
-// What `begin` left in the browser when a scorecard began with a line for every skill.
-const old_draft: Str = embed "../fixtures/old_draft.json"
+// ## Drafts that earlier releases left in browsers
+// The two scorecards have what `begin` enters, and the job has a new title and a fourth skill.
 
-fn begin_in_earlier_release(change: fn(edit JobDetails)) -> Desk {
+const every_skill_draft: Str = embed "../fixtures/drafts/every_skill.json"
+const marked_skills_draft: Str = embed "../fixtures/drafts/marked_skills.json"
+const job_draft: Str = embed "../fixtures/drafts/job.json"
+
+fn store_draft(tab: BrowserTab, draft: Str) {
+  id = draft.split('"').list()[3]  // A draft begins {"id":"…".
+  tab.store(:unsent, "stet-draft/{id}", draft)
+}
+
+fn begin_in_earlier_release(draft: Str, change: fn(edit JobDetails)) -> Desk {
   desk = begin()
   desk.tab.reload()
   desk.tab.click("Discard")
   desk.tab.click("Kim")
-  key = "stet-draft/6e22bb20-3957-481a-9ea1-caca2aa5d1ee"
-  desk.tab.store(:unsent, key, old_draft.replace("KIM", desk.kim))
+  store_draft(desk.tab, draft.replace("KIM", desk.kim))
   desk.team.edit_job(change)
   desk.tab.visit(desk.address)
   desk
@@ -262,7 +270,8 @@ fn begin_in_earlier_release(change: fn(edit JobDetails)) -> Desk {
 
 test "a scorecard that was begun in an earlier release comes back, and is filed" {
   play(() => {
-    desk = begin_in_earlier_release(job => { job.skills[1].bar = "Draws a box." })
+    draft = each(every_skill_draft, marked_skills_draft)
+    desk = begin_in_earlier_release(draft, job => { job.skills[1].bar = "Draws a box." })
     expect desk.tab.count(css(".alert.warning")) == 0
     expect desk.shown() == [coding_mark, writing_mark, "Design: Not tested", "Keen."]
     expect desk.file_the_rest() == [coding_mark, writing_mark]
@@ -272,9 +281,22 @@ test "a scorecard that was begun in an earlier release comes back, and is filed"
 
 test "if an earlier release's draft marks a skill that has gone, the page says what's lost" {
   play(() => {
-    desk = begin_in_earlier_release(job => { _ = job.skills.remove(0) })
+    desk = begin_in_earlier_release(every_skill_draft, job => { _ = job.skills.remove(0) })
     expect desk.tab.has_text(css(".alert.warning"), "None of your earlier marks was put back")
     expect desk.tab.is_visible("Missed the bug.") and desk.tab.is_visible("Clear memo.")
+  })
+}
+
+test "a job's edits that were begun in an earlier release come back, and are saved" {
+  play(() => {
+    team = hiring_team()
+    tab = team.mia.open_tab("/")
+    store_draft(tab, job_draft.replace("JOB", team.job))
+    tab.visit("/jobs/{team.job}/edit")
+    tab.click("Save")
+    saved = team.details()
+    expect saved.title == "Chef"
+    expect saved.skills.map(it => it.name) == ["Coding", "Design", "Writing", "Pastry"]
   })
 }
 
