@@ -7,8 +7,9 @@ import ../../share/job_details { JobDetails, max_skills }
 import ../../src/account
 import ../../src/jobs
 import ../../src/people { Person }
+import ./half_written { JobEditsNotPutBack }
 import ./layout { Field, Shell }
-import ./parts { BackLink, NotPutBack }
+import ./parts { BackLink }
 import ./skill_fields { SkillFields }
 
 view NewJob() at "/jobs/new" in Shell {
@@ -33,7 +34,7 @@ view NewJob() at "/jobs/new" in Shell {
     }
   >
     <JobFields job={edit @draft} colleagues={@everyone.filter(it => it.id != @me.id)}/>
-    <drafts.Autosave name="job"/>
+    <drafts.Autosave name={half_written.job_draft_name}/>
     <footer>
       <button class="primary">"Open the job"</button>
       <button
@@ -58,9 +59,7 @@ view EditJob(id: Text) at "/jobs/{id}/edit" in Shell {
   <title>"Edit {@job.details.title}"</title>
   <BackLink href="/jobs/{id}">{@job.details.title}</BackLink>
   <h1>"Edit the job"</h1>
-  <NotPutBack is_edited={@draft.value() != @job.details}>
-    "None of your earlier edits was put back, including any choices of interviewers, because the job has changed since you made them."
-  </NotPutBack>
+  <JobEditsNotPutBack is_edited={@draft.value() != @job.details}/>
   <form
     class="job-form"
     edits={edit @draft}
@@ -75,7 +74,7 @@ view EditJob(id: Text) at "/jobs/{id}/edit" in Shell {
       saved={@job.details}
       colleagues={@everyone.filter(it => it.id != @me.id)}
     />
-    <drafts.Autosave name="job"/>
+    <drafts.Autosave name={half_written.job_draft_name}/>
     <footer>
       <button class="primary">"Save"</button>
       <button

@@ -1,6 +1,5 @@
 // Small views that several screens use.
 import avatar { Avatar }
-import drafts
 import icons { Icon }
 import locale
 import time
@@ -34,19 +33,5 @@ pub view DueDate(due: time.Date?) {
     <span class="badge warning">"Due today"</span>
   } else {
     <span class="badge">"Due {locale.date(day, style: :month_and_day)}"</span>
-  }
-}
-
-// Warns if this screen's form has a draft that Autosave couldn't put back. Autosave only lists its
-// text, and nothing in a Summary sets it apart, so this looks for more drafts than the form holds.
-pub view NotPutBack(is_edited: Bool, children: view()) {
-  live here = drafts.all.filter(it => {
-    it.has_form and not it.can_continue and it.status is not :elsewhere | :sending_elsewhere
-  })
-
-  held = if is_edited { 1 } else { 0 }
-
-  if @here.size > held and @here.any(it => it.status is not :editing) {
-    <p class="alert warning">children()</p>
   }
 }

@@ -6,12 +6,14 @@ import unicode
 import widgets/dialog
 import widgets/toasts
 import ../../share/job_details { SkillName }
-import ../../share/marks { Sheet, SheetLine, Verdict }
+import ../../share/marks { Sheet, Verdict }
 import ../../src/candidates
 import ../../src/opt_outs
 import ../../src/scorecards { MyPart, SkillToMark }
+import ./half_written { MarksNotPutBack, SheetStart }
 import ./layout { Shell }
-import ./parts { BackLink, NotPutBack }
+import ./parts { BackLink }
+import ./sheet_lines
 
 view ScorecardScreen(id: Text) at "/candidates/{id}/scorecard" in Shell {
   live candidate = await Server.candidates.one(id)
@@ -34,7 +36,7 @@ view ScorecardScreen(id: Text) at "/candidates/{id}/scorecard" in Shell {
   }
   if @mine is some(mine) {
     if mine.unmarked.is_empty() { <p class="empty">"You've marked every skill."</p> }
-    if not mine.unmarked.is_empty() or drafts.exists(draft_name) {
+    if not mine.unmarked.is_empty() or half_written.has_entries_waiting() {
       <ScorecardForm candidate_id={id} mine={mine}/>
     }
   } else {
@@ -42,35 +44,21 @@ view ScorecardScreen(id: Text) at "/candidates/{id}/scorecard" in Shell {
   }
 }
 
-const draft_name = "marks"
-
-// Earlier releases began with a line for every skill, and their drafts only go back over those.
-const old_draft_name = "scorecard"
-
 view ScorecardForm(candidate_id: Text, mine: MyPart) {
-  var has_old_draft = drafts.exists(old_draft_name)
-
-  // Autosave puts nothing back if a line that it began with was filled in and has since changed. So
-  // the sheet begins with none, and gets a line when a skill is marked.
-  live blank = Sheet {
-    lines: if @has_old_draft { mine.unmarked.map(it => blank_line(it.name)) } else { [] },
-  }
+  var start = SheetStart.for_this_screen()
+  live blank = @start.blank(mine.unmarked)
 
   // allow(unchecked-edit): this only adds a scorecard.
   var draft = Draft.of(@blank)
-  live names = row_names(@draft, mine)
+  live names = sheet_lines.skills_to_show(@draft, mine.unmarked)
 
-  if @has_old_draft {
-    <NotPutBack is_edited={@draft.value() != @blank}>
-      "None of your earlier marks was put back, because the job has changed since you made them."
-    </NotPutBack>
-  }
+  <MarksNotPutBack start={@start} is_edited={@draft.value() != @blank}/>
   <form
     class="scorecard-form"
     edits={edit @draft}
     key={candidate_id}
     on.submit={
-      match_rows(edit @draft, @names)
+      sheet_lines.arrange_as(edit @draft, @names)
       if await confirm_marks(form) {
         await Server.scorecards.file(candidate_id, form)
         toasts.show("Your scorecard is filed.", kind: :success)
@@ -83,52 +71,18 @@ view ScorecardForm(candidate_id: Text, mine: MyPart) {
       <SkillRow sheet={edit @draft} name={name} skill={skill}/>
     }
     <label>"Overall impression" <textarea value={edit @draft.summary}></textarea></label>
-    <drafts.Autosave name={if @has_old_draft { old_draft_name } else { draft_name }}/>
+    <drafts.Autosave name={@start.draft_name}/>
     <footer><button class="primary">"File scorecard"</button></footer>
   </form>
 }
 
-fn blank_line(name: SkillName) -> SheetLine {
-  SheetLine { name_key: unicode.name_key(name), skill: name }
-}
-
-fn find_line(sheet: Draft<Sheet>, name: Str) -> Int? {
-  key = unicode.name_key(name)
-  sheet.lines.find_where(line => line.name_key.text() == key)
-}
-
-// The sheet's skills that can no longer be marked, and then all those that can.
-fn row_names(sheet: Draft<Sheet>, mine: MyPart) -> List<SkillName> {
-  keys = mine.unmarked.map(skill => unicode.name_key(skill.name))
-  lost = sheet.lines.filter(line => not keys.has(line.name_key.text()))
-  lost.filter_map(line => line.skill.value()) + mine.unmarked.map(skill => skill.name)
-}
-
-// Gives the lines the order and the spelling that the form shows.
-fn match_rows(edit sheet: Draft<Sheet>, names: [SkillName]) {
-  for name in names {
-    at = find_line(sheet, name) else continue
-    var line = sheet.lines.remove(at)
-    line.skill.set(name)
-    sheet.lines.push(line)
-  }
-}
-
 // `skill` is none if it can no longer be marked, as when the manager has dropped it.
 view SkillRow(edit sheet: Draft<Sheet>, name: SkillName, skill: SkillToMark?) {
-  live at = find_line(@sheet, name)
+  live at = sheet_lines.position_of(@sheet, name)
   live chosen = if @at is some(at) { @sheet.lines[at].verdict.value() else none } else { none }
 
   fn choose(verdict: Verdict?) {
-    if @at is some(at) {
-      @sheet.lines[at].verdict.set(verdict)
-
-      // A line with nothing in it would still count as unsaved work.
-      is_blank = verdict is none and @sheet.lines[at].evidence.text().is_empty()
-      if is_blank and skill is not none { _ = @sheet.lines.remove(at) }
-    } else if verdict is not none {
-      @sheet.lines.add().set(SheetLine { ..blank_line(name), verdict })
-    }
+    sheet_lines.set_verdict(edit @sheet, name, verdict, is_markable: skill is not none)
   }
 
   <div class="card stack">

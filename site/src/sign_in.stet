@@ -1,8 +1,7 @@
 // Signing in, which loads the page afresh at the same address, and signing out.
-import calls
-import drafts
 import icons { Icon }
 import ../../src/account
+import ./half_written
 import ./layout { Field }
 
 pub view Welcome() {
@@ -59,26 +58,16 @@ pub view SignInAgain() {
   </dialog>
 }
 
-// A half-written scorecard shouldn't stay on a shared computer. Stet's `erase_unsent_at_sign_out`
-// won't do, since it also erases when a session ends by itself.
 pub view SignOutButton() {
-  // A draft that was on its way is stored again if its save fails.
-  task erase_after_saves { await calls.at_sign_out(() => erase_drafts()) }
+  task erase_after_saves { await half_written.erase_again_at_sign_out() }
 
   <button
     class="ghost"
     on.click={
-      erase_drafts()
+      half_written.erase_all()
       Server.sign_out("/")
     }
   >
     "Sign out"
   </button>
-}
-
-// These reach only this account's drafts. `discard` tells an open form, but leaves a draft that's
-// being sent.
-fn erase_drafts() {
-  for draft in copy drafts.all { drafts.discard(draft) }
-  for key in Storage.keys(:unsent) { _ = Storage.set(:unsent, key, none) }
 }
