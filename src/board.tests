@@ -2,34 +2,17 @@ import test_tabs { BrowserTab, css, wait }
 import server/scenarios
 import ../share/lane { Lane }
 import ./main { play }
-import ./team { Team, asking, filing, hiring_team, marked_team }
+import ./team { asking, hiring_team }
 import ./requests
 
 with scenarios
-
-// Has a candidate in each of the manager's lanes, and one who has withdrawn.
-pub fn busy_team() -> Team {
-  team = hiring_team()
-  team.edit_job(job => { job.openings = 3 })
-  gap = team.add_candidate("Gap")
-  team.ann.send(filing(gap, "+Coding"))
-  team.bo.send(filing(gap, "-Coding -Design"))
-
-  pending = team.add_candidate("Pending")
-  team.mia.send(asking(pending, team.cy, "Coding Design", due: "2027-03-09"))
-  team.mia.send(asking(pending, team.di, "Writing", due: "2027-03-05"))
-
-  team.cy.send(filing(team.judged_candidate("Tied"), "-Design"))
-  team.mia.send(team.deciding(team.judged_candidate("Star"), :offered))
-  team.mia.send(team.deciding(team.add_candidate("Gone"), :withdrawn))
-  team
-}
 
 fn lanes(tab: BrowserTab) -> Text { tab.texts(css(".lane .count, .lane h3")).join(" ") }
 
 test "a manager's board shows each candidate's gaps, and who should fill them" with test_tabs {
   play(() => {
-    team = busy_team()
+    team = hiring_team()
+    team.fill_every_lane()
     tab = team.mia.open_tab("/jobs/{team.job}")
     expect lanes(tab) == "1 Gap 1 Pending 1 Tied 1 Star"
     expect tab.is_visible("1 of 3 openings taken")
@@ -45,7 +28,8 @@ test "a manager's board shows each candidate's gaps, and who should fill them" w
 
 test "an interviewer's board shows marks only where they've filed" with test_tabs {
   play(() => {
-    team = busy_team()
+    team = hiring_team()
+    team.fill_every_lane()
     tab = team.cy.open_tab("/jobs/{team.job}")
     expect lanes(tab) == "1 Pending 1 Gap 1 Tied" and tab.is_visible("Due Mar 9")
     expect tab.texts(css(".tile p")) == ["Disputed: Design"]
@@ -69,7 +53,10 @@ fn notes(tab: BrowserTab, column: Lane) -> List<Text> {
 
 test "a manager's card names the skills that are held up, or have nobody" with test_tabs {
   play(() => {
-    (team, _, _, pat) = marked_team()
+    team = hiring_team("Coding: ann bo, Design: ann cy")
+    _ = team.add_candidate("Kim", ann: "+Coding +Design", bo: "-Coding")
+    _ = team.add_candidate("Lee", ann: "+Coding -Design", bo: "+Coding")
+    pat = team.add_candidate("Pat", ann: "-Coding", bo: "-Coding")
     _ = team.add_candidate("Sam")
     team.edit_job(job => { job.request_limit = 1 })
     team.mia.send(asking(pat, team.ann, "Design"))
@@ -92,13 +79,8 @@ test "a manager's card names the skills that are held up, or have nobody" with t
 
 test "a card names every such skill, until interviews end" with test_tabs {
   play(() => {
-    team = hiring_team()
+    team = hiring_team("Coding:, Design:, Writing: ann di")
     kim = team.add_candidate("Kim")
-    team.edit_job(job => {
-      job.skills[0].judge_ids.clear()
-      job.skills[1].judge_ids.clear()
-    })
-
     tab = team.mia.open_tab("/jobs/{team.job}")
     expect notes(tab, :needs_panel).last() == "Nobody to judge: Coding and Design"
     team.mia.send(team.deciding(kim, :withdrawn))
@@ -112,7 +94,8 @@ fn table_rows(tab: BrowserTab) -> List<Text> {
 
 test "the table compares every candidate, as far as its reader may see" with test_tabs {
   play(() => {
-    team = busy_team()
+    team = hiring_team()
+    team.fill_every_lane()
     tab = team.mia.open_tab("/jobs/{team.job}")
     tab.click("All candidates")
     expect table_rows(tab) == [
@@ -135,7 +118,8 @@ test "the table compares every candidate, as far as its reader may see" with tes
 
 test "the first screen lists what's waiting on each person, most urgent first" with test_tabs {
   play(() => {
-    team = busy_team()
+    team = hiring_team()
+    team.fill_every_lane()
     team.mia.send(asking(team.add_candidate("New"), team.cy, "Coding"))
     team.mia.send(asking(team.judged_candidate("Soon"), team.cy, "Coding", due: "2027-03-02"))
 

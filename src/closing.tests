@@ -1,6 +1,6 @@
 import test_tabs { css }
 import server/scenarios
-import ./board { busy_team }
+import ./board
 import ./main { play }
 import ./results
 import ./team { hiring_team }
@@ -9,7 +9,8 @@ with scenarios
 
 test "closing a job withdraws those still interviewing, and leaves its offers" with test_tabs {
   play(() => {
-    team = busy_team()
+    team = hiring_team()
+    team.fill_every_lane()
     tab = team.mia.open_tab("/jobs/{team.job}")
     tab.click("More")
     tab.click("Close the job")

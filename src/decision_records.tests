@@ -5,7 +5,7 @@ import ./closing
 import ./decisions
 import ./handover { giving }
 import ./main { play }
-import ./team { Team, filing, member, two_skill_team }
+import ./team { filing, hiring_team, member, two_skills }
 
 with scenarios
 
@@ -16,19 +16,11 @@ fn history(tab: BrowserTab) -> Text {
 
 fn warnings(tab: BrowserTab) -> List<Text> { tab.texts(css(".decision .alert")) }
 
-// Ann has passed Kim on both skills.
-fn passed_by_ann() -> (Team, Text) {
-  team = two_skill_team()
-  kim = team.add_candidate("Kim")
-  team.ann.send(filing(kim, "+Coding +Design"))
-  (team, kim)
-}
-
 const design_by_ann = "Design|Passed|ann|Pass|Counted"
 
 test "a skill that's dropped for an offer and put back leaves a trace" with test_tabs {
   play(() => {
-    team = two_skill_team()
+    team = hiring_team(two_skills)
     (kim, skills) = (team.add_candidate("Kim"), team.details().skills)
     team.ann.send(filing(kim, "+Coding"))
     team.edit_job(job => job.skills.truncate(1))
@@ -48,7 +40,8 @@ test "a skill that's dropped for an offer and put back leaves a trace" with test
 
 test "a Fail whose author is taken off its skill for an offer leaves a trace" with test_tabs {
   play(() => {
-    (team, kim) = passed_by_ann()
+    team = hiring_team(two_skills)
+    kim = team.add_candidate("Kim", ann: "+Coding +Design")
     team.bo.send(filing(kim, "-Coding"))
     team.edit_job(job => job.skills[0].judge_ids.retain(id => id != team.bo.id))
     team.mia.send(team.deciding(kim, :offered))
@@ -78,7 +71,8 @@ test "a Fail whose author is taken off its skill for an offer leaves a trace" wi
 test "a decline's record has its advisory marks, and goes when the candidate is erased"
     with test_tabs {
   play(() => {
-    (team, kim) = passed_by_ann()
+    team = hiring_team(two_skills)
+    kim = team.add_candidate("Kim", ann: "+Coding +Design")
     for verdicts in ["+Design", "-coding"] { team.bo.send(filing(kim, verdicts)) }
     team.mia.send(team.deciding(kim, :declined))
     team.mia.send(team.deciding(kim, :interviewing))
@@ -97,7 +91,8 @@ test "a decline's record has its advisory marks, and goes when the candidate is 
 
 test "the records go with the job when it's handed over" with test_tabs {
   play(() => {
-    ((team, kim), admin, max) = (passed_by_ann(), member("oz", :admin), member("max", :manager))
+    (team, admin, max) = (hiring_team(two_skills), member("oz", :admin), member("max", :manager))
+    kim = team.add_candidate("Kim", ann: "+Coding +Design")
     team.mia.send(team.deciding(kim, :offered))
     admin.send(giving(admin, max))
     expect history(max.open_tab("/candidates/{kim}"))
@@ -111,7 +106,8 @@ test "the records go with the job when it's handed over" with test_tabs {
 test "a change that leaves the skills and their counts as they were brings no warning"
     with test_tabs {
   play(() => {
-    (team, kim) = passed_by_ann()
+    team = hiring_team(two_skills)
+    kim = team.add_candidate("Kim", ann: "+Coding +Design")
     team.bo.send(filing(kim, "+Coding"))
     team.mia.send(team.deciding(kim, :offered))
     match each(0..4) {
@@ -128,7 +124,8 @@ test "a change that leaves the skills and their counts as they were brings no wa
 
 test "each kind of difference is warned of, for as long as the offer is held" with test_tabs {
   play(() => {
-    (team, kim) = passed_by_ann()
+    team = hiring_team(two_skills)
+    kim = team.add_candidate("Kim", ann: "+Coding +Design")
     team.bo.send(filing(kim, "+Coding"))
     team.mia.send(team.deciding(kim, :offered))
     team.edit_job(job => {
@@ -151,7 +148,8 @@ test "each kind of difference is warned of, for as long as the offer is held" wi
 
 test "a decline brings no warning, even after an earlier offer" {
   play(() => {
-    (team, kim) = passed_by_ann()
+    team = hiring_team(two_skills)
+    kim = team.add_candidate("Kim", ann: "+Coding +Design")
     for next in [Stage.offered, :interviewing, :declined] {
       team.mia.send(team.deciding(kim, next))
     }

@@ -2,9 +2,8 @@ import test_tabs { BrowserTab, css }
 import server/scenarios { anonymous, checkpoint, wait }
 import ./account { mailed_code, signed_in }
 import ./main { play }
-import ./results { tie_for_cy }
 import ./jobs
-import ./team { Member, Team, asking, filing, hiring_team, member, senior_team }
+import ./team { Member, Team, ann_judges_all, asking, filing, hiring_team, member, two_skills }
 import ./people { id_of }
 import ./reset
 
@@ -92,7 +91,8 @@ test "a manager is told when nobody is left to break a tie" with test_tabs {
 
 test "a tie has nobody to judge it once its last interviewer has read the marks" with test_tabs {
   play(() => {
-    (team, kim) = tie_for_cy()
+    team = hiring_team(two_skills)
+    kim = team.add_tie_for_cy()
     team.cy.send(filing(kim, "+Design"))
     tab = team.mia.open_tab("/candidates/{kim}")
     expect tab.has_text(css(".alert"), "Nobody is available to judge Coding.")
@@ -194,7 +194,8 @@ test "someone who hasn't joined is asked, until any manager withdraws their invi
 
 test "a limit on skills spreads a panel out, and it can be asked as it stands" with test_tabs {
   play(() => {
-    (team, kim, _) = senior_team()
+    team = hiring_team(ann_judges_all)
+    kim = team.add_candidate("Kim")
     expect team.panel(kim) == "ann Coding Design Writing"
     team.edit_job(job => { job.skill_limit = 1 })
     tab = team.mia.open_tab("/candidates/{kim}")
@@ -206,7 +207,8 @@ test "a limit on skills spreads a panel out, and it can be asked as it stands" w
 
 test "someone at the limit on requests is suggested only where they already have one" {
   play(() => {
-    (team, kim, lee) = senior_team()
+    team = hiring_team(ann_judges_all)
+    (kim, lee) = (team.add_candidate("Kim"), team.add_candidate("Lee"))
     team.edit_job(job => { job.request_limit = 1 })
     team.mia.send(asking(kim, team.ann, "Writing"))
     expect team.panel(kim) == "ann Coding Design"
@@ -221,12 +223,10 @@ test "someone at the limit on requests is suggested only where they already have
 
 test "a tie that's held up needs a panel, until nobody is left to judge it" with test_tabs {
   play(() => {
-    (team, kim, _) = senior_team()
-    team.edit_job(job => {
-      job.skills[0].judge_ids.push(team.di.id)
-      job.skill_limit = 1
-    })
-
+    team = hiring_team("Coding: ann bo di, Design: ann cy, Writing: ann")
+    team.edit_job(job => { job.skill_limit = 1 })
+    kim = team.add_candidate("Kim")
+    _ = team.add_candidate("Lee")
     team.bo.send(filing(kim, "+Coding"))
     team.di.send(filing(kim, "-Coding"))
     team.cy.send(filing(kim, "+Design"))

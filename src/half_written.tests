@@ -20,13 +20,7 @@ with scenarios, test_tabs
 data Desk { team: Team, kim: Text, address: Text, tab: BrowserTab }
 
 fn begin() -> Desk {
-  team = hiring_team()
-  team.edit_job(job => {
-    job.skills[0].judge_ids = [team.ann.id, team.bo.id]
-    job.skills[1].judge_ids = [team.bo.id]
-    job.skills[2].judge_ids = [team.ann.id]
-  })
-
+  team = hiring_team("Coding: ann bo, Design: bo, Writing: ann")
   kim = team.add_candidate("Kim")
   address = "/candidates/{kim}/scorecard"
   tab = team.ann.open_tab(address)

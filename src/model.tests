@@ -215,8 +215,7 @@ fn Model.apply(edit self, step: Step) -> Bool {
 data Cast { team: Team, members: List<Member>, ids: List<Text> }
 
 fn Cast.new() -> Cast {
-  team = hiring_team()
-  team.edit_job(job => job.skills.truncate(2))
+  team = hiring_team("Coding: ann bo cy, Design: bo cy")
   Cast {
     team,
     members: [team.ann, team.bo, team.cy],

@@ -3,7 +3,7 @@ import test_tabs { BrowserTab, css }
 import server/scenarios { checkpoint, wait }
 import ./handover { giving }
 import ./main { play }
-import ./team { asking, filing, member, senior_team }
+import ./team { ann_judges_all, asking, filing, hiring_team, member }
 import ./closing
 import ./opt_outs
 import ./results
@@ -17,7 +17,8 @@ fn listed(tab: BrowserTab) -> List<Text> {
 
 test "someone who turns a request down isn't suggested until they're asked by hand" with test_tabs {
   play(() => {
-    (team, kim, lee) = senior_team()
+    team = hiring_team(ann_judges_all)
+    (kim, lee) = (team.add_candidate("Kim"), team.add_candidate("Lee"))
     team.mia.send(asking(kim, team.ann, "Coding Design Writing"))
     [mias, anns, bos] =
       [team.mia, team.ann, team.bo].map(it => it.open_tab("/candidates/{kim}")) else never
@@ -58,7 +59,8 @@ test "someone who turns a request down isn't suggested until they're asked by ha
 
 test "only someone who has been asked can turn a request down, and they may still file" {
   play(() => {
-    (team, kim, _) = senior_team()
+    team = hiring_team(ann_judges_all)
+    kim = team.add_candidate("Kim")
     turning_down = Server.opt_outs.turn_down(kim, "")
     team.mia.send(asking(kim, team.ann, "Writing"))
     expect each(team.mia, team.bo).refusal(turning_down) == "You have no request to turn down."
@@ -71,7 +73,8 @@ test "only someone who has been asked can turn a request down, and they may stil
 
 test "a panel on a stale screen doesn't clear a turn-down" with test_tabs {
   play(() => {
-    (team, kim, _) = senior_team()
+    team = hiring_team(ann_judges_all)
+    kim = team.add_candidate("Kim")
     team.mia.send(asking(kim, team.ann, "Writing"))
     tab = team.mia.open_tab("/candidates/{kim}")
     tab.set_network(:offline)
@@ -87,7 +90,8 @@ test "a panel on a stale screen doesn't clear a turn-down" with test_tabs {
 test "a turn-down outlasts edits, decisions and a handover, and goes with its candidate"
     with test_tabs {
   play(() => {
-    ((team, kim, lee), admin) = (senior_team(), member("oz", :admin))
+    (team, admin) = (hiring_team(ann_judges_all), member("oz", :admin))
+    (kim, lee) = (team.add_candidate("Kim"), team.add_candidate("Lee"))
     for id in [kim, lee] {
       team.mia.send(asking(id, team.bo, "Coding"))
       team.bo.send(Server.opt_outs.turn_down(id, "Busy"))
@@ -115,7 +119,8 @@ const cant_file = "You've stood aside from Kim, so you can't file."
 test "someone who stands aside is never asked, never files and never sees the marks"
     with test_tabs {
   play(() => {
-    (team, kim, lee) = senior_team()
+    team = hiring_team(ann_judges_all)
+    (kim, lee) = (team.add_candidate("Kim"), team.add_candidate("Lee"))
     team.mia.send(asking(kim, team.bo, "Coding"))
     stale = team.bo.open_tab("/candidates/{kim}/scorecard")
     stale.click("Coding: Pass")
@@ -167,7 +172,8 @@ test "someone who stands aside is never asked, never files and never sees the ma
 
 test "only an interviewer stands aside, once, and while interviews are open" {
   play(() => {
-    (team, kim, lee) = senior_team()
+    team = hiring_team(ann_judges_all)
+    (kim, lee) = (team.add_candidate("Kim"), team.add_candidate("Lee"))
     standing = Server.opt_outs.stand_aside(kim, "")
     expect team.mia.refusal(standing) == "Only this job's interviewers can stand aside."
     expect team.di.send(standing) fails e and e.kind is :not_found
@@ -188,7 +194,10 @@ test "only an interviewer stands aside, once, and while interviews are open" {
 test "a job can't go to someone who has stood aside, until that candidate is erased"
     with test_tabs {
   play(() => {
-    ((team, kim, _), admin, max) = (senior_team(), member("oz", :admin), member("max", :manager))
+    (team, admin, max) =
+      (hiring_team(ann_judges_all), member("oz", :admin), member("max", :manager))
+    kim = team.add_candidate("Kim")
+    _ = team.add_candidate("Lee")
     team.edit_job(job => job.skills[1].judge_ids.push(max.id))
     since = checkpoint()
     max.send(Server.opt_outs.stand_aside(kim, ""))
@@ -208,7 +217,8 @@ test "a job can't go to someone who has stood aside, until that candidate is era
 
 test "standing aside races with a scorecard and a request, and never ends up beside either" {
   play(() => {
-    (team, kim, _) = senior_team()
+    team = hiring_team(ann_judges_all)
+    kim = team.add_candidate("Kim")
     racers = [
       (team.bo, Server.opt_outs.stand_aside(kim, "")),
       (team.bo, filing(kim, "+Coding")),

@@ -6,7 +6,7 @@ import ../share/profile { Profile }
 import ./account { signed_in }
 import ./closing
 import ./main { play }
-import ./team { Member, Team, filing, marked_team }
+import ./team { Member, Team, filing, hiring_team }
 import ./opt_outs
 import ./people
 import ./jobs
@@ -24,13 +24,21 @@ fn figures(tab: BrowserTab) -> List<Text> {
 fn skills_tab(reader: Member, job: Str) -> BrowserTab { reader.open_tab("/jobs/{job}?tab=skills") }
 fn seen_by(reader: Member, team: Team) -> List<Text> { figures(skills_tab(reader, team.job)) }
 
-// The figures that `marked_team` starts with.
+fn team_with_marks() -> Team {
+  team = hiring_team("Coding: ann bo, Design: ann cy")
+  _ = team.add_candidate("Kim", ann: "+Coding +Design", bo: "-Coding")
+  _ = team.add_candidate("Lee", ann: "+Coding -Design", bo: "+Coding")
+  _ = team.add_candidate("Pat", ann: "-Coding", bo: "-Coding")
+  team
+}
+
+// The figures for those marks.
 const coding = "Coding, Team: passed 3 of 6, ann, Passed 2 of 3, bo, Passed 1 of 3"
 const design = "Design, Team: passed 1 of 2, ann, Passed 1 of 2, cy"
 
 test "each skill shows how often its interviewers, and the team, pass people" with test_tabs {
   play(() => {
-    (team, _, _, _) = marked_team()
+    team = team_with_marks()
     for reader in [team.mia, team.ann, team.bo] { expect seen_by(reader, team) == [coding, design] }
     expect team.di.send(Server.pass_rates.of(team.job)) fails e and e.kind is :not_found
   })
@@ -39,7 +47,8 @@ test "each skill shows how often its interviewers, and the team, pass people" wi
 test "an interviewer's figures leave out the candidates whom they haven't filed for"
     with test_tabs {
   play(() => {
-    (team, kim, lee, _) = marked_team()
+    team = team_with_marks()
+    (kim, lee) = (team.candidate_id("Kim"), team.candidate_id("Lee"))
     note = "These figures cover only the candidates for whom you've filed a scorecard."
     expect not skills_tab(team.mia, team.job).is_visible(note)
 
@@ -59,7 +68,8 @@ test "an interviewer's figures leave out the candidates whom they haven't filed 
 
 test "an advisory mark is in no figure, and a later one that counts is" with test_tabs {
   play(() => {
-    (team, kim, lee, pat) = marked_team()
+    team = team_with_marks()
+    (kim, lee, pat) = (team.candidate_id("Kim"), team.candidate_id("Lee"), team.candidate_id("Pat"))
     team.bo.send(filing(kim, "+Design"))
     team.cy.send(filing(lee, "+Coding"))
     team.cy.send(filing(lee, "+Design"))
@@ -77,7 +87,7 @@ test "an advisory mark is in no figure, and a later one that counts is" with tes
 
 test "the total follows who is qualified, and keeps the marks of someone who left" with test_tabs {
   play(() => {
-    (team, _, _, _) = marked_team()
+    team = team_with_marks()
     team.edit_job(job => job.skills[0].judge_ids.retain(id => id != team.bo.id))
     expect seen_by(team.mia, team) == ["Coding, Team: passed 2 of 3, ann, Passed 2 of 3", design]
     team.edit_job(job => job.skills[0].judge_ids.push(team.bo.id))
@@ -89,7 +99,7 @@ test "the total follows who is qualified, and keeps the marks of someone who lef
 
 test "figures belong to a skill's name" with test_tabs {
   play(() => {
-    (team, _, _, _) = marked_team()
+    team = team_with_marks()
     team.edit_job(job => { job.skills[0].name = "CODING" })
     expect seen_by(team.mia, team) == [coding.replace("Coding", "CODING"), design]
     team.edit_job(job => { job.skills[0].name = "Programming" })
@@ -103,7 +113,8 @@ test "figures belong to a skill's name" with test_tabs {
 
 test "figures outlast decisions, closing and a restart, but not erasing" with test_tabs {
   play(() => {
-    (team, kim, lee, pat) = marked_team()
+    team = team_with_marks()
+    (kim, lee, pat) = (team.candidate_id("Kim"), team.candidate_id("Lee"), team.candidate_id("Pat"))
     team.mia.send(team.deciding(kim, :offered))
     team.mia.send(team.deciding(lee, :declined))
     team.mia.send(team.deciding(pat, :withdrawn))
@@ -125,7 +136,8 @@ test "figures outlast decisions, closing and a restart, but not erasing" with te
 
 test "each job has its own figures, and an open tab keeps up" with test_tabs {
   play(() => {
-    (team, _, _, pat) = marked_team()
+    team = team_with_marks()
+    pat = team.candidate_id("Pat")
     skills: List<Skill> = [Skill { id: 1, name: "Coding", judge_ids: [team.ann.id] }]
     other = team.mia.send(Server.jobs.open(JobDetails { title: "Tester", skills }))
     expect figures(skills_tab(team.mia, other)) == ["Coding, ann"]

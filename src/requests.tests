@@ -5,7 +5,7 @@ import ./main { play }
 import ./handover { giving }
 import ./jobs
 import ./people
-import ./team { Member, Team, asking, filing, hiring_team, member, senior_team, two_skill_team }
+import ./team { Member, Team, ann_judges_all, asking, filing, hiring_team, member, two_skills }
 import ./scorecards
 import ./account
 
@@ -54,7 +54,7 @@ test "a request loses the skills that its interviewer may no longer judge" {
 
 test "a request ends once its mark couldn't count, though the mark is still taken" with test_tabs {
   play(() => {
-    team = two_skill_team()
+    team = hiring_team(two_skills)
     kim = team.add_candidate("Kim")
     team.ann.send(filing(kim, "+Coding"))
     team.mia.send(asking(kim, team.ann, "Design"))
@@ -93,7 +93,7 @@ test "a skill leaves only the requests of those who can see its mark, and doesn'
 
 test "a request that races with a colleague's mark is either refused or ended" {
   play(() => {
-    team = two_skill_team()
+    team = hiring_team(two_skills)
     kim = team.add_candidate("Kim")
     team.ann.send(filing(kim, "+Coding"))
     racers = [(team.mia, asking(kim, team.ann, "Design")), (team.di, filing(kim, "+Design"))]
@@ -163,7 +163,8 @@ const over_one_request = "That would take ann over this job's limit of 1 open re
 
 test "asking for too many skills is refused whole, though any number can be filed" {
   play(() => {
-    (team, kim, _) = senior_team()
+    team = hiring_team(ann_judges_all)
+    kim = team.add_candidate("Kim")
     team.edit_job(job => { job.skill_limit = 1 })
     since = checkpoint()
     var seats: List<Seat> = [Seat { person_id: team.bo.id, skills: ["Coding"] }]
@@ -184,7 +185,8 @@ test "asking for too many skills is refused whole, though any number can be file
 
 test "the limit on requests counts one job's open requests" {
   play(() => {
-    (team, kim, lee) = senior_team()
+    team = hiring_team(ann_judges_all)
+    (kim, lee) = (team.add_candidate("Kim"), team.add_candidate("Lee"))
     team.edit_job(job => { job.request_limit = 1 })
     team.mia.send(asking(kim, team.ann, "Writing"))
     team.mia.send(asking(kim, team.ann, "Design"))
@@ -199,7 +201,8 @@ test "the limit on requests counts one job's open requests" {
 
 test "of two requests that race for someone's last place, just one is taken" {
   play(() => {
-    (team, kim, lee) = senior_team()
+    team = hiring_team(ann_judges_all)
+    (kim, lee) = (team.add_candidate("Kim"), team.add_candidate("Lee"))
     team.edit_job(job => { job.request_limit = 1 })
     racers = [asking(kim, team.ann, "Writing"), asking(lee, team.ann, "Writing")]
     simulate(only: [], () => {
@@ -213,7 +216,8 @@ test "of two requests that race for someone's last place, just one is taken" {
 
 test "lowering the limits leaves requests alone, but they can't grow" {
   play(() => {
-    (team, kim, lee) = senior_team()
+    team = hiring_team(ann_judges_all)
+    (kim, lee) = (team.add_candidate("Kim"), team.add_candidate("Lee"))
     team.mia.send(asking(kim, team.ann, "Coding Design Writing"))
     team.mia.send(asking(lee, team.ann, "Writing"))
     team.edit_job(job => { (job.skill_limit, job.request_limit) = (1, 1) })
@@ -234,7 +238,8 @@ test "lowering the limits leaves requests alone, but they can't grow" {
 
 test "going away ends someone's requests, and coming back restores none" with test_tabs {
   play(() => {
-    (team, kim, lee) = senior_team()
+    team = hiring_team(ann_judges_all)
+    (kim, lee) = (team.add_candidate("Kim"), team.add_candidate("Lee"))
     team.mia.send(asking(kim, team.ann, "Coding Design Writing"))
     team.mia.send(asking(lee, team.ann, "Writing"))
     team.edit_job(job => { (job.skill_limit, job.request_limit) = (1, 1) })
@@ -285,7 +290,8 @@ test "each request's end is mailed to whoever manages its job now" {
 
 test "a request that races with going away is either refused or ended" {
   play(() => {
-    (team, kim, _) = senior_team()
+    team = hiring_team(ann_judges_all)
+    kim = team.add_candidate("Kim")
     leaving = team.ann.setting_away(true)
     simulate(only: [], () => {
       refusals = tasks.map_index(2, at => {

@@ -1,7 +1,7 @@
 import test_tabs { css }
 import server/scenarios { becomes_true }
 import ./main { play }
-import ./team { Team, asking, filing, hiring_team, two_skill_team }
+import ./team { filing, hiring_team, two_skills }
 
 with scenarios
 
@@ -50,19 +50,10 @@ test "the standings follow the job's skills and who is qualified for them" with 
 
 const echo_warning = "You can already see a qualified colleague's mark for this, so yours would be advisory, and won't count."
 
-// Ann and Bo disagree on Kim's Coding, and Cy has been asked for it.
-pub fn tie_for_cy() -> (Team, Text) {
-  team = two_skill_team()
-  kim = team.add_candidate("Kim")
-  team.ann.send(filing(kim, "+Coding +Design"))
-  team.bo.send(filing(kim, "-Coding"))
-  team.mia.send(asking(kim, team.cy, "Coding"))
-  (team, kim)
-}
-
 test "someone who has read a tie is warned, and their mark doesn't break it" with test_tabs {
   play(() => {
-    (team, kim) = tie_for_cy()
+    team = hiring_team(two_skills)
+    kim = team.add_tie_for_cy()
     team.cy.send(filing(kim, "+Design"))
     cys = team.cy.open_tab("/candidates/{kim}/scorecard")
     expect cys.is_visible(echo_warning)
@@ -86,7 +77,8 @@ test "someone who has read a tie is warned, and their mark doesn't break it" wit
 
 test "a first scorecard breaks a tie, and gives no warning" with test_tabs {
   play(() => {
-    (team, kim) = tie_for_cy()
+    team = hiring_team(two_skills)
+    kim = team.add_tie_for_cy()
     tab = team.cy.open_tab("/candidates/{kim}/scorecard")
     tab.click("Coding: Pass")
     expect not tab.is_visible(echo_warning)
@@ -98,7 +90,7 @@ test "a first scorecard breaks a tie, and gives no warning" with test_tabs {
 
 test "a skill's earliest qualified mark counts, even on a second scorecard" with test_tabs {
   play(() => {
-    team = two_skill_team()
+    team = hiring_team(two_skills)
     kim = team.add_candidate("Kim")
     for verdicts in ["+Coding", "-Design"] { team.ann.send(filing(kim, verdicts)) }
     tab = team.mia.open_tab("/candidates/{kim}")
@@ -115,7 +107,7 @@ test "a skill's earliest qualified mark counts, even on a second scorecard" with
 test "a second scorecard that's being written warns once a colleague gets there first"
     with test_tabs {
   play(() => {
-    team = two_skill_team()
+    team = hiring_team(two_skills)
     kim = team.add_candidate("Kim")
     team.ann.send(filing(kim, "+Coding"))
     tab = team.ann.open_tab("/candidates/{kim}/scorecard")

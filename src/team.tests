@@ -1,9 +1,5 @@
-// The hiring team that most scenes start from. Mia manages a job with one opening, whose skills
-// are judged like this:
-//
-//     Coding    ann, bo, cy
-//     Design    bo, cy
-//     Writing   ann, di
+// What the tests share. A scene starts from `hiring_team`, in which Mia manages a job with one
+// opening, no limits and no candidates, and Ann, Bo, Cy and Di are her colleagues.
 import calls { Edit, ExportCall, Seen }
 import test_tabs { BrowserTab }
 import time
@@ -14,6 +10,7 @@ import ../share/profile { Profile }
 import ../share/roles { Role }
 import ../share/stage { Stage }
 import ./account { Preferences, signed_in }
+import ./board
 import ./decisions { Options }
 import ./follow_ups { Plan }
 import ./jobs
@@ -44,60 +41,24 @@ pub fn Member.setting_away(self, is_away: Bool) -> ExportCall<Preferences> {
   Server.account.update(Edit.of(saved, Preferences { ..saved, is_away }))
 }
 
-pub fn hiring_team() -> Team {
+// Who is qualified for what. A scene can pass `hiring_team` one of these, or write its own.
+pub const usual_skills = "Coding: ann bo cy, Design: bo cy, Writing: ann di"
+pub const two_skills = "Coding: ann bo cy, Design: ann di"
+pub const ann_judges_all = "Coding: ann bo, Design: ann cy, Writing: ann"
+
+pub fn hiring_team(who_judges: Str = usual_skills) -> Team {
   (mia, ann, bo, cy, di) =
     (member("mia", :manager), member("ann"), member("bo"), member("cy"), member("di"))
-  skills: List<Skill> = [
-    Skill { id: 1, name: "Coding", bar: "Writes working code.", judge_ids: [ann.id, bo.id, cy.id] },
-    Skill { id: 2, name: "Design", judge_ids: [bo.id, cy.id] },
-    Skill { id: 3, name: "Writing", judge_ids: [ann.id, di.id] },
-  ]
+  ids = Map.of([("ann", ann), ("bo", bo), ("cy", cy), ("di", di)], it => (Text(it.0), it.1.id))
+  var skills = List<Skill>()
+  for entry in who_judges.split(',') {
+    (name, some(judges)) = entry.trim().cut(':') else panic("a colon follows each skill")
+    judge_ids = judges.words().list().map(it => Text(ids.get(it) else panic("no such colleague")))
+    skills.push(Skill { id: skills.size + 1, name, bar: "Does it unaided.", judge_ids })
+  }
+
   job = mia.send(Server.jobs.open(JobDetails { title: "Engineer", skills }))
   Team { mia, ann, bo, cy, di, job }
-}
-
-// The same people, on a job whose only skills are Coding (ann, bo, cy) and Design (ann, di).
-pub fn two_skill_team() -> Team {
-  team = hiring_team()
-  team.edit_job(job => {
-    job.skills.truncate(2)
-    job.skills[1].judge_ids = [team.ann.id, team.di.id]
-  })
-
-  team
-}
-
-// The same people, on a job for Coding (ann, bo), Design (ann, cy) and Writing (ann). It comes with
-// the ids of its candidates, Kim and Lee.
-pub fn senior_team() -> (Team, Text, Text) {
-  team = hiring_team()
-  team.edit_job(job => {
-    job.skills[0].judge_ids = [team.ann.id, team.bo.id]
-    job.skills[1].judge_ids = [team.ann.id, team.cy.id]
-    job.skills[2].judge_ids = [team.ann.id]
-  })
-
-  (team, team.add_candidate("Kim"), team.add_candidate("Lee"))
-}
-
-// The same people, on a job for Coding (ann, bo) and Design (ann, cy), with these marks. It comes
-// with the ids of its candidates.
-//
-//            ann               bo
-//     Kim    +Coding +Design   -Coding
-//     Lee    +Coding -Design   +Coding
-//     Pat    -Coding           -Coding
-pub fn marked_team() -> (Team, Text, Text, Text) {
-  (team, kim, lee) = senior_team()
-  team.edit_job(job => job.skills.truncate(2))
-  pat = team.add_candidate("Pat")
-  team.ann.send(filing(kim, "+Coding +Design"))
-  team.ann.send(filing(lee, "+Coding -Design"))
-  team.ann.send(filing(pat, "-Coding"))
-  team.bo.send(filing(kim, "-Coding"))
-  team.bo.send(filing(lee, "+Coding"))
-  team.bo.send(filing(pat, "-Coding"))
-  (team, kim, lee, pat)
 }
 
 pub fn Team.details(self) -> JobDetails { @mia.send(Server.jobs.one(@job)).details }
@@ -109,16 +70,46 @@ pub fn Team.edit_job(self, change: fn(edit JobDetails)) {
   _ = @mia.send(Server.jobs.update(@job, Edit.of(seen, changed)))
 }
 
-pub fn Team.add_candidate(self, name: Str) -> Text {
-  @mia.send(Server.candidates.add(@job, Profile { name }))
+// Each interviewer who is given marks, as in `ann: "+Coding -Design"`, files them, in this order.
+pub fn Team.add_candidate(self, name: Str, ann: Str = "", bo: Str = "", cy: Str = "") -> Text {
+  id = @mia.send(Server.candidates.add(@job, Profile { name }))
+  for (judge, verdicts) in [(@ann, ann), (@bo, bo), (@cy, cy)] {
+    if not verdicts.is_empty() { judge.send(filing(id, verdicts)) }
+  }
+
+  id
 }
 
-// Adds a candidate who has passed every skill.
+// Adds a candidate who has passed each of the usual skills.
 pub fn Team.judged_candidate(self, name: Str) -> Text {
-  id = @add_candidate(name)
-  @ann.send(filing(id, "+Coding +Writing"))
-  @bo.send(filing(id, "+Design"))
-  id
+  @add_candidate(name, ann: "+Coding +Writing", bo: "+Design")
+}
+
+// Adds Kim, on whose Coding Ann and Bo disagree, and asks Cy for it. It's for `two_skills`.
+pub fn Team.add_tie_for_cy(self) -> Text {
+  kim = @add_candidate("Kim", ann: "+Coding +Design", bo: "-Coding")
+  @mia.send(asking(kim, @cy, "Coding"))
+  kim
+}
+
+// Gives the usual job three openings, a candidate in each of the manager's lanes, and one who has
+// withdrawn.
+pub fn Team.fill_every_lane(self) {
+  @edit_job(job => { job.openings = 3 })
+  _ = @add_candidate("Gap", ann: "+Coding", bo: "-Coding -Design")
+
+  pending = @add_candidate("Pending")
+  @mia.send(asking(pending, @cy, "Coding Design", due: "2027-03-09"))
+  @mia.send(asking(pending, @di, "Writing", due: "2027-03-05"))
+
+  @cy.send(filing(@judged_candidate("Tied"), "-Design"))
+  @mia.send(@deciding(@judged_candidate("Star"), :offered))
+  @mia.send(@deciding(@add_candidate("Gone"), :withdrawn))
+}
+
+pub fn Team.candidate_id(self, name: Str) -> Text {
+  cards = @mia.send(Server.board.cards(@job))
+  cards.first_where(it => it.name == name)?.id else panic("no such candidate")
 }
 
 // Has Cy open a job whose one skill is judged by Bo and Di, and returns the id of its candidate.
