@@ -5,6 +5,7 @@ import server/scenarios {
 }
 import ./main { play }
 import ./people { invited }
+import ./team { member }
 
 // Returns the code in the newest mail to them, which starts with that or with a link that ends in
 // it.
@@ -43,10 +44,8 @@ test "signing in takes the right password, which its owner can change" with scen
 
 test "nobody can go by a colleague's name" with scenarios {
   play(() => {
-    (_, (bo, _)) = (invited("ann"), invited("bo"))
-    saved = bo.send(Server.account.me()).preferences
-    renaming = Server.account.update(Edit.of(saved, Preferences { ..saved, name: "Ann " }))
-    expect bo.send(renaming) fails e and e.message.contains("A colleague has that name.")
+    (_, bo) = (member("ann"), member("bo"))
+    expect bo.send(bo.renaming("Ann ")) fails e and e.message.contains("A colleague has that name.")
 
     inviting = Server.people.invite("ANN", "other@example.com", :interviewer)
     expect signed_in("admin").send(inviting) fails e
@@ -56,19 +55,12 @@ test "nobody can go by a colleague's name" with scenarios {
 
 test "a name isn't made new by what a page doesn't show" with scenarios {
   play(() => {
-    (bo, _) = invited("bo")
+    bo = member("bo")
     signed_in("admin").send(Server.people.invite("Jo Lee", "jo@example.com", :interviewer))
-    saved = bo.send(Server.account.me()).preferences
     for name in ["Jo  Lee", "Jo\u{a0}Lee", "Jo\nLee", "Jo Lee\u{200b}", "Jo L\u{ad}ee"] {
-      renaming = Server.account.update(Edit.of(saved, Preferences { ..saved, name }))
-      expect bo.send(renaming) fails e and e.message.contains("A colleague has that name.")
+      expect bo.send(bo.renaming(name)) fails e and e.message.contains("A colleague has that name.")
     }
   })
-}
-
-fn rename(person: TestClient, name: Str) {
-  saved = person.send(Server.account.me()).preferences
-  _ = person.send(Server.account.update(Edit.of(saved, Preferences { ..saved, name })))
 }
 
 const taken = "A colleague has that name. Add an initial or a team."
@@ -79,7 +71,7 @@ const redirected =
 
 test "a name that could pass for a colleague's is refused, in an invitation too" with scenarios {
   play(() => {
-    (_, (bo, _), admin) = (invited("ann"), invited("bo"), signed_in("admin"))
+    (_, bo, admin) = (member("ann"), member("bo"), signed_in("admin"))
     refusals: [(Str, Str)] = [
       ("ann\u{2800}", taken),
       ("ann\u{1}", taken),
@@ -92,7 +84,7 @@ test "a name that could pass for a colleague's is refused, in an invitation too"
       ("\u{301}\u{345}", unreadable),
     ]
     for (name, reason) in refusals {
-      expect rename(bo, name) fails e and e.message == reason
+      expect bo.refusal(bo.renaming(name)) == reason
       expect admin.send(Server.people.invite(name, "other@example.com", :interviewer)) fails e
         and e.message == reason
     }
@@ -101,10 +93,10 @@ test "a name that could pass for a colleague's is refused, in an invitation too"
 
 test "a name with other letters, accents or digits is free, in any script" with scenarios {
   play(() => {
-    (_, (bo, _)) = (invited("ann"), invited("bo"))
+    (_, bo) = (member("ann"), member("bo"))
     for name in ["Ann B.", "Änn", "ann 2", "Zoë O'Neil-Ng", "李明", "שרה", "علی\u{200c}رضا", "7"] {
-      rename(bo, name)
-      expect bo.send(Server.account.me()).preferences.name == name
+      _ = bo.send(bo.renaming(name))
+      expect bo.preferences().name == name
     }
   })
 }

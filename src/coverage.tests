@@ -1,4 +1,4 @@
-import ./state { card }
+import ./team { card }
 
 fn coding_after(filed: [Scorecard]) -> Text {
   // Ann is listed twice, as a direct call could do, and still has one vote.

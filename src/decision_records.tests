@@ -3,9 +3,8 @@ import server/scenarios { kill, start }
 import ../share/stage { Stage }
 import ./closing
 import ./decisions
-import ./handover { giving }
 import ./main { play }
-import ./team { filing, hiring_team, member, two_skills }
+import ./team { filing, giving, hiring_team, member, two_skills }
 
 with scenarios
 

@@ -12,7 +12,7 @@ import ./main { play }
 import ./people
 import ./reset
 import ./results
-import ./team { Member, Team, filing, hiring_team }
+import ./team { Member, Team, filing, hiring_team, pick_judge }
 
 with scenarios, test_tabs
 
@@ -480,8 +480,7 @@ test "a job waits for its author, however their session ends" {
     address = if each(true, false) { Text("/jobs/new") } else { "/jobs/{team.job}/edit" }
     tab = team.mia.open_tab(address)
     tab.type("Title", "Chef")
-    tab.type("Qualified to judge skill 1", "di")
-    tab.click(css("[role=option]", text: "di"))
+    pick_judge(tab, 1, "di")
     judges = tab.count("Remove: di")
     again = return_after_each_ending(team.mia, "mia", address, tab)
     expect again.value("Title") == "Chef" and again.count("Remove: di") == judges > 0

@@ -1,17 +1,13 @@
-import calls { Edit, ExportCall }
+import calls { Edit }
 import test_tabs { css }
 import server/scenarios
 import ./jobs
 import ./main { play }
 import ./people
 import ./results
-import ./team { Member, Team, hiring_team, member }
+import ./team { Member, Team, giving, hiring_team, member }
 
 with scenarios
-
-pub fn giving(admin: Member, to: Member) -> ExportCall<()> {
-  Server.handover.give(Seen.of(admin.send(Server.handover.assignments())[0]), to.id)
-}
 
 test "a manager who is demoted loses their job, and can't then interview for it" with test_tabs {
   play(() => {

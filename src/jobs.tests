@@ -1,8 +1,8 @@
-import test_tabs { BrowserTab, css }
+import test_tabs { css }
 import server/scenarios { anonymous, wait }
 import ../share/job_details { Skill }
 import ./main { play }
-import ./team { hiring_team, member }
+import ./team { hiring_team, member, pick_judge }
 import ./board
 import ./people
 
@@ -64,11 +64,6 @@ test "a job can't list an interviewer twice for a skill, or give two skills one 
 }
 
 // ## Through the page
-
-fn pick_judge(tab: BrowserTab, skill_number: Int, name: Str) {
-  tab.type("Qualified to judge skill {skill_number}", name)
-  tab.click(css("[role=option]", text: name))
-}
 
 test "a manager opens a job, and says who may judge each skill" with test_tabs {
   play(() => {

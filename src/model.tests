@@ -250,7 +250,7 @@ fn Cast.send_staffing(self, step: Staffing) {
       @members[Int(judge)].send(Server.opt_outs.stand_aside(@ids[Int(hopeful)], ""))
     :toggle_away(judge) => {
       person = @members[Int(judge)]
-      _ = person.send(person.setting_away(not person.send(Server.account.me()).preferences.is_away))
+      _ = person.send(person.setting_away(not person.preferences().is_away))
     }
     :toggle_skill_limit => @team.edit_job(job => {
       job.skill_limit = if job.skill_limit is none { 1 } else { none }

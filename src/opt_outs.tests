@@ -1,9 +1,8 @@
 import tasks
 import test_tabs { BrowserTab, css }
 import server/scenarios { checkpoint, wait }
-import ./handover { giving }
 import ./main { play }
-import ./team { ann_judges_all, asking, filing, hiring_team, member }
+import ./team { ann_judges_all, asking, filing, giving, hiring_team, member }
 import ./closing
 import ./opt_outs
 import ./results

@@ -1,4 +1,4 @@
-import ./state { card }
+import ./team { card }
 
 const coding = Skill { id: 1, name: "Coding", judge_ids: ["ann", "bo", "cy", "di"] }
 const design = Skill { id: 2, name: "Design", judge_ids: ["bo", "cy"] }

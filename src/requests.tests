@@ -2,10 +2,11 @@ import tasks
 import test_tabs { css }
 import server/scenarios { checkpoint, wait }
 import ./main { play }
-import ./handover { giving }
 import ./jobs
 import ./people
-import ./team { Member, Team, ann_judges_all, asking, filing, hiring_team, member, two_skills }
+import ./team {
+  Member, Team, ann_judges_all, asking, filing, giving, hiring_team, member, two_skills,
+}
 import ./scorecards
 import ./account
 

@@ -4,7 +4,7 @@ import time
 import ../share/job_details { JobDetails }
 import ../share/profile { Profile }
 import ../share/stage { Stage }
-import ./team { sheet }
+import ./team { card }
 
 fn sample_job() -> Job {
   skills: List<Skill> = [
@@ -134,10 +134,6 @@ test "a candidate stays with one job, and only its manager changes them" {
 
   moved = Candidate { ..sample_candidate(), job_id: "other" }
   expect broken_rule("mia", db => db.candidates.put("kim", moved)) == rule
-}
-
-pub fn card(author_id: Str, verdicts: Str) -> Scorecard {
-  Scorecard { author_id, filed_at: Moment.epoch(), marks: sheet(verdicts).marks() }
 }
 
 fn set_scorecards(edit db: State, take filed: List<Scorecard>) {

@@ -1,7 +1,9 @@
 // What the tests share. A scene starts from `hiring_team`, in which Mia manages a job with one
-// opening, no limits and no candidates, and Ann, Bo, Cy and Di are her colleagues.
+// opening, no limits and no candidates, and Ann, Bo, Cy and Di are her colleagues. Beneath
+// this are the starter's helpers: `play` in main.tests, and those for accounts in account.tests and
+// people.tests.
 import calls { Edit, ExportCall, Seen }
-import test_tabs { BrowserTab }
+import test_tabs { BrowserTab, css }
 import time
 import server/scenarios { TestClient }
 import ../share/job_details { JobDetails, Skill }
@@ -11,16 +13,19 @@ import ../share/roles { Role }
 import ../share/stage { Stage }
 import ./account { Preferences, signed_in }
 import ./board
+import ./candidates
 import ./decisions { Options }
 import ./follow_ups { Plan }
+import ./handover
 import ./jobs
 import ./people { invited }
+import ./records { Scorecard }
 import ./requests { Seat }
-import ./candidates
 import ./scorecards
 
+// ## People
+
 pub data Member { id: Text, client: TestClient }
-pub data Team { mia: Member, ann: Member, bo: Member, cy: Member, di: Member, job: Text }
 
 pub fn member(name: Str, role: Role = :interviewer) -> Member {
   (client, id) = invited(name, role)
@@ -36,10 +41,21 @@ pub fn Member.refusal<T: Owned>(self, call: ExportCall<T>) -> Text {
   ""
 }
 
+pub fn Member.preferences(self) -> Preferences { @send(Server.account.me()).preferences }
+
+pub fn Member.renaming(self, name: Str) -> ExportCall<Preferences> {
+  saved = @preferences()
+  Server.account.update(Edit.of(saved, Preferences { ..saved, name }))
+}
+
 pub fn Member.setting_away(self, is_away: Bool) -> ExportCall<Preferences> {
-  saved = @send(Server.account.me()).preferences
+  saved = @preferences()
   Server.account.update(Edit.of(saved, Preferences { ..saved, is_away }))
 }
+
+// ## The job
+
+pub data Team { mia: Member, ann: Member, bo: Member, cy: Member, di: Member, job: Text }
 
 // Who is qualified for what. A scene can pass `hiring_team` one of these, or write its own.
 pub const usual_skills = "Coding: ann bo cy, Design: bo cy, Writing: ann di"
@@ -69,6 +85,22 @@ pub fn Team.edit_job(self, change: fn(edit JobDetails)) {
   change(edit changed)
   _ = @mia.send(Server.jobs.update(@job, Edit.of(seen, changed)))
 }
+
+// Has Cy open a job whose one skill is judged by Bo and Di, and returns the id of its candidate.
+pub fn Team.make_cy_a_manager(self) -> Text {
+  signed_in("admin").send(Server.people.set_role(@cy.id, :manager))
+  skills: List<Skill> = [Skill { id: 1, name: "Sauces", judge_ids: [@bo.id, @di.id] }]
+  job = @cy.send(Server.jobs.open(JobDetails { title: "Chef", skills }))
+  @cy.send(Server.candidates.add(job, Profile { name: "Pat" }))
+}
+
+// On a job's form, qualifies someone for the skill at that position.
+pub fn pick_judge(tab: BrowserTab, skill_number: Int, name: Str) {
+  tab.type("Qualified to judge skill {skill_number}", name)
+  tab.click(css("[role=option]", text: name))
+}
+
+// ## Its candidates
 
 // Each interviewer who is given marks, as in `ann: "+Coding -Design"`, files them, in this order.
 pub fn Team.add_candidate(self, name: Str, ann: Str = "", bo: Str = "", cy: Str = "") -> Text {
@@ -112,14 +144,6 @@ pub fn Team.candidate_id(self, name: Str) -> Text {
   cards.first_where(it => it.name == name)?.id else panic("no such candidate")
 }
 
-// Has Cy open a job whose one skill is judged by Bo and Di, and returns the id of its candidate.
-pub fn Team.make_cy_a_manager(self) -> Text {
-  signed_in("admin").send(Server.people.set_role(@cy.id, :manager))
-  skills: List<Skill> = [Skill { id: 1, name: "Sauces", judge_ids: [@bo.id, @di.id] }]
-  job = @cy.send(Server.jobs.open(JobDetails { title: "Chef", skills }))
-  @cy.send(Server.candidates.add(job, Profile { name: "Pat" }))
-}
-
 pub fn Team.options(self, candidate_id: Str) -> Options {
   @mia.send(Server.decisions.options(candidate_id)) else panic("Mia is the manager")
 }
@@ -137,6 +161,8 @@ pub fn Team.panel(self, candidate_id: Str) -> Text {
   parts.join(", ")
 }
 
+// ## Calls, for a scene to send as whoever it likes
+
 // The call that moves a candidate on, from what Mia would see now.
 pub fn Team.deciding(self, candidate_id: Str, next: Stage) -> ExportCall<()> {
   Server.decisions.decide(Seen.of(@options(candidate_id).basis), next, "")
@@ -147,17 +173,29 @@ pub fn filing(candidate_id: Str, verdicts: Str) -> ExportCall<()> {
   Server.scorecards.file(candidate_id, sheet(verdicts))
 }
 
-pub fn sheet(verdicts: Str) -> Sheet {
+// The call that asks one interviewer to test some skills, such as "Coding Design".
+pub fn asking(candidate_id: Str, judge: Member, skills: Str, due: Str = "") -> ExportCall<()> {
+  seat = Seat { person_id: judge.id, skills: skills.words().list().map(name => Text(name)) }
+  Server.requests.ask(candidate_id, [seat], time.Date.parse(due))
+}
+
+// The call that hands over the newest job, from what `admin` would see now.
+pub fn giving(admin: Member, to: Member) -> ExportCall<()> {
+  Server.handover.give(Seen.of(admin.send(Server.handover.assignments())[0]), to.id)
+}
+
+// ## Scorecards
+
+// One as it's saved, for tests that have no server.
+pub fn card(author_id: Str, verdicts: Str) -> Scorecard {
+  Scorecard { author_id, filed_at: Moment.epoch(), marks: sheet(verdicts).marks() }
+}
+
+fn sheet(verdicts: Str) -> Sheet {
   lines = verdicts.words().list().map(word => SheetLine {
     skill: word[1..],
     verdict: if word.starts_with("+") { :passed } else { :failed },
   })
 
   Sheet { lines }
-}
-
-// The call that asks one interviewer to test some skills, such as "Coding Design".
-pub fn asking(candidate_id: Str, judge: Member, skills: Str, due: Str = "") -> ExportCall<()> {
-  seat = Seat { person_id: judge.id, skills: skills.words().list().map(name => Text(name)) }
-  Server.requests.ask(candidate_id, [seat], time.Date.parse(due))
 }

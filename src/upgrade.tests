@@ -127,7 +127,7 @@ test "a saved name stays through going away, coming back and being invited again
       for is_away in [true, false] {
         tab.click("I'm away")
         tab.click("Save")
-        expect person.send(Server.account.me()).preferences.is_away == is_away
+        expect person.preferences().is_away == is_away
       }
     }
 
