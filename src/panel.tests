@@ -3,26 +3,37 @@ import ./team { card }
 const coding = Skill { id: 1, name: "Coding", judge_ids: ["ann", "bo", "cy", "di"] }
 const design = Skill { id: 2, name: "Design", judge_ids: ["bo", "cy"] }
 
-// The workloads are Ann's, Bo's, Cy's and Di's. Anyone past the end of them isn't available.
-fn panel_for(skills: [Skill], filed: [Scorecard], workloads: [Int] = [0, 0, 0, 0]) -> Text {
-  ids: List<Text> = ["ann", "bo", "cy", "di"]
-  available =
-    List.filled_by(workloads.size, at => Interviewer { id: ids[at], workload: workloads[at] })
-  assign(skills, filed, available).map(id => Text(id else "nobody")).join(" ")
+// Who gets each skill. `workloads` and `rooms` are in the order of `available`. Without them,
+// nobody has anything to do, or any limit.
+fn panel_for(
+  skills: [Skill],
+  filed: [Scorecard],
+  available: Str = "ann bo cy di",
+  workloads: [Int] = [0, 0, 0, 0],
+  rooms: [Size] = [max_skills; 4],
+) -> Text {
+  ids = available.words().list()
+  people = List.filled_by(ids.size, at => Interviewer {
+    id: ids[at],
+    workload: workloads[at],
+    room: rooms[at],
+  })
+
+  assign(skills, filed, people).map(id => Text(id else "nobody")).join(" ")
 }
 
 test "one busy person who covers everything beats two who are free" {
-  expect panel_for([coding, design], [], [0, 5, 4, 0]) == "cy cy"
+  expect panel_for([coding, design], [], workloads: [0, 5, 4, 0]) == "cy cy"
 }
 
 test "someone who hasn't seen the marks beats someone with less to do" {
-  expect panel_for([design], [card("bo", "+Coding")], [0, 0, 9, 0]) == "cy"
+  expect panel_for([design], [card("bo", "+Coding")], workloads: [0, 0, 9, 0]) == "cy"
 }
 
 test "a tie goes only to someone who hasn't seen the marks, even if that takes a longer panel" {
   filed = [card("ann", "+Coding"), card("bo", "-Coding"), card("cy", "+Writing")]
   expect panel_for([coding, design], filed).starts_with("di ")
-  expect panel_for([coding, design], filed, [0, 0, 0]) == "nobody bo"
+  expect panel_for([coding, design], filed, available: "ann bo cy") == "nobody bo"
 }
 
 test "a skill that two of the panel could test goes to the one who hasn't seen the marks" {
@@ -32,32 +43,25 @@ test "a skill that two of the panel could test goes to the one who hasn't seen t
 
 test "a skill that nobody can add a mark to doesn't hold up the rest" {
   expect panel_for([design, coding], [card("bo", "+Design"), card("cy", "-Design")]) == "nobody ann"
-  expect panel_for([design, coding], [], [0]) == "nobody ann"
-  expect panel_for([design], [], []) == "nobody" and panel_for([], []) == ""
-}
-
-// The same, for people with nothing to do, who each have this much room.
-fn panel_within(skills: [Skill], filed: [Scorecard], rooms: [Size]) -> Text {
-  ids: List<Text> = ["ann", "bo", "cy", "di"]
-  available =
-    List.filled_by(rooms.size, at => Interviewer { id: ids[at], workload: 0, room: rooms[at] })
-  assign(skills, filed, available).map(id => Text(id else "nobody")).join(" ")
+  expect panel_for([design, coding], [], available: "ann") == "nobody ann"
+  expect panel_for([design], [], available: "") == "nobody" and panel_for([], []) == ""
 }
 
 test "a skill moves to someone else to make room for another" {
-  expect panel_within([coding, design], [], [0, 1, 0, 1]) == "di bo"
+  expect panel_for([coding, design], [], rooms: [0, 1, 0, 1]) == "di bo"
 }
 
 test "an untested skill gets the last place before a disputed one" {
   filed = [card("ann", "+Coding"), card("di", "-Coding")]
-  expect panel_within([coding, design], filed, [1, 1]) == "nobody bo"
+  expect panel_for([coding, design], filed, available: "ann bo", rooms: [1, 1]) == "nobody bo"
 }
 
 test "a skill moves between two who haven't seen the marks, so that one more is judged blind" {
   judges = ["ann bo", "ann", "ann cy", "bo", "cy"]
   skills =
     judges.map(ids => Skill { id: 0, name: ids, judge_ids: ids.words().list().map(it => Text(it)) })
-  expect panel_within(skills, [card("cy", "+Speaking")], [2, 2, 2]) == "bo ann ann bo cy"
+  expect panel_for(skills, [card("cy", "+Speaking")], available: "ann bo cy", rooms: [2, 2, 2])
+    == "bo ann ann bo cy"
 }
 
 // ## Against every other panel

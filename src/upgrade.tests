@@ -1,10 +1,5 @@
-// Starts this build on a store that an earlier one saved, when every qualified mark counted and no
-// decision had a record. It has the team in team.tests, with two openings and these candidates:
-//
-//     Kim   ann +Coding +Writing, bo +Design. She holds an offer.
-//     Lee   ann +Coding +Writing, bo -Coding, cy +Design, cy -Coding. He was declined.
-//     Pat   bo +Writing, di +Design, ann +Coding +Writing. Bo is asked for Coding and Design by
-//           March 9, Cy for Coding, and Di for Writing.
+// Starts this build on stores that three earlier releases saved, which are in fixtures/. Each has
+// the people of `hiring_team`, on a job with its usual skills.
 import test_tabs { css }
 import server/scenarios
 import ../share/job_details { Skill }
@@ -17,21 +12,10 @@ import ./team { Member, Team }
 
 with scenarios
 
-const first_log: [u8] = embed "../fixtures/old_store/state.0"
-const second_log: [u8] = embed "../fixtures/old_store/state.1"
-const repeats: [u8] = embed "../fixtures/old_store/state.repeats"
-
-// The scene is given the candidates' ids, in the order above.
-fn play_on_old_store(scene: fn(Team, [Text])) {
-  play_on_store([first_log, second_log, repeats], scene)
-}
-
-fn play_on_store(saved: [[u8]; 3], scene: fn(Team, [Text])) {
-  files: [(Str, [u8])] = [
-    ("data/state.0", saved[0]),
-    ("data/state.1", saved[1]),
-    ("data/state.repeats", saved[2]),
-  ]
+// The scene is given the candidates' ids, oldest first.
+fn play_on_store(folder: [(Str, [u8])], scene: fn(Team, [Text])) {
+  paths = folder.map(((name, _)) => Text("data/{name}"))
+  files: List<(Str, [u8])> = List.filled_by(folder.size, at => (paths[at][..], folder[at].1))
   play_on(files, () => {
     // Every scene's calls have the same idempotency keys, which a store remembers for a day.
     scenarios.wait(48h)
@@ -54,15 +38,25 @@ fn returning(name: Str) -> Member {
   Member { id: id_of(signed_in("admin"), name), client: signed_in(name) }
 }
 
+// ## A store from when every qualified mark counted, and no decision had a record
+// The job has two openings, and these candidates:
+//
+//     Kim   ann +Coding +Writing, bo +Design. She holds an offer.
+//     Lee   ann +Coding +Writing, bo -Coding, cy +Design, cy -Coding. He was declined.
+//     Pat   bo +Writing, di +Design, ann +Coding +Writing. Bo is asked for Coding and Design by
+//           March 9, Cy for Coding, and Di for Writing.
+
+const old_store = embed "../fixtures/old_store/"
+
 test "a saved mark that was made after reading the others stops counting, and its decision stands" {
-  play_on_old_store((team, ids) => {
+  play_on_store(old_store, (team, ids) => {
     lee = team.options(ids[1]).basis
     expect lee.tallies[0].label() == "Disputed 1–1" and lee.stage is :declined
   })
 }
 
 test "a saved request loses the skills where its mark wouldn't count" {
-  play_on_old_store((team, ids) => {
+  play_on_store(old_store, (team, ids) => {
     plan = team.mia.send(Server.follow_ups.plan(ids[2])) else panic("Pat is interviewing")
     expect plan.awaited.map(it => "{it.name} {it.skills.join(" ")}") == ["bo Design", "cy Coding"]
     expect plan.awaited[0].due?.day == 9
@@ -71,7 +65,7 @@ test "a saved request loses the skills where its mark wouldn't count" {
 }
 
 test "a saved offer has no record and brings no warning, and can be accepted" with test_tabs {
-  play_on_old_store((team, ids) => {
+  play_on_store(old_store, (team, ids) => {
     team.edit_job(job => job.skills.push(Skill { id: 4, name: "Golf" }))
     tab = team.mia.open_tab("/candidates/{ids[0]}")
     tab.click("They accepted")
@@ -83,7 +77,7 @@ test "a saved offer has no record and brings no warning, and can be accepted" wi
 }
 
 test "an offer that replaces a saved one has a record" {
-  play_on_old_store((team, ids) => {
+  play_on_store(old_store, (team, ids) => {
     team.mia.send(team.deciding(ids[0], :interviewing))
     team.mia.send(team.deciding(ids[0], :offered))
     expect team.options(ids[0]).history.map(it => it.record is not none) == [true, false, false]
@@ -91,21 +85,18 @@ test "an offer that replaces a saved one has a record" {
 }
 
 test "a saved job has no limits" {
-  play_on_old_store((team, _) => {
+  play_on_store(old_store, (team, _) => {
     expect team.details().skill_limit is none and team.details().request_limit is none
   })
 }
 
 // ## A store from when going away left requests open
-// It has the same team, and Kim. Bo was asked for her Coding and Design, and Di for her Writing.
-// Then Bo went away.
+// Bo was asked for Kim's Coding and Design, and Di for her Writing. Then Bo went away.
 
-const away_first_log: [u8] = embed "../fixtures/away_store/state.0"
-const away_second_log: [u8] = embed "../fixtures/away_store/state.1"
-const away_repeats: [u8] = embed "../fixtures/away_store/state.repeats"
+const away_store = embed "../fixtures/away_store/"
 
 test "someone who was saved as away is no longer awaited, and nobody is mailed" {
-  play_on_store([away_first_log, away_second_log, away_repeats], (team, ids) => {
+  play_on_store(away_store, (team, ids) => {
     expect team.plan(ids[0]).awaited.map(it => it.name) == ["di"]
     expect team.panel(ids[0]) == "cy Coding Design"
     expect scenarios.Checkpoint {}.outgoing_calls("MAIL").is_empty()
@@ -113,15 +104,13 @@ test "someone who was saved as away is no longer awaited, and nobody is mailed" 
 }
 
 // ## A store from when more names and links were taken
-// It has the same team, but Bo is named "a nn", and Cy U+202E "nna". Ed has been invited as "ann.".
-// Kim's link is https://user:pw@x.example/cv.
+// Bo is named "a nn", and Cy U+202E "nna". Ed has been invited as "ann.". Kim's link is
+// https://user:pw@x.example/cv.
 
-const lax_first_log: [u8] = embed "../fixtures/lax_store/state.0"
-const lax_second_log: [u8] = embed "../fixtures/lax_store/state.1"
-const lax_repeats: [u8] = embed "../fixtures/lax_store/state.repeats"
+const lax_store = embed "../fixtures/lax_store/"
 
 test "a saved name stays through going away, coming back and being invited again" with test_tabs {
-  play_on_store([lax_first_log, lax_second_log, lax_repeats], (team, _) => {
+  play_on_store(lax_store, (team, _) => {
     for person in [team.ann, team.bo, team.cy] {
       tab = person.open_tab("/account")
       for is_away in [true, false] {
@@ -138,7 +127,7 @@ test "a saved name stays through going away, coming back and being invited again
 }
 
 test "a saved link that has no button doesn't stop a decision, and can be replaced" with test_tabs {
-  play_on_store([lax_first_log, lax_second_log, lax_repeats], (team, ids) => {
+  play_on_store(lax_store, (team, ids) => {
     team.mia.send(team.deciding(ids[0], :withdrawn))
     tab = team.mia.open_tab("/candidates/{ids[0]}")
     expect tab.texts(css("h1")) == ["Kim"] and not tab.is_visible("Résumé")
