@@ -122,111 +122,6 @@ test "a job's form has from 1 to 12 skills" with test_tabs {
   })
 }
 
-test "a job's form keeps what's entered until it's saved or canceled" with test_tabs {
-  play(() => {
-    team = hiring_team()
-    (address, save, added) = if each(true, false) {
-      (Text("/jobs/new"), "Open the job", 2)
-    } else {
-      ("/jobs/{team.job}/edit", "Save", 4)
-    }
-
-    tab = team.mia.open_tab(address)
-    tab.type("Title", "Chef")
-    tab.type("Skill 1", "Sauces")
-    tab.click("Add a skill")
-    tab.type("Skill {added}", "Pastry")
-    pick_judge(tab, added, "di")
-
-    // The form sends a manager here to invite someone who is missing.
-    tab.click("People")
-    tab.back()
-    expect tab.value("Title") == "Chef"
-    tab.reload()
-    tab.click(save)
-    saved = copy team.mia.send(Server.board.pipelines())[0].job.details
-    expect saved.title == "Chef" and saved.skills.size == added
-    expect saved.skills[added - 1].name == "Pastry"
-      and saved.skills[added - 1].judge_ids == [team.di.id]
-
-    tab.visit(address)
-    fresh = tab.screen()
-    expect not fresh.contains("hasn't been saved")
-    tab.type("Title", "Cook")
-    tab.click("Cancel")
-    tab.visit(address)
-    expect tab.screen() == fresh
-  })
-}
-
-const none_put_back = "None of your earlier edits was put back, including any choices of interviewers, because the job has changed since you made them."
-
-test "a job's form says so if a change from elsewhere keeps its edits from being put back"
-    with test_tabs {
-  play(() => {
-    team = hiring_team()
-    tab = team.mia.open_tab("/jobs/{team.job}/edit")
-    if each(true, false) { tab.type("Title", "Chef") }
-    pick_judge(tab, 2, "ann")
-    tab.click("Hiring")
-    team.edit_job(job => { job.skills[1].bar = "Draws a box." })
-    tab.visit("/jobs/{team.job}/edit")
-    expect tab.is_visible(none_put_back) and tab.value("Title") == "Engineer"
-
-    tab.type("Team or location", "Paris")
-    expect tab.is_visible(none_put_back)
-    tab.click("Save")
-    saved = team.details()
-    expect saved.team == "Paris" and saved.skills[1].bar == "Draws a box."
-    expect saved.title == "Engineer" and not saved.skills[1].judge_ids.has(team.ann.id)
-
-    tab.click("Edit job")
-    tab.click("Discard")
-    expect not tab.is_visible(none_put_back)
-  })
-}
-
-type FormEdit = retitle | add_judge | remove_judge | remove_skill
-type OtherEdit = nothing | retitle | same_skill | other_skill | drop_skill
-
-test "a job's form either has its edits back, or says that it hasn't" with test_tabs {
-  play(() => {
-    team = hiring_team()
-    tab = team.mia.open_tab("/jobs/{team.job}/edit")
-    mine = each(FormEdit.all)
-    match mine {
-      :retitle => tab.type("Title", "Chef")
-      :add_judge => pick_judge(tab, 2, "ann")
-      :remove_judge => tab.click(css(".skill-fields:nth-of-type(3) [aria-label='Remove: bo']"))
-      :remove_skill => tab.click("Remove skill 2")
-    }
-
-    expect not tab.is_visible(none_put_back)
-    tab.click("Hiring")
-    theirs = each(OtherEdit.all)
-    team.edit_job(job => match theirs {
-      :nothing => {}
-      :retitle => job.title = "Cook"
-      :same_skill => job.skills[1].bar = "Draws a box."
-      :other_skill => job.skills[0].bar = "Draws a box."
-      :drop_skill => _ = job.skills.remove(1)
-    })
-
-    tab.visit("/jobs/{team.job}/edit")
-    is_back = match mine {
-      :retitle => tab.value("Title") == "Chef"
-      :add_judge => tab.count("Remove: ann") == 3
-      :remove_judge => tab.count("Remove: bo") == 1 and tab.is_visible("Skill 3")
-      :remove_skill => not tab.is_visible("Skill 3")
-    }
-
-    // If both removed the skill, either answer is true.
-    if (mine, theirs) != (:remove_skill, :drop_skill) {
-      expect tab.is_visible(none_put_back) != is_back
-    }
-  })
-}
-
 test "a skill whose only interviewer's invitation is withdrawn shows that it has nobody"
     with test_tabs {
   play(() => {

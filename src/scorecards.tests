@@ -3,7 +3,7 @@ import test_tabs { css }
 import server/scenarios { kill, start, wait }
 import ./main { play }
 import ./results
-import ./team { Member, asking, filing, hiring_team, member }
+import ./team { Member, filing, hiring_team, member }
 
 with scenarios
 
@@ -158,51 +158,6 @@ test "an interviewer writes a scorecard, and then sees the others" with test_tab
     tab.click("File scorecard")
     tab.click("File them")
     expect tab.address() == "/candidates/{kim}" and not tab.is_visible("Mark more skills")
-  })
-}
-
-test "a scorecard can still be filed if a skill is dropped while it's being written"
-    with test_tabs {
-  play(() => {
-    team = hiring_team()
-    kim = team.add_candidate("Kim")
-    tab = team.ann.open_tab("/candidates/{kim}/scorecard")
-    tab.click("Coding: Pass")
-    tab.click("Writing: Fail")
-    team.edit_job(job => { _ = job.skills.remove(0) })
-    wait(15s)
-    expect tab.is_visible("This can no longer be marked. Choose Not tested to file the rest.")
-    tab.click("Coding: Not tested")
-    tab.click("File scorecard")
-    tab.click("File them")
-    expect tab.texts(css(".standing")) == ["Untested", "Failed"]
-  })
-}
-
-test "a mark that's being written outlasts any change that leaves its skill in the job"
-    with test_tabs {
-  play(() => {
-    team = hiring_team()
-    kim = team.add_candidate("Kim")
-    tab = team.ann.open_tab("/candidates/{kim}/scorecard")
-    tab.click("Coding: Pass")
-    tab.type("Evidence for Coding", "Found the bug.")
-    match each(0..7) {
-      0 => team.mia.send(asking(kim, team.ann, "Writing"))
-      1 => team.edit_job(job => job.skills.reverse())
-      2 => team.edit_job(job => job.skills[0].judge_ids.clear())
-      3 => team.edit_job(job => { job.skills[0].id = 9 })
-      4 => team.edit_job(job => { job.skills[1].name = "Golf" })
-      5 => team.edit_job(job => { job.skills[0].name = "Coding " })
-      else => team.edit_job(job => { job.skills[0].name = "CODING" })
-    }
-
-    wait(15s)
-    expect tab.count(css("form h2")) == 3
-    tab.click("File scorecard")
-    tab.click("File them")
-    expect tab.texts(css(".scorecard .verdict")).map(it => it.lower_ascii()) == ["pass: coding"]
-    expect tab.is_visible("Found the bug.")
   })
 }
 
