@@ -6,14 +6,15 @@ import server/backend { User }
 import ../share/job_details { Skill, SkillName, max_skills }
 import ./access { Workloads }
 import ./coverage { would_count }
-import ./panel { Interviewer }
+import ./panel { AvailableJudge }
 import ./records { Job, OptOutKind, Request, Scorecard }
 import ./sharing { load }
 import ./state { State }
 
 pub data Awaited { key person_id: Text, name: Text, skills: List<SkillName>, due: time.Date? }
 
-pub data Panelist {
+// A colleague who could be asked, and for what.
+pub data ShownSeat {
   key person_id: Text,
   name: Text,
   skills: List<SkillName>,
@@ -23,10 +24,10 @@ pub data Panelist {
 
 pub data Plan {
   awaited: List<Awaited>,
-  suggested: List<Panelist>,   // for the open skills that nobody has been asked to test
+  suggested: List<ShownSeat>,  // for the open skills that nobody has been asked to test
   held_up: List<SkillName>,    // those of them that would get someone if there were no limits
   unstaffed: List<SkillName>,  // those that nobody is left to judge
-  askable: List<Panelist>,     // everyone who could add a mark that counts, with those skills
+  askable: List<ShownSeat>,    // everyone who could add a mark that counts, with those skills
 }
 
 // Gives none to anyone but the job's manager, and once interviews have ended.
@@ -64,7 +65,7 @@ pub fn plan_for(db: State, user: User, candidate_id: Str, workloads: Workloads) 
   if candidate.stage is not :interviewing { return none }
 
   awaited = awaited_for(db, user, candidate_id)
-  everyone = interviewers(db, candidate.job_id, job, workloads, awaited)
+  everyone = available_judges(db, candidate.job_id, job, workloads, awaited)
   said_no = who_said_no(db, user, candidate_id)
   filed = access.managed_scorecards(db, user, candidate_id)
   willing = willing_among(everyone, said_no)
@@ -75,13 +76,13 @@ pub fn plan_for(db: State, user: User, candidate_id: Str, workloads: Workloads) 
   make_plan(db, candidate_id, job, filed, willing, awaited, askable)
 }
 
-fn interviewers(
+fn available_judges(
   db: State,
   job_id: Text,
   job: Job,
   workloads: Workloads,
   awaited: [Awaited],
-) -> List<Interviewer> {
+) -> List<AvailableJudge> {
   claim are_distinct(result)
   claim every skill in job.details.skills {
     every id in skill.judge_ids {
@@ -95,7 +96,7 @@ fn interviewers(
         == room_left(job, workloads.by_job.get((job_id, it.id)) else 0, size_asked(awaited, it.id))
   }
 
-  job.details.judge_ids().filter(id => db.is_available(id)).map(id => Interviewer {
+  job.details.judge_ids().filter(id => db.is_available(id)).map(id => AvailableJudge {
     id,
     workload: workloads.in_all.get(id) else 0,
     room: room_left(job, workloads.by_job.get((job_id, id)) else 0, size_asked(awaited, id)),
@@ -156,7 +157,10 @@ fn with_names(db: State, asked: [(Text, Request)]) -> List<Awaited> {
   })
 }
 
-fn willing_among(everyone: [Interviewer], said_no: Map<Text, OptOutKind>) -> List<Interviewer> {
+fn willing_among(
+  everyone: [AvailableJudge],
+  said_no: Map<Text, OptOutKind>,
+) -> List<AvailableJudge> {
   claim if are_distinct(everyone) { are_distinct(result) }
 
   everyone.filter(person => not said_no.has(person.id))
@@ -167,13 +171,13 @@ fn askable_among(
   db: State,
   job: Job,
   filed: [Scorecard],
-  everyone: [Interviewer],
+  everyone: [AvailableJudge],
   said_no: Map<Text, OptOutKind>,
-) -> List<Panelist> {
+) -> List<ShownSeat> {
   voters = job.details.skills.map(skill => (skill.name, coverage.voters(skill, filed)))
   everyone
     .filter(person => said_no.get(person.id) != :stood_aside)
-    .filter_map(it => panelist(db, filed, it, markable_by(it.id, voters)))
+    .filter_map(it => seat_for(db, filed, it, markable_by(it.id, voters)))
 }
 
 fn make_plan(
@@ -181,9 +185,9 @@ fn make_plan(
   candidate_id: Str,
   job: Job,
   filed: [Scorecard],
-  willing: [Interviewer],
+  willing: [AvailableJudge],
   take awaited: List<Awaited>,
-  take askable: List<Panelist>,
+  take askable: List<ShownSeat>,
 ) -> Plan {
   proved require are_distinct(willing) and are_the_willing(willing, db, candidate_id, job)
   claim result.awaited == old awaited
@@ -248,10 +252,10 @@ fn make_plan(
 fn seated(
   db: State,
   filed: [Scorecard],
-  people: [Interviewer],
+  people: [AvailableJudge],
   skills: [Skill],
   assigned: [Text?],
-) -> List<Panelist> {
+) -> List<ShownSeat> {
   require assigned.size == skills.size
   claim if are_distinct(people) { names_each_once(result) }
   claim every it in people {
@@ -271,10 +275,10 @@ fn seated(
       }
   }
 
-  people.filter_map(it => panelist(db, filed, it, given_to(it.id, skills, assigned)))
+  people.filter_map(it => seat_for(db, filed, it, given_to(it.id, skills, assigned)))
 }
 
-fn has_anyone(skill: Skill, filed: [Scorecard], people: [Interviewer]) -> Bool {
+fn has_anyone(skill: Skill, filed: [Scorecard], people: [AvailableJudge]) -> Bool {
   claim result == any it in people { would_count(skill, filed, it.id) }
 
   coverage.voters(skill, filed).any(id => people.any(it => it.id == id))
@@ -310,14 +314,14 @@ fn markable_by(person_id: Str, voters: [(SkillName, List<Text>)]) -> List<SkillN
   voters.filter_map(((name, ids)) => if ids.has(person_id) { name } else { none })
 }
 
-fn panelist(
+fn seat_for(
   db: State,
   filed: [Scorecard],
-  person: Interviewer,
+  person: AvailableJudge,
   take skills: List<SkillName>,
-) -> Panelist? {
+) -> ShownSeat? {
   if skills.is_empty() { return none }
-  Panelist {
+  ShownSeat {
     person_id: person.id,
     name: db.name_of(person.id),
     skills,

@@ -1,16 +1,21 @@
-// Chooses who should follow up on a candidate's untested and disputed skills.
+// Chooses who should follow up on a candidate's untested and disputed skills. A colleague takes
+// four forms on the way:
+// - An `AvailableJudge` comes from follow_ups.stet, and says only how busy they are.
+// - A `MatchedJudge` says which of these skills they could judge, for sharing.stet to share out.
+// - A `PackedJudge` has the same skills as bits, for set_cover.stet's search for the fewest people.
+// - A `ShownSeat` is what follow_ups.stet sends the page, with their name and their share.
 import ../share/job_details { Skill, max_skills }
 import ./coverage { would_count }
 import ./records { Scorecard, has_filed }
-import ./set_cover { Helper }
-import ./sharing { Taker, load }
+import ./set_cover { PackedJudge }
+import ./sharing { MatchedJudge, load }
 
 // Someone who can take an interview. `workload` is how many they've been asked for, and `room` is
 // how many more of this candidate's skills the job's limits let them be asked for.
-pub data Interviewer { id: Text, workload: Int, room: Size = max_skills }
+pub data AvailableJudge { id: Text, workload: Int, room: Size = max_skills }
 
 // Returns the id of whoever should test each skill, or none where nobody can.
-pub fn assign(skills: [Skill], filed: [Scorecard], available: [Interviewer]) -> List<Text?> {
+pub fn assign(skills: [Skill], filed: [Scorecard], available: [AvailableJudge]) -> List<Text?> {
   proved require every one in available {
     every other in available { one.id != other.id or one.room == other.room }
   }
@@ -43,7 +48,7 @@ pub fn assign(skills: [Skill], filed: [Scorecard], available: [Interviewer]) -> 
   }
 
   voters = skills.map(skill => coverage.voters(skill, filed))
-  takers = available.map(person => Taker {
+  matched = available.map(person => MatchedJudge {
     id: person.id,
     can_take: voters.map(ids => ids.has(person.id)),
     room: person.room,
@@ -51,10 +56,10 @@ pub fn assign(skills: [Skill], filed: [Scorecard], available: [Interviewer]) -> 
   })
 
   is_untested = skills.map(skill => not coverage.is_judged(skill, filed))
-  chosen = shortest_panel(available, takers, is_untested)
-  given = sharing.share(takers.filter(it => chosen.has(it.id)), is_untested)
+  chosen = shortest_panel(available, matched, is_untested)
+  given = sharing.share(matched.filter(it => chosen.has(it.id)), is_untested)
   for at, holder in given {
-    if holder is none and takers.any(it => it.can_take[at] and not it.is_full(given)) {
+    if holder is none and matched.any(it => it.can_take[at] and not it.is_full(given)) {
       panic("a panel covers every skill that someone has room to test")
     }
   }
@@ -62,15 +67,19 @@ pub fn assign(skills: [Skill], filed: [Scorecard], available: [Interviewer]) -> 
   given
 }
 
-fn shortest_panel(available: [Interviewer], takers: [Taker], is_untested: [Bool]) -> List<Text> {
-  helpers = List.filled_by(takers.size, at => Helper {
-    skills: as_bits(takers[at].can_take),
-    has_seen_marks: takers[at].has_seen_marks,
+fn shortest_panel(
+  available: [AvailableJudge],
+  matched: [MatchedJudge],
+  is_untested: [Bool],
+) -> List<Text> {
+  packed = List.filled_by(matched.size, at => PackedJudge {
+    skills: as_bits(matched[at].can_take),
+    has_seen_marks: matched[at].has_seen_marks,
     workload: available[at].workload,
-    room: takers[at].room,
+    room: matched[at].room,
   })
 
-  set_cover.smallest(helpers, urgent: as_bits(is_untested)).map(at => takers[at].id)
+  set_cover.smallest(packed, urgent: as_bits(is_untested)).map(at => matched[at].id)
 }
 
 fn as_bits(answers: [Bool]) -> u16 {

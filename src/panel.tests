@@ -13,7 +13,7 @@ fn panel_for(
   rooms: [Size] = [max_skills; 4],
 ) -> Text {
   ids = available.words().list()
-  people = List.filled_by(ids.size, at => Interviewer {
+  people = List.filled_by(ids.size, at => AvailableJudge {
     id: ids[at],
     workload: workloads[at],
     room: rooms[at],
@@ -89,9 +89,9 @@ fn cost(people: [Colleague], panel: [Int]) -> (Int, Int, Int) {
 // People and skills are named by their positions.
 fn assigned_among(people: [Colleague], rooms: [Size]) -> List<Int?> {
   var skills = List.filled_by(3, id => Skill { id, name: "{id}" })
-  var filed = List<Scorecard>(), available = List<Interviewer>()
+  var filed = List<Scorecard>(), available = List<AvailableJudge>()
   for who, person in people {
-    available.push(Interviewer { id: "{who}", workload: person.workload, room: rooms[who] })
+    available.push(AvailableJudge { id: "{who}", workload: person.workload, room: rooms[who] })
     if person.has_filed_before { filed.push(card("{who}", "+Speaking")) }
     for at, part in person.parts {
       if part is not :unqualified { skills[at].judge_ids.push("{who}") }

@@ -110,12 +110,12 @@ spec fn obeys_limits(made: Plan, db: State, user: User, candidate_id: Str) -> Bo
     and holds_up_only_when_full(made, db, candidate_id, job, filed)
 }
 
-spec fn can_be_asked(suggested: [Panelist], db: State, candidate_id: Str) -> Bool {
+spec fn can_be_asked(suggested: [ShownSeat], db: State, candidate_id: Str) -> Bool {
   names_each_once(suggested)
     and every it in suggested { may_take(db, candidate_id, it.person_id, it.skills.size) }
 }
 
-spec fn names_each_once(people: [Panelist]) -> Bool {
+spec fn names_each_once(people: [ShownSeat]) -> Bool {
   every at, person in people {
     every earlier in 0..at { people[earlier].person_id != person.person_id }
   }
@@ -143,7 +143,7 @@ spec fn holds_up_only_when_full(
 }
 
 spec fn has_only_full_judges(
-  suggested: [Panelist],
+  suggested: [ShownSeat],
   db: State,
   candidate_id: Str,
   skill: Skill,
@@ -158,7 +158,7 @@ spec fn has_only_full_judges(
   }
 }
 
-spec fn is_left_full(suggested: [Panelist], db: State, candidate_id: Str, person_id: Str) -> Bool {
+spec fn is_left_full(suggested: [ShownSeat], db: State, candidate_id: Str, person_id: Str) -> Bool {
   not may_take(db, candidate_id, person_id, 1) or any it in suggested {
     it.person_id == person_id and not may_take(db, candidate_id, person_id, it.skills.size + 1)
   }
@@ -176,13 +176,13 @@ spec fn may_take(db: State, candidate_id: Str, person_id: Str, more: Int) -> Boo
 
 // ## What `make_plan` needs of the people that it's given
 
-spec fn are_distinct(people: [Interviewer]) -> Bool {
+spec fn are_distinct(people: [AvailableJudge]) -> Bool {
   every at, person in people {
     every earlier in 0..at { people[earlier].id != person.id }
   }
 }
 
-spec fn are_the_willing(people: [Interviewer], db: State, candidate_id: Str, job: Job) -> Bool {
+spec fn are_the_willing(people: [AvailableJudge], db: State, candidate_id: Str, job: Job) -> Bool {
   (every it in people { is_willing(db, candidate_id, it.id) })
     and every skill in job.details.skills {
       every id in skill.judge_ids {
@@ -191,7 +191,7 @@ spec fn are_the_willing(people: [Interviewer], db: State, candidate_id: Str, job
     }
 }
 
-spec fn have_true_room(people: [Interviewer], db: State, candidate_id: Str) -> Bool {
+spec fn have_true_room(people: [AvailableJudge], db: State, candidate_id: Str) -> Bool {
   every it in people {
     (it.room == 0 or may_take(db, candidate_id, it.id, it.room))
       and (it.room == max_skills or not may_take(db, candidate_id, it.id, it.room + 1))

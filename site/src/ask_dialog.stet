@@ -1,12 +1,12 @@
 // Asks one interviewer of the manager's own choosing.
 import widgets/dialog
 import ../../share/job_details { SkillName }
-import ../../src/follow_ups { Panelist }
+import ../../src/follow_ups { ShownSeat }
 import ../../src/requests { Seat }
 import ./layout { Field }
 import ./panel_card { circumstances }
 
-pub view AskDialog(candidate_id: Text, askable: List<Panelist>, on.close) {
+pub view AskDialog(candidate_id: Text, askable: List<ShownSeat>, on.close) {
   var person_id: Text = askable.first()?.person_id else ""
   var left_out: List<SkillName> = []
   live person = askable.first_where(it => it.person_id == @person_id)

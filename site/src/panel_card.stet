@@ -1,7 +1,7 @@
 // Where a manager sees who has been asked to interview a candidate, and asks the suggested panel.
 import icons { Icon }
 import locale
-import ../../src/follow_ups { Awaited, Panelist, Plan }
+import ../../src/follow_ups { Awaited, ShownSeat, Plan }
 import ../../src/requests { Seat }
 import ./ask_dialog { AskDialog }
 import ./layout { Field }
@@ -46,7 +46,7 @@ pub view PanelCard(candidate_id: Text, plan: Plan) {
   }
 }
 
-view SuggestedPanel(candidate_id: Text, suggested: List<Panelist>) {
+view SuggestedPanel(candidate_id: Text, suggested: List<ShownSeat>) {
   <h2>"Suggested panel"</h2>
   <ul class="seats suggested">
     for person in suggested {
@@ -85,7 +85,7 @@ view AwaitedRow(candidate_id: Text, awaited: Awaited) {
   </li>
 }
 
-pub fn seats(people: [Panelist]) -> List<Seat> {
+pub fn seats(people: [ShownSeat]) -> List<Seat> {
   people.map(person => Seat {
     person_id: person.person_id,
     skills: person.skills,
@@ -93,7 +93,7 @@ pub fn seats(people: [Panelist]) -> List<Seat> {
   })
 }
 
-pub fn circumstances(person: Panelist) -> Text {
+pub fn circumstances(person: ShownSeat) -> Text {
   sight = if person.has_seen_marks { "Can see the other marks" } else { "Hasn't seen the marks" }
   "{sight} · {person.workload.with_noun("interview", "interviews")} to do"
 }
