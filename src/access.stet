@@ -209,75 +209,24 @@ pub fn requests_for(db: State, user: User, candidate_id: Str) -> List<(Text, Req
   db.requests.all().under(candidate_id).to_list().map(((key, request)) => (key.1, request))
 }
 
-// How many interviews each person has been asked for.
-pub data Workloads {
-  in_all: Map<Text, Int> = Map(),           // by their id
-  by_job: Map<(Text?, Text), Int> = Map(),  // by the job's id and theirs
-}
-
-pub spec fn Workloads.are_true_of(self, db: State, job_id: Text) -> Bool {
-  every id: Text {
-    (@by_job.get((job_id, id)) else 0) == db.held_in_rows(job_id, id)
-  }
-}
-
-// This leaves out the jobs that the user interviews for, or they could tell who had been asked
-// there by watching a panel of their own. It reads every open request, so call it once in a query.
-pub fn workloads(db: State, user: User) -> Workloads {
-  claim every job_id: Text {
-    if user.role >= Role.manager.rank
-        and db.jobs.row(job_id) is some(job)
-        and not job.details.has_judge(user.id) {
-      result.are_true_of(db, job_id)
-    }
-  }
-
-  if user.role < Role.manager.rank { return Workloads {} }
-  keys = countable_requests(db, user)
-  prove every job_id: Text {
-    every id: Text {
-      if db.jobs.row(job_id) is some(job) and not job.details.has_judge(user.id) {
-        keys.count(key => db.is_held(key, job_id, id)) == db.held_in_rows(job_id, id)
-      }
-    }
-  } by {
-    state.counts_all_held(db, keys, job_id, id)
-  }
-
-  Workloads { in_all: count_by_person(keys), by_job: count_by_job(with_job_ids(db, keys)) }
-}
-
+// The requests that the workloads on a manager's panels may count. This leaves out the jobs that
+// they interview for, or they could tell who had been asked there by watching a panel of their own.
 pub fn countable_requests(db: State, user: User) -> List<(Text, Text)> {
   claim result.strictly_sorted((a, b) => a < b)
   claim every key: (Text, Text) {
-    result.has(key) == (db.requests.row(key) is not none and not interviews(db, user, key.0))
+    result.has(key)
+      == (user.role >= Role.manager.rank
+        and db.requests.row(key) is not none
+        and not interviews(db, user, key.0))
   }
 
+  if user.role < Role.manager.rank { return [] }
   db.requests.all().keys().filter(key => not interviews(db, user, key.0))
 }
 
 pub fn interviews(db: State, user: User, candidate_id: Str) -> Bool {
   job_id = db.job_id_of(candidate_id) else return false
   db.jobs.read(job_id, job => job.details.has_judge(user.id)) == true
-}
-
-fn count_by_person(request_keys: [(Text, Text)]) -> Map<Text, Int> {
-  var counts = Map<Text, Int>()
-  for (_, person_id) in request_keys { counts.get_or_insert(person_id, 0) += 1 }
-  counts
-}
-
-// Puts the job's id in place of each candidate's.
-pub fn with_job_ids(db: State, request_keys: [(Text, Text)]) -> List<(Text?, Text)> {
-  request_keys.map(key => (db.job_id_of(key.0), key.1))
-}
-
-fn count_by_job(pairs: [(Text?, Text)]) -> Map<(Text?, Text), Int> {
-  claim every pair: (Text?, Text) { (result.get(pair) else 0) == pairs.count(it => it == pair) }
-
-  var counts = Map<(Text?, Text), Int>()
-  for pair in pairs { counts.get_or_insert(pair, 0) += 1 }
-  counts
 }
 
 // ## Saying no

@@ -5,12 +5,13 @@ import ../share/job_details { SkillName }
 import ../share/lane { Lane }
 import ../share/stage { Stage }
 import ../share/tally { Tally, skills_with }
-import ./access { Applicant, Workloads }
+import ./access { Applicant }
 import ./coverage
 import ./follow_ups { Plan }
 import ./jobs { ShownJob }
 import ./records { Job, Request, Scorecard }
 import ./state { State }
+import ./workload { Workloads }
 
 pub data Card {
   key id: Text,
@@ -36,7 +37,7 @@ export query cards(user: User, db: State, job_id: Text) -> List<Card> {
     }
   }
 
-  cards_for(db, user, job_id, access.workloads(db, user))
+  cards_for(db, user, job_id, Workloads.seen_by(db, user))
 }
 
 // A job, with the candidates who are on the user's board for it.
@@ -45,7 +46,7 @@ pub data Pipeline { job: ShownJob, cards: List<Card> }
 export query pipelines(user: User, db: State) -> List<Pipeline> {
   claim succeeds
 
-  pipelines_for(db, user, access.jobs(db, user), access.workloads(db, user))
+  pipelines_for(db, user, access.jobs(db, user), Workloads.seen_by(db, user))
 }
 
 pub fn pipelines_for(

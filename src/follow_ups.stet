@@ -4,12 +4,13 @@ part plan_promises
 import time
 import server/backend { User }
 import ../share/job_details { Skill, SkillName, max_skills }
-import ./access { Workloads }
+import ./access
 import ./coverage { would_count }
 import ./panel { AvailableJudge }
 import ./records { Job, OptOutKind, Request, Scorecard }
 import ./sharing { load }
 import ./state { State }
+import ./workload { Workloads }
 
 pub data Awaited { key person_id: Text, name: Text, skills: List<SkillName>, due: time.Date? }
 
@@ -42,7 +43,7 @@ export query plan(user: User, db: State, candidate_id: Text) -> Plan? {
     obeys_limits(made, db, user, candidate_id)
   }
 
-  plan_for(db, user, candidate_id, access.workloads(db, user))
+  plan_for(db, user, candidate_id, Workloads.seen_by(db, user))
 }
 
 pub fn plan_for(db: State, user: User, candidate_id: Str, workloads: Workloads) -> Plan? {
@@ -69,6 +70,8 @@ pub fn plan_for(db: State, user: User, candidate_id: Str, workloads: Workloads) 
   said_no = who_said_no(db, user, candidate_id)
   filed = access.managed_scorecards(db, user, candidate_id)
   willing = willing_among(everyone, said_no)
+
+  // `make_plan` needs to know who these people are, and that their room follows from the limits.
   prove are_the_willing(willing, db, candidate_id, job)
   prove if workloads.are_true_of(db, candidate.job_id) { have_true_room(willing, db, candidate_id) }
 
@@ -180,6 +183,7 @@ fn askable_among(
     .filter_map(it => seat_for(db, filed, it, markable_by(it.id, voters)))
 }
 
+// Staffs the skills that are open and that nobody has been asked for.
 fn make_plan(
   db: State,
   candidate_id: Str,
@@ -206,13 +210,17 @@ fn make_plan(
   staffable = open.filter(skill => has_anyone(skill, filed, willing))
   unstaffed = open.filter(skill => not has_anyone(skill, filed, willing)).map(skill => skill.name)
   assigned = panel.assign(staffable, filed, willing)
-
   suggested = seated(db, filed, willing, staffable, assigned)
+  held_up = given_to(none, staffable, assigned)
+
+  // The rest is for the claims. There's no gap, since each open skill is unstaffed or staffable,
+  // and each staffable one is held up or has a seat.
   prove every skill in open { staffable.has(skill) or unstaffed.has(skill.name) }
   prove every at, skill in staffable {
     assigned[at] is none or any it in suggested { it.skills.has(skill.name) }
   }
 
+  // It gives up only when stuck, since `willing` has everyone who could judge an open skill.
   prove every skill in open {
     job.details.skills.has(skill)
       and is_open(skill, filed)
@@ -220,6 +228,8 @@ fn make_plan(
   }
 
   prove gives_up_only_when_stuck(unstaffed, db, candidate_id, job, filed)
+
+  // It suggests only the able, since a staffable skill is open, and goes to one who could judge it.
   prove every skill in staffable {
     job.details.skills.has(skill)
       and is_open(skill, filed)
@@ -230,6 +240,8 @@ fn make_plan(
     if assigned[at] is some(id) { could_judge(db, candidate_id, id, skill, filed) }
   }
 
+  // It holds a skill up only when its judges are full. With a skill left over, nobody can have
+  // `max_skills`, which stands for no limit. So whoever has no room left has met a real limit.
   prove every it in willing { not assigned.has(none) or load(assigned, it.id) < max_skills }
   prove every it in willing {
     if have_true_room(willing, db, candidate_id)
@@ -245,7 +257,7 @@ fn make_plan(
     }
   }
 
-  Plan { awaited, suggested, held_up: given_to(none, staffable, assigned), unstaffed, askable }
+  Plan { awaited, suggested, held_up, unstaffed, askable }
 }
 
 // Those who have been given a skill.

@@ -6,7 +6,7 @@ import server/backend { Tx, User }
 import server/private_rows { Private }
 import ../share/marks { Sheet }
 import ../share/stage { Stage }
-import ./access { Workloads }
+import ./access
 import ./account
 import ./board
 import ./candidates
@@ -18,6 +18,7 @@ import ./records { Candidate, Decision, Job, OptOut, Request, Scorecard }
 import ./results
 import ./scorecards
 import ./state { State }
+import ./workload { Workloads }
 
 // ## What's hidden
 // None of this asks access.stet, or a mistake there would change the rule along with the code.
@@ -138,7 +139,7 @@ pub fn sealed_in_plan(one: State, other: State, user: User, id: Text) -> ProofOn
   claim result
 
   proof same_workloads(one, other, user)
-  workloads = access.workloads(one, user)
+  workloads = Workloads.seen_by(one, user)
   proof same_plan(one, other, user, id, workloads)
   answers_alike(one, other, user, db => follow_ups.plan(user, db, id))
 }
@@ -156,7 +157,7 @@ pub fn sealed_in_cards(one: State, other: State, user: User, id: Text) -> ProofO
   claim result
 
   proof same_workloads(one, other, user)
-  workloads = access.workloads(one, user)
+  workloads = Workloads.seen_by(one, user)
   proof same_cards(one, other, user, id, workloads)
   answers_alike(one, other, user, db => board.cards(user, db, id))
 }
@@ -165,7 +166,7 @@ pub fn sealed_in_pipelines(one: State, other: State, user: User) -> ProofOnly<Bo
   claim result
 
   proof same_workloads(one, other, user)
-  (listed, workloads) = (access.jobs(one, user), access.workloads(one, user))
+  (listed, workloads) = (access.jobs(one, user), Workloads.seen_by(one, user))
   proof same_pipelines(one, other, user, listed, workloads)
   answers_alike(one, other, user, db => board.pipelines(user, db))
 }

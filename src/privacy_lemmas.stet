@@ -62,8 +62,8 @@ proof fn same_own_requests(one: State, other: State, user: User) {
 
 proof fn same_workloads(one: State, other: State, user: User) {
   claim if look_alike(one, other, user)
-      and access.workloads(one, user) returns a
-      and access.workloads(other, user) returns b {
+      and Workloads.seen_by(one, user) returns a
+      and Workloads.seen_by(other, user) returns b {
     identical(a, b)
   }
 
@@ -71,7 +71,7 @@ proof fn same_workloads(one: State, other: State, user: User) {
       and access.countable_requests(one, user) returns a
       and access.countable_requests(other, user) returns b {
     same_members_sorted(a, b, (x, y) => x < y)
-    prove identical(access.with_job_ids(one, a), access.with_job_ids(other, b))
+    prove identical(workload.with_job_ids(one, a), workload.with_job_ids(other, b))
   }
 }
 
