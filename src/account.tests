@@ -5,7 +5,6 @@ import server/scenarios {
 }
 import ./main { play }
 import ./people { invited }
-import ./team { member }
 
 // Returns the code in the newest mail to them, which starts with that or with a link that ends in
 // it.
@@ -40,71 +39,4 @@ test "signing in takes the right password, which its owner can change" with scen
     tab.click("Change password")
     expect tab.is_visible("Your password has been changed.")
   })
-}
-
-test "nobody can go by a colleague's name" with scenarios {
-  play(() => {
-    (_, bo) = (member("ann"), member("bo"))
-    expect bo.send(bo.renaming("Ann ")) fails e and e.message.contains("A colleague has that name.")
-
-    inviting = Server.people.invite("ANN", "other@example.com", :interviewer)
-    expect signed_in("admin").send(inviting) fails e
-      and e.message.contains("A colleague has that name.")
-  })
-}
-
-test "a name isn't made new by what a page doesn't show" with scenarios {
-  play(() => {
-    bo = member("bo")
-    signed_in("admin").send(Server.people.invite("Jo Lee", "jo@example.com", :interviewer))
-    for name in ["Jo  Lee", "Jo\u{a0}Lee", "Jo\nLee", "Jo Lee\u{200b}", "Jo L\u{ad}ee"] {
-      expect bo.send(bo.renaming(name)) fails e and e.message.contains("A colleague has that name.")
-    }
-  })
-}
-
-const taken = "A colleague has that name. Add an initial or a team."
-const unreadable = "A name needs a letter or a digit."
-
-const redirected =
-  "That name has an invisible character that sets the direction of text. Type it afresh."
-
-test "a name that could pass for a colleague's is refused, in an invitation too" with scenarios {
-  play(() => {
-    (_, bo, admin) = (member("ann"), member("bo"), signed_in("admin"))
-    refusals: [(Str, Str)] = [
-      ("ann\u{2800}", taken),
-      ("ann\u{1}", taken),
-      ("ann.", taken),
-      ("an\u{200a}n", taken),
-      ("a nn", taken),
-      ("\u{202e}nna", redirected),
-      ("\u{2800}", unreadable),
-      ("\u{3164}", unreadable),
-      ("\u{301}\u{345}", unreadable),
-    ]
-    for (name, reason) in refusals {
-      expect bo.refusal(bo.renaming(name)) == reason
-      expect admin.send(Server.people.invite(name, "other@example.com", :interviewer)) fails e
-        and e.message == reason
-    }
-  })
-}
-
-test "a name with other letters, accents or digits is free, in any script" with scenarios {
-  play(() => {
-    (_, bo) = (member("ann"), member("bo"))
-    for name in ["Ann B.", "Änn", "ann 2", "Zoë O'Neil-Ng", "李明", "שרה", "علی\u{200c}رضا", "7"] {
-      _ = bo.send(bo.renaming(name))
-      expect bo.preferences().name == name
-    }
-  })
-}
-
-test "just the characters that Unicode lists as setting the direction are refused for it" {
-  bounds = unicode.property_ranges("Bidi_Control") else panic("no such property")
-  for code in 0..=0xffff {
-    letter = Char.of(code) else continue
-    expect sets_direction(letter) == bounds.chunks(2).any(range => range[0] <= code <= range[1])
-  }
 }

@@ -9,8 +9,8 @@ import server/password_reset
 import ../share/profile { PersonName }
 import ../share/roles { Role }
 import ./access
-import ./account
 import ./account_mail
+import ./colleague_names
 import ./records { Colleague }
 import ./state { database, State }
 
@@ -23,7 +23,7 @@ pub fn add_first_admin() {
     database,
     Role.admin.rank,
     (draft, admin) => {
-      name = account.free_name(draft.state, admin.id, "Admin")
+      name = colleague_names.free_name(draft.state, admin.id, "Admin")
       draft.state.colleagues.insert(admin.id, Colleague { name })
     },
   )
@@ -72,7 +72,7 @@ Invitation is backend.Change {
     if @role is not :interviewer { access.check_admin(staff.role) }
     member = password_reset.invite(edit tx, @email, members.as_staff(staff), database)
     members.set_role(edit tx, member.id, @role.rank, members.as_staff(staff), database)
-    account.check_name(db, member.id, @name)
+    colleague_names.check_name(db, member.id, @name)
     db.colleagues.put(member.id, Colleague { name: @name })
   }
 }
@@ -115,6 +115,6 @@ fn record_leaving(edit db: State, id: Str) {
 // Their name was free for others to take while they were gone.
 fn record_return(edit db: State, id: Str) {
   person = db.colleagues.get(id) else return
-  name = account.free_name(db, id, person.name)
+  name = colleague_names.free_name(db, id, person.name)
   db.colleagues.put(id, Colleague { ..person, name, has_left: false })
 }

@@ -12,29 +12,6 @@ import ../share/tally { Tally }
 // `has_left` is set when their account is disabled or their invitation is withdrawn.
 pub data Colleague { name: PersonName, is_away: Bool = false, has_left: Bool = false }
 
-// Colleagues' names are compared by this, which keeps just their letters, accents and digits.
-pub fn as_read(name: Str) -> Text {
-  var kept = ""
-  for letter in name.chars {
-    if not is_legible(letter) { continue }
-
-    // This gives a letter's plain form, which may have punctuation, as "ŀ" does.
-    for part in unicode.nfkd("{letter}").chars {
-      if is_legible(part) { kept.push_char(part) }
-    }
-  }
-
-  unicode.name_key(kept)
-}
-
-// Whether it's a letter, an accent or a digit that shows.
-pub fn is_legible(letter: Char) -> Bool {
-  // These three are blank, though Unicode doesn't call them ignorable.
-  if letter is '\u{13441}' | '\u{13442}' | '\u{16fe4}' { return false }
-  if unicode.is_default_ignorable(letter) { return false }
-  unicode.is_word_char(letter) or unicode.category(letter) is :other_number
-}
-
 pub data Job {
   details: JobDetails,
   manager_id: Text,

@@ -101,7 +101,7 @@ fn State.has_own_name(self, id: Str, was: Colleague?, now: Colleague?) -> Bool {
   }
 
   @colleagues.all().to_list().all(((other_id, other)) => {
-    other_id == id or other.has_left or records.as_read(other.name) != records.as_read(person.name)
+    other_id == id or other.has_left or comparison_key(other.name) != comparison_key(person.name)
   })
 }
 

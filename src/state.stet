@@ -10,6 +10,7 @@ import server/store
 import ../share/job_details { Skill, SkillName }
 import ../share/profile { href_of }
 import ../share/roles { Role }
+import ./colleague_names { comparison_key }
 import ./decision_records
 import ./records {
   Candidate, CandidateIndexes, Colleague, Decision, Job, OptOut, RecordedSkill, Request,
