@@ -22,7 +22,19 @@ pub data Skill {
   judge_ids: List<Text> = [],  // the interviewers who are qualified to judge it
 }
 
-pub fn Skill.is_named(self, name: Str) -> Bool { unicode.name_key(@name) == unicode.name_key(name) }
+// Says whether two names are the same skill, as they are if they differ only in case. `text` is the
+// same for both. It's slow to work out for a long name that isn't ASCII, so to search a list, make
+// the key once.
+pub type SkillKey { name: Str, pub readonly text: Text }
+
+pub fn SkillKey.new(name: Str) -> SkillKey { SkillKey { name, text: unicode.name_key(name) } }
+
+pub fn SkillKey.matches(self, other: Str) -> Bool {
+  // Comparing the names first only saves time.
+  claim if @text == unicode.name_key(@name) { result == (unicode.name_key(other) == @text) }
+
+  other == @name or unicode.name_key(other) == @text
+}
 
 pub type Skills = List<Skill> where 1 <= it.size <= max_skills, "List from 1 to 12 skills."
 

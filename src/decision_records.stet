@@ -1,6 +1,6 @@
 // What an offer or a decline rested on. A job can change afterward, but its record doesn't.
 import unicode
-import ../share/job_details { Skill }
+import ../share/job_details { Skill, SkillKey }
 import ../share/tally { Tally }
 import ./coverage
 import ./records { RecordedMark, RecordedSkill, Scorecard }
@@ -53,21 +53,18 @@ pub fn differences(recorded: [Tally], current: [Tally]) -> List<Difference> {
     result.is_empty() == (are_among(recorded, current) and are_among(current, recorded))
   }
 
-  dropped = recorded.filter(was => not current.any(now => is_same_skill(was, now)))
+  dropped = recorded.filter(was => not current.any(now => SkillKey(was.skill).matches(now.skill)))
   current.filter_map(now => difference(recorded, now)) + dropped.map(was => Difference.dropped(was))
 }
 
 fn difference(recorded: [Tally], now: Tally) -> Difference? {
-  was = recorded.first_where(it => is_same_skill(it, now)) else return :added(now)
+  key = SkillKey(now.skill)
+  was = recorded.first_where(it => key.matches(it.skill)) else return :added(now)
   if was.passes == now.passes and was.failures == now.failures {
     none
   } else {
     :recounted(was, now)
   }
-}
-
-fn is_same_skill(one: Tally, other: Tally) -> Bool {
-  unicode.name_key(one.skill) == unicode.name_key(other.skill)
 }
 
 // That's so of any record, since a job lists each skill once.

@@ -1,7 +1,7 @@
 // Opening a job, and saying what it takes and who may judge that.
 import calls { Edit }
 import server/backend { Tx, User }
-import ../share/job_details { JobDetails }
+import ../share/job_details { JobDetails, SkillKey }
 import ./access
 import ./records { Colleague, Job }
 import ./requests
@@ -89,7 +89,8 @@ fn check_skills(db: State, job: Job) {
 
   skills = job.details.skills
   for at, skill in skills {
-    if skills[..at].any(earlier => earlier.is_named(skill.name)) {
+    key = SkillKey(skill.name)
+    if skills[..at].any(earlier => key.matches(earlier.name)) {
       fail calls.invalid("That skill is already listed.", field: "skills[{at}].name")
     }
 

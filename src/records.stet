@@ -1,9 +1,8 @@
 // The rows that the server saves. The page never gets these, but only what a query makes of them.
 import time
-import unicode
 import server/private_rows { Private }
 import server/store
-import ../share/job_details { JobDetails, Line, Note, Skill, SkillName }
+import ../share/job_details { JobDetails, Line, Note, Skill, SkillKey, SkillName }
 import ../share/marks { Mark, Verdict }
 import ../share/profile { PersonName, Profile }
 import ../share/stage { Stage }
@@ -65,11 +64,8 @@ pub data Scorecard { author_id: Text, filed_at: Moment, marks: List<Mark>, summa
   where not marks.is_empty()
 
 pub fn Scorecard.verdict_on(self, skill: Skill) -> Verdict? {
-  // This is `is_named`, with fewer keys to work out. They're slow for a long name that isn't ASCII.
-  key = unicode.name_key(skill.name)
-  @marks.first_where(
-    mark => mark.skill == skill.name or unicode.name_key(mark.skill) == key
-  )?.verdict
+  key = SkillKey(skill.name)
+  @marks.first_where(mark => key.matches(mark.skill))?.verdict
 }
 
 pub fn has_filed(filed: [Scorecard], person_id: Str) -> Bool {

@@ -5,7 +5,7 @@ import time
 import unicode
 import server/backend { Tx, User }
 import server/rules
-import ../share/job_details { SkillName }
+import ../share/job_details { SkillKey, SkillName }
 import ./access
 import ./coverage
 import ./records { Job, Request, Scorecard }
@@ -174,17 +174,23 @@ fn countable_among(
 
   job.details.skills
     .filter(
-      skill => names.any(name => skill.is_named(name))
+      skill => is_listed(skill.name, names)
         and coverage.weight_of(skill, filed, person_id) is :counted
     )
     .map(skill => skill.name)
+}
+
+fn is_listed(name: Str, names: [SkillName]) -> Bool {
+  key = SkillKey(name)
+  names.any(it => key.matches(it))
 }
 
 fn check_seat(db: State, job: Job, filed: [Scorecard], seat: Seat) {
   claim if succeeds {
     every name in seat.skills {
       any skill in job.details.skills {
-        skill.is_named(name) and coverage.would_count(skill, filed, seat.person_id)
+        unicode.name_key(skill.name) == unicode.name_key(name)
+          and coverage.would_count(skill, filed, seat.person_id)
       }
     }
   }
@@ -197,7 +203,8 @@ fn check_seat(db: State, job: Job, filed: [Scorecard], seat: Seat) {
   if not db.is_available(seat.person_id) { fail calls.invalid("{person} isn't available.") }
   if seat.skills.is_empty() { fail calls.invalid("Choose at least one skill to test.") }
   for name in seat.skills {
-    skill = job.details.skills.first_where(it => it.is_named(name))
+    key = SkillKey(name)
+    skill = job.details.skills.first_where(it => key.matches(it.name))
       else fail calls.invalid("{name} is no longer one of this job's skills.")
     if not skill.judge_ids.has(seat.person_id) {
       fail calls.invalid("{person} isn't qualified to judge {name}.")

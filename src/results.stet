@@ -1,7 +1,7 @@
 // A candidate's marks, and what's worked out from them. All of it comes from `access.scorecards`,
 // so an interviewer gets none of it until they've filed.
 import server/backend { User }
-import ../share/job_details { Skill }
+import ../share/job_details { Skill, SkillKey }
 import ../share/marks { Mark, Weight }
 import ../share/tally { Tally }
 import ./access
@@ -31,9 +31,10 @@ export query of(user: User, db: State, candidate_id: Text) -> Results? {
 }
 
 fn skill_result(db: State, skill: Skill, filed: [Scorecard]) -> SkillResult {
+  key = SkillKey(skill.name)
   var shown = List<ShownMark>()
   for at, card in filed {
-    mark = card.marks.first_where(it => skill.is_named(it.skill)) else continue
+    mark = card.marks.first_where(it => key.matches(it.skill)) else continue
     shown.push(ShownMark {
       author: db.name_of(card.author_id),
       mark,

@@ -151,11 +151,16 @@ fn a_job_lists_nothing_twice(before: State, after: State, edit tx: Tx) {
 
 pub fn has_no_repeats(skills: [Skill]) -> Bool {
   for at, skill in skills {
-    if skills[..at].any(it => it.id == skill.id or it.is_named(skill.name)) { return false }
+    if skills[..at].any(it => it.id == skill.id or name_one_skill(it.name, skill.name)) {
+      return false
+    }
   }
 
   skills.all(skill => Set.of(skill.judge_ids).size == skill.judge_ids.size)
 }
+
+// The rules don't use `SkillKey`, which is what the code goes by.
+fn name_one_skill(one: Str, other: Str) -> Bool { unicode.name_key(one) == unicode.name_key(other) }
 
 // ## Candidates
 
@@ -227,7 +232,8 @@ fn State.has_marks_for(self, id: Str, was: Candidate?, now: Candidate?) -> Bool 
 // This doesn't use coverage.stet, or one mistake there would change both the code and its rule.
 fn is_fully_judged(job: Job, filed: [Scorecard]) -> Bool {
   job.details.skills.all(skill => filed.any(card => {
-    skill.judge_ids.has(card.author_id) and card.marks.any(mark => skill.is_named(mark.skill))
+    skill.judge_ids.has(card.author_id)
+      and card.marks.any(mark => name_one_skill(mark.skill, skill.name))
   }))
 }
 
@@ -328,7 +334,7 @@ fn asks_nothing_new(was: Request?, now: Request?) -> Bool {
 }
 
 fn adds_no_skill(earlier: [SkillName], request: Request) -> Bool {
-  request.skills.all(name => earlier.any(it => unicode.name_key(it) == unicode.name_key(name)))
+  request.skills.all(name => earlier.any(it => name_one_skill(it, name)))
 }
 
 fn requests_stay_within_the_limits(before: State, after: State, edit tx: Tx) {

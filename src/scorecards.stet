@@ -2,7 +2,7 @@
 import calls
 import time
 import server/backend { Tx, User }
-import ../share/job_details { Skill, SkillName }
+import ../share/job_details { Skill, SkillKey, SkillName }
 import ../share/marks { Mark, Sheet, Weight }
 import ./access
 import ./coverage
@@ -77,11 +77,12 @@ fn unmarked_skills(user_id: Str, job: Job, visible: List<Scorecard>?) -> List<Sk
 
 fn check_marks(new_marks: [Mark], job: Job, take unmarked: List<Skill>) {
   for mark in new_marks {
-    if not job.details.skills.any(skill => skill.is_named(mark.skill)) {
+    key = SkillKey(mark.skill)
+    if not job.details.skills.any(skill => key.matches(skill.name)) {
       fail calls.invalid("{mark.skill} is no longer one of this job's skills.")
     }
 
-    at = unmarked.find_where(skill => skill.is_named(mark.skill))
+    at = unmarked.find_where(skill => key.matches(skill.name))
       else fail calls.invalid("You've already marked {mark.skill}, and a mark can't be changed.")
     _ = unmarked.remove(at)
   }

@@ -2,10 +2,9 @@
 import drafts
 import editing { Draft }
 import router
-import unicode
 import widgets/dialog
 import widgets/toasts
-import ../../share/job_details { SkillName }
+import ../../share/job_details { SkillKey, SkillName }
 import ../../share/marks { Sheet, Verdict }
 import ../../src/candidates
 import ../../src/opt_outs
@@ -66,7 +65,7 @@ view ScorecardForm(candidate_id: Text, mine: MyPart) {
       }
     }
   >
-    for name in @names key unicode.name_key(name) {
+    for name in @names key SkillKey(name).text {
       skill = mine.unmarked.first_where(it => it.name == name)
       <SkillRow sheet={edit @draft} name={name} skill={skill}/>
     }

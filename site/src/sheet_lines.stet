@@ -1,23 +1,22 @@
 // The lines of a scorecard's sheet while it's being filled in. A skill gets a line when it's
 // marked. The line follows its skill by name, and stays if the skill can no longer be marked.
 import editing { Draft }
-import unicode
-import ../../share/job_details { SkillName }
+import ../../share/job_details { SkillKey, SkillName }
 import ../../share/marks { Sheet, SheetLine, Verdict }
 import ../../src/scorecards { SkillToMark }
 
 pub fn blank(name: SkillName) -> SheetLine {
-  SheetLine { name_key: unicode.name_key(name), skill: name }
+  SheetLine { name_key: SkillKey(name).text, skill: name }
 }
 
 pub fn position_of(sheet: Draft<Sheet>, name: Str) -> Int? {
-  key = unicode.name_key(name)
+  key = SkillKey(name).text
   sheet.lines.find_where(line => line.name_key.text() == key)
 }
 
 // The sheet's skills that can no longer be marked, and then all those that can.
 pub fn skills_to_show(sheet: Draft<Sheet>, markable: [SkillToMark]) -> List<SkillName> {
-  keys = markable.map(skill => unicode.name_key(skill.name))
+  keys = markable.map(skill => SkillKey(skill.name).text)
   lost = sheet.lines.filter(line => not keys.has(line.name_key.text()))
   lost.filter_map(line => line.skill.value()) + markable.map(skill => skill.name)
 }

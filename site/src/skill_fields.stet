@@ -3,7 +3,7 @@ import editing { Draft }
 import icons { Icon }
 import text_search
 import widgets/combobox { MultiSelect, Option }
-import ../../share/job_details { Skill }
+import ../../share/job_details { Skill, SkillKey }
 import ../../src/people { Person }
 import ./layout { Field }
 
@@ -40,7 +40,7 @@ pub view SkillFields(
         on.change={@skill.judge_ids.set(value)}
       />
     </div>
-    if saved is some(before) and not before.is_named(@skill.name.text()) {
+    if saved is some(before) and not SkillKey(before.name).matches(@skill.name.text()) {
       <p class="alert warning whole-row">
         "A renamed skill starts untested. Marks for “{before.name}” won't count toward it."
       </p>
