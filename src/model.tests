@@ -11,7 +11,6 @@ import ./opt_outs
 import ./pass_rates { PassRate }
 import ./scorecards
 import ./team { Member, Team, asking, filing, hiring_team }
-import ./account
 
 with scenarios
 

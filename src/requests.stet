@@ -45,7 +45,9 @@ export mutation ask(
     earlier = db.requests.get((candidate_id, seat.person_id))
     skills = countable_among(job, filed, seat.person_id, (earlier?.skills else []) + seat.skills)
     db.requests.put((candidate_id, seat.person_id), Request { skills, due: due else earlier?.due })
-    if earlier?.skills != skills { request_mail.enqueue(edit tx, candidate_id, seat.person_id) }
+    if earlier?.skills != skills {
+      request_mail.enqueue_new(edit tx, candidate_id, seat.person_id)
+    }
   }
 
   // A refusal undoes all of the above, including the mail.
@@ -75,7 +77,7 @@ export mutation cancel(user: User, edit db: State, candidate_id: Text, person_id
 pub fn pull_out(edit db: State, edit tx: Tx, key: (Text, Text)) {
   if not db.requests.has(key) { return }
   db.requests.remove(key)
-  request_mail.enqueue_ending(edit tx, key.0)
+  request_mail.enqueue_ended(edit tx, key.0)
 }
 
 // An earlier release may have saved requests for marks that wouldn't count, or to people who are

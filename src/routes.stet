@@ -45,10 +45,9 @@ pub fn add(edit router: backend.Router) {
   results.add_routes(edit router)
   scorecards.add_routes(edit router)
   backend.add_sign_out(edit router, database)
-  router.background(() => account_mail.send_codes(database))
   router.background(() => account_mail.send_links(database))
-  router.background(() => request_mail.send_all())
-  router.background(() => request_mail.send_endings())
+  router.background(() => request_mail.send_new_requests())
+  router.background(() => request_mail.send_ended_requests())
 }
 
 // Says who sent each request.
