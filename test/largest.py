@@ -3,77 +3,18 @@
 
 It has 12 skills with the longest names, and each mark has the longest evidence. Nothing limits the
 interviewers, so there are 25, who each mark every skill. Then they're asked up to the highest
-limits, and say no in each way. Last come the longest link and names, and a scorecard that has been
-left with 120 lines for skills that have gone.
+limits, and say no in each way. Last come limits that are out of range, the longest link, a scorecard
+that has been left with 120 lines for skills that have gone, and the longest names.
 """
-import contextlib, http.client, json, os, re, subprocess, time, uuid
-
-PASSWORD = "a-long-password"
-SKILLS = [f"{number:02}".ljust(60, "é") for number in range(12)]
-
-
-class Client:
-    cookie = ""
-
-    def call(self, export, status=200, **arguments):
-        headers = {"Content-Type": "application/json", "Cookie": self.cookie,
-                   "Idempotency-Key": str(uuid.uuid4())}
-        link = http.client.HTTPConnection("127.0.0.1", int(os.environ["PORT"]), timeout=60)
-        with contextlib.closing(link):
-            link.request("POST", f"/_calls/{export}", json.dumps(arguments), headers)
-            reply = link.getresponse()
-            body = reply.read()
-        assert reply.status == status, (export, reply.status, body)
-        self.cookie = reply.getheader("Set-Cookie", self.cookie).split(";")[0]
-        return json.loads(body)
-
-
-def logged(pattern):
-    for _ in range(3000):
-        with open("server.log") as log:
-            if found := re.search(pattern, log.read(), re.DOTALL):
-                return found
-        time.sleep(0.02)
-    raise TimeoutError(pattern)
-
-
-@contextlib.contextmanager
-def serving(program):
-    settings = {"ADMIN_EMAIL": "admin@example.com", "ADMIN_PASSWORD": PASSWORD, "SMTP": "log"}
-    with open("server.log", "w") as log:
-        server = subprocess.Popen([program], env=os.environ | settings, stdout=log, stderr=log)
-    try:
-        logged("listening on")
-        yield
-    finally:
-        server.terminate()
-        server.wait()
-
-
-def signed_in(name):
-    client = Client()
-    client.call("account/sign_in", email=f"{name}@example.com", password=PASSWORD)
-    client.id = client.call("account/me")["id"]
-    return client
-
-
-def invited(admin, name):
-    admin.call("people/invite", name=name, email=f"{name}@example.com", role="interviewer")
-    code = logged(rf"{name}@example.com.*?#(\w+)\W")[1]
-    Client().call("reset/set_password", code=code, password=PASSWORD)
-    return signed_in(name)
-
-
-def file(judge, candidate, skills, verdict, evidence="é" * 2000):
-    lines = [{"skill": skill, "verdict": verdict, "evidence": evidence} for skill in skills]
-    judge.call("scorecards/file", candidate_id=candidate, sheet={"lines": lines})
+import json
+from built_server import LONGEST_SKILLS as SKILLS
+from built_server import add_candidate, file, invited, open_job, serving, signed_in
 
 
 def hire(manager, judges):
     ids = [judge.id for judge in judges]
-    skills = [{"id": at, "name": name, "judge_ids": ids} for at, name in enumerate(SKILLS)]
-    job = manager.call("jobs/open", details={"title": "Engineer", "skills": skills})
-    kim = manager.call("candidates/add", job_id=job, profile={"name": "Kim"})
+    job = open_job(manager, "Engineer", dict.fromkeys(SKILLS, ids))
+    kim = add_candidate(manager, job, "Kim")
 
     # Everyone marks the first skill blind, so only the earliest mark counts for each of the rest.
     for judge in judges:
@@ -90,7 +31,7 @@ def hire(manager, judges):
     basis = manager.call("decisions/options", candidate_id=kim)["basis"]
     manager.call("decisions/decide", seen=basis, next="offered", reason="é" * 2000)
     details = manager.call("jobs/one", id=job)["details"]
-    renamed = [skill | {"name": f"Skill {skill['id']}"} for skill in skills]
+    renamed = [skill | {"name": f"Skill {skill['id']}"} for skill in details["skills"]]
     manager.call("jobs/update", id=job, change={"was": details, "now": details | {"skills": renamed}})
 
     options = manager.call("decisions/options", candidate_id=kim)
@@ -102,11 +43,9 @@ def hire(manager, judges):
 
 def say_no(manager, judges):
     ids = [judge.id for judge in judges]
-    skills = [{"id": at, "name": name, "judge_ids": ids} for at, name in enumerate(SKILLS)]
-    details = {"title": "Chef", "skills": skills, "skill_limit": 12, "request_limit": 99}
-    job = manager.call("jobs/open", details=details)
+    job = open_job(manager, "Chef", dict.fromkeys(SKILLS, ids), skill_limit=12, request_limit=99)
     seats = [{"person_id": id, "skills": SKILLS} for id in ids]
-    *asked, last = [manager.call("candidates/add", job_id=job, profile={"name": "Lee"}) for _ in range(100)]
+    *asked, last = [add_candidate(manager, job, "Lee") for _ in range(100)]
     for lee in asked:
         manager.call("requests/ask", candidate_id=lee, seats=seats, due=None)
     assert manager.call("follow_ups/plan", candidate_id=last)["held_up"] == SKILLS
@@ -125,21 +64,31 @@ def say_no(manager, judges):
     assert [len(card["awaited"]) for card in cards] == [0, 0] + [24] * 97 + [0]
 
 
-def stretch(manager, judges):
-    skills = [{"id": at, "name": name, "judge_ids": [judges[0].id]} for at, name in enumerate(SKILLS)]
-    job = manager.call("jobs/open", details={"title": "Clerk", "skills": skills})
+def refuse_bad_limits(manager):
+    for limit in [{"skill_limit": 0}, {"skill_limit": 13}, {"request_limit": 0}, {"request_limit": 100}]:
+        open_job(manager, "Chef", {"Sauces": []}, status=400, **limit)
+
+
+def save_the_longest_link(manager):
+    job = open_job(manager, "Clerk", {"Filing": []})
     link = "https://x.example/".ljust(1000, "a")
-    pat = manager.call("candidates/add", job_id=job, profile={"name": "Pat", "link": link})
+    add_candidate(manager, job, "Pat", link=link)
     for bad, reason in [(link + "a", "too long"), (link[:-1] + "\\", "backslash")]:
-        refusal = manager.call("candidates/add", 400, job_id=job, profile={"name": "Pat", "link": bad})
+        refusal = add_candidate(manager, job, "Pat", status=400, link=bad)
         assert reason in json.dumps(refusal), refusal
 
+
+def file_with_lost_lines(manager, judge):
+    job = open_job(manager, "Editor", dict.fromkeys(SKILLS, [judge.id]))
+    sam = add_candidate(manager, job, "Sam")
     lines = [{"skill": f"Gone {at}", "evidence": "é" * 2000} for at in range(120)]
     lines += [{"skill": name, "verdict": "passed", "evidence": "é" * 2000} for name in SKILLS]
-    judges[0].call("scorecards/file", candidate_id=pat, sheet={"lines": lines})
-    filed = manager.call("results/of", candidate_id=pat)["scorecards"]
+    judge.call("scorecards/file", candidate_id=sam, sheet={"lines": lines})
+    filed = manager.call("results/of", candidate_id=sam)["scorecards"]
     assert [mark["skill"] for mark in filed[0]["marks"]] == SKILLS
 
+
+def take_the_longest_names(judges):
     # U+FDFA is the letter whose plain form is longest.
     for number, judge in enumerate(judges):
         was = judge.call("account/me")["preferences"]
@@ -147,9 +96,12 @@ def stretch(manager, judges):
 
 
 if __name__ == "__main__":
-    with serving(os.environ["PROGRAM"]):
+    with serving():
         admin = signed_in("admin")
         team = [invited(admin, f"judge{number}") for number in range(25)]
         hire(admin, team)
         say_no(admin, team)
-        stretch(admin, team)
+        refuse_bad_limits(admin)
+        save_the_longest_link(admin)
+        file_with_lost_lines(admin, team[0])
+        take_the_longest_names(team)

@@ -5,7 +5,7 @@ A scene sees only the keys of whoever is signed in. This reads all of the site's
 copy that Stet keeps in IndexedDB. It's skipped if there's no Chromium.
 """
 import json, os, shutil, subprocess, sys, tempfile, time
-from largest import PASSWORD, invited, serving, signed_in
+from built_server import PASSWORD, add_candidate, invited, open_job, serving, signed_in
 
 # Names the stores that have the text.
 FIND_TEXT = """(async () => {
@@ -94,11 +94,10 @@ if not chromium:
 # The scripts all start at once. Beside a second Chromium, play.sh can fail to remove its profile.
 time.sleep(15)
 
-with serving(os.environ["PROGRAM"]):
+with serving():
     admin = signed_in("admin")
-    skills = [{"id": 1, "name": "Coding", "judge_ids": [invited(admin, "ann").id]}]
-    job = admin.call("jobs/open", details={"title": "Engineer", "skills": skills})
-    kim = admin.call("candidates/add", job_id=job, profile={"name": "Kim"})
+    job = open_job(admin, "Engineer", {"Coding": [invited(admin, "ann").id]})
+    kim = add_candidate(admin, job, "Kim")
     for is_from_another_tab in (False, True):
         with tempfile.TemporaryDirectory(ignore_cleanup_errors=True) as profile:
             browser = Browser(chromium, profile)
