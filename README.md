@@ -1,85 +1,69 @@
 # Shortlist
 
-A hiring board that shows which required skills a candidate's interviews have left untested or disputed, and suggests the shortest panel of qualified colleagues to follow up, within the job's limits on what one person is asked for. A colleague can turn a request down, stand aside from a candidate whom they know, or go away. Interviewers file pass-or-fail scorecards without seeing each other's, and the hiring manager decides once every skill has been judged. A mark that's made after reading a qualified colleague's doesn't count, and each offer or decline keeps a record of what it rested on. A job's page shows how often each interviewer passes people. NOTES.md has the rules.
+Shortlist is a web app that helps a team to finish a candidate's interviews before it decides on them. A hiring manager lists the skills that a job needs, and who is qualified to judge each. Interviewers mark the candidate as passing or failing, without seeing each other's marks first. The app shows which skills are still untested or disputed, and suggests the shortest panel of colleagues to follow up. Once every skill has been judged, the manager makes an offer or declines.
+
+SPEC.md is the owner's brief, and NOTES.md has the rules in detail.
+
+## Try it
+Build the server and start it, from this folder.
 
     stet build
-    ADMIN_EMAIL=you@example.com ADMIN_PASSWORD=… SMTP=log tmp/main
+    ADMIN_EMAIL=you@example.com ADMIN_PASSWORD=a-long-password SMTP=log tmp/main
 
-Then sign in at http://127.0.0.1:8080, invite colleagues under People, and open a job. With `SMTP=log`, each invitation's link is printed and not mailed. To work on it, use `stet run --watch` and `stet test`, which need Node 22.15 or later.
+It saves its data in data/, and `SMTP=log` makes it print each mail instead of sending it. Open http://127.0.0.1:8080, and sign in with that address and password. You're an admin, which makes you a hiring manager too. Use a private window for your colleagues, so that you stay signed in.
 
-## What's proved and what's tested
-The proofs are about the server. **What the screens show, and the mail, are only tested.** Below, "proved for every change" means that nothing anyone sends to the server can break the rule.
+1. **Invite two interviewers.** Under "People", press "Invite a colleague", enter Ann and ann@example.com, and press "Invite". Do the same for Bo, at bo@example.com. Among its other lines, the server prints an invitation for each, with a link that begins `http://127.0.0.1:8080/reset#`.
+2. **Open a job.** Under "Hiring", press "Open a job", and give it the title Engineer. Name its first skill Coding, and choose Ann under "Qualified to judge it". Press "Add a skill", name that one Design, and choose both Ann and Bo. Press "Open the job".
+3. **Add a candidate.** Press "Add a candidate", enter Kim, and press "Add". Both of her skills are untested, so "Make an offer" is disabled.
+4. **File Ann's scorecard.** In the private window, open Ann's link, choose a password of at least 8 characters, and sign in with it. Open Engineer and then Kim, and press "Write your scorecard". Choose "Pass" for Coding only, and press "File scorecard" and then "File them". Sign out.
+5. **Ask a follow-up panel.** In your own window, Kim's page now says that Coding is passed and Design is untested. It suggests Bo for Design, since he hasn't seen the marks and Ann has. Press "Ask this panel".
+6. **File Bo's scorecard.** In the private window, join by the link in Bo's invitation, and open Kim. The page says "Marks are sealed", so he can't see Ann's yet. File a "Pass" for Design, as Ann did for Coding.
+7. **Make the offer.** In your own window, reload Kim's page, since a decision is stopped once if marks have come in while the page was open. Press "Make an offer" and then "Confirm". The page says "Offer made" and "0 openings left".
 
-### Decisions
-| Rule | How we know |
-|-|-|
-| No offer or decline is made while a required skill lacks a qualified mark | Proved for every change, by the skills and interviewers that the job has at that moment. Its manager can drop a skill, decide and put it back, which the records and warnings below are for |
-| Each new offer or decline has a true record of the job's skills, results and marks | Proved for every change. That the history gives it back as it was saved is only tested |
-| A decision and its record never change, unless the candidate is erased | Proved for every change |
-| An offer or a hire has a warning just when the skills or their counts differ from its record | The comparison is proved. That it uses the latest offer's record, and what each warning says, are only tested |
-| Offers, including accepted ones, never outnumber the openings | Proved for every change |
-| Nobody is hired without an offer | Proved for every change |
+## What's proved and what's only tested
+The proofs are about the server. **What the screens show, the mail and half-written forms are only tested,** and so is any rule that isn't called proved here. "For every change" means that nothing anyone sends to the server can break the rule.
 
-### Who sees and does what
-| Rule | How we know |
-|-|-|
-| Until they file, an interviewer is told nothing of a candidate's marks, or of which decision ended the interviews. Any one mark counts as filing, even an advisory one | Proved for the candidate's page, the boards, the pass rates, the list of jobs, the account page, and whether and why a scorecard is refused. Other calls are only tested |
-| No interviewer is told a decision's reason or record, or who else has been asked or has said no | Proved for those same places. But an admin whose handover is refused learns that the person has stood aside from someone |
-| Only a job's manager and interviewers see it and its candidates. An admin also sees its title and manager | The check on who may look is proved. That every call goes through it is only tested |
-| Only a job's interviewers file, each in their own name. A scorecard never changes, unless its candidate is erased | Proved for every change |
-| Only a job's manager changes it or its candidates, or asks for interviews. An admin can hand it over | Proved for every change. Who may shorten or end a request is only tested |
-| Nobody interviews for a job that they've managed | Proved for every change |
-| A job's page names everyone else who has managed it | It's proved that none is forgotten, or left off the list. That each is named once, earliest first, is only tested |
-| A job lists no skill twice, and nobody twice for one skill | Proved for every change to its skills |
-| Nobody takes a current colleague's name | Proved for every change, and for an admin whom the settings add. Which names count as the same, and which new ones are refused, are only tested. Look-alike letters, such as a Latin and a Cyrillic "a", count as different, and so do the Turkish "ı" and "I". Names that were saved earlier stay, even if they clash |
-| Every link that's accepted gets its "Résumé" button | It's proved for every change that a new link passes the test that the page draws the button by, and that the server's check refuses no link that does. The button itself, and the reasons for refusing, are only tested |
-| A scorecard isn't blank, nobody marks a skill twice, and an interviewer changes nobody's name or availability but their own | Checked on every change, and tested |
+### The brief's three rules
+1. **Until they file, an interviewer sees nobody else's marks for a candidate, or anything drawn from them,** such as which decision ended the interviews. That's proved for the candidate's page, the boards, the pass rates, the list of jobs, the account page, and whether and why a scorecard is refused. Other calls are only tested.
+2. **No offer or decline is made while a required skill lacks a qualified mark.** That's proved for every change, by the skills and interviewers that the job has at that moment.
+3. **Offers, including accepted ones, never outnumber the openings.** That's proved for every change.
 
-The first two rules don't stop an interviewer from guessing. Being asked for a skill hints that it isn't settled. And if a candidate is erased, or every opening goes to others, then that candidate holds no offer.
+### Also proved for every change
+- Nobody is hired without an offer, and each new offer or decline saves a true record of the job's skills, results and marks. A decision, its record and a scorecard never change, unless the candidate is erased.
+- Only a job's manager changes it or its candidates, or asks for interviews, though an admin can hand it over. Only its interviewers file, each in their own name, and none of them has ever managed it.
+- No request is made or enlarged beyond the job's limits at that moment.
+- Nobody says no in another's name. Whoever has stood aside from a candidate is never asked for them, never marks them and is never handed their job. Unless the candidate is erased, that's never undone, and a turn-down lasts until its author is asked again or stands aside.
+- Nobody takes a current colleague's name, no new list of skills has a skill twice or anyone twice for one skill, and every new link passes the test that its button is drawn by. Which colleagues' names count as the same is only tested.
 
-### Counting marks
-| Rule | How we know |
-|-|-|
-| A skill's result counts each qualified mark and no others, but leaves out one whose author could already see a qualified mark for that skill. A skill with any qualified mark is never untested | The counting is proved, and so is that a board's card counts the right scorecards. That a candidate's page and a scorecard's warning use the right ones is only tested |
-| A pass rate has each counted mark once, from this job's candidates whose marks the reader may see. It has no advisory mark, and none from another job or for an erased candidate | Proved for each interviewer's figure and for the team's. That the manager's figures cover every candidate is only tested |
-| No card is "Ready to decide" while a skill is untested | Proved. The other lanes are only tested |
+### Proved in part
+- **Access.** The check on who may see a job and its candidates is proved, but that every call goes through it is only tested. In the places that the first rule lists, it's proved that no interviewer is told a decision's reason or record, or who else was asked or said no. It's also proved that a job's list of past managers leaves nobody out.
+- **Counting.** It's proved that a skill's result and a pass rate count just the marks that should count, that a board's card counts the right scorecards, and that no card is "Ready to decide" while a skill is untested. That a candidate's page and a scorecard's warning use the right scorecards, and that a manager's pass rates cover every candidate, are only tested.
+- **Panels.** It's proved that every untested or disputed skill is awaited, suggested, held up by the limits or reported as having nobody, and that a card and its candidate's page agree on the last two. The page's panel is proved to keep to the limits, and to have only people who are available, haven't said no and whose marks would count. A skill is proved to be reported as having nobody only if there's no such person. That a skill is held up only when none of them has room is checked on every call. That no panel is shorter or covers more, who is preferred for it, and the workloads are only tested.
+- **Requests.** The check that refuses a request whose mark wouldn't count is proved. That asking goes through it, and when and by whom a request is shortened or ended, are only tested.
+- **Warnings.** The comparison of a job's skills and counts with an offer's record is proved. That it uses the latest offer's record, and that the history gives a record back as it was saved, are only tested.
 
-### Requests and suggested panels
-| Rule | How we know |
-|-|-|
-| Every untested or disputed skill is awaited, suggested, held up by the limits, or reported as having nobody to judge it | Proved, as is that whoever is awaited has been asked. That a request ends or loses a skill when it should, as when its interviewer goes away, is only tested |
-| A panel has only people who are available, who haven't said no to that candidate, and whose mark would count. A skill is reported as having nobody only if there's no such person | Proved. That no panel is shorter, who is preferred for it, and the workloads are only tested |
-| No suggestion would go beyond the job's limits, counting the requests already made | Proved for the candidate's page. That the board's card suggests the same people is only tested |
-| A skill is held up only if someone could judge it, but none of them could be asked for it on top of the panel | That the panel leaves none of them with room is checked on every call, and the rest is proved. That no other panel would cover more, with untested skills first, is only tested, against every other choice for small teams |
-| A manager's card and the candidate's page agree on which skills are held up, and which have nobody to judge them | Proved |
-| A skill doesn't go to someone who has seen the marks if another of the panel has room to judge it blind | Proved for the step that shares out the skills. That the suggestion keeps to that sharing, and that no reshuffle would have more judged blind, are only tested |
-| No request is made or enlarged beyond the job's limits at that moment | Proved for every change |
-| Nobody can be asked for a skill where their mark wouldn't count | The check on a request is proved. That asking goes through it, and whom the manager is offered, are only tested |
-| Whoever has stood aside from a candidate is never asked or awaited for them, never marks them, and is never handed their job | Proved for every change, as is that nobody stands aside who has filed for the candidate or manages them. So the marks stay sealed from them |
-| Nobody stands aside or turns a request down in another's name. Standing aside is never undone, and a turn-down lasts until they're asked again or stand aside, unless the candidate is erased | Proved for every change. That erasing removes both, and that nobody stands aside once interviews have ended, are only tested |
+Three rules aren't proved, but are checked on every change: a scorecard isn't blank, nobody marks a skill twice, and an interviewer changes nobody's name or availability but their own.
 
-### Half-written scorecards
-These are kept in the browser, so all of this is only tested.
+### How the rest is tested
+A server that refused every change would keep the rules about changes too. So src/model.tests plays generated steps against a plain model, and checks that just the fair ones are taken, and that the answers stay right. Other tests use the page as each kind of person, follow the steps above, and cover stale screens, races, lost replies, restarts and what earlier releases saved. Panels are compared with every other choice for small teams. The scripts in test/ check that a board or the pass rates for 300 candidates, 12 skills and 50 colleagues come back within two seconds, and that signing out leaves no draft in Chromium's storage.
 
-| Rule | How we know |
-|-|-|
-| What I've entered waits for me, and no edit to the job stops me from filing my marks for the skills that remain | src/half_written.tests draws edits to the job while the scorecard is open, left or closed. It also tries each way for a session to end, for a half-written job too |
-| Nobody else is shown it, and signing out erases it from the device | The same file has a second person use the browser, and signs out from several places. test/sign_out.py reads all of the site's storage in Chromium |
+### Known limits
+- **Admins are trusted.** One who interviews for a job can hand it to a second account, read the marks and hand it back, and their own marks then count as if they hadn't looked. The only trace is that the job's page names that account as a past manager. Nor can any rule stop a manager who invites a second account of their own.
+- **Any one mark counts as filing,** even an advisory one, and opens all the others.
+- **An interviewer can still guess.** Being asked for a skill hints that it isn't settled. If a candidate is erased, or every opening goes to others, then that candidate holds no offer. An admin whose handover is refused learns that the person has stood aside from someone.
+- **A manager can drop a skill, decide and put it back.** The decision's record shows that, and an offer then carries a warning.
+- **Names can still look alike.** A Latin and a Cyrillic "a" count as different, and so do the Turkish "ı" and "I". A name is free again once its owner has left, and names that were saved earlier stay, even if they clash.
+- **A half-written form isn't encrypted.** If a session ends without "Sign out", someone who opens that browser's developer tools could read it. Erasing a candidate doesn't reach such drafts.
+- **Larger teams are slower.** A board has taken over 5 seconds with 300 colleagues, and a manager's first screen 24 seconds with 20 of the largest jobs.
+- **The proofs trust Stet's store and sign-in,** and its ways of comparing names and checking links. They say nothing of a call that crashes, or of timing, such as noticing when something is saved.
 
-A draft isn't encrypted. If a session ends without "Sign out", someone who opens that browser's developer tools could read it.
+## Working on it
+Use `stet run --watch` and `stet test`, which need Node 22.15 or later. AGENTS.md says what a change has to keep to.
 
-### What the proofs leave out
-A server that refused every change would keep the rules about changes too. So src/model.tests plays generated marks, requests, ways of saying no, decisions and edits to a job, and checks that just the fair ones are taken, and that the counts, pass rates, requests, panels and records stay right. src/upgrade.tests starts on stores that earlier releases saved. test/busy_board.py checks that a board of 300 candidates, 12 skills and 50 colleagues comes back within two seconds, and test/pass_rates.py that it and the pass rates do when every candidate has five scorecards. Other tests use the page as each kind of person, and cover stale screens, races, lost replies and restarts.
-
-The proofs trust Stet's store and sign-in, and its ways of comparing names and checking links. They say nothing of a call that crashes, or of timing, such as noticing when something is saved. No rule can stop someone who invites a second account of their own.
-
-**Admins are trusted.** One who interviews for a job can hand it to a second account, read the marks and hand it back, and their own marks then count as if they hadn't looked. Nothing stops that. The only trace is that the job's page names that account as a past manager, to everyone who can see the job.
-
-## Where things are
-- **src/** is the server. Start at records.stet and state.stet for the data, rules.stet for what every change obeys, and access.stet for who may see what. privacy.stet says what's hidden from an interviewer, and proves that it stays so. follow_ups.stet makes a manager's plan, for which set_cover.stet chooses the people and sharing.stet gives them their skills. pass_rates.stet adds up each interviewer's marks.
+- **src/** is the server. Start at records.stet and state.stet for the data, rules.stet for what every change obeys, and access.stet for who may see what. privacy.stet says what's hidden from an interviewer, and proves that it stays so. follow_ups.stet makes a manager's plan, and panel.stet chooses its people.
 - **site/** is the page, which starts in site/src/app.stet.
 - **share/** has the types that both use.
-- **fixtures/** has those earlier releases' stores and a browser's draft, and **test/** has scripts that run the built server.
+- **fixtures/** has the stores and the browsers' drafts that earlier releases saved, and **test/** has scripts that run the built server.
 
 The page uses Stet's look, data tables, tabs, dialogs, menus, toasts, tooltips and MultiSelect. It leaves out extra/sortable, since a card's lane follows from the marks and can't be dragged; uploads, since a résumé is a link to wherever it's already kept; and shortcuts, since no action is frequent enough to need a key.
 
